@@ -1,0 +1,14 @@
+# Notes
+
+## Open questions
+- **What is "adjustment"?** SPEC.md doesn't say. Here it's the money moved before tax: each line's change of unit price times its quantity, without signs, added up. A tie goes to the invoice that was found first.
+- **How close is "close to the original proportions"?** Here, there's one factor for the whole invoice, and each adjustable price is within two cents plus a drift of its original times that factor. The caller chooses the drift. An exact invoice that would stray further isn't returned.
+- **Are unit prices whole cents?** SPEC.md speaks of cent changes, so they are, although a Mexican CFDI allows six places. Quantities have six.
+
+## Rules that must always hold
+1. An invoice is called exact only if my engine returned the target, to the cent, for those very lines.
+2. My locked prices, quantities and tax categories never change, and no line is added, dropped or moved.
+3. If any draft hit the target, I get an exact invoice, and none that hit it needed less adjustment.
+4. Otherwise I get the nearest totals that my engine returned below and above the target, each with the lines that gave it.
+5. My prices stay close to their original proportions. A charge never becomes free or a discount, and a discount never becomes free or a charge.
+6. My engine is called no more often than I allowed, and never again after it fails.
