@@ -1,0 +1,93 @@
+// An invoice's lines, and the one way in which the library changes them.
+
+// The ranges keep the library's own arithmetic exact, and are far beyond any real invoice.
+export const max_lines = 1_000_000
+pub const max_cents = 1_000_000_000_000
+
+pub type Money = Decimal(2)
+pub type Decimal6 = Decimal(6)
+
+// From C, this is in cents. It's negative for a discount.
+pub type Price = Money where -10_000_000_000 <= it <= 10_000_000_000
+
+// From C, this is in millionths. It's negative for a return.
+pub type Quantity = Decimal6 where -1_000_000_000 <= it <= 1_000_000_000
+
+pub data Line {
+  // The price of one unit, in cents. Only the engine knows whether it includes any tax.
+  unit_price: Price,
+  // The number of units, in millionths.
+  quantity: Quantity,
+  // Whatever number the engine knows this line's taxes and withholdings by.
+  tax_category: Int,
+  // Whether the price has to stay as it is.
+  is_locked: Bool,
+}
+
+// A price without its sign. The search only deals in these, so it can't make a line free, or turn a
+// charge into a discount.
+pub type Cents = Int where 1 <= it <= max_cents
+
+// What the search is told about a line whose price it may change.
+pub data Adjustable {
+  cents: Cents,
+  // The quantity in millionths, without its sign.
+  weight: Int,
+  tax_category: Int,
+}
+
+// A free line has no proportion to keep, and a line of no units has no amount to change.
+fn Line.is_adjustable(self) -> Bool { not @is_locked and @unit_price != 0 and @quantity != 0 }
+
+pub fn adjustable_lines(lines: [Line]) -> List<Adjustable> {
+  lines.filter(line => line.is_adjustable()).map(line => Adjustable {
+    cents: line.unit_price.units.abs(),
+    weight: line.quantity.units.abs(),
+    tax_category: line.tax_category,
+  })
+}
+
+// Returns the lines with new prices. `prices` has one for each of `adjustable_lines(lines)`.
+pub fn reprice(lines: [Line], prices: [Cents]) -> List<Line> {
+  claim keeps_terms(lines, result)
+
+  var draft = List<Line>(), used = 0
+  draft.reserve(lines.size)
+  for line in lines {
+    if line.is_adjustable() {
+      cents = if line.unit_price < 0 { -prices[used] } else { prices[used] }
+      draft.push(Line { ..line, unit_price: Money.units(cents) })
+      used += 1
+    } else {
+      draft.push(line)
+    }
+  }
+
+  draft
+}
+
+// The draft has the same lines in the same order. Only unlocked prices differ, and not in sign.
+pub spec fn keeps_terms(original: [Line], draft: [Line]) -> Bool {
+  draft.size == original.size and every i in 0..original.size {
+    draft[i].quantity == original[i].quantity
+      and draft[i].tax_category == original[i].tax_category
+      and draft[i].is_locked == original[i].is_locked
+      and (not original[i].is_locked or draft[i].unit_price == original[i].unit_price)
+      and (draft[i].unit_price > 0) == (original[i].unit_price > 0)
+      and (draft[i].unit_price < 0) == (original[i].unit_price < 0)
+  }
+}
+
+// Returns how much money the draft moves before tax, in millionths of a cent. A rise on one line
+// doesn't cancel a cut on another.
+pub fn adjustment(original: [Line], draft: [Line]) -> i128 {
+  require draft.size == original.size
+
+  var sum: i128 = 0
+  for i, line in original {
+    change = draft[i].unit_price.units - line.unit_price.units
+    sum += i128(change.abs()) * line.quantity.units.abs()
+  }
+
+  sum
+}
