@@ -1,3 +1,3 @@
 // Works backward from an agreed total to the prices of an invoice's lines.
 
-import ./invoice
+import ./findings
