@@ -1,0 +1,105 @@
+import ./engines { FakeEngine, exempt, fees, line, locked, sample }
+
+with Engine = FakeEngine { rules: :by_line }
+
+fn answer(lines: [Line], target: Money, options: Options = Options {}) -> Answer {
+  solve(Context(0), lines, target, options)
+}
+
+// Returns the exact invoice's prices, or none if there wasn't one.
+fn exact_prices(lines: [Line], target: Money, options: Options = Options {}) -> List<Money>? {
+  :exact(found) = answer(lines, target, options).outcome else return none
+  found.lines.map(each => Money(each.unit_price))
+}
+
+// Returns the nearest totals below and above a target that wasn't reached.
+fn nearest_totals(lines: [Line], target: Money, options: Options = Options {}) -> (Money?, Money?) {
+  :nearest(sides) = answer(lines, target, options).outcome else panic("it was exact")
+  (sides.below?.total, sides.above?.total)
+}
+
+test "an invoice that's already right is left alone, after one call" {
+  expect exact_prices([line(2, 50.00), line(1, 10.00, exempt)], 126.00) == some([50.00, 10.00])
+  expect Engine.total.calls.size == 1
+}
+
+test "prices are scaled up or down in proportion" {
+  lines = [line(1, 100.00), line(1, 300.00)]
+  expect exact_prices(lines, 580.00) == some([125.00, 375.00])
+  expect exact_prices(lines, 116.00) == some([25.00, 75.00])
+}
+
+test "a locked line keeps its price, and the others make up for it" {
+  expect exact_prices([locked(1, 100.00), line(1, 100.00)], 290.00) == some([100.00, 150.00])
+}
+
+test "withholdings are the engine's business" {
+  expect exact_prices([line(1, 9_000.00, fees)], 9_533.33) == some([10_000.00])
+}
+
+test "equal lines share out the last few cents" {
+  lines = List.filled(4, line(1, 10.00, exempt))
+  expect exact_prices(lines, 44.02) == some([11.01, 11.01, 11.00, 11.00])
+}
+
+test "a discount that's the only adjustable line grows to lower the total" {
+  expect exact_prices([locked(1, 100.00), line(1, -10.00)], 92.80) == some([100.00, -20.00])
+}
+
+test "of a run of exact prices, the one nearest the original wins" {
+  lines = [line(0.1, 100.00, exempt)]
+  expect exact_prices(lines, 11.00) == some([109.95])
+  expect exact_prices(lines, 9.00) == some([90.04])
+}
+
+test "a price of one cent can stand in for one that isn't known" {
+  expect exact_prices([line(0.001, 0.01, exempt)], 5.00) == some([4_995.00])
+}
+
+test "a total that rounding jumps over gets the nearest on either side" {
+  // 100.03 comes to 116.03, and 100.04 to 116.05.
+  expect nearest_totals([line(1, 90.00)], 116.04) == (some(116.03), some(116.05))
+}
+
+test "a target below the locked lines has only a total above it" {
+  expect nearest_totals([locked(1, 100.00), line(1, 50.00)], 80.00) == (none, some(116.01))
+}
+
+test "an invoice with nothing to adjust is priced as it is" {
+  expect nearest_totals([locked(1, 100.00), line(1, 0)], 200.00) == (some(116.00), none)
+  expect nearest_totals([], -1.00) == (none, some(0))
+  expect exact_prices([], 0) == some([])
+}
+
+test "prices that don't move the total aren't raised without end" {
+  expect nearest_totals([line(1, 50.00, sample)], 10.00) == (some(0), none)
+  expect Engine.total.calls.all(call => call.args.lines[0].unit_price < 50_000)
+}
+
+test "a withholding's threshold doesn't hide the target"
+    with Engine = FakeEngine { rules: :threshold } {
+  // Raising this price also takes the total past the target, but by a jump.
+  expect exact_prices([line(1, 4_990.00, exempt)], 4_900.00) == some([4_900.00])
+  expect exact_prices([line(1, 4_990.00, exempt)], 5_721.00) == some([6_000.00])
+}
+
+test "a search that runs out of calls says so, and gives what it has" {
+  lines = [line(1, 100.00)]
+  cut = answer(lines, 580.00, Options { max_engine_calls: 1 })
+  expect cut.is_cut_short and cut.engine_calls == 1
+  expect cut.outcome is :nearest(sides) and sides.below == Invoice { lines, total: 116.00 }
+  expect not answer(lines, 116.00, Options { max_engine_calls: 1 }).is_cut_short
+}
+
+test "an engine that fails isn't called again" {
+  Engine.total.answer_next(some(1.00))
+  Engine.total.answer_next(none)
+  expect answer([line(1, 100.00)], 580.00) fails :engine_failed
+  expect Engine.total.calls.size == 2
+}
+
+test "totals at the ends of 64 bits don't overflow" {
+  Engine.total.answer_next(some(Money.units(Int.min_value())))
+  expect nearest_totals([line(1, 100.00)], Money.units(Int.max_value()))
+    == (some(11_600_000_000.00), none)
+}

@@ -1,0 +1,104 @@
+// Scales prices up or down together, until the total crosses the target.
+
+import ./invoice { Cents }
+import ./trial { Band, Miss, Stop, Trial }
+
+// The scaled prices, laid out so that each position differs from the next by at most one cent on
+// one line. The highest price that can move is the `lead`, and sets the factor. At position
+// `cents * base.size` the lead is at `cents`, and from there the lines take turns to move to the
+// factor at which it's one cent more.
+type Path { base: [Cents], bands: [Band], lead: Cents }
+
+type Point { position: Int, trial: Trial }
+
+fn Path.origin(self) -> Int { @lead * @base.size }
+
+fn Path.prices_at(self, position: Int) -> List<Cents> {
+  lead_cents = position / @base.size
+  moved_on = position % @base.size
+  List.filled_by(@base.size, i => {
+    factor = if i < moved_on { lead_cents + 1 } else { lead_cents }
+    rounded = (i128(@base[i]) * factor + @lead / 2) / @lead
+    Int(rounded.clamp(@bands[i].low, @bands[i].high))
+  })
+}
+
+// Returns the scaled prices that came nearest where the total crosses the target, or `start` if no
+// crossing was nearer than that. Each price stays in its band.
+pub fn scale(take start: Trial, bands: [Band], miss_of: fn([Cents]) -> Miss fails Stop) -> Trial {
+  if start.miss == 0 { return start }
+
+  movable = List.filled_by(bands.size, i => i).filter(i => bands[i].low < bands[i].high)
+  lead = movable.max_by(i => start.prices[i]) else return start
+  path = Path { base: start.prices, bands, lead: start.prices[lead] }
+  bottom = bands[lead].low * bands.size
+  top = bands[lead].high * bands.size
+
+  // Higher prices usually mean a higher total, but not if they're discounts or if they set off a
+  // withholding. So the likelier way is only tried first.
+  var best = copy start
+  for end in if start.miss < 0 { [top, bottom] } else { [bottom, top] } {
+    found = find_crossing(path, start, end, miss_of) else continue
+    if found.miss.abs() < best.miss.abs() { best = found }
+    if best.miss == 0 { break }
+  }
+
+  best
+}
+
+// A change of this many cents moves the amount of even the smallest quantity.
+const telling_change = 1_000_000
+
+// Strides from the path's origin toward `end`, further each time, until it reaches the target.
+fn find_crossing(
+  path: Path,
+  start: Trial,
+  end: Int,
+  miss_of: fn([Cents]) -> Miss fails Stop,
+) -> Trial? {
+  origin = path.origin()
+  var near = Point { position: origin, trial: start }, stride = path.base.size
+  while near.position != end {
+    position = if end > origin { min(origin + stride, end) } else { max(origin - stride, end) }
+    prices = path.prices_at(position)
+    miss = miss_of(prices)
+    far = Point { position, trial: Trial { prices, miss } }
+    if miss.sign() != start.miss.sign() { return bisect(path, near, far, miss_of) }
+
+    // Going on the wrong way would only hand the engine prices large enough to overflow it.
+    has_gone_far = stride >= max(path.lead, telling_change) * path.base.size
+    if has_gone_far and miss.abs() >= start.miss.abs() { return none }
+
+    near = far
+    stride *= 4
+  }
+
+  none
+}
+
+// Narrows a stretch that falls short of the target at one end, and reaches it at the other, to one
+// cent on one line. It goes on past an exact total, since prices nearer the start may be exact too.
+fn bisect(
+  path: Path,
+  take short: Point,
+  take reached: Point,
+  miss_of: fn([Cents]) -> Miss fails Stop,
+) -> Trial {
+  var near = short, far = reached
+  while (far.position - near.position).abs() > 1 {
+    position = near.position + (far.position - near.position) / 2
+    prices = path.prices_at(position)
+    miss = if prices == near.trial.prices {
+      near.trial.miss
+    } else if prices == far.trial.prices {
+      far.trial.miss
+    } else {
+      miss_of(prices)
+    }
+
+    middle = Point { position, trial: Trial { prices, miss } }
+    if miss.sign() == near.trial.miss.sign() { near = middle } else { far = middle }
+  }
+
+  if far.trial.miss.abs() < near.trial.miss.abs() { far.trial } else { near.trial }
+}
