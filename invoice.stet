@@ -1,6 +1,6 @@
 // An invoice's lines, and the one way in which the library changes them.
 
-// The ranges keep the library's own arithmetic exact, and are far beyond any real invoice.
+// This limit, and those on a price and a quantity, keep the library's own arithmetic exact.
 export const max_lines = 1_000_000
 pub const max_cents = 1_000_000_000_000
 

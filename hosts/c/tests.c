@@ -1,0 +1,126 @@
+// Tests the built library through its header, with the C engine.
+#include <pthread.h>
+#include <stdio.h>
+#include <stdlib.h>
+#include <string.h>
+
+#include "backsolve.h"
+#include "mexico.h"
+
+#define EXPECT(condition)                                              \
+  do {                                                                 \
+    if (!(condition)) {                                                \
+      fprintf(stderr, "%s:%d: %s\n", __FILE__, __LINE__, #condition);  \
+      exit(1);                                                         \
+    }                                                                  \
+  } while (0)
+
+enum { UNIT = 1000000 };
+
+static MxRegime inland = {.iva_percent = 16, .customer_withholds = true};
+static MxRegime border = {.iva_percent = 8, .customer_withholds = false};
+
+// Checks an invoice against the lines that it came from, and has the engine price it again.
+static void check_invoice(MxRegime *regime, backsolve_LineSlice original,
+                          const backsolve_Invoice *invoice) {
+  EXPECT(invoice->lines.size == original.size);
+  int64_t total = 0;
+  for (size_t i = 0; i < original.size; i++) {
+    const backsolve_Line *was = &original.data[i], *now = &invoice->lines.data[i];
+    EXPECT(now->quantity == was->quantity && now->tax_category == was->tax_category);
+    EXPECT(now->is_locked == was->is_locked);
+    EXPECT(!was->is_locked || now->unit_price == was->unit_price);
+    EXPECT(mx_add_line(regime, now->tax_category, now->unit_price, now->quantity, &total));
+  }
+  EXPECT(total == invoice->total);
+}
+
+static backsolve_Answer solve(MxRegime *regime, backsolve_LineSlice lines, int64_t target) {
+  backsolve_Options options = backsolve_default_options();
+  backsolve_AnswerOrProblem result = backsolve_solve(regime, lines, target, &options);
+  EXPECT(result.kind == backsolve_AnswerOrProblem_ok);
+  return result.ok;
+}
+
+static void expect_exact(MxRegime *regime, backsolve_LineSlice lines, int64_t target) {
+  backsolve_Answer answer = solve(regime, lines, target);
+  EXPECT(answer.outcome.kind == backsolve_Outcome_exact && answer.outcome.exact.total == target);
+  check_invoice(regime, lines, &answer.outcome.exact);
+  backsolve_drop_Answer(&answer);
+}
+
+static void test_nearest_on_either_side(void) {
+  backsolve_Line line = {.quantity = UNIT, .unit_price = 9000, .tax_category = MX_GOODS};
+  backsolve_LineSlice lines = {&line, 1};
+  backsolve_Answer answer = solve(&inland, lines, 11604);
+  EXPECT(answer.outcome.kind == backsolve_Outcome_nearest && !answer.is_cut_short);
+
+  const backsolve_Nearest *nearest = &answer.outcome.nearest;
+  EXPECT(nearest->below.is_some && nearest->below.value.total == 11603);
+  EXPECT(nearest->above.is_some && nearest->above.value.total == 11605);
+  check_invoice(&inland, lines, &nearest->below.value);
+  check_invoice(&inland, lines, &nearest->above.value);
+  EXPECT(line.unit_price == 9000);
+  backsolve_drop_Answer(&answer);
+}
+
+static void test_engine_failure(void) {
+  backsolve_Line line = {.quantity = UNIT, .unit_price = 9000, .tax_category = 99};
+  backsolve_Options options = backsolve_default_options();
+  backsolve_AnswerOrProblem result =
+      backsolve_solve(&inland, (backsolve_LineSlice){&line, 1}, 11604, &options);
+  EXPECT(result.kind == backsolve_AnswerOrProblem_failed);
+  EXPECT(result.failed == backsolve_Problem_engine_failed);
+}
+
+static void expect_refusal(backsolve_LineSlice lines, backsolve_Options options, const char *why) {
+  EXPECT(backsolve_TRY(NULL, backsolve_solve(&inland, lines, 11604, &options)) ==
+         backsolve_PANICKED);
+  EXPECT(strstr(backsolve_stopped(), why));
+}
+
+static void test_arguments_out_of_range(void) {
+  backsolve_Options usual = backsolve_default_options(), no_calls = usual;
+  no_calls.max_engine_calls = 0;
+  backsolve_Line line = {.quantity = UNIT, .unit_price = 1000000000000, .tax_category = MX_EXEMPT};
+  backsolve_LineSlice lines = {&line, 1};
+  expect_exact(&inland, lines, 11604);
+  expect_refusal(lines, no_calls, "CallLimit");
+
+  line = (backsolve_Line){.quantity = UNIT, .unit_price = 1000000000001};
+  expect_refusal(lines, usual, "Price");
+  line = (backsolve_Line){.quantity = 1000000000000001, .unit_price = 100};
+  expect_refusal(lines, usual, "Quantity");
+
+  backsolve_Line *many = calloc(backsolve_max_lines + 1, sizeof *many);
+  EXPECT(many);
+  expect_refusal((backsolve_LineSlice){many, backsolve_max_lines + 1}, usual, "max_lines");
+  free(many);
+}
+
+static void *solve_many(void *regime) {
+  const backsolve_Line lines[] = {
+      {.quantity = UNIT, .unit_price = 120000, .tax_category = MX_EXEMPT},
+      {.quantity = 2 * UNIT, .unit_price = 5000, .tax_category = MX_FEES, .is_locked = true},
+  };
+  for (int64_t target = 150000; target < 152000; target++) {
+    expect_exact(regime, (backsolve_LineSlice){lines, 2}, target);
+  }
+  return NULL;
+}
+
+static void test_threads_keep_their_own_contexts(void) {
+  pthread_t threads[4];
+  for (int i = 0; i < 4; i++) {
+    EXPECT(pthread_create(&threads[i], NULL, solve_many, i % 2 ? &inland : &border) == 0);
+  }
+  for (int i = 0; i < 4; i++) EXPECT(pthread_join(threads[i], NULL) == 0);
+}
+
+int main(void) {
+  test_nearest_on_either_side();
+  test_engine_failure();
+  test_arguments_out_of_range();
+  test_threads_keep_their_own_contexts();
+  return 0;
+}

@@ -1,0 +1,26 @@
+#!/bin/sh
+# Builds the library for C, and runs the C tests and the demo. It runs in the project's folder.
+set -e
+
+stet build --lib c backsolve.stet -o dist/c
+for program in tests demo; do
+  cc -O2 -Wall -Wextra -iquote dist/c hosts/c/$program.c hosts/c/adapter.c hosts/c/mexico.c \
+    dist/c/backsolve_rt.c dist/c/libbacksolve.a -pthread -o dist/$program
+done
+
+dist/tests
+
+# Runs the demo on a target, and checks its exit code and its first line.
+expect_demo() {
+  code=0
+  dist/demo "$1" >dist/demo.txt 2>&1 || code=$?
+  if [ $code != "$2" ] || [ "$(head -n 1 dist/demo.txt)" != "$3" ]; then
+    echo "demo $1 exited with $code, and printed:"
+    cat dist/demo.txt
+    exit 1
+  fi
+}
+
+expect_demo 1287370 0 "Exact: 12873.70"
+expect_demo 10000 1 "Nearest above: 290.24"
+expect_demo 12.50 2 "usage: demo TOTAL_IN_CENTS"
