@@ -2,7 +2,7 @@
 
 import ./findings { Findings, Invoice, Outcome }
 import ./invoice { Line, Money, adjustable_lines, max_lines, reprice }
-import ./search { search }
+import ./search { Drift, search }
 import ./trial { Stop }
 
 // Whatever the caller's engine needs besides the lines. The library only hands it back.
@@ -20,6 +20,9 @@ pub type CallLimit = Int where it >= 1
 pub data Options {
   // The most times that the engine may be called.
   max_engine_calls: CallLimit = 2_000,
+  // How far a price may stray from its proportional share, beyond two cents, in hundredths of a
+  // percent of that share.
+  max_drift: Drift = 200,
 }
 
 pub data Answer {
@@ -39,7 +42,7 @@ export fn solve(context: Context, lines: [Line], target: Money, options: Options
   require lines.size <= max_lines, "too many lines"
 
   var findings = Findings {}, engine_calls = 0, is_cut_short = false
-  search(adjustable_lines(lines), prices => {
+  search(adjustable_lines(lines), options.max_drift, prices => {
     if engine_calls == options.max_engine_calls { fail Stop.out_of_calls }
     draft = reprice(lines, prices)
     engine_calls += 1

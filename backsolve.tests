@@ -56,6 +56,18 @@ test "a price of one cent can stand in for one that isn't known" {
   expect exact_prices([line(0.001, 0.01, exempt)], 5.00) == some([4_995.00])
 }
 
+test "a line of few units makes up what a line of many jumps over" {
+  // A cent on the first line is 10.00, and the target is partway up that step.
+  lines = [line(1_000, 0.50, exempt), line(1, 500.00, exempt)]
+  expect exact_prices(lines, 1_008.00) == some([0.50, 508.00])
+}
+
+test "it only does so within the drift" {
+  lines = [line(1_000, 500.00, exempt), line(1, 100.00, exempt)]
+  expect nearest_totals(lines, 500_104.00) == (some(500_102.00), some(500_110.00))
+  expect exact_prices(lines, 500_104.00, Options { max_drift: 400 }) == some([500.00, 104.00])
+}
+
 test "a total that rounding jumps over gets the nearest on either side" {
   // 100.03 comes to 116.03, and 100.04 to 116.05.
   expect nearest_totals([line(1, 90.00)], 116.04) == (some(116.03), some(116.05))

@@ -4,8 +4,52 @@ import ./invoice { Adjustable, Cents, max_cents }
 import ./scaling { scale }
 import ./trial { Band, Miss, Stop, Trial }
 
-pub fn search(lines: [Adjustable], miss_of: fn([Cents]) -> Miss fails Stop) {
+// In hundredths of a percent.
+pub type Drift = Int where 0 <= it <= 10_000
+
+pub fn search(lines: [Adjustable], drift: Drift, miss_of: fn([Cents]) -> Miss fails Stop) {
   prices = lines.map(line => line.cents)
   miss = miss_of(prices)
-  _ = scale(Trial { prices, miss }, lines.map(_ => Band { low: 1, high: max_cents }), miss_of)
+  scaled = scale(Trial { prices, miss }, lines.map(_ => Band { low: 1, high: max_cents }), miss_of)
+
+  // These prices keep the proportions, so all that follows stays near them.
+  bands = scaled.prices.map(cents => band_around(cents, drift))
+  _ = scale_lighter_lines(lines, scaled, bands, miss_of)
+}
+
+// A scaled price may be a cent above its exact share, so the drift is taken on one cent less.
+fn band_around(cents: Cents, drift: Drift) -> Band {
+  width = 1 + (cents - 1) * drift / 10_000
+  Band { low: max(cents - width, 1), high: min(cents + width, max_cents) }
+}
+
+// A cent on a line of 1,000 units moves the total by 10.00 or so, which may be far past the target.
+// So this holds the lines with the largest quantities still, scales the others to make up the rest,
+// and repeats that with ever smaller quantities.
+fn scale_lighter_lines(
+  lines: [Adjustable],
+  take start: Trial,
+  bands: [Band],
+  miss_of: fn([Cents]) -> Miss fails Stop,
+) -> Trial {
+  var best = start, heaviest = heaviest_up_to(lines, Int.max_value())
+  while best.miss != 0 and heaviest is some(held) {
+    limit = held / 2
+    free = List.filled_by(lines.size, i => {
+      if lines[i].weight <= limit {
+        bands[i]
+      } else {
+        Band { low: best.prices[i], high: best.prices[i] }
+      }
+    })
+
+    best = scale(best, free, miss_of)
+    heaviest = heaviest_up_to(lines, limit)
+  }
+
+  best
+}
+
+fn heaviest_up_to(lines: [Adjustable], limit: Int) -> Int? {
+  lines.map(line => line.weight).filter(weight => weight <= limit).max()
 }
