@@ -64,8 +64,27 @@ test "a line of few units makes up what a line of many jumps over" {
 
 test "it only does so within the drift" {
   lines = [line(1_000, 500.00, exempt), line(1, 100.00, exempt)]
-  expect nearest_totals(lines, 500_104.00) == (some(500_102.00), some(500_110.00))
+  expect nearest_totals(lines, 500_104.00) == (some(500_102.00), some(500_108.00))
   expect exact_prices(lines, 500_104.00, Options { max_drift: 400 }) == some([500.00, 104.00])
+}
+
+test "a cent up on one line and down on another reaches what scaling can't" {
+  lines = [line(3, 10.00, exempt), line(4, 10.00, exempt)]
+  expect exact_prices(lines, 70.01) == some([9.99, 10.01])
+}
+
+test "large quantities can take a combination of many cents" {
+  // 7 × 13 - 15 × 6 is 1, and no smaller changes come to that.
+  lines = [line(13, 100.00, exempt), line(15, 100.00, exempt)]
+  expect exact_prices(lines, 2_800.01) == some([100.07, 99.94])
+  expect Engine.total.calls.size < 50
+}
+
+test "of two exact combinations of one size, the one that moves less money wins" {
+  // A cent more on the last line and less on the third is exact too.
+  lines = [5, 6, 8, 9].map(units => line(invoice.Quantity.units(units * 1_000_000), 10.00, exempt))
+  expect exact_prices(lines, 280.01) == some([9.99, 10.01, 10.00, 10.00])
+  expect Engine.total.calls.count(call => call.result == some(some(280.01))) == 2
 }
 
 test "a total that rounding jumps over gets the nearest on either side" {

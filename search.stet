@@ -1,6 +1,7 @@
 // Decides which prices the engine is asked about, and in what order.
 
 import ./invoice { Adjustable, Cents, max_cents }
+import ./nudging { nudge }
 import ./scaling { scale }
 import ./trial { Band, Miss, Stop, Trial }
 
@@ -14,7 +15,8 @@ pub fn search(lines: [Adjustable], drift: Drift, miss_of: fn([Cents]) -> Miss fa
 
   // These prices keep the proportions, so all that follows stays near them.
   bands = scaled.prices.map(cents => band_around(cents, drift))
-  _ = scale_lighter_lines(lines, scaled, bands, miss_of)
+  refined = scale_lighter_lines(lines, scaled, bands, miss_of)
+  nudge(lines, refined, bands, miss_of)
 }
 
 // A scaled price may be a cent above its exact share, so the drift is taken on one cent less.

@@ -1,0 +1,130 @@
+// Tries small combinations of cent changes, the smallest first.
+//
+// There are far too many to put to the engine, so this measures what a cent does on each line, and
+// asks only about combinations that look promising. An estimate never stands in for a total.
+
+import ./invoice { Adjustable, Cents }
+import ./trial { Band, Miss, Stop, Trial }
+
+// These bound the work that's done between engine calls.
+const max_levers = 16
+const max_combinations = 200_000
+
+// A line's effect is measured over this many cents if its band allows, to even out the rounding.
+const probe_cents = 256
+
+// A line that's nudged, how many cents it may go each way, and how far a cent moves the total.
+type Lever { line: Size, room_down: Int, room_up: Int, effect: F64 }
+
+type Nudge { lever: Size, cents: Int }
+
+// The nudges are in the levers' order, and none is zero. `estimate` is the miss that's expected.
+type Combination { nudges: List<Nudge>, estimate: F64 }
+
+// What the engine's answers have shown so far: the nearest miss on each side, and the largest error
+// in an estimate.
+type Experience { below: F64 = -F64.infinity(), above: F64 = F64.infinity(), doubt: F64 = 0.0 }
+
+fn Experience.note(edit self, estimate: F64, miss: F64) {
+  if miss < 0.0 { @below = max(@below, miss) }
+  if miss > 0.0 { @above = min(@above, miss) }
+  @doubt = max(@doubt, (miss - estimate).abs())
+}
+
+// Whether a combination could hit the target, or should come a whole cent nearer than any so far.
+fn Experience.is_promising(self, estimate: F64) -> Bool {
+  estimate.abs() <= @doubt + 1.0 or @below + 0.5 < estimate < @above - 0.5
+}
+
+// Works outward from `start`, by the number of cents changed. Once a combination is exact, it still
+// tries the others of that size, since one of them may need less adjustment.
+pub fn nudge(
+  lines: [Adjustable],
+  start: Trial,
+  bands: [Band],
+  miss_of: fn([Cents]) -> Miss fails Stop,
+) {
+  if start.miss == 0 { return }
+
+  var levers = List<Lever>()
+  for line in choose_lines(lines) { levers.push(measure(line, start, bands[line], miss_of)) }
+
+  var experience = Experience {}, is_exact = false, allowance = max_combinations, size = 0
+  var ring: List<Combination> = [Combination { nudges: [], estimate: F64(start.miss) }]
+  experience.note(F64(start.miss), F64(start.miss))
+  while not is_exact and not ring.is_empty() {
+    ring = one_cent_larger(ring, levers, allowance)
+    allowance -= ring.size
+    size += 1
+    for combination in ring {
+      // Every single cent is tried, which shows how far the estimates can be trusted.
+      if size > 1 and not experience.is_promising(combination.estimate) { continue }
+      miss = miss_of(nudged(start.prices, levers, combination))
+      experience.note(combination.estimate, F64(miss))
+      if miss == 0 { is_exact = true }
+    }
+  }
+}
+
+// Returns the positions of the lines to nudge. Lines that differ in quantity or tax reach more
+// totals together than alike ones do, so it takes one of each kind before a second of any. Beyond
+// that, smaller quantities take finer steps, and higher prices have more room.
+fn choose_lines(lines: [Adjustable]) -> List<Size> {
+  var positions = List.filled_by(lines.size, i => i)
+  positions.sort_by(i => (lines[i].weight, -lines[i].cents))
+
+  var seen = Map<(Int, Int), Int>(), ranked = List<(Int, Size)>()
+  for i in positions {
+    kind = (lines[i].weight, lines[i].tax_category)
+    ranked.push((seen.get(kind) else 0, i))
+    seen.increment(kind)
+  }
+
+  ranked.sort_by(((earlier_of_kind, _)) => earlier_of_kind)
+  ranked.first_items(max_levers).map(((_, i)) => i)
+}
+
+fn measure(line: Size, start: Trial, band: Band, miss_of: fn([Cents]) -> Miss fails Stop) -> Lever {
+  room_down = start.prices[line] - band.low
+  room_up = band.high - start.prices[line]
+  change = if room_up >= room_down {
+    min(room_up, probe_cents)
+  } else {
+    -min(room_down, probe_cents)
+  }
+
+  var prices = copy start.prices
+  prices[line] += change
+  effect = F64(miss_of(prices) - start.miss) / F64(change)
+  Lever { line, room_down, room_up, effect }
+}
+
+// Returns the combinations that change one cent more than those in `ring`, up to `limit` of them.
+// Only the last nudge grows, or a later lever joins, so no combination is made twice.
+fn one_cent_larger(ring: [Combination], levers: [Lever], limit: Int) -> List<Combination> {
+  var larger = List<Combination>()
+  for smaller in ring {
+    last = smaller.nudges.last() else Nudge { lever: 0, cents: 0 }
+    for at in last.lever..levers.size {
+      lever = levers[at]
+      before = if at == last.lever { last.cents } else { 0 }
+      for step in [-1, 1] {
+        cents = before + step
+        if cents.abs() < before.abs() or not -lever.room_down <= cents <= lever.room_up { continue }
+        if larger.size >= limit { return larger }
+
+        var nudges = smaller.nudges.filter(each => each.lever != at)
+        nudges.push(Nudge { lever: at, cents })
+        larger.push(Combination { nudges, estimate: smaller.estimate + F64(step) * lever.effect })
+      }
+    }
+  }
+
+  larger
+}
+
+fn nudged(start: [Cents], levers: [Lever], combination: Combination) -> List<Cents> {
+  var prices = copy start
+  for each in combination.nudges { prices[levers[each.lever].line] += each.cents }
+  prices
+}
