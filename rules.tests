@@ -1,0 +1,174 @@
+// Holds each answer against the rules in NOTES.md, using the engine's own record of its calls.
+
+import random
+import ./backsolve { Answer, CallLimit, Context, Engine, Options, solve }
+import ./engines { FakeEngine, Rules, line, total_by }
+import ./findings { Invoice }
+import ./invoice { Line, Money, Price, Quantity }
+import ./search { Drift }
+
+with Engine = FakeEngine { rules: :by_line }
+
+fn money_moved(original: [Line], draft: [Line]) -> i128 {
+  var moved: i128 = 0
+  for i, was in original {
+    quantity = i128(was.quantity.units)
+    moved += (quantity * draft[i].unit_price.units - quantity * was.unit_price.units).abs()
+  }
+
+  moved
+}
+
+// Whether one factor puts each unlocked price within two cents and the drift of its share.
+fn is_in_proportion(original: [Line], draft: [Line], drift: Drift) -> Bool {
+  slack = F64(drift) / 10_000.0
+  var least = 0.0, most = F64.infinity()
+  for i, was in original {
+    if was.is_locked or was.unit_price == 0 or was.quantity == 0 { continue }
+    before = F64(was.unit_price.units.abs())
+    after = F64(draft[i].unit_price.units.abs())
+    least = max(least, (after - 2.0) / (before * (1.0 + slack)))
+    if slack < 1.0 { most = min(most, (after + 2.0) / (before * (1.0 - slack))) }
+  }
+
+  least <= most * (1.0 + 4.0 * F64.epsilon())
+}
+
+fn expect_terms_kept(original: [Line], draft: [Line]) {
+  expect draft.size == original.size
+  for i, was in original {
+    expect draft[i]
+      == if was.is_locked { was } else { Line { ..was, unit_price: draft[i].unit_price } }
+    expect draft[i].unit_price.units.sign() == was.unit_price.units.sign()
+  }
+}
+
+fn expect_rules_kept(lines: [Line], target: Money, options: Options) {
+  answer = solve(Context(0), lines, target, options) catch _ {
+    expect Engine.total.calls.find_where(call => call.result == some(none))
+      == Engine.total.calls.size - 1
+    return
+  }
+
+  priced = Engine.total.calls.map(call => Invoice {
+    lines: call.args.lines,
+    total: (call.result else none) else panic("the engine's failure was hidden"),
+  })
+
+  expect answer.engine_calls == priced.size and priced.size <= options.max_engine_calls
+  expect not answer.is_cut_short or priced.size == options.max_engine_calls
+  for each in priced {
+    expect_terms_kept(lines, each.lines)
+    expect is_in_proportion(lines, each.lines, options.max_drift)
+  }
+
+  ranked = priced.sorted_by(each => money_moved(lines, each.lines))
+  hits = ranked.filter(each => each.total == target)
+  match answer.outcome {
+    :exact(found) => expect hits.first() == found
+    :nearest(sides) => {
+      expect hits.is_empty()
+      highest_below = priced.map(each => each.total).filter(total => total < target).max()
+      lowest_above = priced.map(each => each.total).filter(total => total > target).min()
+      expect sides.below == ranked.first_where(each => each.total == highest_below)
+      expect sides.above == ranked.first_where(each => each.total == lowest_above)
+    }
+  }
+}
+
+test "the rules hold for any input at all" (
+  rules: Rules,
+  lines: List<Line>,
+  target: Money,
+  options: Options,
+) {
+  with Engine = FakeEngine { rules } { expect_rules_kept(lines, target, options) }
+}
+
+const usual_quantities: [Quantity; 10] = [1, 1, 2, 3, 7, 12, 0.25, 2.375, 144, -1]
+
+fn usual_invoice(edit rng: random.Rng, size: Size) -> List<Line> {
+  List.filled_by(size, _ => {
+    cents = 1 + rng.below(if rng.below(2) == 0 { 2_000 } else { 200_000 })
+    Line {
+      unit_price: Money.units(if rng.below(10) == 0 { -cents } else { cents }),
+      quantity: usual_quantities[rng.below(usual_quantities.size)],
+      tax_category: rng.below(3),
+      is_locked: rng.below(4) == 0,
+    }
+  })
+}
+
+test "the rules hold for usual invoices" (rules: Rules, seed: u64, is_rushed: Bool) {
+  var rng = random.new(seed)
+  size = 1 + rng.below(8)
+  lines = usual_invoice(edit rng, size)
+  total = total_by(rules, lines) else panic("it's small")
+  target = Money.units(total.units * (50 + rng.below(100)) / 100 + rng.below(100))
+  options = Options { max_engine_calls: if is_rushed { 1 + rng.below(60) } else { 2_000 } }
+  with Engine = FakeEngine { rules } { expect_rules_kept(lines, target, options) }
+}
+
+// Its totals have nothing to do with the lines, so every estimate is wrong.
+type ErraticEngine { rng: random.Rng }
+
+ErraticEngine is Engine {
+  fn total(edit self, _context: Context, _lines: [Line]) -> Money? {
+    if @rng.below(500) == 0 { none } else { Money.units(@rng.below(100)) }
+  }
+}
+
+test "the rules hold for an engine that answers at random" (seed: u64) {
+  var rng = random.new(seed)
+  lines = usual_invoice(edit rng, 4)
+  with Engine = ErraticEngine { rng } { expect_rules_kept(lines, 0.50, Options {}) }
+}
+
+// The rules above would let a search find nothing. These targets are the totals of invoices a few
+// cents from a scaled one, so each can be reached.
+test "a total that's a few cents from the proportions is reached" {
+  set_time_limit(120s)
+  rules = each(Rules.all)
+  var rng = random.new(1)
+  for round in 0..200 {
+    var lines = usual_invoice(edit rng, 1 + round % 6)
+    for edit each in lines {
+      each.quantity = each.quantity.abs()
+      each.unit_price = each.unit_price.abs() + 10.00
+    }
+
+    percent = 70 + rng.below(60)
+    planted = lines.map(each => {
+      cents = each.unit_price.units * percent / 100 + rng.below(5) - 2
+      if each.is_locked { each } else { Line { ..each, unit_price: Money.units(cents) } }
+    })
+
+    target = total_by(rules, planted) else panic("it's small")
+    with Engine = FakeEngine { rules } {
+      expect solve(Context(0), lines, target, Options {}).outcome is :exact(_)
+    }
+  }
+}
+
+test "a single line's answer is the one that trying every price gives" {
+  rules = each(Rules.by_line, Rules.cash)
+  quantity = each(usual_quantities[..8])
+  category = each(0..3)
+  totals = List.filled_by(2_000, i => {
+    total_by(rules, [line(quantity, Money.units(i + 1), category)]) else panic("it's small")
+  })
+
+  for cents in 300..340 {
+    target = Money.units(cents)
+    with Engine = FakeEngine { rules } {
+      match solve(Context(0), [line(quantity, 2.00, category)], target, Options {}).outcome {
+        :exact(_) => expect totals.has(target)
+        :nearest(sides) => {
+          expect not totals.has(target)
+          expect sides.below?.total == totals.filter(total => total < target).max()
+          expect sides.above?.total == totals.filter(total => total > target).min()
+        }
+      }
+    }
+  }
+}
