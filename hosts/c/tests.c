@@ -117,10 +117,24 @@ static void test_threads_keep_their_own_contexts(void) {
   for (int i = 0; i < 4; i++) EXPECT(pthread_join(threads[i], NULL) == 0);
 }
 
+static void test_largest_invoice(void) {
+  backsolve_Line *many = calloc(backsolve_max_lines, sizeof *many);
+  EXPECT(many);
+  for (int64_t i = 0; i < backsolve_max_lines; i++) {
+    many[i] = (backsolve_Line){.quantity = (1 + i % 37) * UNIT,
+                               .unit_price = 100 + i * 7919 % 90000,
+                               .tax_category = i % MX_CATEGORY_COUNT,
+                               .is_locked = i % 10 == 0};
+  }
+  expect_exact(&inland, (backsolve_LineSlice){many, backsolve_max_lines}, 1000000000001);
+  free(many);
+}
+
 int main(void) {
   test_nearest_on_either_side();
   test_engine_failure();
   test_arguments_out_of_range();
   test_threads_keep_their_own_contexts();
+  test_largest_invoice();
   return 0;
 }
