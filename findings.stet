@@ -1,6 +1,6 @@
 // Keeps the best of the invoices that the engine has priced.
 
-import ./invoice { Line, Money, adjustment }
+import ./invoice { Line, Money, adjustment, money_moved }
 
 // Some lines, and the total in cents that the engine returned for them.
 pub data Invoice { lines: List<Line>, total: Money }
@@ -10,14 +10,49 @@ pub data Nearest { below: Invoice?, above: Invoice? }
 
 pub type Outcome = exact(Invoice) | nearest(Nearest)
 
-pub data Findings { exact: Invoice? = none, below: Invoice? = none, above: Invoice? = none }
+pub type Findings {
+  pub readonly target: Money,
+  pub readonly exact: Invoice? = none,
+  pub readonly below: Invoice? = none,
+  pub readonly above: Invoice? = none,
+}
+  claim if @exact is some(found) { found.total == @target }
+  claim if @below is some(found) { found.total < @target }
+  claim if @above is some(found) { found.total > @target }
 
-pub fn Findings.record(edit self, original: [Line], target: Money, take priced: Invoice) {
-  if priced.total == target {
-    if beats(priced, @exact, original, target) { @exact = priced }
-  } else if priced.total < target {
-    if beats(priced, @below, original, target) { @below = priced }
-  } else if beats(priced, @above, original, target) {
+pub fn Findings.new(target: Money) -> Findings { Findings { target } }
+
+pub spec fn Findings.is_empty(self) -> Bool { @exact is none and @below is none and @above is none }
+
+// What's kept is at least as good as this draft, which came to `total`.
+pub spec fn Findings.covers(self, original: [Line], draft: [Line], total: Money) -> Bool {
+  opaque
+  if total == @target {
+    @exact is some(best) and money_moved(original, best.lines) <= money_moved(original, draft)
+  } else if total < @target {
+    @below is some(best) and total <= best.total
+  } else {
+    @above is some(best) and total >= best.total
+  }
+}
+
+pub fn Findings.record(edit self, original: [Line], take priced: Invoice) {
+  claim @target == old @target and not @is_empty()
+  claim @covers(original, priced.lines, priced.total)
+
+  // Only this invoice can take another's place, and only one that it's at least as good as.
+  claim @exact == old @exact or @exact == priced
+  claim @below == old @below or @below == priced
+  claim @above == old @above or @above == priced
+  claim every draft: List<Line>, total: Money {
+    if (old self).covers(original, draft, total) { @covers(original, draft, total) }
+  }
+
+  if priced.total == @target {
+    if beats(priced, @exact, original, @target) { @exact = priced }
+  } else if priced.total < @target {
+    if beats(priced, @below, original, @target) { @below = priced }
+  } else if beats(priced, @above, original, @target) {
     @above = priced
   }
 }
@@ -36,6 +71,6 @@ fn beats(priced: Invoice, held: Invoice?, original: [Line], target: Money) -> Bo
 }
 
 pub fn Findings.outcome(take self) -> Outcome {
-  Findings { exact, below, above } = take self
+  Findings { exact, below, above, .. } = take self
   if exact is some(found) { :exact(found) } else { :nearest(Nearest { below, above }) }
 }

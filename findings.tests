@@ -7,8 +7,8 @@ fn priced(unit_price: Price, total: Money) -> Invoice {
 // The original price is 10.00, and the target is 20.00.
 fn outcome_of(invoices: [Invoice]) -> Outcome {
   original = priced(10.00, 11.60).lines
-  var findings = Findings {}
-  for each in invoices { findings.record(original, 20.00, each) }
+  var findings = Findings(20.00)
+  for each in invoices { findings.record(original, each) }
   findings.outcome()
 }
 

@@ -82,6 +82,7 @@ pub spec fn keeps_terms(original: [Line], draft: [Line]) -> Bool {
 // doesn't cancel a cut on another.
 pub fn adjustment(original: [Line], draft: [Line]) -> i128 {
   require draft.size == original.size
+  claim result == money_moved(original, draft)
 
   var sum: i128 = 0
   for i, line in original {
@@ -90,4 +91,13 @@ pub fn adjustment(original: [Line], draft: [Line]) -> i128 {
   }
 
   sum
+}
+
+// The same measure in the words of NOTES.md, for claims.
+pub spec fn money_moved(original: [Line], draft: [Line]) -> Int {
+  opaque
+  range_list(0, min(original.size, draft.size)).sum(i => {
+    moved = (draft[i].unit_price.units - original[i].unit_price.units) * original[i].quantity.units
+    max(moved, -moved)
+  })
 }
