@@ -121,6 +121,8 @@ fn consult_engine(
 
   search(adjustable_lines(lines), options.max_drift, prices => {
     invariant engine_calls <= options.max_engine_calls
+
+    // At least one call is allowed, so even a search that's cut short has something to return.
     invariant engine_calls == 0 or not findings.is_empty()
 
     if engine_calls == options.max_engine_calls { fail Stop.out_of_calls }
