@@ -130,11 +130,29 @@ static void test_largest_invoice(void) {
   free(many);
 }
 
+// The most lines, scaled from the lowest price to the highest, take the search's arithmetic furthest.
+static void test_furthest_scaling(void) {
+  backsolve_Line *many = calloc(backsolve_max_lines, sizeof *many);
+  EXPECT(many);
+  for (int64_t i = 0; i < backsolve_max_lines; i++) {
+    many[i] = (backsolve_Line){.quantity = UNIT, .unit_price = 1, .tax_category = MX_EXEMPT};
+  }
+
+  backsolve_Answer answer =
+      solve(&inland, (backsolve_LineSlice){many, backsolve_max_lines}, INT64_MAX);
+  const backsolve_Nearest *nearest = &answer.outcome.nearest;
+  EXPECT(answer.outcome.kind == backsolve_Outcome_nearest && !nearest->above.is_some);
+  EXPECT(nearest->below.is_some && nearest->below.value.total == 1000000000000000000);
+  backsolve_drop_Answer(&answer);
+  free(many);
+}
+
 int main(void) {
   test_nearest_on_either_side();
   test_engine_failure();
   test_arguments_out_of_range();
   test_threads_keep_their_own_contexts();
   test_largest_invoice();
+  test_furthest_scaling();
   return 0;
 }
