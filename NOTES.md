@@ -12,3 +12,12 @@
 4. Otherwise I get the nearest totals that my engine returned below and above the target, each with the lines that gave it.
 5. My prices stay close to their original proportions. A charge never becomes free or a discount, and a discount never becomes free or a charge.
 6. My engine is called no more often than I allowed, and never again after it fails.
+
+## Other rules
+- An unlocked line whose price or quantity is zero is left as it is.
+- A price can be negative, for a discount, and so can a quantity, for a return. Such lines are scaled by the same factor as the others, so charges and discounts that nearly cancel can both move a long way.
+- The original lines are priced first. If they already hit the target, they're the answer.
+- Once scaling finds an exact invoice, no combinations are tried, even if a less proportional invoice would need less adjustment.
+- Of two drafts with the same nearest total, the one with less adjustment is returned.
+- A side on which no total was found is empty, as when the locked lines alone come to more than the target.
+- If the engine fails on any draft, the whole call fails, and what was found before is dropped.

@@ -130,7 +130,7 @@ static void test_largest_invoice(void) {
   free(many);
 }
 
-// The most lines, scaled from the lowest price to the highest, take the search's arithmetic furthest.
+// The most lines, scaled from the lowest price to the highest, stretch the arithmetic furthest.
 static void test_furthest_scaling(void) {
   backsolve_Line *many = calloc(backsolve_max_lines, sizeof *many);
   EXPECT(many);
