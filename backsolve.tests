@@ -33,6 +33,11 @@ test "a locked line keeps its price, and the others make up for it" {
   expect exact_prices([locked(1, 100.00), line(1, 100.00)], 290.00) == some([100.00, 150.00])
 }
 
+test "a line of no units, or a free one, is left as it is while the others are scaled" {
+  lines = [line(0, 70.00), line(1, 100.00), line(3, 0)]
+  expect exact_prices(lines, 232.00) == some([70.00, 200.00, 0])
+}
+
 test "withholdings are the engine's business" {
   expect exact_prices([line(1, 9_000.00, fees)], 9_533.33) == some([10_000.00])
 }

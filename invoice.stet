@@ -66,13 +66,15 @@ pub fn reprice(lines: [Line], prices: [Cents]) -> List<Line> {
   draft
 }
 
-// The draft has the same lines in the same order. Only unlocked prices differ, and not in sign.
+// The draft has the same lines in the same order. Only the prices of unlocked lines that have some
+// units differ, and not in sign.
 pub spec fn keeps_terms(original: [Line], draft: [Line]) -> Bool {
   draft.size == original.size and every i in 0..original.size {
     draft[i].quantity == original[i].quantity
       and draft[i].tax_category == original[i].tax_category
       and draft[i].is_locked == original[i].is_locked
       and (not original[i].is_locked or draft[i].unit_price == original[i].unit_price)
+      and (original[i].quantity != 0 or draft[i].unit_price == original[i].unit_price)
       and (draft[i].unit_price > 0) == (original[i].unit_price > 0)
       and (draft[i].unit_price < 0) == (original[i].unit_price < 0)
   }

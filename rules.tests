@@ -37,8 +37,8 @@ fn is_in_proportion(original: [Line], draft: [Line], drift: Drift) -> Bool {
 fn expect_terms_kept(original: [Line], draft: [Line]) {
   expect draft.size == original.size
   for i, was in original {
-    expect draft[i]
-      == if was.is_locked { was } else { Line { ..was, unit_price: draft[i].unit_price } }
+    is_fixed = was.is_locked or was.quantity == 0
+    expect draft[i] == if is_fixed { was } else { Line { ..was, unit_price: draft[i].unit_price } }
     expect draft[i].unit_price.units.sign() == was.unit_price.units.sign()
   }
 }
