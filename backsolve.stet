@@ -3,7 +3,7 @@
 import ./findings { Findings, Invoice, Outcome }
 import ./invoice { Line, Money, adjustable_lines, keeps_terms, max_lines, money_moved, reprice }
 import ./search { Drift, search }
-import ./trial { Stop }
+import ./pricer { Pricer, Request, calls_made, was_priced }
 
 // Whatever the caller's engine needs besides the lines. The library only hands it back.
 pub foreign type Context
@@ -15,7 +15,7 @@ pub port Engine {
   total(context: Context, lines: [Line]) readonly -> Money?
 }
 
-claim never uses Engine.total except [solve]
+claim never uses Engine.total except [Pricer.miss_of]
 
 pub type CallLimit = Int where it >= 1
 
@@ -55,15 +55,15 @@ export fn solve(context: Context, lines: [Line], target: Money, options: Options
   }
 
   // So does every draft that the engine sees.
-  claim before Engine.total(_, draft) { keeps_terms(lines, draft) }
+  claim every call in calls_made() { keeps_terms(lines, call.draft) }
 
   // No draft that the engine priced is better than the answer.
   claim if succeeds {
-    every Engine.total(_, draft) returned reply {
-      if reply is some(total) {
+    every call in calls_made() {
+      if call.reply is some(total) {
         match result.outcome {
           :exact(found) => if total == target {
-            money_moved(lines, found.lines) <= money_moved(lines, draft)
+            money_moved(lines, found.lines) <= money_moved(lines, call.draft)
           }
           :nearest(sides) => (sides.below is some(below) and total <= below.total)
             or (sides.above is some(above) and total >= above.total)
@@ -72,72 +72,27 @@ export fn solve(context: Context, lines: [Line], target: Money, options: Options
     }
   }
 
-  // An answer takes no more engine calls than were allowed.
-  claim if succeeds {
-    Engine.total.calls.size == result.engine_calls <= options.max_engine_calls
-  }
-
+  // The engine is called no more often than was allowed, however the call ends.
+  claim calls_made().size <= options.max_engine_calls
+  claim if succeeds { result.engine_calls == calls_made().size }
   claim if succeeds and result.is_cut_short { result.engine_calls == options.max_engine_calls }
 
-  // Only the engine can make this fail.
-  claim if fails { Engine.total returned none }
+  // This fails if the engine does, and only then. An engine that has failed isn't called again.
+  claim fails == any call in calls_made() { call.reply is none }
+  claim every i, call in calls_made() { call.reply is not none or i == calls_made().size - 1 }
 
-  var findings = Findings(target), engine_calls = 0, is_cut_short = false
-  consult_engine(context, lines, target, options, edit findings, edit engine_calls) catch stop {
-    match stop {
-      :out_of_calls => is_cut_short = true
-      :engine_failed => fail Problem.engine_failed
-    }
+  var pricer = Pricer(Request { context, lines, max_calls: options.max_engine_calls }, target)
+  search(adjustable_lines(lines), options.max_drift, edit pricer) catch _ {}  // See `pricer.stop`.
+  if pricer.stop == :engine_failed { fail Problem.engine_failed }
+
+  Answer {
+    engine_calls: pricer.call_count,
+    is_cut_short: pricer.stop == :out_of_calls,
+    outcome: pricer.findings.outcome(),
   }
-
-  Answer { outcome: findings.outcome(), engine_calls, is_cut_short }
-}
-
-// Runs the search, puts each of its proposals to the engine, and records what the engine says.
-fn consult_engine(
-  context: Context,
-  lines: [Line],
-  target: Money,
-  options: Options,
-  edit findings: Findings,
-  edit engine_calls: Int,
-) fails Stop {
-  proved require findings.is_empty() and findings.target == target and engine_calls == 0
-
-  // The prover also takes these as what holds each time around the search's loops.
-  claim engine_calls == Engine.total.calls.size
-  claim engine_calls <= options.max_engine_calls
-  claim before Engine.total(_, draft) { keeps_terms(lines, draft) }
-  claim if fails :out_of_calls { engine_calls == options.max_engine_calls }
-  claim findings.target == target
-  claim if findings.exact is some(found) { is_genuine(found, lines) }
-  claim if findings.below is some(found) { is_genuine(found, lines) }
-  claim if findings.above is some(found) { is_genuine(found, lines) }
-  claim fails :engine_failed or not findings.is_empty()
-  claim if fails :engine_failed { Engine.total returned none }
-  claim every Engine.total(_, draft) returned reply {
-    if reply is some(total) { findings.covers(lines, draft, total) }
-  }
-
-  search(adjustable_lines(lines), options.max_drift, prices => {
-    invariant engine_calls <= options.max_engine_calls
-
-    // At least one call is allowed, so even a search that's cut short has something to return.
-    invariant engine_calls == 0 or not findings.is_empty()
-
-    if engine_calls == options.max_engine_calls { fail Stop.out_of_calls }
-    draft = reprice(lines, prices)
-    engine_calls += 1
-    total = Engine.total(context, draft) else fail Stop.engine_failed
-    findings.record(lines, Invoice { lines: draft, total })
-    i128(total.units) - target.units
-  })
 }
 
 // The invoice keeps the original's terms, and the engine returned its total for its lines.
 spec fn is_genuine(invoice: Invoice, original: [Line]) -> Bool {
-  keeps_terms(original, invoice.lines)
-    and any Engine.total(_, draft) returned reply {
-      draft == invoice.lines and reply == invoice.total
-    }
+  keeps_terms(original, invoice.lines) and was_priced(invoice, calls_made())
 }

@@ -69,6 +69,7 @@ pub fn reprice(lines: [Line], prices: [Cents]) -> List<Line> {
 // The draft has the same lines in the same order. Only the prices of unlocked lines that have some
 // units differ, and not in sign.
 pub spec fn keeps_terms(original: [Line], draft: [Line]) -> Bool {
+  opaque
   draft.size == original.size and every i in 0..original.size {
     draft[i].quantity == original[i].quantity
       and draft[i].tax_category == original[i].tax_category

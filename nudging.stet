@@ -4,7 +4,8 @@
 // asks only about combinations that look promising. An estimate never stands in for a total.
 
 import ./invoice { Adjustable, Cents }
-import ./trial { Band, Miss, Stop, Trial }
+import ./pricer { Pricer }
+import ./trial { Band, Trial }
 
 // These bound the work that's done between engine calls.
 const max_levers = 16
@@ -38,16 +39,13 @@ fn Experience.is_promising(self, estimate: F64) -> Bool {
 
 // Works outward from `start`, by the number of cents changed. Once a combination is exact, it still
 // tries the others of that size, since one of them may need less adjustment.
-pub fn nudge(
-  lines: [Adjustable],
-  start: Trial,
-  bands: [Band],
-  miss_of: fn([Cents]) -> Miss fails Stop,
-) {
+pub fn nudge(lines: [Adjustable], start: Trial, bands: [Band], edit pricer: Pricer) {
+  claim pricer.follows(old pricer)
+
   if start.miss == 0 { return }
 
   var levers = List<Lever>()
-  for line in choose_lines(lines) { levers.push(measure(line, start, bands[line], miss_of)) }
+  for line in choose_lines(lines) { levers.push(measure(line, start, bands[line], edit pricer)) }
 
   var experience = Experience {}, is_exact = false, allowance = max_combinations, size = 0
   var ring: List<Combination> = [Combination { nudges: [], estimate: F64(start.miss) }]
@@ -59,7 +57,7 @@ pub fn nudge(
     for combination in ring {
       // Every single cent is tried, which shows how far the estimates can be trusted.
       if size > 1 and not experience.is_promising(combination.estimate) { continue }
-      miss = miss_of(nudged(start.prices, levers, combination))
+      miss = pricer.miss_of(nudged(start.prices, levers, combination))
       experience.note(combination.estimate, F64(miss))
       if miss == 0 { is_exact = true }
     }
@@ -84,7 +82,9 @@ fn choose_lines(lines: [Adjustable]) -> List<Size> {
   ranked.first_items(max_levers).map(((_, i)) => i)
 }
 
-fn measure(line: Size, start: Trial, band: Band, miss_of: fn([Cents]) -> Miss fails Stop) -> Lever {
+fn measure(line: Size, start: Trial, band: Band, edit pricer: Pricer) -> Lever {
+  claim pricer.follows(old pricer)
+
   room_down = start.prices[line] - band.low
   room_up = band.high - start.prices[line]
   change = if room_up >= room_down {
@@ -95,7 +95,7 @@ fn measure(line: Size, start: Trial, band: Band, miss_of: fn([Cents]) -> Miss fa
 
   var prices = copy start.prices
   prices[line] += change
-  effect = F64(miss_of(prices) - start.miss) / F64(change)
+  effect = F64(pricer.miss_of(prices) - start.miss) / F64(change)
   Lever { line, room_down, room_up, effect }
 }
 

@@ -1,7 +1,8 @@
 // Scales prices up or down together, until the total crosses the target.
 
 import ./invoice { Cents }
-import ./trial { Band, Miss, Stop, Trial }
+import ./pricer { Pricer }
+import ./trial { Band, Trial }
 
 // The scaled prices, laid out so that each position differs from the next by at most one cent on
 // one line. The highest price that can move is the `lead`, and sets the factor. At position
@@ -25,7 +26,9 @@ fn Path.prices_at(self, position: Int) -> List<Cents> {
 
 // Returns the scaled prices that came nearest where the total crosses the target, or `start` if no
 // crossing was nearer than that. Each price stays in its band.
-pub fn scale(take start: Trial, bands: [Band], miss_of: fn([Cents]) -> Miss fails Stop) -> Trial {
+pub fn scale(take start: Trial, bands: [Band], edit pricer: Pricer) -> Trial {
+  claim pricer.follows(old pricer)
+
   if start.miss == 0 { return start }
 
   movable = List.filled_by(bands.size, i => i).filter(i => bands[i].low < bands[i].high)
@@ -38,7 +41,7 @@ pub fn scale(take start: Trial, bands: [Band], miss_of: fn([Cents]) -> Miss fail
   // withholding. So the likelier way is only tried first.
   var best = copy start
   for end in if start.miss < 0 { [top, bottom] } else { [bottom, top] } {
-    found = find_crossing(path, start, end, miss_of) else continue
+    found = find_crossing(path, start, end, edit pricer) else continue
     if found.miss.abs() < best.miss.abs() { best = found }
     if best.miss == 0 { break }
   }
@@ -50,20 +53,17 @@ pub fn scale(take start: Trial, bands: [Band], miss_of: fn([Cents]) -> Miss fail
 const telling_change = 1_000_000
 
 // Strides from the path's origin toward `end`, further each time, until it reaches the target.
-fn find_crossing(
-  path: Path,
-  start: Trial,
-  end: Int,
-  miss_of: fn([Cents]) -> Miss fails Stop,
-) -> Trial? {
+fn find_crossing(path: Path, start: Trial, end: Int, edit pricer: Pricer) -> Trial? {
+  claim pricer.follows(old pricer)
+
   origin = path.origin()
   var near = Point { position: origin, trial: start }, stride = path.base.size
   while near.position != end {
     position = if end > origin { min(origin + stride, end) } else { max(origin - stride, end) }
     prices = path.prices_at(position)
-    miss = miss_of(prices)
+    miss = pricer.miss_of(prices)
     far = Point { position, trial: Trial { prices, miss } }
-    if miss.sign() != start.miss.sign() { return bisect(path, near, far, miss_of) }
+    if miss.sign() != start.miss.sign() { return bisect(path, near, far, edit pricer) }
 
     // Going on the wrong way would only hand the engine prices large enough to overflow it.
     has_gone_far = stride >= max(path.lead, telling_change) * path.base.size
@@ -78,12 +78,9 @@ fn find_crossing(
 
 // Narrows a stretch that falls short of the target at one end, and reaches it at the other, to one
 // cent on one line. It goes on past an exact total, since prices nearer the start may be exact too.
-fn bisect(
-  path: Path,
-  take short: Point,
-  take reached: Point,
-  miss_of: fn([Cents]) -> Miss fails Stop,
-) -> Trial {
+fn bisect(path: Path, take short: Point, take reached: Point, edit pricer: Pricer) -> Trial {
+  claim pricer.follows(old pricer)
+
   var near = short, far = reached
   while (far.position - near.position).abs() > 1 {
     position = near.position + (far.position - near.position) / 2
@@ -93,7 +90,7 @@ fn bisect(
     } else if prices == far.trial.prices {
       far.trial.miss
     } else {
-      miss_of(prices)
+      pricer.miss_of(prices)
     }
 
     middle = Point { position, trial: Trial { prices, miss } }

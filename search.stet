@@ -2,21 +2,25 @@
 
 import ./invoice { Adjustable, Cents, max_cents }
 import ./nudging { nudge }
+import ./pricer { Pricer }
 import ./scaling { scale }
-import ./trial { Band, Miss, Stop, Trial }
+import ./trial { Band, Trial }
 
 // In hundredths of a percent.
 pub type Drift = Int where 0 <= it <= 10_000
 
-pub fn search(lines: [Adjustable], drift: Drift, miss_of: fn([Cents]) -> Miss fails Stop) {
+pub fn search(lines: [Adjustable], drift: Drift, edit pricer: Pricer) {
+  claim pricer.follows(old pricer) and pricer.call_count > 0
+
   prices = lines.map(line => line.cents)
-  miss = miss_of(prices)
-  scaled = scale(Trial { prices, miss }, lines.map(_ => Band { low: 1, high: max_cents }), miss_of)
+  miss = pricer.miss_of(prices)
+  scaled =
+    scale(Trial { prices, miss }, lines.map(_ => Band { low: 1, high: max_cents }), edit pricer)
 
   // These prices keep the proportions, so all that follows stays near them.
   bands = scaled.prices.map(cents => band_around(cents, drift))
-  refined = scale_lighter_lines(lines, scaled, bands, miss_of)
-  nudge(lines, refined, bands, miss_of)
+  refined = scale_lighter_lines(lines, scaled, bands, edit pricer)
+  nudge(lines, refined, bands, edit pricer)
 }
 
 // A scaled price may be a cent above its exact share, so the drift is taken on one cent less.
@@ -32,8 +36,10 @@ fn scale_lighter_lines(
   lines: [Adjustable],
   take start: Trial,
   bands: [Band],
-  miss_of: fn([Cents]) -> Miss fails Stop,
+  edit pricer: Pricer,
 ) -> Trial {
+  claim pricer.follows(old pricer)
+
   var best = start, heaviest = heaviest_up_to(lines, Int.max_value())
   while best.miss != 0 and heaviest is some(held) {
     limit = held / 2
@@ -45,7 +51,7 @@ fn scale_lighter_lines(
       }
     })
 
-    best = scale(best, free, miss_of)
+    best = scale(best, free, edit pricer)
     heaviest = heaviest_up_to(lines, limit)
   }
 

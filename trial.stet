@@ -1,5 +1,4 @@
-// What the stages of the search have in common. None of them can reach the engine or the answer:
-// they propose prices to a function, `miss_of`, and are told how far off the total was.
+// What the stages of the search have in common.
 
 import ./invoice { Cents }
 
@@ -11,6 +10,3 @@ pub data Trial { prices: List<Cents>, miss: Miss }
 
 // The prices that one line may be given.
 pub data Band { low: Cents, high: Cents } where low <= high
-
-// Why `miss_of` ends a search early.
-pub type Stop = out_of_calls | engine_failed

@@ -1,0 +1,85 @@
+// Stands between the search and the engine. The search can only propose prices to a Pricer and be
+// told how far off the total was, so the rules that are claimed here hold whatever it proposes.
+
+import ./backsolve { CallLimit, Context, Engine }
+import ./findings { Findings, Invoice, Outcome }
+import ./invoice { Cents, Line, Money, keeps_terms, reprice }
+import ./trial { Miss }
+
+// Why a search ends early.
+pub type Stop = out_of_calls | engine_failed
+
+// What the caller asked for.
+pub data Request { context: Context, lines: [Line], max_calls: CallLimit }
+
+pub spec data Call { draft: List<Line>, reply: Money? }
+
+// The calls of the engine, in order, by the function whose claim this is used in.
+pub spec fn calls_made() -> [Call] {
+  Engine.total.calls.map(call => Call { draft: call.args.lines, reply: call.result else none })
+}
+
+pub type Pricer {
+  pub readonly request: Request,
+  pub readonly findings: Findings,
+  pub readonly call_count: Int = 0,
+  // Once this is set, the engine isn't called again, even if the search carries on.
+  pub readonly stop: Stop? = none,
+  // Every call of the engine so far. It's only for proofs, and isn't stored.
+  pub readonly history: ProofOnly<List<Call>> = proof_only([]),
+}
+  claim @call_count == @history.size <= @request.max_calls
+  claim if @stop == :out_of_calls { @call_count == @request.max_calls }
+  claim every call in @history { keeps_terms(@request.lines, call.draft) }
+
+  // Only the last call can have failed.
+  claim if @stop == :engine_failed { @call_count > 0 }
+  claim every i, call in @history {
+    (call.reply is none) == (@stop == :engine_failed and i == @call_count - 1)
+  }
+
+  // What's kept came from the engine, and nothing that came from the engine is better.
+  claim if @findings.exact is some(found) { was_priced(found, @history) }
+  claim if @findings.below is some(found) { was_priced(found, @history) }
+  claim if @findings.above is some(found) { was_priced(found, @history) }
+  claim every call in @history {
+    if call.reply is some(total) { @findings.covers(@request.lines, call.draft, total) }
+  }
+
+pub spec fn was_priced(invoice: Invoice, history: [Call]) -> Bool {
+  any call in history { call.draft == invoice.lines and call.reply == invoice.total }
+}
+
+pub fn Pricer.new(request: Request, target: Money) -> Pricer {
+  Pricer { request, findings: Findings(target) }
+}
+
+// The pricer is `before` with the engine's calls since then added. Each stage of the search claims
+// this, which lets it be proved by itself.
+pub spec fn Pricer.follows(self, before: Pricer) -> Bool {
+  identical(@request, before.request)
+    and @findings.target == before.findings.target
+    and identical(@history, before.history + calls_made())
+}
+
+// Has the engine price the lines with these prices, and returns how its total missed the target.
+pub fn Pricer.miss_of(edit self, prices: [Cents]) -> Miss fails Stop {
+  claim @follows(old self)
+  claim @call_count > 0
+  claim before Engine.total(_, draft) { keeps_terms(old @request.lines, draft) }
+
+  if @stop is none and @call_count == @request.max_calls { @stop = :out_of_calls }
+  if @stop is some(stop) { fail stop }
+
+  draft = reprice(@request.lines, prices)
+  reply = Engine.total(@request.context, draft)
+  @history = proof_only(@history + [Call { draft, reply }])
+  @call_count += 1
+  total = reply else {
+    @stop = :engine_failed
+    fail Stop.engine_failed
+  }
+
+  @findings.record(@request.lines, Invoice { lines: draft, total })
+  i128(total.units) - @findings.target.units
+}
