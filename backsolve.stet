@@ -1,5 +1,9 @@
 // Works backward from an agreed total to the prices of an invoice's lines.
 
+// A panic would abort a caller that doesn't use backsolve_TRY. This leaves only the tests of the
+// arguments' ranges, and running out of memory.
+must not panic
+
 import ./findings { Findings, Invoice, Outcome }
 import ./invoice { Line, Money, adjustable_lines, keeps_terms, max_lines, money_moved, reprice }
 import ./search { Drift, search }
@@ -42,6 +46,7 @@ export fn default_options() -> Options { Options {} }
 export fn solve(context: Context, lines: [Line], target: Money, options: Options) -> Answer
     fails Problem {
   require lines.size <= max_lines, "too many lines"
+  claim terminates
 
   // Every invoice in the answer has the total that the engine returned for those very lines, and
   // keeps the locked prices, quantities and tax categories.

@@ -1,6 +1,6 @@
 // Keeps the best of the invoices that the engine has priced.
 
-import ./invoice { Line, Money, adjustment, money_moved }
+import ./invoice { Line, Money, adjustment, max_lines, money_moved }
 
 // Some lines, and the total in cents that the engine returned for them.
 pub data Invoice { lines: List<Line>, total: Money }
@@ -24,6 +24,12 @@ pub fn Findings.new(target: Money) -> Findings { Findings { target } }
 
 pub spec fn Findings.is_empty(self) -> Bool { @exact is none and @below is none and @above is none }
 
+pub spec fn Findings.all_have_size(self, size: Int) -> Bool {
+  (if @exact is some(found) { found.lines.size == size })
+    and (if @below is some(found) { found.lines.size == size })
+    and (if @above is some(found) { found.lines.size == size })
+}
+
 // What's kept is at least as good as this draft, which came to `total`.
 pub spec fn Findings.covers(self, original: [Line], draft: [Line], total: Money) -> Bool {
   opaque
@@ -37,6 +43,7 @@ pub spec fn Findings.covers(self, original: [Line], draft: [Line], total: Money)
 }
 
 pub fn Findings.record(edit self, original: [Line], take priced: Invoice) {
+  proved require priced.lines.size == original.size <= max_lines and @all_have_size(original.size)
   claim @target == old @target and not @is_empty()
   claim @covers(original, priced.lines, priced.total)
 
@@ -60,6 +67,9 @@ pub fn Findings.record(edit self, original: [Line], take priced: Invoice) {
 // Compares two invoices on the same side of the target. The nearer total wins, then the smaller
 // adjustment, and then the one that's already held.
 fn beats(priced: Invoice, held: Invoice?, original: [Line], target: Money) -> Bool {
+  proved require priced.lines.size == original.size <= max_lines
+  proved require if held is some(best) { best.lines.size == original.size }
+
   best = held else return true
   if priced.total == best.total {
     adjustment(original, priced.lines) < adjustment(original, best.lines)

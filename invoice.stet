@@ -28,18 +28,24 @@ pub data Line {
 // charge into a discount.
 pub type Cents = Int where 1 <= it <= max_cents
 
+pub type Weight = Int where it >= 1
+
 // What the search is told about a line whose price it may change.
 pub data Adjustable {
   cents: Cents,
   // The quantity in millionths, without its sign.
-  weight: Int,
+  weight: Weight,
   tax_category: Int,
 }
 
 // A free line has no proportion to keep, and a line of no units has no amount to change.
 fn Line.is_adjustable(self) -> Bool { not @is_locked and @unit_price != 0 and @quantity != 0 }
 
+pub spec fn count_adjustable(lines: [Line]) -> Int { lines.count(line => line.is_adjustable()) }
+
 pub fn adjustable_lines(lines: [Line]) -> List<Adjustable> {
+  claim result.size == count_adjustable(lines)
+
   lines.filter(line => line.is_adjustable()).map(line => Adjustable {
     cents: line.unit_price.units.abs(),
     weight: line.quantity.units.abs(),
@@ -49,11 +55,14 @@ pub fn adjustable_lines(lines: [Line]) -> List<Adjustable> {
 
 // Returns the lines with new prices. `prices` has one for each of `adjustable_lines(lines)`.
 pub fn reprice(lines: [Line], prices: [Cents]) -> List<Line> {
-  claim keeps_terms(lines, result)
+  proved require prices.size == count_adjustable(lines)
+  claim result.size == lines.size and keeps_terms(lines, result)
 
   var draft = List<Line>(), used = 0
   draft.reserve(lines.size)
-  for line in lines {
+  for at, line in lines {
+    invariant used == count_adjustable(lines[..at])
+
     if line.is_adjustable() {
       cents = if line.unit_price < 0 { -prices[used] } else { prices[used] }
       draft.push(Line { ..line, unit_price: Money.units(cents) })
@@ -84,11 +93,14 @@ pub spec fn keeps_terms(original: [Line], draft: [Line]) -> Bool {
 // Returns how much money the draft moves before tax, in millionths of a cent. A rise on one line
 // doesn't cancel a cut on another.
 pub fn adjustment(original: [Line], draft: [Line]) -> i128 {
-  require draft.size == original.size
+  require draft.size == original.size <= max_lines
   claim result == money_moved(original, draft)
 
   var sum: i128 = 0
   for i, line in original {
+    // No line adds more than the largest change of price times the largest quantity.
+    invariant 0 <= sum <= i * 2 * max_cents * 1_000_000_000_000_000
+
     change = draft[i].unit_price.units - line.unit_price.units
     sum += i128(change.abs()) * line.quantity.units.abs()
   }

@@ -3,9 +3,9 @@
 // There are far too many to put to the engine, so this measures what a cent does on each line, and
 // asks only about combinations that look promising. An estimate never stands in for a total.
 
-import ./invoice { Adjustable, Cents }
+import ./invoice { Adjustable, Cents, max_cents }
 import ./pricer { Pricer }
-import ./trial { Band, Trial }
+import ./trial { Band, Trial, fits }
 
 // These bound the work that's done between engine calls.
 const max_levers = 16
@@ -14,13 +14,30 @@ const max_combinations = 200_000
 // A line's effect is measured over this many cents if its band allows, to even out the rounding.
 const probe_cents = 256
 
-// A line that's nudged, how many cents it may go each way, and how far a cent moves the total.
-type Lever { line: Size, room_down: Int, room_up: Int, effect: F64 }
+type Room = Int where 0 <= it <= max_cents
+type Change = Int where -max_cents <= it <= max_cents
 
-type Nudge { lever: Size, cents: Int }
+// A line that's nudged, how many cents it may go each way, and how far a cent moves the total.
+type Lever { line: Size, room_down: Room, room_up: Room, effect: F64 }
+
+type Nudge { lever: Size, cents: Change }
 
 // The nudges are in the levers' order, and none is zero. `estimate` is the miss that's expected.
 type Combination { nudges: List<Nudge>, estimate: F64 }
+
+// However the lever is moved from `start`, its line stays in its band.
+spec fn Lever.keeps_to(self, start: [Cents], bands: [Band]) -> Bool {
+  @line < start.size == bands.size
+    and start[@line] - @room_down == bands[@line].low
+    and start[@line] + @room_up == bands[@line].high
+}
+
+spec fn Combination.has_room(self, levers: [Lever]) -> Bool {
+  every each in @nudges {
+    each.lever < levers.size
+      and -levers[each.lever].room_down <= each.cents <= levers[each.lever].room_up
+  }
+}
 
 // What the engine's answers have shown so far: the nearest miss on each side, and the largest error
 // in an estimate.
@@ -40,24 +57,34 @@ fn Experience.is_promising(self, estimate: F64) -> Bool {
 // Works outward from `start`, by the number of cents changed. Once a combination is exact, it still
 // tries the others of that size, since one of them may need less adjustment.
 pub fn nudge(lines: [Adjustable], start: Trial, bands: [Band], edit pricer: Pricer) {
+  proved require lines.size == bands.size == pricer.request.size() and fits(start.prices, bands)
   claim pricer.follows(old pricer)
 
   if start.miss == 0 { return }
 
   var levers = List<Lever>()
-  for line in choose_lines(lines) { levers.push(measure(line, start, bands[line], edit pricer)) }
+  for line in choose_lines(lines) {
+    invariant every lever in levers { lever.keeps_to(start.prices, bands) }
+
+    levers.push(measure(line, start, bands, edit pricer))
+  }
 
   var experience = Experience {}, is_exact = false, allowance = max_combinations, size = 0
   var ring: List<Combination> = [Combination { nudges: [], estimate: F64(start.miss) }]
   experience.note(F64(start.miss), F64(start.miss))
   while not is_exact and not ring.is_empty() {
+    invariant every combination in ring { combination.has_room(levers) }
+    invariant allowance >= 0
+      and size + allowance <= max_combinations + if ring.is_empty() { 1 } else { 0 }
+    decreases max_combinations - size
+
     ring = one_cent_larger(ring, levers, allowance)
     allowance -= ring.size
     size += 1
     for combination in ring {
       // Every single cent is tried, which shows how far the estimates can be trusted.
       if size > 1 and not experience.is_promising(combination.estimate) { continue }
-      miss = pricer.miss_of(nudged(start.prices, levers, combination))
+      miss = pricer.miss_of(nudged(start.prices, proof_only(bands), levers, combination))
       experience.note(combination.estimate, F64(miss))
       if miss == 0 { is_exact = true }
     }
@@ -68,11 +95,15 @@ pub fn nudge(lines: [Adjustable], start: Trial, bands: [Band], edit pricer: Pric
 // totals together than alike ones do, so it takes one of each kind before a second of any. Beyond
 // that, smaller quantities take finer steps, and higher prices have more room.
 fn choose_lines(lines: [Adjustable]) -> List<Size> {
+  claim every line in result { line < lines.size }
+
   var positions = List.filled_by(lines.size, i => i)
   positions.sort_by(i => (lines[i].weight, -lines[i].cents))
 
   var seen = Map<(Int, Int), Int>(), ranked = List<(Int, Size)>()
   for i in positions {
+    invariant every each in ranked { each.1 < lines.size }
+
     kind = (lines[i].weight, lines[i].tax_category)
     ranked.push((seen.get(kind) else 0, i))
     seen.increment(kind)
@@ -82,9 +113,12 @@ fn choose_lines(lines: [Adjustable]) -> List<Size> {
   ranked.first_items(max_levers).map(((_, i)) => i)
 }
 
-fn measure(line: Size, start: Trial, band: Band, edit pricer: Pricer) -> Lever {
+fn measure(line: Size, start: Trial, bands: [Band], edit pricer: Pricer) -> Lever {
+  proved require line < bands.size == pricer.request.size() and fits(start.prices, bands)
   claim pricer.follows(old pricer)
+  claim if succeeds { result.keeps_to(start.prices, bands) }
 
+  band = bands[line]
   room_down = start.prices[line] - band.low
   room_up = band.high - start.prices[line]
   change = if room_up >= room_down {
@@ -101,7 +135,11 @@ fn measure(line: Size, start: Trial, band: Band, edit pricer: Pricer) -> Lever {
 
 // Returns the combinations that change one cent more than those in `ring`, up to `limit` of them.
 // Only the last nudge grows, or a later lever joins, so no combination is made twice.
-fn one_cent_larger(ring: [Combination], levers: [Lever], limit: Int) -> List<Combination> {
+fn one_cent_larger(ring: [Combination], levers: [Lever], limit: Size) -> List<Combination> {
+  proved require every smaller in ring { smaller.has_room(levers) }
+  claim result.size <= limit
+  claim every combination in result { combination.has_room(levers) }
+
   var larger = List<Combination>()
   for smaller in ring {
     last = smaller.nudges.last() else Nudge { lever: 0, cents: 0 }
@@ -123,8 +161,21 @@ fn one_cent_larger(ring: [Combination], levers: [Lever], limit: Int) -> List<Com
   larger
 }
 
-fn nudged(start: [Cents], levers: [Lever], combination: Combination) -> List<Cents> {
+fn nudged(
+  start: [Cents],
+  bands: ProofOnly<List<Band>>,
+  levers: [Lever],
+  combination: Combination,
+) -> List<Cents> {
+  proved require fits(start, bands) and combination.has_room(levers)
+  proved require every lever in levers { lever.keeps_to(start, bands) }
+  claim fits(result, bands)
+
   var prices = copy start
-  for each in combination.nudges { prices[levers[each.lever].line] += each.cents }
+  for each in combination.nudges {
+    line = levers[each.lever].line
+    prices[line] = start[line] + each.cents
+  }
+
   prices
 }

@@ -3,7 +3,7 @@
 
 import ./backsolve { CallLimit, Context, Engine }
 import ./findings { Findings, Invoice, Outcome }
-import ./invoice { Cents, Line, Money, keeps_terms, reprice }
+import ./invoice { Cents, Line, Money, count_adjustable, keeps_terms, max_lines, reprice }
 import ./trial { Miss }
 
 // Why a search ends early.
@@ -11,6 +11,10 @@ pub type Stop = out_of_calls | engine_failed
 
 // What the caller asked for.
 pub data Request { context: Context, lines: [Line], max_calls: CallLimit }
+  where lines.size <= max_lines
+
+// How many prices the search has to propose.
+pub spec fn Request.size(self) -> Int { count_adjustable(@lines) }
 
 pub spec data Call { draft: List<Line>, reply: Money? }
 
@@ -39,6 +43,7 @@ pub type Pricer {
   }
 
   // What's kept came from the engine, and nothing that came from the engine is better.
+  claim @findings.all_have_size(@request.lines.size)
   claim if @findings.exact is some(found) { was_priced(found, @history) }
   claim if @findings.below is some(found) { was_priced(found, @history) }
   claim if @findings.above is some(found) { was_priced(found, @history) }
@@ -64,6 +69,7 @@ pub spec fn Pricer.follows(self, before: Pricer) -> Bool {
 
 // Has the engine price the lines with these prices, and returns how its total missed the target.
 pub fn Pricer.miss_of(edit self, prices: [Cents]) -> Miss fails Stop {
+  proved require prices.size == @request.size()
   claim @follows(old self)
   claim @call_count > 0
   claim before Engine.total(_, draft) { keeps_terms(old @request.lines, draft) }

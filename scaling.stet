@@ -1,20 +1,25 @@
 // Scales prices up or down together, until the total crosses the target.
 
-import ./invoice { Cents }
+import ./invoice { Cents, max_cents, max_lines }
 import ./pricer { Pricer }
-import ./trial { Band, Trial }
+import ./trial { Band, Trial, fits }
 
 // The scaled prices, laid out so that each position differs from the next by at most one cent on
 // one line. The highest price that can move is the `lead`, and sets the factor. At position
 // `cents * base.size` the lead is at `cents`, and from there the lines take turns to move to the
 // factor at which it's one cent more.
 type Path { base: [Cents], bands: [Band], lead: Cents }
+  where 1 <= base.size <= max_lines and bands.size == base.size
 
-type Point { position: Int, trial: Trial }
+type Position = Int where 0 <= it <= max_cents * max_lines
 
-fn Path.origin(self) -> Int { @lead * @base.size }
+type Point { position: Position, trial: Trial }
 
-fn Path.prices_at(self, position: Int) -> List<Cents> {
+fn Path.origin(self) -> Position { @lead * @base.size }
+
+fn Path.prices_at(self, position: Position) -> List<Cents> {
+  claim fits(result, @bands)
+
   lead_cents = position / @base.size
   moved_on = position % @base.size
   List.filled_by(@base.size, i => {
@@ -27,7 +32,9 @@ fn Path.prices_at(self, position: Int) -> List<Cents> {
 // Returns the scaled prices that came nearest where the total crosses the target, or `start` if no
 // crossing was nearer than that. Each price stays in its band.
 pub fn scale(take start: Trial, bands: [Band], edit pricer: Pricer) -> Trial {
+  proved require bands.size == pricer.request.size() and fits(start.prices, bands)
   claim pricer.follows(old pricer)
+  claim if succeeds { fits(result.prices, bands) }
 
   if start.miss == 0 { return start }
 
@@ -53,12 +60,18 @@ pub fn scale(take start: Trial, bands: [Band], edit pricer: Pricer) -> Trial {
 const telling_change = 1_000_000
 
 // Strides from the path's origin toward `end`, further each time, until it reaches the target.
-fn find_crossing(path: Path, start: Trial, end: Int, edit pricer: Pricer) -> Trial? {
+fn find_crossing(path: Path, start: Trial, end: Position, edit pricer: Pricer) -> Trial? {
+  proved require path.bands.size == pricer.request.size() and fits(start.prices, path.bands)
   claim pricer.follows(old pricer)
+  claim if succeeds and result is some(found) { fits(found.prices, path.bands) }
 
   origin = path.origin()
   var near = Point { position: origin, trial: start }, stride = path.base.size
   while near.position != end {
+    invariant fits(near.trial.prices, path.bands)
+    invariant 1 <= stride <= 4 * max_cents * max_lines
+    decreases 4 * max_cents * max_lines - stride
+
     position = if end > origin { min(origin + stride, end) } else { max(origin - stride, end) }
     prices = path.prices_at(position)
     miss = pricer.miss_of(prices)
@@ -70,6 +83,7 @@ fn find_crossing(path: Path, start: Trial, end: Int, edit pricer: Pricer) -> Tri
     if has_gone_far and miss.abs() >= start.miss.abs() { return none }
 
     near = far
+    if position == end { break }  // Another stride isn't needed, and might not fit in an Int.
     stride *= 4
   }
 
@@ -79,7 +93,10 @@ fn find_crossing(path: Path, start: Trial, end: Int, edit pricer: Pricer) -> Tri
 // Narrows a stretch that falls short of the target at one end, and reaches it at the other, to one
 // cent on one line. It goes on past an exact total, since prices nearer the start may be exact too.
 fn bisect(path: Path, take short: Point, take reached: Point, edit pricer: Pricer) -> Trial {
+  proved require path.bands.size == pricer.request.size()
+  proved require fits(short.trial.prices, path.bands) and fits(reached.trial.prices, path.bands)
   claim pricer.follows(old pricer)
+  claim if succeeds { fits(result.prices, path.bands) }
 
   var near = short, far = reached
   while (far.position - near.position).abs() > 1 {

@@ -10,3 +10,9 @@ pub data Trial { prices: List<Cents>, miss: Miss }
 
 // The prices that one line may be given.
 pub data Band { low: Cents, high: Cents } where low <= high
+
+// There's a price for each band, and it's in that band.
+pub spec fn fits(prices: [Cents], bands: [Band]) -> Bool {
+  prices.size == bands.size
+    and every i in 0..bands.size { bands[i].low <= prices[i] <= bands[i].high }
+}
