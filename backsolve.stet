@@ -6,7 +6,8 @@ must not panic
 
 import ./findings { Findings, Invoice, Outcome }
 import ./invoice { Line, Money, adjustable_lines, keeps_terms, max_lines, money_moved, reprice }
-import ./search { Drift, search }
+import ./proportions { Drift, keeps_proportions }
+import ./search { search }
 import ./pricer { Pricer, Request, calls_made, was_priced }
 
 // Whatever the caller's engine needs besides the lines. The library only hands it back.
@@ -49,18 +50,24 @@ export fn solve(context: Context, lines: [Line], target: Money, options: Options
   claim terminates
 
   // Every invoice in the answer has the total that the engine returned for those very lines, and
-  // keeps the locked prices, quantities and tax categories.
+  // keeps the locked prices, quantities and tax categories, and the other prices' proportions.
   claim if succeeds {
+    drift = options.max_drift
     match result.outcome {
-      :exact(found) => found.total == target and is_genuine(found, lines)
+      :exact(found) => found.total == target and is_genuine(found, lines, drift)
       :nearest(sides) => (sides.below is not none or sides.above is not none)
-        and (if sides.below is some(below) { below.total < target and is_genuine(below, lines) })
-        and (if sides.above is some(above) { above.total > target and is_genuine(above, lines) })
+        and (if sides.below is some(below) {
+          below.total < target and is_genuine(below, lines, drift)
+        })
+        and (if sides.above is some(above) {
+          above.total > target and is_genuine(above, lines, drift)
+        })
     }
   }
 
   // So does every draft that the engine sees.
   claim every call in calls_made() { keeps_terms(lines, call.draft) }
+  claim every call in calls_made() { keeps_proportions(lines, call.draft, options.max_drift) }
 
   // No draft that the engine priced is better than the answer.
   claim if succeeds {
@@ -86,8 +93,11 @@ export fn solve(context: Context, lines: [Line], target: Money, options: Options
   claim fails == any call in calls_made() { call.reply is none }
   claim every i, call in calls_made() { call.reply is not none or i == calls_made().size - 1 }
 
-  var pricer = Pricer(Request { context, lines, max_calls: options.max_engine_calls }, target)
-  search(adjustable_lines(lines), options.max_drift, edit pricer) catch _ {}  // See `pricer.stop`.
+  var pricer = Pricer(
+    Request { context, lines, max_calls: options.max_engine_calls, drift: options.max_drift },
+    target,
+  )
+  search(adjustable_lines(lines), edit pricer) catch _ {}  // See `pricer.stop`.
   if pricer.stop == :engine_failed { fail Problem.engine_failed }
 
   Answer {
@@ -97,7 +107,9 @@ export fn solve(context: Context, lines: [Line], target: Money, options: Options
   }
 }
 
-// The invoice keeps the original's terms, and the engine returned its total for its lines.
-spec fn is_genuine(invoice: Invoice, original: [Line]) -> Bool {
-  keeps_terms(original, invoice.lines) and was_priced(invoice, calls_made())
+// The invoice keeps the original's terms and proportions, and has the engine's total for its lines.
+spec fn is_genuine(invoice: Invoice, original: [Line], drift: Drift) -> Bool {
+  keeps_terms(original, invoice.lines)
+    and keeps_proportions(original, invoice.lines, drift)
+    and was_priced(invoice, calls_made())
 }

@@ -41,10 +41,24 @@ pub data Adjustable {
 // A free line has no proportion to keep, and a line of no units has no amount to change.
 fn Line.is_adjustable(self) -> Bool { not @is_locked and @unit_price != 0 and @quantity != 0 }
 
-pub spec fn count_adjustable(lines: [Line]) -> Int { lines.count(line => line.is_adjustable()) }
+// The prices that may change, in order and without their signs.
+pub spec fn adjustable_cents(lines: [Line]) -> [Int] {
+  claim result.size <= lines.size
+
+  lines.filter(line => line.is_adjustable()).map(line => line.unit_price.units.abs())
+}
+
+pub proof fn cents_by_last(lines: [Line]) {
+  require lines.size > 0
+
+  spec last = lines[lines.size - 1]
+  claim adjustable_cents(lines)
+    == adjustable_cents(lines[..lines.size - 1])
+      + if last.is_adjustable() { [last.unit_price.units.abs()] } else { [] }
+}
 
 pub fn adjustable_lines(lines: [Line]) -> List<Adjustable> {
-  claim result.size == count_adjustable(lines)
+  claim result.map(line => Int(line.cents)) == adjustable_cents(lines)
 
   lines.filter(line => line.is_adjustable()).map(line => Adjustable {
     cents: line.unit_price.units.abs(),
@@ -55,13 +69,15 @@ pub fn adjustable_lines(lines: [Line]) -> List<Adjustable> {
 
 // Returns the lines with new prices. `prices` has one for each of `adjustable_lines(lines)`.
 pub fn reprice(lines: [Line], prices: [Cents]) -> List<Line> {
-  proved require prices.size == count_adjustable(lines)
+  proved require prices.size == adjustable_cents(lines).size
   claim result.size == lines.size and keeps_terms(lines, result)
+  claim adjustable_cents(result) == prices
 
   var draft = List<Line>(), used = 0
   draft.reserve(lines.size)
   for at, line in lines {
-    invariant used == count_adjustable(lines[..at])
+    invariant used == adjustable_cents(lines[..at]).size <= prices.size
+    invariant adjustable_cents(draft) == prices[..used]
 
     if line.is_adjustable() {
       cents = if line.unit_price < 0 { -prices[used] } else { prices[used] }

@@ -57,7 +57,8 @@ fn Experience.is_promising(self, estimate: F64) -> Bool {
 // Works outward from `start`, by the number of cents changed. Once a combination is exact, it still
 // tries the others of that size, since one of them may need less adjustment.
 pub fn nudge(lines: [Adjustable], start: Trial, bands: [Band], edit pricer: Pricer) {
-  proved require lines.size == bands.size == pricer.request.size() and fits(start.prices, bands)
+  proved require lines.size == bands.size and fits(start.prices, bands)
+  proved require pricer.request.allows_all_in(bands)
   claim pricer.follows(old pricer)
 
   if start.miss == 0 { return }
@@ -114,7 +115,8 @@ fn choose_lines(lines: [Adjustable]) -> List<Size> {
 }
 
 fn measure(line: Size, start: Trial, bands: [Band], edit pricer: Pricer) -> Lever {
-  proved require line < bands.size == pricer.request.size() and fits(start.prices, bands)
+  proved require line < bands.size and fits(start.prices, bands)
+  proved require pricer.request.allows_all_in(bands)
   claim pricer.follows(old pricer)
   claim if succeeds { result.keeps_to(start.prices, bands) }
 
@@ -129,6 +131,7 @@ fn measure(line: Size, start: Trial, bands: [Band], edit pricer: Pricer) -> Leve
 
   var prices = copy start.prices
   prices[line] += change
+  prove fits(prices, bands)
   effect = F64(pricer.miss_of(prices) - start.miss) / F64(change)
   Lever { line, room_down, room_up, effect }
 }

@@ -3,18 +3,30 @@
 
 import ./backsolve { CallLimit, Context, Engine }
 import ./findings { Findings, Invoice, Outcome }
-import ./invoice { Cents, Line, Money, count_adjustable, keeps_terms, max_lines, reprice }
-import ./trial { Miss }
+import ./invoice { Cents, Line, Money, adjustable_cents, keeps_terms, max_lines, reprice }
+import ./proportions { Drift, in_proportion, keeps_proportions, lines_follow_prices }
+import ./trial { Band, Miss, fits }
 
 // Why a search ends early.
 pub type Stop = out_of_calls | engine_failed
 
 // What the caller asked for.
-pub data Request { context: Context, lines: [Line], max_calls: CallLimit }
+pub data Request { context: Context, lines: [Line], max_calls: CallLimit, drift: Drift }
   where lines.size <= max_lines
 
 // How many prices the search has to propose.
-pub spec fn Request.size(self) -> Int { count_adjustable(@lines) }
+pub spec fn Request.size(self) -> Int { adjustable_cents(@lines).size }
+
+// The search may propose only these prices.
+pub spec fn Request.allows(self, prices: [Cents]) -> Bool {
+  prices.size == @size() and in_proportion(adjustable_cents(@lines), prices, @drift)
+}
+
+pub spec fn Request.allows_all_in(self, bands: [Band]) -> Bool {
+  bands.size == @size() and every prices: List<Cents> {
+    if fits(prices, bands) { @allows(prices) }
+  }
+}
 
 pub spec data Call { draft: List<Line>, reply: Money? }
 
@@ -35,6 +47,9 @@ pub type Pricer {
   claim @call_count == @history.size <= @request.max_calls
   claim if @stop == :out_of_calls { @call_count == @request.max_calls }
   claim every call in @history { keeps_terms(@request.lines, call.draft) }
+  claim every call in @history {
+    keeps_proportions(@request.lines, call.draft, @request.drift)
+  }
 
   // Only the last call can have failed.
   claim if @stop == :engine_failed { @call_count > 0 }
@@ -69,7 +84,7 @@ pub spec fn Pricer.follows(self, before: Pricer) -> Bool {
 
 // Has the engine price the lines with these prices, and returns how its total missed the target.
 pub fn Pricer.miss_of(edit self, prices: [Cents]) -> Miss fails Stop {
-  proved require prices.size == @request.size()
+  proved require @request.allows(prices)
   claim @follows(old self)
   claim @call_count > 0
   claim before Engine.total(_, draft) { keeps_terms(old @request.lines, draft) }
@@ -78,6 +93,7 @@ pub fn Pricer.miss_of(edit self, prices: [Cents]) -> Miss fails Stop {
   if @stop is some(stop) { fail stop }
 
   draft = reprice(@request.lines, prices)
+  proof lines_follow_prices(@request.lines, draft, @request.drift)
   reply = Engine.total(@request.context, draft)
   @history = proof_only(@history + [Call { draft, reply }])
   @call_count += 1

@@ -5,7 +5,7 @@ import ./backsolve { Answer, CallLimit, Context, Engine, Options, solve }
 import ./engines { FakeEngine, Rules, line, total_by }
 import ./findings { Invoice }
 import ./invoice { Line, Money, Price, Quantity }
-import ./search { Drift }
+import ./proportions { Drift }
 
 with Engine = FakeEngine { rules: :by_line }
 
@@ -32,6 +32,14 @@ fn is_in_proportion(original: [Line], draft: [Line], drift: Drift) -> Bool {
   }
 
   least <= most * (1.0 + 4.0 * F64.epsilon())
+}
+
+test "the check of proportions allows two cents and the drift on each line, and no more" {
+  original = [line(1, 100.00), line(1, 100.00)]
+  expect is_in_proportion(original, [line(1, 49.98), line(1, 50.02)], 0)
+  expect not is_in_proportion(original, [line(1, 49.98), line(1, 50.03)], 0)
+  expect is_in_proportion(original, [line(1, 48.98), line(1, 51.02)], 200)
+  expect not is_in_proportion(original, [line(1, 48.98), line(1, 51.03)], 200)
 }
 
 fn expect_terms_kept(original: [Line], draft: [Line]) {

@@ -1,7 +1,10 @@
 // Scales prices up or down together, until the total crosses the target.
 
+part proofs/scaling
+
 import ./invoice { Cents, max_cents, max_lines }
-import ./pricer { Pricer }
+import ./pricer { Pricer, Request }
+import ./proportions { Factor, is_scaled, is_scaled_by, is_within_a_cent, originals_are_scaled }
 import ./trial { Band, Trial, fits }
 
 // The scaled prices, laid out so that each position differs from the next by at most one cent on
@@ -10,6 +13,9 @@ import ./trial { Band, Trial, fits }
 // factor at which it's one cent more.
 type Path { base: [Cents], bands: [Band], lead: Cents }
   where 1 <= base.size <= max_lines and bands.size == base.size
+  claim if is_unbounded(@bands) {
+    every cents in @base { cents <= @lead }
+  }
 
 type Position = Int where 0 <= it <= max_cents * max_lines
 
@@ -18,24 +24,35 @@ type Point { position: Position, trial: Trial }
 fn Path.origin(self) -> Position { @lead * @base.size }
 
 fn Path.prices_at(self, position: Position) -> List<Cents> {
-  claim fits(result, @bands)
+  proved require @reaches(position)
+  claim @may_give(result)
 
   lead_cents = position / @base.size
   moved_on = position % @base.size
-  List.filled_by(@base.size, i => {
-    factor = if i < moved_on { lead_cents + 1 } else { lead_cents }
-    rounded = (i128(@base[i]) * factor + @lead / 2) / @lead
-    Int(rounded.clamp(@bands[i].low, @bands[i].high))
+  prices = List.filled_by(@base.size, i => {
+    scale_price(@base[i], if i < moved_on { lead_cents + 1 } else { lead_cents }, @lead, @bands[i])
   })
+
+  proof if is_unbounded(@bands) { path_is_scaled(self, lead_cents, moved_on, prices) }
+  prices
+}
+
+// Returns `cents` scaled as it would be if the lead went from `from` to `to`.
+fn scale_price(cents: Cents, to: Position, from: Cents, band: Band) -> Cents {
+  claim band.low <= result <= band.high
+
+  rounded = (i128(cents) * to + from / 2) / from
+  Int(rounded.clamp(band.low, band.high))
 }
 
 // Returns the scaled prices that came nearest where the total crosses the target, or `start` if no
 // crossing was nearer than that. Each price stays in its band.
 pub fn scale(take start: Trial, bands: [Band], edit pricer: Pricer) -> Trial {
-  proved require bands.size == pricer.request.size() and fits(start.prices, bands)
+  proved require fits(start.prices, bands) and allows_scaling(pricer.request, start.prices, bands)
   claim pricer.follows(old pricer)
-  claim if succeeds { fits(result.prices, bands) }
+  claim if succeeds { is_scaling(start.prices, bands, result.prices) }
 
+  proof originals_are_scaled(start.prices)
   if start.miss == 0 { return start }
 
   movable = List.filled_by(bands.size, i => i).filter(i => bands[i].low < bands[i].high)
@@ -61,14 +78,15 @@ const telling_change = 1_000_000
 
 // Strides from the path's origin toward `end`, further each time, until it reaches the target.
 fn find_crossing(path: Path, start: Trial, end: Position, edit pricer: Pricer) -> Trial? {
-  proved require path.bands.size == pricer.request.size() and fits(start.prices, path.bands)
+  proved require allows_scaling(pricer.request, path.base, path.bands)
+  proved require path.may_give(start.prices) and path.reaches(end)
   claim pricer.follows(old pricer)
-  claim if succeeds and result is some(found) { fits(found.prices, path.bands) }
+  claim if succeeds and result is some(found) { path.may_give(found.prices) }
 
   origin = path.origin()
   var near = Point { position: origin, trial: start }, stride = path.base.size
   while near.position != end {
-    invariant fits(near.trial.prices, path.bands)
+    invariant path.may_give(near.trial.prices) and path.reaches(near.position)
     invariant 1 <= stride <= 4 * max_cents * max_lines
     decreases 4 * max_cents * max_lines - stride
 
@@ -93,10 +111,11 @@ fn find_crossing(path: Path, start: Trial, end: Position, edit pricer: Pricer) -
 // Narrows a stretch that falls short of the target at one end, and reaches it at the other, to one
 // cent on one line. It goes on past an exact total, since prices nearer the start may be exact too.
 fn bisect(path: Path, take short: Point, take reached: Point, edit pricer: Pricer) -> Trial {
-  proved require path.bands.size == pricer.request.size()
-  proved require fits(short.trial.prices, path.bands) and fits(reached.trial.prices, path.bands)
+  proved require allows_scaling(pricer.request, path.base, path.bands)
+  proved require path.reaches(short.position) and path.reaches(reached.position)
+  proved require path.may_give(short.trial.prices) and path.may_give(reached.trial.prices)
   claim pricer.follows(old pricer)
-  claim if succeeds { fits(result.prices, path.bands) }
+  claim if succeeds { path.may_give(result.prices) }
 
   var near = short, far = reached
   while (far.position - near.position).abs() > 1 {

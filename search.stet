@@ -1,32 +1,38 @@
 // Decides which prices the engine is asked about, and in what order.
 
-import ./invoice { Adjustable, Cents, max_cents }
+part proofs/search
+
+import ./invoice { Adjustable, Cents, adjustable_cents, max_cents }
 import ./nudging { nudge }
-import ./pricer { Pricer }
-import ./scaling { scale }
+import ./pricer { Pricer, Request }
+import ./proportions {
+  Drift, is_scaled, is_small_change, originals_are_scaled, small_changes_keep_proportions,
+}
+import ./scaling { allows_scaling, is_scaling, is_unbounded, scale }
 import ./trial { Band, Trial, fits }
 
-// In hundredths of a percent.
-pub type Drift = Int where 0 <= it <= 10_000
-
-pub fn search(lines: [Adjustable], drift: Drift, edit pricer: Pricer) {
-  proved require lines.size == pricer.request.size()
+pub fn search(lines: [Adjustable], edit pricer: Pricer) {
+  proved require lines.map(line => Int(line.cents)) == adjustable_cents(pricer.request.lines)
   claim pricer.follows(old pricer) and pricer.call_count > 0
 
   prices = lines.map(line => line.cents)
+  unbounded = lines.map(_ => Band { low: 1, high: max_cents })
+  spec original = prices
+  prove prices == adjustable_cents(pricer.request.lines)
+  proof scaling_is_allowed(pricer.request, prices, unbounded)
   miss = pricer.miss_of(prices)
-  scaled =
-    scale(Trial { prices, miss }, lines.map(_ => Band { low: 1, high: max_cents }), edit pricer)
+  scaled = scale(Trial { prices, miss }, unbounded, edit pricer)
 
   // These prices keep the proportions, so all that follows stays near them.
-  bands = scaled.prices.map(cents => band_around(cents, drift))
+  bands = scaled.prices.map(cents => band_around(cents, pricer.request.drift))
+  proof bands_are_allowed(pricer.request, original, scaled.prices, bands)
   refined = scale_lighter_lines(lines, scaled, bands, edit pricer)
   nudge(lines, refined, bands, edit pricer)
 }
 
 // A scaled price may be a cent above its exact share, so the drift is taken on one cent less.
 fn band_around(cents: Cents, drift: Drift) -> Band {
-  claim result.low <= cents <= result.high
+  claim result.low <= cents <= result.high and is_narrow(result, cents, drift)
 
   width = 1 + (cents - 1) * drift / 10_000
   Band { low: max(cents - width, 1), high: min(cents + width, max_cents) }
@@ -41,8 +47,8 @@ fn scale_lighter_lines(
   bands: [Band],
   edit pricer: Pricer,
 ) -> Trial {
-  proved require lines.size == start.prices.size == bands.size == pricer.request.size()
-  proved require fits(start.prices, bands)
+  proved require lines.size == bands.size and fits(start.prices, bands)
+  proved require pricer.request.allows_all_in(bands)
   claim pricer.follows(old pricer)
   claim if succeeds { fits(result.prices, bands) }
 
@@ -59,6 +65,10 @@ fn scale_lighter_lines(
         Band { low: best.prices[i], high: best.prices[i] }
       }
     })
+
+    prove every prices: List<Cents> {
+      if fits(prices, free) { fits(prices, bands) }
+    }
 
     best = scale(best, free, edit pricer)
     heaviest = heaviest_up_to(lines, limit)

@@ -1,0 +1,130 @@
+// Scaled prices, changed a little, are in proportion, and so are the lines that are given them.
+
+part of proportions
+
+// Scaling leaves each price within a cent of its share.
+pub spec fn is_within_a_cent(original: Int, cents: Int, factor: Factor) -> Bool {
+  opaque
+  (cents * factor.denominator - original * factor.numerator).abs() <= factor.denominator
+}
+
+pub spec fn is_scaled_by(original: [Int], prices: [Int], factor: Factor) -> Bool {
+  prices.size == original.size
+    and every i in 0..original.size { is_within_a_cent(original[i], prices[i], factor) }
+}
+
+pub spec fn is_scaled(original: [Int], prices: [Int]) -> Bool {
+  opaque
+  any factor: Factor { is_scaled_by(original, prices, factor) }
+}
+
+pub proof fn originals_are_scaled(original: [Int]) {
+  claim is_scaled(original, original)
+
+  prove is_scaled_by(original, original, Factor { numerator: 1, denominator: 1 })
+}
+
+// That leaves a cent and the drift for the later stages.
+pub spec fn is_small_change(scaled: Int, cents: Int, drift: Drift) -> Bool {
+  ((cents - scaled).abs() - 1) * 10_000 <= (scaled - 1) * drift
+}
+
+pub proof fn small_changes_keep_proportions(
+  original: [Cents],
+  scaled: [Cents],
+  prices: [Cents],
+  drift: Drift,
+) {
+  require is_scaled(original, scaled) and prices.size == scaled.size
+  require every i in 0..scaled.size { is_small_change(scaled[i], prices[i], drift) }
+  claim in_proportion(original, prices, drift)
+
+  unfold is_scaled(original, scaled)
+  prove every factor: Factor {
+    if is_scaled_by(original, scaled, factor) { prices_are_near(original, prices, factor, drift) }
+  } by {
+    prove every i in 0..original.size { is_near_share(original[i], prices[i], factor, drift) } by {
+      small_change_is_near(original[i], scaled[i], prices[i], factor, drift)
+    }
+  }
+}
+
+proof fn small_change_is_near(
+  original: Cents,
+  scaled: Cents,
+  cents: Cents,
+  factor: Factor,
+  drift: Drift,
+) {
+  require is_within_a_cent(original, scaled, factor) and is_small_change(scaled, cents, drift)
+  claim is_near_share(original, cents, factor, drift)
+
+  unfold is_within_a_cent(original, scaled, factor)
+  unfold is_small_change(scaled, cents, drift)
+  unfold is_near_share(original, cents, factor, drift)
+  spec d = factor.denominator
+  spec share = original * factor.numerator
+  spec change = (cents - scaled).abs()
+  prove (cents * d - share).abs() <= change * d + d
+  prove (change - 1) * 10_000 * d <= (scaled - 1) * drift * d
+  prove (scaled - 1) * d * drift <= share * drift
+}
+
+pub proof fn lines_follow_prices(original: [Line], draft: [Line], drift: Drift) {
+  require keeps_terms(original, draft)
+  require in_proportion(adjustable_cents(original), adjustable_cents(draft), drift)
+  claim keeps_proportions(original, draft, drift)
+
+  unfold in_proportion(adjustable_cents(original), adjustable_cents(draft), drift)
+  unfold keeps_terms(original, draft)
+  prove every factor: Factor {
+    if prices_are_near(adjustable_cents(original), adjustable_cents(draft), factor, drift) {
+      lines_are_near(original, draft, factor, drift)
+    }
+  } by {
+    lines_follow_prices_at(original, draft, factor, drift)
+  }
+}
+
+proof fn lines_follow_prices_at(original: [Line], draft: [Line], factor: Factor, drift: Drift) {
+  require keeps_terms(original, draft)
+  require prices_are_near(adjustable_cents(original), adjustable_cents(draft), factor, drift)
+  claim lines_are_near(original, draft, factor, drift)
+
+  unfold keeps_terms(original, draft)
+  if original.size > 0 {
+    last = original.size - 1
+    invoice.cents_by_last(original)
+    invoice.cents_by_last(draft)
+    prove keeps_terms(original[..last], draft[..last]) by {
+      unfold keeps_terms(original[..last], draft[..last])
+    }
+
+    lines_follow_prices_at(original[..last], draft[..last], factor, drift)
+  }
+}
+
+proof fn shares_keep_order(
+  cheap: Int,
+  cheap_now: Int,
+  dear: Int,
+  dear_now: Int,
+  factor: Factor,
+  drift: Drift,
+) {
+  require 0 < cheap <= dear
+  require is_near_share(cheap, cheap_now, factor, drift)
+    and is_near_share(dear, dear_now, factor, drift)
+  claim (cheap_now - 2) * (10_000 - drift) <= (dear_now + 2) * (10_000 + drift)
+
+  unfold is_near_share(cheap, cheap_now, factor, drift)
+  unfold is_near_share(dear, dear_now, factor, drift)
+  spec d = factor.denominator
+  spec share = dear * factor.numerator
+  prove (cheap_now - 2) * d * 10_000 <= share * (10_000 + drift)
+  prove share * (10_000 - drift) <= (dear_now + 2) * d * 10_000
+  prove (cheap_now - 2) * d * 10_000 * (10_000 - drift)
+    <= share * (10_000 + drift) * (10_000 - drift)
+  prove share * (10_000 - drift) * (10_000 + drift)
+    <= (dear_now + 2) * d * 10_000 * (10_000 + drift)
+}

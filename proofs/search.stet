@@ -1,0 +1,34 @@
+// Each stage of the search is given only prices that keep their proportions.
+
+part of search
+
+proof fn scaling_is_allowed(request: Request, original: [Cents], bands: [Band]) {
+  require original == adjustable_cents(request.lines)
+  require bands.size == original.size and is_unbounded(bands)
+  claim request.allows(original) and allows_scaling(request, original, bands)
+
+  originals_are_scaled(original)
+  small_changes_keep_proportions(original, original, original, request.drift)
+  prove every prices: List<Cents> {
+    if is_scaling(original, bands, prices) { request.allows(prices) }
+  } by {
+    small_changes_keep_proportions(original, prices, prices, request.drift)
+  }
+}
+
+spec fn is_narrow(band: Band, scaled: Cents, drift: Drift) -> Bool {
+  is_small_change(scaled, band.low, drift) and is_small_change(scaled, band.high, drift)
+}
+
+proof fn bands_are_allowed(request: Request, original: [Cents], scaled: [Cents], bands: [Band]) {
+  require original == adjustable_cents(request.lines) and is_scaled(original, scaled)
+  require bands.size == scaled.size == original.size
+  require every i in 0..bands.size { is_narrow(bands[i], scaled[i], request.drift) }
+  claim request.allows_all_in(bands)
+
+  prove every prices: List<Cents> {
+    if fits(prices, bands) { request.allows(prices) }
+  } by {
+    small_changes_keep_proportions(original, scaled, prices, request.drift)
+  }
+}

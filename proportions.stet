@@ -1,0 +1,75 @@
+// What it means for prices to stay close to their original proportions. It's only for claims.
+
+part proofs/proportions
+
+import ./invoice { Cents, Line, adjustable_cents, keeps_terms }
+
+// In hundredths of a percent.
+pub type Drift = Int where 0 <= it <= 10_000
+
+pub spec data Factor { numerator: Int, denominator: Int } where numerator >= 1 and denominator >= 1
+
+// A price's share is its original times the factor. This says that it's within two cents and the
+// drift of that. Everything is multiplied by the denominator, to keep to whole numbers.
+pub spec fn is_near_share(original: Int, cents: Int, factor: Factor, drift: Drift) -> Bool {
+  opaque
+  share = original * factor.numerator
+  gap = (cents * factor.denominator - share).abs()
+  (gap - 2 * factor.denominator) * 10_000 <= share * drift
+}
+
+// There's one factor for the whole invoice, and each price that may change is near its share.
+pub spec fn keeps_proportions(original: [Line], draft: [Line], drift: Drift) -> Bool {
+  opaque
+  draft.size == original.size
+    and any factor: Factor { lines_are_near(original, draft, factor, drift) }
+}
+
+spec fn lines_are_near(original: [Line], draft: [Line], factor: Factor, drift: Drift) -> Bool {
+  draft.size == original.size and every i, was in original {
+    was.is_locked
+      or was.quantity == 0
+      or was.unit_price == 0
+      or is_near_share(was.unit_price.units.abs(), draft[i].unit_price.units.abs(), factor, drift)
+  }
+}
+
+// The same, of the prices that the search deals in.
+pub spec fn in_proportion(original: [Int], prices: [Int], drift: Drift) -> Bool {
+  opaque
+  any factor: Factor { prices_are_near(original, prices, factor, drift) }
+}
+
+pub spec fn prices_are_near(original: [Int], prices: [Int], factor: Factor, drift: Drift) -> Bool {
+  prices.size == original.size
+    and every i in 0..original.size { is_near_share(original[i], prices[i], factor, drift) }
+}
+
+// What the rule means for two lines: one can't overtake one that cost as much or more,
+// by more than both are allowed to stray.
+pub proof fn cheaper_lines_stay_cheaper(
+  original: [Line],
+  draft: [Line],
+  drift: Drift,
+  cheap: Size,
+  dear: Size,
+) {
+  require keeps_proportions(original, draft, drift)
+  require cheap < original.size == draft.size and dear < original.size
+  require every i in [cheap, dear] { not original[i].is_locked and original[i].quantity != 0 }
+  require 0 < original[cheap].unit_price <= original[dear].unit_price
+
+  spec cheap_now = draft[cheap].unit_price.units.abs()
+  spec dear_now = draft[dear].unit_price.units.abs()
+  spec is_in_order = (cheap_now - 2) * (10_000 - drift) <= (dear_now + 2) * (10_000 + drift)
+  claim is_in_order
+
+  unfold keeps_proportions(original, draft, drift)
+  spec cheap_was = original[cheap].unit_price.units
+  spec dear_was = original[dear].unit_price.units
+  prove every factor: Factor {
+    if lines_are_near(original, draft, factor, drift) { is_in_order }
+  } by {
+    shares_keep_order(cheap_was, cheap_now, dear_was, dear_now, factor, drift)
+  }
+}
