@@ -4,8 +4,11 @@
 // arguments' ranges, and running out of memory.
 must not panic
 
+import ./effort { tried_enough }
 import ./findings { Findings, Invoice, Outcome }
-import ./invoice { Line, Money, adjustable_lines, keeps_terms, max_lines, money_moved, reprice }
+import ./invoice {
+  Line, Money, adjustable_cents, adjustable_lines, keeps_terms, max_lines, money_moved, reprice,
+}
 import ./proportions { Drift, keeps_proportions }
 import ./search { search }
 import ./pricer { Pricer, Request, calls_made, was_priced }
@@ -82,6 +85,11 @@ export fn solve(context: Context, lines: [Line], target: Money, options: Options
         }
       }
     }
+  }
+
+  // It doesn't give up early, unless it runs out of calls.
+  claim if succeeds and not result.is_cut_short {
+    tried_enough(adjustable_cents(lines), target, calls_made())
   }
 
   // The engine is called no more often than was allowed, however the call ends.

@@ -59,7 +59,7 @@ fn Experience.is_promising(self, estimate: F64) -> Bool {
 pub fn nudge(lines: [Adjustable], start: Trial, bands: [Band], edit pricer: Pricer) {
   proved require lines.size == bands.size and fits(start.prices, bands)
   proved require pricer.request.allows_all_in(bands)
-  claim pricer.follows(old pricer)
+  claim pricer.follows(old pricer, has_stopped: fails)
 
   if start.miss == 0 { return }
 
@@ -117,7 +117,7 @@ fn choose_lines(lines: [Adjustable]) -> List<Size> {
 fn measure(line: Size, start: Trial, bands: [Band], edit pricer: Pricer) -> Lever {
   proved require line < bands.size and fits(start.prices, bands)
   proved require pricer.request.allows_all_in(bands)
-  claim pricer.follows(old pricer)
+  claim pricer.follows(old pricer, has_stopped: fails)
   claim if succeeds { result.keeps_to(start.prices, bands) }
 
   band = bands[line]

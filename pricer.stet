@@ -2,10 +2,11 @@
 // told how far off the total was, so the rules that are claimed here hold whatever it proposes.
 
 import ./backsolve { CallLimit, Context, Engine }
-import ./findings { Findings, Invoice, Outcome }
+import ./effort { found_crossing, tried_enough, was_tried }
+import ./findings { Findings, Invoice }
 import ./invoice { Cents, Line, Money, adjustable_cents, keeps_terms, max_lines, reprice }
 import ./proportions { Drift, in_proportion, keeps_proportions, lines_follow_prices }
-import ./trial { Band, Miss, fits }
+import ./trial { Band, Miss, Trial, fits }
 
 // Why a search ends early.
 pub type Stop = out_of_calls | engine_failed
@@ -74,19 +75,34 @@ pub fn Pricer.new(request: Request, target: Money) -> Pricer {
   Pricer { request, findings: Findings(target) }
 }
 
-// The pricer is `before` with the engine's calls since then added. Each stage of the search claims
-// this, which lets it be proved by itself.
-pub spec fn Pricer.follows(self, before: Pricer) -> Bool {
+// The pricer is `before` with the engine's calls since then added, and only it can stop a search.
+// Each stage of the search claims this, which lets it be proved by itself.
+pub spec fn Pricer.follows(self, before: Pricer, has_stopped: Bool) -> Bool {
   identical(@request, before.request)
     and @findings.target == before.findings.target
     and identical(@history, before.history + calls_made())
+    and (if has_stopped { @stop is not none })
+    and every trial: Trial {
+      if before.has_tried(trial) { @has_tried(trial) }
+    }
+}
+
+pub spec fn Pricer.has_tried(self, trial: Trial) -> Bool {
+  was_tried(trial, @findings.target, @history)
+}
+
+pub spec fn Pricer.has_found_crossing(self) -> Bool { found_crossing(@findings.target, @history) }
+
+pub spec fn Pricer.has_tried_enough(self, original: [Int]) -> Bool {
+  tried_enough(original, @findings.target, @history)
 }
 
 // Has the engine price the lines with these prices, and returns how its total missed the target.
 pub fn Pricer.miss_of(edit self, prices: [Cents]) -> Miss fails Stop {
   proved require @request.allows(prices)
-  claim @follows(old self)
+  claim @follows(old self, has_stopped: fails)
   claim @call_count > 0
+  claim if succeeds { @has_tried(Trial { prices, miss: result }) }
   claim before Engine.total(_, draft) { keeps_terms(old @request.lines, draft) }
 
   if @stop is none and @call_count == @request.max_calls { @stop = :out_of_calls }

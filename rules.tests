@@ -63,6 +63,7 @@ fn expect_rules_kept(lines: [Line], target: Money, options: Options) {
     total: (call.result else none) else panic("the engine's failure was hidden"),
   })
 
+  expect priced[0].lines == lines and (priced[0].total != target or priced.size == 1)
   expect answer.engine_calls == priced.size and priced.size <= options.max_engine_calls
   expect not answer.is_cut_short or priced.size == options.max_engine_calls
   for each in priced {

@@ -2,6 +2,7 @@
 
 part proofs/scaling
 
+import ./effort { are_high, are_lowest, are_neighbors, tried_high, tried_lowest }
 import ./invoice { Cents, max_cents, max_lines }
 import ./pricer { Pricer, Request }
 import ./proportions { Factor, is_scaled, is_scaled_by, is_within_a_cent, originals_are_scaled }
@@ -13,6 +14,7 @@ import ./trial { Band, Trial, fits }
 // factor at which it's one cent more.
 type Path { base: [Cents], bands: [Band], lead: Cents }
   where 1 <= base.size <= max_lines and bands.size == base.size
+  claim @base.has(@lead)
   claim if is_unbounded(@bands) {
     every cents in @base { cents <= @lead }
   }
@@ -25,7 +27,7 @@ fn Path.origin(self) -> Position { @lead * @base.size }
 
 fn Path.prices_at(self, position: Position) -> List<Cents> {
   proved require @reaches(position)
-  claim @may_give(result)
+  claim @may_give(result) and @is_at(position, result)
 
   lead_cents = position / @base.size
   moved_on = position % @base.size
@@ -49,13 +51,19 @@ fn scale_price(cents: Cents, to: Position, from: Cents, band: Band) -> Cents {
 // crossing was nearer than that. Each price stays in its band.
 pub fn scale(take start: Trial, bands: [Band], edit pricer: Pricer) -> Trial {
   proved require fits(start.prices, bands) and allows_scaling(pricer.request, start.prices, bands)
-  claim pricer.follows(old pricer)
-  claim if succeeds { is_scaling(start.prices, bands, result.prices) }
+  proved require pricer.has_tried(start)
+  claim pricer.follows(old pricer, has_stopped: fails)
+  claim if succeeds {
+    is_scaling(start.prices, bands, result.prices) and pricer.has_tried(result)
+  }
+
+  claim if succeeds and is_unbounded(bands) { pricer.has_tried_enough(start.prices) }
 
   proof originals_are_scaled(start.prices)
   if start.miss == 0 { return start }
 
   movable = List.filled_by(bands.size, i => i).filter(i => bands[i].low < bands[i].high)
+  proof if bands.is_empty() { nothing_to_scale(start, pricer) }
   lead = movable.max_by(i => start.prices[i]) else return start
   path = Path { base: start.prices, bands, lead: start.prices[lead] }
   bottom = bands[lead].low * bands.size
@@ -64,7 +72,14 @@ pub fn scale(take start: Trial, bands: [Band], edit pricer: Pricer) -> Trial {
   // Higher prices usually mean a higher total, but not if they're discounts or if they set off a
   // withholding. So the likelier way is only tried first.
   var best = copy start
-  for end in if start.miss < 0 { [top, bottom] } else { [bottom, top] } {
+  ends = if start.miss < 0 { [top, bottom] } else { [bottom, top] }
+  for done, end in ends {
+    invariant best.miss != 0 and pricer.has_tried(best)
+    invariant if is_unbounded(bands) {
+      pricer.has_found_crossing()
+        or every i in 0..done { path.stayed_short(ends[i], start.miss.sign(), pricer) }
+    }
+
     found = find_crossing(path, start, end, edit pricer) else continue
     if found.miss.abs() < best.miss.abs() { best = found }
     if best.miss == 0 { break }
@@ -80,13 +95,27 @@ const telling_change = 1_000_000
 fn find_crossing(path: Path, start: Trial, end: Position, edit pricer: Pricer) -> Trial? {
   proved require allows_scaling(pricer.request, path.base, path.bands)
   proved require path.may_give(start.prices) and path.reaches(end)
-  claim pricer.follows(old pricer)
-  claim if succeeds and result is some(found) { path.may_give(found.prices) }
+  proved require start.prices == path.base and pricer.has_tried(start)
+  claim pricer.follows(old pricer, has_stopped: fails)
+  claim if succeeds and result is some(found) {
+    path.may_give(found.prices) and pricer.has_tried(found)
+  }
+
+  claim if succeeds and is_unbounded(path.bands) {
+    if result is none {
+      path.stayed_short(end, start.miss.sign(), pricer)
+    } else {
+      pricer.has_found_crossing()
+    }
+  }
 
   origin = path.origin()
+  proof origin_is_base(path)
   var near = Point { position: origin, trial: start }, stride = path.base.size
   while near.position != end {
-    invariant path.may_give(near.trial.prices) and path.reaches(near.position)
+    invariant near.is_known(path, pricer)
+    invariant near.trial.miss.sign() == start.miss.sign()
+    invariant (near.position - origin).abs() < stride or near.position == end
     invariant 1 <= stride <= 4 * max_cents * max_lines
     decreases 4 * max_cents * max_lines - stride
 
@@ -95,6 +124,8 @@ fn find_crossing(path: Path, start: Trial, end: Position, edit pricer: Pricer) -
     miss = pricer.miss_of(prices)
     far = Point { position, trial: Trial { prices, miss } }
     if miss.sign() != start.miss.sign() { return bisect(path, near, far, edit pricer) }
+
+    proof if is_unbounded(path.bands) { ends_are_far(path, position, far.trial.prices) }
 
     // Going on the wrong way would only hand the engine prices large enough to overflow it.
     has_gone_far = stride >= max(path.lead, telling_change) * path.base.size
@@ -105,6 +136,7 @@ fn find_crossing(path: Path, start: Trial, end: Position, edit pricer: Pricer) -
     stride *= 4
   }
 
+  proof if is_unbounded(path.bands) { ends_are_far(path, end, near.trial.prices) }
   none
 }
 
@@ -112,13 +144,18 @@ fn find_crossing(path: Path, start: Trial, end: Position, edit pricer: Pricer) -
 // cent on one line. It goes on past an exact total, since prices nearer the start may be exact too.
 fn bisect(path: Path, take short: Point, take reached: Point, edit pricer: Pricer) -> Trial {
   proved require allows_scaling(pricer.request, path.base, path.bands)
-  proved require path.reaches(short.position) and path.reaches(reached.position)
-  proved require path.may_give(short.trial.prices) and path.may_give(reached.trial.prices)
-  claim pricer.follows(old pricer)
-  claim if succeeds { path.may_give(result.prices) }
+  proved require short.is_known(path, pricer) and reached.is_known(path, pricer)
+  proved require short.trial.miss.sign() != reached.trial.miss.sign()
+    and short.position != reached.position
+  claim pricer.follows(old pricer, has_stopped: fails)
+  claim if succeeds { path.may_give(result.prices) and pricer.has_tried(result) }
+  claim if succeeds and is_unbounded(path.bands) { pricer.has_found_crossing() }
 
   var near = short, far = reached
   while (far.position - near.position).abs() > 1 {
+    invariant near.is_known(path, pricer) and far.is_known(path, pricer)
+    invariant near.trial.miss.sign() != far.trial.miss.sign() and near.position != far.position
+
     position = near.position + (far.position - near.position) / 2
     prices = path.prices_at(position)
     miss = if prices == near.trial.prices {
@@ -133,5 +170,6 @@ fn bisect(path: Path, take short: Point, take reached: Point, edit pricer: Price
     if miss.sign() == near.trial.miss.sign() { near = middle } else { far = middle }
   }
 
+  proof if is_unbounded(path.bands) { neighbors_cross(path, near, far, pricer) }
   if far.trial.miss.abs() < near.trial.miss.abs() { far.trial } else { near.trial }
 }

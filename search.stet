@@ -13,7 +13,10 @@ import ./trial { Band, Trial, fits }
 
 pub fn search(lines: [Adjustable], edit pricer: Pricer) {
   proved require lines.map(line => Int(line.cents)) == adjustable_cents(pricer.request.lines)
-  claim pricer.follows(old pricer) and pricer.call_count > 0
+  claim pricer.follows(old pricer, has_stopped: fails) and pricer.call_count > 0
+  claim if succeeds {
+    pricer.has_tried_enough(adjustable_cents(pricer.request.lines))
+  }
 
   prices = lines.map(line => line.cents)
   unbounded = lines.map(_ => Band { low: 1, high: max_cents })
@@ -48,13 +51,13 @@ fn scale_lighter_lines(
   edit pricer: Pricer,
 ) -> Trial {
   proved require lines.size == bands.size and fits(start.prices, bands)
-  proved require pricer.request.allows_all_in(bands)
-  claim pricer.follows(old pricer)
+  proved require pricer.request.allows_all_in(bands) and pricer.has_tried(start)
+  claim pricer.follows(old pricer, has_stopped: fails)
   claim if succeeds { fits(result.prices, bands) }
 
   var best = start, heaviest = heaviest_up_to(lines, Int.max_value())
   while best.miss != 0 and heaviest is some(held) {
-    invariant fits(best.prices, bands)
+    invariant fits(best.prices, bands) and pricer.has_tried(best)
     decreases heaviest else 0
 
     limit = held / 2

@@ -51,3 +51,93 @@ proof fn near_halfway(cents: Cents, to: Cents, step: Cents, from: Cents, band: B
 
   cases to == step
 }
+
+spec fn Path.is_at(self, position: Position, prices: [Cents]) -> Bool {
+  opaque
+  prices.size == @base.size and every i, cents in @base {
+    prices[i] == scale_price(cents, @turn(position, i), @lead, @bands[i])
+  }
+}
+
+// What the lead's price would be, at the factor that this line has reached.
+spec fn Path.turn(self, position: Position, line: Int) -> Int {
+  position / @base.size + if line < position % @base.size { 1 } else { 0 }
+}
+
+// The engine has priced the path at this point.
+spec fn Point.is_known(self, path: Path, pricer: Pricer) -> Bool {
+  path.reaches(@position)
+    and path.may_give(@trial.prices)
+    and path.is_at(@position, @trial.prices)
+    and pricer.has_tried(@trial)
+}
+
+// Toward `end`, the total stayed on this side of the target as far as it's worth going.
+spec fn Path.stayed_short(self, end: Position, side: Int, pricer: Pricer) -> Bool {
+  (if end == @base.size { tried_lowest(side, pricer.findings.target, pricer.history) })
+    and (if end == max_cents * @base.size {
+      tried_high(@base, side, pricer.findings.target, pricer.history)
+    })
+}
+
+proof fn origin_is_base(path: Path) {
+  require fits(path.base, path.bands)
+  claim path.is_at(path.origin(), path.base)
+
+  unfold path.is_at(path.origin(), path.base)
+  prove every i in 0..path.base.size { path.turn(path.origin(), i) == path.lead }
+}
+
+proof fn nothing_to_scale(start: Trial, pricer: Pricer) {
+  require start.prices.is_empty() and pricer.has_tried(start)
+  claim pricer.has_tried_enough(start.prices)
+
+  prove are_lowest(start.prices) and are_high(start.prices, start.prices)
+  prove tried_lowest(start.miss.sign(), pricer.findings.target, pricer.history)
+  prove tried_high(start.prices, start.miss.sign(), pricer.findings.target, pricer.history)
+}
+
+proof fn neighbors_cross(path: Path, a: Point, b: Point, pricer: Pricer) {
+  require is_unbounded(path.bands) and a.is_known(path, pricer) and b.is_known(path, pricer)
+  require (a.position - b.position).abs() == 1 and a.trial.miss.sign() != b.trial.miss.sign()
+  claim pricer.has_found_crossing()
+
+  if a.position < b.position {
+    steps_are_small(path, a.position, a.trial.prices, b.trial.prices)
+  } else {
+    steps_are_small(path, b.position, b.trial.prices, a.trial.prices)
+  }
+}
+
+proof fn steps_are_small(path: Path, position: Position, here: [Cents], next: [Cents]) {
+  require is_unbounded(path.bands) and path.reaches(position) and path.reaches(position + 1)
+  require path.is_at(position, here) and path.is_at(position + 1, next)
+  claim are_neighbors(here, next) and are_neighbors(next, here)
+
+  unfold path.is_at(position, here)
+  unfold path.is_at(position + 1, next)
+  spec line = position % path.base.size
+  prove every i in 0..path.base.size {
+    path.turn(position + 1, i) == path.turn(position, i) + if i == line { 1 } else { 0 }
+  } by {
+    cases line + 1 == path.base.size
+  }
+
+  step_is_a_cent(path.base[line], path.turn(position, line), path.lead, path.bands[line])
+  prove every i in 0..here.size { i == line or here[i] == next[i] }
+  prove (here[line] - next[line]).abs() <= 1
+}
+
+proof fn step_is_a_cent(cents: Cents, to: Cents, from: Cents, band: Band) {
+  require cents <= from
+  claim 0 <= scale_price(cents, to + 1, from, band) - scale_price(cents, to, from, band) <= 1
+}
+
+proof fn ends_are_far(path: Path, position: Position, prices: [Cents]) {
+  require is_unbounded(path.bands) and path.reaches(position) and path.is_at(position, prices)
+  claim if position == path.base.size { are_lowest(prices) }
+  claim if position == max_cents * path.base.size { are_high(path.base, prices) }
+  claim if position >= 2 * path.origin() { are_high(path.base, prices) }
+
+  unfold path.is_at(position, prices)
+}
