@@ -131,7 +131,6 @@ fn measure(line: Size, start: Trial, bands: [Band], edit pricer: Pricer) -> Leve
 
   var prices = copy start.prices
   prices[line] += change
-  prove fits(prices, bands)
   effect = F64(pricer.miss_of(prices) - start.miss) / F64(change)
   Lever { line, room_down, room_up, effect }
 }

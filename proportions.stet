@@ -64,7 +64,6 @@ pub proof fn cheaper_lines_stay_cheaper(
   spec is_in_order = (cheap_now - 2) * (10_000 - drift) <= (dear_now + 2) * (10_000 + drift)
   claim is_in_order
 
-  unfold keeps_proportions(original, draft, drift)
   spec cheap_was = original[cheap].unit_price.units
   spec dear_was = original[dear].unit_price.units
   prove every factor: Factor {

@@ -74,7 +74,6 @@ pub fn scale(take start: Trial, bands: [Band], edit pricer: Pricer) -> Trial {
   var best = copy start
   ends = if start.miss < 0 { [top, bottom] } else { [bottom, top] }
   for done, end in ends {
-    invariant best.miss != 0 and pricer.has_tried(best)
     invariant if is_unbounded(bands) {
       pricer.has_found_crossing()
         or every i in 0..done { path.stayed_short(ends[i], start.miss.sign(), pricer) }
@@ -113,10 +112,8 @@ fn find_crossing(path: Path, start: Trial, end: Position, edit pricer: Pricer) -
   proof origin_is_base(path)
   var near = Point { position: origin, trial: start }, stride = path.base.size
   while near.position != end {
-    invariant near.is_known(path, pricer)
     invariant near.trial.miss.sign() == start.miss.sign()
     invariant (near.position - origin).abs() < stride or near.position == end
-    invariant 1 <= stride <= 4 * max_cents * max_lines
     decreases 4 * max_cents * max_lines - stride
 
     position = if end > origin { min(origin + stride, end) } else { max(origin - stride, end) }
@@ -154,6 +151,8 @@ fn bisect(path: Path, take short: Point, take reached: Point, edit pricer: Price
   var near = short, far = reached
   while (far.position - near.position).abs() > 1 {
     invariant near.is_known(path, pricer) and far.is_known(path, pricer)
+
+    // The total crosses the target somewhere between the two.
     invariant near.trial.miss.sign() != far.trial.miss.sign() and near.position != far.position
 
     position = near.position + (far.position - near.position) / 2

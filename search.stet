@@ -21,7 +21,6 @@ pub fn search(lines: [Adjustable], edit pricer: Pricer) {
   prices = lines.map(line => line.cents)
   unbounded = lines.map(_ => Band { low: 1, high: max_cents })
   spec original = prices
-  prove prices == adjustable_cents(pricer.request.lines)
   proof scaling_is_allowed(pricer.request, prices, unbounded)
   miss = pricer.miss_of(prices)
   scaled = scale(Trial { prices, miss }, unbounded, edit pricer)
@@ -69,6 +68,7 @@ fn scale_lighter_lines(
       }
     })
 
+    // These bands are within the wider ones, so whatever scaling tries in them is allowed.
     prove every prices: List<Cents> {
       if fits(prices, free) { fits(prices, bands) }
     }

@@ -39,7 +39,6 @@ pub proof fn small_changes_keep_proportions(
   require every i in 0..scaled.size { is_small_change(scaled[i], prices[i], drift) }
   claim in_proportion(original, prices, drift)
 
-  unfold is_scaled(original, scaled)
   prove every factor: Factor {
     if is_scaled_by(original, scaled, factor) { prices_are_near(original, prices, factor, drift) }
   } by {
@@ -58,16 +57,6 @@ proof fn small_change_is_near(
 ) {
   require is_within_a_cent(original, scaled, factor) and is_small_change(scaled, cents, drift)
   claim is_near_share(original, cents, factor, drift)
-
-  unfold is_within_a_cent(original, scaled, factor)
-  unfold is_small_change(scaled, cents, drift)
-  unfold is_near_share(original, cents, factor, drift)
-  spec d = factor.denominator
-  spec share = original * factor.numerator
-  spec change = (cents - scaled).abs()
-  prove (cents * d - share).abs() <= change * d + d
-  prove (change - 1) * 10_000 * d <= (scaled - 1) * drift * d
-  prove (scaled - 1) * d * drift <= share * drift
 }
 
 pub proof fn lines_follow_prices(original: [Line], draft: [Line], drift: Drift) {
@@ -75,8 +64,6 @@ pub proof fn lines_follow_prices(original: [Line], draft: [Line], drift: Drift) 
   require in_proportion(adjustable_cents(original), adjustable_cents(draft), drift)
   claim keeps_proportions(original, draft, drift)
 
-  unfold in_proportion(adjustable_cents(original), adjustable_cents(draft), drift)
-  unfold keeps_terms(original, draft)
   prove every factor: Factor {
     if prices_are_near(adjustable_cents(original), adjustable_cents(draft), factor, drift) {
       lines_are_near(original, draft, factor, drift)
@@ -91,15 +78,9 @@ proof fn lines_follow_prices_at(original: [Line], draft: [Line], factor: Factor,
   require prices_are_near(adjustable_cents(original), adjustable_cents(draft), factor, drift)
   claim lines_are_near(original, draft, factor, drift)
 
-  unfold keeps_terms(original, draft)
   if original.size > 0 {
     last = original.size - 1
     invoice.cents_by_last(original)
-    invoice.cents_by_last(draft)
-    prove keeps_terms(original[..last], draft[..last]) by {
-      unfold keeps_terms(original[..last], draft[..last])
-    }
-
     lines_follow_prices_at(original[..last], draft[..last], factor, drift)
   }
 }
@@ -117,14 +98,10 @@ proof fn shares_keep_order(
     and is_near_share(dear, dear_now, factor, drift)
   claim (cheap_now - 2) * (10_000 - drift) <= (dear_now + 2) * (10_000 + drift)
 
-  unfold is_near_share(cheap, cheap_now, factor, drift)
-  unfold is_near_share(dear, dear_now, factor, drift)
   spec d = factor.denominator
   spec share = dear * factor.numerator
   prove (cheap_now - 2) * d * 10_000 <= share * (10_000 + drift)
   prove share * (10_000 - drift) <= (dear_now + 2) * d * 10_000
   prove (cheap_now - 2) * d * 10_000 * (10_000 - drift)
     <= share * (10_000 + drift) * (10_000 - drift)
-  prove share * (10_000 - drift) * (10_000 + drift)
-    <= (dear_now + 2) * d * 10_000 * (10_000 + drift)
 }

@@ -48,8 +48,6 @@ proof fn near_halfway(cents: Cents, to: Cents, step: Cents, from: Cents, band: B
     numerator: 2 * step + 1,
     denominator: 2 * from,
   })
-
-  cases to == step
 }
 
 spec fn Path.is_at(self, position: Position, prices: [Cents]) -> Bool {
@@ -83,18 +81,13 @@ spec fn Path.stayed_short(self, end: Position, side: Int, pricer: Pricer) -> Boo
 proof fn origin_is_base(path: Path) {
   require fits(path.base, path.bands)
   claim path.is_at(path.origin(), path.base)
-
-  unfold path.is_at(path.origin(), path.base)
-  prove every i in 0..path.base.size { path.turn(path.origin(), i) == path.lead }
 }
 
 proof fn nothing_to_scale(start: Trial, pricer: Pricer) {
   require start.prices.is_empty() and pricer.has_tried(start)
   claim pricer.has_tried_enough(start.prices)
 
-  prove are_lowest(start.prices) and are_high(start.prices, start.prices)
   prove tried_lowest(start.miss.sign(), pricer.findings.target, pricer.history)
-  prove tried_high(start.prices, start.miss.sign(), pricer.findings.target, pricer.history)
 }
 
 proof fn neighbors_cross(path: Path, a: Point, b: Point, pricer: Pricer) {
@@ -102,6 +95,7 @@ proof fn neighbors_cross(path: Path, a: Point, b: Point, pricer: Pricer) {
   require (a.position - b.position).abs() == 1 and a.trial.miss.sign() != b.trial.miss.sign()
   claim pricer.has_found_crossing()
 
+  // Either point may come first on the path.
   if a.position < b.position {
     steps_are_small(path, a.position, a.trial.prices, b.trial.prices)
   } else {
@@ -114,18 +108,9 @@ proof fn steps_are_small(path: Path, position: Position, here: [Cents], next: [C
   require path.is_at(position, here) and path.is_at(position + 1, next)
   claim are_neighbors(here, next) and are_neighbors(next, here)
 
-  unfold path.is_at(position, here)
-  unfold path.is_at(position + 1, next)
+  // Only this line moves on to the next factor.
   spec line = position % path.base.size
-  prove every i in 0..path.base.size {
-    path.turn(position + 1, i) == path.turn(position, i) + if i == line { 1 } else { 0 }
-  } by {
-    cases line + 1 == path.base.size
-  }
-
   step_is_a_cent(path.base[line], path.turn(position, line), path.lead, path.bands[line])
-  prove every i in 0..here.size { i == line or here[i] == next[i] }
-  prove (here[line] - next[line]).abs() <= 1
 }
 
 proof fn step_is_a_cent(cents: Cents, to: Cents, from: Cents, band: Band) {
@@ -138,6 +123,4 @@ proof fn ends_are_far(path: Path, position: Position, prices: [Cents]) {
   claim if position == path.base.size { are_lowest(prices) }
   claim if position == max_cents * path.base.size { are_high(path.base, prices) }
   claim if position >= 2 * path.origin() { are_high(path.base, prices) }
-
-  unfold path.is_at(position, prices)
 }

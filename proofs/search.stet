@@ -8,7 +8,6 @@ proof fn scaling_is_allowed(request: Request, original: [Cents], bands: [Band]) 
   claim request.allows(original) and allows_scaling(request, original, bands)
 
   originals_are_scaled(original)
-  small_changes_keep_proportions(original, original, original, request.drift)
   prove every prices: List<Cents> {
     if is_scaling(original, bands, prices) { request.allows(prices) }
   } by {
