@@ -41,11 +41,16 @@ pub data Adjustable {
 // A free line has no proportion to keep, and a line of no units has no amount to change.
 fn Line.is_adjustable(self) -> Bool { not @is_locked and @unit_price != 0 and @quantity != 0 }
 
+// The same test for claims, so that a slip in that one can't change what they say.
+spec fn Line.may_change(self) -> Bool {
+  not (@is_locked or @unit_price.units == 0 or @quantity.units == 0)
+}
+
 // The prices that may change, in order and without their signs.
 pub spec fn adjustable_cents(lines: [Line]) -> [Int] {
   claim result.size <= lines.size
 
-  lines.filter(line => line.is_adjustable()).map(line => line.unit_price.units.abs())
+  lines.filter(line => line.may_change()).map(line => line.unit_price.units.abs())
 }
 
 pub proof fn cents_by_last(lines: [Line]) {
@@ -54,7 +59,7 @@ pub proof fn cents_by_last(lines: [Line]) {
   spec last = lines[lines.size - 1]
   claim adjustable_cents(lines)
     == adjustable_cents(lines[..lines.size - 1])
-      + if last.is_adjustable() { [last.unit_price.units.abs()] } else { [] }
+      + if last.may_change() { [last.unit_price.units.abs()] } else { [] }
 }
 
 pub fn adjustable_lines(lines: [Line]) -> List<Adjustable> {
