@@ -3,6 +3,7 @@
 ## Open questions
 - **What is "adjustment"?** SPEC.md doesn't say. Here it's the money moved before tax: each line's change of unit price times its quantity, without signs, added up. A tie goes to the invoice that was found first.
 - **How close is "close to the original proportions"?** Here, there's one factor for the whole invoice, and each adjustable price is within two cents plus a drift of its original times that factor. The caller chooses the drift. An exact invoice that would stray further isn't returned.
+- **How hard should it look?** SPEC.md says "small combinations". With several lines of thousands of units, the search misses about 3% of the totals that nearly proportional prices could reach, and returns the nearest that it found. Trying combinations a second time, from the prices that scaling first gave, halved that in a trial. It would about double the work on a target that can't be reached, so it isn't done.
 - **Are unit prices whole cents?** SPEC.md speaks of cent changes, so they are, although a Mexican CFDI allows six places. Quantities have six.
 
 ## Rules that must always hold
@@ -11,7 +12,9 @@
 3. If any draft hit the target, I get an exact invoice, and none that hit it needed less adjustment.
 4. Otherwise I get the nearest totals that my engine returned below and above the target, each with the lines that gave it.
 5. My prices stay close to their original proportions. A charge never becomes free or a discount, and a discount never becomes free or a charge.
-6. My engine is called no more often than I allowed, and never again after it fails.
+6. My engine is called no more often than I allowed, and never again after it fails. If it fails, I'm told.
+7. Unless it runs out of calls, the search doesn't give up until it has narrowed a jump over my target to one cent on one line, or has tried both the lowest prices and much higher ones.
+8. If my arguments are in range, there's enough memory and my engine returns, the call returns too, and doesn't abort my program.
 
 ## Other rules
 - An unlocked line whose price or quantity is zero is left as it is.

@@ -75,25 +75,30 @@ int main(void) {
 
 - An invoice may have a million lines, with unit prices within ±10 billion and quantities within ±1 billion.
 - Your engine is called on the caller's thread, and may use a draft only until it returns. It sees drafts far from the answer too, from a cent a unit to tens of thousands or several times the answer's prices, so it shouldn't save or stamp them. Threads can solve at the same time if your engine allows that.
-- **"Nearest" doesn't mean that no exact invoice exists.** The last stage changes at most 16 lines, and considers at most 200,000 combinations, the smallest first.
+- **"Nearest" doesn't mean that no exact invoice exists.** The last stage changes at most 16 lines, and considers at most 200,000 combinations, the smallest first. Misses are likeliest when several lines have thousands of units. And if the total crosses the target more than once, as it can near a withholding's threshold, cents are only tried around one crossing.
 
 ## What's proved
 
-These hold for any engine, whenever `backsolve_solve` returns an answer.
+These hold for any engine whose calls return. They rest on Stet's own library working as it says. The claims are at the top of `solve`, in backsolve.stet.
 
-- An invoice is called exact only if the engine returned the target for those very lines. A nearest invoice's total is also the engine's for its lines, and is on the side that it says. The answer has at least one invoice.
-- In the answer and in every draft, the lines keep their order, quantities, tax categories and locked prices, and each price keeps its sign.
+- An invoice is called exact only if the engine returned the target for those very lines. A nearest invoice's total is also the engine's for its lines, and is on the side that it says. An answer has at least one invoice.
+- In the answer and in every draft, the lines keep their order, quantities, tax categories and locked prices. A line of no units keeps its price too, and each price keeps its sign.
+- In the answer and in every draft, there's one factor that puts each of the other prices within two cents plus `max_drift` of its original times that factor. Nothing limits the factor itself, and at a drift of 10,000 (100%) any prices meet this.
 - If any draft hit the target, the answer is exact, and no draft that hit it had less adjustment. That's each price's change times its quantity, without signs, added up.
 - Otherwise, no draft came nearer on either side than the answer does.
-- The engine was called no more than `max_engine_calls` times, and `engine_calls` is the true count.
+- The engine is called no more than `max_engine_calls` times, even in a call that fails. An answer's `engine_calls` is the true count, and it's only `is_cut_short` if it used them all.
+- The call fails if the engine does, and only then. An engine that has failed isn't called again.
+- The search doesn't give up early. Unless it's cut short, it hit the target, or it priced two drafts on opposite sides of the target that differ by one cent on one line. Or else the total was on the same side with every adjustable price at one cent as with them all at least doubled, or one at the limit. Scaling alone does that much, so it says nothing of the later stages.
+- The call ends, and no index, sum or conversion in it can fail. The proof doesn't say how long it takes.
 
-The call only returns a failure if the engine did.
+## What's checked at run time
+
+The arguments' ranges are checked on every call. Outside `backsolve_TRY`, one that's out of range aborts the process, and so does running out of memory.
 
 ## What's only tested
 
-- That the search finds an exact invoice when one is near, and that it ends. The tests use engines that round by line, by invoice and to 50 cents, and one with a withholding threshold.
-- That prices stay within the drift of their proportions, and how ties are settled.
-- That an engine's failure is reported, and that it isn't called again.
+- That rescaling and combinations of cents find an exact invoice when one is near. The tests use engines that round by line, by invoice and to 50 cents, and one with a withholding threshold.
+  - For one line, and for two or three with whole quantities and no tax, the answers are compared with the best that any prices could do. For two or three taxed lines, they're compared with trying all the prices that are in proportion.
+  - On invoices of up to six lines with discounts and returns, the search misses 1 of 1,200 totals that are known to be reachable when quantities go up to 144, and 37 of 1,200 when they go up to 100,000.
+- That the original lines are priced first, and how ties are settled.
 - The C code, and calls from several threads.
-
-The arguments' ranges are checked on every call. The search's indexes and arithmetic are checked at run time, and aren't proved never to stop a call.
