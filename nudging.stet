@@ -74,6 +74,7 @@ pub fn nudge(lines: [Adjustable], start: Trial, bands: [Band], edit pricer: Pric
   var ring: List<Combination> = [Combination { nudges: [], estimate: F64(start.miss) }]
   experience.note(F64(start.miss), F64(start.miss))
   while not is_exact and not ring.is_empty() {
+    invariant pricer.follows(old pricer, has_stopped: false)
     invariant every combination in ring { combination.has_room(levers) }
     invariant allowance >= 0
       and size + allowance <= max_combinations + if ring.is_empty() { 1 } else { 0 }
@@ -83,6 +84,9 @@ pub fn nudge(lines: [Adjustable], start: Trial, bands: [Band], edit pricer: Pric
     allowance -= ring.size
     size += 1
     for combination in ring {
+      // The proof takes a long search without this.
+      invariant pricer.follows(old pricer, has_stopped: false)
+
       // Every single cent is tried, which shows how far the estimates can be trusted.
       if size > 1 and not experience.is_promising(combination.estimate) { continue }
       miss = pricer.miss_of(nudged(start.prices, proof_only(bands), levers, combination))

@@ -50,6 +50,7 @@ fn scale_price(cents: Cents, to: Position, from: Cents, band: Band) -> Cents {
 // Returns the scaled prices that came nearest where the total crosses the target, or `start` if no
 // crossing was nearer than that. Each price stays in its band.
 pub fn scale(take start: Trial, bands: [Band], edit pricer: Pricer) -> Trial {
+  require start.prices.size == bands.size
   proved require fits(start.prices, bands) and allows_scaling(pricer.request, start.prices, bands)
   proved require pricer.has_tried(start)
   claim pricer.follows(old pricer, has_stopped: fails)
