@@ -119,6 +119,19 @@ test "a withholding's threshold doesn't hide the target"
   expect exact_prices([line(1, 4_990.00, exempt)], 5_721.00) == some([6_000.00])
 }
 
+test "scaling doesn't pass an exact price on its way to a threshold"
+    with Engine = FakeEngine { rules: :threshold } {
+  rent = Line { ..line(1, 5_100.00, exempt), is_locked: true }
+  expect exact_prices([rent, line(1, -400.00, exempt)], 4_950.00) == some([5_100.00, -150.00])
+  expect exact_prices([line(1, 4_200.00, exempt)], 4_950.00) == some([4_950.00])
+}
+
+test "a total that's jumped over on one side of a threshold is reached on the other"
+    with Engine = FakeEngine { rules: :threshold } {
+  // Without the withholding, three units can't come to this.
+  expect exact_prices([line(3, 1_630.00, exempt)], 4_900.01) == some([1_712.99])
+}
+
 test "a search that runs out of calls says so, and gives what it has" {
   lines = [line(1, 100.00)]
   cut = answer(lines, 580.00, Options { max_engine_calls: 1 })
