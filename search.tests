@@ -136,3 +136,46 @@ test "reachable totals are seldom missed, with discounts, returns and large quan
   expect count_misses(rules, few_units) <= with_few
   expect count_misses(rules, many_units) <= with_many
 }
+
+// Returns an invoice that comes to `gross` before any threshold, and the same one with its unlocked
+// prices all multiplied by one factor, with no rounding.
+fn invoice_and_scaled(edit rng: random.Rng, gross: Money) -> (List<Line>, List<Line>) {
+  size = 1 + rng.below(3)
+  most_per_line = if rng.below(2) == 0 { 20_000 } else { 400_000 / size }
+  sign = if rng.below(4) == 0 { -1 } else { 1 }
+  var lines = List.filled_by(size, _ => {
+    quantity = few_units[rng.below(few_units.size)]
+    dimes = 1 + rng.below(most_per_line * 100_000 / quantity.units)
+    line(quantity, Money.units(sign * dimes * 10), rng.below(3))
+  })
+
+  lines.push(Line { ..line(1, gross - total_of(:by_line, lines), exempt), is_locked: true })
+  tenths = 1 + rng.below(20)
+  scaled = lines.map(each => {
+    cents = each.unit_price.units * tenths / 10
+    if each.is_locked { each } else { Line { ..each, unit_price: Money.units(cents) } }
+  })
+
+  (lines, scaled)
+}
+
+fn is_withheld_from(lines: [Line]) -> Bool {
+  total_of(:threshold, lines) != total_of(:by_line, lines)
+}
+
+test "a total that scaling alone reaches is reached, however near a threshold it is" (seed: u64)
+    with Engine = FakeEngine { rules: :threshold } {
+  var rng = random.new(seed)
+  for reach in [1, 100, 30_000] {
+    gross = Money.units(500_000 - reach + rng.below(2 * reach + 1))
+    (planted, lines) = invoice_and_scaled(edit rng, gross)
+    options = Options { max_engine_calls: Int.max_value() }
+    outcome = solve(Context(0), lines, total_of(:threshold, planted), options).outcome
+    expect outcome is :exact(_)
+
+    // And prices aren't taken across the threshold for nothing.
+    if is_withheld_from(planted) == is_withheld_from(lines) {
+      expect outcome is :exact(found) and is_withheld_from(found.lines) == is_withheld_from(lines)
+    }
+  }
+}
