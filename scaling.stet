@@ -73,6 +73,8 @@ pub fn scale(take start: Trial, bands: [Band], edit pricer: Pricer) -> Trial {
   // Higher prices usually mean a higher total, but not if they're discounts or if they set off a
   // withholding. So the likelier way is only tried first.
   var best = copy start
+  origin = Point { position: path.origin(), trial: start }
+  proof origin_is_base(path)
   ends = if start.miss < 0 { [top, bottom] } else { [bottom, top] }
   for done, end in ends {
     invariant if is_unbounded(bands) {
@@ -80,7 +82,7 @@ pub fn scale(take start: Trial, bands: [Band], edit pricer: Pricer) -> Trial {
         or every i in 0..done { path.stayed_short(ends[i], start.miss.sign(), pricer) }
     }
 
-    found = find_crossing(path, start, end, edit pricer) else continue
+    found = find_crossing(path, origin, end, edit pricer) else continue
     if found.miss.abs() < best.miss.abs() { best = found }
     if best.miss == 0 { break }
   }
@@ -91,29 +93,62 @@ pub fn scale(take start: Trial, bands: [Band], edit pricer: Pricer) -> Trial {
 // A change of this many cents moves the amount of even the smallest quantity.
 const telling_change = 1_000_000
 
-// Strides from the path's origin toward `end`, further each time, until it reaches the target.
-fn find_crossing(path: Path, start: Trial, end: Position, edit pricer: Pricer) -> Trial? {
+// Where a withholding sets in, the total drops, so it can meet the target on both sides of that.
+// This scales up from the lowest prices, and down from far above both `base` and `scaled`, and
+// returns the first crossing that each comes to.
+pub fn outermost_crossings(
+  base: [Cents],
+  scaled: [Cents],
+  bands: [Band],
+  edit pricer: Pricer,
+) -> List<Trial> {
+  proved require is_unbounded(bands) and base.size == bands.size
+  proved require allows_scaling(pricer.request, base, bands)
+  claim pricer.follows(old pricer, has_stopped: fails)
+  claim if succeeds {
+    every found in result { is_scaled(base, found.prices) and pricer.has_tried(found) }
+  }
+
+  lead = base.max() else return []
+  path = Path { base, bands, lead }
+  highest = max(lead, scaled.max() else lead)
+  bottom = base.size
+  top = min(highest + max(highest, telling_change), max_cents) * base.size
+
+  var crossings = List<Trial>()
+  for (position, end) in [(bottom, top), (top, bottom)] {
+    prices = path.prices_at(position)
+    miss = pricer.miss_of(prices)
+    if miss == 0 { continue }  // The pricer keeps it, and there's nothing to refine.
+
+    start = Point { position, trial: Trial { prices, miss } }
+    if find_crossing(path, start, end, edit pricer) is some(found) { crossings.push(found) }
+  }
+
+  crossings
+}
+
+// Strides from `start` toward `end`, further each time, until it reaches the target.
+fn find_crossing(path: Path, start: Point, end: Position, edit pricer: Pricer) -> Trial? {
   proved require allows_scaling(pricer.request, path.base, path.bands)
-  proved require path.may_give(start.prices) and path.reaches(end)
-  proved require start.prices == path.base and pricer.has_tried(start)
+  proved require start.is_known(path, pricer) and path.reaches(end)
   claim pricer.follows(old pricer, has_stopped: fails)
   claim if succeeds and result is some(found) {
     path.may_give(found.prices) and pricer.has_tried(found)
   }
 
-  claim if succeeds and is_unbounded(path.bands) {
+  claim if succeeds and is_unbounded(path.bands) and start.position == path.origin() {
     if result is none {
-      path.stayed_short(end, start.miss.sign(), pricer)
+      path.stayed_short(end, start.trial.miss.sign(), pricer)
     } else {
       pricer.has_found_crossing()
     }
   }
 
-  origin = path.origin()
-  proof origin_is_base(path)
-  var near = Point { position: origin, trial: start }, stride = path.base.size
+  origin = start.position
+  var near = copy start, stride = path.base.size
   while near.position != end {
-    invariant near.trial.miss.sign() == start.miss.sign()
+    invariant near.trial.miss.sign() == start.trial.miss.sign()
     invariant (near.position - origin).abs() < stride or near.position == end
     decreases 4 * max_cents * max_lines - stride
 
@@ -121,13 +156,13 @@ fn find_crossing(path: Path, start: Trial, end: Position, edit pricer: Pricer) -
     prices = path.prices_at(position)
     miss = pricer.miss_of(prices)
     far = Point { position, trial: Trial { prices, miss } }
-    if miss.sign() != start.miss.sign() { return bisect(path, near, far, edit pricer) }
+    if miss.sign() != start.trial.miss.sign() { return bisect(path, near, far, edit pricer) }
 
     proof if is_unbounded(path.bands) { ends_are_far(path, position, far.trial.prices) }
 
     // Going on the wrong way would only hand the engine prices large enough to overflow it.
     has_gone_far = stride >= max(path.lead, telling_change) * path.base.size
-    if has_gone_far and miss.abs() >= start.miss.abs() { return none }
+    if has_gone_far and miss.abs() >= start.trial.miss.abs() { return none }
 
     near = far
     if position == end { break }  // Another stride isn't needed, and might not fit in an Int.

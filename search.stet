@@ -8,7 +8,7 @@ import ./pricer { Pricer, Request }
 import ./proportions {
   Drift, is_scaled, is_small_change, originals_are_scaled, small_changes_keep_proportions,
 }
-import ./scaling { allows_scaling, is_scaling, is_unbounded, scale }
+import ./scaling { allows_scaling, is_scaling, is_unbounded, outermost_crossings, scale }
 import ./trial { Band, Trial, fits }
 
 pub fn search(lines: [Adjustable], edit pricer: Pricer) {
@@ -20,12 +20,37 @@ pub fn search(lines: [Adjustable], edit pricer: Pricer) {
 
   prices = lines.map(line => line.cents)
   unbounded = lines.map(_ => Band { low: 1, high: max_cents })
-  spec original = prices
   proof scaling_is_allowed(pricer.request, prices, unbounded)
   miss = pricer.miss_of(prices)
   scaled = scale(Trial { prices, miss }, unbounded, edit pricer)
+  refine(lines, scaled, edit pricer)
+  if pricer.findings.exact is not none { return }
 
-  // These prices keep the proportions, so all that follows stays near them.
+  var refined: List<Trial> = [scaled]
+  for other in outermost_crossings(prices, scaled.prices, unbounded, edit pricer) {
+    if refined.any(earlier => is_same_crossing(earlier.prices, other.prices)) { continue }
+    refine(lines, other, edit pricer)
+    refined.push(other)
+  }
+}
+
+fn is_same_crossing(a: [Cents], b: [Cents]) -> Bool {
+  proved require a.size == b.size
+
+  for i, cents in a {
+    if (cents - b[i]).abs() > 1 { return false }
+  }
+
+  true
+}
+
+// Looks for an exact invoice near scaled prices. They keep the proportions, so it stays near them.
+fn refine(lines: [Adjustable], scaled: Trial, edit pricer: Pricer) {
+  spec original = lines.map(line => line.cents)
+  proved require original == adjustable_cents(pricer.request.lines)
+  proved require is_scaled(original, scaled.prices) and pricer.has_tried(scaled)
+  claim pricer.follows(old pricer, has_stopped: fails)
+
   bands = scaled.prices.map(cents => band_around(cents, pricer.request.drift))
   proof bands_are_allowed(pricer.request, original, scaled.prices, bands)
   refined = scale_lighter_lines(lines, scaled, bands, edit pricer)
