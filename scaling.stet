@@ -6,7 +6,7 @@ import ./effort { are_high, are_lowest, are_neighbors, tried_high, tried_lowest 
 import ./invoice { Cents, max_cents, max_lines }
 import ./pricer { Pricer, Request }
 import ./proportions { Factor, is_scaled, is_scaled_by, is_within_a_cent, originals_are_scaled }
-import ./trial { Band, Trial, fits }
+import ./trial { Band, Miss, Trial, fits }
 
 // The scaled prices, laid out so that each position differs from the next by at most one cent on
 // one line. The highest price that can move is the `lead`, and sets the factor. At position
@@ -20,6 +20,7 @@ type Path { base: [Cents], bands: [Band], lead: Cents }
   }
 
 type Position = Int where 0 <= it <= max_cents * max_lines
+type Stride = Int where 1 <= it <= max_cents * max_lines
 
 type Point { position: Position, trial: Trial }
 
@@ -37,6 +38,27 @@ fn Path.prices_at(self, position: Position) -> List<Cents> {
 
   proof if is_unbounded(@bands) { path_is_scaled(self, lead_cents, moved_on, prices) }
   prices
+}
+
+// Has the engine price the path at `position`, unless the prices there are those of `a` or `b`.
+fn Path.visit(self, position: Position, a: Point, b: Point, edit pricer: Pricer) -> Point {
+  proved require allows_scaling(pricer.request, @base, @bands) and @reaches(position)
+  proved require pricer.has_tried(a.trial) and pricer.has_tried(b.trial)
+  claim pricer.follows(old pricer, has_stopped: fails)
+  claim if succeeds {
+    result.position == position and result.is_known(self, pricer)
+  }
+
+  prices = @prices_at(position)
+  miss = if prices == a.trial.prices {
+    a.trial.miss
+  } else if prices == b.trial.prices {
+    b.trial.miss
+  } else {
+    pricer.miss_of(prices)
+  }
+
+  Point { position, trial: Trial { prices, miss } }
 }
 
 // Returns `cents` scaled as it would be if the lead went from `from` to `to`.
@@ -128,7 +150,7 @@ pub fn outermost_crossings(
   crossings
 }
 
-// Strides from `start` toward `end`, further each time, until it reaches the target.
+// Strides from `start` toward `end`, until it reaches the target.
 fn find_crossing(path: Path, start: Point, end: Position, edit pricer: Pricer) -> Trial? {
   proved require allows_scaling(pricer.request, path.base, path.bands)
   proved require start.is_known(path, pricer) and path.reaches(end)
@@ -145,31 +167,66 @@ fn find_crossing(path: Path, start: Point, end: Position, edit pricer: Pricer) -
     }
   }
 
-  origin = start.position
-  var near = copy start, stride = path.base.size
+  first_miss = start.trial.miss
+  var near = copy start, stride: Stride = path.base.size
   while near.position != end {
-    invariant near.trial.miss.sign() == start.trial.miss.sign()
-    invariant (near.position - origin).abs() < stride or near.position == end
-    decreases 4 * max_cents * max_lines - stride
+    invariant near.is_known(path, pricer) and near.trial.miss.sign() == first_miss.sign()
+    invariant min(start.position, end) <= near.position <= max(start.position, end)
+    decreases max(end - near.position, near.position - end)
 
-    position = if end > origin { min(origin + stride, end) } else { max(origin - stride, end) }
-    prices = path.prices_at(position)
-    miss = pricer.miss_of(prices)
-    far = Point { position, trial: Trial { prices, miss } }
-    if miss.sign() != start.trial.miss.sign() { return bisect(path, near, far, edit pricer) }
+    position: Position = end.clamp(near.position - stride, near.position + stride)
+    far = path.visit(position, start, near, edit pricer)
+    miss = far.trial.miss
+    if miss.sign() != first_miss.sign() { return bisect(path, near, far, edit pricer) }
+
+    has_jumped_away = near.trial.miss.abs() <= min(first_miss.abs(), miss.abs() / 2)
+    if has_jumped_away and look_back(path, near, far, edit pricer) is some(reached) {
+      return bisect(path, near, reached, edit pricer)
+    }
 
     proof if is_unbounded(path.bands) { ends_are_far(path, position, far.trial.prices) }
 
     // Going on the wrong way would only hand the engine prices large enough to overflow it.
-    has_gone_far = stride >= max(path.lead, telling_change) * path.base.size
-    if has_gone_far and miss.abs() >= start.trial.miss.abs() { return none }
+    distance = (position - start.position).abs()
+    has_gone_far = distance >= max(path.lead, telling_change) * path.base.size
+    if has_gone_far and miss.abs() >= first_miss.abs() { return none }
 
+    stride = next_stride(stride, near.trial.miss, miss)
     near = far
-    if position == end { break }  // Another stride isn't needed, and might not fit in an Int.
-    stride *= 4
   }
 
   proof if is_unbounded(path.bands) { ends_are_far(path, end, near.trial.prices) }
+  none
+}
+
+// Strides grow, but only to half of what the last one suggests is left to the target. One that went
+// well past the target could also pass a threshold, where the total falls short again.
+fn next_stride(stride: Stride, miss_before: Miss, miss_after: Miss) -> Stride {
+  longest = min(4 * stride, max_cents * max_lines)
+  gain = miss_before.abs() - miss_after.abs()
+  if gain <= 0 { return longest }
+  Int((miss_after.abs() * stride / (2 * gain)).clamp(1, longest))
+}
+
+// The total was near the target at `short`, and has jumped away by `past`. This closes in on the
+// jump, and returns a point on the way that reaches the target, if it meets one.
+fn look_back(path: Path, take short: Point, take past: Point, edit pricer: Pricer) -> Point? {
+  proved require allows_scaling(pricer.request, path.base, path.bands)
+  proved require short.is_known(path, pricer) and past.is_known(path, pricer)
+  claim pricer.follows(old pricer, has_stopped: fails)
+  claim if succeeds and result is some(reached) {
+    reached.is_known(path, pricer) and reached.trial.miss.sign() != short.trial.miss.sign()
+  }
+
+  var near = short, far = past
+  while (far.position - near.position).abs() > 1 {
+    invariant near.is_known(path, pricer) and far.is_known(path, pricer)
+
+    middle = path.visit((near.position + far.position) / 2, near, far, edit pricer)
+    if middle.trial.miss.sign() != near.trial.miss.sign() { return middle }
+    if middle.trial.miss.abs() <= near.trial.miss.abs() { near = middle } else { far = middle }
+  }
+
   none
 }
 
@@ -191,18 +248,8 @@ fn bisect(path: Path, take short: Point, take reached: Point, edit pricer: Price
     // The total crosses the target somewhere between the two.
     invariant near.trial.miss.sign() != far.trial.miss.sign() and near.position != far.position
 
-    position = near.position + (far.position - near.position) / 2
-    prices = path.prices_at(position)
-    miss = if prices == near.trial.prices {
-      near.trial.miss
-    } else if prices == far.trial.prices {
-      far.trial.miss
-    } else {
-      pricer.miss_of(prices)
-    }
-
-    middle = Point { position, trial: Trial { prices, miss } }
-    if miss.sign() == near.trial.miss.sign() { near = middle } else { far = middle }
+    middle = path.visit((near.position + far.position) / 2, near, far, edit pricer)
+    if middle.trial.miss.sign() == near.trial.miss.sign() { near = middle } else { far = middle }
   }
 
   proof if is_unbounded(path.bands) { neighbors_cross(path, near, far, pricer) }
