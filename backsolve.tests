@@ -132,6 +132,15 @@ test "a total that's jumped over on one side of a threshold is reached on the ot
   expect exact_prices([line(3, 1_630.00, exempt)], 4_900.01) == some([1_712.99])
 }
 
+test "cents are still combined when a threshold is close by"
+    with Engine = FakeEngine { rules: :threshold } {
+  expect exact_prices([line(7, 52.51), line(24, 161.81)], 4_930.78) == some([52.12, 161.91])
+
+  // Rounding takes this one to 5,000.00 first, and then back a cent.
+  rent = Line { ..line(1, 4_337.86, exempt), is_locked: true }
+  expect exact_prices([line(0.25, 833.46, fees), rent], 4_999.99) == some([2_778.18, 4_337.86])
+}
+
 test "a search that runs out of calls says so, and gives what it has" {
   lines = [line(1, 100.00)]
   cut = answer(lines, 580.00, Options { max_engine_calls: 1 })
