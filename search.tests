@@ -179,3 +179,24 @@ test "a total that scaling alone reaches is reached, however near a threshold it
     }
   }
 }
+
+test "a threshold that's near the total doesn't hide a combination of cents" (seed: u64)
+    with Engine = FakeEngine { rules: :threshold } {
+  var rng = random.new(seed)
+  quantities: [Quantity; 7] = [3, 7, 12, 13, 24, 50, 144]
+  size = 2 + rng.below(2)
+  var lines = List.filled_by(size, _ => {
+    line(quantities[rng.below(quantities.size)], Money.units(20_000 + rng.below(20_000)), exempt)
+  })
+
+  // The total is 20.00 to 60.00 under the threshold, and the planted one is within 15.00 of that.
+  gross = Money.units(498_000 - rng.below(4_000))
+  lines.push(Line { ..line(1, gross - total_of(:by_line, lines), exempt), is_locked: true })
+  planted = lines.map(each => {
+    change = Money.units(rng.below(7) - 3)
+    if each.is_locked { each } else { Line { ..each, unit_price: each.unit_price + change } }
+  })
+
+  outcome = solve(Context(0), lines, total_of(:threshold, planted), Options {}).outcome
+  expect outcome is :exact(found) and not is_withheld_from(found.lines)
+}
