@@ -127,16 +127,34 @@ fn measure(line: Size, start: Trial, bands: [Band], edit pricer: Pricer) -> Leve
   band = bands[line]
   room_down = start.prices[line] - band.low
   room_up = band.high - start.prices[line]
-  change = if room_up >= room_down {
-    min(room_up, probe_cents)
-  } else {
-    -min(room_down, probe_cents)
-  }
+  up = effect_over(min(room_up, probe_cents), line, start, bands, edit pricer)
+  down = effect_over(-min(room_down, probe_cents), line, start, bands, edit pricer)
 
+  // One of those may have crossed a withholding's threshold. A single cent shows which to believe.
+  one_cent = if room_up > 0 { 1 } else { -min(room_down, 1) }
+  cent = effect_over(one_cent, line, start, bands, edit pricer)
+  effect = if (up - cent).abs() <= (down - cent).abs() { up } else { down }
+  Lever { line, room_down, room_up, effect }
+}
+
+// Returns how far each cent moves the total, on average, when one line's price moves by `change`.
+// With no room to move, that's infinite, so that the other direction is believed.
+fn effect_over(
+  change: Change,
+  line: Size,
+  start: Trial,
+  bands: [Band],
+  edit pricer: Pricer,
+) -> F64 {
+  proved require line < bands.size and fits(start.prices, bands)
+  proved require bands[line].low <= start.prices[line] + change <= bands[line].high
+  proved require pricer.request.allows_all_in(bands)
+  claim pricer.follows(old pricer, has_stopped: fails)
+
+  if change == 0 { return F64.infinity() }
   var prices = copy start.prices
   prices[line] += change
-  effect = F64(pricer.miss_of(prices) - start.miss) / F64(change)
-  Lever { line, room_down, room_up, effect }
+  F64(pricer.miss_of(prices) - start.miss) / F64(change)
 }
 
 // Returns the combinations that change one cent more than those in `ring`, up to `limit` of them.
