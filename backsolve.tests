@@ -141,6 +141,12 @@ test "cents are still combined when a threshold is close by"
   expect exact_prices([line(0.25, 833.46, fees), rent], 4_999.99) == some([2_778.18, 4_337.86])
 }
 
+test "an exact invoice is found when rounding takes the total to and fro over a threshold"
+    with Engine = FakeEngine { rules: :threshold } {
+  rent = Line { ..line(1, 4_129.10, exempt), is_locked: true }
+  expect exact_prices([line(0.25, 4_750.46, fees), rent], 4_767.51) is not none
+}
+
 test "a search that runs out of calls says so, and gives what it has" {
   lines = [line(1, 100.00)]
   cut = answer(lines, 580.00, Options { max_engine_calls: 1 })
