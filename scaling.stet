@@ -210,17 +210,22 @@ fn next_stride(stride: Stride, miss_before: Miss, miss_after: Miss) -> Stride {
 
 // The total was near the target at `short`, and has jumped away by `past`. This closes in on the
 // jump, and returns a point on the way that reaches the target, if it meets one.
-fn look_back(path: Path, take short: Point, take past: Point, edit pricer: Pricer) -> Point? {
+fn look_back(path: Path, short: Point, past: Point, edit pricer: Pricer) -> Point? {
   proved require allows_scaling(pricer.request, path.base, path.bands)
   proved require short.is_known(path, pricer) and past.is_known(path, pricer)
   claim pricer.follows(old pricer, has_stopped: fails)
   claim if succeeds and result is some(reached) {
-    reached.is_known(path, pricer) and reached.trial.miss.sign() != short.trial.miss.sign()
+    reached.is_known(path, pricer)
+      and reached.trial.miss.sign() != short.trial.miss.sign()
+      and reached.position != short.position
   }
 
   var near = short, far = past
   while (far.position - near.position).abs() > 1 {
     invariant near.is_known(path, pricer) and far.is_known(path, pricer)
+    invariant min(short.position, far.position)
+      <= near.position
+      <= max(short.position, far.position)
 
     middle = path.visit((near.position + far.position) / 2, near, far, edit pricer)
     if middle.trial.miss.sign() != near.trial.miss.sign() { return middle }

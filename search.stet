@@ -28,6 +28,8 @@ pub fn search(lines: [Adjustable], edit pricer: Pricer) {
 
   var refined: List<Trial> = [scaled]
   for other in outermost_crossings(prices, scaled.prices, unbounded, edit pricer) {
+    invariant every earlier in refined { earlier.prices.size == prices.size }
+
     if refined.any(earlier => is_same_crossing(earlier.prices, other.prices)) { continue }
     refine(lines, other, edit pricer)
     refined.push(other)
