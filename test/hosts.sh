@@ -2,10 +2,14 @@
 # Builds the library for C, and runs the C tests and the demo. It runs in the project's folder.
 set -e
 
+compile() {
+  cc -O2 -Wall -Wextra -iquote dist/c -iquote hosts/c "$@" \
+    dist/c/backsolve_rt.c dist/c/libbacksolve.a -pthread
+}
+
 stet build --lib c backsolve.stet -o dist/c
 for program in tests demo; do
-  cc -O2 -Wall -Wextra -iquote dist/c hosts/c/$program.c hosts/c/adapter.c hosts/c/mexico.c \
-    dist/c/backsolve_rt.c dist/c/libbacksolve.a -pthread -o dist/$program
+  compile hosts/c/$program.c hosts/c/adapter.c hosts/c/mexico.c -o dist/$program
 done
 
 dist/tests
@@ -24,3 +28,12 @@ expect_demo() {
 expect_demo 1287370 0 "Exact: 12873.70"
 expect_demo 10000 1 "Nearest above: 290.24"
 expect_demo 12.50 2 "usage: demo TOTAL_IN_CENTS"
+
+# README.md's example is run as it stands, and then its engine is tested.
+sed -n '/^```c$/,/^```$/{/^```/!p;}' README.md >dist/example.c
+compile dist/example.c -o dist/example
+[ "$(dist/example)" = 12500 ]
+
+cc -O2 -iquote dist/c -Dmain=example_main -c dist/example.c -o dist/example.o
+compile test/readme.c dist/example.o -o dist/readme
+dist/readme
