@@ -35,5 +35,5 @@ compile dist/example.c -o dist/example
 [ "$(dist/example)" = 12500 ]
 
 cc -O2 -iquote dist/c -Dmain=example_main -c dist/example.c -o dist/example.o
-compile test/readme.c dist/example.o -o dist/readme
+compile test/readme.c dist/example.o hosts/c/mexico.c -o dist/readme
 dist/readme

@@ -2,6 +2,7 @@
 #include <assert.h>
 
 #include "backsolve.h"
+#include "mexico.h"
 
 static int iva_percent = 16;
 
@@ -17,7 +18,22 @@ static void test_many_cheap_units(void) {
   backsolve_drop_Answer(&result.ok);
 }
 
+static void test_every_size_of_line(void) {
+  MxRegime regime = {.iva_percent = iva_percent};
+  for (int64_t price = 1; price <= 1000000000000; price *= 10) {
+    for (int64_t quantity = 1; quantity <= 1000000000000000; quantity *= 10) {
+      backsolve_Line line = {.unit_price = price, .quantity = quantity};
+      backsolve_Decimal2OrNone reply =
+          backsolve_Engine_total(&iva_percent, (backsolve_LineSlice){&line, 1});
+      int64_t total = 0;
+      assert(reply.is_some == mx_add_line(&regime, MX_GOODS, price, quantity, &total));
+      assert(!reply.is_some || reply.value == total);
+    }
+  }
+}
+
 int main(void) {
   test_many_cheap_units();
+  test_every_size_of_line();
   return 0;
 }
