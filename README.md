@@ -33,12 +33,13 @@ Define `backsolve_Engine_total`, and call `backsolve_solve`. Money is in cents, 
 
 // Call your own engine here. If it can't price the draft, return `.is_some = false`.
 backsolve_Decimal2OrNone backsolve_Engine_total(void *context, backsolve_LineSlice lines) {
-  int64_t percent = *(int *)context, total = 0;
+  // A draft's prices can be far above yours, so a price times a quantity may not fit in 64 bits.
+  __int128 percent = *(int *)context, total = 0;
   for (size_t i = 0; i < lines.size; i++) {
-    int64_t amount = lines.data[i].unit_price * lines.data[i].quantity / 1000000;
+    __int128 amount = (__int128)lines.data[i].unit_price * lines.data[i].quantity / 1000000;
     total += amount + (amount * percent + 50) / 100;
   }
-  return (backsolve_Decimal2OrNone){.is_some = true, .value = total};
+  return (backsolve_Decimal2OrNone){.is_some = total == (int64_t)total, .value = (int64_t)total};
 }
 
 int main(void) {
