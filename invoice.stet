@@ -15,8 +15,10 @@ pub type Quantity = Decimal6 where -1_000_000_000 <= it <= 1_000_000_000
 
 pub data Line {
   // The price of one unit, in cents. Only the engine knows whether it includes any tax.
+  // Price's range is written in whole money, so from C it's within 10^12 of zero.
   unit_price: Price,
   // The number of units, in millionths.
+  // Quantity's range is written in whole units, so from C it's within 10^15 of zero.
   quantity: Quantity,
   // Whatever number the engine knows this line's taxes and withholdings by.
   tax_category: Int,
