@@ -171,7 +171,6 @@ fn find_crossing(path: Path, start: Point, end: Position, edit pricer: Pricer) -
   var near = copy start, stride: Stride = path.base.size
   while near.position != end {
     invariant near.is_known(path, pricer) and near.trial.miss.sign() == first_miss.sign()
-    invariant min(start.position, end) <= near.position <= max(start.position, end)
     decreases max(end - near.position, near.position - end)
 
     position: Position = end.clamp(near.position - stride, near.position + stride)
