@@ -2,7 +2,7 @@
 
 A library for C programs that works backward from an agreed, tax-inclusive total to an invoice's line prices. It knows no tax rules. Your engine prices every draft, and you get either an invoice that it brought to the target exactly, or the nearest totals that were found on either side.
 
-It scales the unlocked prices together until the total crosses the target. If rounding or a large quantity makes the total jump past it, it rescales the lines with fewer units, and then tries small combinations of cent changes.
+It scales the unlocked prices together until the total crosses the target. If rounding or a large quantity makes the total jump past it, it rescales the lines with fewer units, and then tries small combinations of cent changes. If none is exact, it does the same from the lowest prices and from high ones, since a total can be met on both sides of a withholding's threshold.
 
 ## Build it, and run the demo
 
@@ -71,12 +71,12 @@ int main(void) {
 
 | Option | Default | What it limits |
 |-|-|-|
-| `max_engine_calls` | 2,000 | Calls of your engine. An exact invoice usually takes 20 to 150. The answer's `is_cut_short` says that the search ran out. |
+| `max_engine_calls` | 2,000 | Calls of your engine. An exact invoice usually takes 20 to 150, and a total that can't be reached often takes them all. The answer's `is_cut_short` says that the search ran out. |
 | `max_drift` | 200 (2%) | How far a price may stray from its proportional share, beyond two cents. It's from 0 to 10,000. |
 
 - An invoice may have a million lines, with unit prices within ±10 billion and quantities within ±1 billion.
-- Your engine is called on the caller's thread, and may use a draft only until it returns. It sees drafts far from the answer too, from a cent a unit to tens of thousands or several times the answer's prices, so it shouldn't save or stamp them. Threads can solve at the same time if your engine allows that.
-- **"Nearest" doesn't mean that no exact invoice exists.** The last stage changes at most 16 lines, and considers at most 200,000 combinations, the smallest first. Misses are likeliest when several lines have thousands of units. And if the total crosses the target more than once, as it can near a withholding's threshold, cents are only tried around one crossing.
+- Your engine is called on the caller's thread, and may use a draft only until it returns. It sees drafts far from the answer too, from a cent a unit to tens of thousands or several times the answer's prices, so it shouldn't save or stamp them. It has to price them all, even one whose total is negative or over a limit of yours, or the whole call fails. Threads can solve at the same time if your engine allows that.
+- **"Nearest" doesn't mean that no exact invoice exists.** The last stage changes at most 16 lines, and considers at most 200,000 combinations, the smallest first. Misses are likeliest when several lines have thousands of units, when prices are under 1.00, or when charges and discounts cancel. Cents are tried around at most three of the places where the total crosses the target, and the first can use up the calls.
 
 ## What's proved
 
@@ -100,6 +100,7 @@ The arguments' ranges are checked on every call. Outside `backsolve_TRY`, one th
 
 - That rescaling and combinations of cents find an exact invoice when one is near. The tests use engines that round by line, by invoice and to 50 cents, and one with a withholding threshold.
   - For one line, and for two or three with whole quantities and no tax, the answers are compared with the best that any prices could do. For two or three taxed lines, they're compared with trying all the prices that are in proportion.
-  - On invoices of up to six lines with discounts and returns, the search misses 1 of 1,200 totals that are known to be reachable when quantities go up to 144, and 37 of 1,200 when they go up to 100,000.
+  - Near a threshold, totals that scaling or a few cents reach are found, given enough calls. That leaves out a total within a cent of it whose rounding can go backward.
+  - On invoices of up to six lines of 10.00 or more, with discounts and returns, the search misses 1 of 1,200 totals that are known to be reachable when quantities go up to 144, and 33 of 1,200 when they go up to 100,000.
 - That the original lines are priced first, and how ties are settled.
 - The C code, and calls from several threads.

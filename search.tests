@@ -127,10 +127,10 @@ fn count_misses(rules: Rules, quantities: [Quantity]) -> Int {
 test "reachable totals are seldom missed, with discounts, returns and large quantities" {
   set_time_limit(120s)
   (rules, with_few, with_many) = each(
-    (Rules.by_line, 0, 11),
-    (Rules.by_invoice, 1, 12),
+    (Rules.by_line, 0, 10),
+    (Rules.by_invoice, 1, 11),
     (Rules.cash, 0, 2),
-    (Rules.threshold, 0, 12),
+    (Rules.threshold, 0, 10),
   )
 
   expect count_misses(rules, few_units) <= with_few
