@@ -77,6 +77,9 @@ int main(void) {
 - An invoice may have a million lines, with unit prices within ±10 billion and quantities within ±1 billion.
 - Your engine is called on the caller's thread, and may use a draft only until it returns. It sees drafts far from the answer too, from a cent a unit to tens of thousands or several times the answer's prices, so it shouldn't save or stamp them. It has to price them all, even one whose total is negative or over a limit of yours, or the whole call fails. Threads can solve at the same time if your engine allows that.
 - **"Nearest" doesn't mean that no exact invoice exists.** The last stage changes at most 16 lines, and considers at most 200,000 combinations, the smallest first. Misses are likeliest when several lines have thousands of units, when prices are under 1.00, or when charges and discounts cancel. Cents are tried around at most three of the places where the total crosses the target, and the first can use up the calls.
+- **The common factor has no limit.** To add 0.99 to a charge of 100.00 and a discount of 99.99, both go to about 9,850.00.
+- **A total that stands still ends the search.** It turns back once the highest price has both doubled and risen by 10,000.00. So if your engine gives zero for a negative total, 10,000.00 against a locked credit of 30,000.00 is never brought to 1,000.00.
+- **Prices may cross a withholding's threshold to be exact.** With 4.65% withheld above 5,000.00, three units come to 4,900.01 by being 4.9% dearer and withheld from, although a total a cent away needs no withholding.
 
 ## What's proved
 
