@@ -15,10 +15,14 @@ pub type Rules =
   | cash        // As by_line, and then the total is rounded to 50 cents.
   | threshold   // As by_line, but 4.65% of a total over 5,000.00 is withheld.
 
-pub data FakeEngine { rules: Rules }
+// It refuses a total that's below `lowest` or above `highest`.
+pub data FakeEngine { rules: Rules, lowest: Money? = none, highest: Money? = none }
 
 pub FakeEngine is Engine {
-  fn total(self, _context: Context, lines: [Line]) -> Money? { total_by(@rules, lines) }
+  fn total(self, _context: Context, lines: [Line]) -> Money? {
+    total = try total_by(@rules, lines)
+    if (@lowest else total) <= total <= (@highest else total) { total } else { none }
+  }
 }
 
 pub fn line(quantity: Quantity, unit_price: Price, tax_category: Int = vat) -> Line {

@@ -1,0 +1,27 @@
+// Tests the search with engines that decline some drafts.
+
+import ./backsolve { Answer, Context, Engine, Options, solve }
+import ./engines { FakeEngine, exempt, line }
+import ./findings { Invoice, Nearest }
+import ./invoice { Line, Money, Price, Quantity }
+
+with Engine = FakeEngine { rules: :by_line, lowest: 0 }
+
+fn untaxed(quantity: Quantity, unit_price: Price) -> Line { line(quantity, unit_price, exempt) }
+
+fn fixed(amount: Price) -> Line { Line { ..untaxed(1, amount), is_locked: true } }
+
+fn answer(lines: [Line], target: Money, options: Options = Options {}) -> Answer {
+  solve(Context(0), lines, target, options)
+}
+
+test "declining a negative total doesn't lose the nearest totals" {
+  expect answer([untaxed(3, 100.00), fixed(-50.00)], 220.01).outcome == :nearest(Nearest {
+    below: Invoice { lines: [untaxed(3, 90.00), fixed(-50.00)], total: 220.00 },
+    above: Invoice { lines: [untaxed(3, 90.01), fixed(-50.00)], total: 220.03 },
+  })
+}
+
+test "declining a negative total doesn't lose an exact invoice" {
+  expect answer([untaxed(3, 10.00), untaxed(4, 9.00), fixed(-5.00)], 65.01).outcome is :exact(_)
+}
