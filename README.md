@@ -31,15 +31,16 @@ Define `backsolve_Engine_total`, and call `backsolve_solve`. Money is in cents, 
 #include <stdio.h>
 #include "backsolve.h"
 
-// Call your own engine here. If it can't price the draft, return `.is_some = false`.
-backsolve_Decimal2OrNone backsolve_Engine_total(void *context, backsolve_LineSlice lines) {
+// Call your own engine here.
+backsolve_Reply backsolve_Engine_total(void *context, backsolve_LineSlice lines) {
   // A draft's prices can be far above yours, so a price times a quantity may not fit in 64 bits.
   __int128 percent = *(int *)context, total = 0;
   for (size_t i = 0; i < lines.size; i++) {
     __int128 amount = (__int128)lines.data[i].unit_price * lines.data[i].quantity / 1000000;
     total += amount + (amount * percent + 50) / 100;
   }
-  return (backsolve_Decimal2OrNone){.is_some = total == (int64_t)total, .value = (int64_t)total};
+  if (total != (int64_t)total) return (backsolve_Reply){.kind = backsolve_Reply_failed};
+  return (backsolve_Reply){.kind = backsolve_Reply_total, .total = (int64_t)total};
 }
 
 int main(void) {

@@ -16,11 +16,14 @@ import ./pricer { Pricer, Request, calls_made, was_priced }
 // Whatever the caller's engine needs besides the lines. The library only hands it back.
 pub foreign type Context
 
+// `failed` ends the call, and `declined` refuses this draft alone. A reply that C leaves as zeros
+// is a failure.
+pub type Reply = failed | declined | total(Money)
+
 // The caller's tax and rounding code.
 pub port Engine {
   // Returns what a draft invoice comes to, in cents, with its taxes, withholdings and rounding.
-  // Returning none ends the search with a failure.
-  total(context: Context, lines: [Line]) readonly -> Money?
+  total(context: Context, lines: [Line]) readonly -> Reply
 }
 
 claim never uses Engine.total except [Pricer.miss_of]
@@ -42,7 +45,7 @@ pub data Answer {
   is_cut_short: Bool,
 }
 
-pub type Problem = engine_failed
+pub type Problem = engine_failed | original_declined
 
 export fn default_options() -> Options { Options {} }
 
@@ -75,7 +78,7 @@ export fn solve(context: Context, lines: [Line], target: Money, options: Options
   // No draft that the engine priced is better than the answer.
   claim if succeeds {
     every call in calls_made() {
-      if call.reply is some(total) {
+      if call.reply is :total(total) {
         match result.outcome {
           :exact(found) => if total == target {
             money_moved(lines, found.lines) <= money_moved(lines, call.draft)
@@ -97,9 +100,14 @@ export fn solve(context: Context, lines: [Line], target: Money, options: Options
   claim if succeeds { result.engine_calls == calls_made().size }
   claim if succeeds and result.is_cut_short { result.engine_calls == options.max_engine_calls }
 
-  // This fails if the engine does, and only then. An engine that has failed isn't called again.
-  claim fails == any call in calls_made() { call.reply is none }
-  claim every i, call in calls_made() { call.reply is not none or i == calls_made().size - 1 }
+  // This fails if the engine does, and an engine that has failed isn't called again.
+  claim (fails :engine_failed) == any call in calls_made() { call.reply is :failed }
+  claim every i, call in calls_made() { call.reply is not :failed or i == calls_made().size - 1 }
+
+  // The original lines go first. Declining them fails the call at once, and no other decline does.
+  claim calls_made().size > 0 and calls_made()[0].draft == lines
+  claim (fails :original_declined) == (calls_made().first()?.reply == :declined)
+  claim if fails :original_declined { calls_made().size == 1 }
 
   var pricer = Pricer(
     Request { context, lines, max_calls: options.max_engine_calls, drift: options.max_drift },

@@ -89,7 +89,7 @@ test "of two exact combinations of one size, the one that moves less money wins"
   // A cent more on the last line and less on the third is exact too.
   lines = [5, 6, 8, 9].map(units => line(invoice.Quantity.units(units * 1_000_000), 10.00, exempt))
   expect exact_prices(lines, 280.01) == some([9.99, 10.01, 10.00, 10.00])
-  expect Engine.total.calls.count(call => call.result == some(some(280.01))) == 2
+  expect Engine.total.calls.count(call => call.result == some(:total(280.01))) == 2
 }
 
 test "a total that rounding jumps over gets the nearest on either side" {
@@ -156,8 +156,8 @@ test "a search that runs out of calls says so, and gives what it has" {
 }
 
 test "an engine that fails isn't called again" {
-  Engine.total.answer_next(some(1.00))
-  Engine.total.answer_next(none)
+  Engine.total.answer_next(:total(1.00))
+  Engine.total.answer_next(:failed)
   expect answer([line(1, 100.00)], 580.00) fails :engine_failed
   expect Engine.total.calls.size == 2
 }
@@ -167,10 +167,10 @@ const three_stages = [line(13, 100.00, exempt), line(15, 100.00, exempt), line(4
 
 test "the engine's failure is reported at once, on whichever call it comes" {
   calls_needed = answer(three_stages, 7_000.01).engine_calls
-  replies = Engine.total.calls.map(call => call.result else none)
+  replies = Engine.total.calls.map(call => call.result else :failed)
   good_calls = each(0..calls_needed)
   for reply in replies[..good_calls] { Engine.total.answer_next(reply) }
-  Engine.total.answer_next(none)
+  Engine.total.answer_next(:failed)
   expect answer(three_stages, 7_000.01) fails :engine_failed
   expect Engine.total.calls.size - calls_needed == good_calls + 1
 }
@@ -184,7 +184,7 @@ test "the limit holds on whichever call it's reached" {
 }
 
 test "totals at the ends of 64 bits don't overflow" {
-  Engine.total.answer_next(some(Money.units(Int.min_value())))
+  Engine.total.answer_next(:total(Money.units(Int.min_value())))
   expect nearest_totals([line(1, 100.00)], Money.units(Int.max_value()))
     == (some(11_600_000_000.00), none)
 }

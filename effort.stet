@@ -18,7 +18,7 @@ pub spec fn was_tried(trial: Trial, target: Money, calls: [Call]) -> Bool {
   opaque
   any call in calls {
     adjustable_cents(call.draft) == trial.prices
-      and call.reply is some(total)
+      and call.reply is :total(total)
       and total.units - target.units == trial.miss
   }
 }

@@ -1,6 +1,6 @@
 // Tax engines for the tests. They share no arithmetic with the library.
 
-import ./backsolve { Context, Engine }
+import ./backsolve { Context, Engine, Reply }
 import ./invoice { Line, Money, Price, Quantity }
 
 // Tax categories.
@@ -15,13 +15,13 @@ pub type Rules =
   | cash        // As by_line, and then the total is rounded to 50 cents.
   | threshold   // As by_line, but 4.65% of a total over 5,000.00 is withheld.
 
-// It refuses a total that's below `lowest` or above `highest`.
+// It declines a total that's below `lowest` or above `highest`.
 pub data FakeEngine { rules: Rules, lowest: Money? = none, highest: Money? = none }
 
 pub FakeEngine is Engine {
-  fn total(self, _context: Context, lines: [Line]) -> Money? {
-    total = try total_by(@rules, lines)
-    if (@lowest else total) <= total <= (@highest else total) { total } else { none }
+  fn total(self, _context: Context, lines: [Line]) -> Reply {
+    total = total_by(@rules, lines) else return :failed
+    if (@lowest else total) <= total <= (@highest else total) { :total(total) } else { :declined }
   }
 }
 

@@ -1,7 +1,7 @@
 // Stands between the search and the engine. The search can only propose prices to a Pricer and be
 // told how far off the total was, so the rules that are claimed here hold whatever it proposes.
 
-import ./backsolve { CallLimit, Context, Engine }
+import ./backsolve { CallLimit, Context, Engine, Reply }
 import ./effort { found_crossing, tried_enough, was_tried }
 import ./findings { Findings, Invoice }
 import ./invoice { Cents, Line, Money, adjustable_cents, keeps_terms, max_lines, reprice }
@@ -29,11 +29,11 @@ pub spec fn Request.allows_all_in(self, bands: [Band]) -> Bool {
   }
 }
 
-pub spec data Call { draft: List<Line>, reply: Money? }
+pub spec data Call { draft: List<Line>, reply: Reply }
 
 // The calls of the engine, in order, by the function whose claim this is used in.
 pub spec fn calls_made() -> [Call] {
-  Engine.total.calls.map(call => Call { draft: call.args.lines, reply: call.result else none })
+  Engine.total.calls.map(call => Call { draft: call.args.lines, reply: call.result else :failed })
 }
 
 pub type Pricer {
@@ -55,7 +55,7 @@ pub type Pricer {
   // Only the last call can have failed.
   claim if @stop == :engine_failed { @call_count > 0 }
   claim every i, call in @history {
-    (call.reply is none) == (@stop == :engine_failed and i == @call_count - 1)
+    (call.reply is :failed) == (@stop == :engine_failed and i == @call_count - 1)
   }
 
   // What's kept came from the engine, and nothing that came from the engine is better.
@@ -64,11 +64,13 @@ pub type Pricer {
   claim if @findings.below is some(found) { was_priced(found, @history) }
   claim if @findings.above is some(found) { was_priced(found, @history) }
   claim every call in @history {
-    if call.reply is some(total) { @findings.covers(@request.lines, call.draft, total) }
+    if call.reply is :total(total) { @findings.covers(@request.lines, call.draft, total) }
   }
 
 pub spec fn was_priced(invoice: Invoice, history: [Call]) -> Bool {
-  any call in history { call.draft == invoice.lines and call.reply == invoice.total }
+  any call in history {
+    call.draft == invoice.lines and call.reply == :total(invoice.total)
+  }
 }
 
 pub fn Pricer.new(request: Request, target: Money) -> Pricer {
@@ -113,7 +115,7 @@ pub fn Pricer.miss_of(edit self, prices: [Cents]) -> Miss fails Stop {
   reply = Engine.total(@request.context, draft)
   @history = proof_only(@history + [Call { draft, reply }])
   @call_count += 1
-  total = reply else {
+  :total(total) = reply else {
     @stop = :engine_failed
     fail Stop.engine_failed
   }

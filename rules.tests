@@ -1,7 +1,7 @@
 // Holds each answer against the rules in NOTES.md, using the engine's own record of its calls.
 
 import random
-import ./backsolve { Answer, CallLimit, Context, Engine, Options, solve }
+import ./backsolve { Answer, CallLimit, Context, Engine, Options, Reply, solve }
 import ./engines { FakeEngine, Rules, line, total_by }
 import ./findings { Invoice }
 import ./invoice { Line, Money, Price, Quantity }
@@ -52,24 +52,28 @@ fn expect_terms_kept(original: [Line], draft: [Line]) {
 }
 
 fn expect_rules_kept(lines: [Line], target: Money, options: Options) {
-  answer = solve(Context(0), lines, target, options) catch _ {
-    expect Engine.total.calls.find_where(call => call.result == some(none))
-      == Engine.total.calls.size - 1
+  answer = solve(Context(0), lines, target, options) catch problem {
+    replies = Engine.total.calls.filter_map(call => call.result)
+    match problem {
+      :engine_failed => expect replies.find(:failed) == replies.size - 1
+      :original_declined => expect replies == [:declined]
+    }
+
     return
   }
 
-  priced = Engine.total.calls.map(call => Invoice {
-    lines: call.args.lines,
-    total: (call.result else none) else panic("the engine's failure was hidden"),
-  })
-
-  expect priced[0].lines == lines and (priced[0].total != target or priced.size == 1)
-  expect answer.engine_calls == priced.size and priced.size <= options.max_engine_calls
-  expect not answer.is_cut_short or priced.size == options.max_engine_calls
-  for each in priced {
-    expect_terms_kept(lines, each.lines)
-    expect is_in_proportion(lines, each.lines, options.max_drift)
+  calls = Engine.total.calls
+  var priced = List<Invoice>()
+  for call in calls {
+    expect_terms_kept(lines, call.args.lines)
+    expect is_in_proportion(lines, call.args.lines, options.max_drift)
+    expect call.result != some(:failed)
+    if call.result is some(:total(total)) { priced.push(Invoice { lines: call.args.lines, total }) }
   }
+
+  expect priced[0].lines == lines and (priced[0].total != target or calls.size == 1)
+  expect answer.engine_calls == calls.size and calls.size <= options.max_engine_calls
+  expect not answer.is_cut_short or calls.size == options.max_engine_calls
 
   ranked = priced.sorted_by(each => money_moved(lines, each.lines))
   hits = ranked.filter(each => each.total == target)
@@ -119,18 +123,23 @@ test "the rules hold for usual invoices" (rules: Rules, seed: u64, is_rushed: Bo
 }
 
 // Its totals have nothing to do with the lines, so every estimate is wrong.
-type ErraticEngine { rng: random.Rng }
+type ErraticEngine { rng: random.Rng, declined_percent: Int }
 
 ErraticEngine is Engine {
-  fn total(edit self, _context: Context, _lines: [Line]) -> Money? {
-    if @rng.below(500) == 0 { none } else { Money.units(@rng.below(100)) }
+  fn total(edit self, _context: Context, _lines: [Line]) -> Reply {
+    if @rng.below(500) == 0 { return :failed }
+    if @rng.below(100) < @declined_percent { return :declined }
+    :total(Money.units(@rng.below(100)))
   }
 }
 
 test "the rules hold for an engine that answers at random" (seed: u64) {
   var rng = random.new(seed)
   lines = usual_invoice(edit rng, 4)
-  with Engine = ErraticEngine { rng } { expect_rules_kept(lines, 0.50, Options {}) }
+  declined_percent = each(0, 5, 50)
+  with Engine = ErraticEngine { rng, declined_percent } {
+    expect_rules_kept(lines, 0.50, Options {})
+  }
 }
 
 // The rules above would let a search find nothing. These targets are the totals of invoices a few

@@ -206,3 +206,77 @@ test "a threshold that's near the total doesn't hide a combination of cents" (se
   outcome = solve(Context(0), lines, total_of(:threshold, planted), Options {}).outcome
   expect outcome is :exact(found) and not is_withheld_from(found.lines)
 }
+
+// Returns the totals of each two drafts that the engine saw, if they differ by a cent on one line
+// and it priced the first.
+fn neighboring_totals(rules: Rules) -> List<(Money, Money)> {
+  seen = Set.of(Engine.total.calls.map(call => call.args.lines.map(each => each.unit_price.units)))
+  var pairs = List<(Money, Money)>()
+  for call in Engine.total.calls {
+    some(:total(total)) = call.result else continue
+    for i in 0..call.args.lines.size {
+      for change in [-1, 1] {
+        var other = copy call.args.lines
+        other[i].unit_price += Money.units(change)
+        if seen.has(other.map(each => each.unit_price.units)) {
+          pairs.push((total, total_of(rules, other)))
+        }
+      }
+    }
+  }
+
+  pairs
+}
+
+// Returns an invoice, and what it comes to at 5% to 300% of its prices.
+fn invoice_and_target(edit rng: random.Rng, rules: Rules) -> (List<Line>, Money) {
+  size = 1 + rng.below(6)
+  lines = mixed_invoice(edit rng, size, few_units)
+  percent = 5 + rng.below(296)
+  planted = lines.map(each => {
+    cents = each.unit_price.units * percent / 100 + rng.below(5) - 2
+    if each.is_locked { each } else { Line { ..each, unit_price: Money.units(cents) } }
+  })
+
+  (lines, total_of(rules, planted))
+}
+
+// An engine that prices the totals on the same side of `limit` as `priced`.
+fn limited_to(limit: Money, priced: Money, rules: Rules) -> FakeEngine {
+  if limit < priced {
+    FakeEngine { rules, lowest: limit }
+  } else {
+    FakeEngine { rules, highest: limit }
+  }
+}
+
+test "a target that's within a limit, or on it, is reached or narrowed to a cent" (
+  rules: Rules,
+  seed: u64,
+) {
+  var rng = random.new(seed)
+  (lines, target) = invoice_and_target(edit rng, rules)
+  original = total_of(rules, lines)
+  margin = [0, 1, 100, 30_000][rng.below(4)]
+  limit = target + Money.units((target - original).units.sign() * margin)
+  with Engine = limited_to(limit, original, rules) {
+    outcome = solve(Context(0), lines, target, Options {}).outcome
+    expect outcome is :exact(_)
+      or neighboring_totals(rules).any(((a, b)) => min(a, b) < target < max(a, b))
+  }
+}
+
+test "the search closes in on a limit that the target is beyond" (rules: Rules, seed: u64) {
+  var rng = random.new(seed)
+  (lines, target) = invoice_and_target(edit rng, rules)
+  original = total_of(rules, lines)
+  limit = original + Money.units((target - original).units * (1 + rng.below(99)) / 100)
+  if limit == original { return }  // No price moves the total.
+
+  with Engine = limited_to(limit, original, rules) {
+    expect solve(Context(0), lines, target, Options {}).outcome is :nearest(_)
+    expect neighboring_totals(rules).any(((_, other)) => {
+      if target < limit { other < limit } else { other > limit }
+    })
+  }
+}

@@ -23,11 +23,11 @@ static void test_every_size_of_line(void) {
   for (int64_t price = 1; price <= 1000000000000; price *= 10) {
     for (int64_t quantity = 1; quantity <= 1000000000000000; quantity *= 10) {
       backsolve_Line line = {.unit_price = price, .quantity = quantity};
-      backsolve_Decimal2OrNone reply =
-          backsolve_Engine_total(&iva_percent, (backsolve_LineSlice){&line, 1});
+      backsolve_Reply reply = backsolve_Engine_total(&iva_percent, (backsolve_LineSlice){&line, 1});
       int64_t total = 0;
-      assert(reply.is_some == mx_add_line(&regime, MX_GOODS, price, quantity, &total));
-      assert(!reply.is_some || reply.value == total);
+      bool fits = mx_add_line(&regime, MX_GOODS, price, quantity, &total);
+      assert(reply.kind == (fits ? backsolve_Reply_total : backsolve_Reply_failed));
+      assert(!fits || reply.total == total);
     }
   }
 }

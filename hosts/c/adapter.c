@@ -2,13 +2,13 @@
 #include "backsolve.h"
 #include "mexico.h"
 
-backsolve_Decimal2OrNone backsolve_Engine_total(void *regime, backsolve_LineSlice lines) {
+backsolve_Reply backsolve_Engine_total(void *regime, backsolve_LineSlice lines) {
   int64_t total = 0;
   for (size_t i = 0; i < lines.size; i++) {
     const backsolve_Line *line = &lines.data[i];
     if (!mx_add_line(regime, line->tax_category, line->unit_price, line->quantity, &total)) {
-      return (backsolve_Decimal2OrNone){.is_some = false};
+      return (backsolve_Reply){.kind = backsolve_Reply_failed};
     }
   }
-  return (backsolve_Decimal2OrNone){.is_some = true, .value = total};
+  return (backsolve_Reply){.kind = backsolve_Reply_total, .total = total};
 }
