@@ -43,6 +43,8 @@ pub data Answer {
   engine_calls: Int,
   // Whether the search had more to try when it reached `max_engine_calls`.
   is_cut_short: Bool,
+  // How many of the calls the engine declined.
+  declined_drafts: Int,
 }
 
 pub type Problem = engine_failed | original_declined
@@ -98,6 +100,10 @@ export fn solve(context: Context, lines: [Line], target: Money, options: Options
   // The engine is called no more often than was allowed, however the call ends.
   claim calls_made().size <= options.max_engine_calls
   claim if succeeds { result.engine_calls == calls_made().size }
+  claim if succeeds {
+    result.declined_drafts == calls_made().count(call => call.reply is :declined)
+  }
+
   claim if succeeds and result.is_cut_short { result.engine_calls == options.max_engine_calls }
 
   // This fails if the engine does, and an engine that has failed isn't called again.
@@ -115,10 +121,12 @@ export fn solve(context: Context, lines: [Line], target: Money, options: Options
   )
   search(adjustable_lines(lines), edit pricer) catch _ {}  // See `pricer.stop`.
   if pricer.stop == :engine_failed { fail Problem.engine_failed }
+  if pricer.stop == :original_declined { fail Problem.original_declined }
 
   Answer {
     engine_calls: pricer.call_count,
     is_cut_short: pricer.stop == :out_of_calls,
+    declined_drafts: pricer.declined_count,
     outcome: pricer.findings.outcome(),
   }
 }

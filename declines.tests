@@ -25,3 +25,30 @@ test "declining a negative total doesn't lose the nearest totals" {
 test "declining a negative total doesn't lose an exact invoice" {
   expect answer([untaxed(3, 10.00), untaxed(4, 9.00), fixed(-5.00)], 65.01).outcome is :exact(_)
 }
+
+test "declining the original lines fails the call at once" {
+  expect answer([untaxed(1, 100.00), fixed(-300.00)], 50.00) fails :original_declined
+  expect Engine.total.calls.size == 1
+}
+
+test "a failure after a decline is still a failure" {
+  Engine.total.answer_next(:total(100.00))
+  Engine.total.answer_next(:declined)
+  Engine.total.answer_next(:failed)
+  expect answer([untaxed(1, 100.00)], 77.77) fails :engine_failed
+  expect Engine.total.calls.size == 3
+}
+
+test "declined drafts count toward the limit on calls" {
+  lines = [untaxed(1, 100.00)]
+  Engine.total.answer_next(:total(100.00))
+  for _ in 0..4 { Engine.total.answer_next(:declined) }
+  expect answer(lines, 90.00, Options { max_engine_calls: 5 }) == Answer {
+    outcome: :nearest(Nearest { below: none, above: Invoice { lines, total: 100.00 } }),
+    engine_calls: 5,
+    is_cut_short: true,
+    declined_drafts: 4,
+  }
+
+  expect Engine.total.calls.size == 5
+}

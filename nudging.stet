@@ -67,7 +67,7 @@ pub fn nudge(lines: [Adjustable], start: Trial, bands: [Band], edit pricer: Pric
   for line in choose_lines(lines) {
     invariant every lever in levers { lever.keeps_to(start.prices, bands) }
 
-    levers.push(measure(line, start, bands, edit pricer))
+    if measure(line, start, bands, edit pricer) is some(lever) { levers.push(lever) }
   }
 
   var experience = Experience {}, is_exact = false, allowance = max_combinations, size = 0
@@ -89,7 +89,8 @@ pub fn nudge(lines: [Adjustable], start: Trial, bands: [Band], edit pricer: Pric
 
       // Every single cent is tried, which shows how far the estimates can be trusted.
       if size > 1 and not experience.is_promising(combination.estimate) { continue }
-      miss = pricer.miss_of(nudged(start.prices, proof_only(bands), levers, combination))
+      miss =
+        pricer.miss_of(nudged(start.prices, proof_only(bands), levers, combination)) else continue
       experience.note(combination.estimate, F64(miss))
       if miss == 0 { is_exact = true }
     }
@@ -118,11 +119,12 @@ fn choose_lines(lines: [Adjustable]) -> List<Size> {
   ranked.first_items(max_levers).map(((_, i)) => i)
 }
 
-fn measure(line: Size, start: Trial, bands: [Band], edit pricer: Pricer) -> Lever {
+// Returns none if the engine declines a cent's change to the line, both up and down.
+fn measure(line: Size, start: Trial, bands: [Band], edit pricer: Pricer) -> Lever? {
   proved require line < bands.size and fits(start.prices, bands)
   proved require pricer.request.allows_all_in(bands)
   claim pricer.follows(old pricer, has_stopped: fails)
-  claim if succeeds { result.keeps_to(start.prices, bands) }
+  claim if succeeds and result is some(lever) { lever.keeps_to(start.prices, bands) }
 
   band = bands[line]
   room_down = start.prices[line] - band.low
@@ -131,30 +133,31 @@ fn measure(line: Size, start: Trial, bands: [Band], edit pricer: Pricer) -> Leve
   down = effect_over(-min(room_down, probe_cents), line, start, bands, edit pricer)
 
   // One of those may have crossed a withholding's threshold. A single cent shows which to believe.
-  one_cent = if room_up > 0 { 1 } else { -min(room_down, 1) }
-  cent = effect_over(one_cent, line, start, bands, edit pricer)
-  effect = if (up - cent).abs() <= (down - cent).abs() { up } else { down }
+  cent = effect_over(min(room_up, 1), line, start, bands, edit pricer)
+    else try effect_over(-min(room_down, 1), line, start, bands, edit pricer)
+  effect = [up, down].filter_map(each => each).min_by(each => (each - cent).abs()) else cent
   Lever { line, room_down, room_up, effect }
 }
 
 // Returns how far each cent moves the total, on average, when one line's price moves by `change`.
-// With no room to move, that's infinite, so that the other direction is believed.
+// Returns none if that's no change, or the engine declines it.
 fn effect_over(
   change: Change,
   line: Size,
   start: Trial,
   bands: [Band],
   edit pricer: Pricer,
-) -> F64 {
+) -> F64? {
   proved require line < bands.size and fits(start.prices, bands)
   proved require bands[line].low <= start.prices[line] + change <= bands[line].high
   proved require pricer.request.allows_all_in(bands)
   claim pricer.follows(old pricer, has_stopped: fails)
 
-  if change == 0 { return F64.infinity() }
+  if change == 0 { return none }
   var prices = copy start.prices
   prices[line] += change
-  F64(pricer.miss_of(prices) - start.miss) / F64(change)
+  miss = try pricer.miss_of(prices)
+  F64(miss - start.miss) / F64(change)
 }
 
 // Returns the combinations that change one cent more than those in `ring`, up to `limit` of them.

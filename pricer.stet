@@ -9,7 +9,7 @@ import ./proportions { Drift, in_proportion, keeps_proportions, lines_follow_pri
 import ./trial { Band, Miss, Trial, fits }
 
 // Why a search ends early.
-pub type Stop = out_of_calls | engine_failed
+pub type Stop = out_of_calls | engine_failed | original_declined
 
 // What the caller asked for.
 pub data Request { context: Context, lines: [Line], max_calls: CallLimit, drift: Drift }
@@ -40,12 +40,14 @@ pub type Pricer {
   pub readonly request: Request,
   pub readonly findings: Findings,
   pub readonly call_count: Int = 0,
+  pub readonly declined_count: Int = 0,
   // Once this is set, the engine isn't called again, even if the search carries on.
   pub readonly stop: Stop? = none,
   // Every call of the engine so far. It's only for proofs, and isn't stored.
   pub readonly history: ProofOnly<List<Call>> = proof_only([]),
 }
   claim @call_count == @history.size <= @request.max_calls
+  claim @declined_count == @history.count(call => call.reply is :declined)
   claim if @stop == :out_of_calls { @call_count == @request.max_calls }
   claim every call in @history { keeps_terms(@request.lines, call.draft) }
   claim every call in @history {
@@ -57,6 +59,10 @@ pub type Pricer {
   claim every i, call in @history {
     (call.reply is :failed) == (@stop == :engine_failed and i == @call_count - 1)
   }
+
+  // A decline stops the search only if it's the first reply.
+  claim (@stop == :original_declined) == (@call_count > 0 and @history[0].reply is :declined)
+  claim if @stop == :original_declined { @call_count == 1 }
 
   // What's kept came from the engine, and nothing that came from the engine is better.
   claim @findings.all_have_size(@request.lines.size)
@@ -100,11 +106,12 @@ pub spec fn Pricer.has_tried_enough(self, original: [Int]) -> Bool {
 }
 
 // Has the engine price the lines with these prices, and returns how its total missed the target.
-pub fn Pricer.miss_of(edit self, prices: [Cents]) -> Miss fails Stop {
+// Returns none if the engine declined them.
+pub fn Pricer.miss_of(edit self, prices: [Cents]) -> Miss? fails Stop {
   proved require @request.allows(prices)
   claim @follows(old self, has_stopped: fails)
   claim @call_count > 0
-  claim if succeeds { @has_tried(Trial { prices, miss: result }) }
+  claim if succeeds and result is some(miss) { @has_tried(Trial { prices, miss }) }
   claim before Engine.total(_, draft) { keeps_terms(old @request.lines, draft) }
 
   if @stop is none and @call_count == @request.max_calls { @stop = :out_of_calls }
@@ -115,11 +122,19 @@ pub fn Pricer.miss_of(edit self, prices: [Cents]) -> Miss fails Stop {
   reply = Engine.total(@request.context, draft)
   @history = proof_only(@history + [Call { draft, reply }])
   @call_count += 1
-  :total(total) = reply else {
-    @stop = :engine_failed
-    fail Stop.engine_failed
+  match reply {
+    :failed => {
+      @stop = :engine_failed
+      fail Stop.engine_failed
+    }
+    :declined => {
+      @declined_count += 1
+      if @call_count == 1 { @stop = :original_declined }
+      none
+    }
+    :total(total) => {
+      @findings.record(@request.lines, Invoice { lines: draft, total })
+      i128(total.units) - @findings.target.units
+    }
   }
-
-  @findings.record(@request.lines, Invoice { lines: draft, total })
-  i128(total.units) - @findings.target.units
 }

@@ -73,6 +73,7 @@ fn expect_rules_kept(lines: [Line], target: Money, options: Options) {
 
   expect priced[0].lines == lines and (priced[0].total != target or calls.size == 1)
   expect answer.engine_calls == calls.size and calls.size <= options.max_engine_calls
+  expect answer.declined_drafts == calls.size - priced.size
   expect not answer.is_cut_short or calls.size == options.max_engine_calls
 
   ranked = priced.sorted_by(each => money_moved(lines, each.lines))

@@ -41,12 +41,13 @@ fn Path.prices_at(self, position: Position) -> List<Cents> {
 }
 
 // Has the engine price the path at `position`, unless the prices there are those of `a` or `b`.
-fn Path.visit(self, position: Position, a: Point, b: Point, edit pricer: Pricer) -> Point {
+// Returns none if it declines.
+fn Path.visit(self, position: Position, a: Point, b: Point, edit pricer: Pricer) -> Point? {
   proved require allows_scaling(pricer.request, @base, @bands) and @reaches(position)
   proved require pricer.has_tried(a.trial) and pricer.has_tried(b.trial)
   claim pricer.follows(old pricer, has_stopped: fails)
-  claim if succeeds {
-    result.position == position and result.is_known(self, pricer)
+  claim if succeeds and result is some(point) {
+    point.position == position and point.is_known(self, pricer)
   }
 
   prices = @prices_at(position)
@@ -55,7 +56,7 @@ fn Path.visit(self, position: Position, a: Point, b: Point, edit pricer: Pricer)
   } else if prices == b.trial.prices {
     b.trial.miss
   } else {
-    pricer.miss_of(prices)
+    try pricer.miss_of(prices)
   }
 
   Point { position, trial: Trial { prices, miss } }
@@ -140,7 +141,7 @@ pub fn outermost_crossings(
   var crossings = List<Trial>()
   for (position, end) in [(bottom, top), (top, bottom)] {
     prices = path.prices_at(position)
-    miss = pricer.miss_of(prices)
+    miss = pricer.miss_of(prices) else continue
     if miss == 0 { continue }  // The pricer keeps it, and there's nothing to refine.
 
     start = Point { position, trial: Trial { prices, miss } }
@@ -174,7 +175,7 @@ fn find_crossing(path: Path, start: Point, end: Position, edit pricer: Pricer) -
     decreases max(end - near.position, near.position - end)
 
     position: Position = end.clamp(near.position - stride, near.position + stride)
-    far = path.visit(position, start, near, edit pricer)
+    far = try path.visit(position, start, near, edit pricer)
     miss = far.trial.miss
     if miss.sign() != first_miss.sign() { return bisect(path, near, far, edit pricer) }
 
@@ -226,7 +227,7 @@ fn look_back(path: Path, short: Point, past: Point, edit pricer: Pricer) -> Poin
       <= near.position
       <= max(short.position, far.position)
 
-    middle = path.visit((near.position + far.position) / 2, near, far, edit pricer)
+    middle = try path.visit((near.position + far.position) / 2, near, far, edit pricer)
     if middle.trial.miss.sign() != near.trial.miss.sign() { return middle }
     if middle.trial.miss.abs() <= near.trial.miss.abs() { near = middle } else { far = middle }
   }
@@ -252,7 +253,7 @@ fn bisect(path: Path, take short: Point, take reached: Point, edit pricer: Price
     // The total crosses the target somewhere between the two.
     invariant near.trial.miss.sign() != far.trial.miss.sign() and near.position != far.position
 
-    middle = path.visit((near.position + far.position) / 2, near, far, edit pricer)
+    middle = path.visit((near.position + far.position) / 2, near, far, edit pricer) else break
     if middle.trial.miss.sign() == near.trial.miss.sign() { near = middle } else { far = middle }
   }
 

@@ -4,7 +4,7 @@ part proofs/search
 
 import ./invoice { Adjustable, Cents, adjustable_cents, max_cents }
 import ./nudging { nudge }
-import ./pricer { Pricer, Request }
+import ./pricer { Pricer, Request, Stop }
 import ./proportions {
   Drift, is_scaled, is_small_change, originals_are_scaled, small_changes_keep_proportions,
 }
@@ -21,7 +21,7 @@ pub fn search(lines: [Adjustable], edit pricer: Pricer) {
   prices = lines.map(line => line.cents)
   unbounded = lines.map(_ => Band { low: 1, high: max_cents })
   proof scaling_is_allowed(pricer.request, prices, unbounded)
-  miss = pricer.miss_of(prices)
+  miss = pricer.miss_of(prices) else fail Stop.original_declined
   scaled = scale(Trial { prices, miss }, unbounded, edit pricer)
   refine(lines, scaled, edit pricer)
   if pricer.findings.exact is not none { return }
