@@ -26,6 +26,28 @@ test "declining a negative total doesn't lose an exact invoice" {
   expect answer([untaxed(3, 10.00), untaxed(4, 9.00), fixed(-5.00)], 65.01).outcome is :exact(_)
 }
 
+test "a target that's right on the lowest total is reached" {
+  expect answer([fixed(1_000.00), untaxed(1, -100.00)], 0).outcome
+    == :exact(Invoice { lines: [fixed(1_000.00), untaxed(1, -1_000.00)], total: 0 })
+}
+
+test "a target that's below the lowest total gets that total" {
+  found = answer([fixed(1_000.00), untaxed(1, -100.00)], -10.00)
+  lowest = Invoice { lines: [fixed(1_000.00), untaxed(1, -1_000.00)], total: 0 }
+  expect found.outcome == :nearest(Nearest { below: none, above: lowest })
+  expect found.declined_drafts >= 1
+}
+
+test "a target just under the highest total is reached, and one above it gets that total"
+    with Engine = FakeEngine { rules: :by_line, highest: 2_000.00 } {
+  expect answer([untaxed(1, 100.00)], 1_999.99).outcome
+    == :exact(Invoice { lines: [untaxed(1, 1_999.99)], total: 1_999.99 })
+
+  highest = Invoice { lines: [untaxed(1, 2_000.00)], total: 2_000.00 }
+  expect answer([untaxed(1, 100.00)], 2_500.00).outcome
+    == :nearest(Nearest { below: highest, above: none })
+}
+
 test "declining the original lines fails the call at once" {
   expect answer([untaxed(1, 100.00), fixed(-300.00)], 50.00) fails :original_declined
   expect Engine.total.calls.size == 1

@@ -62,6 +62,45 @@ fn Path.visit(self, position: Position, a: Point, b: Point, edit pricer: Pricer)
   Point { position, trial: Trial { prices, miss } }
 }
 
+// Halves the way from `priced` to a position that the engine declined, and returns a point that it
+// priced whose next it declined.
+fn close_in(path: Path, priced: Point, declined: Position, edit pricer: Pricer) -> Point {
+  proved require allows_scaling(pricer.request, path.base, path.bands)
+  proved require priced.is_known(path, pricer) and path.reaches(declined)
+  claim pricer.follows(old pricer, has_stopped: fails)
+  claim if succeeds { result.is_known(path, pricer) }
+
+  var near = priced, far = declined
+  while (far - near.position).abs() > 1 {
+    halfway = (near.position + far) / 2
+    if path.visit(halfway, near, near, edit pricer) is some(point) {
+      near = point
+    } else {
+      far = halfway
+    }
+  }
+
+  near
+}
+
+// Returns the point halfway between two others, or if the engine declines that, another between
+// them. Returns none if it finds only declined drafts there, right up to both.
+fn point_between(path: Path, a: Point, b: Point, edit pricer: Pricer) -> Point? {
+  proved require allows_scaling(pricer.request, path.base, path.bands)
+  proved require a.is_known(path, pricer) and b.is_known(path, pricer)
+  claim pricer.follows(old pricer, has_stopped: fails)
+  claim if succeeds and result is some(point) { point.is_known(path, pricer) }
+
+  halfway = (a.position + b.position) / 2
+  if path.visit(halfway, a, b, edit pricer) is some(point) { return point }
+
+  from_a = close_in(path, a, halfway, edit pricer)
+  if from_a.position != a.position { return from_a }
+
+  from_b = close_in(path, b, halfway, edit pricer)
+  if from_b.position != b.position { from_b } else { none }
+}
+
 // Returns `cents` scaled as it would be if the lead went from `from` to `to`.
 fn scale_price(cents: Cents, to: Position, from: Cents, band: Band) -> Cents {
   claim band.low <= result <= band.high
@@ -70,8 +109,8 @@ fn scale_price(cents: Cents, to: Position, from: Cents, band: Band) -> Cents {
   Int(rounded.clamp(band.low, band.high))
 }
 
-// Returns the scaled prices that came nearest where the total crosses the target, or `start` if no
-// crossing was nearer than that. Each price stays in its band.
+// Returns the scaled prices that came nearest where the total crosses the target or the engine
+// begins to decline, or `start` if none were nearer than that. Each price stays in its band.
 pub fn scale(take start: Trial, bands: [Band], edit pricer: Pricer) -> Trial {
   require start.prices.size == bands.size
   proved require fits(start.prices, bands) and allows_scaling(pricer.request, start.prices, bands)
@@ -105,7 +144,11 @@ pub fn scale(take start: Trial, bands: [Band], edit pricer: Pricer) -> Trial {
         or every i in 0..done { path.stayed_short(ends[i], start.miss.sign(), pricer) }
     }
 
-    found = find_crossing(path, origin, end, edit pricer) else continue
+    found = match find_crossing(path, origin, end, edit pricer) {
+      :crossing(trial) | :limit(trial) => trial
+      :nothing => continue
+    }
+
     if found.miss.abs() < best.miss.abs() { best = found }
     if best.miss == 0 { break }
   }
@@ -145,23 +188,26 @@ pub fn outermost_crossings(
     if miss == 0 { continue }  // The pricer keeps it, and there's nothing to refine.
 
     start = Point { position, trial: Trial { prices, miss } }
-    if find_crossing(path, start, end, edit pricer) is some(found) { crossings.push(found) }
+    if find_crossing(path, start, end, edit pricer) is :crossing(found) { crossings.push(found) }
   }
 
   crossings
 }
 
+// What striding came to. A `limit` is the last draft that the engine priced, short of the target.
+type Ending = crossing(Trial) | limit(Trial) | nothing
+
 // Strides from `start` toward `end`, until it reaches the target.
-fn find_crossing(path: Path, start: Point, end: Position, edit pricer: Pricer) -> Trial? {
+fn find_crossing(path: Path, start: Point, end: Position, edit pricer: Pricer) -> Ending {
   proved require allows_scaling(pricer.request, path.base, path.bands)
   proved require start.is_known(path, pricer) and path.reaches(end)
   claim pricer.follows(old pricer, has_stopped: fails)
-  claim if succeeds and result is some(found) {
+  claim if succeeds and result is :crossing(found) | :limit(found) {
     path.may_give(found.prices) and pricer.has_tried(found)
   }
 
   claim if succeeds and is_unbounded(path.bands) and start.position == path.origin() {
-    if result is none {
+    if result is not :crossing(_) {
       path.stayed_short(end, start.trial.miss.sign(), pricer)
     } else {
       pricer.has_found_crossing()
@@ -175,28 +221,31 @@ fn find_crossing(path: Path, start: Point, end: Position, edit pricer: Pricer) -
     decreases max(end - near.position, near.position - end)
 
     position: Position = end.clamp(near.position - stride, near.position + stride)
-    far = try path.visit(position, start, near, edit pricer)
+    far = path.visit(position, start, near, edit pricer)
+      else close_in(path, near, position, edit pricer)
     miss = far.trial.miss
-    if miss.sign() != first_miss.sign() { return bisect(path, near, far, edit pricer) }
+    if miss.sign() != first_miss.sign() { return :crossing(bisect(path, near, far, edit pricer)) }
 
     has_jumped_away = near.trial.miss.abs() <= min(first_miss.abs(), miss.abs() / 2)
     if has_jumped_away and look_back(path, near, far, edit pricer) is some(reached) {
-      return bisect(path, near, reached, edit pricer)
+      return :crossing(bisect(path, near, reached, edit pricer))
     }
+
+    if far.position != position { return :limit(far.trial) }
 
     proof if is_unbounded(path.bands) { ends_are_far(path, position, far.trial.prices) }
 
     // Going on the wrong way would only hand the engine prices large enough to overflow it.
     distance = (position - start.position).abs()
     has_gone_far = distance >= max(path.lead, telling_change) * path.base.size
-    if has_gone_far and miss.abs() >= first_miss.abs() { return none }
+    if has_gone_far and miss.abs() >= first_miss.abs() { return :nothing }
 
     stride = next_stride(stride, near.trial.miss, miss)
     near = far
   }
 
   proof if is_unbounded(path.bands) { ends_are_far(path, end, near.trial.prices) }
-  none
+  :nothing
 }
 
 // Strides grow, but only to half of what the last one suggests is left to the target. One that went
@@ -227,7 +276,7 @@ fn look_back(path: Path, short: Point, past: Point, edit pricer: Pricer) -> Poin
       <= near.position
       <= max(short.position, far.position)
 
-    middle = try path.visit((near.position + far.position) / 2, near, far, edit pricer)
+    middle = try point_between(path, near, far, edit pricer)
     if middle.trial.miss.sign() != near.trial.miss.sign() { return middle }
     if middle.trial.miss.abs() <= near.trial.miss.abs() { near = middle } else { far = middle }
   }
@@ -237,6 +286,7 @@ fn look_back(path: Path, short: Point, past: Point, edit pricer: Pricer) -> Poin
 
 // Narrows a stretch that falls short of the target at one end, and reaches it at the other, to one
 // cent on one line. It goes on past an exact total, since prices nearer the start may be exact too.
+// If declined drafts hide the crossing, it narrows the stretch to those.
 fn bisect(path: Path, take short: Point, take reached: Point, edit pricer: Pricer) -> Trial {
   proved require allows_scaling(pricer.request, path.base, path.bands)
   proved require short.is_known(path, pricer) and reached.is_known(path, pricer)
@@ -253,7 +303,7 @@ fn bisect(path: Path, take short: Point, take reached: Point, edit pricer: Price
     // The total crosses the target somewhere between the two.
     invariant near.trial.miss.sign() != far.trial.miss.sign() and near.position != far.position
 
-    middle = path.visit((near.position + far.position) / 2, near, far, edit pricer) else break
+    middle = point_between(path, near, far, edit pricer) else break
     if middle.trial.miss.sign() == near.trial.miss.sign() { near = middle } else { far = middle }
   }
 
