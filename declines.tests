@@ -48,6 +48,18 @@ test "a target just under the highest total is reached, and one above it gets th
     == :nearest(Nearest { below: highest, above: none })
 }
 
+test "a target is reached past the drafts that a withholding takes outside a limit" {
+  // Prices from 5,000.01 to 5,191.39 come to less than this engine allows.
+  with Engine = FakeEngine { rules: :threshold, lowest: 4_950.00 } {
+    expect answer([untaxed(1, 4_990.00)], 95_350.00).outcome is :exact(_)
+  }
+
+  // Prices from 5,900.01 to 6,000.00 come to more.
+  with Engine = FakeEngine { rules: :threshold, lowest: 0, highest: 4_900.00 } {
+    expect answer([untaxed(1, 6_010.00), fixed(-1_000.00)], 4_000.00).outcome is :exact(_)
+  }
+}
+
 test "declining the original lines fails the call at once" {
   expect answer([untaxed(1, 100.00), fixed(-300.00)], 50.00) fails :original_declined
   expect Engine.total.calls.size == 1

@@ -215,10 +215,12 @@ fn find_crossing(path: Path, start: Point, end: Position, edit pricer: Pricer) -
   }
 
   first_miss = start.trial.miss
+  long_way: Stride = max(path.lead, telling_change) * path.base.size
   var near = copy start, stride: Stride = path.base.size
   while near.position != end {
     invariant near.is_known(path, pricer) and near.trial.miss.sign() == first_miss.sign()
-    decreases max(end - near.position, near.position - end)
+    decreases 2 * max(end - near.position, near.position - end)
+      + if stride < long_way { 1 } else { 0 }
 
     position: Position = end.clamp(near.position - stride, near.position + stride)
     far = path.visit(position, start, near, edit pricer)
@@ -231,16 +233,22 @@ fn find_crossing(path: Path, start: Point, end: Position, edit pricer: Pricer) -
       return :crossing(bisect(path, near, reached, edit pricer))
     }
 
-    if far.position != position { return :limit(far.trial) }
+    if far.position == near.position and stride >= long_way { return :limit(near.trial) }
 
-    proof if is_unbounded(path.bands) { ends_are_far(path, position, far.trial.prices) }
+    proof if is_unbounded(path.bands) { ends_are_far(path, far.position, far.trial.prices) }
 
     // Going on the wrong way would only hand the engine prices large enough to overflow it.
-    distance = (position - start.position).abs()
-    has_gone_far = distance >= max(path.lead, telling_change) * path.base.size
+    has_gone_far = (far.position - start.position).abs() >= long_way
     if has_gone_far and miss.abs() >= first_miss.abs() { return :nothing }
 
-    stride = next_stride(stride, near.trial.miss, miss)
+    // There may be priced drafts past declined ones, as when a withholding brings the total back
+    // within a limit. So after a decline, it looks from a long way off.
+    stride = if far.position == position {
+      next_stride(stride, near.trial.miss, miss)
+    } else {
+      max(stride, long_way)
+    }
+
     near = far
   }
 
