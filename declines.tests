@@ -60,6 +60,13 @@ test "a target is reached past the drafts that a withholding takes outside a lim
   }
 }
 
+test "the other side of a threshold is still tried when the far prices are declined"
+    with Engine = FakeEngine { rules: :threshold, lowest: 0, highest: 8_000.00 } {
+  // Three units come to the first total only with the withholding, and to the second only without.
+  expect answer([untaxed(3, 1_730.00), fixed(-300.00)], 4_900.01).outcome is :exact(_)
+  expect answer([untaxed(3, 1_900.00), fixed(-300.00)], 4_900.02).outcome is :exact(_)
+}
+
 test "declining the original lines fails the call at once" {
   expect answer([untaxed(1, 100.00), fixed(-300.00)], 50.00) fails :original_declined
   expect Engine.total.calls.size == 1

@@ -160,34 +160,44 @@ pub fn scale(take start: Trial, bands: [Band], edit pricer: Pricer) -> Trial {
 const telling_change = 1_000_000
 
 // Where a withholding sets in, the total drops, so it can meet the target on both sides of that.
-// This scales up from the lowest prices, and down from far above both `base` and `scaled`, and
-// returns the first crossing that each comes to.
+// This scales up from the lowest prices, and down from far above both `original` and `scaled`, and
+// returns the first crossing that each comes to. If the engine declines one of those ends, it
+// starts from as near to it as the engine allows.
 pub fn outermost_crossings(
-  base: [Cents],
+  original: Trial,
   scaled: [Cents],
   bands: [Band],
   edit pricer: Pricer,
 ) -> List<Trial> {
-  proved require is_unbounded(bands) and base.size == bands.size
-  proved require allows_scaling(pricer.request, base, bands)
+  proved require is_unbounded(bands) and original.prices.size == bands.size
+  proved require allows_scaling(pricer.request, original.prices, bands)
+    and pricer.has_tried(original)
   claim pricer.follows(old pricer, has_stopped: fails)
   claim if succeeds {
-    every found in result { is_scaled(base, found.prices) and pricer.has_tried(found) }
+    every found in result {
+      is_scaled(original.prices, found.prices) and pricer.has_tried(found)
+    }
   }
 
+  base = original.prices
   lead = base.max() else return []
   path = Path { base, bands, lead }
   highest = max(lead, scaled.max() else lead)
   bottom = base.size
   top = min(highest + max(highest, telling_change), max_cents) * base.size
+  origin = Point { position: path.origin(), trial: original }
+  proof originals_are_scaled(base)
+  proof origin_is_base(path)
 
   var crossings = List<Trial>()
   for (position, end) in [(bottom, top), (top, bottom)] {
     prices = path.prices_at(position)
-    miss = pricer.miss_of(prices) else continue
-    if miss == 0 { continue }  // The pricer keeps it, and there's nothing to refine.
+    start = match pricer.miss_of(prices) {
+      some(miss) => Point { position, trial: Trial { prices, miss } }
+      none => close_in(path, origin, position, edit pricer)
+    }
 
-    start = Point { position, trial: Trial { prices, miss } }
+    if start.trial.miss == 0 { continue }  // The pricer keeps it, and there's nothing to refine.
     if find_crossing(path, start, end, edit pricer) is :crossing(found) { crossings.push(found) }
   }
 

@@ -22,13 +22,14 @@ pub fn search(lines: [Adjustable], edit pricer: Pricer) {
   unbounded = lines.map(_ => Band { low: 1, high: max_cents })
   proof scaling_is_allowed(pricer.request, prices, unbounded)
   miss = pricer.miss_of(prices) else fail Stop.original_declined
-  scaled = scale(Trial { prices, miss }, unbounded, edit pricer)
+  original = Trial { prices, miss }
+  scaled = scale(original, unbounded, edit pricer)
   refine(lines, scaled, edit pricer)
   if pricer.findings.exact is not none { return }
 
   var refined: List<Trial> = [scaled]
-  for other in outermost_crossings(prices, scaled.prices, unbounded, edit pricer) {
-    invariant every earlier in refined { earlier.prices.size == prices.size }
+  for other in outermost_crossings(original, scaled.prices, unbounded, edit pricer) {
+    invariant every earlier in refined { earlier.prices.size == lines.size }
 
     if refined.any(earlier => is_same_crossing(earlier.prices, other.prices)) { continue }
     refine(lines, other, edit pricer)
