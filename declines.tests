@@ -35,7 +35,7 @@ test "a target that's below the lowest total gets that total" {
   found = answer([fixed(1_000.00), untaxed(1, -100.00)], -10.00)
   lowest = Invoice { lines: [fixed(1_000.00), untaxed(1, -1_000.00)], total: 0 }
   expect found.outcome == :nearest(Nearest { below: none, above: lowest })
-  expect found.declined_drafts >= 1
+  expect found.declined_drafts >= 1 and not found.is_cut_short
 }
 
 test "a target just under the highest total is reached, and one above it gets that total"
@@ -46,6 +46,12 @@ test "a target just under the highest total is reached, and one above it gets th
   highest = Invoice { lines: [untaxed(1, 2_000.00)], total: 2_000.00 }
   expect answer([untaxed(1, 100.00)], 2_500.00).outcome
     == :nearest(Nearest { below: highest, above: none })
+}
+
+test "cents are combined to reach a target that's right on a limit" {
+  lines = [untaxed(13, 110.00), untaxed(15, 110.00), fixed(-2_800.01)]
+  found = answer(lines, 0)
+  expect found.outcome is :exact(_) and found.engine_calls < 150
 }
 
 test "a target is reached past the drafts that a withholding takes outside a limit" {

@@ -39,14 +39,21 @@ spec fn Combination.has_room(self, levers: [Lever]) -> Bool {
   }
 }
 
-// What the engine's answers have shown so far: the nearest miss on each side, and the largest error
-// in an estimate.
+// What the engine's answers have shown so far: the nearest miss or decline on each side, and the
+// largest error in an estimate.
 type Experience { below: F64 = -F64.infinity(), above: F64 = F64.infinity(), doubt: F64 = 0.0 }
 
 fn Experience.note(edit self, estimate: F64, miss: F64) {
   if miss < 0.0 { @below = max(@below, miss) }
   if miss > 0.0 { @above = min(@above, miss) }
   @doubt = max(@doubt, (miss - estimate).abs())
+}
+
+// A decline is taken for the engine's limit, so no nearer total is expected past it, as seen from
+// the start. Otherwise every combination past a limit would look promising, and use up the calls.
+fn Experience.note_decline(edit self, estimate: F64, start_miss: F64) {
+  if not @below < estimate < @above { return }
+  if start_miss > 0.0 { @below = estimate } else { @above = estimate }
 }
 
 // Whether a combination could hit the target, or should come a whole cent nearer than any so far.
@@ -89,8 +96,11 @@ pub fn nudge(lines: [Adjustable], start: Trial, bands: [Band], edit pricer: Pric
 
       // Every single cent is tried, which shows how far the estimates can be trusted.
       if size > 1 and not experience.is_promising(combination.estimate) { continue }
-      miss =
-        pricer.miss_of(nudged(start.prices, proof_only(bands), levers, combination)) else continue
+      miss = pricer.miss_of(nudged(start.prices, proof_only(bands), levers, combination)) else {
+        experience.note_decline(combination.estimate, F64(start.miss))
+        continue
+      }
+
       experience.note(combination.estimate, F64(miss))
       if miss == 0 { is_exact = true }
     }
