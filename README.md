@@ -31,7 +31,7 @@ Define `backsolve_Engine_total`, and call `backsolve_solve`. Money is in cents, 
 #include <stdio.h>
 #include "backsolve.h"
 
-// Call your own engine here.
+// Call your own engine here. It may give a total, decline this draft alone, or fail the whole call.
 backsolve_Reply backsolve_Engine_total(void *context, backsolve_LineSlice lines) {
   // A draft's prices can be far above yours, so a price times a quantity may not fit in 64 bits.
   __int128 percent = *(int *)context, total = 0;
@@ -39,6 +39,7 @@ backsolve_Reply backsolve_Engine_total(void *context, backsolve_LineSlice lines)
     __int128 amount = (__int128)lines.data[i].unit_price * lines.data[i].quantity / 1000000;
     total += amount + (amount * percent + 50) / 100;
   }
+  if (total < 0) return (backsolve_Reply){.kind = backsolve_Reply_declined};
   if (total != (int64_t)total) return (backsolve_Reply){.kind = backsolve_Reply_failed};
   return (backsolve_Reply){.kind = backsolve_Reply_total, .total = (int64_t)total};
 }
@@ -59,7 +60,11 @@ int main(void) {
     puts(backsolve_stopped());
     return 1;
   }
-  if (result.kind != backsolve_AnswerOrProblem_ok) return 1;  // The engine failed.
+  if (result.kind != backsolve_AnswerOrProblem_ok) {
+    bool is_declined = result.failed == backsolve_Problem_original_declined;
+    puts(is_declined ? "The engine declined the original lines." : "The engine failed.");
+    return 1;
+  }
 
   if (result.ok.outcome.kind == backsolve_Outcome_exact) {
     printf("%" PRId64 "\n", result.ok.outcome.exact.lines.data[0].unit_price);  // 12500

@@ -14,10 +14,10 @@ done
 
 dist/tests
 
-# Runs the demo on a target, and checks its exit code and its first line.
+# Runs $demo on a target, and checks its exit code and its first line.
 expect_demo() {
   code=0
-  dist/demo "$1" >dist/demo.txt 2>&1 || code=$?
+  $demo "$1" >dist/demo.txt 2>&1 || code=$?
   if [ $code != "$2" ] || [ "$(head -n 1 dist/demo.txt)" != "$3" ]; then
     echo "demo $1 exited with $code, and printed:"
     cat dist/demo.txt
@@ -25,9 +25,14 @@ expect_demo() {
   fi
 }
 
+demo=dist/demo
 expect_demo 1287370 0 "Exact: 12873.70"
 expect_demo 10000 1 "Nearest above: 290.24"
 expect_demo 12.50 2 "usage: demo TOTAL_IN_CENTS"
+
+demo=dist/declined_demo
+compile hosts/c/demo.c test/declining.c -o $demo
+expect_demo 10000 2 "The engine declined the original invoice."
 
 # README.md's example is run as it stands, and then its engine is tested.
 sed -n '/^```c$/,/^```$/{/^```/!p;}' README.md >dist/example.c

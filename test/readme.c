@@ -32,8 +32,17 @@ static void test_every_size_of_line(void) {
   }
 }
 
+static void test_negative_total_is_declined(void) {
+  backsolve_Line line = {.unit_price = -1, .quantity = 1000000};
+  backsolve_LineSlice lines = {&line, 1};
+  assert(backsolve_Engine_total(&iva_percent, lines).kind == backsolve_Reply_declined);
+  line.unit_price = 0;
+  assert(backsolve_Engine_total(&iva_percent, lines).kind == backsolve_Reply_total);
+}
+
 int main(void) {
   test_many_cheap_units();
   test_every_size_of_line();
+  test_negative_total_is_declined();
   return 0;
 }

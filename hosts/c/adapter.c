@@ -10,5 +10,8 @@ backsolve_Reply backsolve_Engine_total(void *regime, backsolve_LineSlice lines) 
       return (backsolve_Reply){.kind = backsolve_Reply_failed};
     }
   }
+
+  // A Mexican invoice can't have a negative total.
+  if (total < 0) return (backsolve_Reply){.kind = backsolve_Reply_declined};
   return (backsolve_Reply){.kind = backsolve_Reply_total, .total = total};
 }

@@ -52,7 +52,14 @@ int main(int argc, char **argv) {
     return 2;
   }
   if (result.kind == backsolve_AnswerOrProblem_failed) {
-    fputs("The engine couldn't price a draft.\n", stderr);
+    switch (result.failed) {
+      case backsolve_Problem_engine_failed:
+        fputs("The engine couldn't price a draft.\n", stderr);
+        break;
+      case backsolve_Problem_original_declined:
+        fputs("The engine declined the original invoice.\n", stderr);
+        break;
+    }
     return 2;
   }
 

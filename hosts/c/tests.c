@@ -73,6 +73,26 @@ static void test_engine_failure(void) {
   EXPECT(result.failed == backsolve_Problem_engine_failed);
 }
 
+static void test_negative_totals_are_declined(void) {
+  backsolve_Line lines[] = {
+      {.quantity = UNIT, .unit_price = 10000, .tax_category = MX_EXEMPT},
+      {.quantity = UNIT, .unit_price = -5000, .tax_category = MX_EXEMPT, .is_locked = true},
+  };
+  backsolve_LineSlice invoice = {lines, 2};
+  backsolve_Answer answer = solve(&inland, invoice, -1000);
+  const backsolve_Nearest *nearest = &answer.outcome.nearest;
+  EXPECT(answer.outcome.kind == backsolve_Outcome_nearest && answer.declined_drafts > 0);
+  EXPECT(!nearest->below.is_some && nearest->above.is_some && nearest->above.value.total == 0);
+  check_invoice(&inland, invoice, &nearest->above.value);
+  backsolve_drop_Answer(&answer);
+
+  lines[1].unit_price = -30000;
+  backsolve_Options options = backsolve_default_options();
+  backsolve_AnswerOrProblem result = backsolve_solve(&inland, invoice, 5000, &options);
+  EXPECT(result.kind == backsolve_AnswerOrProblem_failed);
+  EXPECT(result.failed == backsolve_Problem_original_declined);
+}
+
 static void expect_refusal(backsolve_LineSlice lines, backsolve_Options options, const char *why) {
   EXPECT(backsolve_TRY(NULL, backsolve_solve(&inland, lines, 11604, &options)) ==
          backsolve_PANICKED);
@@ -150,6 +170,7 @@ static void test_furthest_scaling(void) {
 int main(void) {
   test_nearest_on_either_side();
   test_engine_failure();
+  test_negative_totals_are_declined();
   test_arguments_out_of_range();
   test_threads_keep_their_own_contexts();
   test_largest_invoice();
