@@ -7,7 +7,7 @@
 4. Otherwise I get the nearest totals that my engine returned below and above the target, each with the lines that gave it.
 5. My prices stay close to their original proportions. A charge never becomes free or a discount, and a discount never becomes free or a charge.
 6. My engine is called no more often than I allowed, and never again after it fails. If it fails, I'm told.
-7. Unless it runs out of calls, the search doesn't give up until it has narrowed a jump over my target to one cent on one line, or has tried both the lowest prices and much higher ones.
+7. Unless it runs out of calls, the search doesn't give up until it has narrowed a jump over my target to one cent on one line, or has tried both the lowest prices and much higher ones. If my engine declines one of those two, the search also closes in on that side, until a priced draft and a declined one differ by a cent on one line. If it declines drafts inside the jump, the search closes in on them from both sides instead.
 8. If my arguments are in range, there's enough memory and my engine returns, the call returns too, and doesn't abort my program.
 
 ## Other rules

@@ -11,7 +11,7 @@ import ./invoice {
 }
 import ./proportions { Drift, keeps_proportions }
 import ./search { search }
-import ./pricer { Pricer, Request, calls_made, was_priced }
+import ./pricer { Call, Pricer, Request, calls_made, was_priced }
 
 // Whatever the caller's engine needs besides the lines. The library only hands it back.
 pub foreign type Context
@@ -77,6 +77,18 @@ export fn solve(context: Context, lines: [Line], target: Money, options: Options
   claim every call in calls_made() { keeps_terms(lines, call.draft) }
   claim every call in calls_made() { keeps_proportions(lines, call.draft, options.max_drift) }
 
+  // Lines that the engine declined aren't in the answer, unless it changed its mind about them.
+  claim if succeeds and is_consistent(calls_made()) {
+    every call in calls_made() {
+      if call.reply is :declined {
+        match result.outcome {
+          :exact(found) => found.lines != call.draft
+          :nearest(sides) => sides.below?.lines != call.draft and sides.above?.lines != call.draft
+        }
+      }
+    }
+  }
+
   // No draft that the engine priced is better than the answer.
   claim if succeeds {
     every call in calls_made() {
@@ -136,4 +148,13 @@ spec fn is_genuine(invoice: Invoice, original: [Line], drift: Drift) -> Bool {
   keeps_terms(original, invoice.lines)
     and keeps_proportions(original, invoice.lines, drift)
     and was_priced(invoice, calls_made())
+}
+
+// The engine gave the same reply whenever it saw the same lines.
+spec fn is_consistent(calls: [Call]) -> Bool {
+  every a in calls {
+    every b in calls {
+      if a.draft == b.draft { a.reply == b.reply }
+    }
+  }
 }

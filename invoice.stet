@@ -79,12 +79,14 @@ pub fn reprice(lines: [Line], prices: [Cents]) -> List<Line> {
   proved require prices.size == adjustable_cents(lines).size
   claim result.size == lines.size and keeps_terms(lines, result)
   claim adjustable_cents(result) == prices
+  claim if prices == adjustable_cents(lines) { result == lines }
 
   var draft = List<Line>(), used = 0
   draft.reserve(lines.size)
   for at, line in lines {
     invariant used == adjustable_cents(lines[..at]).size <= prices.size
     invariant adjustable_cents(draft) == prices[..used]
+    invariant if prices == adjustable_cents(lines) { draft == lines[..at] }
 
     if line.is_adjustable() {
       cents = if line.unit_price < 0 { -prices[used] } else { prices[used] }

@@ -2,7 +2,7 @@
 // told how far off the total was, so the rules that are claimed here hold whatever it proposes.
 
 import ./backsolve { CallLimit, Context, Engine, Reply }
-import ./effort { found_crossing, tried_enough, was_tried }
+import ./effort { found_crossing, tried_enough, was_declined, was_tried }
 import ./findings { Findings, Invoice }
 import ./invoice { Cents, Line, Money, adjustable_cents, keeps_terms, max_lines, reprice }
 import ./proportions { Drift, in_proportion, keeps_proportions, lines_follow_prices }
@@ -89,15 +89,21 @@ pub spec fn Pricer.follows(self, before: Pricer, has_stopped: Bool) -> Bool {
   identical(@request, before.request)
     and @findings.target == before.findings.target
     and identical(@history, before.history + calls_made())
+    and (before.history.is_empty() or identical(@history.first(), before.history.first()))
     and (if has_stopped { @stop is not none })
     and every trial: Trial {
       if before.has_tried(trial) { @has_tried(trial) }
+    }
+    and every prices: List<Cents> {
+      if before.has_declined(prices) { @has_declined(prices) }
     }
 }
 
 pub spec fn Pricer.has_tried(self, trial: Trial) -> Bool {
   was_tried(trial, @findings.target, @history)
 }
+
+pub spec fn Pricer.has_declined(self, prices: [Cents]) -> Bool { was_declined(prices, @history) }
 
 pub spec fn Pricer.has_found_crossing(self) -> Bool { found_crossing(@findings.target, @history) }
 
@@ -112,6 +118,12 @@ pub fn Pricer.miss_of(edit self, prices: [Cents]) -> Miss? fails Stop {
   claim @follows(old self, has_stopped: fails)
   claim @call_count > 0
   claim if succeeds and result is some(miss) { @has_tried(Trial { prices, miss }) }
+  claim if succeeds and result is none { @has_declined(prices) }
+  claim if old @call_count == 0 {
+    (if prices == adjustable_cents(@request.lines) { @history.first()?.draft == @request.lines })
+      and (if succeeds and result is none { @stop is not none })
+  }
+
   claim before Engine.total(_, draft) { keeps_terms(old @request.lines, draft) }
 
   if @stop is none and @call_count == @request.max_calls { @stop = :out_of_calls }

@@ -2,7 +2,10 @@
 
 part proofs/scaling
 
-import ./effort { are_high, are_lowest, are_neighbors, tried_high, tried_lowest }
+import ./effort {
+  are_high, are_lowest, are_neighbors, are_no_higher, borders_decline, declined_high,
+  declined_lowest, tried_high, tried_lowest,
+}
 import ./invoice { Cents, max_cents, max_lines }
 import ./pricer { Pricer, Request }
 import ./proportions { Factor, is_scaled, is_scaled_by, is_within_a_cent, originals_are_scaled }
@@ -50,6 +53,8 @@ fn Path.visit(self, position: Position, a: Point, b: Point, edit pricer: Pricer)
     point.position == position and point.is_known(self, pricer)
   }
 
+  claim if succeeds and result is none { @is_declined_at(position, pricer) }
+
   prices = @prices_at(position)
   miss = if prices == a.trial.prices {
     a.trial.miss
@@ -62,16 +67,30 @@ fn Path.visit(self, position: Position, a: Point, b: Point, edit pricer: Pricer)
   Point { position, trial: Trial { prices, miss } }
 }
 
-// Halves the way from `priced` to a position that the engine declined, and returns a point that it
-// priced whose next it declined.
+// Halves the way from `priced` to a position that the engine declined, until a priced point is next
+// to a declined one. Returns the priced one.
 fn close_in(path: Path, priced: Point, declined: Position, edit pricer: Pricer) -> Point {
   proved require allows_scaling(pricer.request, path.base, path.bands)
-  proved require priced.is_known(path, pricer) and path.reaches(declined)
+  proved require priced.is_known(path, pricer) and path.is_declined_at(declined, pricer)
   claim pricer.follows(old pricer, has_stopped: fails)
-  claim if succeeds { result.is_known(path, pricer) }
+  claim if succeeds {
+    result.is_known(path, pricer)
+      and is_on_the_way(priced.position, result.position, declined)
+      and (if priced.position != declined {
+        result.position != declined and result.is_blocked(declined, path, pricer)
+      })
+  }
+
+  claim if succeeds and result.position == priced.position { result.trial == priced.trial }
 
   var near = priced, far = declined
   while (far - near.position).abs() > 1 {
+    invariant near.is_known(path, pricer) and path.is_declined_at(far, pricer)
+    invariant is_on_the_way(priced.position, near.position, far)
+      and is_on_the_way(priced.position, far, declined)
+    invariant near.position != far or priced.position == declined
+    invariant if near.position == priced.position { near.trial == priced.trial }
+
     halfway = (near.position + far) / 2
     if path.visit(halfway, near, near, edit pricer) is some(point) {
       near = point
@@ -88,8 +107,15 @@ fn close_in(path: Path, priced: Point, declined: Position, edit pricer: Pricer) 
 fn point_between(path: Path, a: Point, b: Point, edit pricer: Pricer) -> Point? {
   proved require allows_scaling(pricer.request, path.base, path.bands)
   proved require a.is_known(path, pricer) and b.is_known(path, pricer)
+  proved require (a.position - b.position).abs() > 1
   claim pricer.follows(old pricer, has_stopped: fails)
-  claim if succeeds and result is some(point) { point.is_known(path, pricer) }
+  claim if succeeds {
+    match result {
+      some(point) => point.is_known(path, pricer)
+        and min(a.position, b.position) < point.position < max(a.position, b.position)
+      none => a.is_blocked(b.position, path, pricer) and b.is_blocked(a.position, path, pricer)
+    }
+  }
 
   halfway = (a.position + b.position) / 2
   if path.visit(halfway, a, b, edit pricer) is some(point) { return point }
@@ -229,6 +255,7 @@ fn find_crossing(path: Path, start: Point, end: Position, edit pricer: Pricer) -
   var near = copy start, stride: Stride = path.base.size
   while near.position != end {
     invariant near.is_known(path, pricer) and near.trial.miss.sign() == first_miss.sign()
+    invariant is_on_the_way(start.position, near.position, end)
     decreases 2 * max(end - near.position, near.position - end)
       + if stride < long_way { 1 } else { 0 }
 
@@ -243,7 +270,10 @@ fn find_crossing(path: Path, start: Point, end: Position, edit pricer: Pricer) -
       return :crossing(bisect(path, near, reached, edit pricer))
     }
 
-    if far.position == near.position and stride >= long_way { return :limit(near.trial) }
+    if far.position == near.position and stride >= long_way {
+      proof if is_unbounded(path.bands) { limit_is_as_far(path, near, position, pricer) }
+      return :limit(near.trial)
+    }
 
     proof if is_unbounded(path.bands) { ends_are_far(path, far.position, far.trial.prices) }
 

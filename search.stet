@@ -13,7 +13,9 @@ import ./trial { Band, Trial, fits }
 
 pub fn search(lines: [Adjustable], edit pricer: Pricer) {
   proved require lines.map(line => Int(line.cents)) == adjustable_cents(pricer.request.lines)
+  proved require pricer.call_count == 0
   claim pricer.follows(old pricer, has_stopped: fails) and pricer.call_count > 0
+  claim pricer.history.first()?.draft == pricer.request.lines
   claim if succeeds {
     pricer.has_tried_enough(adjustable_cents(pricer.request.lines))
   }
@@ -22,6 +24,7 @@ pub fn search(lines: [Adjustable], edit pricer: Pricer) {
   unbounded = lines.map(_ => Band { low: 1, high: max_cents })
   proof scaling_is_allowed(pricer.request, prices, unbounded)
   miss = pricer.miss_of(prices) else fail Stop.original_declined
+  prove pricer.history.first()?.draft == pricer.request.lines
   original = Trial { prices, miss }
   scaled = scale(original, unbounded, edit pricer)
   refine(lines, scaled, edit pricer)

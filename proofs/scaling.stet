@@ -70,6 +70,21 @@ spec fn Point.is_known(self, path: Path, pricer: Pricer) -> Bool {
     and pricer.has_tried(@trial)
 }
 
+spec fn Path.is_declined_at(self, position: Int, pricer: Pricer) -> Bool {
+  @reaches(position)
+    and any prices: List<Cents> { @is_at(position, prices) and pricer.has_declined(prices) }
+}
+
+// The engine has declined the path one step from this point, on the way to `goal`.
+spec fn Point.is_blocked(self, goal: Position, path: Path, pricer: Pricer) -> Bool {
+  goal != @position
+    and path.is_declined_at(if goal > @position { @position + 1 } else { @position - 1 }, pricer)
+}
+
+spec fn is_on_the_way(from: Int, position: Int, to: Int) -> Bool {
+  from <= position <= to or to <= position <= from
+}
+
 // Toward `end`, the total stayed on this side of the target as far as it's worth going.
 spec fn Path.stayed_short(self, end: Position, side: Int, pricer: Pricer) -> Bool {
   (if end == @base.size { tried_lowest(side, pricer.findings.target, pricer.history) })
@@ -92,21 +107,78 @@ proof fn nothing_to_scale(start: Trial, pricer: Pricer) {
 
 proof fn neighbors_cross(path: Path, a: Point, b: Point, pricer: Pricer) {
   require is_unbounded(path.bands) and a.is_known(path, pricer) and b.is_known(path, pricer)
-  require (a.position - b.position).abs() == 1 and a.trial.miss.sign() != b.trial.miss.sign()
+  require a.trial.miss.sign() != b.trial.miss.sign()
+  require (a.position - b.position).abs() == 1
+    or (a.is_blocked(b.position, path, pricer) and b.is_blocked(a.position, path, pricer))
   claim pricer.has_found_crossing()
 
   // Either point may come first on the path.
-  if a.position < b.position {
+  if (a.position - b.position).abs() != 1 {
+    blocked_borders_decline(path, a, b.position, pricer)
+    blocked_borders_decline(path, b, a.position, pricer)
+  } else if a.position < b.position {
     steps_are_small(path, a.position, a.trial.prices, b.trial.prices)
   } else {
     steps_are_small(path, b.position, b.trial.prices, a.trial.prices)
   }
 }
 
+proof fn blocked_borders_decline(path: Path, point: Point, goal: Position, pricer: Pricer) {
+  require is_unbounded(path.bands) and point.is_known(path, pricer)
+  require point.is_blocked(goal, path, pricer)
+
+  spec is_above = goal > point.position
+  claim borders_decline(point.trial.prices, pricer.history, is_above)
+
+  spec next = if is_above { point.position + 1 } else { point.position - 1 }
+  prove every declined: List<Cents> {
+    if path.is_at(next, declined) and pricer.has_declined(declined) {
+      borders_decline(point.trial.prices, pricer.history, is_above)
+    }
+  } by {
+    if is_above {
+      steps_are_small(path, point.position, point.trial.prices, declined)
+    } else {
+      steps_are_small(path, next, declined, point.trial.prices)
+    }
+  }
+}
+
+// A far end that was declined counts as tried, once the search has closed in on the way to it.
+proof fn limit_is_as_far(path: Path, point: Point, declined: Position, pricer: Pricer) {
+  require is_unbounded(path.bands) and point.is_known(path, pricer)
+  require point.is_blocked(declined, path, pricer) and path.is_declined_at(declined, pricer)
+
+  spec side = point.trial.miss.sign()
+  spec is_high = declined == max_cents * path.base.size or declined >= 2 * path.origin()
+  claim if declined == path.base.size { tried_lowest(side, pricer.findings.target, pricer.history) }
+  claim if is_high and declined > point.position {
+    tried_high(path.base, side, pricer.findings.target, pricer.history)
+  }
+
+  blocked_borders_decline(path, point, declined, pricer)
+  declined_ends_are_far(path, declined, pricer)
+}
+
+proof fn declined_ends_are_far(path: Path, position: Position, pricer: Pricer) {
+  require is_unbounded(path.bands) and path.is_declined_at(position, pricer)
+
+  spec is_high = position == max_cents * path.base.size or position >= 2 * path.origin()
+  spec ends_count = (if position == path.base.size { declined_lowest(pricer.history) })
+    and (if is_high { declined_high(path.base, pricer.history) })
+  claim ends_count
+
+  prove every prices: List<Cents> {
+    if path.is_at(position, prices) and pricer.has_declined(prices) { ends_count }
+  } by {
+    ends_are_far(path, position, prices)
+  }
+}
+
 proof fn steps_are_small(path: Path, position: Position, here: [Cents], next: [Cents]) {
   require is_unbounded(path.bands) and path.reaches(position) and path.reaches(position + 1)
   require path.is_at(position, here) and path.is_at(position + 1, next)
-  claim are_neighbors(here, next) and are_neighbors(next, here)
+  claim are_neighbors(here, next) and are_neighbors(next, here) and are_no_higher(here, next)
 
   // Only this line moves on to the next factor.
   spec line = position % path.base.size
