@@ -123,6 +123,28 @@ test "the rules hold for usual invoices" (rules: Rules, seed: u64, is_rushed: Bo
   with Engine = FakeEngine { rules } { expect_rules_kept(lines, target, options) }
 }
 
+// It declines a negative total, and some of the other drafts, by a lottery on their prices.
+type ChoosyEngine { declined_percent: Int }
+
+ChoosyEngine is Engine {
+  fn total(self, _context: Context, lines: [Line]) -> Reply {
+    total = total_by(:by_line, lines) else return :failed
+    var lottery = random.new(u64.wrap(lines.sum(each => each.unit_price.units) + total.units))
+    if total < 0 or lottery.below(100) < @declined_percent { :declined } else { :total(total) }
+  }
+}
+
+test "the rules hold for an engine that declines here and there" (seed: u64, is_rushed: Bool) {
+  var rng = random.new(seed)
+  size = 1 + rng.below(4)
+  lines = usual_invoice(edit rng, size)
+  target = Money.units(rng.below(1_000_000) - 100_000)
+  options = Options { max_engine_calls: if is_rushed { 1 + rng.below(60) } else { 2_000 } }
+  with Engine = ChoosyEngine { declined_percent: [0, 5, 50][rng.below(3)] } {
+    expect_rules_kept(lines, target, options)
+  }
+}
+
 // Its totals have nothing to do with the lines, so every estimate is wrong.
 type ErraticEngine { rng: random.Rng, declined_percent: Int }
 

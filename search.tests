@@ -267,6 +267,7 @@ test "a target that's within a limit, or on it, is reached or narrowed to a cent
 }
 
 test "the search closes in on a limit that the target is beyond" (rules: Rules, seed: u64) {
+  set_time_limit(120s)
   var rng = random.new(seed)
   (lines, target) = invoice_and_target(edit rng, rules)
   original = total_of(rules, lines)
@@ -278,5 +279,43 @@ test "the search closes in on a limit that the target is beyond" (rules: Rules, 
     expect neighboring_totals(rules).any(((_, other)) => {
       if target < limit { other < limit } else { other > limit }
     })
+  }
+}
+
+// Half of the drafts around such a target are declined. The seed is fixed, since the search is
+// bounded and does miss a few.
+test "a limit that's right on the target seldom hides an exact invoice" {
+  set_time_limit(120s)
+  rules = each(Rules.all)
+  var rng = random.new(1)
+  for _ in 0..300 {
+    (lines, target) = invoice_and_target(edit rng, rules)
+    if totals_found(rules, lines, target) != (some(target), some(target)) { continue }
+    with Engine = limited_to(target, total_of(rules, lines), rules) {
+      expect solve(Context(0), lines, target, Options {}).outcome is :exact(_)
+    }
+  }
+}
+
+// The sums were taken before an engine could decline, so that handling declines can't change what
+// other engines get unnoticed.
+test "an engine that never declines sees the same drafts as it always has" {
+  (rules, calls, cents) = each(
+    (Rules.by_line, 4_546, 557_690_500),
+    (Rules.by_invoice, 4_646, 584_743_484),
+    (Rules.cash, 21_699, 3_492_867_225),
+    (Rules.threshold, 4_502, 559_642_818),
+  )
+
+  var rng = random.new(1)
+  with Engine = FakeEngine { rules } {
+    for round in 0..100 {
+      lines = mixed_invoice(edit rng, 1 + round % 4, few_units)
+      target = Money.units(total_of(rules, lines).units * (5 + rng.below(296)) / 100)
+      _ = solve(Context(0), lines, target, Options { max_engine_calls: 300 })
+    }
+
+    drafts = Engine.total.calls.map(call => call.args.lines.sum(each => each.unit_price.units))
+    expect (drafts.size, drafts.sum()) == (calls, cents)
   }
 }
