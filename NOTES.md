@@ -1,5 +1,9 @@
 # Notes
 
+## Open questions
+- **Can the engine both price and decline the very same lines?** The search sometimes asks about a draft twice, and has to keep doing so for an engine that never declines to get the same answers. If one reply is a total and the other a decline, rules 3 and 4 ask for that invoice and rule 9 forbids it. Here the total stands.
+- **Can both of the engine's limits be within a few percent of a withholding's threshold?** The drafts that it prices then fall in two ranges with declined ones between, and the search can miss a second range that's narrower than that gap. With 4.65% withheld above 5,000.00, and limits of 4,980.00 and 5,050.00, a line of 4,990.00 isn't brought to 5,005.00. Finding every such range would mean trying every price.
+
 ## Rules that must always hold
 1. An invoice is called exact only if my engine returned the target, to the cent, for those very lines.
 2. My locked prices, quantities and tax categories never change, and no line is added, dropped or moved.
@@ -9,6 +13,9 @@
 6. My engine is called no more often than I allowed, and never again after it fails. If it fails, I'm told.
 7. Unless it runs out of calls, the search doesn't give up until it has narrowed a jump over my target to one cent on one line, or has tried both the lowest prices and much higher ones. If my engine declines one of those two, the search also closes in on that side, until a priced draft and a declined one differ by a cent on one line. If it declines drafts inside the jump, the search closes in on them from both sides instead.
 8. If my arguments are in range, there's enough memory and my engine returns, the call returns too, and doesn't abort my program.
+9. I never get an invoice that my engine declined, unless it also gave a total for those very lines. Declined drafts count toward my limit on calls, and the answer says how many there were.
+10. If my engine declines my original lines, the call fails after that one call, with a problem of its own. No other decline fails the call.
+11. The handling of declines changes nothing for an engine that never declines.
 
 ## Other rules
 - Adjustment is the money moved before tax: each line's change of unit price times its quantity, without signs, added up. A tie goes to the invoice that was found first.
@@ -25,3 +32,5 @@
 - Of two drafts with the same nearest total, the one with less adjustment is returned.
 - A side on which no total was found is empty, as when the locked lines alone come to more than the target.
 - If the engine fails on any draft, the whole call fails, and what was found before is dropped.
+- If the engine declines the totals below a lowest or above a highest, a target between those limits, or right on one, is still reached or narrowed to a cent on one line. For a target beyond a limit, the search closes in on that limit, until a priced draft and a declined one differ by a cent on one line.
+- If the engine declines drafts with no pattern, the search needn't find an exact invoice.

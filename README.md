@@ -75,14 +75,22 @@ int main(void) {
 }
 ```
 
+| Your engine's reply | What follows |
+|-|-|
+| `backsolve_Reply_total` | The draft has that total. |
+| `backsolve_Reply_declined` | The search goes on without this draft, and counts it in the answer's `declined_drafts`. If it's the first, which is your original lines, the call fails with `backsolve_Problem_original_declined`. |
+| `backsolve_Reply_failed` | The call fails with `backsolve_Problem_engine_failed`. |
+
 | Option | Default | What it limits |
 |-|-|-|
-| `max_engine_calls` | 2,000 | Calls of your engine. An exact invoice usually takes 20 to 150, and a total that can't be reached often takes them all. The answer's `is_cut_short` says that the search ran out. |
+| `max_engine_calls` | 2,000 | Calls of your engine, including those that it declines. An exact invoice usually takes 20 to 150, and a total that can't be reached often takes them all. The answer's `is_cut_short` says that the search ran out. |
 | `max_drift` | 200 (2%) | How far a price may stray from its proportional share, beyond two cents. It's from 0 to 10,000. |
 
 - An invoice may have a million lines, with unit prices within ±10 billion and quantities within ±1 billion.
-- Your engine is called on the caller's thread, and may use a draft only until it returns. It sees drafts far from the answer too, from a cent a unit to tens of thousands or several times the answer's prices, so it shouldn't save or stamp them. It has to price them all, even one whose total is negative or over a limit of yours, or the whole call fails. Threads can solve at the same time if your engine allows that.
+- Your engine is called on the caller's thread, and may use a draft only until it returns. It sees drafts far from the answer too, from a cent a unit to tens of thousands or several times the answer's prices, so it shouldn't save or stamp them. It may see a draft twice, and should reply the same way. If it both prices and declines the same lines, the total stands. Threads can solve at the same time if your engine allows that.
 - **"Nearest" doesn't mean that no exact invoice exists.** The last stage changes at most 16 lines, and considers at most 200,000 combinations, the smallest first. Misses are likeliest when several lines have thousands of units, when prices are under 1.00, or when charges and discounts cancel. Cents are tried around at most three of the places where the total crosses the target, and the first can use up the calls.
+- Your engine can decline the totals below a lowest or above a highest. A target within those limits, or on one, is still reached or narrowed to a cent on one line. For a target beyond a limit, you get the nearest total that was found at that limit. A withholding can split the priced drafts into two ranges, and the second may be missed if it's narrower than the gap.
+- **If your engine declines drafts here and there, with no pattern, the search needn't find an exact invoice,** even one that the engine would price. All that's proved still holds.
 - **The common factor has no limit.** To add 0.99 to a charge of 100.00 and a discount of 99.99, both go to about 9,850.00.
 - **A total that stands still ends the search.** It turns back once the highest price has both doubled and risen by 10,000.00. So if your engine gives zero for a negative total, 10,000.00 against a locked credit of 30,000.00 is never brought to 1,000.00.
 - **Prices may cross a withholding's threshold to be exact.** With 4.65% withheld above 5,000.00, three units come to 4,900.01 by being 4.9% dearer and withheld from, although a total a cent away needs no withholding.
@@ -92,13 +100,17 @@ int main(void) {
 These hold for any engine whose calls return. They rest on Stet's own library working as it says. The claims are at the top of `solve`, in backsolve.stet.
 
 - An invoice is called exact only if the engine returned the target for those very lines. A nearest invoice's total is also the engine's for its lines, and is on the side that it says. An answer has at least one invoice.
+- Lines that the engine declined are never in the answer, unless it also gave a total for those very lines.
 - In the answer and in every draft, the lines keep their order, quantities, tax categories and locked prices. A line of no units keeps its price too, and each price keeps its sign.
 - In the answer and in every draft, there's one factor that puts each of the other prices within two cents plus `max_drift` of its original times that factor. Nothing limits the factor itself, and at a drift of 10,000 (100%) any prices meet this.
 - If any draft hit the target, the answer is exact, and no draft that hit it had less adjustment. That's each price's change times its quantity, without signs, added up.
-- Otherwise, no draft came nearer on either side than the answer does.
-- The engine is called no more than `max_engine_calls` times, even in a call that fails. An answer's `engine_calls` is the true count, and it's only `is_cut_short` if it used them all.
-- The call fails if the engine does, and only then. An engine that has failed isn't called again.
-- The search doesn't give up early. Unless it's cut short, it hit the target, or it priced two drafts on opposite sides of the target that differ by one cent on one line. Or else the total was on the same side with every adjustable price at one cent as with them all at least doubled, or one at the limit. Scaling alone does that much, so it says nothing of the later stages.
+- Otherwise, no priced draft came nearer on either side than the answer does.
+- The engine is called no more than `max_engine_calls` times, even in a call that fails. An answer's `engine_calls` and `declined_drafts` are the true counts, and it's only `is_cut_short` if it used them all.
+- The call fails with `engine_failed` if the engine fails, and only then. An engine that has failed isn't called again.
+- The first draft is the original lines. The call fails with `original_declined` if the engine declines that draft, and only then, and makes no second call. No other decline fails the call.
+- The search doesn't give up early. Unless it's cut short, it hit the target, or it priced two drafts on opposite sides of the target that differ by one cent on one line. Or else the total was on the same side with every adjustable price at one cent as with them all at least doubled, or one at the limit. Scaling alone does that much, so it says nothing of the later stages. Declines excuse it in just two ways:
+  - If the lowest or the high prices were declined, a draft on that same side of the target stands in for them, if the engine declined it with one price a cent further that way.
+  - The two drafts on opposite sides may be further apart, if the engine declined one of them with a price a cent higher, and the other with a price a cent lower.
 - The call ends, and no index, sum or conversion in it can fail. The proof doesn't say how long it takes.
 
 ## What's checked at run time
@@ -111,5 +123,7 @@ The arguments' ranges are checked on every call. Outside `backsolve_TRY`, one th
   - For one line, and for two or three with whole quantities and no tax, the answers are compared with the best that any prices could do. For two or three taxed lines, they're compared with trying all the prices that are in proportion.
   - Near a threshold, totals that scaling or a few cents reach are found, given enough calls. That leaves out a total within a cent of it whose rounding can go backward.
   - On invoices of up to six lines of 10.00 or more, with discounts and returns, the search misses 1 of 1,200 totals that are known to be reachable when quantities go up to 144, and 33 of 1,200 when they go up to 100,000.
-- That the original lines are priced first, and how ties are settled.
+- That a target within the engine's limits is reached or narrowed, and that the decline which the search closes in on is at the limit in the target's way.
+- That an engine that never declines sees the same drafts as it did before declining was possible.
+- How ties are settled.
 - The C code, and calls from several threads.
