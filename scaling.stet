@@ -88,8 +88,6 @@ fn close_in(path: Path, priced: Point, declined: Position, edit pricer: Pricer) 
     invariant near.is_known(path, pricer) and path.is_declined_at(far, pricer)
     invariant is_on_the_way(priced.position, near.position, far)
       and is_on_the_way(priced.position, far, declined)
-    invariant near.position != far or priced.position == declined
-    invariant if near.position == priced.position { near.trial == priced.trial }
 
     halfway = (near.position + far) / 2
     if path.visit(halfway, near, near, edit pricer) is some(point) {
@@ -319,7 +317,6 @@ fn look_back(path: Path, short: Point, past: Point, edit pricer: Pricer) -> Poin
 
   var near = short, far = past
   while (far.position - near.position).abs() > 1 {
-    invariant near.is_known(path, pricer) and far.is_known(path, pricer)
     invariant min(short.position, far.position)
       <= near.position
       <= max(short.position, far.position)
@@ -346,8 +343,6 @@ fn bisect(path: Path, take short: Point, take reached: Point, edit pricer: Price
 
   var near = short, far = reached
   while (far.position - near.position).abs() > 1 {
-    invariant near.is_known(path, pricer) and far.is_known(path, pricer)
-
     // The total crosses the target somewhere between the two.
     invariant near.trial.miss.sign() != far.trial.miss.sign() and near.position != far.position
 

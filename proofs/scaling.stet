@@ -136,6 +136,7 @@ proof fn blocked_borders_decline(path: Path, point: Point, goal: Position, price
       borders_decline(point.trial.prices, pricer.history, is_above)
     }
   } by {
+    // Either draft may come first on the path.
     if is_above {
       steps_are_small(path, point.position, point.trial.prices, declined)
     } else {
