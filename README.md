@@ -32,11 +32,11 @@ Define `backsolve_Engine_total`, and call `backsolve_solve`. Money is in cents, 
 #include "backsolve.h"
 
 // Call your own engine here. It may give a total, decline this draft alone, or fail the whole call.
-backsolve_Reply backsolve_Engine_total(void *context, backsolve_LineSlice lines) {
+backsolve_Reply backsolve_Engine_total(void *context, backsolve_LineItemSlice lines) {
   // A draft's prices can be far above yours, so a price times a quantity may not fit in 64 bits.
   __int128 percent = *(int *)context, total = 0;
   for (size_t i = 0; i < lines.size; i++) {
-    __int128 amount = (__int128)lines.data[i].unit_price * lines.data[i].quantity / 1000000;
+    __int128 amount = (__int128)lines.data[i].price * lines.data[i].quantity / 1000000;
     total += amount + (amount * percent + 50) / 100;
   }
   if (total < 0) return (backsolve_Reply){.kind = backsolve_Reply_declined};
@@ -46,11 +46,11 @@ backsolve_Reply backsolve_Engine_total(void *context, backsolve_LineSlice lines)
 
 int main(void) {
   int iva_percent = 16;
-  backsolve_Line lines[] = {
-      {.unit_price = 10000, .quantity = 2000000},
-      {.unit_price = 5000, .quantity = 1000000, .is_locked = true},
+  backsolve_LineItem lines[] = {
+      {.price = 10000, .quantity = 2000000},
+      {.price = 5000, .quantity = 1000000, .is_locked = true},
   };
-  backsolve_LineSlice invoice = {lines, 2};
+  backsolve_LineItemSlice invoice = {lines, 2};
   backsolve_Options options = backsolve_default_options();
 
   // Outside backsolve_TRY, an argument that's out of range or a lack of memory aborts the process.
@@ -67,7 +67,7 @@ int main(void) {
   }
 
   if (result.ok.outcome.kind == backsolve_Outcome_exact) {
-    printf("%" PRId64 "\n", result.ok.outcome.exact.lines.data[0].unit_price);  // 12500
+    printf("%" PRId64 "\n", result.ok.outcome.exact.lines.data[0].price);  // 12500
   } else {
     puts("Not exact. See outcome.nearest.below and outcome.nearest.above.");
   }

@@ -7,7 +7,7 @@ must not panic
 import ./effort { tried_enough }
 import ./findings { Findings, Invoice, Outcome }
 import ./invoice {
-  Line, Money, adjustable_cents, adjustable_lines, keeps_terms, max_lines, money_moved, reprice,
+  LineItem, Money, adjustable_cents, adjustable_lines, keeps_terms, max_lines, money_moved, reprice,
 }
 import ./proportions { Drift, keeps_proportions }
 import ./search { search }
@@ -23,7 +23,7 @@ pub type Reply = failed | declined | total(Money)
 // The caller's tax and rounding code.
 pub port Engine {
   // Returns what a draft invoice comes to, in cents, with its taxes, withholdings and rounding.
-  total(context: Context, lines: [Line]) readonly -> Reply
+  total(context: Context, lines: [LineItem]) readonly -> Reply
 }
 
 claim never uses Engine.total except [Pricer.miss_of]
@@ -52,7 +52,7 @@ pub type Problem = engine_failed | original_declined
 export fn default_options() -> Options { Options {} }
 
 // Looks for prices near the proportions of `lines` that the engine brings to `target`, in cents.
-export fn solve(context: Context, lines: [Line], target: Money, options: Options) -> Answer
+export fn solve(context: Context, lines: [LineItem], target: Money, options: Options) -> Answer
     fails Problem {
   require lines.size <= max_lines, "too many lines"
   claim terminates
@@ -144,7 +144,7 @@ export fn solve(context: Context, lines: [Line], target: Money, options: Options
 }
 
 // The invoice keeps the original's terms and proportions, and has the engine's total for its lines.
-spec fn is_genuine(invoice: Invoice, original: [Line], drift: Drift) -> Bool {
+spec fn is_genuine(invoice: Invoice, original: [LineItem], drift: Drift) -> Bool {
   keeps_terms(original, invoice.lines)
     and keeps_proportions(original, invoice.lines, drift)
     and was_priced(invoice, calls_made())

@@ -2,18 +2,22 @@ import ./engines { FakeEngine, exempt, fees, line, locked, sample }
 
 with Engine = FakeEngine { rules: :by_line }
 
-fn answer(lines: [Line], target: Money, options: Options = Options {}) -> Answer {
+fn answer(lines: [LineItem], target: Money, options: Options = Options {}) -> Answer {
   solve(Context(0), lines, target, options)
 }
 
 // Returns the exact invoice's prices, or none if there wasn't one.
-fn exact_prices(lines: [Line], target: Money, options: Options = Options {}) -> List<Money>? {
+fn exact_prices(lines: [LineItem], target: Money, options: Options = Options {}) -> List<Money>? {
   :exact(found) = answer(lines, target, options).outcome else return none
-  found.lines.map(each => Money(each.unit_price))
+  found.lines.map(each => Money(each.price))
 }
 
 // Returns the nearest totals below and above a target that wasn't reached.
-fn nearest_totals(lines: [Line], target: Money, options: Options = Options {}) -> (Money?, Money?) {
+fn nearest_totals(
+  lines: [LineItem],
+  target: Money,
+  options: Options = Options {},
+) -> (Money?, Money?) {
   :nearest(sides) = answer(lines, target, options).outcome else panic("it was exact")
   (sides.below?.total, sides.above?.total)
 }
@@ -109,7 +113,7 @@ test "an invoice with nothing to adjust is priced as it is" {
 
 test "prices that don't move the total aren't raised without end" {
   expect nearest_totals([line(1, 50.00, sample)], 10.00) == (some(0), none)
-  expect Engine.total.calls.all(call => call.args.lines[0].unit_price < 50_000)
+  expect Engine.total.calls.all(call => call.args.lines[0].price < 50_000)
 }
 
 test "a withholding's threshold doesn't hide the target"
@@ -121,7 +125,7 @@ test "a withholding's threshold doesn't hide the target"
 
 test "scaling doesn't pass an exact price on its way to a threshold"
     with Engine = FakeEngine { rules: :threshold } {
-  rent = Line { ..line(1, 5_100.00, exempt), is_locked: true }
+  rent = LineItem { ..line(1, 5_100.00, exempt), is_locked: true }
   expect exact_prices([rent, line(1, -400.00, exempt)], 4_950.00) == some([5_100.00, -150.00])
   expect exact_prices([line(1, 4_200.00, exempt)], 4_950.00) == some([4_950.00])
 }
@@ -137,13 +141,13 @@ test "cents are still combined when a threshold is close by"
   expect exact_prices([line(7, 52.51), line(24, 161.81)], 4_930.78) == some([52.12, 161.91])
 
   // Rounding takes this one to 5,000.00 first, and then back a cent.
-  rent = Line { ..line(1, 4_337.86, exempt), is_locked: true }
+  rent = LineItem { ..line(1, 4_337.86, exempt), is_locked: true }
   expect exact_prices([line(0.25, 833.46, fees), rent], 4_999.99) == some([2_778.18, 4_337.86])
 }
 
 test "an exact invoice is found when rounding takes the total to and fro over a threshold"
     with Engine = FakeEngine { rules: :threshold } {
-  rent = Line { ..line(1, 4_129.10, exempt), is_locked: true }
+  rent = LineItem { ..line(1, 4_129.10, exempt), is_locked: true }
   expect exact_prices([line(0.25, 4_750.46, fees), rent], 4_767.51) is not none
 }
 

@@ -3,15 +3,15 @@
 import ./backsolve { Answer, Context, Engine, Options, solve }
 import ./engines { FakeEngine, exempt, line }
 import ./findings { Invoice, Nearest }
-import ./invoice { Line, Money, Price, Quantity }
+import ./invoice { LineItem, Money, Price, Quantity }
 
 with Engine = FakeEngine { rules: :by_line, lowest: 0 }
 
-fn untaxed(quantity: Quantity, unit_price: Price) -> Line { line(quantity, unit_price, exempt) }
+fn untaxed(quantity: Quantity, price: Price) -> LineItem { line(quantity, price, exempt) }
 
-fn fixed(amount: Price) -> Line { Line { ..untaxed(1, amount), is_locked: true } }
+fn fixed(amount: Price) -> LineItem { LineItem { ..untaxed(1, amount), is_locked: true } }
 
-fn answer(lines: [Line], target: Money, options: Options = Options {}) -> Answer {
+fn answer(lines: [LineItem], target: Money, options: Options = Options {}) -> Answer {
   solve(Context(0), lines, target, options)
 }
 

@@ -1,7 +1,7 @@
 // Tax engines for the tests. They share no arithmetic with the library.
 
 import ./backsolve { Context, Engine, Reply }
-import ./invoice { Line, Money, Price, Quantity }
+import ./invoice { LineItem, Money, Price, Quantity }
 
 // Tax categories.
 pub const vat = 0  // IVA of 16%.
@@ -19,22 +19,22 @@ pub type Rules =
 pub data FakeEngine { rules: Rules, lowest: Money? = none, highest: Money? = none }
 
 pub FakeEngine is Engine {
-  fn total(self, _context: Context, lines: [Line]) -> Reply {
+  fn total(self, _context: Context, lines: [LineItem]) -> Reply {
     total = total_by(@rules, lines) else return :failed
     if (@lowest else total) <= total <= (@highest else total) { :total(total) } else { :declined }
   }
 }
 
-pub fn line(quantity: Quantity, unit_price: Price, tax_category: Int = vat) -> Line {
-  Line { unit_price, quantity, tax_category, is_locked: false }
+pub fn line(quantity: Quantity, price: Price, tax_category: Int = vat) -> LineItem {
+  LineItem { price: price, quantity, tax_category, is_locked: false }
 }
 
-pub fn locked(quantity: Quantity, unit_price: Price) -> Line {
-  Line { ..line(quantity, unit_price), is_locked: true }
+pub fn locked(quantity: Quantity, price: Price) -> LineItem {
+  LineItem { ..line(quantity, price), is_locked: true }
 }
 
 // Returns none if the total doesn't fit in 64 bits.
-pub fn total_by(rules: Rules, lines: [Line]) -> Money? {
+pub fn total_by(rules: Rules, lines: [LineItem]) -> Money? {
   plain = lines.sum(line => taxed(millionths(line), line.tax_category))
   cents = match rules {
     :by_line => plain
@@ -48,7 +48,7 @@ pub fn total_by(rules: Rules, lines: [Line]) -> Money? {
   Money.units(try Int.of(cents))
 }
 
-fn millionths(line: Line) -> i128 { i128(line.unit_price.units) * line.quantity.units }
+fn millionths(line: LineItem) -> i128 { i128(line.price.units) * line.quantity.units }
 
 fn taxed(unrounded: i128, category: Int) -> i128 {
   amount = rounded(unrounded, 1_000_000)

@@ -1,9 +1,9 @@
 // Keeps the best of the invoices that the engine has priced.
 
-import ./invoice { Line, Money, adjustment, max_lines, money_moved }
+import ./invoice { LineItem, Money, adjustment, max_lines, money_moved }
 
 // Some lines, and the total in cents that the engine returned for them.
-pub data Invoice { lines: List<Line>, total: Money }
+pub data Invoice { lines: List<LineItem>, total: Money }
 
 // The nearest totals that were found on either side of the target. There's at least one.
 pub data Nearest { below: Invoice?, above: Invoice? }
@@ -31,7 +31,7 @@ pub spec fn Findings.all_have_size(self, size: Int) -> Bool {
 }
 
 // What's kept is at least as good as this draft, which came to `total`.
-pub spec fn Findings.covers(self, original: [Line], draft: [Line], total: Money) -> Bool {
+pub spec fn Findings.covers(self, original: [LineItem], draft: [LineItem], total: Money) -> Bool {
   opaque
   if total == @target {
     @exact is some(best) and money_moved(original, best.lines) <= money_moved(original, draft)
@@ -42,7 +42,7 @@ pub spec fn Findings.covers(self, original: [Line], draft: [Line], total: Money)
   }
 }
 
-pub fn Findings.record(edit self, original: [Line], take priced: Invoice) {
+pub fn Findings.record(edit self, original: [LineItem], take priced: Invoice) {
   proved require priced.lines.size == original.size <= max_lines and @all_have_size(original.size)
   claim @target == old @target and not @is_empty()
   claim @covers(original, priced.lines, priced.total)
@@ -51,7 +51,7 @@ pub fn Findings.record(edit self, original: [Line], take priced: Invoice) {
   claim @exact == old @exact or @exact == priced
   claim @below == old @below or @below == priced
   claim @above == old @above or @above == priced
-  claim every draft: List<Line>, total: Money {
+  claim every draft: List<LineItem>, total: Money {
     if (old self).covers(original, draft, total) { @covers(original, draft, total) }
   }
 
@@ -66,7 +66,7 @@ pub fn Findings.record(edit self, original: [Line], take priced: Invoice) {
 
 // Compares two invoices on the same side of the target. The nearer total wins, then the smaller
 // adjustment, and then the one that's already held.
-fn beats(priced: Invoice, held: Invoice?, original: [Line], target: Money) -> Bool {
+fn beats(priced: Invoice, held: Invoice?, original: [LineItem], target: Money) -> Bool {
   proved require priced.lines.size == original.size <= max_lines
   proved require if held is some(best) { best.lines.size == original.size }
 

@@ -1,7 +1,10 @@
 import ./invoice { Price }
 
-fn priced(unit_price: Price, total: Money) -> Invoice {
-  Invoice { lines: [Line { unit_price, quantity: 1, tax_category: 0, is_locked: false }], total }
+fn priced(price: Price, total: Money) -> Invoice {
+  Invoice {
+    lines: [LineItem { price: price, quantity: 1, tax_category: 0, is_locked: false }],
+    total,
+  }
 }
 
 // The original price is 10.00, and the target is 20.00.

@@ -13,10 +13,10 @@ pub type Price = Money where -10_000_000_000 <= it <= 10_000_000_000
 // From C, this is in millionths. It's negative for a return.
 pub type Quantity = Decimal6 where -1_000_000_000 <= it <= 1_000_000_000
 
-pub data Line {
+pub data LineItem {
   // The price of one unit, in cents. Only the engine knows whether it includes any tax.
   // Price's range is written in whole money, so from C it's within 10^12 of zero.
-  unit_price: Price,
+  price: Price,
   // The number of units, in millionths.
   // Quantity's range is written in whole units, so from C it's within 10^15 of zero.
   quantity: Quantity,
@@ -41,47 +41,47 @@ pub data Adjustable {
 }
 
 // A free line has no proportion to keep, and a line of no units has no amount to change.
-fn Line.is_adjustable(self) -> Bool { not @is_locked and @unit_price != 0 and @quantity != 0 }
+fn LineItem.is_adjustable(self) -> Bool { not @is_locked and @price != 0 and @quantity != 0 }
 
 // The same test for claims, so that a slip in that one can't change what they say.
-spec fn Line.may_change(self) -> Bool {
-  not (@is_locked or @unit_price.units == 0 or @quantity.units == 0)
+spec fn LineItem.may_change(self) -> Bool {
+  not (@is_locked or @price.units == 0 or @quantity.units == 0)
 }
 
 // The prices that may change, in order and without their signs.
-pub spec fn adjustable_cents(lines: [Line]) -> [Int] {
+pub spec fn adjustable_cents(lines: [LineItem]) -> [Int] {
   claim result.size <= lines.size
 
-  lines.filter(line => line.may_change()).map(line => line.unit_price.units.abs())
+  lines.filter(line => line.may_change()).map(line => line.price.units.abs())
 }
 
-pub proof fn cents_by_last(lines: [Line]) {
+pub proof fn cents_by_last(lines: [LineItem]) {
   require lines.size > 0
 
   spec last = lines[lines.size - 1]
   claim adjustable_cents(lines)
     == adjustable_cents(lines[..lines.size - 1])
-      + if last.may_change() { [last.unit_price.units.abs()] } else { [] }
+      + if last.may_change() { [last.price.units.abs()] } else { [] }
 }
 
-pub fn adjustable_lines(lines: [Line]) -> List<Adjustable> {
+pub fn adjustable_lines(lines: [LineItem]) -> List<Adjustable> {
   claim result.map(line => Int(line.cents)) == adjustable_cents(lines)
 
   lines.filter(line => line.is_adjustable()).map(line => Adjustable {
-    cents: line.unit_price.units.abs(),
+    cents: line.price.units.abs(),
     weight: line.quantity.units.abs(),
     tax_category: line.tax_category,
   })
 }
 
 // Returns the lines with new prices. `prices` has one for each of `adjustable_lines(lines)`.
-pub fn reprice(lines: [Line], prices: [Cents]) -> List<Line> {
+pub fn reprice(lines: [LineItem], prices: [Cents]) -> List<LineItem> {
   proved require prices.size == adjustable_cents(lines).size
   claim result.size == lines.size and keeps_terms(lines, result)
   claim adjustable_cents(result) == prices
   claim if prices == adjustable_cents(lines) { result == lines }
 
-  var draft = List<Line>(), used = 0
+  var draft = List<LineItem>(), used = 0
   draft.reserve(lines.size)
   for at, line in lines {
     invariant used == adjustable_cents(lines[..at]).size <= prices.size
@@ -89,8 +89,8 @@ pub fn reprice(lines: [Line], prices: [Cents]) -> List<Line> {
     invariant if prices == adjustable_cents(lines) { draft == lines[..at] }
 
     if line.is_adjustable() {
-      cents = if line.unit_price < 0 { -prices[used] } else { prices[used] }
-      draft.push(Line { ..line, unit_price: Money.units(cents) })
+      cents = if line.price < 0 { -prices[used] } else { prices[used] }
+      draft.push(LineItem { ..line, price: Money.units(cents) })
       used += 1
     } else {
       draft.push(line)
@@ -102,22 +102,22 @@ pub fn reprice(lines: [Line], prices: [Cents]) -> List<Line> {
 
 // The draft has the same lines in the same order. Only the prices of unlocked lines that have some
 // units differ, and not in sign.
-pub spec fn keeps_terms(original: [Line], draft: [Line]) -> Bool {
+pub spec fn keeps_terms(original: [LineItem], draft: [LineItem]) -> Bool {
   opaque
   draft.size == original.size and every i in 0..original.size {
     draft[i].quantity == original[i].quantity
       and draft[i].tax_category == original[i].tax_category
       and draft[i].is_locked == original[i].is_locked
-      and (not original[i].is_locked or draft[i].unit_price == original[i].unit_price)
-      and (original[i].quantity != 0 or draft[i].unit_price == original[i].unit_price)
-      and (draft[i].unit_price > 0) == (original[i].unit_price > 0)
-      and (draft[i].unit_price < 0) == (original[i].unit_price < 0)
+      and (not original[i].is_locked or draft[i].price == original[i].price)
+      and (original[i].quantity != 0 or draft[i].price == original[i].price)
+      and (draft[i].price > 0) == (original[i].price > 0)
+      and (draft[i].price < 0) == (original[i].price < 0)
   }
 }
 
 // Returns how much money the draft moves before tax, in millionths of a cent. A rise on one line
 // doesn't cancel a cut on another.
-pub fn adjustment(original: [Line], draft: [Line]) -> i128 {
+pub fn adjustment(original: [LineItem], draft: [LineItem]) -> i128 {
   require draft.size == original.size <= max_lines
   claim result == money_moved(original, draft)
 
@@ -126,7 +126,7 @@ pub fn adjustment(original: [Line], draft: [Line]) -> i128 {
     // No line adds more than the largest change of price times the largest quantity.
     invariant 0 <= sum <= i * 2 * max_cents * 1_000_000_000_000_000
 
-    change = draft[i].unit_price.units - line.unit_price.units
+    change = draft[i].price.units - line.price.units
     sum += i128(change.abs()) * line.quantity.units.abs()
   }
 
@@ -134,10 +134,10 @@ pub fn adjustment(original: [Line], draft: [Line]) -> i128 {
 }
 
 // The same measure in the words of NOTES.md, for claims.
-pub spec fn money_moved(original: [Line], draft: [Line]) -> Int {
+pub spec fn money_moved(original: [LineItem], draft: [LineItem]) -> Int {
   opaque
   range_list(0, min(original.size, draft.size)).sum(i => {
-    moved = (draft[i].unit_price.units - original[i].unit_price.units) * original[i].quantity.units
+    moved = (draft[i].price.units - original[i].price.units) * original[i].quantity.units
     max(moved, -moved)
   })
 }

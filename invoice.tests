@@ -1,5 +1,5 @@
-fn line(quantity: Quantity, unit_price: Price, is_locked: Bool = false) -> Line {
-  Line { unit_price, quantity, tax_category: 7, is_locked }
+fn line(quantity: Quantity, price: Price, is_locked: Bool = false) -> LineItem {
+  LineItem { price: price, quantity, tax_category: 7, is_locked }
 }
 
 test "locked, free and empty lines aren't adjustable" {
@@ -12,7 +12,7 @@ test "new prices go to the adjustable lines in order, and keep their signs" {
   expect reprice(lines, [1100, 330]) == [line(2, 11.00), lines[1], line(1, -3.30)]
 }
 
-test "an invoice's own prices leave it as it is" (lines: List<Line>) {
+test "an invoice's own prices leave it as it is" (lines: List<LineItem>) {
   expect reprice(lines, adjustable_lines(lines).map(each => each.cents)) == lines
 }
 

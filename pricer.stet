@@ -4,7 +4,7 @@
 import ./backsolve { CallLimit, Context, Engine, Reply }
 import ./effort { found_crossing, tried_enough, was_declined, was_tried }
 import ./findings { Findings, Invoice }
-import ./invoice { Cents, Line, Money, adjustable_cents, keeps_terms, max_lines, reprice }
+import ./invoice { Cents, LineItem, Money, adjustable_cents, keeps_terms, max_lines, reprice }
 import ./proportions { Drift, in_proportion, keeps_proportions, lines_follow_prices }
 import ./trial { Band, Miss, Trial, fits }
 
@@ -12,7 +12,7 @@ import ./trial { Band, Miss, Trial, fits }
 pub type Stop = out_of_calls | engine_failed | original_declined
 
 // What the caller asked for.
-pub data Request { context: Context, lines: [Line], max_calls: CallLimit, drift: Drift }
+pub data Request { context: Context, lines: [LineItem], max_calls: CallLimit, drift: Drift }
   where lines.size <= max_lines
 
 // How many prices the search has to propose.
@@ -29,7 +29,7 @@ pub spec fn Request.allows_all_in(self, bands: [Band]) -> Bool {
   }
 }
 
-pub spec data Call { draft: List<Line>, reply: Reply }
+pub spec data Call { draft: List<LineItem>, reply: Reply }
 
 // The calls of the engine, in order, by the function whose claim this is used in.
 pub spec fn calls_made() -> [Call] {

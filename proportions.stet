@@ -2,7 +2,7 @@
 
 part proofs/proportions
 
-import ./invoice { Cents, Line, adjustable_cents, keeps_terms }
+import ./invoice { Cents, LineItem, adjustable_cents, keeps_terms }
 
 // In hundredths of a percent.
 pub type Drift = Int where 0 <= it <= 10_000
@@ -19,18 +19,23 @@ pub spec fn is_near_share(original: Int, cents: Int, factor: Factor, drift: Drif
 }
 
 // There's one factor for the whole invoice, and each price that may change is near its share.
-pub spec fn keeps_proportions(original: [Line], draft: [Line], drift: Drift) -> Bool {
+pub spec fn keeps_proportions(original: [LineItem], draft: [LineItem], drift: Drift) -> Bool {
   opaque
   draft.size == original.size
     and any factor: Factor { lines_are_near(original, draft, factor, drift) }
 }
 
-spec fn lines_are_near(original: [Line], draft: [Line], factor: Factor, drift: Drift) -> Bool {
+spec fn lines_are_near(
+  original: [LineItem],
+  draft: [LineItem],
+  factor: Factor,
+  drift: Drift,
+) -> Bool {
   draft.size == original.size and every i, was in original {
     was.is_locked
       or was.quantity == 0
-      or was.unit_price == 0
-      or is_near_share(was.unit_price.units.abs(), draft[i].unit_price.units.abs(), factor, drift)
+      or was.price == 0
+      or is_near_share(was.price.units.abs(), draft[i].price.units.abs(), factor, drift)
   }
 }
 
@@ -48,8 +53,8 @@ pub spec fn prices_are_near(original: [Int], prices: [Int], factor: Factor, drif
 // What the rule means for two lines: one can't overtake one that cost as much or more,
 // by more than both are allowed to stray.
 pub proof fn cheaper_lines_stay_cheaper(
-  original: [Line],
-  draft: [Line],
+  original: [LineItem],
+  draft: [LineItem],
   drift: Drift,
   cheap: Size,
   dear: Size,
@@ -57,15 +62,15 @@ pub proof fn cheaper_lines_stay_cheaper(
   require keeps_proportions(original, draft, drift)
   require cheap < original.size == draft.size and dear < original.size
   require every i in [cheap, dear] { not original[i].is_locked and original[i].quantity != 0 }
-  require 0 < original[cheap].unit_price <= original[dear].unit_price
+  require 0 < original[cheap].price <= original[dear].price
 
-  spec cheap_now = draft[cheap].unit_price.units.abs()
-  spec dear_now = draft[dear].unit_price.units.abs()
+  spec cheap_now = draft[cheap].price.units.abs()
+  spec dear_now = draft[dear].price.units.abs()
   spec is_in_order = (cheap_now - 2) * (10_000 - drift) <= (dear_now + 2) * (10_000 + drift)
   claim is_in_order
 
-  spec cheap_was = original[cheap].unit_price.units
-  spec dear_was = original[dear].unit_price.units
+  spec cheap_was = original[cheap].price.units
+  spec dear_was = original[dear].price.units
   prove every factor: Factor {
     if lines_are_near(original, draft, factor, drift) { is_in_order }
   } by {

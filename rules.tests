@@ -4,29 +4,29 @@ import random
 import ./backsolve { Answer, CallLimit, Context, Engine, Options, Reply, solve }
 import ./engines { FakeEngine, Rules, line, total_by }
 import ./findings { Invoice }
-import ./invoice { Line, Money, Price, Quantity }
+import ./invoice { LineItem, Money, Price, Quantity }
 import ./proportions { Drift }
 
 with Engine = FakeEngine { rules: :by_line }
 
-fn money_moved(original: [Line], draft: [Line]) -> i128 {
+fn money_moved(original: [LineItem], draft: [LineItem]) -> i128 {
   var moved: i128 = 0
   for i, was in original {
     quantity = i128(was.quantity.units)
-    moved += (quantity * draft[i].unit_price.units - quantity * was.unit_price.units).abs()
+    moved += (quantity * draft[i].price.units - quantity * was.price.units).abs()
   }
 
   moved
 }
 
 // Whether one factor puts each unlocked price within two cents and the drift of its share.
-fn is_in_proportion(original: [Line], draft: [Line], drift: Drift) -> Bool {
+fn is_in_proportion(original: [LineItem], draft: [LineItem], drift: Drift) -> Bool {
   slack = F64(drift) / 10_000.0
   var least = 0.0, most = F64.infinity()
   for i, was in original {
-    if was.is_locked or was.unit_price == 0 or was.quantity == 0 { continue }
-    before = F64(was.unit_price.units.abs())
-    after = F64(draft[i].unit_price.units.abs())
+    if was.is_locked or was.price == 0 or was.quantity == 0 { continue }
+    before = F64(was.price.units.abs())
+    after = F64(draft[i].price.units.abs())
     least = max(least, (after - 2.0) / (before * (1.0 + slack)))
     if slack < 1.0 { most = min(most, (after + 2.0) / (before * (1.0 - slack))) }
   }
@@ -42,16 +42,16 @@ test "the check of proportions allows two cents and the drift on each line, and 
   expect not is_in_proportion(original, [line(1, 48.98), line(1, 51.03)], 200)
 }
 
-fn expect_terms_kept(original: [Line], draft: [Line]) {
+fn expect_terms_kept(original: [LineItem], draft: [LineItem]) {
   expect draft.size == original.size
   for i, was in original {
     is_fixed = was.is_locked or was.quantity == 0
-    expect draft[i] == if is_fixed { was } else { Line { ..was, unit_price: draft[i].unit_price } }
-    expect draft[i].unit_price.units.sign() == was.unit_price.units.sign()
+    expect draft[i] == if is_fixed { was } else { LineItem { ..was, price: draft[i].price } }
+    expect draft[i].price.units.sign() == was.price.units.sign()
   }
 }
 
-fn expect_rules_kept(lines: [Line], target: Money, options: Options) {
+fn expect_rules_kept(lines: [LineItem], target: Money, options: Options) {
   answer = solve(Context(0), lines, target, options) catch problem {
     replies = Engine.total.calls.filter_map(call => call.result)
     match problem {
@@ -92,7 +92,7 @@ fn expect_rules_kept(lines: [Line], target: Money, options: Options) {
 
 test "the rules hold for any input at all" (
   rules: Rules,
-  lines: List<Line>,
+  lines: List<LineItem>,
   target: Money,
   options: Options,
 ) {
@@ -101,11 +101,11 @@ test "the rules hold for any input at all" (
 
 const usual_quantities: [Quantity; 10] = [1, 1, 2, 3, 7, 12, 0.25, 2.375, 144, -1]
 
-fn usual_invoice(edit rng: random.Rng, size: Size) -> List<Line> {
+fn usual_invoice(edit rng: random.Rng, size: Size) -> List<LineItem> {
   List.filled_by(size, _ => {
     cents = 1 + rng.below(if rng.below(2) == 0 { 2_000 } else { 200_000 })
-    Line {
-      unit_price: Money.units(if rng.below(10) == 0 { -cents } else { cents }),
+    LineItem {
+      price: Money.units(if rng.below(10) == 0 { -cents } else { cents }),
       quantity: usual_quantities[rng.below(usual_quantities.size)],
       tax_category: rng.below(3),
       is_locked: rng.below(4) == 0,
@@ -127,9 +127,9 @@ test "the rules hold for usual invoices" (rules: Rules, seed: u64, is_rushed: Bo
 type ChoosyEngine { declined_percent: Int }
 
 ChoosyEngine is Engine {
-  fn total(self, _context: Context, lines: [Line]) -> Reply {
+  fn total(self, _context: Context, lines: [LineItem]) -> Reply {
     total = total_by(:by_line, lines) else return :failed
-    var lottery = random.new(u64.wrap(lines.sum(each => each.unit_price.units) + total.units))
+    var lottery = random.new(u64.wrap(lines.sum(each => each.price.units) + total.units))
     if total < 0 or lottery.below(100) < @declined_percent { :declined } else { :total(total) }
   }
 }
@@ -149,7 +149,7 @@ test "the rules hold for an engine that declines here and there" (seed: u64, is_
 type ErraticEngine { rng: random.Rng, declined_percent: Int }
 
 ErraticEngine is Engine {
-  fn total(edit self, _context: Context, _lines: [Line]) -> Reply {
+  fn total(edit self, _context: Context, _lines: [LineItem]) -> Reply {
     if @rng.below(500) == 0 { return :failed }
     if @rng.below(100) < @declined_percent { return :declined }
     :total(Money.units(@rng.below(100)))
@@ -175,13 +175,13 @@ test "a total that's a few cents from the proportions is reached" {
     var lines = usual_invoice(edit rng, 1 + round % 6)
     for edit each in lines {
       each.quantity = each.quantity.abs()
-      each.unit_price = each.unit_price.abs() + 10.00
+      each.price = each.price.abs() + 10.00
     }
 
     percent = 70 + rng.below(60)
     planted = lines.map(each => {
-      cents = each.unit_price.units * percent / 100 + rng.below(5) - 2
-      if each.is_locked { each } else { Line { ..each, unit_price: Money.units(cents) } }
+      cents = each.price.units * percent / 100 + rng.below(5) - 2
+      if each.is_locked { each } else { LineItem { ..each, price: Money.units(cents) } }
     })
 
     target = total_by(rules, planted) else panic("it's small")

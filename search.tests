@@ -4,19 +4,19 @@
 import random
 import ./backsolve { Context, Engine, Options, solve }
 import ./engines { FakeEngine, Rules, exempt, fees, line, total_by }
-import ./invoice { Line, Money, Quantity }
+import ./invoice { LineItem, Money, Quantity }
 
 with Engine = FakeEngine { rules: :by_line }
 
 const few_units: [Quantity; 9] = [1, 1, 2, 3, 7, 12, 0.25, 2.375, 144]
 const many_units: [Quantity; 9] = [1, 3, 0.25, 250, 365, 1_000, 1_728, 12_500.5, 100_000]
 
-fn total_of(rules: Rules, lines: [Line]) -> Money {
+fn total_of(rules: Rules, lines: [LineItem]) -> Money {
   total_by(rules, lines) else panic("it's small")
 }
 
 // Returns the answer's totals below and above the target. If it's exact, both are the target.
-fn totals_found(rules: Rules, lines: [Line], target: Money) -> (Money?, Money?) {
+fn totals_found(rules: Rules, lines: [LineItem], target: Money) -> (Money?, Money?) {
   with Engine = FakeEngine { rules } {
     match solve(Context(0), lines, target, Options {}).outcome {
       :exact(found) => (found.total, found.total)
@@ -48,13 +48,13 @@ test "whole quantities reach the nearest totals that any prices could" {
 
 // Returns the totals of every invoice that scales the prices by up to two, in steps of half a cent
 // or less, and rounds each one down or up. No price is more than 3.00.
-fn totals_in_proportion(rules: Rules, lines: [Line]) -> List<Money> {
+fn totals_in_proportion(rules: Rules, lines: [LineItem]) -> List<Money> {
   var totals = List<Money>()
   for factor in 1..=1_200 {
     for rounded_up in 0..(1 << lines.size) {
       draft = List.filled_by(lines.size, i => {
-        cents = lines[i].unit_price.units * factor / 600 + ((rounded_up >> i) & 1)
-        Line { ..lines[i], unit_price: Money.units(max(cents, 1)) }
+        cents = lines[i].price.units * factor / 600 + ((rounded_up >> i) & 1)
+        LineItem { ..lines[i], price: Money.units(max(cents, 1)) }
       })
 
       totals.push(total_of(rules, draft))
@@ -89,12 +89,12 @@ test "the answer is as good as trying all the prices that are in proportion" {
 }
 
 // A quarter of the lines are discounts, a quarter are returns, and a quarter are locked.
-fn mixed_invoice(edit rng: random.Rng, size: Size, quantities: [Quantity]) -> List<Line> {
+fn mixed_invoice(edit rng: random.Rng, size: Size, quantities: [Quantity]) -> List<LineItem> {
   List.filled_by(size, _ => {
     cents = 1_000 + rng.below(if rng.below(2) == 0 { 2_000 } else { 200_000 })
     quantity = quantities[rng.below(quantities.size)]
-    Line {
-      unit_price: Money.units(if rng.below(4) == 0 { -cents } else { cents }),
+    LineItem {
+      price: Money.units(if rng.below(4) == 0 { -cents } else { cents }),
       quantity: if rng.below(4) == 0 { -quantity } else { quantity },
       tax_category: rng.below(3),
       is_locked: rng.below(4) == 0,
@@ -109,8 +109,8 @@ fn count_misses(rules: Rules, quantities: [Quantity]) -> Int {
     lines = mixed_invoice(edit rng, 1 + round % 6, quantities)
     percent = 70 + rng.below(60)
     planted = lines.map(each => {
-      cents = each.unit_price.units * percent / 100 + rng.below(5) - 2
-      if each.is_locked { each } else { Line { ..each, unit_price: Money.units(cents) } }
+      cents = each.price.units * percent / 100 + rng.below(5) - 2
+      if each.is_locked { each } else { LineItem { ..each, price: Money.units(cents) } }
     })
 
     target = total_of(rules, planted)
@@ -139,7 +139,7 @@ test "reachable totals are seldom missed, with discounts, returns and large quan
 
 // Returns an invoice that comes to `gross` before any threshold, and the same one with its unlocked
 // prices all multiplied by one factor, with no rounding.
-fn invoice_and_scaled(edit rng: random.Rng, gross: Money) -> (List<Line>, List<Line>) {
+fn invoice_and_scaled(edit rng: random.Rng, gross: Money) -> (List<LineItem>, List<LineItem>) {
   size = 1 + rng.below(3)
   most_per_line = if rng.below(2) == 0 { 20_000 } else { 400_000 / size }
   sign = if rng.below(4) == 0 { -1 } else { 1 }
@@ -149,17 +149,17 @@ fn invoice_and_scaled(edit rng: random.Rng, gross: Money) -> (List<Line>, List<L
     line(quantity, Money.units(sign * dimes * 10), rng.below(3))
   })
 
-  lines.push(Line { ..line(1, gross - total_of(:by_line, lines), exempt), is_locked: true })
+  lines.push(LineItem { ..line(1, gross - total_of(:by_line, lines), exempt), is_locked: true })
   tenths = 1 + rng.below(20)
   scaled = lines.map(each => {
-    cents = each.unit_price.units * tenths / 10
-    if each.is_locked { each } else { Line { ..each, unit_price: Money.units(cents) } }
+    cents = each.price.units * tenths / 10
+    if each.is_locked { each } else { LineItem { ..each, price: Money.units(cents) } }
   })
 
   (lines, scaled)
 }
 
-fn is_withheld_from(lines: [Line]) -> Bool {
+fn is_withheld_from(lines: [LineItem]) -> Bool {
   total_of(:threshold, lines) != total_of(:by_line, lines)
 }
 
@@ -197,10 +197,10 @@ test "a threshold that's near the total doesn't hide a combination of cents" (se
 
   // The total is 20.00 to 60.00 under the threshold, and the planted one is within 15.00 of that.
   gross = Money.units(498_000 - rng.below(4_000))
-  lines.push(Line { ..line(1, gross - total_of(:by_line, lines), exempt), is_locked: true })
+  lines.push(LineItem { ..line(1, gross - total_of(:by_line, lines), exempt), is_locked: true })
   planted = lines.map(each => {
     change = Money.units(rng.below(7) - 3)
-    if each.is_locked { each } else { Line { ..each, unit_price: each.unit_price + change } }
+    if each.is_locked { each } else { LineItem { ..each, price: each.price + change } }
   })
 
   outcome = solve(Context(0), lines, total_of(:threshold, planted), Options {}).outcome
@@ -210,15 +210,15 @@ test "a threshold that's near the total doesn't hide a combination of cents" (se
 // Returns the totals of each two drafts that the engine saw, if they differ by a cent on one line
 // and it priced the first.
 fn neighboring_totals(rules: Rules) -> List<(Money, Money)> {
-  seen = Set.of(Engine.total.calls.map(call => call.args.lines.map(each => each.unit_price.units)))
+  seen = Set.of(Engine.total.calls.map(call => call.args.lines.map(each => each.price.units)))
   var pairs = List<(Money, Money)>()
   for call in Engine.total.calls {
     some(:total(total)) = call.result else continue
     for i in 0..call.args.lines.size {
       for change in [-1, 1] {
         var other = copy call.args.lines
-        other[i].unit_price += Money.units(change)
-        if seen.has(other.map(each => each.unit_price.units)) {
+        other[i].price += Money.units(change)
+        if seen.has(other.map(each => each.price.units)) {
           pairs.push((total, total_of(rules, other)))
         }
       }
@@ -229,13 +229,13 @@ fn neighboring_totals(rules: Rules) -> List<(Money, Money)> {
 }
 
 // Returns an invoice, and what it comes to at 5% to 300% of its prices.
-fn invoice_and_target(edit rng: random.Rng, rules: Rules) -> (List<Line>, Money) {
+fn invoice_and_target(edit rng: random.Rng, rules: Rules) -> (List<LineItem>, Money) {
   size = 1 + rng.below(6)
   lines = mixed_invoice(edit rng, size, few_units)
   percent = 5 + rng.below(296)
   planted = lines.map(each => {
-    cents = each.unit_price.units * percent / 100 + rng.below(5) - 2
-    if each.is_locked { each } else { Line { ..each, unit_price: Money.units(cents) } }
+    cents = each.price.units * percent / 100 + rng.below(5) - 2
+    if each.is_locked { each } else { LineItem { ..each, price: Money.units(cents) } }
   })
 
   (lines, total_of(rules, planted))
@@ -315,7 +315,7 @@ test "an engine that never declines sees the same drafts as it always has" {
       _ = solve(Context(0), lines, target, Options { max_engine_calls: 300 })
     }
 
-    drafts = Engine.total.calls.map(call => call.args.lines.sum(each => each.unit_price.units))
+    drafts = Engine.total.calls.map(call => call.args.lines.sum(each => each.price.units))
     expect (drafts.size, drafts.sum()) == (calls, cents)
   }
 }

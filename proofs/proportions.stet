@@ -59,7 +59,7 @@ proof fn small_change_is_near(
   claim is_near_share(original, cents, factor, drift)
 }
 
-pub proof fn lines_follow_prices(original: [Line], draft: [Line], drift: Drift) {
+pub proof fn lines_follow_prices(original: [LineItem], draft: [LineItem], drift: Drift) {
   require keeps_terms(original, draft)
   require in_proportion(adjustable_cents(original), adjustable_cents(draft), drift)
   claim keeps_proportions(original, draft, drift)
@@ -73,7 +73,12 @@ pub proof fn lines_follow_prices(original: [Line], draft: [Line], drift: Drift) 
   }
 }
 
-proof fn lines_follow_prices_at(original: [Line], draft: [Line], factor: Factor, drift: Drift) {
+proof fn lines_follow_prices_at(
+  original: [LineItem],
+  draft: [LineItem],
+  factor: Factor,
+  drift: Drift,
+) {
   require keeps_terms(original, draft)
   require prices_are_near(adjustable_cents(original), adjustable_cents(draft), factor, drift)
   claim lines_are_near(original, draft, factor, drift)

@@ -42,3 +42,11 @@ compile dist/example.c -o dist/example
 cc -O2 -iquote dist/c -Dmain=example_main -c dist/example.c -o dist/example.o
 compile test/readme.c dist/example.o hosts/c/mexico.c -o dist/readme
 dist/readme
+
+cc -fsyntax-only -iquote dist/c test/cents.c
+for piece in CALLER ENGINE READER; do
+  if cc -fsyntax-only -iquote dist/c -D$piece test/cents.c 2>/dev/null; then
+    echo "The $piece for prices in cents still compiles."
+    exit 1
+  fi
+done

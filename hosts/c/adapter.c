@@ -2,11 +2,11 @@
 #include "backsolve.h"
 #include "mexico.h"
 
-backsolve_Reply backsolve_Engine_total(void *regime, backsolve_LineSlice lines) {
+backsolve_Reply backsolve_Engine_total(void *regime, backsolve_LineItemSlice lines) {
   int64_t total = 0;
   for (size_t i = 0; i < lines.size; i++) {
-    const backsolve_Line *line = &lines.data[i];
-    if (!mx_add_line(regime, line->tax_category, line->unit_price, line->quantity, &total)) {
+    const backsolve_LineItem *line = &lines.data[i];
+    if (!mx_add_line(regime, line->tax_category, line->price, line->quantity, &total)) {
       return (backsolve_Reply){.kind = backsolve_Reply_failed};
     }
   }

@@ -10,19 +10,19 @@
 enum { UNIT = 1000000, LINE_COUNT = 4 };
 
 static const char *const names[LINE_COUNT] = {"Licenses", "Consulting", "Manuals", "Shipping"};
-static const backsolve_Line lines[LINE_COUNT] = {
-    {.quantity = 12 * UNIT, .unit_price = 45000, .tax_category = MX_GOODS},
-    {.quantity = 7 * UNIT + UNIT / 2, .unit_price = 80000, .tax_category = MX_FEES},
-    {.quantity = 3 * UNIT, .unit_price = 19990, .tax_category = MX_EXEMPT},
-    {.quantity = UNIT, .unit_price = 25000, .tax_category = MX_GOODS, .is_locked = true},
+static const backsolve_LineItem lines[LINE_COUNT] = {
+    {.quantity = 12 * UNIT, .price = 45000, .tax_category = MX_GOODS},
+    {.quantity = 7 * UNIT + UNIT / 2, .price = 80000, .tax_category = MX_FEES},
+    {.quantity = 3 * UNIT, .price = 19990, .tax_category = MX_EXEMPT},
+    {.quantity = UNIT, .price = 25000, .tax_category = MX_GOODS, .is_locked = true},
 };
 
 static void print_invoice(const char *title, const backsolve_Invoice *invoice) {
   printf("%s: %.2f\n", title, invoice->total / 100.0);
   for (size_t i = 0; i < invoice->lines.size; i++) {
-    const backsolve_Line *line = &invoice->lines.data[i];
+    const backsolve_LineItem *line = &invoice->lines.data[i];
     printf("  %-10s %4g x %7.2f  (was %.2f)\n", names[i], (double)line->quantity / UNIT,
-           line->unit_price / 100.0, lines[i].unit_price / 100.0);
+           line->price / 100.0, lines[i].price / 100.0);
   }
 }
 
@@ -41,7 +41,7 @@ int main(int argc, char **argv) {
   }
 
   MxRegime regime = {.iva_percent = 16, .customer_withholds = true};
-  backsolve_LineSlice invoice = {lines, LINE_COUNT};
+  backsolve_LineItemSlice invoice = {lines, LINE_COUNT};
   backsolve_Options options = backsolve_default_options();
   backsolve_AnswerOrProblem result;
 

@@ -21,28 +21,28 @@ static MxRegime inland = {.iva_percent = 16, .customer_withholds = true};
 static MxRegime border = {.iva_percent = 8, .customer_withholds = false};
 
 // Checks an invoice against the lines that it came from, and has the engine price it again.
-static void check_invoice(MxRegime *regime, backsolve_LineSlice original,
+static void check_invoice(MxRegime *regime, backsolve_LineItemSlice original,
                           const backsolve_Invoice *invoice) {
   EXPECT(invoice->lines.size == original.size);
   int64_t total = 0;
   for (size_t i = 0; i < original.size; i++) {
-    const backsolve_Line *was = &original.data[i], *now = &invoice->lines.data[i];
+    const backsolve_LineItem *was = &original.data[i], *now = &invoice->lines.data[i];
     EXPECT(now->quantity == was->quantity && now->tax_category == was->tax_category);
     EXPECT(now->is_locked == was->is_locked);
-    EXPECT(!was->is_locked || now->unit_price == was->unit_price);
-    EXPECT(mx_add_line(regime, now->tax_category, now->unit_price, now->quantity, &total));
+    EXPECT(!was->is_locked || now->price == was->price);
+    EXPECT(mx_add_line(regime, now->tax_category, now->price, now->quantity, &total));
   }
   EXPECT(total == invoice->total);
 }
 
-static backsolve_Answer solve(MxRegime *regime, backsolve_LineSlice lines, int64_t target) {
+static backsolve_Answer solve(MxRegime *regime, backsolve_LineItemSlice lines, int64_t target) {
   backsolve_Options options = backsolve_default_options();
   backsolve_AnswerOrProblem result = backsolve_solve(regime, lines, target, &options);
   EXPECT(result.kind == backsolve_AnswerOrProblem_ok);
   return result.ok;
 }
 
-static void expect_exact(MxRegime *regime, backsolve_LineSlice lines, int64_t target) {
+static void expect_exact(MxRegime *regime, backsolve_LineItemSlice lines, int64_t target) {
   backsolve_Answer answer = solve(regime, lines, target);
   EXPECT(answer.outcome.kind == backsolve_Outcome_exact && answer.outcome.exact.total == target);
   check_invoice(regime, lines, &answer.outcome.exact);
@@ -50,8 +50,8 @@ static void expect_exact(MxRegime *regime, backsolve_LineSlice lines, int64_t ta
 }
 
 static void test_nearest_on_either_side(void) {
-  backsolve_Line line = {.quantity = UNIT, .unit_price = 9000, .tax_category = MX_GOODS};
-  backsolve_LineSlice lines = {&line, 1};
+  backsolve_LineItem line = {.quantity = UNIT, .price = 9000, .tax_category = MX_GOODS};
+  backsolve_LineItemSlice lines = {&line, 1};
   backsolve_Answer answer = solve(&inland, lines, 11604);
   EXPECT(answer.outcome.kind == backsolve_Outcome_nearest && !answer.is_cut_short);
 
@@ -60,25 +60,25 @@ static void test_nearest_on_either_side(void) {
   EXPECT(nearest->above.is_some && nearest->above.value.total == 11605);
   check_invoice(&inland, lines, &nearest->below.value);
   check_invoice(&inland, lines, &nearest->above.value);
-  EXPECT(line.unit_price == 9000);
+  EXPECT(line.price == 9000);
   backsolve_drop_Answer(&answer);
 }
 
 static void test_engine_failure(void) {
-  backsolve_Line line = {.quantity = UNIT, .unit_price = 9000, .tax_category = 99};
+  backsolve_LineItem line = {.quantity = UNIT, .price = 9000, .tax_category = 99};
   backsolve_Options options = backsolve_default_options();
   backsolve_AnswerOrProblem result =
-      backsolve_solve(&inland, (backsolve_LineSlice){&line, 1}, 11604, &options);
+      backsolve_solve(&inland, (backsolve_LineItemSlice){&line, 1}, 11604, &options);
   EXPECT(result.kind == backsolve_AnswerOrProblem_failed);
   EXPECT(result.failed == backsolve_Problem_engine_failed);
 }
 
 static void test_negative_totals_are_declined(void) {
-  backsolve_Line lines[] = {
-      {.quantity = UNIT, .unit_price = 10000, .tax_category = MX_EXEMPT},
-      {.quantity = UNIT, .unit_price = -5000, .tax_category = MX_EXEMPT, .is_locked = true},
+  backsolve_LineItem lines[] = {
+      {.quantity = UNIT, .price = 10000, .tax_category = MX_EXEMPT},
+      {.quantity = UNIT, .price = -5000, .tax_category = MX_EXEMPT, .is_locked = true},
   };
-  backsolve_LineSlice invoice = {lines, 2};
+  backsolve_LineItemSlice invoice = {lines, 2};
   backsolve_Answer answer = solve(&inland, invoice, -1000);
   const backsolve_Nearest *nearest = &answer.outcome.nearest;
   EXPECT(answer.outcome.kind == backsolve_Outcome_nearest && answer.declined_drafts > 0);
@@ -86,14 +86,15 @@ static void test_negative_totals_are_declined(void) {
   check_invoice(&inland, invoice, &nearest->above.value);
   backsolve_drop_Answer(&answer);
 
-  lines[1].unit_price = -30000;
+  lines[1].price = -30000;
   backsolve_Options options = backsolve_default_options();
   backsolve_AnswerOrProblem result = backsolve_solve(&inland, invoice, 5000, &options);
   EXPECT(result.kind == backsolve_AnswerOrProblem_failed);
   EXPECT(result.failed == backsolve_Problem_original_declined);
 }
 
-static void expect_refusal(backsolve_LineSlice lines, backsolve_Options options, const char *why) {
+static void expect_refusal(backsolve_LineItemSlice lines, backsolve_Options options,
+                           const char *why) {
   EXPECT(backsolve_TRY(NULL, backsolve_solve(&inland, lines, 11604, &options)) ==
          backsolve_PANICKED);
   EXPECT(strstr(backsolve_stopped(), why));
@@ -102,29 +103,29 @@ static void expect_refusal(backsolve_LineSlice lines, backsolve_Options options,
 static void test_arguments_out_of_range(void) {
   backsolve_Options usual = backsolve_default_options(), no_calls = usual;
   no_calls.max_engine_calls = 0;
-  backsolve_Line line = {.quantity = UNIT, .unit_price = 1000000000000, .tax_category = MX_EXEMPT};
-  backsolve_LineSlice lines = {&line, 1};
+  backsolve_LineItem line = {.quantity = UNIT, .price = 1000000000000, .tax_category = MX_EXEMPT};
+  backsolve_LineItemSlice lines = {&line, 1};
   expect_exact(&inland, lines, 11604);
   expect_refusal(lines, no_calls, "CallLimit");
 
-  line = (backsolve_Line){.quantity = UNIT, .unit_price = 1000000000001};
+  line = (backsolve_LineItem){.quantity = UNIT, .price = 1000000000001};
   expect_refusal(lines, usual, "Price");
-  line = (backsolve_Line){.quantity = 1000000000000001, .unit_price = 100};
+  line = (backsolve_LineItem){.quantity = 1000000000000001, .price = 100};
   expect_refusal(lines, usual, "Quantity");
 
-  backsolve_Line *many = calloc(backsolve_max_lines + 1, sizeof *many);
+  backsolve_LineItem *many = calloc(backsolve_max_lines + 1, sizeof *many);
   EXPECT(many);
-  expect_refusal((backsolve_LineSlice){many, backsolve_max_lines + 1}, usual, "max_lines");
+  expect_refusal((backsolve_LineItemSlice){many, backsolve_max_lines + 1}, usual, "max_lines");
   free(many);
 }
 
 static void *solve_many(void *regime) {
-  const backsolve_Line lines[] = {
-      {.quantity = UNIT, .unit_price = 120000, .tax_category = MX_EXEMPT},
-      {.quantity = 2 * UNIT, .unit_price = 5000, .tax_category = MX_FEES, .is_locked = true},
+  const backsolve_LineItem lines[] = {
+      {.quantity = UNIT, .price = 120000, .tax_category = MX_EXEMPT},
+      {.quantity = 2 * UNIT, .price = 5000, .tax_category = MX_FEES, .is_locked = true},
   };
   for (int64_t target = 150000; target < 152000; target++) {
-    expect_exact(regime, (backsolve_LineSlice){lines, 2}, target);
+    expect_exact(regime, (backsolve_LineItemSlice){lines, 2}, target);
   }
   return NULL;
 }
@@ -138,28 +139,28 @@ static void test_threads_keep_their_own_contexts(void) {
 }
 
 static void test_largest_invoice(void) {
-  backsolve_Line *many = calloc(backsolve_max_lines, sizeof *many);
+  backsolve_LineItem *many = calloc(backsolve_max_lines, sizeof *many);
   EXPECT(many);
   for (int64_t i = 0; i < backsolve_max_lines; i++) {
-    many[i] = (backsolve_Line){.quantity = (1 + i % 37) * UNIT,
-                               .unit_price = 100 + i * 7919 % 90000,
+    many[i] = (backsolve_LineItem){.quantity = (1 + i % 37) * UNIT,
+                               .price = 100 + i * 7919 % 90000,
                                .tax_category = i % MX_CATEGORY_COUNT,
                                .is_locked = i % 10 == 0};
   }
-  expect_exact(&inland, (backsolve_LineSlice){many, backsolve_max_lines}, 1000000000001);
+  expect_exact(&inland, (backsolve_LineItemSlice){many, backsolve_max_lines}, 1000000000001);
   free(many);
 }
 
 // The most lines, scaled from the lowest price to the highest, stretch the arithmetic furthest.
 static void test_furthest_scaling(void) {
-  backsolve_Line *many = calloc(backsolve_max_lines, sizeof *many);
+  backsolve_LineItem *many = calloc(backsolve_max_lines, sizeof *many);
   EXPECT(many);
   for (int64_t i = 0; i < backsolve_max_lines; i++) {
-    many[i] = (backsolve_Line){.quantity = UNIT, .unit_price = 1, .tax_category = MX_EXEMPT};
+    many[i] = (backsolve_LineItem){.quantity = UNIT, .price = 1, .tax_category = MX_EXEMPT};
   }
 
   backsolve_Answer answer =
-      solve(&inland, (backsolve_LineSlice){many, backsolve_max_lines}, INT64_MAX);
+      solve(&inland, (backsolve_LineItemSlice){many, backsolve_max_lines}, INT64_MAX);
   const backsolve_Nearest *nearest = &answer.outcome.nearest;
   EXPECT(answer.outcome.kind == backsolve_Outcome_nearest && !nearest->above.is_some);
   EXPECT(nearest->below.is_some && nearest->below.value.total == 1000000000000000000);
