@@ -7,7 +7,7 @@ must not panic
 import ./effort { tried_enough }
 import ./findings { Findings, Invoice, Outcome }
 import ./invoice {
-  LineItem, Money, adjustable_cents, adjustable_lines, keeps_terms, max_lines, money_moved, reprice,
+  LineItem, Money, adjustable_steps, adjustable_lines, keeps_terms, max_lines, money_moved, reprice,
 }
 import ./proportions { Drift, keeps_proportions }
 import ./search { search }
@@ -106,7 +106,7 @@ export fn solve(context: Context, lines: [LineItem], target: Money, options: Opt
 
   // It doesn't give up early, unless it runs out of calls.
   claim if succeeds and not result.is_cut_short {
-    tried_enough(adjustable_cents(lines), target, calls_made())
+    tried_enough(adjustable_steps(lines), target, calls_made())
   }
 
   // The engine is called no more often than was allowed, however the call ends.

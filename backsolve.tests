@@ -166,23 +166,23 @@ test "an engine that fails isn't called again" {
   expect Engine.total.calls.size == 2
 }
 
-// This takes every stage of the search, and isn't exact until the last.
-const three_stages = [line(13, 100.00, exempt), line(15, 100.00, exempt), line(40, 100.00, exempt)]
+// This takes every part of the search, and isn't exact until the last.
+const three_parts = [line(13, 100.00, exempt), line(15, 100.00, exempt), line(40, 100.00, exempt)]
 
 test "the engine's failure is reported at once, on whichever call it comes" {
-  calls_needed = answer(three_stages, 7_000.01).engine_calls
+  calls_needed = answer(three_parts, 7_000.01).engine_calls
   replies = Engine.total.calls.map(call => call.result else :failed)
   good_calls = each(0..calls_needed)
   for reply in replies[..good_calls] { Engine.total.answer_next(reply) }
   Engine.total.answer_next(:failed)
-  expect answer(three_stages, 7_000.01) fails :engine_failed
+  expect answer(three_parts, 7_000.01) fails :engine_failed
   expect Engine.total.calls.size - calls_needed == good_calls + 1
 }
 
 test "the limit holds on whichever call it's reached" {
-  calls_needed = answer(three_stages, 7_000.01).engine_calls
+  calls_needed = answer(three_parts, 7_000.01).engine_calls
   limit = each(1..=calls_needed)
-  cut = answer(three_stages, 7_000.01, Options { max_engine_calls: limit })
+  cut = answer(three_parts, 7_000.01, Options { max_engine_calls: limit })
   expect Engine.total.calls.size - calls_needed == limit
   expect cut.is_cut_short == (limit < calls_needed)
 }

@@ -1,6 +1,6 @@
 // What the search has to have tried before it gives up. It's only for claims.
 
-import ./invoice { Cents, Money, adjustable_cents, max_cents }
+import ./invoice { Steps, Money, adjustable_steps, max_steps }
 import ./pricer { Call }
 import ./trial { Trial }
 
@@ -18,29 +18,29 @@ pub spec fn tried_enough(original: [Int], target: Money, calls: [Call]) -> Bool 
 pub spec fn was_tried(trial: Trial, target: Money, calls: [Call]) -> Bool {
   opaque
   any call in calls {
-    adjustable_cents(call.draft) == trial.prices
+    adjustable_steps(call.draft) == trial.prices
       and call.reply is :total(total)
       and total.units - target.units == trial.miss
   }
 }
 
-pub spec fn was_declined(prices: [Cents], calls: [Call]) -> Bool {
+pub spec fn was_declined(prices: [Steps], calls: [Call]) -> Bool {
   opaque
   any call in calls {
-    adjustable_cents(call.draft) == prices and call.reply is :declined
+    adjustable_steps(call.draft) == prices and call.reply is :declined
   }
 }
 
 // The engine declined the draft that's next above these prices, or next below them.
-pub spec fn borders_decline(prices: [Cents], calls: [Call], is_above: Bool) -> Bool {
-  any declined: List<Cents> {
+pub spec fn borders_decline(prices: [Steps], calls: [Call], is_above: Bool) -> Bool {
+  any declined: List<Steps> {
     was_declined(declined, calls)
       and are_neighbors(prices, declined)
       and if is_above { are_no_higher(prices, declined) } else { are_no_higher(declined, prices) }
   }
 }
 
-pub spec fn are_no_higher(a: [Cents], b: [Cents]) -> Bool {
+pub spec fn are_no_higher(a: [Steps], b: [Steps]) -> Bool {
   opaque
   a.size == b.size and every i in 0..a.size { a[i] <= b[i] }
 }
@@ -56,12 +56,12 @@ pub spec fn found_crossing(target: Money, calls: [Call]) -> Bool {
 }
 
 // Declined drafts begin right above `low`, and end right below `high`.
-pub spec fn surround_declines(low: [Cents], high: [Cents], calls: [Call]) -> Bool {
+pub spec fn surround_declines(low: [Steps], high: [Steps], calls: [Call]) -> Bool {
   borders_decline(low, calls, is_above: true) and borders_decline(high, calls, is_above: false)
 }
 
-// They differ by no more than one cent, on one line.
-pub spec fn are_neighbors(a: [Cents], b: [Cents]) -> Bool {
+// They differ by no more than one step, on one line.
+pub spec fn are_neighbors(a: [Steps], b: [Steps]) -> Bool {
   opaque
   a.size == b.size and any line in 0..a.size {
     (a[line] - b[line]).abs() <= 1 and every i in 0..a.size { i == line or a[i] == b[i] }
@@ -88,21 +88,21 @@ pub spec fn tried_high(original: [Int], side: Int, target: Money, calls: [Call])
 }
 
 pub spec fn declined_lowest(calls: [Call]) -> Bool {
-  any prices: List<Cents> { was_declined(prices, calls) and are_lowest(prices) }
+  any prices: List<Steps> { was_declined(prices, calls) and are_lowest(prices) }
 }
 
 pub spec fn declined_high(original: [Int], calls: [Call]) -> Bool {
-  any prices: List<Cents> { was_declined(prices, calls) and are_high(original, prices) }
+  any prices: List<Steps> { was_declined(prices, calls) and are_high(original, prices) }
 }
 
-pub spec fn are_lowest(prices: [Cents]) -> Bool {
+pub spec fn are_lowest(prices: [Steps]) -> Bool {
   opaque
-  every cents in prices { cents == 1 }
+  every steps in prices { steps == 1 }
 }
 
 // Every price is at least doubled, or else one has reached the limit.
-pub spec fn are_high(original: [Int], prices: [Cents]) -> Bool {
+pub spec fn are_high(original: [Int], prices: [Steps]) -> Bool {
   opaque
   prices.size == original.size
-    and (prices.has(max_cents) or every i in 0..prices.size { prices[i] >= 2 * original[i] })
+    and (prices.has(max_steps) or every i in 0..prices.size { prices[i] >= 2 * original[i] })
 }

@@ -2,7 +2,7 @@
 
 // This limit, and those on a price and a quantity, keep the library's own arithmetic exact.
 export const max_lines = 1_000_000
-pub const max_cents = 1_000_000_000_000
+pub const max_steps = 1_000_000_000_000
 
 pub type Money = Decimal(2)
 pub type Decimal6 = Decimal(6)
@@ -26,15 +26,15 @@ pub data LineItem {
   is_locked: Bool,
 }
 
-// A price without its sign. The search only deals in these, so it can't make a line free, or turn a
-// charge into a discount.
-pub type Cents = Int where 1 <= it <= max_cents
+// A price without its sign, as a number of steps in its last place. The search only deals in these,
+// so it can't make a line free, or turn a charge into a discount.
+pub type Steps = Int where 1 <= it <= max_steps
 
 pub type Weight = Int where it >= 1
 
 // What the search is told about a line whose price it may change.
 pub data Adjustable {
-  cents: Cents,
+  steps: Steps,
   // The quantity in millionths, without its sign.
   weight: Weight,
   tax_category: Int,
@@ -49,48 +49,48 @@ spec fn LineItem.may_change(self) -> Bool {
 }
 
 // The prices that may change, in order and without their signs.
-pub spec fn adjustable_cents(lines: [LineItem]) -> [Int] {
+pub spec fn adjustable_steps(lines: [LineItem]) -> [Int] {
   claim result.size <= lines.size
 
   lines.filter(line => line.may_change()).map(line => line.price.units.abs())
 }
 
-pub proof fn cents_by_last(lines: [LineItem]) {
+pub proof fn steps_by_last(lines: [LineItem]) {
   require lines.size > 0
 
   spec last = lines[lines.size - 1]
-  claim adjustable_cents(lines)
-    == adjustable_cents(lines[..lines.size - 1])
+  claim adjustable_steps(lines)
+    == adjustable_steps(lines[..lines.size - 1])
       + if last.may_change() { [last.price.units.abs()] } else { [] }
 }
 
 pub fn adjustable_lines(lines: [LineItem]) -> List<Adjustable> {
-  claim result.map(line => Int(line.cents)) == adjustable_cents(lines)
+  claim result.map(line => Int(line.steps)) == adjustable_steps(lines)
 
   lines.filter(line => line.is_adjustable()).map(line => Adjustable {
-    cents: line.price.units.abs(),
+    steps: line.price.units.abs(),
     weight: line.quantity.units.abs(),
     tax_category: line.tax_category,
   })
 }
 
 // Returns the lines with new prices. `prices` has one for each of `adjustable_lines(lines)`.
-pub fn reprice(lines: [LineItem], prices: [Cents]) -> List<LineItem> {
-  proved require prices.size == adjustable_cents(lines).size
+pub fn reprice(lines: [LineItem], prices: [Steps]) -> List<LineItem> {
+  proved require prices.size == adjustable_steps(lines).size
   claim result.size == lines.size and keeps_terms(lines, result)
-  claim adjustable_cents(result) == prices
-  claim if prices == adjustable_cents(lines) { result == lines }
+  claim adjustable_steps(result) == prices
+  claim if prices == adjustable_steps(lines) { result == lines }
 
   var draft = List<LineItem>(), used = 0
   draft.reserve(lines.size)
   for at, line in lines {
-    invariant used == adjustable_cents(lines[..at]).size <= prices.size
-    invariant adjustable_cents(draft) == prices[..used]
-    invariant if prices == adjustable_cents(lines) { draft == lines[..at] }
+    invariant used == adjustable_steps(lines[..at]).size <= prices.size
+    invariant adjustable_steps(draft) == prices[..used]
+    invariant if prices == adjustable_steps(lines) { draft == lines[..at] }
 
     if line.is_adjustable() {
-      cents = if line.price < 0 { -prices[used] } else { prices[used] }
-      draft.push(LineItem { ..line, price: Money.units(cents) })
+      steps = if line.price < 0 { -prices[used] } else { prices[used] }
+      draft.push(LineItem { ..line, price: Money.units(steps) })
       used += 1
     } else {
       draft.push(line)
@@ -124,7 +124,7 @@ pub fn adjustment(original: [LineItem], draft: [LineItem]) -> i128 {
   var sum: i128 = 0
   for i, line in original {
     // No line adds more than the largest change of price times the largest quantity.
-    invariant 0 <= sum <= i * 2 * max_cents * 1_000_000_000_000_000
+    invariant 0 <= sum <= i * 2 * max_steps * 1_000_000_000_000_000
 
     change = draft[i].price.units - line.price.units
     sum += i128(change.abs()) * line.quantity.units.abs()

@@ -4,7 +4,7 @@ fn line(quantity: Quantity, price: Price, is_locked: Bool = false) -> LineItem {
 
 test "locked, free and empty lines aren't adjustable" {
   lines = [line(1, 5.00, is_locked: true), line(2, 0), line(0, 5.00), line(-1.5, -3.00)]
-  expect adjustable_lines(lines) == [Adjustable { cents: 300, weight: 1_500_000, tax_category: 7 }]
+  expect adjustable_lines(lines) == [Adjustable { steps: 300, weight: 1_500_000, tax_category: 7 }]
 }
 
 test "new prices go to the adjustable lines in order, and keep their signs" {
@@ -13,7 +13,7 @@ test "new prices go to the adjustable lines in order, and keep their signs" {
 }
 
 test "an invoice's own prices leave it as it is" (lines: List<LineItem>) {
-  expect reprice(lines, adjustable_lines(lines).map(each => each.cents)) == lines
+  expect reprice(lines, adjustable_lines(lines).map(each => each.steps)) == lines
 }
 
 test "adjustment counts every unit, and a cut doesn't cancel a rise" {

@@ -1,9 +1,9 @@
-// Tries small combinations of cent changes, the smallest first.
+// Tries small combinations of steps up and down, the smallest first.
 //
-// There are far too many to put to the engine, so this measures what a cent does on each line, and
+// There are far too many to put to the engine, so this measures what a step does on each line, and
 // asks only about combinations that look promising. An estimate never stands in for a total.
 
-import ./invoice { Adjustable, Cents, max_cents }
+import ./invoice { Adjustable, Steps, max_steps }
 import ./pricer { Pricer }
 import ./trial { Band, Trial, fits }
 
@@ -11,22 +11,22 @@ import ./trial { Band, Trial, fits }
 const max_levers = 16
 const max_combinations = 200_000
 
-// A line's effect is measured over this many cents if its band allows, to even out the rounding.
-const probe_cents = 256
+// A line's effect is measured over this many steps if its band allows, to even out the rounding.
+const probe_steps = 256
 
-type Room = Int where 0 <= it <= max_cents
-type Change = Int where -max_cents <= it <= max_cents
+type Room = Int where 0 <= it <= max_steps
+type Change = Int where -max_steps <= it <= max_steps
 
-// A line that's nudged, how many cents it may go each way, and how far a cent moves the total.
+// A line that's nudged, how many steps it may go each way, and how far a step moves the total.
 type Lever { line: Size, room_down: Room, room_up: Room, effect: F64 }
 
-type Nudge { lever: Size, cents: Change }
+type Nudge { lever: Size, steps: Change }
 
 // The nudges are in the levers' order, and none is zero. `estimate` is the miss that's expected.
 type Combination { nudges: List<Nudge>, estimate: F64 }
 
 // However the lever is moved from `start`, its line stays in its band.
-spec fn Lever.keeps_to(self, start: [Cents], bands: [Band]) -> Bool {
+spec fn Lever.keeps_to(self, start: [Steps], bands: [Band]) -> Bool {
   @line < start.size == bands.size
     and start[@line] - @room_down == bands[@line].low
     and start[@line] + @room_up == bands[@line].high
@@ -35,7 +35,7 @@ spec fn Lever.keeps_to(self, start: [Cents], bands: [Band]) -> Bool {
 spec fn Combination.has_room(self, levers: [Lever]) -> Bool {
   every each in @nudges {
     each.lever < levers.size
-      and -levers[each.lever].room_down <= each.cents <= levers[each.lever].room_up
+      and -levers[each.lever].room_down <= each.steps <= levers[each.lever].room_up
   }
 }
 
@@ -61,7 +61,7 @@ fn Experience.is_promising(self, estimate: F64) -> Bool {
   estimate.abs() <= @doubt + 1.0 or @below + 0.5 < estimate < @above - 0.5
 }
 
-// Works outward from `start`, by the number of cents changed. Once a combination is exact, it still
+// Works outward from `start`, by the number of steps changed. Once a combination is exact, it still
 // tries the others of that size, since one of them may need less adjustment.
 pub fn nudge(lines: [Adjustable], start: Trial, bands: [Band], edit pricer: Pricer) {
   proved require lines.size == bands.size and fits(start.prices, bands)
@@ -87,14 +87,14 @@ pub fn nudge(lines: [Adjustable], start: Trial, bands: [Band], edit pricer: Pric
       and size + allowance <= max_combinations + if ring.is_empty() { 1 } else { 0 }
     decreases max_combinations - size
 
-    ring = one_cent_larger(ring, levers, allowance)
+    ring = one_step_larger(ring, levers, allowance)
     allowance -= ring.size
     size += 1
     for combination in ring {
       // The proof takes a long search without this.
       invariant pricer.follows(old pricer, has_stopped: false)
 
-      // Every single cent is tried, which shows how far the estimates can be trusted.
+      // Every single step is tried, which shows how far the estimates can be trusted.
       if size > 1 and not experience.is_promising(combination.estimate) { continue }
       miss = pricer.miss_of(nudged(start.prices, proof_only(bands), levers, combination)) else {
         experience.note_decline(combination.estimate, F64(start.miss))
@@ -114,7 +114,7 @@ fn choose_lines(lines: [Adjustable]) -> List<Size> {
   claim every line in result { line < lines.size }
 
   var positions = List.filled_by(lines.size, i => i)
-  positions.sort_by(i => (lines[i].weight, -lines[i].cents))
+  positions.sort_by(i => (lines[i].weight, -lines[i].steps))
 
   var seen = Map<(Int, Int), Int>(), ranked = List<(Int, Size)>()
   for i in positions {
@@ -129,7 +129,7 @@ fn choose_lines(lines: [Adjustable]) -> List<Size> {
   ranked.first_items(max_levers).map(((_, i)) => i)
 }
 
-// Returns none if the engine declines a cent's change to the line, both up and down.
+// Returns none if the engine declines a step's change to the line, both up and down.
 fn measure(line: Size, start: Trial, bands: [Band], edit pricer: Pricer) -> Lever? {
   proved require line < bands.size and fits(start.prices, bands)
   proved require pricer.request.allows_all_in(bands)
@@ -139,17 +139,17 @@ fn measure(line: Size, start: Trial, bands: [Band], edit pricer: Pricer) -> Leve
   band = bands[line]
   room_down = start.prices[line] - band.low
   room_up = band.high - start.prices[line]
-  up = effect_over(min(room_up, probe_cents), line, start, bands, edit pricer)
-  down = effect_over(-min(room_down, probe_cents), line, start, bands, edit pricer)
+  up = effect_over(min(room_up, probe_steps), line, start, bands, edit pricer)
+  down = effect_over(-min(room_down, probe_steps), line, start, bands, edit pricer)
 
-  // One of those may have crossed a withholding's threshold. A single cent shows which to believe.
-  cent = effect_over(min(room_up, 1), line, start, bands, edit pricer)
+  // One of those may have crossed a withholding's threshold. A single step shows which to believe.
+  single = effect_over(min(room_up, 1), line, start, bands, edit pricer)
     else try effect_over(-min(room_down, 1), line, start, bands, edit pricer)
-  effect = [up, down].filter_map(each => each).min_by(each => (each - cent).abs()) else cent
+  effect = [up, down].filter_map(each => each).min_by(each => (each - single).abs()) else single
   Lever { line, room_down, room_up, effect }
 }
 
-// Returns how far each cent moves the total, on average, when one line's price moves by `change`.
+// Returns how far each step moves the total, on average, when one line's price moves by `change`.
 // Returns none if that's no change, or the engine declines it.
 fn effect_over(
   change: Change,
@@ -170,26 +170,26 @@ fn effect_over(
   F64(miss - start.miss) / F64(change)
 }
 
-// Returns the combinations that change one cent more than those in `ring`, up to `limit` of them.
+// Returns the combinations that change one step more than those in `ring`, up to `limit` of them.
 // Only the last nudge grows, or a later lever joins, so no combination is made twice.
-fn one_cent_larger(ring: [Combination], levers: [Lever], limit: Size) -> List<Combination> {
+fn one_step_larger(ring: [Combination], levers: [Lever], limit: Size) -> List<Combination> {
   proved require every smaller in ring { smaller.has_room(levers) }
   claim result.size <= limit
   claim every combination in result { combination.has_room(levers) }
 
   var larger = List<Combination>()
   for smaller in ring {
-    last = smaller.nudges.last() else Nudge { lever: 0, cents: 0 }
+    last = smaller.nudges.last() else Nudge { lever: 0, steps: 0 }
     for at in last.lever..levers.size {
       lever = levers[at]
-      before = if at == last.lever { last.cents } else { 0 }
+      before = if at == last.lever { last.steps } else { 0 }
       for step in [-1, 1] {
-        cents = before + step
-        if cents.abs() < before.abs() or not -lever.room_down <= cents <= lever.room_up { continue }
+        steps = before + step
+        if steps.abs() < before.abs() or not -lever.room_down <= steps <= lever.room_up { continue }
         if larger.size >= limit { return larger }
 
         var nudges = smaller.nudges.filter(each => each.lever != at)
-        nudges.push(Nudge { lever: at, cents })
+        nudges.push(Nudge { lever: at, steps })
         larger.push(Combination { nudges, estimate: smaller.estimate + F64(step) * lever.effect })
       }
     }
@@ -199,11 +199,11 @@ fn one_cent_larger(ring: [Combination], levers: [Lever], limit: Size) -> List<Co
 }
 
 fn nudged(
-  start: [Cents],
+  start: [Steps],
   bands: ProofOnly<List<Band>>,
   levers: [Lever],
   combination: Combination,
-) -> List<Cents> {
+) -> List<Steps> {
   proved require fits(start, bands) and combination.has_room(levers)
   proved require every lever in levers { lever.keeps_to(start, bands) }
   claim fits(result, bands)
@@ -211,7 +211,7 @@ fn nudged(
   var prices = copy start
   for each in combination.nudges {
     line = levers[each.lever].line
-    prices[line] = start[line] + each.cents
+    prices[line] = start[line] + each.steps
   }
 
   prices

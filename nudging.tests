@@ -6,14 +6,14 @@ test "the rings hold every combination in the bands once, by size" {
   levers = [lever(2, 3, 1.0), lever(0, 1, 10.0), lever(4, 4, 100.0)]
   var ring: List<Combination> = [Combination { nudges: [], estimate: 0.0 }], seen = Set<List<Int>>()
   for size in 1..=9 {
-    ring = one_cent_larger(ring, levers, 1_000)
+    ring = one_step_larger(ring, levers, 1_000)
     for combination in ring {
-      var cents = List.filled(3, 0)
-      for each in combination.nudges { cents[each.lever] += each.cents }
-      expect -2 <= cents[0] <= 3 and 0 <= cents[1] <= 1 and -4 <= cents[2] <= 4
-      expect cents.sum(each => each.abs()) == size and not seen.has(cents)
-      expect combination.estimate == F64(cents[0] + 10 * cents[1] + 100 * cents[2])
-      seen.add(cents)
+      var steps = List.filled(3, 0)
+      for each in combination.nudges { steps[each.lever] += each.steps }
+      expect -2 <= steps[0] <= 3 and 0 <= steps[1] <= 1 and -4 <= steps[2] <= 4
+      expect steps.sum(each => each.abs()) == size and not seen.has(steps)
+      expect combination.estimate == F64(steps[0] + 10 * steps[1] + 100 * steps[2])
+      seen.add(steps)
     }
   }
 
@@ -22,12 +22,12 @@ test "the rings hold every combination in the bands once, by size" {
 
 test "a ring stops at its limit" {
   ring = [Combination { nudges: [], estimate: 0.0 }]
-  expect one_cent_larger(ring, List.filled(3, lever(5, 5, 1.0)), 4).size == 4
+  expect one_step_larger(ring, List.filled(3, lever(5, 5, 1.0)), 4).size == 4
 }
 
 test "a line of another kind isn't crowded out by many alike ones" {
-  var lines = List.filled(100, Adjustable { cents: 500, weight: 2, tax_category: 0 })
-  lines.push(Adjustable { cents: 500, weight: 3, tax_category: 0 })
-  lines.push(Adjustable { cents: 500, weight: 2, tax_category: 1 })
+  var lines = List.filled(100, Adjustable { steps: 500, weight: 2, tax_category: 0 })
+  lines.push(Adjustable { steps: 500, weight: 3, tax_category: 0 })
+  lines.push(Adjustable { steps: 500, weight: 2, tax_category: 1 })
   expect choose_lines(lines).first_items(4) == [0, 101, 100, 1]
 }

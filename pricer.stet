@@ -4,7 +4,7 @@
 import ./backsolve { CallLimit, Context, Engine, Reply }
 import ./effort { found_crossing, tried_enough, was_declined, was_tried }
 import ./findings { Findings, Invoice }
-import ./invoice { Cents, LineItem, Money, adjustable_cents, keeps_terms, max_lines, reprice }
+import ./invoice { Steps, LineItem, Money, adjustable_steps, keeps_terms, max_lines, reprice }
 import ./proportions { Drift, in_proportion, keeps_proportions, lines_follow_prices }
 import ./trial { Band, Miss, Trial, fits }
 
@@ -16,15 +16,15 @@ pub data Request { context: Context, lines: [LineItem], max_calls: CallLimit, dr
   where lines.size <= max_lines
 
 // How many prices the search has to propose.
-pub spec fn Request.size(self) -> Int { adjustable_cents(@lines).size }
+pub spec fn Request.size(self) -> Int { adjustable_steps(@lines).size }
 
 // The search may propose only these prices.
-pub spec fn Request.allows(self, prices: [Cents]) -> Bool {
-  prices.size == @size() and in_proportion(adjustable_cents(@lines), prices, @drift)
+pub spec fn Request.allows(self, prices: [Steps]) -> Bool {
+  prices.size == @size() and in_proportion(adjustable_steps(@lines), prices, @drift)
 }
 
 pub spec fn Request.allows_all_in(self, bands: [Band]) -> Bool {
-  bands.size == @size() and every prices: List<Cents> {
+  bands.size == @size() and every prices: List<Steps> {
     if fits(prices, bands) { @allows(prices) }
   }
 }
@@ -84,7 +84,7 @@ pub fn Pricer.new(request: Request, target: Money) -> Pricer {
 }
 
 // The pricer is `before` with the engine's calls since then added, and only it can stop a search.
-// Each stage of the search claims this, which lets it be proved by itself.
+// Each part of the search claims this, which lets it be proved by itself.
 pub spec fn Pricer.follows(self, before: Pricer, has_stopped: Bool) -> Bool {
   identical(@request, before.request)
     and @findings.target == before.findings.target
@@ -94,7 +94,7 @@ pub spec fn Pricer.follows(self, before: Pricer, has_stopped: Bool) -> Bool {
     and every trial: Trial {
       if before.has_tried(trial) { @has_tried(trial) }
     }
-    and every prices: List<Cents> {
+    and every prices: List<Steps> {
       if before.has_declined(prices) { @has_declined(prices) }
     }
 }
@@ -103,7 +103,7 @@ pub spec fn Pricer.has_tried(self, trial: Trial) -> Bool {
   was_tried(trial, @findings.target, @history)
 }
 
-pub spec fn Pricer.has_declined(self, prices: [Cents]) -> Bool { was_declined(prices, @history) }
+pub spec fn Pricer.has_declined(self, prices: [Steps]) -> Bool { was_declined(prices, @history) }
 
 pub spec fn Pricer.has_found_crossing(self) -> Bool { found_crossing(@findings.target, @history) }
 
@@ -113,14 +113,14 @@ pub spec fn Pricer.has_tried_enough(self, original: [Int]) -> Bool {
 
 // Has the engine price the lines with these prices, and returns how its total missed the target.
 // Returns none if the engine declined them.
-pub fn Pricer.miss_of(edit self, prices: [Cents]) -> Miss? fails Stop {
+pub fn Pricer.miss_of(edit self, prices: [Steps]) -> Miss? fails Stop {
   proved require @request.allows(prices)
   claim @follows(old self, has_stopped: fails)
   claim @call_count > 0
   claim if succeeds and result is some(miss) { @has_tried(Trial { prices, miss }) }
   claim if succeeds and result is none { @has_declined(prices) }
   claim if old @call_count == 0 {
-    (if prices == adjustable_cents(@request.lines) { @history.first()?.draft == @request.lines })
+    (if prices == adjustable_steps(@request.lines) { @history.first()?.draft == @request.lines })
       and (if succeeds and result is none { @stop is not none })
   }
 

@@ -2,19 +2,19 @@
 
 part proofs/proportions
 
-import ./invoice { Cents, LineItem, adjustable_cents, keeps_terms }
+import ./invoice { Steps, LineItem, adjustable_steps, keeps_terms }
 
 // In hundredths of a percent.
 pub type Drift = Int where 0 <= it <= 10_000
 
 pub spec data Factor { numerator: Int, denominator: Int } where numerator >= 1 and denominator >= 1
 
-// A price's share is its original times the factor. This says that it's within two cents and the
+// A price's share is its original times the factor. This says that it's within two steps and the
 // drift of that. Everything is multiplied by the denominator, to keep to whole numbers.
-pub spec fn is_near_share(original: Int, cents: Int, factor: Factor, drift: Drift) -> Bool {
+pub spec fn is_near_share(original: Int, steps: Int, factor: Factor, drift: Drift) -> Bool {
   opaque
   share = original * factor.numerator
-  gap = (cents * factor.denominator - share).abs()
+  gap = (steps * factor.denominator - share).abs()
   (gap - 2 * factor.denominator) * 10_000 <= share * drift
 }
 

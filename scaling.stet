@@ -6,40 +6,40 @@ import ./effort {
   are_high, are_lowest, are_neighbors, are_no_higher, borders_decline, declined_high,
   declined_lowest, tried_high, tried_lowest,
 }
-import ./invoice { Cents, max_cents, max_lines }
+import ./invoice { Steps, max_steps, max_lines }
 import ./pricer { Pricer, Request }
-import ./proportions { Factor, is_scaled, is_scaled_by, is_within_a_cent, originals_are_scaled }
+import ./proportions { Factor, is_scaled, is_scaled_by, is_within_a_step, originals_are_scaled }
 import ./trial { Band, Miss, Trial, fits }
 
-// The scaled prices, laid out so that each position differs from the next by at most one cent on
+// The scaled prices, laid out so that each position differs from the next by at most one step on
 // one line. The highest price that can move is the `lead`, and sets the factor. At position
-// `cents * base.size` the lead is at `cents`, and from there the lines take turns to move to the
-// factor at which it's one cent more.
-type Path { base: [Cents], bands: [Band], lead: Cents }
+// `steps * base.size` the lead is at `steps`, and from there the lines take turns to move to the
+// factor at which it's one step more.
+type Path { base: [Steps], bands: [Band], lead: Steps }
   where 1 <= base.size <= max_lines and bands.size == base.size
   claim @base.has(@lead)
   claim if is_unbounded(@bands) {
-    every cents in @base { cents <= @lead }
+    every steps in @base { steps <= @lead }
   }
 
-type Position = Int where 0 <= it <= max_cents * max_lines
-type Stride = Int where 1 <= it <= max_cents * max_lines
+type Position = Int where 0 <= it <= max_steps * max_lines
+type Stride = Int where 1 <= it <= max_steps * max_lines
 
 type Point { position: Position, trial: Trial }
 
 fn Path.origin(self) -> Position { @lead * @base.size }
 
-fn Path.prices_at(self, position: Position) -> List<Cents> {
+fn Path.prices_at(self, position: Position) -> List<Steps> {
   proved require @reaches(position)
   claim @may_give(result) and @is_at(position, result)
 
-  lead_cents = position / @base.size
+  lead_steps = position / @base.size
   moved_on = position % @base.size
   prices = List.filled_by(@base.size, i => {
-    scale_price(@base[i], if i < moved_on { lead_cents + 1 } else { lead_cents }, @lead, @bands[i])
+    scale_price(@base[i], if i < moved_on { lead_steps + 1 } else { lead_steps }, @lead, @bands[i])
   })
 
-  proof if is_unbounded(@bands) { path_is_scaled(self, lead_cents, moved_on, prices) }
+  proof if is_unbounded(@bands) { path_is_scaled(self, lead_steps, moved_on, prices) }
   prices
 }
 
@@ -125,11 +125,11 @@ fn point_between(path: Path, a: Point, b: Point, edit pricer: Pricer) -> Point? 
   if from_b.position != b.position { from_b } else { none }
 }
 
-// Returns `cents` scaled as it would be if the lead went from `from` to `to`.
-fn scale_price(cents: Cents, to: Position, from: Cents, band: Band) -> Cents {
+// Returns `steps` scaled as it would be if the lead went from `from` to `to`.
+fn scale_price(steps: Steps, to: Position, from: Steps, band: Band) -> Steps {
   claim band.low <= result <= band.high
 
-  rounded = (i128(cents) * to + from / 2) / from
+  rounded = (i128(steps) * to + from / 2) / from
   Int(rounded.clamp(band.low, band.high))
 }
 
@@ -180,7 +180,7 @@ pub fn scale(take start: Trial, bands: [Band], edit pricer: Pricer) -> Trial {
   best
 }
 
-// A change of this many cents moves the amount of even the smallest quantity.
+// A change of this many steps moves the amount of even the smallest quantity.
 const telling_change = 1_000_000
 
 // Where a withholding sets in, the total drops, so it can meet the target on both sides of that.
@@ -189,7 +189,7 @@ const telling_change = 1_000_000
 // starts from as near to it as the engine allows.
 pub fn outermost_crossings(
   original: Trial,
-  scaled: [Cents],
+  scaled: [Steps],
   bands: [Band],
   edit pricer: Pricer,
 ) -> List<Trial> {
@@ -208,7 +208,7 @@ pub fn outermost_crossings(
   path = Path { base, bands, lead }
   highest = max(lead, scaled.max() else lead)
   bottom = base.size
-  top = min(highest + max(highest, telling_change), max_cents) * base.size
+  top = min(highest + max(highest, telling_change), max_steps) * base.size
   origin = Point { position: path.origin(), trial: original }
   proof originals_are_scaled(base)
   proof origin_is_base(path)
@@ -297,7 +297,7 @@ fn find_crossing(path: Path, start: Point, end: Position, edit pricer: Pricer) -
 // Strides grow, but only to half of what the last one suggests is left to the target. One that went
 // well past the target could also pass a threshold, where the total falls short again.
 fn next_stride(stride: Stride, miss_before: Miss, miss_after: Miss) -> Stride {
-  longest = min(4 * stride, max_cents * max_lines)
+  longest = min(4 * stride, max_steps * max_lines)
   gain = miss_before.abs() - miss_after.abs()
   if gain <= 0 { return longest }
   Int((miss_after.abs() * stride / (2 * gain)).clamp(1, longest))
@@ -330,7 +330,7 @@ fn look_back(path: Path, short: Point, past: Point, edit pricer: Pricer) -> Poin
 }
 
 // Narrows a stretch that falls short of the target at one end, and reaches it at the other, to one
-// cent on one line. It goes on past an exact total, since prices nearer the start may be exact too.
+// step on one line. It goes on past an exact total, since prices nearer the start may be exact too.
 // If declined drafts hide the crossing, it narrows the stretch to those.
 fn bisect(path: Path, take short: Point, take reached: Point, edit pricer: Pricer) -> Trial {
   proved require allows_scaling(pricer.request, path.base, path.bands)

@@ -2,7 +2,7 @@
 
 part proofs/search
 
-import ./invoice { Adjustable, Cents, adjustable_cents, max_cents }
+import ./invoice { Adjustable, Steps, adjustable_steps, max_steps }
 import ./nudging { nudge }
 import ./pricer { Pricer, Request, Stop }
 import ./proportions {
@@ -12,16 +12,16 @@ import ./scaling { allows_scaling, is_scaling, is_unbounded, outermost_crossings
 import ./trial { Band, Trial, fits }
 
 pub fn search(lines: [Adjustable], edit pricer: Pricer) {
-  proved require lines.map(line => Int(line.cents)) == adjustable_cents(pricer.request.lines)
+  proved require lines.map(line => Int(line.steps)) == adjustable_steps(pricer.request.lines)
   proved require pricer.call_count == 0
   claim pricer.follows(old pricer, has_stopped: fails) and pricer.call_count > 0
   claim pricer.history.first()?.draft == pricer.request.lines
   claim if succeeds {
-    pricer.has_tried_enough(adjustable_cents(pricer.request.lines))
+    pricer.has_tried_enough(adjustable_steps(pricer.request.lines))
   }
 
-  prices = lines.map(line => line.cents)
-  unbounded = lines.map(_ => Band { low: 1, high: max_cents })
+  prices = lines.map(line => line.steps)
+  unbounded = lines.map(_ => Band { low: 1, high: max_steps })
   proof scaling_is_allowed(pricer.request, prices, unbounded)
   miss = pricer.miss_of(prices) else fail Stop.original_declined
   prove pricer.history.first()?.draft == pricer.request.lines
@@ -40,11 +40,11 @@ pub fn search(lines: [Adjustable], edit pricer: Pricer) {
   }
 }
 
-fn is_same_crossing(a: [Cents], b: [Cents]) -> Bool {
+fn is_same_crossing(a: [Steps], b: [Steps]) -> Bool {
   proved require a.size == b.size
 
-  for i, cents in a {
-    if (cents - b[i]).abs() > 1 { return false }
+  for i, steps in a {
+    if (steps - b[i]).abs() > 1 { return false }
   }
 
   true
@@ -52,26 +52,26 @@ fn is_same_crossing(a: [Cents], b: [Cents]) -> Bool {
 
 // Looks for an exact invoice near scaled prices. They keep the proportions, so it stays near them.
 fn refine(lines: [Adjustable], scaled: Trial, edit pricer: Pricer) {
-  spec original = lines.map(line => line.cents)
-  proved require original == adjustable_cents(pricer.request.lines)
+  spec original = lines.map(line => line.steps)
+  proved require original == adjustable_steps(pricer.request.lines)
   proved require is_scaled(original, scaled.prices) and pricer.has_tried(scaled)
   claim pricer.follows(old pricer, has_stopped: fails)
 
-  bands = scaled.prices.map(cents => band_around(cents, pricer.request.drift))
+  bands = scaled.prices.map(steps => band_around(steps, pricer.request.drift))
   proof bands_are_allowed(pricer.request, original, scaled.prices, bands)
   refined = scale_lighter_lines(lines, scaled, bands, edit pricer)
   nudge(lines, refined, bands, edit pricer)
 }
 
-// A scaled price may be a cent above its exact share, so the drift is taken on one cent less.
-fn band_around(cents: Cents, drift: Drift) -> Band {
-  claim result.low <= cents <= result.high and is_narrow(result, cents, drift)
+// A scaled price may be a step above its exact share, so the drift is taken on one step less.
+fn band_around(steps: Steps, drift: Drift) -> Band {
+  claim result.low <= steps <= result.high and is_narrow(result, steps, drift)
 
-  width = 1 + (cents - 1) * drift / 10_000
-  Band { low: max(cents - width, 1), high: min(cents + width, max_cents) }
+  width = 1 + (steps - 1) * drift / 10_000
+  Band { low: max(steps - width, 1), high: min(steps + width, max_steps) }
 }
 
-// A cent on a line of 1,000 units moves the total by 10.00 or so, which may be far past the target.
+// A step on a line of 1,000 units moves the total by 10.00 or so, which may be far past the target.
 // So this holds the lines with the largest quantities still, scales the others to make up the rest,
 // and repeats that with ever smaller quantities.
 fn scale_lighter_lines(
@@ -100,7 +100,7 @@ fn scale_lighter_lines(
     })
 
     // These bands are within the wider ones, so whatever scaling tries in them is allowed.
-    prove every prices: List<Cents> {
+    prove every prices: List<Steps> {
       if fits(prices, free) { fits(prices, bands) }
     }
 

@@ -1,18 +1,18 @@
-// What the stages of the search have in common.
+// What the parts of the search have in common.
 
-import ./invoice { Cents }
+import ./invoice { Steps }
 
 // A total minus the target, in cents.
 pub type Miss = i128 where -0xffff_ffff_ffff_ffff <= it <= 0xffff_ffff_ffff_ffff
 
 // A price for each adjustable line, and how the engine's total for them missed the target.
-pub data Trial { prices: List<Cents>, miss: Miss }
+pub data Trial { prices: List<Steps>, miss: Miss }
 
 // The prices that one line may be given.
-pub data Band { low: Cents, high: Cents } where low <= high
+pub data Band { low: Steps, high: Steps } where low <= high
 
 // There's a price for each band, and it's in that band.
-pub spec fn fits(prices: [Cents], bands: [Band]) -> Bool {
+pub spec fn fits(prices: [Steps], bands: [Band]) -> Bool {
   prices.size == bands.size
     and every i in 0..bands.size { bands[i].low <= prices[i] <= bands[i].high }
 }

@@ -2,15 +2,15 @@
 
 part of proportions
 
-// Scaling leaves each price within a cent of its share.
-pub spec fn is_within_a_cent(original: Int, cents: Int, factor: Factor) -> Bool {
+// Scaling leaves each price within a step of its share.
+pub spec fn is_within_a_step(original: Int, steps: Int, factor: Factor) -> Bool {
   opaque
-  (cents * factor.denominator - original * factor.numerator).abs() <= factor.denominator
+  (steps * factor.denominator - original * factor.numerator).abs() <= factor.denominator
 }
 
 pub spec fn is_scaled_by(original: [Int], prices: [Int], factor: Factor) -> Bool {
   prices.size == original.size
-    and every i in 0..original.size { is_within_a_cent(original[i], prices[i], factor) }
+    and every i in 0..original.size { is_within_a_step(original[i], prices[i], factor) }
 }
 
 pub spec fn is_scaled(original: [Int], prices: [Int]) -> Bool {
@@ -24,15 +24,15 @@ pub proof fn originals_are_scaled(original: [Int]) {
   prove is_scaled_by(original, original, Factor { numerator: 1, denominator: 1 })
 }
 
-// That leaves a cent and the drift for the later stages.
-pub spec fn is_small_change(scaled: Int, cents: Int, drift: Drift) -> Bool {
-  ((cents - scaled).abs() - 1) * 10_000 <= (scaled - 1) * drift
+// That leaves a step and the drift for refining.
+pub spec fn is_small_change(scaled: Int, steps: Int, drift: Drift) -> Bool {
+  ((steps - scaled).abs() - 1) * 10_000 <= (scaled - 1) * drift
 }
 
 pub proof fn small_changes_keep_proportions(
-  original: [Cents],
-  scaled: [Cents],
-  prices: [Cents],
+  original: [Steps],
+  scaled: [Steps],
+  prices: [Steps],
   drift: Drift,
 ) {
   require is_scaled(original, scaled) and prices.size == scaled.size
@@ -49,23 +49,23 @@ pub proof fn small_changes_keep_proportions(
 }
 
 proof fn small_change_is_near(
-  original: Cents,
-  scaled: Cents,
-  cents: Cents,
+  original: Steps,
+  scaled: Steps,
+  steps: Steps,
   factor: Factor,
   drift: Drift,
 ) {
-  require is_within_a_cent(original, scaled, factor) and is_small_change(scaled, cents, drift)
-  claim is_near_share(original, cents, factor, drift)
+  require is_within_a_step(original, scaled, factor) and is_small_change(scaled, steps, drift)
+  claim is_near_share(original, steps, factor, drift)
 }
 
 pub proof fn lines_follow_prices(original: [LineItem], draft: [LineItem], drift: Drift) {
   require keeps_terms(original, draft)
-  require in_proportion(adjustable_cents(original), adjustable_cents(draft), drift)
+  require in_proportion(adjustable_steps(original), adjustable_steps(draft), drift)
   claim keeps_proportions(original, draft, drift)
 
   prove every factor: Factor {
-    if prices_are_near(adjustable_cents(original), adjustable_cents(draft), factor, drift) {
+    if prices_are_near(adjustable_steps(original), adjustable_steps(draft), factor, drift) {
       lines_are_near(original, draft, factor, drift)
     }
   } by {
@@ -80,12 +80,12 @@ proof fn lines_follow_prices_at(
   drift: Drift,
 ) {
   require keeps_terms(original, draft)
-  require prices_are_near(adjustable_cents(original), adjustable_cents(draft), factor, drift)
+  require prices_are_near(adjustable_steps(original), adjustable_steps(draft), factor, drift)
   claim lines_are_near(original, draft, factor, drift)
 
   if original.size > 0 {
     last = original.size - 1
-    invoice.cents_by_last(original)
+    invoice.steps_by_last(original)
     lines_follow_prices_at(original[..last], draft[..last], factor, drift)
   }
 }

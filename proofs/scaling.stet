@@ -3,57 +3,57 @@
 part of scaling
 
 pub spec fn is_unbounded(bands: [Band]) -> Bool {
-  every band in bands { band.low == 1 and band.high == max_cents }
+  every band in bands { band.low == 1 and band.high == max_steps }
 }
 
 // What's known of each set of prices that scaling tries.
-pub spec fn is_scaling(base: [Cents], bands: [Band], prices: [Cents]) -> Bool {
+pub spec fn is_scaling(base: [Steps], bands: [Band], prices: [Steps]) -> Bool {
   fits(prices, bands) and (if is_unbounded(bands) { is_scaled(base, prices) })
 }
 
-pub spec fn allows_scaling(request: Request, base: [Cents], bands: [Band]) -> Bool {
-  bands.size == request.size() and every prices: List<Cents> {
+pub spec fn allows_scaling(request: Request, base: [Steps], bands: [Band]) -> Bool {
+  bands.size == request.size() and every prices: List<Steps> {
     if is_scaling(base, bands, prices) { request.allows(prices) }
   }
 }
 
-spec fn Path.may_give(self, prices: [Cents]) -> Bool { is_scaling(@base, @bands, prices) }
+spec fn Path.may_give(self, prices: [Steps]) -> Bool { is_scaling(@base, @bands, prices) }
 
 spec fn Path.reaches(self, position: Int) -> Bool {
-  @base.size <= position <= max_cents * @base.size
+  @base.size <= position <= max_steps * @base.size
 }
 
 // The lines are at one of two factors, so each is near its share by the factor halfway between.
-proof fn path_is_scaled(path: Path, step: Cents, moved_on: Int, prices: [Cents]) {
+proof fn path_is_scaled(path: Path, step: Steps, moved_on: Int, prices: [Steps]) {
   require is_unbounded(path.bands) and prices.size == path.base.size
-  require step < max_cents or moved_on == 0
-  require every i, cents in path.base {
+  require step < max_steps or moved_on == 0
+  require every i, steps in path.base {
     prices[i]
-      == scale_price(cents, if i < moved_on { step + 1 } else { step }, path.lead, path.bands[i])
+      == scale_price(steps, if i < moved_on { step + 1 } else { step }, path.lead, path.bands[i])
   }
 
   claim is_scaled(path.base, prices)
 
   spec halfway = Factor { numerator: 2 * step + 1, denominator: 2 * path.lead }
-  prove every i, cents in path.base { is_within_a_cent(cents, prices[i], halfway) } by {
-    near_halfway(cents, if i < moved_on { step + 1 } else { step }, step, path.lead, path.bands[i])
+  prove every i, steps in path.base { is_within_a_step(steps, prices[i], halfway) } by {
+    near_halfway(steps, if i < moved_on { step + 1 } else { step }, step, path.lead, path.bands[i])
   }
 
   prove is_scaled_by(path.base, prices, halfway)
 }
 
-proof fn near_halfway(cents: Cents, to: Cents, step: Cents, from: Cents, band: Band) {
-  require cents <= from and step <= to <= step + 1 and band.low == 1 and band.high == max_cents
-  claim is_within_a_cent(cents, scale_price(cents, to, from, band), Factor {
+proof fn near_halfway(steps: Steps, to: Steps, step: Steps, from: Steps, band: Band) {
+  require steps <= from and step <= to <= step + 1 and band.low == 1 and band.high == max_steps
+  claim is_within_a_step(steps, scale_price(steps, to, from, band), Factor {
     numerator: 2 * step + 1,
     denominator: 2 * from,
   })
 }
 
-spec fn Path.is_at(self, position: Position, prices: [Cents]) -> Bool {
+spec fn Path.is_at(self, position: Position, prices: [Steps]) -> Bool {
   opaque
-  prices.size == @base.size and every i, cents in @base {
-    prices[i] == scale_price(cents, @turn(position, i), @lead, @bands[i])
+  prices.size == @base.size and every i, steps in @base {
+    prices[i] == scale_price(steps, @turn(position, i), @lead, @bands[i])
   }
 }
 
@@ -72,7 +72,7 @@ spec fn Point.is_known(self, path: Path, pricer: Pricer) -> Bool {
 
 spec fn Path.is_declined_at(self, position: Int, pricer: Pricer) -> Bool {
   @reaches(position)
-    and any prices: List<Cents> { @is_at(position, prices) and pricer.has_declined(prices) }
+    and any prices: List<Steps> { @is_at(position, prices) and pricer.has_declined(prices) }
 }
 
 // The engine has declined the path one step from this point, on the way to `goal`.
@@ -88,7 +88,7 @@ spec fn is_on_the_way(from: Int, position: Int, to: Int) -> Bool {
 // Toward `end`, the total stayed on this side of the target as far as it's worth going.
 spec fn Path.stayed_short(self, end: Position, side: Int, pricer: Pricer) -> Bool {
   (if end == @base.size { tried_lowest(side, pricer.findings.target, pricer.history) })
-    and (if end == max_cents * @base.size {
+    and (if end == max_steps * @base.size {
       tried_high(@base, side, pricer.findings.target, pricer.history)
     })
 }
@@ -131,7 +131,7 @@ proof fn blocked_borders_decline(path: Path, point: Point, goal: Position, price
   claim borders_decline(point.trial.prices, pricer.history, is_above)
 
   spec next = if is_above { point.position + 1 } else { point.position - 1 }
-  prove every declined: List<Cents> {
+  prove every declined: List<Steps> {
     if path.is_at(next, declined) and pricer.has_declined(declined) {
       borders_decline(point.trial.prices, pricer.history, is_above)
     }
@@ -151,7 +151,7 @@ proof fn limit_is_as_far(path: Path, point: Point, declined: Position, pricer: P
   require point.is_blocked(declined, path, pricer) and path.is_declined_at(declined, pricer)
 
   spec side = point.trial.miss.sign()
-  spec is_high = declined == max_cents * path.base.size or declined >= 2 * path.origin()
+  spec is_high = declined == max_steps * path.base.size or declined >= 2 * path.origin()
   claim if declined == path.base.size { tried_lowest(side, pricer.findings.target, pricer.history) }
   claim if is_high and declined > point.position {
     tried_high(path.base, side, pricer.findings.target, pricer.history)
@@ -164,36 +164,36 @@ proof fn limit_is_as_far(path: Path, point: Point, declined: Position, pricer: P
 proof fn declined_ends_are_far(path: Path, position: Position, pricer: Pricer) {
   require is_unbounded(path.bands) and path.is_declined_at(position, pricer)
 
-  spec is_high = position == max_cents * path.base.size or position >= 2 * path.origin()
+  spec is_high = position == max_steps * path.base.size or position >= 2 * path.origin()
   spec ends_count = (if position == path.base.size { declined_lowest(pricer.history) })
     and (if is_high { declined_high(path.base, pricer.history) })
   claim ends_count
 
-  prove every prices: List<Cents> {
+  prove every prices: List<Steps> {
     if path.is_at(position, prices) and pricer.has_declined(prices) { ends_count }
   } by {
     ends_are_far(path, position, prices)
   }
 }
 
-proof fn steps_are_small(path: Path, position: Position, here: [Cents], next: [Cents]) {
+proof fn steps_are_small(path: Path, position: Position, here: [Steps], next: [Steps]) {
   require is_unbounded(path.bands) and path.reaches(position) and path.reaches(position + 1)
   require path.is_at(position, here) and path.is_at(position + 1, next)
   claim are_neighbors(here, next) and are_neighbors(next, here) and are_no_higher(here, next)
 
   // Only this line moves on to the next factor.
   spec line = position % path.base.size
-  step_is_a_cent(path.base[line], path.turn(position, line), path.lead, path.bands[line])
+  turn_is_a_step(path.base[line], path.turn(position, line), path.lead, path.bands[line])
 }
 
-proof fn step_is_a_cent(cents: Cents, to: Cents, from: Cents, band: Band) {
-  require cents <= from
-  claim 0 <= scale_price(cents, to + 1, from, band) - scale_price(cents, to, from, band) <= 1
+proof fn turn_is_a_step(steps: Steps, to: Steps, from: Steps, band: Band) {
+  require steps <= from
+  claim 0 <= scale_price(steps, to + 1, from, band) - scale_price(steps, to, from, band) <= 1
 }
 
-proof fn ends_are_far(path: Path, position: Position, prices: [Cents]) {
+proof fn ends_are_far(path: Path, position: Position, prices: [Steps]) {
   require is_unbounded(path.bands) and path.reaches(position) and path.is_at(position, prices)
   claim if position == path.base.size { are_lowest(prices) }
-  claim if position == max_cents * path.base.size { are_high(path.base, prices) }
+  claim if position == max_steps * path.base.size { are_high(path.base, prices) }
   claim if position >= 2 * path.origin() { are_high(path.base, prices) }
 }
