@@ -315,7 +315,39 @@ test "an engine that never declines sees the same drafts as it always has" {
       _ = solve(Context(0), lines, target, Options { max_engine_calls: 300 })
     }
 
-    drafts = Engine.total.calls.map(call => call.args.lines.sum(each => each.price.units))
+    drafts = Engine.total.calls.map(call => sum_of_cents(call.args.lines))
     expect (drafts.size, drafts.sum()) == (calls, cents)
   }
 }
+
+// These sums were taken when prices were in cents.
+test "lines that allow two places get the same drafts and answers as they always have" {
+  set_time_limit(120s)
+  (rules, calls, drafted_cents, answered_cents) = each(
+    (Rules.by_line, 13238, 1493605773, 11966766),
+    (Rules.by_invoice, 13572, 1497635040, 10963605),
+    (Rules.cash, 24251, 2997492895, 14144897),
+    (Rules.threshold, 12985, 1542151463, 11966711),
+  )
+
+  var rng = random.new(2), answered = 0
+  for round in 0..100 {
+    (lines, planted) = invoice_and_target(edit rng, rules)
+    target = planted + Money.units(rng.below(3) - 1)
+    limit = target + Money.units(rng.below(2_001) - 1_000)
+    options = Options { max_engine_calls: 600, max_drift: [0, 200, 10_000][round % 3] }
+    with Engine = limited_to(limit, total_of(rules, lines), rules) {
+      invoices = match solve(Context(0), lines, target, options).outcome {
+        :exact(found) => [some(found), none]
+        :nearest(sides) => [sides.below, sides.above]
+      }
+
+      answered += invoices.filter_map(found => found).sum(found => sum_of_cents(found.lines))
+    }
+  }
+
+  drafts = Engine.total.calls.map(call => sum_of_cents(call.args.lines))
+  expect (drafts.size, drafts.sum(), answered) == (calls, drafted_cents, answered_cents)
+}
+
+fn sum_of_cents(lines: [LineItem]) -> Int { lines.sum(each => each.price.units) }
