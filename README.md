@@ -24,7 +24,7 @@ In hosts/c/, mexico.c stands in for your engine, adapter.c connects it, and demo
 
 ## Call it
 
-Define `backsolve_Engine_total`, and call `backsolve_solve`. Money is in cents, and quantities are in millionths.
+Define `backsolve_Engine_total`, and call `backsolve_solve`. Totals are in cents, and unit prices and quantities are in millionths.
 
 ```c
 #include <inttypes.h>
@@ -36,7 +36,7 @@ backsolve_Reply backsolve_Engine_total(void *context, backsolve_LineItemSlice li
   // A draft's prices can be far above yours, so a price times a quantity may not fit in 64 bits.
   __int128 percent = *(int *)context, total = 0;
   for (size_t i = 0; i < lines.size; i++) {
-    __int128 amount = (__int128)lines.data[i].price * lines.data[i].quantity / 1000000;
+    __int128 amount = (__int128)lines.data[i].price * lines.data[i].quantity / 10000000000;
     total += amount + (amount * percent + 50) / 100;
   }
   if (total < 0) return (backsolve_Reply){.kind = backsolve_Reply_declined};
@@ -47,8 +47,8 @@ backsolve_Reply backsolve_Engine_total(void *context, backsolve_LineItemSlice li
 int main(void) {
   int iva_percent = 16;
   backsolve_LineItem lines[] = {
-      {.price = 10000, .quantity = 2000000},
-      {.price = 5000, .quantity = 1000000, .is_locked = true},
+      {.price = 100000000, .quantity = 2000000},
+      {.price = 50000000, .quantity = 1000000, .is_locked = true},
   };
   backsolve_LineItemSlice invoice = {lines, 2};
   backsolve_Options options = backsolve_default_options();
@@ -67,7 +67,7 @@ int main(void) {
   }
 
   if (result.ok.outcome.kind == backsolve_Outcome_exact) {
-    printf("%" PRId64 "\n", result.ok.outcome.exact.lines.data[0].price);  // 12500
+    printf("%" PRId64 "\n", result.ok.outcome.exact.lines.data[0].price);  // 125000000
   } else {
     puts("Not exact. See outcome.nearest.below and outcome.nearest.above.");
   }

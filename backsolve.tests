@@ -1,4 +1,5 @@
 import ./engines { FakeEngine, exempt, fees, line, locked, sample }
+import ./invoice { Price }
 
 with Engine = FakeEngine { rules: :by_line }
 
@@ -7,9 +8,9 @@ fn answer(lines: [LineItem], target: Money, options: Options = Options {}) -> An
 }
 
 // Returns the exact invoice's prices, or none if there wasn't one.
-fn exact_prices(lines: [LineItem], target: Money, options: Options = Options {}) -> List<Money>? {
+fn exact_prices(lines: [LineItem], target: Money, options: Options = Options {}) -> List<Price>? {
   :exact(found) = answer(lines, target, options).outcome else return none
-  found.lines.map(each => Money(each.price))
+  found.lines.map(each => each.price)
 }
 
 // Returns the nearest totals below and above a target that wasn't reached.

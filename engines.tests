@@ -1,7 +1,7 @@
 // Tax engines for the tests. They share no arithmetic with the library.
 
 import ./backsolve { Context, Engine, Reply }
-import ./invoice { LineItem, Money, Price, Quantity }
+import ./invoice { Decimal6, LineItem, Money, Price, Quantity }
 
 // Tax categories.
 pub const vat = 0  // IVA of 16%.
@@ -33,13 +33,21 @@ pub fn locked(quantity: Quantity, price: Price) -> LineItem {
   LineItem { ..line(quantity, price), is_locked: true }
 }
 
+pub fn from_cents(cents: Int) -> Price { Decimal6.units(cents * 10_000) }
+
+pub fn in_cents(price: Price) -> Int {
+  require price.units % 10_000 == 0
+
+  price.units / 10_000
+}
+
 // Returns none if the total doesn't fit in 64 bits.
 pub fn total_by(rules: Rules, lines: [LineItem]) -> Money? {
-  plain = lines.sum(line => taxed(millionths(line), line.tax_category))
+  plain = lines.sum(line => taxed(unrounded_amount(line), line.tax_category))
   cents = match rules {
     :by_line => plain
     :by_invoice => [vat, exempt, fees].sum(category => {
-      taxed(lines.filter(line => line.tax_category == category).sum(millionths), category)
+      taxed(lines.filter(line => line.tax_category == category).sum(unrounded_amount), category)
     })
     :cash => rounded(plain, 50) * 50
     :threshold => if plain > 500_000 { plain - rounded(plain * 465, 10_000) } else { plain }
@@ -48,10 +56,10 @@ pub fn total_by(rules: Rules, lines: [LineItem]) -> Money? {
   Money.units(try Int.of(cents))
 }
 
-fn millionths(line: LineItem) -> i128 { i128(line.price.units) * line.quantity.units }
+fn unrounded_amount(line: LineItem) -> i128 { i128(line.price.units) * line.quantity.units }
 
 fn taxed(unrounded: i128, category: Int) -> i128 {
-  amount = rounded(unrounded, 1_000_000)
+  amount = rounded(unrounded, 10_000_000_000)
   with_vat = amount + rounded(amount * 16, 100)
   if category == vat { return with_vat }
   if category == fees {

@@ -4,18 +4,22 @@
 export const max_lines = 1_000_000
 pub const max_steps = 1_000_000_000_000
 
+// These are in millionths.
+pub const max_price = 10_000_000_000_000_000
+const cent = 10_000
+
 pub type Money = Decimal(2)
 pub type Decimal6 = Decimal(6)
 
-// From C, this is in cents. It's negative for a discount.
-pub type Price = Money where -10_000_000_000 <= it <= 10_000_000_000
+// From C, this is in millionths. It's negative for a discount.
+pub type Price = Decimal6 where -10_000_000_000 <= it <= 10_000_000_000
 
 // From C, this is in millionths. It's negative for a return.
 pub type Quantity = Decimal6 where -1_000_000_000 <= it <= 1_000_000_000
 
 pub data LineItem {
-  // The price of one unit, in cents. Only the engine knows whether it includes any tax.
-  // Price's range is written in whole money, so from C it's within 10^12 of zero.
+  // The price of one unit, in millionths. Only the engine knows whether it includes any tax.
+  // Price's range is written in whole money, so from C it's within 10^16 of zero.
   price: Price,
   // The number of units, in millionths.
   // Quantity's range is written in whole units, so from C it's within 10^15 of zero.
@@ -24,7 +28,7 @@ pub data LineItem {
   tax_category: Int,
   // Whether the price has to stay as it is.
   is_locked: Bool,
-}
+} where price.units % cent == 0
 
 // A price without its sign, as a number of steps in its last place. The search only deals in these,
 // so it can't make a line free, or turn a charge into a discount.
@@ -52,7 +56,7 @@ spec fn LineItem.may_change(self) -> Bool {
 pub spec fn adjustable_steps(lines: [LineItem]) -> [Int] {
   claim result.size <= lines.size
 
-  lines.filter(line => line.may_change()).map(line => line.price.units.abs())
+  lines.filter(line => line.may_change()).map(line => line.price.units.abs() / cent)
 }
 
 pub proof fn steps_by_last(lines: [LineItem]) {
@@ -61,14 +65,14 @@ pub proof fn steps_by_last(lines: [LineItem]) {
   spec last = lines[lines.size - 1]
   claim adjustable_steps(lines)
     == adjustable_steps(lines[..lines.size - 1])
-      + if last.may_change() { [last.price.units.abs()] } else { [] }
+      + if last.may_change() { [last.price.units.abs() / cent] } else { [] }
 }
 
 pub fn adjustable_lines(lines: [LineItem]) -> List<Adjustable> {
   claim result.map(line => Int(line.steps)) == adjustable_steps(lines)
 
   lines.filter(line => line.is_adjustable()).map(line => Adjustable {
-    steps: line.price.units.abs(),
+    steps: line.price.units.abs() / cent,
     weight: line.quantity.units.abs(),
     tax_category: line.tax_category,
   })
@@ -90,7 +94,7 @@ pub fn reprice(lines: [LineItem], prices: [Steps]) -> List<LineItem> {
 
     if line.is_adjustable() {
       steps = if line.price < 0 { -prices[used] } else { prices[used] }
-      draft.push(LineItem { ..line, price: Money.units(steps) })
+      draft.push(LineItem { ..line, price: Decimal6.units(steps * cent) })
       used += 1
     } else {
       draft.push(line)
@@ -115,8 +119,8 @@ pub spec fn keeps_terms(original: [LineItem], draft: [LineItem]) -> Bool {
   }
 }
 
-// Returns how much money the draft moves before tax, in millionths of a cent. A rise on one line
-// doesn't cancel a cut on another.
+// Returns how much money the draft moves before tax, in millionths of a millionth. A rise on one
+// line doesn't cancel a cut on another.
 pub fn adjustment(original: [LineItem], draft: [LineItem]) -> i128 {
   require draft.size == original.size <= max_lines
   claim result == money_moved(original, draft)
@@ -124,7 +128,7 @@ pub fn adjustment(original: [LineItem], draft: [LineItem]) -> i128 {
   var sum: i128 = 0
   for i, line in original {
     // No line adds more than the largest change of price times the largest quantity.
-    invariant 0 <= sum <= i * 2 * max_steps * 1_000_000_000_000_000
+    invariant 0 <= sum <= i * 2 * max_price * 1_000_000_000_000_000
 
     change = draft[i].price.units - line.price.units
     sum += i128(change.abs()) * line.quantity.units.abs()

@@ -19,5 +19,5 @@ test "an invoice's own prices leave it as it is" (lines: List<LineItem>) {
 test "adjustment counts every unit, and a cut doesn't cancel a rise" {
   original = [line(3, 10.00), line(-0.5, 20.00)]
   expect adjustment(original, original) == 0
-  expect adjustment(original, [line(3, 10.02), line(-0.5, 19.99)]) == 6_500_000
+  expect adjustment(original, [line(3, 10.02), line(-0.5, 19.99)]) == 65_000_000_000
 }

@@ -2,7 +2,7 @@
 
 import random
 import ./backsolve { Answer, CallLimit, Context, Engine, Options, Reply, solve }
-import ./engines { FakeEngine, Rules, line, total_by }
+import ./engines { FakeEngine, Rules, from_cents, in_cents, line, total_by }
 import ./findings { Invoice }
 import ./invoice { LineItem, Money, Price, Quantity }
 import ./proportions { Drift }
@@ -25,8 +25,8 @@ fn is_in_proportion(original: [LineItem], draft: [LineItem], drift: Drift) -> Bo
   var least = 0.0, most = F64.infinity()
   for i, was in original {
     if was.is_locked or was.price == 0 or was.quantity == 0 { continue }
-    before = F64(was.price.units.abs())
-    after = F64(draft[i].price.units.abs())
+    before = F64(in_cents(was.price).abs())
+    after = F64(in_cents(draft[i].price).abs())
     least = max(least, (after - 2.0) / (before * (1.0 + slack)))
     if slack < 1.0 { most = min(most, (after + 2.0) / (before * (1.0 - slack))) }
   }
@@ -105,7 +105,7 @@ fn usual_invoice(edit rng: random.Rng, size: Size) -> List<LineItem> {
   List.filled_by(size, _ => {
     cents = 1 + rng.below(if rng.below(2) == 0 { 2_000 } else { 200_000 })
     LineItem {
-      price: Money.units(if rng.below(10) == 0 { -cents } else { cents }),
+      price: from_cents(if rng.below(10) == 0 { -cents } else { cents }),
       quantity: usual_quantities[rng.below(usual_quantities.size)],
       tax_category: rng.below(3),
       is_locked: rng.below(4) == 0,
@@ -180,8 +180,8 @@ test "a total that's a few cents from the proportions is reached" {
 
     percent = 70 + rng.below(60)
     planted = lines.map(each => {
-      cents = each.price.units * percent / 100 + rng.below(5) - 2
-      if each.is_locked { each } else { LineItem { ..each, price: Money.units(cents) } }
+      cents = in_cents(each.price) * percent / 100 + rng.below(5) - 2
+      if each.is_locked { each } else { LineItem { ..each, price: from_cents(cents) } }
     })
 
     target = total_by(rules, planted) else panic("it's small")
@@ -196,7 +196,7 @@ test "a single line's answer is the one that trying every price gives" {
   quantity = each(usual_quantities[..8])
   category = each(0..3)
   totals = List.filled_by(2_000, i => {
-    total_by(rules, [line(quantity, Money.units(i + 1), category)]) else panic("it's small")
+    total_by(rules, [line(quantity, from_cents(i + 1), category)]) else panic("it's small")
   })
 
   for cents in 300..340 {

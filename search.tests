@@ -3,7 +3,7 @@
 
 import random
 import ./backsolve { Context, Engine, Options, solve }
-import ./engines { FakeEngine, Rules, exempt, fees, line, total_by }
+import ./engines { FakeEngine, Rules, exempt, fees, from_cents, in_cents, line, total_by }
 import ./invoice { LineItem, Money, Quantity }
 
 with Engine = FakeEngine { rules: :by_line }
@@ -34,7 +34,7 @@ test "whole quantities reach the nearest totals that any prices could" {
   lines = List.filled_by(quantities.size, i => {
     cents = if i == 0 { price_sign * 20_000 } else { 90_000 }
     units = if i == 0 { quantity_sign * quantities[i] } else { quantities[i] }
-    line(Quantity.units(units * 1_000_000), Money.units(cents), exempt)
+    line(Quantity.units(units * 1_000_000), from_cents(cents), exempt)
   })
 
   step = quantities[0].gcd(quantities[1]).gcd(quantities[quantities.size - 1])
@@ -53,8 +53,8 @@ fn totals_in_proportion(rules: Rules, lines: [LineItem]) -> List<Money> {
   for factor in 1..=1_200 {
     for rounded_up in 0..(1 << lines.size) {
       draft = List.filled_by(lines.size, i => {
-        cents = lines[i].price.units * factor / 600 + ((rounded_up >> i) & 1)
-        LineItem { ..lines[i], price: Money.units(max(cents, 1)) }
+        cents = in_cents(lines[i].price) * factor / 600 + ((rounded_up >> i) & 1)
+        LineItem { ..lines[i], price: from_cents(max(cents, 1)) }
       })
 
       totals.push(total_of(rules, draft))
@@ -72,7 +72,7 @@ test "the answer is as good as trying all the prices that are in proportion" {
   var rng = random.new(1)
   for _ in 0..12 {
     lines = List.filled_by(size, _ => {
-      line(quantities[rng.below(quantities.size)], Money.units(100 + rng.below(200)), rng.below(3))
+      line(quantities[rng.below(quantities.size)], from_cents(100 + rng.below(200)), rng.below(3))
     })
 
     totals = totals_in_proportion(rules, lines)
@@ -94,7 +94,7 @@ fn mixed_invoice(edit rng: random.Rng, size: Size, quantities: [Quantity]) -> Li
     cents = 1_000 + rng.below(if rng.below(2) == 0 { 2_000 } else { 200_000 })
     quantity = quantities[rng.below(quantities.size)]
     LineItem {
-      price: Money.units(if rng.below(4) == 0 { -cents } else { cents }),
+      price: from_cents(if rng.below(4) == 0 { -cents } else { cents }),
       quantity: if rng.below(4) == 0 { -quantity } else { quantity },
       tax_category: rng.below(3),
       is_locked: rng.below(4) == 0,
@@ -109,8 +109,8 @@ fn count_misses(rules: Rules, quantities: [Quantity]) -> Int {
     lines = mixed_invoice(edit rng, 1 + round % 6, quantities)
     percent = 70 + rng.below(60)
     planted = lines.map(each => {
-      cents = each.price.units * percent / 100 + rng.below(5) - 2
-      if each.is_locked { each } else { LineItem { ..each, price: Money.units(cents) } }
+      cents = in_cents(each.price) * percent / 100 + rng.below(5) - 2
+      if each.is_locked { each } else { LineItem { ..each, price: from_cents(cents) } }
     })
 
     target = total_of(rules, planted)
@@ -146,14 +146,18 @@ fn invoice_and_scaled(edit rng: random.Rng, gross: Money) -> (List<LineItem>, Li
   var lines = List.filled_by(size, _ => {
     quantity = few_units[rng.below(few_units.size)]
     dimes = 1 + rng.below(most_per_line * 100_000 / quantity.units)
-    line(quantity, Money.units(sign * dimes * 10), rng.below(3))
+    line(quantity, from_cents(sign * dimes * 10), rng.below(3))
   })
 
-  lines.push(LineItem { ..line(1, gross - total_of(:by_line, lines), exempt), is_locked: true })
+  lines.push(LineItem {
+    ..line(1, from_cents((gross - total_of(:by_line, lines)).units), exempt),
+    is_locked: true,
+  })
+
   tenths = 1 + rng.below(20)
   scaled = lines.map(each => {
-    cents = each.price.units * tenths / 10
-    if each.is_locked { each } else { LineItem { ..each, price: Money.units(cents) } }
+    cents = in_cents(each.price) * tenths / 10
+    if each.is_locked { each } else { LineItem { ..each, price: from_cents(cents) } }
   })
 
   (lines, scaled)
@@ -192,14 +196,18 @@ test "a threshold that's near the total doesn't hide a combination of cents" (se
   quantities: [Quantity; 7] = [3, 7, 12, 13, 24, 50, 144]
   size = 2 + rng.below(2)
   var lines = List.filled_by(size, _ => {
-    line(quantities[rng.below(quantities.size)], Money.units(20_000 + rng.below(20_000)), exempt)
+    line(quantities[rng.below(quantities.size)], from_cents(20_000 + rng.below(20_000)), exempt)
   })
 
   // The total is 20.00 to 60.00 under the threshold, and the planted one is within 15.00 of that.
   gross = Money.units(498_000 - rng.below(4_000))
-  lines.push(LineItem { ..line(1, gross - total_of(:by_line, lines), exempt), is_locked: true })
+  lines.push(LineItem {
+    ..line(1, from_cents((gross - total_of(:by_line, lines)).units), exempt),
+    is_locked: true,
+  })
+
   planted = lines.map(each => {
-    change = Money.units(rng.below(7) - 3)
+    change = from_cents(rng.below(7) - 3)
     if each.is_locked { each } else { LineItem { ..each, price: each.price + change } }
   })
 
@@ -217,7 +225,7 @@ fn neighboring_totals(rules: Rules) -> List<(Money, Money)> {
     for i in 0..call.args.lines.size {
       for change in [-1, 1] {
         var other = copy call.args.lines
-        other[i].price += Money.units(change)
+        other[i].price += from_cents(change)
         if seen.has(other.map(each => each.price.units)) {
           pairs.push((total, total_of(rules, other)))
         }
@@ -234,8 +242,8 @@ fn invoice_and_target(edit rng: random.Rng, rules: Rules) -> (List<LineItem>, Mo
   lines = mixed_invoice(edit rng, size, few_units)
   percent = 5 + rng.below(296)
   planted = lines.map(each => {
-    cents = each.price.units * percent / 100 + rng.below(5) - 2
-    if each.is_locked { each } else { LineItem { ..each, price: Money.units(cents) } }
+    cents = in_cents(each.price) * percent / 100 + rng.below(5) - 2
+    if each.is_locked { each } else { LineItem { ..each, price: from_cents(cents) } }
   })
 
   (lines, total_of(rules, planted))
@@ -350,4 +358,4 @@ test "lines that allow two places get the same drafts and answers as they always
   expect (drafts.size, drafts.sum(), answered) == (calls, drafted_cents, answered_cents)
 }
 
-fn sum_of_cents(lines: [LineItem]) -> Int { lines.sum(each => each.price.units) }
+fn sum_of_cents(lines: [LineItem]) -> Int { lines.sum(each => in_cents(each.price)) }

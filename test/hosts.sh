@@ -37,7 +37,7 @@ expect_demo 10000 2 "The engine declined the original invoice."
 # README.md's example is run as it stands, and then its engine is tested.
 sed -n '/^```c$/,/^```$/{/^```/!p;}' README.md >dist/example.c
 compile dist/example.c -o dist/example
-[ "$(dist/example)" = 12500 ]
+[ "$(dist/example)" = 125000000 ]
 
 cc -O2 -iquote dist/c -Dmain=example_main -c dist/example.c -o dist/example.o
 compile test/readme.c dist/example.o hosts/c/mexico.c -o dist/readme

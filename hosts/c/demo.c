@@ -7,14 +7,16 @@
 #include "backsolve.h"
 #include "mexico.h"
 
+#define CENT INT64_C(10000)
+
 enum { UNIT = 1000000, LINE_COUNT = 4 };
 
 static const char *const names[LINE_COUNT] = {"Licenses", "Consulting", "Manuals", "Shipping"};
 static const backsolve_LineItem lines[LINE_COUNT] = {
-    {.quantity = 12 * UNIT, .price = 45000, .tax_category = MX_GOODS},
-    {.quantity = 7 * UNIT + UNIT / 2, .price = 80000, .tax_category = MX_FEES},
-    {.quantity = 3 * UNIT, .price = 19990, .tax_category = MX_EXEMPT},
-    {.quantity = UNIT, .price = 25000, .tax_category = MX_GOODS, .is_locked = true},
+    {.quantity = 12 * UNIT, .price = 45000 * CENT, .tax_category = MX_GOODS},
+    {.quantity = 7 * UNIT + UNIT / 2, .price = 80000 * CENT, .tax_category = MX_FEES},
+    {.quantity = 3 * UNIT, .price = 19990 * CENT, .tax_category = MX_EXEMPT},
+    {.quantity = UNIT, .price = 25000 * CENT, .tax_category = MX_GOODS, .is_locked = true},
 };
 
 static void print_invoice(const char *title, const backsolve_Invoice *invoice) {
@@ -22,7 +24,7 @@ static void print_invoice(const char *title, const backsolve_Invoice *invoice) {
   for (size_t i = 0; i < invoice->lines.size; i++) {
     const backsolve_LineItem *line = &invoice->lines.data[i];
     printf("  %-10s %4g x %7.2f  (was %.2f)\n", names[i], (double)line->quantity / UNIT,
-           line->price / 100.0, lines[i].price / 100.0);
+           line->price / 1e6, lines[i].price / 1e6);
   }
 }
 

@@ -14,7 +14,7 @@ typedef struct {
 
 // Adds a line's amount and taxes, each rounded to the cent, to *total. Returns false if the
 // category is unknown or the total would overflow.
-bool mx_add_line(const MxRegime *regime, int64_t category, int64_t unit_cents,
+bool mx_add_line(const MxRegime *regime, int64_t category, int64_t price_millionths,
                  int64_t quantity_millionths, int64_t *total);
 
 #endif

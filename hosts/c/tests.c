@@ -15,6 +15,8 @@
     }                                                                  \
   } while (0)
 
+#define CENT INT64_C(10000)
+
 enum { UNIT = 1000000 };
 
 static MxRegime inland = {.iva_percent = 16, .customer_withholds = true};
@@ -50,7 +52,7 @@ static void expect_exact(MxRegime *regime, backsolve_LineItemSlice lines, int64_
 }
 
 static void test_nearest_on_either_side(void) {
-  backsolve_LineItem line = {.quantity = UNIT, .price = 9000, .tax_category = MX_GOODS};
+  backsolve_LineItem line = {.quantity = UNIT, .price = 9000 * CENT, .tax_category = MX_GOODS};
   backsolve_LineItemSlice lines = {&line, 1};
   backsolve_Answer answer = solve(&inland, lines, 11604);
   EXPECT(answer.outcome.kind == backsolve_Outcome_nearest && !answer.is_cut_short);
@@ -60,12 +62,12 @@ static void test_nearest_on_either_side(void) {
   EXPECT(nearest->above.is_some && nearest->above.value.total == 11605);
   check_invoice(&inland, lines, &nearest->below.value);
   check_invoice(&inland, lines, &nearest->above.value);
-  EXPECT(line.price == 9000);
+  EXPECT(line.price == 9000 * CENT);
   backsolve_drop_Answer(&answer);
 }
 
 static void test_engine_failure(void) {
-  backsolve_LineItem line = {.quantity = UNIT, .price = 9000, .tax_category = 99};
+  backsolve_LineItem line = {.quantity = UNIT, .price = 9000 * CENT, .tax_category = 99};
   backsolve_Options options = backsolve_default_options();
   backsolve_AnswerOrProblem result =
       backsolve_solve(&inland, (backsolve_LineItemSlice){&line, 1}, 11604, &options);
@@ -75,8 +77,8 @@ static void test_engine_failure(void) {
 
 static void test_negative_totals_are_declined(void) {
   backsolve_LineItem lines[] = {
-      {.quantity = UNIT, .price = 10000, .tax_category = MX_EXEMPT},
-      {.quantity = UNIT, .price = -5000, .tax_category = MX_EXEMPT, .is_locked = true},
+      {.quantity = UNIT, .price = 10000 * CENT, .tax_category = MX_EXEMPT},
+      {.quantity = UNIT, .price = -5000 * CENT, .tax_category = MX_EXEMPT, .is_locked = true},
   };
   backsolve_LineItemSlice invoice = {lines, 2};
   backsolve_Answer answer = solve(&inland, invoice, -1000);
@@ -86,7 +88,7 @@ static void test_negative_totals_are_declined(void) {
   check_invoice(&inland, invoice, &nearest->above.value);
   backsolve_drop_Answer(&answer);
 
-  lines[1].price = -30000;
+  lines[1].price = -30000 * CENT;
   backsolve_Options options = backsolve_default_options();
   backsolve_AnswerOrProblem result = backsolve_solve(&inland, invoice, 5000, &options);
   EXPECT(result.kind == backsolve_AnswerOrProblem_failed);
@@ -103,14 +105,15 @@ static void expect_refusal(backsolve_LineItemSlice lines, backsolve_Options opti
 static void test_arguments_out_of_range(void) {
   backsolve_Options usual = backsolve_default_options(), no_calls = usual;
   no_calls.max_engine_calls = 0;
-  backsolve_LineItem line = {.quantity = UNIT, .price = 1000000000000, .tax_category = MX_EXEMPT};
+  backsolve_LineItem line = {
+      .quantity = UNIT, .price = 1000000000000 * CENT, .tax_category = MX_EXEMPT};
   backsolve_LineItemSlice lines = {&line, 1};
   expect_exact(&inland, lines, 11604);
   expect_refusal(lines, no_calls, "CallLimit");
 
-  line = (backsolve_LineItem){.quantity = UNIT, .price = 1000000000001};
+  line = (backsolve_LineItem){.quantity = UNIT, .price = 1000000000001 * CENT};
   expect_refusal(lines, usual, "Price");
-  line = (backsolve_LineItem){.quantity = 1000000000000001, .price = 100};
+  line = (backsolve_LineItem){.quantity = 1000000000000001, .price = 100 * CENT};
   expect_refusal(lines, usual, "Quantity");
 
   backsolve_LineItem *many = calloc(backsolve_max_lines + 1, sizeof *many);
@@ -121,8 +124,8 @@ static void test_arguments_out_of_range(void) {
 
 static void *solve_many(void *regime) {
   const backsolve_LineItem lines[] = {
-      {.quantity = UNIT, .price = 120000, .tax_category = MX_EXEMPT},
-      {.quantity = 2 * UNIT, .price = 5000, .tax_category = MX_FEES, .is_locked = true},
+      {.quantity = UNIT, .price = 120000 * CENT, .tax_category = MX_EXEMPT},
+      {.quantity = 2 * UNIT, .price = 5000 * CENT, .tax_category = MX_FEES, .is_locked = true},
   };
   for (int64_t target = 150000; target < 152000; target++) {
     expect_exact(regime, (backsolve_LineItemSlice){lines, 2}, target);
@@ -143,9 +146,9 @@ static void test_largest_invoice(void) {
   EXPECT(many);
   for (int64_t i = 0; i < backsolve_max_lines; i++) {
     many[i] = (backsolve_LineItem){.quantity = (1 + i % 37) * UNIT,
-                               .price = 100 + i * 7919 % 90000,
-                               .tax_category = i % MX_CATEGORY_COUNT,
-                               .is_locked = i % 10 == 0};
+                                   .price = (100 + i * 7919 % 90000) * CENT,
+                                   .tax_category = i % MX_CATEGORY_COUNT,
+                                   .is_locked = i % 10 == 0};
   }
   expect_exact(&inland, (backsolve_LineItemSlice){many, backsolve_max_lines}, 1000000000001);
   free(many);
@@ -156,7 +159,7 @@ static void test_furthest_scaling(void) {
   backsolve_LineItem *many = calloc(backsolve_max_lines, sizeof *many);
   EXPECT(many);
   for (int64_t i = 0; i < backsolve_max_lines; i++) {
-    many[i] = (backsolve_LineItem){.quantity = UNIT, .price = 1, .tax_category = MX_EXEMPT};
+    many[i] = (backsolve_LineItem){.quantity = UNIT, .price = CENT, .tax_category = MX_EXEMPT};
   }
 
   backsolve_Answer answer =
