@@ -7,8 +7,10 @@ must not panic
 import ./effort { tried_enough }
 import ./findings { Findings, Invoice, Outcome }
 import ./invoice {
-  LineItem, Money, adjustable_steps, adjustable_lines, keeps_terms, max_lines, money_moved, reprice,
+  LineItem, Money, adjustable_steps, adjustable_lines, keeps_terms, max_lines, money_moved,
+  step_sizes,
 }
+import ./places { first_stage }
 import ./proportions { Drift, keeps_proportions }
 import ./search { search }
 import ./pricer { Call, Pricer, Request, calls_made, was_priced }
@@ -33,8 +35,8 @@ pub type CallLimit = Int where it >= 1
 pub data Options {
   // The most times that the engine may be called.
   max_engine_calls: CallLimit = 2_000,
-  // How far a price may stray from its proportional share, beyond two cents, in hundredths of a
-  // percent of that share.
+  // How far a price may stray from its proportional share, in hundredths of a percent of that
+  // share. That's beyond two steps in the last place of the original price, or two cents at most.
   max_drift: Drift = 200,
 }
 
@@ -106,7 +108,12 @@ export fn solve(context: Context, lines: [LineItem], target: Money, options: Opt
 
   // It doesn't give up early, unless it runs out of calls.
   claim if succeeds and not result.is_cut_short {
-    tried_enough(adjustable_steps(lines), target, calls_made())
+    tried_enough(
+      adjustable_steps(lines, first_stage),
+      target,
+      step_sizes(lines, first_stage),
+      calls_made(),
+    )
   }
 
   // The engine is called no more often than was allowed, however the call ends.
@@ -131,7 +138,7 @@ export fn solve(context: Context, lines: [LineItem], target: Money, options: Opt
     Request { context, lines, max_calls: options.max_engine_calls, drift: options.max_drift },
     target,
   )
-  search(adjustable_lines(lines), edit pricer) catch _ {}  // See `pricer.stop`.
+  search(adjustable_lines(lines, first_stage), edit pricer) catch _ {}  // See `pricer.stop`.
   if pricer.stop == :engine_failed { fail Problem.engine_failed }
   if pricer.stop == :original_declined { fail Problem.original_declined }
 

@@ -1,7 +1,8 @@
 // Tax engines for the tests. They share no arithmetic with the library.
 
 import ./backsolve { Context, Engine, Reply }
-import ./invoice { Decimal6, LineItem, Money, Price, Quantity }
+import ./invoice { Decimal6, LineItem, Money, PlacesOrZero, Price, Quantity }
+import ./places { Places }
 
 // Tax categories.
 pub const vat = 0  // IVA of 16%.
@@ -25,12 +26,36 @@ pub FakeEngine is Engine {
   }
 }
 
-pub fn line(quantity: Quantity, price: Price, tax_category: Int = vat) -> LineItem {
-  LineItem { price: price, quantity, tax_category, is_locked: false }
+pub fn line(
+  quantity: Quantity,
+  price: Price,
+  tax_category: Int = vat,
+  max_places: PlacesOrZero = 0,
+) -> LineItem {
+  LineItem { price: price, quantity, tax_category, is_locked: false, max_places }
 }
 
 pub fn locked(quantity: Quantity, price: Price) -> LineItem {
   LineItem { ..line(quantity, price), is_locked: true }
+}
+
+// Few generated prices have just the places that their line allows, so tests draw one of these.
+pub data AnyLine {
+  price: Price,
+  places: Places,
+  quantity: Quantity,
+  tax_category: Int,
+  is_locked: Bool,
+  max_places: PlacesOrZero,
+}
+
+pub fn AnyLine.item(self) -> LineItem {
+  price = cut_to(@price, min(@places, max(@max_places, 2)))
+  LineItem { ..line(@quantity, price, @tax_category, @max_places), is_locked: @is_locked }
+}
+
+pub fn cut_to(price: Price, places: Int) -> Price {
+  Decimal6.units(price.units - price.units % Int(10).pow(6 - places))
 }
 
 pub fn from_cents(cents: Int) -> Price { Decimal6.units(cents * 10_000) }

@@ -1,12 +1,14 @@
 // An invoice's lines, and the one way in which the library changes them.
 
+import ./places {
+  Places, Stage, StepSize, first_stage, last_place_value, place_value, places_used, step_size_of,
+}
+
 // This limit, and those on a price and a quantity, keep the library's own arithmetic exact.
 export const max_lines = 1_000_000
-pub const max_steps = 1_000_000_000_000
 
-// These are in millionths.
+// In millionths, so it's also the most steps that a price can have.
 pub const max_price = 10_000_000_000_000_000
-const cent = 10_000
 
 pub type Money = Decimal(2)
 pub type Decimal6 = Decimal(6)
@@ -16,6 +18,9 @@ pub type Price = Decimal6 where -10_000_000_000 <= it <= 10_000_000_000
 
 // From C, this is in millionths. It's negative for a return.
 pub type Quantity = Decimal6 where -1_000_000_000 <= it <= 1_000_000_000
+
+// Zero is what C leaves in a field that isn't set.
+pub type PlacesOrZero = Int where it == 0 or 2 <= it <= 6
 
 pub data LineItem {
   // The price of one unit, in millionths. Only the engine knows whether it includes any tax.
@@ -28,18 +33,25 @@ pub data LineItem {
   tax_category: Int,
   // Whether the price has to stay as it is.
   is_locked: Bool,
-} where price.units % cent == 0
+  // How many decimal places the price may have, from 2 to 6. If it's left unset, that's 2.
+  // The original price can't use more than that either, even if it's locked.
+  max_places: PlacesOrZero = 0,
+} where places_used(price.units) <= max(max_places, 2)
 
 // A price without its sign, as a number of steps in its last place. The search only deals in these,
 // so it can't make a line free, or turn a charge into a discount.
-pub type Steps = Int where 1 <= it <= max_steps
+pub type Steps = Int where 1 <= it <= max_price
 
-pub type Weight = Int where it >= 1
+pub type Weight = u64 where it >= 1
+pub type Fineness = Int where 1 <= it <= 10_000
 
-// What the search is told about a line whose price it may change.
+// What one stage of the search is told about a line whose price it may change.
 pub data Adjustable {
   steps: Steps,
-  // The quantity in millionths, without its sign.
+  step_size: StepSize,
+  // How many steps make one in the last place that the line starts with.
+  fineness: Fineness,
+  // How far a step moves the line's amount, in millionths of a millionth.
   weight: Weight,
   tax_category: Int,
 }
@@ -52,49 +64,91 @@ spec fn LineItem.may_change(self) -> Bool {
   not (@is_locked or @price.units == 0 or @quantity.units == 0)
 }
 
-// The prices that may change, in order and without their signs.
-pub spec fn adjustable_steps(lines: [LineItem]) -> [Int] {
-  claim result.size <= lines.size
+// A line has the stage's places, but no fewer than it starts with, and no more than it allows.
+fn LineItem.step_size(self, stage: Stage) -> StepSize {
+  claim result == @step_in(stage)
 
-  lines.filter(line => line.may_change()).map(line => line.price.units.abs() / cent)
+  step_size_of(max(places_used(@price.units), min(stage, @max_places)))
 }
 
-pub proof fn steps_by_last(lines: [LineItem]) {
+// The same, for claims.
+pub spec fn LineItem.step_in(self, stage: Int) -> Int {
+  min(last_place_value(@price.units), max(place_value(stage), place_value(@max_places)))
+}
+
+pub spec fn changeable(lines: [LineItem]) -> [LineItem] {
+  claim result.size <= lines.size
+
+  lines.filter(line => line.may_change())
+}
+
+// The prices that may change, in millionths and without their signs.
+pub spec fn adjustable_prices(lines: [LineItem]) -> [Int] {
+  changeable(lines).map(line => line.price.units.abs())
+}
+
+// The same prices, in a stage's steps.
+pub spec fn adjustable_steps(lines: [LineItem], stage: Int) -> [Int] {
+  changeable(lines).map(line => line.price.units.abs() / line.step_in(stage))
+}
+
+pub spec fn step_sizes(lines: [LineItem], stage: Int) -> [Int] {
+  changeable(lines).map(line => line.step_in(stage))
+}
+
+pub spec fn in_millionths(prices: [Int], sizes: [Int]) -> [Int] {
+  range_list(0, min(prices.size, sizes.size)).map(i => prices[i] * sizes[i])
+}
+
+pub proof fn changeable_by_last(lines: [LineItem]) {
   require lines.size > 0
 
   spec last = lines[lines.size - 1]
-  claim adjustable_steps(lines)
-    == adjustable_steps(lines[..lines.size - 1])
-      + if last.may_change() { [last.price.units.abs() / cent] } else { [] }
+  claim changeable(lines)
+    == changeable(lines[..lines.size - 1]) + if last.may_change() { [last] } else { [] }
 }
 
-pub fn adjustable_lines(lines: [LineItem]) -> List<Adjustable> {
-  claim result.map(line => Int(line.steps)) == adjustable_steps(lines)
+pub fn adjustable_lines(lines: [LineItem], stage: Stage) -> List<Adjustable> {
+  claim describes(result, lines, stage)
 
-  lines.filter(line => line.is_adjustable()).map(line => Adjustable {
-    steps: line.price.units.abs() / cent,
-    weight: line.quantity.units.abs(),
-    tax_category: line.tax_category,
+  lines.filter(line => line.is_adjustable()).map(line => {
+    step_size = line.step_size(stage)
+    Adjustable {
+      steps: line.price.units.abs() / step_size,
+      step_size,
+      fineness: line.step_size(first_stage) / step_size,
+      weight: u64(line.quantity.units.abs()) * u64(step_size),
+      tax_category: line.tax_category,
+    }
   })
 }
 
-// Returns the lines with new prices. `prices` has one for each of `adjustable_lines(lines)`.
-pub fn reprice(lines: [LineItem], prices: [Steps]) -> List<LineItem> {
-  proved require prices.size == adjustable_steps(lines).size
+pub spec fn describes(adjustable: [Adjustable], lines: [LineItem], stage: Int) -> Bool {
+  adjustable.size == changeable(lines).size and every i, line in changeable(lines) {
+    adjustable[i].step_size == line.step_in(stage)
+      and adjustable[i].steps == line.price.units.abs() / line.step_in(stage)
+      and adjustable[i].fineness * line.step_in(stage) == last_place_value(line.price.units)
+  }
+}
+
+// Returns the lines with new prices. `prices` has one for each of `adjustable_lines(lines, stage)`.
+pub fn reprice(lines: [LineItem], stage: Stage, prices: [Steps]) -> List<LineItem> {
+  spec wanted = in_millionths(prices, step_sizes(lines, stage))
+  proved require prices.size == changeable(lines).size
+  proved require every price in wanted { price <= max_price }
   claim result.size == lines.size and keeps_terms(lines, result)
-  claim adjustable_steps(result) == prices
-  claim if prices == adjustable_steps(lines) { result == lines }
+  claim adjustable_prices(result) == wanted
+  claim if prices == adjustable_steps(lines, stage) { result == lines }
 
   var draft = List<LineItem>(), used = 0
   draft.reserve(lines.size)
   for at, line in lines {
-    invariant used == adjustable_steps(lines[..at]).size <= prices.size
-    invariant adjustable_steps(draft) == prices[..used]
-    invariant if prices == adjustable_steps(lines) { draft == lines[..at] }
+    invariant used == changeable(lines[..at]).size <= prices.size
+    invariant adjustable_prices(draft) == wanted[..used]
+    invariant if prices == adjustable_steps(lines, stage) { draft == lines[..at] }
 
     if line.is_adjustable() {
-      steps = if line.price < 0 { -prices[used] } else { prices[used] }
-      draft.push(LineItem { ..line, price: Decimal6.units(steps * cent) })
+      draft.push(line.with_price(prices[used], stage))
       used += 1
     } else {
       draft.push(line)
@@ -104,6 +158,13 @@ pub fn reprice(lines: [LineItem], prices: [Steps]) -> List<LineItem> {
   draft
 }
 
+fn LineItem.with_price(self, steps: Steps, stage: Stage) -> LineItem {
+  proved require steps * @step_in(stage) <= max_price
+
+  size = steps * @step_size(stage)
+  LineItem { ..self, price: Decimal6.units(if @price < 0 { -size } else { size }) }
+}
+
 // The draft has the same lines in the same order. Only the prices of unlocked lines that have some
 // units differ, and not in sign.
 pub spec fn keeps_terms(original: [LineItem], draft: [LineItem]) -> Bool {
@@ -111,6 +172,7 @@ pub spec fn keeps_terms(original: [LineItem], draft: [LineItem]) -> Bool {
   draft.size == original.size and every i in 0..original.size {
     draft[i].quantity == original[i].quantity
       and draft[i].tax_category == original[i].tax_category
+      and draft[i].max_places == original[i].max_places
       and draft[i].is_locked == original[i].is_locked
       and (not original[i].is_locked or draft[i].price == original[i].price)
       and (original[i].quantity != 0 or draft[i].price == original[i].price)

@@ -3,7 +3,7 @@
 // There are far too many to put to the engine, so this measures what a step does on each line, and
 // asks only about combinations that look promising. An estimate never stands in for a total.
 
-import ./invoice { Adjustable, Steps, max_steps }
+import ./invoice { Adjustable, Steps, Weight, max_price }
 import ./pricer { Pricer }
 import ./trial { Band, Trial, fits }
 
@@ -14,8 +14,8 @@ const max_combinations = 200_000
 // A line's effect is measured over this many steps if its band allows, to even out the rounding.
 const probe_steps = 256
 
-type Room = Int where 0 <= it <= max_steps
-type Change = Int where -max_steps <= it <= max_steps
+type Room = Int where 0 <= it <= max_price
+type Change = Int where -max_price <= it <= max_price
 
 // A line that's nudged, how many steps it may go each way, and how far a step moves the total.
 type Lever { line: Size, room_down: Room, room_up: Room, effect: F64 }
@@ -107,16 +107,16 @@ pub fn nudge(lines: [Adjustable], start: Trial, bands: [Band], edit pricer: Pric
   }
 }
 
-// Returns the positions of the lines to nudge. Lines that differ in quantity or tax reach more
+// Returns the positions of the lines to nudge. Lines that differ in weight or tax reach more
 // totals together than alike ones do, so it takes one of each kind before a second of any. Beyond
-// that, smaller quantities take finer steps, and higher prices have more room.
+// that, lighter lines move the total less, and higher prices have more room.
 fn choose_lines(lines: [Adjustable]) -> List<Size> {
   claim every line in result { line < lines.size }
 
   var positions = List.filled_by(lines.size, i => i)
   positions.sort_by(i => (lines[i].weight, -lines[i].steps))
 
-  var seen = Map<(Int, Int), Int>(), ranked = List<(Int, Size)>()
+  var seen = Map<(Weight, Int), Int>(), ranked = List<(Int, Size)>()
   for i in positions {
     invariant every each in ranked { each.1 < lines.size }
 

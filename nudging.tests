@@ -2,6 +2,10 @@ fn lever(room_down: Int, room_up: Int, effect: F64) -> Lever {
   Lever { line: 0, room_down, room_up, effect }
 }
 
+fn adjustable(weight: u64, tax_category: Int) -> Adjustable {
+  Adjustable { steps: 500, step_size: 1, fineness: 1, weight, tax_category }
+}
+
 test "the rings hold every combination in the bands once, by size" {
   levers = [lever(2, 3, 1.0), lever(0, 1, 10.0), lever(4, 4, 100.0)]
   var ring: List<Combination> = [Combination { nudges: [], estimate: 0.0 }], seen = Set<List<Int>>()
@@ -26,8 +30,8 @@ test "a ring stops at its limit" {
 }
 
 test "a line of another kind isn't crowded out by many alike ones" {
-  var lines = List.filled(100, Adjustable { steps: 500, weight: 2, tax_category: 0 })
-  lines.push(Adjustable { steps: 500, weight: 3, tax_category: 0 })
-  lines.push(Adjustable { steps: 500, weight: 2, tax_category: 1 })
+  var lines = List.filled(100, adjustable(2, tax_category: 0))
+  lines.push(adjustable(3, tax_category: 0))
+  lines.push(adjustable(2, tax_category: 1))
   expect choose_lines(lines).first_items(4) == [0, 101, 100, 1]
 }

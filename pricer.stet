@@ -4,23 +4,39 @@
 import ./backsolve { CallLimit, Context, Engine, Reply }
 import ./effort { found_crossing, tried_enough, was_declined, was_tried }
 import ./findings { Findings, Invoice }
-import ./invoice { Steps, LineItem, Money, adjustable_steps, keeps_terms, max_lines, reprice }
+import ./invoice {
+  Steps, LineItem, Money, adjustable_steps, changeable, in_millionths, keeps_terms, max_lines,
+  max_price, reprice, step_sizes,
+}
+import ./places { Stage, first_stage }
 import ./proportions { Drift, in_proportion, keeps_proportions, lines_follow_prices }
 import ./trial { Band, Miss, Trial, fits }
 
 // Why a search ends early.
 pub type Stop = out_of_calls | engine_failed | original_declined
 
-// What the caller asked for.
-pub data Request { context: Context, lines: [LineItem], max_calls: CallLimit, drift: Drift }
-  where lines.size <= max_lines
+// What the caller asked for, and the stage whose steps the search's prices are in.
+pub data Request {
+  context: Context,
+  lines: [LineItem],
+  max_calls: CallLimit,
+  drift: Drift,
+  stage: Stage = first_stage,
+} where lines.size <= max_lines
 
 // How many prices the search has to propose.
-pub spec fn Request.size(self) -> Int { adjustable_steps(@lines).size }
+pub spec fn Request.size(self) -> Int { changeable(@lines).size }
+
+pub spec fn Request.original(self) -> [Int] { adjustable_steps(@lines, @stage) }
+
+pub spec fn Request.sizes(self) -> [Int] { step_sizes(@lines, @stage) }
 
 // The search may propose only these prices.
 pub spec fn Request.allows(self, prices: [Steps]) -> Bool {
-  prices.size == @size() and in_proportion(adjustable_steps(@lines), prices, @drift)
+  proposed = in_millionths(prices, @sizes())
+  prices.size == @size()
+    and in_proportion(changeable(@lines), proposed, @drift)
+    and every price in proposed { price <= max_price }
 }
 
 pub spec fn Request.allows_all_in(self, bands: [Band]) -> Bool {
@@ -100,15 +116,19 @@ pub spec fn Pricer.follows(self, before: Pricer, has_stopped: Bool) -> Bool {
 }
 
 pub spec fn Pricer.has_tried(self, trial: Trial) -> Bool {
-  was_tried(trial, @findings.target, @history)
+  was_tried(trial, @findings.target, @request.sizes(), @history)
 }
 
-pub spec fn Pricer.has_declined(self, prices: [Steps]) -> Bool { was_declined(prices, @history) }
+pub spec fn Pricer.has_declined(self, prices: [Steps]) -> Bool {
+  was_declined(prices, @request.sizes(), @history)
+}
 
-pub spec fn Pricer.has_found_crossing(self) -> Bool { found_crossing(@findings.target, @history) }
+pub spec fn Pricer.has_found_crossing(self) -> Bool {
+  found_crossing(@findings.target, @request.sizes(), @history)
+}
 
 pub spec fn Pricer.has_tried_enough(self, original: [Int]) -> Bool {
-  tried_enough(original, @findings.target, @history)
+  tried_enough(original, @findings.target, @request.sizes(), @history)
 }
 
 // Has the engine price the lines with these prices, and returns how its total missed the target.
@@ -120,7 +140,7 @@ pub fn Pricer.miss_of(edit self, prices: [Steps]) -> Miss? fails Stop {
   claim if succeeds and result is some(miss) { @has_tried(Trial { prices, miss }) }
   claim if succeeds and result is none { @has_declined(prices) }
   claim if old @call_count == 0 {
-    (if prices == adjustable_steps(@request.lines) { @history.first()?.draft == @request.lines })
+    (if prices == @request.original() { @history.first()?.draft == @request.lines })
       and (if succeeds and result is none { @stop is not none })
   }
 
@@ -129,7 +149,7 @@ pub fn Pricer.miss_of(edit self, prices: [Steps]) -> Miss? fails Stop {
   if @stop is none and @call_count == @request.max_calls { @stop = :out_of_calls }
   if @stop is some(stop) { fail stop }
 
-  draft = reprice(@request.lines, prices)
+  draft = reprice(@request.lines, @request.stage, prices)
   proof lines_follow_prices(@request.lines, draft, @request.drift)
   reply = Engine.total(@request.context, draft)
   @history = proof_only(@history + [Call { draft, reply }])

@@ -2,21 +2,28 @@
 
 part proofs/proportions
 
-import ./invoice { Steps, LineItem, adjustable_steps, keeps_terms }
+import ./invoice {
+  Adjustable, LineItem, Steps, adjustable_prices, changeable, describes, in_millionths, keeps_terms,
+  adjustable_steps, step_sizes,
+}
+import ./places { last_place_value }
 
 // In hundredths of a percent.
 pub type Drift = Int where 0 <= it <= 10_000
 
 pub spec data Factor { numerator: Int, denominator: Int } where numerator >= 1 and denominator >= 1
 
-// A price's share is its original times the factor. This says that it's within two steps and the
-// drift of that. Everything is multiplied by the denominator, to keep to whole numbers.
-pub spec fn is_near_share(original: Int, steps: Int, factor: Factor, drift: Drift) -> Bool {
+// A price's share is its original times the factor. This says that it's within the drift of that,
+// plus two steps in the last place that the line starts with. Prices are in millionths, and
+// everything is multiplied by the denominator, to keep to whole numbers.
+pub spec fn is_near_share(was: LineItem, price: Int, factor: Factor, drift: Drift) -> Bool {
   opaque
-  share = original * factor.numerator
-  gap = (steps * factor.denominator - share).abs()
-  (gap - 2 * factor.denominator) * 10_000 <= share * drift
+  share = was.price.units.abs() * factor.numerator
+  gap = (price * factor.denominator - share).abs()
+  (gap - leeway(was) * factor.denominator) * 10_000 <= share * drift
 }
+
+spec fn leeway(was: LineItem) -> Int { 2 * last_place_value(was.price.units) }
 
 // There's one factor for the whole invoice, and each price that may change is near its share.
 pub spec fn keeps_proportions(original: [LineItem], draft: [LineItem], drift: Drift) -> Bool {
@@ -35,17 +42,22 @@ spec fn lines_are_near(
     was.is_locked
       or was.quantity == 0
       or was.price == 0
-      or is_near_share(was.price.units.abs(), draft[i].price.units.abs(), factor, drift)
+      or is_near_share(was, draft[i].price.units.abs(), factor, drift)
   }
 }
 
-// The same, of the prices that the search deals in.
-pub spec fn in_proportion(original: [Int], prices: [Int], drift: Drift) -> Bool {
+// The same, of just the lines that may change, and their new prices.
+pub spec fn in_proportion(original: [LineItem], prices: [Int], drift: Drift) -> Bool {
   opaque
   any factor: Factor { prices_are_near(original, prices, factor, drift) }
 }
 
-pub spec fn prices_are_near(original: [Int], prices: [Int], factor: Factor, drift: Drift) -> Bool {
+pub spec fn prices_are_near(
+  original: [LineItem],
+  prices: [Int],
+  factor: Factor,
+  drift: Drift,
+) -> Bool {
   prices.size == original.size
     and every i in 0..original.size { is_near_share(original[i], prices[i], factor, drift) }
 }
@@ -66,14 +78,13 @@ pub proof fn cheaper_lines_stay_cheaper(
 
   spec cheap_now = draft[cheap].price.units.abs()
   spec dear_now = draft[dear].price.units.abs()
-  spec is_in_order = (cheap_now - 2) * (10_000 - drift) <= (dear_now + 2) * (10_000 + drift)
+  spec is_in_order = (cheap_now - leeway(original[cheap])) * (10_000 - drift)
+    <= (dear_now + leeway(original[dear])) * (10_000 + drift)
   claim is_in_order
 
-  spec cheap_was = original[cheap].price.units
-  spec dear_was = original[dear].price.units
   prove every factor: Factor {
     if lines_are_near(original, draft, factor, drift) { is_in_order }
   } by {
-    shares_keep_order(cheap_was, cheap_now, dear_was, dear_now, factor, drift)
+    shares_keep_order(original[cheap], cheap_now, original[dear], dear_now, factor, drift)
   }
 }

@@ -2,7 +2,7 @@
 
 import random
 import ./backsolve { Answer, CallLimit, Context, Engine, Options, Reply, solve }
-import ./engines { FakeEngine, Rules, from_cents, in_cents, line, total_by }
+import ./engines { AnyLine, FakeEngine, Rules, from_cents, in_cents, line, total_by }
 import ./findings { Invoice }
 import ./invoice { LineItem, Money, Price, Quantity }
 import ./proportions { Drift }
@@ -19,14 +19,23 @@ fn money_moved(original: [LineItem], draft: [LineItem]) -> i128 {
   moved
 }
 
-// Whether one factor puts each unlocked price within two cents and the drift of its share.
+// It goes by the digits that are printed, so as to share no arithmetic with the library.
+fn places_of(price: Price) -> Int {
+  digits = price.text()
+  var places = 6
+  while places > 2 and digits[digits.size - 7 + places] == '0' { places -= 1 }
+  places
+}
+
+// Whether one factor puts each unlocked price within two steps and the drift of its share.
 fn is_in_proportion(original: [LineItem], draft: [LineItem], drift: Drift) -> Bool {
   slack = F64(drift) / 10_000.0
   var least = 0.0, most = F64.infinity()
   for i, was in original {
     if was.is_locked or was.price == 0 or was.quantity == 0 { continue }
-    before = F64(in_cents(was.price).abs())
-    after = F64(in_cents(draft[i].price).abs())
+    step = F64(10).powi(6 - places_of(was.price))
+    before = F64(was.price.units.abs()) / step
+    after = F64(draft[i].price.units.abs()) / step
     least = max(least, (after - 2.0) / (before * (1.0 + slack)))
     if slack < 1.0 { most = min(most, (after + 2.0) / (before * (1.0 - slack))) }
   }
@@ -34,12 +43,16 @@ fn is_in_proportion(original: [LineItem], draft: [LineItem], drift: Drift) -> Bo
   least <= most * (1.0 + 4.0 * F64.epsilon())
 }
 
-test "the check of proportions allows two cents and the drift on each line, and no more" {
+test "the check of proportions allows two steps and the drift on each line, and no more" {
   original = [line(1, 100.00), line(1, 100.00)]
   expect is_in_proportion(original, [line(1, 49.98), line(1, 50.02)], 0)
   expect not is_in_proportion(original, [line(1, 49.98), line(1, 50.03)], 0)
   expect is_in_proportion(original, [line(1, 48.98), line(1, 51.02)], 200)
   expect not is_in_proportion(original, [line(1, 48.98), line(1, 51.03)], 200)
+
+  fine = List.filled(2, line(1, 0.0035, max_places: 6))
+  expect is_in_proportion(fine, [fine[0], LineItem { ..fine[0], price: 0.0039 }], 0)
+  expect not is_in_proportion(fine, [fine[0], LineItem { ..fine[0], price: 0.003901 }], 0)
 }
 
 fn expect_terms_kept(original: [LineItem], draft: [LineItem]) {
@@ -48,6 +61,7 @@ fn expect_terms_kept(original: [LineItem], draft: [LineItem]) {
     is_fixed = was.is_locked or was.quantity == 0
     expect draft[i] == if is_fixed { was } else { LineItem { ..was, price: draft[i].price } }
     expect draft[i].price.units.sign() == was.price.units.sign()
+    expect places_of(draft[i].price) <= max(was.max_places, 2)
   }
 }
 
@@ -92,10 +106,11 @@ fn expect_rules_kept(lines: [LineItem], target: Money, options: Options) {
 
 test "the rules hold for any input at all" (
   rules: Rules,
-  lines: List<LineItem>,
+  drawn: List<AnyLine>,
   target: Money,
   options: Options,
 ) {
+  lines = drawn.map(each => each.item())
   with Engine = FakeEngine { rules } { expect_rules_kept(lines, target, options) }
 }
 

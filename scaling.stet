@@ -6,35 +6,64 @@ import ./effort {
   are_high, are_lowest, are_neighbors, are_no_higher, borders_decline, declined_high,
   declined_lowest, tried_high, tried_lowest,
 }
-import ./invoice { Steps, max_steps, max_lines }
+import ./invoice { Steps, max_lines, max_price }
 import ./pricer { Pricer, Request }
 import ./proportions { Factor, is_scaled, is_scaled_by, is_within_a_step, originals_are_scaled }
 import ./trial { Band, Miss, Trial, fits }
 
 // The scaled prices, laid out so that each position differs from the next by at most one step on
-// one line. The highest price that can move is the `lead`, and sets the factor. At position
-// `steps * base.size` the lead is at `steps`, and from there the lines take turns to move to the
-// factor at which it's one step more.
-type Path { base: [Steps], bands: [Band], lead: Steps }
-  where 1 <= base.size <= max_lines and bands.size == base.size
+// one line. Of the prices that can move, the one with the most steps is the `lead`, and sets the
+// factor. At position `steps * base.size` the lead is at `steps`, and from there the lines take
+// turns to move to the factor at which it's one step more.
+type Path {
+  base: [Steps],
+  bands: [Band],
+  lead: Steps,
+  // The highest price that can move, in millionths. It's not the lead if another has finer steps.
+  highest: Millionths,
+} where 1 <= base.size <= max_lines and bands.size == base.size and lead <= highest
   claim @base.has(@lead)
   claim if is_unbounded(@bands) {
     every steps in @base { steps <= @lead }
   }
 
-type Position = Int where 0 <= it <= max_steps * max_lines
-type Stride = Int where 1 <= it <= max_steps * max_lines
+type Millionths = Int where 1 <= it <= max_price
+
+const max_position = i128(max_price) * max_lines
+
+type Position = i128 where 0 <= it <= max_position
+type Stride = i128 where 1 <= it <= max_position
 
 type Point { position: Position, trial: Trial }
 
-fn Path.origin(self) -> Position { @lead * @base.size }
+// Returns the path of the lines that can move, and its lead's band. Returns none if no line can.
+fn path_through(base: [Steps], bands: [Band]) -> (Path, Band)? {
+  proved require base.size <= max_lines and fits(base, bands)
+
+  movable = List.filled_by(bands.size, i => i).filter(i => bands[i].low < bands[i].high)
+  lead = try movable.max_by(i => base[i])
+  highest = try movable.map(i => base[i] * bands[i].step_size).max()
+  (Path { base, bands, lead: base[lead], highest }, bands[lead])
+}
+
+fn Path.position_of(self, lead_steps: Steps) -> Position { i128(lead_steps) * @base.size }
+
+fn Path.origin(self) -> Position { @position_of(@lead) }
+
+// Returns how many steps the lead takes while the highest price rises by `rise`, rounded up.
+fn Path.steps_for(self, rise: Millionths) -> Steps {
+  Int((i128(@lead) * rise + @highest - 1) / @highest)
+}
+
+// The lead's price when the highest one reaches the limit.
+fn Path.most_steps(self) -> Steps { @steps_for(max_price) }
 
 fn Path.prices_at(self, position: Position) -> List<Steps> {
   proved require @reaches(position)
   claim @may_give(result) and @is_at(position, result)
 
-  lead_steps = position / @base.size
-  moved_on = position % @base.size
+  lead_steps = Int(position / @base.size)
+  moved_on = Int(position % @base.size)
   prices = List.filled_by(@base.size, i => {
     scale_price(@base[i], if i < moved_on { lead_steps + 1 } else { lead_steps }, @lead, @bands[i])
   })
@@ -126,7 +155,7 @@ fn point_between(path: Path, a: Point, b: Point, edit pricer: Pricer) -> Point? 
 }
 
 // Returns `steps` scaled as it would be if the lead went from `from` to `to`.
-fn scale_price(steps: Steps, to: Position, from: Steps, band: Band) -> Steps {
+fn scale_price(steps: Steps, to: Steps, from: Steps, band: Band) -> Steps {
   claim band.low <= result <= band.high
 
   rounded = (i128(steps) * to + from / 2) / from
@@ -149,12 +178,10 @@ pub fn scale(take start: Trial, bands: [Band], edit pricer: Pricer) -> Trial {
   proof originals_are_scaled(start.prices)
   if start.miss == 0 { return start }
 
-  movable = List.filled_by(bands.size, i => i).filter(i => bands[i].low < bands[i].high)
   proof if bands.is_empty() { nothing_to_scale(start, pricer) }
-  lead = movable.max_by(i => start.prices[i]) else return start
-  path = Path { base: start.prices, bands, lead: start.prices[lead] }
-  bottom = bands[lead].low * bands.size
-  top = bands[lead].high * bands.size
+  (path, lead_band) = path_through(start.prices, bands) else return start
+  bottom = path.position_of(lead_band.low)
+  top = path.position_of(min(lead_band.high, path.most_steps()))
 
   // Higher prices usually mean a higher total, but not if they're discounts or if they set off a
   // withholding. So the likelier way is only tried first.
@@ -180,8 +207,8 @@ pub fn scale(take start: Trial, bands: [Band], edit pricer: Pricer) -> Trial {
   best
 }
 
-// A change of this many steps moves the amount of even the smallest quantity.
-const telling_change = 1_000_000
+// A change of 10,000.00 moves the amount of even the smallest quantity.
+const telling_change: Millionths = 10_000_000_000
 
 // Where a withholding sets in, the total drops, so it can meet the target on both sides of that.
 // This scales up from the lowest prices, and down from far above both `original` and `scaled`, and
@@ -204,11 +231,11 @@ pub fn outermost_crossings(
   }
 
   base = original.prices
-  lead = base.max() else return []
-  path = Path { base, bands, lead }
-  highest = max(lead, scaled.max() else lead)
-  bottom = base.size
-  top = min(highest + max(highest, telling_change), max_steps) * base.size
+  (path, _) = path_through(base, bands) else return []
+  furthest = max(path.lead, scaled.max() else path.lead)
+  far_above = furthest + max(furthest, path.steps_for(telling_change))
+  bottom = path.position_of(1)
+  top = path.position_of(min(far_above, path.most_steps()))
   origin = Point { position: path.origin(), trial: original }
   proof originals_are_scaled(base)
   proof origin_is_base(path)
@@ -249,7 +276,7 @@ fn find_crossing(path: Path, start: Point, end: Position, edit pricer: Pricer) -
   }
 
   first_miss = start.trial.miss
-  long_way: Stride = max(path.lead, telling_change) * path.base.size
+  long_way: Stride = path.position_of(max(path.lead, path.steps_for(telling_change)))
   var near = copy start, stride: Stride = path.base.size
   while near.position != end {
     invariant near.is_known(path, pricer) and near.trial.miss.sign() == first_miss.sign()
@@ -297,10 +324,15 @@ fn find_crossing(path: Path, start: Point, end: Position, edit pricer: Pricer) -
 // Strides grow, but only to half of what the last one suggests is left to the target. One that went
 // well past the target could also pass a threshold, where the total falls short again.
 fn next_stride(stride: Stride, miss_before: Miss, miss_after: Miss) -> Stride {
-  longest = min(4 * stride, max_steps * max_lines)
+  longest = min(4 * stride, max_position)
   gain = miss_before.abs() - miss_after.abs()
   if gain <= 0 { return longest }
-  Int((miss_after.abs() * stride / (2 * gain)).clamp(1, longest))
+
+  // This is the miss times the stride over twice the gain, in parts that fit in 128 bits.
+  miss = miss_after.abs()
+  if miss >= 8 * gain { return longest }
+  left = miss * (stride / gain) + miss * (stride % gain) / gain
+  (left / 2).clamp(1, longest)
 }
 
 // The total was near the target at `short`, and has jumped away by `past`. This closes in on the

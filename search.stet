@@ -2,27 +2,25 @@
 
 part proofs/search
 
-import ./invoice { Adjustable, Steps, adjustable_steps, max_steps }
+import ./invoice { Adjustable, Steps, Weight, describes }
 import ./nudging { nudge }
 import ./pricer { Pricer, Request, Stop }
 import ./proportions {
   Drift, is_scaled, is_small_change, originals_are_scaled, small_changes_keep_proportions,
 }
 import ./scaling { allows_scaling, is_scaling, is_unbounded, outermost_crossings, scale }
-import ./trial { Band, Trial, fits }
+import ./trial { Band, Trial, fits, widest_band }
 
 pub fn search(lines: [Adjustable], edit pricer: Pricer) {
-  proved require lines.map(line => Int(line.steps)) == adjustable_steps(pricer.request.lines)
+  proved require describes(lines, pricer.request.lines, pricer.request.stage)
   proved require pricer.call_count == 0
   claim pricer.follows(old pricer, has_stopped: fails) and pricer.call_count > 0
   claim pricer.history.first()?.draft == pricer.request.lines
-  claim if succeeds {
-    pricer.has_tried_enough(adjustable_steps(pricer.request.lines))
-  }
+  claim if succeeds { pricer.has_tried_enough(pricer.request.original()) }
 
   prices = lines.map(line => line.steps)
-  unbounded = lines.map(_ => Band { low: 1, high: max_steps })
-  proof scaling_is_allowed(pricer.request, prices, unbounded)
+  unbounded = lines.map(line => widest_band(line.step_size))
+  proof scaling_is_allowed(pricer.request, lines, prices, unbounded)
   miss = pricer.miss_of(prices) else fail Stop.original_declined
   prove pricer.history.first()?.draft == pricer.request.lines
   original = Trial { prices, miss }
@@ -52,28 +50,30 @@ fn is_same_crossing(a: [Steps], b: [Steps]) -> Bool {
 
 // Looks for an exact invoice near scaled prices. They keep the proportions, so it stays near them.
 fn refine(lines: [Adjustable], scaled: Trial, edit pricer: Pricer) {
-  spec original = lines.map(line => line.steps)
-  proved require original == adjustable_steps(pricer.request.lines)
-  proved require is_scaled(original, scaled.prices) and pricer.has_tried(scaled)
+  proved require describes(lines, pricer.request.lines, pricer.request.stage)
+  proved require is_scaled(pricer.request.original(), scaled.prices) and pricer.has_tried(scaled)
   claim pricer.follows(old pricer, has_stopped: fails)
 
-  bands = scaled.prices.map(steps => band_around(steps, pricer.request.drift))
-  proof bands_are_allowed(pricer.request, original, scaled.prices, bands)
+  bands =
+    List.filled_by(lines.size, i => band_around(scaled.prices[i], lines[i], pricer.request.drift))
+  proof bands_are_allowed(pricer.request, lines, scaled.prices, bands)
   refined = scale_lighter_lines(lines, scaled, bands, edit pricer)
   nudge(lines, refined, bands, edit pricer)
 }
 
 // A scaled price may be a step above its exact share, so the drift is taken on one step less.
-fn band_around(steps: Steps, drift: Drift) -> Band {
-  claim result.low <= steps <= result.high and is_narrow(result, steps, drift)
+fn band_around(steps: Steps, line: Adjustable, drift: Drift) -> Band {
+  proved require steps * line.step_size <= invoice.max_price
+  claim result.low <= steps <= result.high and is_narrow(result, steps, line, drift)
 
-  width = 1 + (steps - 1) * drift / 10_000
-  Band { low: max(steps - width, 1), high: min(steps + width, max_steps) }
+  width = 2 * line.fineness - 1 + Int(i128(steps - 1) * drift / 10_000)
+  widest = widest_band(line.step_size)
+  Band { ..widest, low: max(steps - width, 1), high: min(steps + width, widest.high) }
 }
 
-// A step on a line of 1,000 units moves the total by 10.00 or so, which may be far past the target.
-// So this holds the lines with the largest quantities still, scales the others to make up the rest,
-// and repeats that with ever smaller quantities.
+// A cent on a line of 1,000 units moves the total by 10.00 or so, which may be far past the target.
+// So this holds still the lines whose steps move it most, scales the others to make up the rest,
+// and repeats that with ever lighter lines.
 fn scale_lighter_lines(
   lines: [Adjustable],
   take start: Trial,
@@ -85,7 +85,7 @@ fn scale_lighter_lines(
   claim pricer.follows(old pricer, has_stopped: fails)
   claim if succeeds { fits(result.prices, bands) }
 
-  var best = start, heaviest = heaviest_up_to(lines, Int.max_value())
+  var best = start, heaviest = heaviest_up_to(lines, u64.max_value())
   while best.miss != 0 and heaviest is some(held) {
     invariant fits(best.prices, bands) and pricer.has_tried(best)
     decreases heaviest else 0
@@ -95,7 +95,7 @@ fn scale_lighter_lines(
       if lines[i].weight <= limit {
         bands[i]
       } else {
-        Band { low: best.prices[i], high: best.prices[i] }
+        Band { ..bands[i], low: best.prices[i], high: best.prices[i] }
       }
     })
 
@@ -111,7 +111,7 @@ fn scale_lighter_lines(
   best
 }
 
-fn heaviest_up_to(lines: [Adjustable], limit: Int) -> Int? {
+fn heaviest_up_to(lines: [Adjustable], limit: u64) -> Weight? {
   claim if result is some(weight) { 1 <= weight <= limit }
 
   lines.map(line => line.weight).filter(weight => weight <= limit).max()

@@ -1,6 +1,7 @@
 // What the parts of the search have in common.
 
-import ./invoice { Steps }
+import ./invoice { Steps, max_price }
+import ./places { StepSize }
 
 // A total minus the target, in cents.
 pub type Miss = i128 where -0xffff_ffff_ffff_ffff <= it <= 0xffff_ffff_ffff_ffff
@@ -9,7 +10,12 @@ pub type Miss = i128 where -0xffff_ffff_ffff_ffff <= it <= 0xffff_ffff_ffff_ffff
 pub data Trial { prices: List<Steps>, miss: Miss }
 
 // The prices that one line may be given.
-pub data Band { low: Steps, high: Steps } where low <= high
+pub data Band { low: Steps, high: Steps, step_size: StepSize } where low <= high
+
+// Every price that has steps of this size.
+pub fn widest_band(step_size: StepSize) -> Band {
+  Band { low: 1, high: max_price / step_size, step_size }
+}
 
 // There's a price for each band, and it's in that band.
 pub spec fn fits(prices: [Steps], bands: [Band]) -> Bool {

@@ -24,48 +24,63 @@ pub proof fn originals_are_scaled(original: [Int]) {
   prove is_scaled_by(original, original, Factor { numerator: 1, denominator: 1 })
 }
 
-// That leaves a step and the drift for refining.
-pub spec fn is_small_change(scaled: Int, steps: Int, drift: Drift) -> Bool {
-  ((steps - scaled).abs() - 1) * 10_000 <= (scaled - 1) * drift
+// That leaves the drift for refining, and all but one step of the two that the line starts with.
+pub spec fn is_small_change(scaled: Int, steps: Int, fineness: Int, drift: Drift) -> Bool {
+  ((steps - scaled).abs() - (2 * fineness - 1)) * 10_000 <= (scaled - 1) * drift
 }
 
 pub proof fn small_changes_keep_proportions(
-  original: [Steps],
+  lines: [LineItem],
+  stage: Int,
+  adjustable: [Adjustable],
   scaled: [Steps],
   prices: [Steps],
   drift: Drift,
 ) {
-  require is_scaled(original, scaled) and prices.size == scaled.size
-  require every i in 0..scaled.size { is_small_change(scaled[i], prices[i], drift) }
-  claim in_proportion(original, prices, drift)
+  spec original = adjustable_steps(lines, stage)
+  spec proposed = in_millionths(prices, step_sizes(lines, stage))
+
+  require describes(adjustable, lines, stage)
+  require is_scaled(original, scaled) and prices.size == scaled.size == adjustable.size
+  require every i, line in adjustable {
+    is_small_change(scaled[i], prices[i], line.fineness, drift)
+  }
+
+  claim in_proportion(changeable(lines), proposed, drift)
 
   prove every factor: Factor {
-    if is_scaled_by(original, scaled, factor) { prices_are_near(original, prices, factor, drift) }
+    if is_scaled_by(original, scaled, factor) {
+      prices_are_near(changeable(lines), proposed, factor, drift)
+    }
   } by {
-    prove every i in 0..original.size { is_near_share(original[i], prices[i], factor, drift) } by {
-      small_change_is_near(original[i], scaled[i], prices[i], factor, drift)
+    prove every i, was in changeable(lines) { is_near_share(was, proposed[i], factor, drift) } by {
+      small_change_is_near(was, adjustable[i], scaled[i], prices[i], factor, drift)
     }
   }
 }
 
 proof fn small_change_is_near(
-  original: Steps,
+  was: LineItem,
+  line: Adjustable,
   scaled: Steps,
   steps: Steps,
   factor: Factor,
   drift: Drift,
 ) {
-  require is_within_a_step(original, scaled, factor) and is_small_change(scaled, steps, drift)
-  claim is_near_share(original, steps, factor, drift)
+  require line.steps * line.step_size == was.price.units.abs()
+  require line.fineness * line.step_size == last_place_value(was.price.units)
+  require is_within_a_step(line.steps, scaled, factor)
+  require is_small_change(scaled, steps, line.fineness, drift)
+  claim is_near_share(was, steps * line.step_size, factor, drift)
 }
 
 pub proof fn lines_follow_prices(original: [LineItem], draft: [LineItem], drift: Drift) {
   require keeps_terms(original, draft)
-  require in_proportion(adjustable_steps(original), adjustable_steps(draft), drift)
+  require in_proportion(changeable(original), adjustable_prices(draft), drift)
   claim keeps_proportions(original, draft, drift)
 
   prove every factor: Factor {
-    if prices_are_near(adjustable_steps(original), adjustable_steps(draft), factor, drift) {
+    if prices_are_near(changeable(original), adjustable_prices(draft), factor, drift) {
       lines_are_near(original, draft, factor, drift)
     }
   } by {
@@ -80,33 +95,34 @@ proof fn lines_follow_prices_at(
   drift: Drift,
 ) {
   require keeps_terms(original, draft)
-  require prices_are_near(adjustable_steps(original), adjustable_steps(draft), factor, drift)
+  require prices_are_near(changeable(original), adjustable_prices(draft), factor, drift)
   claim lines_are_near(original, draft, factor, drift)
 
   if original.size > 0 {
     last = original.size - 1
-    invoice.steps_by_last(original)
+    invoice.changeable_by_last(original)
     lines_follow_prices_at(original[..last], draft[..last], factor, drift)
   }
 }
 
 proof fn shares_keep_order(
-  cheap: Int,
+  cheap: LineItem,
   cheap_now: Int,
-  dear: Int,
+  dear: LineItem,
   dear_now: Int,
   factor: Factor,
   drift: Drift,
 ) {
-  require 0 < cheap <= dear
+  require 0 < cheap.price <= dear.price
   require is_near_share(cheap, cheap_now, factor, drift)
     and is_near_share(dear, dear_now, factor, drift)
-  claim (cheap_now - 2) * (10_000 - drift) <= (dear_now + 2) * (10_000 + drift)
+  claim (cheap_now - leeway(cheap)) * (10_000 - drift)
+    <= (dear_now + leeway(dear)) * (10_000 + drift)
 
   spec d = factor.denominator
-  spec share = dear * factor.numerator
-  prove (cheap_now - 2) * d * 10_000 <= share * (10_000 + drift)
-  prove share * (10_000 - drift) <= (dear_now + 2) * d * 10_000
-  prove (cheap_now - 2) * d * 10_000 * (10_000 - drift)
+  spec share = dear.price.units * factor.numerator
+  prove (cheap_now - leeway(cheap)) * d * 10_000 <= share * (10_000 + drift)
+  prove share * (10_000 - drift) <= (dear_now + leeway(dear)) * d * 10_000
+  prove (cheap_now - leeway(cheap)) * d * 10_000 * (10_000 - drift)
     <= share * (10_000 + drift) * (10_000 - drift)
 }

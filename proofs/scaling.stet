@@ -2,8 +2,10 @@
 
 part of scaling
 
+pub spec fn sizes_of(bands: [Band]) -> [Int] { bands.map(band => Int(band.step_size)) }
+
 pub spec fn is_unbounded(bands: [Band]) -> Bool {
-  every band in bands { band.low == 1 and band.high == max_steps }
+  every band in bands { band.low == 1 and band.high * band.step_size == max_price }
 }
 
 // What's known of each set of prices that scaling tries.
@@ -20,13 +22,13 @@ pub spec fn allows_scaling(request: Request, base: [Steps], bands: [Band]) -> Bo
 spec fn Path.may_give(self, prices: [Steps]) -> Bool { is_scaling(@base, @bands, prices) }
 
 spec fn Path.reaches(self, position: Int) -> Bool {
-  @base.size <= position <= max_steps * @base.size
+  @base.size <= position <= @most_steps() * @base.size
 }
 
 // The lines are at one of two factors, so each is near its share by the factor halfway between.
 proof fn path_is_scaled(path: Path, step: Steps, moved_on: Int, prices: [Steps]) {
   require is_unbounded(path.bands) and prices.size == path.base.size
-  require step < max_steps or moved_on == 0
+  require step < path.most_steps() or moved_on == 0
   require every i, steps in path.base {
     prices[i]
       == scale_price(steps, if i < moved_on { step + 1 } else { step }, path.lead, path.bands[i])
@@ -43,7 +45,7 @@ proof fn path_is_scaled(path: Path, step: Steps, moved_on: Int, prices: [Steps])
 }
 
 proof fn near_halfway(steps: Steps, to: Steps, step: Steps, from: Steps, band: Band) {
-  require steps <= from and step <= to <= step + 1 and band.low == 1 and band.high == max_steps
+  require steps <= from and step <= to <= step + 1 and band.low == 1
   claim is_within_a_step(steps, scale_price(steps, to, from, band), Factor {
     numerator: 2 * step + 1,
     denominator: 2 * from,
@@ -87,9 +89,11 @@ spec fn is_on_the_way(from: Int, position: Int, to: Int) -> Bool {
 
 // Toward `end`, the total stayed on this side of the target as far as it's worth going.
 spec fn Path.stayed_short(self, end: Position, side: Int, pricer: Pricer) -> Bool {
-  (if end == @base.size { tried_lowest(side, pricer.findings.target, pricer.history) })
-    and (if end == max_steps * @base.size {
-      tried_high(@base, side, pricer.findings.target, pricer.history)
+  (if end == @base.size {
+    tried_lowest(side, pricer.findings.target, pricer.request.sizes(), pricer.history)
+  })
+    and (if end == @most_steps() * @base.size {
+      tried_high(@base, side, pricer.findings.target, pricer.request.sizes(), pricer.history)
     })
 }
 
@@ -102,7 +106,12 @@ proof fn nothing_to_scale(start: Trial, pricer: Pricer) {
   require start.prices.is_empty() and pricer.has_tried(start)
   claim pricer.has_tried_enough(start.prices)
 
-  prove tried_lowest(start.miss.sign(), pricer.findings.target, pricer.history)
+  prove tried_lowest(
+    start.miss.sign(),
+    pricer.findings.target,
+    pricer.request.sizes(),
+    pricer.history,
+  )
 }
 
 proof fn neighbors_cross(path: Path, a: Point, b: Point, pricer: Pricer) {
@@ -128,12 +137,12 @@ proof fn blocked_borders_decline(path: Path, point: Point, goal: Position, price
   require point.is_blocked(goal, path, pricer)
 
   spec is_above = goal > point.position
-  claim borders_decline(point.trial.prices, pricer.history, is_above)
+  claim borders_decline(point.trial.prices, pricer.request.sizes(), pricer.history, is_above)
 
   spec next = if is_above { point.position + 1 } else { point.position - 1 }
   prove every declined: List<Steps> {
     if path.is_at(next, declined) and pricer.has_declined(declined) {
-      borders_decline(point.trial.prices, pricer.history, is_above)
+      borders_decline(point.trial.prices, pricer.request.sizes(), pricer.history, is_above)
     }
   } by {
     // Either draft may come first on the path.
@@ -151,10 +160,13 @@ proof fn limit_is_as_far(path: Path, point: Point, declined: Position, pricer: P
   require point.is_blocked(declined, path, pricer) and path.is_declined_at(declined, pricer)
 
   spec side = point.trial.miss.sign()
-  spec is_high = declined == max_steps * path.base.size or declined >= 2 * path.origin()
-  claim if declined == path.base.size { tried_lowest(side, pricer.findings.target, pricer.history) }
+  spec is_high = declined == path.most_steps() * path.base.size or declined >= 2 * path.origin()
+  claim if declined == path.base.size {
+    tried_lowest(side, pricer.findings.target, pricer.request.sizes(), pricer.history)
+  }
+
   claim if is_high and declined > point.position {
-    tried_high(path.base, side, pricer.findings.target, pricer.history)
+    tried_high(path.base, side, pricer.findings.target, pricer.request.sizes(), pricer.history)
   }
 
   blocked_borders_decline(path, point, declined, pricer)
@@ -164,9 +176,14 @@ proof fn limit_is_as_far(path: Path, point: Point, declined: Position, pricer: P
 proof fn declined_ends_are_far(path: Path, position: Position, pricer: Pricer) {
   require is_unbounded(path.bands) and path.is_declined_at(position, pricer)
 
-  spec is_high = position == max_steps * path.base.size or position >= 2 * path.origin()
-  spec ends_count = (if position == path.base.size { declined_lowest(pricer.history) })
-    and (if is_high { declined_high(path.base, pricer.history) })
+  spec is_high = position == path.most_steps() * path.base.size or position >= 2 * path.origin()
+  spec ends_count = (if position == path.base.size {
+    declined_lowest(pricer.request.sizes(), pricer.history)
+  })
+    and (if is_high {
+      declined_high(path.base, pricer.request.sizes(), pricer.history)
+    })
+
   claim ends_count
 
   prove every prices: List<Steps> {
@@ -194,6 +211,9 @@ proof fn turn_is_a_step(steps: Steps, to: Steps, from: Steps, band: Band) {
 proof fn ends_are_far(path: Path, position: Position, prices: [Steps]) {
   require is_unbounded(path.bands) and path.reaches(position) and path.is_at(position, prices)
   claim if position == path.base.size { are_lowest(prices) }
-  claim if position == max_steps * path.base.size { are_high(path.base, prices) }
-  claim if position >= 2 * path.origin() { are_high(path.base, prices) }
+  claim if position == path.most_steps() * path.base.size {
+    are_high(path.base, prices, sizes_of(path.bands))
+  }
+
+  claim if position >= 2 * path.origin() { are_high(path.base, prices, sizes_of(path.bands)) }
 }

@@ -30,7 +30,7 @@ static void check_invoice(MxRegime *regime, backsolve_LineItemSlice original,
   for (size_t i = 0; i < original.size; i++) {
     const backsolve_LineItem *was = &original.data[i], *now = &invoice->lines.data[i];
     EXPECT(now->quantity == was->quantity && now->tax_category == was->tax_category);
-    EXPECT(now->is_locked == was->is_locked);
+    EXPECT(now->is_locked == was->is_locked && now->max_places == was->max_places);
     EXPECT(!was->is_locked || now->price == was->price);
     EXPECT(mx_add_line(regime, now->tax_category, now->price, now->quantity, &total));
   }
@@ -97,8 +97,8 @@ static void test_negative_totals_are_declined(void) {
 
 static void expect_refusal(backsolve_LineItemSlice lines, backsolve_Options options,
                            const char *why) {
-  EXPECT(backsolve_TRY(NULL, backsolve_solve(&inland, lines, 11604, &options)) ==
-         backsolve_PANICKED);
+  // With no regime, the engine would crash if it were called.
+  EXPECT(backsolve_TRY(NULL, backsolve_solve(NULL, lines, 11604, &options)) == backsolve_PANICKED);
   EXPECT(strstr(backsolve_stopped(), why));
 }
 
@@ -111,7 +111,8 @@ static void test_arguments_out_of_range(void) {
   expect_exact(&inland, lines, 11604);
   expect_refusal(lines, no_calls, "CallLimit");
 
-  line = (backsolve_LineItem){.quantity = UNIT, .price = 1000000000001 * CENT};
+  line = (backsolve_LineItem){
+      .quantity = UNIT, .price = 1000000000000 * CENT + 1, .max_places = 6};
   expect_refusal(lines, usual, "Price");
   line = (backsolve_LineItem){.quantity = 1000000000000001, .price = 100 * CENT};
   expect_refusal(lines, usual, "Quantity");
@@ -120,6 +121,35 @@ static void test_arguments_out_of_range(void) {
   EXPECT(many);
   expect_refusal((backsolve_LineItemSlice){many, backsolve_max_lines + 1}, usual, "max_lines");
   free(many);
+}
+
+static void test_places_out_of_range(void) {
+  backsolve_Options usual = backsolve_default_options();
+  backsolve_LineItem lines[] = {
+      {.quantity = 1000 * UNIT, .price = 500 * CENT, .max_places = 2},
+      {.quantity = 1000 * UNIT, .price = 200 * CENT, .max_places = 6},
+      {.quantity = 10 * UNIT, .price = 1234500, .max_places = 4, .is_locked = true},
+  };
+  backsolve_LineItemSlice invoice = {lines, 3};
+  expect_exact(&inland, invoice, 813433);
+
+  const int64_t too_few[] = {0, 2, 3}, no_such[] = {-1, 1, 7, 262, INT64_MIN};
+  for (size_t i = 0; i < sizeof too_few / sizeof *too_few; i++) {
+    lines[2].max_places = too_few[i];
+    expect_refusal(invoice, usual, "max_places");
+  }
+
+  lines[2].max_places = 4;
+  for (size_t line = 0; line < invoice.size; line++) {
+    for (size_t i = 0; i < sizeof no_such / sizeof *no_such; i++) {
+      lines[line].max_places = no_such[i];
+      expect_refusal(invoice, usual, "Places");
+    }
+    lines[line].max_places = 4;
+  }
+
+  lines[0].price += 10;
+  expect_refusal(invoice, usual, "max_places");
 }
 
 static void *solve_many(void *regime) {
@@ -176,6 +206,7 @@ int main(void) {
   test_engine_failure();
   test_negative_totals_are_declined();
   test_arguments_out_of_range();
+  test_places_out_of_range();
   test_threads_keep_their_own_contexts();
   test_largest_invoice();
   test_furthest_scaling();
