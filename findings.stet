@@ -1,6 +1,7 @@
 // Keeps the best of the invoices that the engine has priced.
 
 import ./invoice { LineItem, Money, adjustment, max_lines, money_moved }
+import ./stages { stage_of }
 
 // Some lines, and the total in cents that the engine returned for them.
 pub data Invoice { lines: List<LineItem>, total: Money }
@@ -64,14 +65,17 @@ pub fn Findings.record(edit self, original: [LineItem], take priced: Invoice) {
   }
 }
 
-// Compares two invoices on the same side of the target. The nearer total wins, then the smaller
-// adjustment, and then the one that's already held.
+// Compares two invoices on the same side of the target. The nearer total wins, then the earlier
+// stage unless they're exact, then the smaller adjustment, and then the one that's already held.
 fn beats(priced: Invoice, held: Invoice?, original: [LineItem], target: Money) -> Bool {
   proved require priced.lines.size == original.size <= max_lines
   proved require if held is some(best) { best.lines.size == original.size }
 
   best = held else return true
   if priced.total == best.total {
+    stage = stage_of(original, priced.lines)
+    held_stage = stage_of(original, best.lines)
+    if priced.total != target and stage != held_stage { return stage < held_stage }
     adjustment(original, priced.lines) < adjustment(original, best.lines)
   } else if priced.total < target {
     priced.total > best.total

@@ -2,7 +2,9 @@ import ./invoice { Price }
 
 fn priced(price: Price, total: Money) -> Invoice {
   Invoice {
-    lines: [LineItem { price: price, quantity: 1, tax_category: 0, is_locked: false }],
+    lines: [
+      LineItem { price: price, quantity: 1, tax_category: 0, is_locked: false, max_places: 6 },
+    ],
     total,
   }
 }
@@ -35,4 +37,17 @@ test "a total that's a cent off isn't exact, and each side keeps its nearest" {
 test "of two equally near totals, the one with less adjustment is kept" {
   invoices = [priced(12.00, 21.00), priced(11.00, 21.00), priced(13.00, 21.00)]
   expect outcome_of(invoices) == :nearest(Nearest { below: none, above: invoices[1] })
+}
+
+test "of equally near totals, the earlier stage wins before the smaller adjustment does" {
+  total: Money = each(19.99, 20.01)
+  var invoices = [priced(10.003, total), priced(10.0001, total), priced(10.004, total)]
+  invoices.swap(0, each(0..3))
+  expect outcome_of(invoices) is :nearest(sides)
+    and (sides.below else sides.above) == priced(10.003, total)
+}
+
+test "of exact invoices, the smaller adjustment wins whatever its places" {
+  invoices = [priced(10.01, 20.00), priced(10.009, 20.00), priced(10.02, 20.00)]
+  expect outcome_of(invoices) == :exact(invoices[1])
 }

@@ -27,6 +27,13 @@ fn places_of(price: Price) -> Int {
   places
 }
 
+// The most places that a price has, of those that have more than they started with.
+fn stage_of(original: [LineItem], draft: [LineItem]) -> Int {
+  gained =
+    List.filled_by(draft.size, i => (places_of(original[i].price), places_of(draft[i].price)))
+  gained.filter(((was, now)) => now > was).map(((_, now)) => now).max() else 2
+}
+
 // Whether one factor puts each unlocked price within two steps and the drift of its share.
 fn is_in_proportion(original: [LineItem], draft: [LineItem], drift: Drift) -> Bool {
   slack = F64(drift) / 10_000.0
@@ -98,8 +105,9 @@ fn expect_rules_kept(lines: [LineItem], target: Money, options: Options) {
       expect hits.is_empty()
       highest_below = priced.map(each => each.total).filter(total => total < target).max()
       lowest_above = priced.map(each => each.total).filter(total => total > target).min()
-      expect sides.below == ranked.first_where(each => each.total == highest_below)
-      expect sides.above == ranked.first_where(each => each.total == lowest_above)
+      plainest = ranked.sorted_by(each => stage_of(lines, each.lines))
+      expect sides.below == plainest.first_where(each => each.total == highest_below)
+      expect sides.above == plainest.first_where(each => each.total == lowest_above)
     }
   }
 }
