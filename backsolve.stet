@@ -10,7 +10,7 @@ import ./invoice {
   LineItem, Money, adjustable_steps, adjustable_lines, keeps_terms, max_lines, money_moved,
   step_sizes,
 }
-import ./places { first_stage }
+import ./places { last_stage }
 import ./proportions { Drift, keeps_proportions }
 import ./search { search }
 import ./pricer { Call, Pricer, Request, calls_made, was_priced }
@@ -109,9 +109,9 @@ export fn solve(context: Context, lines: [LineItem], target: Money, options: Opt
   // It doesn't give up early, unless it runs out of calls.
   claim if succeeds and not result.is_cut_short {
     tried_enough(
-      adjustable_steps(lines, first_stage),
+      adjustable_steps(lines, last_stage),
       target,
-      step_sizes(lines, first_stage),
+      step_sizes(lines, last_stage),
       calls_made(),
     )
   }
@@ -138,7 +138,7 @@ export fn solve(context: Context, lines: [LineItem], target: Money, options: Opt
     Request { context, lines, max_calls: options.max_engine_calls, drift: options.max_drift },
     target,
   )
-  search(adjustable_lines(lines, first_stage), edit pricer) catch _ {}  // See `pricer.stop`.
+  search(lines, edit pricer) catch _ {}  // See `pricer.stop`.
   if pricer.stop == :engine_failed { fail Problem.engine_failed }
   if pricer.stop == :original_declined { fail Problem.original_declined }
 

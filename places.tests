@@ -4,6 +4,7 @@ import ./backsolve { Answer, Context, Engine, Options, solve }
 import ./engines { FakeEngine, exempt, line, sample }
 import ./findings { Invoice, Nearest }
 import ./invoice { LineItem, Money, Price, Quantity }
+import ./stages { is_searched }
 
 with Engine = FakeEngine { rules: :by_line }
 
@@ -56,4 +57,86 @@ test "a fine price rises by 10,000.00 before a total that stands still ends the 
 
 test "a fine price can stand in for one that isn't known" {
   expect exact_prices([untaxed(0.000001, 0.000001)], 0.01) == [5_000.00]
+}
+
+// The most places that any draft gave this line.
+fn most_places(at: Size) -> Int? {
+  drafts().map(draft => Int(places_used(draft[at].units))).max()
+}
+
+fn at_price(item: LineItem, price: Price, total: Money) -> Invoice {
+  Invoice { lines: [LineItem { ..item, price }], total }
+}
+
+test "a third place is used when cents aren't enough, and a fourth isn't tried" {
+  expect exact_prices([untaxed(3, 100.00)], 220.01) == [73.338]
+  expect most_places(0) == 3
+}
+
+test "a line that leaves its places unset stays in cents" {
+  item = LineItem { price: 100.00, quantity: 3, tax_category: exempt, is_locked: false }
+  expect answer([item], 220.01).outcome == :nearest(Nearest {
+    below: at_price(item, 73.33, 219.99),
+    above: at_price(item, 73.34, 220.02),
+  })
+}
+
+test "fuel is exact at five places, and not at four" {
+  expect exact_prices([line(850.5, 24.37, max_places: 6)], 23_000.00) == [23.31286]
+
+  fuel = line(850.5, 24.37, max_places: 4)
+  expect answer([fuel], 23_000.00).outcome == :nearest(Nearest {
+    below: at_price(fuel, 23.3128, 22_999.95),
+    above: at_price(fuel, 23.3129, 23_000.04),
+  })
+}
+
+test "a plain price wins, although a finer one would need less adjustment" {
+  expect exact_prices([untaxed(4, 25.00)], 90.00) == [22.50]
+  expect most_places(0) == 2
+}
+
+test "each line keeps to its own places" {
+  fixed = LineItem { ..untaxed(10, 1.2345), is_locked: true }
+  prices = exact_prices([untaxed(1_000, 5.00, 2), untaxed(1_000, 2.00), fixed], 6_500.00)
+  expect prices == [4.63, 1.85765, 1.2345]
+  expect most_places(0) == 2 and most_places(1) == 5
+}
+
+test "prices under a cent keep their proportions" {
+  lines = [untaxed(1_000_000, 0.0035), untaxed(1_000_000, 0.0105)]
+  expect exact_prices(lines, 12_610.00) == [0.00315, 0.00946]
+
+  // The second price's share is three times the first's.
+  for draft in drafts() {
+    (cheap, dear) = (F64(draft[0]), F64(draft[1]))
+    expect 3.0 * (cheap - 0.0002) / 1.02 <= (dear + 0.0002) / 0.98
+    expect (dear - 0.0002) / 1.02 <= 3.0 * (cheap + 0.0002) / 0.98
+  }
+}
+
+test "a total that no price reaches gets the nearest ones at plain prices" {
+  item = line(1, 100.00, max_places: 6)
+  expect answer([item], 100.01).outcome == :nearest(Nearest {
+    below: at_price(item, 86.21, 100.00),
+    above: at_price(item, 86.22, 100.02),
+  })
+}
+
+test "a limit is closed in on in the finest steps"
+    with Engine = FakeEngine { rules: :by_line, highest: 1_999.99 } {
+  item = untaxed(1_000, 1.50)
+  expect answer([item], 2_500.00).outcome
+    == :nearest(Nearest { below: at_price(item, 1.99999, 1_999.99), above: none })
+  expect drafts().has([1.999994]) and drafts().has([1.999995])
+}
+
+test "a stage that gives no adjustable line another place costs no calls" {
+  fixed = LineItem { ..untaxed(1, 5.00), is_locked: true }
+  lines = [untaxed(3, 100.00, 2), fixed, untaxed(0, 5.00), untaxed(1, 0)]
+  plain = lines.map(each => LineItem { ..each, max_places: 2 })
+  expect answer(lines, 225.01).engine_calls == answer(plain, 225.01).engine_calls
+
+  searched = [2, 3, 4, 5, 6].filter(stage => is_searched(lines + [untaxed(1, 0.0035, 5)], stage))
+  expect searched == [2, 5]
 }

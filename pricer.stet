@@ -131,6 +131,12 @@ pub spec fn Pricer.has_tried_enough(self, original: [Int]) -> Bool {
   tried_enough(original, @findings.target, @request.sizes(), @history)
 }
 
+pub fn Pricer.begin_stage(edit self, stage: Stage) {
+  proved require @findings.exact is none
+
+  @request.stage = stage
+}
+
 // Has the engine price the lines with these prices, and returns how its total missed the target.
 // Returns none if the engine declined them.
 pub fn Pricer.miss_of(edit self, prices: [Steps]) -> Miss? fails Stop {

@@ -112,13 +112,29 @@ fn expect_rules_kept(lines: [LineItem], target: Money, options: Options) {
   }
 }
 
-test "the rules hold for any input at all" (
+test "the rules hold for any input in cents" (
   rules: Rules,
   drawn: List<AnyLine>,
   target: Money,
   options: Options,
 ) {
+  lines = drawn.map(each => AnyLine { ..each, max_places: 2 }.item())
+  with Engine = FakeEngine { rules } { expect_rules_kept(lines, target, options) }
+}
+
+// With no limit, each stage can ask about 200,000 combinations, more than a test can record.
+type ModestLimit = CallLimit where it <= 5_000
+
+test "the rules hold for any lines with finer prices" (
+  rules: Rules,
+  drawn: List<AnyLine>,
+  target: Money,
+  max_engine_calls: ModestLimit,
+  max_drift: Drift,
+) {
+  set_time_limit(120s)
   lines = drawn.map(each => each.item())
+  options = Options { max_engine_calls, max_drift }
   with Engine = FakeEngine { rules } { expect_rules_kept(lines, target, options) }
 }
 

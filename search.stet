@@ -2,28 +2,45 @@
 
 part proofs/search
 
-import ./invoice { Adjustable, Steps, Weight, describes }
+import ./invoice { Adjustable, LineItem, Steps, Weight, adjustable_lines, describes }
 import ./nudging { nudge }
+import ./places { first_stage, last_stage }
 import ./pricer { Pricer, Request, Stop }
 import ./proportions {
   Drift, is_scaled, is_small_change, originals_are_scaled, small_changes_keep_proportions,
 }
 import ./scaling { allows_scaling, is_scaling, is_unbounded, outermost_crossings, scale }
-import ./trial { Band, Trial, fits, widest_band }
+import ./stages { is_searched }
+import ./trial { Band, Miss, Trial, fits, widest_band }
 
-pub fn search(lines: [Adjustable], edit pricer: Pricer) {
-  proved require describes(lines, pricer.request.lines, pricer.request.stage)
-  proved require pricer.call_count == 0
+// Searches in ever finer steps, until an invoice is exact.
+pub fn search(lines: [LineItem], edit pricer: Pricer) {
+  proved require lines == pricer.request.lines
+  proved require pricer.call_count == 0 and pricer.request.stage == first_stage
   claim pricer.follows(old pricer, has_stopped: fails) and pricer.call_count > 0
-  claim pricer.history.first()?.draft == pricer.request.lines
+  claim pricer.history.first()?.draft == lines
   claim if succeeds { pricer.has_tried_enough(pricer.request.original()) }
 
-  prices = lines.map(line => line.steps)
-  unbounded = lines.map(line => widest_band(line.step_size))
-  proof scaling_is_allowed(pricer.request, lines, prices, unbounded)
+  prices = adjustable_lines(lines, first_stage).map(line => line.steps)
   miss = pricer.miss_of(prices) else fail Stop.original_declined
-  prove pricer.history.first()?.draft == pricer.request.lines
-  original = Trial { prices, miss }
+  for stage in first_stage..=last_stage {
+    if pricer.findings.exact is not none { return }
+    if not is_searched(lines, stage) { continue }
+
+    pricer.begin_stage(stage)
+    search_stage(adjustable_lines(lines, stage), miss, edit pricer)
+  }
+}
+
+// Each stage starts again from the original prices, whose total was `miss` from the target.
+fn search_stage(lines: [Adjustable], miss: Miss, edit pricer: Pricer) {
+  proved require describes(lines, pricer.request.lines, pricer.request.stage)
+  claim pricer.follows(old pricer, has_stopped: fails)
+  claim if succeeds { pricer.has_tried_enough(pricer.request.original()) }
+
+  original = Trial { prices: lines.map(line => line.steps), miss }
+  unbounded = lines.map(line => widest_band(line.step_size))
+  proof scaling_is_allowed(pricer.request, lines, original.prices, unbounded)
   scaled = scale(original, unbounded, edit pricer)
   refine(lines, scaled, edit pricer)
   if pricer.findings.exact is not none { return }

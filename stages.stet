@@ -3,6 +3,12 @@
 import ./invoice { LineItem }
 import ./places { Stage, first_stage, last_place_value, place_value, places_used }
 
+// After the first, a stage is only searched if it gives an adjustable line another place.
+pub fn is_searched(lines: [LineItem], stage: Stage) -> Bool {
+  stage == first_stage
+    or lines.any(line => line.is_adjustable() and line.step_size(stage) < line.step_size(stage - 1))
+}
+
 // A draft is from the first stage that could have made it, even if a later one happened on it.
 pub fn stage_of(original: [LineItem], draft: [LineItem]) -> Stage {
   proved require draft.size == original.size
