@@ -10,10 +10,11 @@ import ./invoice {
 }
 import ./places { Stage, first_stage }
 import ./proportions { Drift, in_proportion, keeps_proportions, lines_follow_prices }
+import ./stages { fits_stage, stage_of }
 import ./trial { Band, Miss, Trial, fits }
 
-// Why a search ends early.
-pub type Stop = out_of_calls | engine_failed | original_declined
+// Why a search ends early, or with `stage_over`, just one stage of it.
+pub type Stop = stage_over | out_of_calls | engine_failed | original_declined
 
 // What the caller asked for, and the stage whose steps the search's prices are in.
 pub data Request {
@@ -171,6 +172,11 @@ pub fn Pricer.miss_of(edit self, prices: [Steps]) -> Miss? fails Stop {
       none
     }
     :total(total) => {
+      // No finer draft may follow an exact one, even if that's plainer than its stage.
+      if total == @findings.target and stage_of(@request.lines, draft) < @request.stage {
+        @stop = :stage_over
+      }
+
       @findings.record(@request.lines, Invoice { lines: draft, total })
       i128(total.units) - @findings.target.units
     }

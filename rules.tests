@@ -2,9 +2,9 @@
 
 import random
 import ./backsolve { Answer, CallLimit, Context, Engine, Options, Reply, solve }
-import ./engines { AnyLine, FakeEngine, Rules, from_cents, in_cents, line, total_by }
+import ./engines { AnyLine, FakeEngine, Rules, cut_to, from_cents, in_cents, line, total_by }
 import ./findings { Invoice }
-import ./invoice { LineItem, Money, Price, Quantity }
+import ./invoice { Decimal6, LineItem, Money, Price, Quantity }
 import ./proportions { Drift }
 
 with Engine = FakeEngine { rules: :by_line }
@@ -96,6 +96,15 @@ fn expect_rules_kept(lines: [LineItem], target: Money, options: Options) {
   expect answer.engine_calls == calls.size and calls.size <= options.max_engine_calls
   expect answer.declined_drafts == calls.size - priced.size
   expect not answer.is_cut_short or calls.size == options.max_engine_calls
+
+  if calls.find_where(call => call.result == some(:total(target))) is some(first_hit) {
+    var plainest_hit = 6
+    for call in calls[first_hit..] {
+      stage = stage_of(lines, call.args.lines)
+      expect stage <= plainest_hit
+      if call.result == some(:total(target)) { plainest_hit = stage }
+    }
+  }
 
   ranked = priced.sorted_by(each => money_moved(lines, each.lines))
   hits = ranked.filter(each => each.total == target)
@@ -201,6 +210,70 @@ test "the rules hold for an engine that answers at random" (seed: u64) {
   declined_percent = each(0, 5, 50)
   with Engine = ErraticEngine { rng, declined_percent } {
     expect_rules_kept(lines, 0.50, Options {})
+  }
+}
+
+// Each line allows 2 to 6 places, and a quarter of them start with more than cents if they can.
+fn fine_invoice(edit rng: random.Rng) -> List<LineItem> {
+  size = 1 + rng.below(5)
+  usual_invoice(edit rng, size).map(each => {
+    max_places = 2 + rng.below(5)
+    fraction = Decimal6.units(if rng.below(4) == 0 { rng.below(10_000) } else { 0 })
+    LineItem { ..each, price: cut_to(each.price + fraction, max_places), max_places }
+  })
+}
+
+test "the rules hold for usual invoices with finer prices" (
+  rules: Rules,
+  seed: u64,
+  is_rushed: Bool,
+) {
+  set_time_limit(120s)
+  var rng = random.new(seed)
+  lines = fine_invoice(edit rng)
+  total = total_by(rules, lines) else panic("it's small")
+  target = Money.units(total.units * (50 + rng.below(100)) / 100 + rng.below(100))
+  options = Options {
+    max_engine_calls: if is_rushed { 1 + rng.below(200) } else { 2_000 },
+    max_drift: [0, 200][rng.below(2)],
+  }
+
+  with Engine = FakeEngine { rules } { expect_rules_kept(lines, target, options) }
+}
+
+test "the rules hold for finer prices, with engines that decline or answer at random" (
+  seed: u64,
+  is_erratic: Bool,
+) {
+  set_time_limit(120s)
+  var rng = random.new(seed)
+  lines = fine_invoice(edit rng)
+  declined_percent = [0, 5, 50][rng.below(3)]
+  if is_erratic {
+    with Engine = ErraticEngine { rng, declined_percent } {
+      expect_rules_kept(lines, 0.50, Options { max_engine_calls: 200 })
+    }
+  } else {
+    target = Money.units(rng.below(1_000_000) - 100_000)
+    with Engine = ChoosyEngine { declined_percent } { expect_rules_kept(lines, target, Options {}) }
+  }
+}
+
+// It gives the target for one draft, whatever that comes to.
+type WhimsicalEngine { target: Money, calls_until_hit: Int }
+
+WhimsicalEngine is Engine {
+  fn total(edit self, _context: Context, lines: [LineItem]) -> Reply {
+    @calls_until_hit -= 1
+    total = total_by(:by_line, lines) else return :failed
+    :total(if @calls_until_hit == 0 { @target } else { total })
+  }
+}
+
+// Some of a finer stage's drafts have plain prices, so this also makes those the exact one.
+test "no finer draft follows an exact one, on whichever call that comes" {
+  with Engine = WhimsicalEngine { target: 100.01, calls_until_hit: each(1..=400) } {
+    expect_rules_kept([line(1, 100.00, max_places: 6)], 100.01, Options {})
   }
 }
 
