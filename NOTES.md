@@ -29,7 +29,7 @@
 - A line allows its price 2 to 6 places, and 2 if it leaves that unset, which from C is 0. Any other number is out of range. So is an original price that uses more places than its line allows, even a locked one. Trailing zeros aren't used places.
 - A line starts with the places that its original price uses, and at least 2. The search works in stages, at 2 places, then 3, and so on to 6. At each a line has that many, but never fewer than it starts with, or more than it allows.
 - The search goes on to the next stage only if it has no exact invoice. A stage that gives no adjustable line another place costs no calls.
-- The limit on calls covers all stages together, and a stage leaves a share of them for the later ones.
+- The limit on calls covers all stages together. A stage's first scaling may use any that are left. After that it has an equal share with the stages still to come, unless it has found an exact invoice. What it doesn't use goes to those, and the search never returns to it. So a stage may end with more to try, although the answer isn't `is_cut_short`.
 - The common factor has no limit.
 - While the total stands still, the search turns back once the highest price has both doubled and risen by 10,000.00.
 - Prices may cross a withholding's threshold to be exact, since the engine is the only authority.

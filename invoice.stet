@@ -57,7 +57,7 @@ pub data Adjustable {
 }
 
 // A free line has no proportion to keep, and a line of no units has no amount to change.
-pub fn LineItem.is_adjustable(self) -> Bool { not @is_locked and @price != 0 and @quantity != 0 }
+fn LineItem.is_adjustable(self) -> Bool { not @is_locked and @price != 0 and @quantity != 0 }
 
 // The same test for claims, so that a slip in that one can't change what they say.
 spec fn LineItem.may_change(self) -> Bool {
@@ -65,7 +65,7 @@ spec fn LineItem.may_change(self) -> Bool {
 }
 
 // A line has the stage's places, but no fewer than it starts with, and no more than it allows.
-pub fn LineItem.step_size(self, stage: Stage) -> StepSize {
+fn LineItem.step_size(self, stage: Stage) -> StepSize {
   claim result == @step_in(stage)
 
   step_size_of(max(places_used(@price.units), min(stage, @max_places)))
@@ -74,6 +74,10 @@ pub fn LineItem.step_size(self, stage: Stage) -> StepSize {
 // The same, for claims.
 pub spec fn LineItem.step_in(self, stage: Int) -> Int {
   min(last_place_value(@price.units), max(place_value(stage), place_value(@max_places)))
+}
+
+pub fn LineItem.gains_a_place(self, stage: Stage) -> Bool {
+  stage > first_stage and @is_adjustable() and @step_size(stage) < @step_size(stage - 1)
 }
 
 pub spec fn changeable(lines: [LineItem]) -> [LineItem] {

@@ -4,7 +4,7 @@ import ./backsolve { Answer, Context, Engine, Options, solve }
 import ./engines { FakeEngine, exempt, line, sample }
 import ./findings { Invoice, Nearest }
 import ./invoice { LineItem, Money, Price, Quantity }
-import ./stages { is_searched }
+import ./stages { stages_for }
 
 with Engine = FakeEngine { rules: :by_line }
 
@@ -137,6 +137,45 @@ test "a stage that gives no adjustable line another place costs no calls" {
   plain = lines.map(each => LineItem { ..each, max_places: 2 })
   expect answer(lines, 225.01).engine_calls == answer(plain, 225.01).engine_calls
 
-  searched = [2, 3, 4, 5, 6].filter(stage => is_searched(lines + [untaxed(1, 0.0035, 5)], stage))
-  expect searched == [2, 5]
+  expect stages_for(lines + [untaxed(1, 0.0035, 5)]) == [2, 5]
+}
+
+// In whole cents, these only come to even totals.
+fn pairs(max_places: Places) -> List<LineItem> {
+  prices: List<Price> = [100.00, 200.00, 300.00, 400.00, 500.00, 600.00]
+  prices.map(price => untaxed(2, price, max_places))
+}
+
+test "a total that takes all the calls in cents leaves the finer stages their turn" {
+  options = Options { max_engine_calls: each(100, 500, 2_000) }
+  plain = answer(pairs(2), 4_000.01, options)
+  expect plain.outcome is :nearest(_) and plain.engine_calls == options.max_engine_calls
+
+  prices = exact_prices(pairs(each(3, 6)), 4_000.01, options)
+  expect prices.all(price => places_used(price.units) <= 3)
+}
+
+test "the last stage has its turn when every earlier one would take all the calls" {
+  lines = pairs(6).map(each => LineItem { ..each, quantity: 2_000 })
+  expect exact_prices(lines, 4_000_000.01).any(price => places_used(price.units) == 6)
+  expect Engine.total.calls.size > 1_600
+}
+
+test "a limit that's just enough for scaling in cents still gives the plain price" {
+  max_engine_calls = answer([untaxed(4, 25.00, 2)], 90.00).engine_calls
+  expect exact_prices([untaxed(4, 25.00)], 90.00, Options { max_engine_calls }) == [22.50]
+}
+
+test "a combination of cents is preferred to finer prices" {
+  expect exact_prices([untaxed(13, 100.00), untaxed(15, 100.00)], 2_800.01) == [100.07, 99.94]
+}
+
+test "a failure in a later stage fails the call" {
+  lines = [untaxed(3, 100.00)]
+  calls_needed = answer(lines, 220.01).engine_calls
+  replies = Engine.total.calls.map(call => call.result else :failed)
+  for reply in replies[..calls_needed - 1] { Engine.total.answer_next(reply) }
+  Engine.total.answer_next(:failed)
+  expect answer(lines, 220.01) fails :engine_failed
+  expect Engine.total.calls.size == 2 * calls_needed
 }

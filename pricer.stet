@@ -53,12 +53,17 @@ pub spec fn calls_made() -> [Call] {
   Engine.total.calls.map(call => Call { draft: call.args.lines, reply: call.result else :failed })
 }
 
+type Reserve = Int where it >= 0
+
 pub type Pricer {
   pub readonly request: Request,
   pub readonly findings: Findings,
   pub readonly call_count: Int = 0,
   pub readonly declined_count: Int = 0,
-  // Once this is set, the engine isn't called again, even if the search carries on.
+  // How many of the calls are kept for later stages, unless an invoice is exact.
+  pub readonly reserved_calls: Reserve = 0,
+  // While this is set, the engine isn't called, even if the search carries on. Only `stage_over` is
+  // ever cleared.
   pub readonly stop: Stop? = none,
   // Every call of the engine so far. It's only for proofs, and isn't stored.
   pub readonly history: ProofOnly<List<Call>> = proof_only([]),
@@ -136,6 +141,14 @@ pub fn Pricer.begin_stage(edit self, stage: Stage) {
   proved require @findings.exact is none
 
   @request.stage = stage
+  @reserved_calls = 0
+  if @stop == :stage_over { @stop = none }
+}
+
+// Leaves this stage an equal share of the remaining calls, and keeps the rest for the later ones.
+pub fn Pricer.share_calls(edit self, later_stages: Size) {
+  left = @request.max_calls - @call_count
+  @reserved_calls = left - left / (later_stages + 1)
 }
 
 // Has the engine price the lines with these prices, and returns how its total missed the target.
@@ -154,6 +167,8 @@ pub fn Pricer.miss_of(edit self, prices: [Steps]) -> Miss? fails Stop {
   claim before Engine.total(_, draft) { keeps_terms(old @request.lines, draft) }
 
   if @stop is none and @call_count == @request.max_calls { @stop = :out_of_calls }
+  has_used_share = @request.max_calls - @call_count <= @reserved_calls
+  if @stop is none and has_used_share and @findings.exact is none { @stop = :stage_over }
   if @stop is some(stop) { fail stop }
 
   draft = reprice(@request.lines, @request.stage, prices)

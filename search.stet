@@ -10,7 +10,7 @@ import ./proportions {
   Drift, is_scaled, is_small_change, originals_are_scaled, small_changes_keep_proportions,
 }
 import ./scaling { allows_scaling, is_scaling, is_unbounded, outermost_crossings, scale }
-import ./stages { is_searched }
+import ./stages { stages_for }
 import ./trial { Band, Miss, Trial, fits, widest_band }
 
 // Searches in ever finer steps, until an invoice is exact.
@@ -23,17 +23,22 @@ pub fn search(lines: [LineItem], edit pricer: Pricer) {
 
   prices = adjustable_lines(lines, first_stage).map(line => line.steps)
   miss = pricer.miss_of(prices) else fail Stop.original_declined
-  for stage in first_stage..=last_stage {
+  stages = stages_for(lines)
+  for done, stage in stages {
     if pricer.findings.exact is not none { return }
-    if not is_searched(lines, stage) { continue }
 
     pricer.begin_stage(stage)
-    search_stage(adjustable_lines(lines, stage), miss, edit pricer)
+    search_stage(
+      adjustable_lines(lines, stage),
+      miss,
+      stages.size - done - 1,
+      edit pricer,
+    ) catch :stage_over {}
   }
 }
 
 // Each stage starts again from the original prices, whose total was `miss` from the target.
-fn search_stage(lines: [Adjustable], miss: Miss, edit pricer: Pricer) {
+fn search_stage(lines: [Adjustable], miss: Miss, later_stages: Size, edit pricer: Pricer) {
   proved require describes(lines, pricer.request.lines, pricer.request.stage)
   claim pricer.follows(old pricer, has_stopped: fails)
   claim if succeeds { pricer.has_tried_enough(pricer.request.original()) }
@@ -42,6 +47,9 @@ fn search_stage(lines: [Adjustable], miss: Miss, edit pricer: Pricer) {
   unbounded = lines.map(line => widest_band(line.step_size))
   proof scaling_is_allowed(pricer.request, lines, original.prices, unbounded)
   scaled = scale(original, unbounded, edit pricer)
+
+  // Scaling isn't held to a share, or a low limit would let no stage get near the target.
+  pricer.share_calls(later_stages)
   refine(lines, scaled, edit pricer)
   if pricer.findings.exact is not none { return }
 

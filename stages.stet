@@ -1,12 +1,16 @@
 // Which stages an invoice is searched in, and which of them a draft is from.
 
 import ./invoice { LineItem }
-import ./places { Stage, first_stage, last_place_value, place_value, places_used }
+import ./places { Stage, first_stage, last_place_value, last_stage, place_value, places_used }
 
 // After the first, a stage is only searched if it gives an adjustable line another place.
-pub fn is_searched(lines: [LineItem], stage: Stage) -> Bool {
-  stage == first_stage
-    or lines.any(line => line.is_adjustable() and line.step_size(stage) < line.step_size(stage - 1))
+pub fn stages_for(lines: [LineItem]) -> List<Stage> {
+  var stages: List<Stage> = [first_stage]
+  for stage in first_stage + 1..=last_stage {
+    if lines.any(line => line.gains_a_place(stage)) { stages.push(stage) }
+  }
+
+  stages
 }
 
 // A draft is from the first stage that could have made it, even if a later one happened on it.
