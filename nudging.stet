@@ -3,7 +3,7 @@
 // There are far too many to put to the engine, so this measures what a step does on each line, and
 // asks only about combinations that look promising. An estimate never stands in for a total.
 
-import ./invoice { Adjustable, Steps, Weight, max_price }
+import ./invoice { Adjustable, Fineness, Steps, Weight, max_price }
 import ./pricer { Pricer }
 import ./trial { Band, Trial, fits }
 
@@ -11,16 +11,19 @@ import ./trial { Band, Trial, fits }
 const max_levers = 16
 const max_combinations = 200_000
 
-// A line's effect is measured over this many steps if its band allows, to even out the rounding.
-const probe_steps = 256
+// A line's effect is measured over this many notches if its band allows, to even out the rounding.
+const probe_notches = 256
+
+// How many of its steps a line is nudged by at a time.
+type Notch = Fineness
 
 type Room = Int where 0 <= it <= max_price
 type Change = Int where -max_price <= it <= max_price
 
-// A line that's nudged, how many steps it may go each way, and how far a step moves the total.
-type Lever { line: Size, room_down: Room, room_up: Room, effect: F64 }
+// A line that's nudged, how many notches it may go each way, and how far one moves the total.
+type Lever { line: Size, notch: Notch, room_down: Room, room_up: Room, effect: F64 }
 
-type Nudge { lever: Size, steps: Change }
+type Nudge { lever: Size, notches: Change }
 
 // The nudges are in the levers' order, and none is zero. `estimate` is the miss that's expected.
 type Combination { nudges: List<Nudge>, estimate: F64 }
@@ -28,14 +31,14 @@ type Combination { nudges: List<Nudge>, estimate: F64 }
 // However the lever is moved from `start`, its line stays in its band.
 spec fn Lever.keeps_to(self, start: [Steps], bands: [Band]) -> Bool {
   @line < start.size == bands.size
-    and start[@line] - @room_down == bands[@line].low
-    and start[@line] + @room_up == bands[@line].high
+    and start[@line] - @room_down * @notch >= bands[@line].low
+    and start[@line] + @room_up * @notch <= bands[@line].high
 }
 
 spec fn Combination.has_room(self, levers: [Lever]) -> Bool {
   every each in @nudges {
     each.lever < levers.size
-      and -levers[each.lever].room_down <= each.steps <= levers[each.lever].room_up
+      and -levers[each.lever].room_down <= each.notches <= levers[each.lever].room_up
   }
 }
 
@@ -61,8 +64,8 @@ fn Experience.is_promising(self, estimate: F64) -> Bool {
   estimate.abs() <= @doubt + 1.0 or @below + 0.5 < estimate < @above - 0.5
 }
 
-// Works outward from `start`, by the number of steps changed. Once a combination is exact, it still
-// tries the others of that size, since one of them may need less adjustment.
+// Works outward from `start`, by the number of notches changed. Once a combination is exact, it
+// still tries the others of that size, since one of them may need less adjustment.
 pub fn nudge(lines: [Adjustable], start: Trial, bands: [Band], edit pricer: Pricer) {
   proved require lines.size == bands.size and fits(start.prices, bands)
   proved require pricer.request.allows_all_in(bands)
@@ -74,7 +77,9 @@ pub fn nudge(lines: [Adjustable], start: Trial, bands: [Band], edit pricer: Pric
   for line in choose_lines(lines) {
     invariant every lever in levers { lever.keeps_to(start.prices, bands) }
 
-    if measure(line, start, bands, edit pricer) is some(lever) { levers.push(lever) }
+    if measure(line, notch_of(lines[line]), start, bands, edit pricer) is some(lever) {
+      levers.push(lever)
+    }
   }
 
   var experience = Experience {}, is_exact = false, allowance = max_combinations, size = 0
@@ -87,14 +92,14 @@ pub fn nudge(lines: [Adjustable], start: Trial, bands: [Band], edit pricer: Pric
       and size + allowance <= max_combinations + if ring.is_empty() { 1 } else { 0 }
     decreases max_combinations - size
 
-    ring = one_step_larger(ring, levers, allowance)
+    ring = one_notch_larger(ring, levers, allowance)
     allowance -= ring.size
     size += 1
     for combination in ring {
       // The proof takes a long search without this.
       invariant pricer.follows(old pricer, has_stopped: false)
 
-      // Every single step is tried, which shows how far the estimates can be trusted.
+      // Every single notch is tried, which shows how far the estimates can be trusted.
       if size > 1 and not experience.is_promising(combination.estimate) { continue }
       miss = pricer.miss_of(nudged(start.prices, proof_only(bands), levers, combination)) else {
         experience.note_decline(combination.estimate, F64(start.miss))
@@ -129,24 +134,31 @@ fn choose_lines(lines: [Adjustable]) -> List<Size> {
   ranked.first_items(max_levers).map(((_, i)) => i)
 }
 
-// Returns none if the engine declines a step's change to the line, both up and down.
-fn measure(line: Size, start: Trial, bands: [Band], edit pricer: Pricer) -> Lever? {
+// A weight of this much moves a line's amount by a cent.
+const cent: Weight = 10_000_000_000
+
+// Steps that move an amount by a fraction of a cent mostly round to the same total, and would use
+// up the calls on it. So they're taken together, up to one of the steps that the line starts with.
+fn notch_of(line: Adjustable) -> Notch { Int(cent / line.weight).clamp(1, line.fineness) }
+
+// Returns none if the engine declines a notch's change to the line, both up and down.
+fn measure(line: Size, notch: Notch, start: Trial, bands: [Band], edit pricer: Pricer) -> Lever? {
   proved require line < bands.size and fits(start.prices, bands)
   proved require pricer.request.allows_all_in(bands)
   claim pricer.follows(old pricer, has_stopped: fails)
   claim if succeeds and result is some(lever) { lever.keeps_to(start.prices, bands) }
 
   band = bands[line]
-  room_down = start.prices[line] - band.low
-  room_up = band.high - start.prices[line]
-  up = effect_over(min(room_up, probe_steps), line, start, bands, edit pricer)
-  down = effect_over(-min(room_down, probe_steps), line, start, bands, edit pricer)
+  room_down = (start.prices[line] - band.low) / notch
+  room_up = (band.high - start.prices[line]) / notch
+  up = effect_over(min(room_up, probe_notches) * notch, line, start, bands, edit pricer)
+  down = effect_over(-min(room_down, probe_notches) * notch, line, start, bands, edit pricer)
 
-  // One of those may have crossed a withholding's threshold. A single step shows which to believe.
-  single = effect_over(min(room_up, 1), line, start, bands, edit pricer)
-    else try effect_over(-min(room_down, 1), line, start, bands, edit pricer)
+  // One of those may have crossed a withholding's threshold. A single notch shows which to believe.
+  single = effect_over(min(room_up, 1) * notch, line, start, bands, edit pricer)
+    else try effect_over(-min(room_down, 1) * notch, line, start, bands, edit pricer)
   effect = [up, down].filter_map(each => each).min_by(each => (each - single).abs()) else single
-  Lever { line, room_down, room_up, effect }
+  Lever { line, notch, room_down, room_up, effect: effect * F64(notch) }
 }
 
 // Returns how far each step moves the total, on average, when one line's price moves by `change`.
@@ -170,27 +182,30 @@ fn effect_over(
   F64(miss - start.miss) / F64(change)
 }
 
-// Returns the combinations that change one step more than those in `ring`, up to `limit` of them.
+// Returns the combinations that change one notch more than those in `ring`, up to `limit` of them.
 // Only the last nudge grows, or a later lever joins, so no combination is made twice.
-fn one_step_larger(ring: [Combination], levers: [Lever], limit: Size) -> List<Combination> {
+fn one_notch_larger(ring: [Combination], levers: [Lever], limit: Size) -> List<Combination> {
   proved require every smaller in ring { smaller.has_room(levers) }
   claim result.size <= limit
   claim every combination in result { combination.has_room(levers) }
 
   var larger = List<Combination>()
   for smaller in ring {
-    last = smaller.nudges.last() else Nudge { lever: 0, steps: 0 }
+    last = smaller.nudges.last() else Nudge { lever: 0, notches: 0 }
     for at in last.lever..levers.size {
       lever = levers[at]
-      before = if at == last.lever { last.steps } else { 0 }
-      for step in [-1, 1] {
-        steps = before + step
-        if steps.abs() < before.abs() or not -lever.room_down <= steps <= lever.room_up { continue }
+      before = if at == last.lever { last.notches } else { 0 }
+      for way in [-1, 1] {
+        notches = before + way
+        if notches.abs() < before.abs() or not -lever.room_down <= notches <= lever.room_up {
+          continue
+        }
+
         if larger.size >= limit { return larger }
 
         var nudges = smaller.nudges.filter(each => each.lever != at)
-        nudges.push(Nudge { lever: at, steps })
-        larger.push(Combination { nudges, estimate: smaller.estimate + F64(step) * lever.effect })
+        nudges.push(Nudge { lever: at, notches })
+        larger.push(Combination { nudges, estimate: smaller.estimate + F64(way) * lever.effect })
       }
     }
   }
@@ -210,8 +225,8 @@ fn nudged(
 
   var prices = copy start
   for each in combination.nudges {
-    line = levers[each.lever].line
-    prices[line] = start[line] + each.steps
+    lever = levers[each.lever]
+    prices[lever.line] = start[lever.line] + each.notches * lever.notch
   }
 
   prices

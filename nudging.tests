@@ -1,5 +1,5 @@
 fn lever(room_down: Int, room_up: Int, effect: F64) -> Lever {
-  Lever { line: 0, room_down, room_up, effect }
+  Lever { line: 0, notch: 1, room_down, room_up, effect }
 }
 
 fn adjustable(weight: u64, tax_category: Int) -> Adjustable {
@@ -10,14 +10,14 @@ test "the rings hold every combination in the bands once, by size" {
   levers = [lever(2, 3, 1.0), lever(0, 1, 10.0), lever(4, 4, 100.0)]
   var ring: List<Combination> = [Combination { nudges: [], estimate: 0.0 }], seen = Set<List<Int>>()
   for size in 1..=9 {
-    ring = one_step_larger(ring, levers, 1_000)
+    ring = one_notch_larger(ring, levers, 1_000)
     for combination in ring {
-      var steps = List.filled(3, 0)
-      for each in combination.nudges { steps[each.lever] += each.steps }
-      expect -2 <= steps[0] <= 3 and 0 <= steps[1] <= 1 and -4 <= steps[2] <= 4
-      expect steps.sum(each => each.abs()) == size and not seen.has(steps)
-      expect combination.estimate == F64(steps[0] + 10 * steps[1] + 100 * steps[2])
-      seen.add(steps)
+      var notches = List.filled(3, 0)
+      for each in combination.nudges { notches[each.lever] += each.notches }
+      expect -2 <= notches[0] <= 3 and 0 <= notches[1] <= 1 and -4 <= notches[2] <= 4
+      expect notches.sum(each => each.abs()) == size and not seen.has(notches)
+      expect combination.estimate == F64(notches[0] + 10 * notches[1] + 100 * notches[2])
+      seen.add(notches)
     }
   }
 
@@ -26,7 +26,7 @@ test "the rings hold every combination in the bands once, by size" {
 
 test "a ring stops at its limit" {
   ring = [Combination { nudges: [], estimate: 0.0 }]
-  expect one_step_larger(ring, List.filled(3, lever(5, 5, 1.0)), 4).size == 4
+  expect one_notch_larger(ring, List.filled(3, lever(5, 5, 1.0)), 4).size == 4
 }
 
 test "a line of another kind isn't crowded out by many alike ones" {
@@ -34,4 +34,11 @@ test "a line of another kind isn't crowded out by many alike ones" {
   lines.push(adjustable(3, tax_category: 0))
   lines.push(adjustable(2, tax_category: 1))
   expect choose_lines(lines).first_items(4) == [0, 101, 100, 1]
+}
+
+test "a notch moves an amount by up to a cent, and is no more than the line's first step" {
+  fine = Adjustable { ..adjustable(1, tax_category: 0), fineness: 10_000 }
+  weights: List<Weight> = [1, 1_000_000, 3_000_000, 850_500_000, 1_000_000_000_000]
+  expect weights.map(weight => Int(notch_of(Adjustable { ..fine, weight })))
+    == [10_000, 10_000, 3_333, 11, 1]
 }

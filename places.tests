@@ -121,6 +121,8 @@ test "a total that no price reaches gets the nearest ones at plain prices" {
     below: at_price(item, 86.21, 100.00),
     above: at_price(item, 86.22, 100.02),
   })
+
+  expect most_places(0) == 6 and Engine.total.calls.size < 1_000
 }
 
 test "a limit is closed in on in the finest steps"
