@@ -4,7 +4,8 @@
 import random
 import ./backsolve { Context, Engine, Options, solve }
 import ./engines { FakeEngine, Rules, exempt, fees, from_cents, in_cents, line, total_by }
-import ./invoice { LineItem, Money, Quantity }
+import ./invoice { Decimal6, LineItem, Money, Quantity }
+import ./places { places_used }
 
 with Engine = FakeEngine { rules: :by_line }
 
@@ -215,8 +216,10 @@ test "a threshold that's near the total doesn't hide a combination of cents" (se
   expect outcome is :exact(found) and not is_withheld_from(found.lines)
 }
 
-// Returns the totals of each two drafts that the engine saw, if they differ by a cent on one line
-// and it priced the first.
+fn finest_step(item: LineItem) -> Int { Int(10).pow(6 - max(item.max_places, 2)) }
+
+// Returns the totals of each two drafts that the engine saw, if they differ by one line's finest
+// step and it priced the first.
 fn neighboring_totals(rules: Rules) -> List<(Money, Money)> {
   seen = Set.of(Engine.total.calls.map(call => call.args.lines.map(each => each.price.units)))
   var pairs = List<(Money, Money)>()
@@ -225,7 +228,7 @@ fn neighboring_totals(rules: Rules) -> List<(Money, Money)> {
     for i in 0..call.args.lines.size {
       for change in [-1, 1] {
         var other = copy call.args.lines
-        other[i].price += from_cents(change)
+        other[i].price += Decimal6.units(change * finest_step(other[i]))
         if seen.has(other.map(each => each.price.units)) {
           pairs.push((total, total_of(rules, other)))
         }
@@ -278,6 +281,11 @@ test "the search closes in on a limit that the target is beyond" (rules: Rules, 
   set_time_limit(120s)
   var rng = random.new(seed)
   (lines, target) = invoice_and_target(edit rng, rules)
+  expect_closing_in(edit rng, rules, lines, target)
+}
+
+// Puts a limit somewhere between the original total and the target.
+fn expect_closing_in(edit rng: random.Rng, rules: Rules, lines: [LineItem], target: Money) {
   original = total_of(rules, lines)
   limit = original + Money.units((target - original).units * (1 + rng.below(99)) / 100)
   if limit == original { return }  // No price moves the total.
@@ -287,6 +295,86 @@ test "the search closes in on a limit that the target is beyond" (rules: Rules, 
     expect neighboring_totals(rules).any(((_, other)) => {
       if target < limit { other < limit } else { other > limit }
     })
+  }
+}
+
+// As `invoice_and_target`, but each line allows 2 to 6 places, and the target's prices use them.
+fn fine_invoice_and_target(
+  edit rng: random.Rng,
+  rules: Rules,
+  quantities: [Quantity],
+) -> (List<LineItem>, Money) {
+  size = 1 + rng.below(6)
+  plain = mixed_invoice(edit rng, size, quantities)
+  lines = plain.map(each => LineItem { ..each, max_places: 2 + rng.below(5) })
+  factor = 700_000 + rng.below(600_000)
+  planted = lines.map(each => {
+    steps = each.price.units / finest_step(each) * factor / 1_000_000 + rng.below(5) - 2
+    price = Decimal6.units(steps * finest_step(each))
+    if each.is_locked { each } else { LineItem { ..each, price } }
+  })
+
+  (lines, total_of(rules, planted))
+}
+
+// The seed is fixed, since the search is bounded and does miss a few.
+test "totals that finer prices reach are seldom missed" {
+  set_time_limit(120s)
+  rules = each(Rules.all)
+  var rng = random.new(1)
+  for round in 0..300 {
+    (lines, target) = fine_invoice_and_target(edit rng, rules, [few_units, many_units][round % 2])
+    expect totals_found(rules, lines, target) == (some(target), some(target))
+  }
+}
+
+test "a target that's within a limit, or on it, is reached or narrowed to the finest step" (
+  rules: Rules,
+  seed: u64,
+) {
+  set_time_limit(120s)
+  var rng = random.new(seed)
+  (lines, planted) = fine_invoice_and_target(edit rng, rules, many_units)
+  original = total_of(rules, lines)
+  way = (planted - original).units.sign()
+  target = planted - Money.units(way * rng.below(2))
+  limit = planted + Money.units(way * [0, 1, 100, 30_000][rng.below(4)])
+  with Engine = limited_to(limit, original, rules) {
+    outcome = solve(Context(0), lines, target, Options {}).outcome
+    expect outcome is :exact(_)
+      or neighboring_totals(rules).any(((a, b)) => min(a, b) < target < max(a, b))
+  }
+}
+
+test "the search closes in on a limit in the finest steps" (rules: Rules, seed: u64) {
+  set_time_limit(120s)
+  var rng = random.new(seed)
+  (lines, target) = fine_invoice_and_target(edit rng, rules, many_units)
+  expect_closing_in(edit rng, rules, lines, target)
+}
+
+// Halves its way to the lowest price of so many places whose total is at least the target.
+fn can_reach(item: LineItem, places: Int, target: Money) -> Bool {
+  step = Int(10).pow(6 - places)
+  var low = 0, high = 10 * item.price.units / step
+  while high - low > 1 {
+    middle = (low + high) / 2
+    total = total_of(:by_line, [LineItem { ..item, price: Decimal6.units(middle * step) }])
+    if total < target { low = middle } else { high = middle }
+  }
+
+  total_of(:by_line, [LineItem { ..item, price: Decimal6.units(high * step) }]) == target
+}
+
+test "a single line is exact if any price is, and has the fewest places that will do" (seed: u64) {
+  var rng = random.new(seed)
+  tenths = if rng.below(2) == 0 { 20 + 10 * rng.below(49) } else { 1 + rng.below(200_000) }
+  item = line(Quantity.units(tenths * 100_000), from_cents(1_000 + rng.below(9_000)), max_places: 6)
+  target = Money.units(total_of(:by_line, [item]).units * (50 + rng.below(100)) / 100)
+  fewest = [2, 3, 4, 5, 6].filter(places => can_reach(item, places, target)).min()
+  match solve(Context(0), [item], target, Options {}).outcome {
+    :exact(found) => expect fewest == Int(places_used(found.lines[0].price.units))
+    :nearest(_) => expect fewest is none
   }
 }
 

@@ -185,11 +185,14 @@ static void test_largest_invoice(void) {
 }
 
 // The most lines, scaled from the lowest price to the highest, stretch the arithmetic furthest.
-static void test_furthest_scaling(void) {
+static void test_furthest_scaling(int64_t lowest_price, int64_t max_places) {
   backsolve_LineItem *many = calloc(backsolve_max_lines, sizeof *many);
   EXPECT(many);
   for (int64_t i = 0; i < backsolve_max_lines; i++) {
-    many[i] = (backsolve_LineItem){.quantity = UNIT, .price = CENT, .tax_category = MX_EXEMPT};
+    many[i] = (backsolve_LineItem){.quantity = UNIT,
+                                   .price = lowest_price,
+                                   .tax_category = MX_EXEMPT,
+                                   .max_places = max_places};
   }
 
   backsolve_Answer answer =
@@ -209,6 +212,7 @@ int main(void) {
   test_places_out_of_range();
   test_threads_keep_their_own_contexts();
   test_largest_invoice();
-  test_furthest_scaling();
+  test_furthest_scaling(CENT, 2);
+  test_furthest_scaling(1, 6);
   return 0;
 }
