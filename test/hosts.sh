@@ -28,7 +28,9 @@ expect_demo() {
 demo=dist/demo
 expect_demo 1287370 0 "Exact: 12873.70"
 expect_demo 10000 1 "Nearest above: 290.24"
-expect_demo 12.50 2 "usage: demo TOTAL_IN_CENTS"
+expect_demo 12.50 2 "usage: demo [fuel] TOTAL_IN_CENTS"
+[ "$($demo fuel 2300000)" = "Exact: 23000.00
+  Diesel     850.5 x 23.31286  (was 24.37)" ]
 
 demo=dist/declined_demo
 compile hosts/c/demo.c test/declining.c -o $demo

@@ -3,28 +3,54 @@
 #include <errno.h>
 #include <stdio.h>
 #include <stdlib.h>
+#include <string.h>
 
 #include "backsolve.h"
 #include "mexico.h"
 
 #define CENT INT64_C(10000)
 
-enum { UNIT = 1000000, LINE_COUNT = 4 };
+enum { UNIT = 1000000 };
 
-static const char *const names[LINE_COUNT] = {"Licenses", "Consulting", "Manuals", "Shipping"};
-static const backsolve_LineItem lines[LINE_COUNT] = {
-    {.quantity = 12 * UNIT, .price = 45000 * CENT, .tax_category = MX_GOODS},
-    {.quantity = 7 * UNIT + UNIT / 2, .price = 80000 * CENT, .tax_category = MX_FEES},
-    {.quantity = 3 * UNIT, .price = 19990 * CENT, .tax_category = MX_EXEMPT},
-    {.quantity = UNIT, .price = 25000 * CENT, .tax_category = MX_GOODS, .is_locked = true},
+typedef struct {
+  size_t size;
+  const char *names[4];
+  backsolve_LineItem lines[4];
+} Sample;
+
+// These lines leave max_places unset, so their prices stay in whole cents.
+static const Sample software = {
+    4,
+    {"Licenses", "Consulting", "Manuals", "Shipping"},
+    {
+        {.quantity = 12 * UNIT, .price = 45000 * CENT, .tax_category = MX_GOODS},
+        {.quantity = 7 * UNIT + UNIT / 2, .price = 80000 * CENT, .tax_category = MX_FEES},
+        {.quantity = 3 * UNIT, .price = 19990 * CENT, .tax_category = MX_EXEMPT},
+        {.quantity = UNIT, .price = 25000 * CENT, .tax_category = MX_GOODS, .is_locked = true},
+    },
 };
 
-static void print_invoice(const char *title, const backsolve_Invoice *invoice) {
+// A cent a liter moves this total by nearly ten pesos, so most targets need a finer price.
+static const Sample fuel = {
+    1,
+    {"Diesel"},
+    {{.quantity = 850500000, .price = 2437 * CENT, .tax_category = MX_GOODS, .max_places = 6}},
+};
+
+// The places that a price uses, and at least two.
+static int places_of(int64_t price) {
+  int places = 6;
+  for (; places > 2 && price % 10 == 0; price /= 10) places--;
+  return places;
+}
+
+static void print_invoice(const char *title, const Sample *sample,
+                          const backsolve_Invoice *invoice) {
   printf("%s: %.2f\n", title, invoice->total / 100.0);
   for (size_t i = 0; i < invoice->lines.size; i++) {
-    const backsolve_LineItem *line = &invoice->lines.data[i];
-    printf("  %-10s %4g x %7.2f  (was %.2f)\n", names[i], (double)line->quantity / UNIT,
-           line->price / 1e6, lines[i].price / 1e6);
+    const backsolve_LineItem *line = &invoice->lines.data[i], *was = &sample->lines[i];
+    printf("  %-10s %4g x %7.*f  (was %.*f)\n", sample->names[i], (double)line->quantity / UNIT,
+           places_of(line->price), line->price / 1e6, places_of(was->price), was->price / 1e6);
   }
 }
 
@@ -37,13 +63,15 @@ static bool read_cents(const char *text, int64_t *cents) {
 
 int main(int argc, char **argv) {
   int64_t target;
-  if (argc != 2 || !read_cents(argv[1], &target)) {
-    fputs("usage: demo TOTAL_IN_CENTS\n", stderr);
+  bool is_fuel = argc == 3 && strcmp(argv[1], "fuel") == 0;
+  if ((argc != 2 && !is_fuel) || !read_cents(argv[argc - 1], &target)) {
+    fputs("usage: demo [fuel] TOTAL_IN_CENTS\n", stderr);
     return 2;
   }
 
   MxRegime regime = {.iva_percent = 16, .customer_withholds = true};
-  backsolve_LineItemSlice invoice = {lines, LINE_COUNT};
+  const Sample *sample = is_fuel ? &fuel : &software;
+  backsolve_LineItemSlice invoice = {sample->lines, sample->size};
   backsolve_Options options = backsolve_default_options();
   backsolve_AnswerOrProblem result;
 
@@ -68,11 +96,11 @@ int main(int argc, char **argv) {
   const backsolve_Outcome *outcome = &result.ok.outcome;
   bool is_exact = outcome->kind == backsolve_Outcome_exact;
   if (is_exact) {
-    print_invoice("Exact", &outcome->exact);
+    print_invoice("Exact", sample, &outcome->exact);
   } else {
     const backsolve_Nearest *nearest = &outcome->nearest;
-    if (nearest->below.is_some) print_invoice("Nearest below", &nearest->below.value);
-    if (nearest->above.is_some) print_invoice("Nearest above", &nearest->above.value);
+    if (nearest->below.is_some) print_invoice("Nearest below", sample, &nearest->below.value);
+    if (nearest->above.is_some) print_invoice("Nearest above", sample, &nearest->above.value);
   }
   if (result.ok.is_cut_short) puts("The search ran out of engine calls.");
 
