@@ -19,8 +19,8 @@ pub type Price = Decimal6 where -10_000_000_000 <= it <= 10_000_000_000
 // From C, this is in millionths. It's negative for a return.
 pub type Quantity = Decimal6 where -1_000_000_000 <= it <= 1_000_000_000
 
-// Zero is what C leaves in a field that isn't set.
-pub type PlacesOrZero = Int where it == 0 or 2 <= it <= 6
+// Zero is what C leaves in a field that isn't set. An Int would make each draft a quarter larger.
+pub type PlacesOrZero = i32 where it == 0 or 2 <= it <= 6
 
 pub data LineItem {
   // The price of one unit, in millionths. Only the engine knows whether it includes any tax.
@@ -68,7 +68,8 @@ spec fn LineItem.may_change(self) -> Bool {
 fn LineItem.step_size(self, stage: Stage) -> StepSize {
   claim result == @step_in(stage)
 
-  step_size_of(max(places_used(@price.units), min(stage, @max_places)))
+  allowed = max(Int(@max_places), 2)
+  step_size_of(if stage >= allowed { allowed } else { max(stage, places_used(@price.units)) })
 }
 
 // The same, for claims.
@@ -77,7 +78,7 @@ pub spec fn LineItem.step_in(self, stage: Int) -> Int {
 }
 
 pub fn LineItem.gains_a_place(self, stage: Stage) -> Bool {
-  stage > first_stage and @is_adjustable() and @step_size(stage) < @step_size(stage - 1)
+  stage <= @max_places and places_used(@price.units) < stage and @is_adjustable()
 }
 
 pub spec fn changeable(lines: [LineItem]) -> [LineItem] {

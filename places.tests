@@ -9,7 +9,7 @@ import ./stages { stages_for }
 with Engine = FakeEngine { rules: :by_line }
 
 fn untaxed(quantity: Quantity, price: Price, max_places: Places = 6) -> LineItem {
-  line(quantity, price, exempt, max_places)
+  line(quantity, price, exempt, i32(max_places))
 }
 
 fn answer(lines: [LineItem], target: Money, options: Options = Options {}) -> Answer {

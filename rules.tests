@@ -217,7 +217,7 @@ test "the rules hold for an engine that answers at random" (seed: u64) {
 fn fine_invoice(edit rng: random.Rng) -> List<LineItem> {
   size = 1 + rng.below(5)
   usual_invoice(edit rng, size).map(each => {
-    max_places = 2 + rng.below(5)
+    max_places = i32(2 + rng.below(5))
     fraction = Decimal6.units(if rng.below(4) == 0 { rng.below(10_000) } else { 0 })
     LineItem { ..each, price: cut_to(each.price + fraction, max_places), max_places }
   })

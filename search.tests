@@ -306,7 +306,7 @@ fn fine_invoice_and_target(
 ) -> (List<LineItem>, Money) {
   size = 1 + rng.below(6)
   plain = mixed_invoice(edit rng, size, quantities)
-  lines = plain.map(each => LineItem { ..each, max_places: 2 + rng.below(5) })
+  lines = plain.map(each => LineItem { ..each, max_places: i32(2 + rng.below(5)) })
   factor = 700_000 + rng.below(600_000)
   planted = lines.map(each => {
     steps = each.price.units / finest_step(each) * factor / 1_000_000 + rng.below(5) - 2

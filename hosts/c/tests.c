@@ -133,7 +133,7 @@ static void test_places_out_of_range(void) {
   backsolve_LineItemSlice invoice = {lines, 3};
   expect_exact(&inland, invoice, 813433);
 
-  const int64_t too_few[] = {0, 2, 3}, no_such[] = {-1, 1, 7, 262, INT64_MIN};
+  const int32_t too_few[] = {0, 2, 3}, no_such[] = {-1, 1, 7, 262, INT32_MIN};
   for (size_t i = 0; i < sizeof too_few / sizeof *too_few; i++) {
     lines[2].max_places = too_few[i];
     expect_refusal(invoice, usual, "max_places");
@@ -185,7 +185,7 @@ static void test_largest_invoice(void) {
 }
 
 // The most lines, scaled from the lowest price to the highest, stretch the arithmetic furthest.
-static void test_furthest_scaling(int64_t lowest_price, int64_t max_places) {
+static void test_furthest_scaling(int64_t lowest_price, int32_t max_places) {
   backsolve_LineItem *many = calloc(backsolve_max_lines, sizeof *many);
   EXPECT(many);
   for (int64_t i = 0; i < backsolve_max_lines; i++) {
