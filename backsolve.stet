@@ -5,15 +5,14 @@
 must not panic
 
 import ./effort { tried_enough }
-import ./findings { Findings, Invoice, Outcome }
+import ./findings { Invoice, Outcome, wins_tie }
 import ./invoice {
-  LineItem, Money, adjustable_steps, adjustable_lines, keeps_terms, max_lines, money_moved,
-  step_sizes,
+  LineItem, Money, adjustable_steps, keeps_terms, max_lines, money_moved, step_sizes,
 }
 import ./places { last_stage }
 import ./proportions { Drift, keeps_proportions }
 import ./search { search }
-import ./pricer { Call, Pricer, Request, calls_made, was_priced }
+import ./pricer { Call, Pricer, Request, calls_made, is_no_finer_after_exact, was_priced }
 
 // Whatever the caller's engine needs besides the lines. The library only hands it back.
 pub foreign type Context
@@ -36,7 +35,7 @@ pub data Options {
   // The most times that the engine may be called.
   max_engine_calls: CallLimit = 2_000,
   // How far a price may stray from its proportional share, in hundredths of a percent of that
-  // share. That's beyond two steps in the last place of the original price, or two cents at most.
+  // share. That's on top of two steps in the last place that its line starts with.
   max_drift: Drift = 200,
 }
 
@@ -60,7 +59,8 @@ export fn solve(context: Context, lines: [LineItem], target: Money, options: Opt
   claim terminates
 
   // Every invoice in the answer has the total that the engine returned for those very lines, and
-  // keeps the locked prices, quantities and tax categories, and the other prices' proportions.
+  // keeps the locked prices, quantities and tax categories, and the other prices' proportions. No
+  // price has more places than its line allows.
   claim if succeeds {
     drift = options.max_drift
     match result.outcome {
@@ -106,7 +106,22 @@ export fn solve(context: Context, lines: [LineItem], target: Money, options: Opt
     }
   }
 
-  // It doesn't give up early, unless it runs out of calls.
+  // Of the drafts with a nearest total, the earliest stage wins, and then the least adjustment.
+  claim if succeeds and result.outcome is :nearest(sides) {
+    every call in calls_made() {
+      (if sides.below is some(below) and call.reply == :total(below.total) {
+        wins_tie(lines, below.lines, call.draft)
+      })
+        and (if sides.above is some(above) and call.reply == :total(above.total) {
+          wins_tie(lines, above.lines, call.draft)
+        })
+    }
+  }
+
+  // Once an invoice is exact, the engine sees no draft from a later stage.
+  claim is_no_finer_after_exact(lines, target, calls_made())
+
+  // It doesn't give up early, unless it runs out of calls. That's in each line's finest steps.
   claim if succeeds and not result.is_cut_short {
     tried_enough(
       adjustable_steps(lines, last_stage),

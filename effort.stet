@@ -2,7 +2,7 @@
 //
 // Prices here are in steps, and `sizes` says what a step is worth on each line.
 
-import ./invoice { Steps, Money, adjustable_prices, in_millionths, max_price }
+import ./invoice { Money, Steps, adjustable_prices, in_millionths, max_price }
 import ./pricer { Call }
 import ./trial { Trial }
 
@@ -10,7 +10,8 @@ import ./trial { Trial }
 // the total on one side of it with both the lowest prices and much higher ones. Where declined
 // drafts were in the way, it closed in on those. If there were none, that excuses nothing.
 pub spec fn tried_enough(original: [Int], target: Money, sizes: [Int], calls: [Call]) -> Bool {
-  (any hit: Trial { was_tried(hit, target, sizes, calls) and hit.miss == 0 })
+  opaque
+  (any call in calls { call.reply == :total(target) })
     or found_crossing(target, sizes, calls)
     or any side: Int {
       tried_lowest(side, target, sizes, calls) and tried_high(original, side, target, sizes, calls)

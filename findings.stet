@@ -1,7 +1,7 @@
 // Keeps the best of the invoices that the engine has priced.
 
 import ./invoice { LineItem, Money, adjustment, max_lines, money_moved }
-import ./stages { stage_of }
+import ./stages { earliest_stage, stage_of }
 
 // Some lines, and the total in cents that the engine returned for them.
 pub data Invoice { lines: List<LineItem>, total: Money }
@@ -37,10 +37,21 @@ pub spec fn Findings.covers(self, original: [LineItem], draft: [LineItem], total
   if total == @target {
     @exact is some(best) and money_moved(original, best.lines) <= money_moved(original, draft)
   } else if total < @target {
-    @below is some(best) and total <= best.total
+    @below is some(best)
+      and (total < best.total or (total == best.total and wins_tie(original, best.lines, draft)))
   } else {
-    @above is some(best) and total >= best.total
+    @above is some(best)
+      and (total > best.total or (total == best.total and wins_tie(original, best.lines, draft)))
   }
+}
+
+// Of two drafts with the same nearest total, `kept` is from an earlier stage, or else from the same
+// one and with no more adjustment.
+pub spec fn wins_tie(original: [LineItem], kept: [LineItem], other: [LineItem]) -> Bool {
+  kept_stage = earliest_stage(original, kept)
+  other_stage = earliest_stage(original, other)
+  kept_stage < other_stage
+    or (kept_stage == other_stage and money_moved(original, kept) <= money_moved(original, other))
 }
 
 pub fn Findings.record(edit self, original: [LineItem], take priced: Invoice) {

@@ -1,7 +1,10 @@
 // An invoice's lines, and the one way in which the library changes them.
 
+part proofs/invoice
+
 import ./places {
-  Places, Stage, StepSize, first_stage, last_place_value, place_value, places_used, step_size_of,
+  Stage, StepSize, first_stage, is_place_value, last_place_value, place_value, places_used,
+  step_size_of, steps_keep_places,
 }
 
 // This limit, and those on a price and a quantity, keep the library's own arithmetic exact.
@@ -74,10 +77,15 @@ fn LineItem.step_size(self, stage: Stage) -> StepSize {
 
 // The same, for claims.
 pub spec fn LineItem.step_in(self, stage: Int) -> Int {
+  claim is_place_value(result)
+  claim @price.units.abs() / result * result == @price.units.abs()
+
   min(last_place_value(@price.units), max(place_value(stage), place_value(@max_places)))
 }
 
 pub fn LineItem.gains_a_place(self, stage: Stage) -> Bool {
+  claim result == (@may_change() and @step_in(stage) != @step_in(stage - 1))
+
   stage <= @max_places and places_used(@price.units) < stage and @is_adjustable()
 }
 
@@ -105,14 +113,6 @@ pub spec fn in_millionths(prices: [Int], sizes: [Int]) -> [Int] {
   range_list(0, min(prices.size, sizes.size)).map(i => prices[i] * sizes[i])
 }
 
-pub proof fn changeable_by_last(lines: [LineItem]) {
-  require lines.size > 0
-
-  spec last = lines[lines.size - 1]
-  claim changeable(lines)
-    == changeable(lines[..lines.size - 1]) + if last.may_change() { [last] } else { [] }
-}
-
 pub fn adjustable_lines(lines: [LineItem], stage: Stage) -> List<Adjustable> {
   claim describes(result, lines, stage)
 
@@ -132,6 +132,8 @@ pub spec fn describes(adjustable: [Adjustable], lines: [LineItem], stage: Int) -
   adjustable.size == changeable(lines).size and every i, line in changeable(lines) {
     adjustable[i].step_size == line.step_in(stage)
       and adjustable[i].steps == line.price.units.abs() / line.step_in(stage)
+      and adjustable[i].steps * adjustable[i].step_size == line.price.units.abs()
+      and is_place_value(adjustable[i].step_size)
       and adjustable[i].fineness * line.step_in(stage) == last_place_value(line.price.units)
   }
 }
@@ -142,6 +144,7 @@ pub fn reprice(lines: [LineItem], stage: Stage, prices: [Steps]) -> List<LineIte
   proved require prices.size == changeable(lines).size
   proved require every price in wanted { price <= max_price }
   claim result.size == lines.size and keeps_terms(lines, result)
+  claim every i, line in result { fits_stage(lines[i], line, stage) }
   claim adjustable_prices(result) == wanted
   claim if prices == adjustable_steps(lines, stage) { result == lines }
 
@@ -149,11 +152,20 @@ pub fn reprice(lines: [LineItem], stage: Stage, prices: [Steps]) -> List<LineIte
   draft.reserve(lines.size)
   for at, line in lines {
     invariant used == changeable(lines[..at]).size <= prices.size
+    invariant draft.size == at and every i, now in draft {
+      keeps_line_terms(lines[i], now) and fits_stage(lines[i], now, stage)
+    }
+
     invariant adjustable_prices(draft) == wanted[..used]
     invariant if prices == adjustable_steps(lines, stage) { draft == lines[..at] }
 
     if line.is_adjustable() {
-      draft.push(line.with_price(prices[used], stage))
+      proof changeable_at(lines, at)
+      prove wanted[used] == prices[used] * line.step_in(stage)
+      repriced = line.with_price(prices[used], stage)
+      prove if prices == adjustable_steps(lines, stage) { repriced == line }
+      proof prices_with_one_more(draft, repriced)
+      draft.push(repriced)
       used += 1
     } else {
       draft.push(line)
@@ -164,26 +176,38 @@ pub fn reprice(lines: [LineItem], stage: Stage, prices: [Steps]) -> List<LineIte
 }
 
 fn LineItem.with_price(self, steps: Steps, stage: Stage) -> LineItem {
-  proved require steps * @step_in(stage) <= max_price
+  proved require @may_change() and steps * @step_in(stage) <= max_price
+  claim result.price.units.abs() == steps * @step_in(stage)
+  claim result.may_change() and keeps_line_terms(self, result) and fits_stage(self, result, stage)
+  claim if steps == @price.units.abs() / @step_in(stage) { result == self }
 
+  proof steps_keep_places(steps, @step_in(stage))
   size = steps * @step_size(stage)
   LineItem { ..self, price: Decimal6.units(if @price < 0 { -size } else { size }) }
 }
 
+// The price has no more places than the stage works at, or else than the line started with.
+pub spec fn fits_stage(was: LineItem, now: LineItem, stage: Int) -> Bool {
+  last_place_value(now.price.units) >= min(place_value(stage), last_place_value(was.price.units))
+}
+
 // The draft has the same lines in the same order. Only the prices of unlocked lines that have some
-// units differ, and not in sign.
+// units differ, and not in sign. No price has more places than its line allows.
 pub spec fn keeps_terms(original: [LineItem], draft: [LineItem]) -> Bool {
   opaque
-  draft.size == original.size and every i in 0..original.size {
-    draft[i].quantity == original[i].quantity
-      and draft[i].tax_category == original[i].tax_category
-      and draft[i].max_places == original[i].max_places
-      and draft[i].is_locked == original[i].is_locked
-      and (not original[i].is_locked or draft[i].price == original[i].price)
-      and (original[i].quantity != 0 or draft[i].price == original[i].price)
-      and (draft[i].price > 0) == (original[i].price > 0)
-      and (draft[i].price < 0) == (original[i].price < 0)
-  }
+  draft.size == original.size and every i, was in original { keeps_line_terms(was, draft[i]) }
+}
+
+spec fn keeps_line_terms(was: LineItem, now: LineItem) -> Bool {
+  now.quantity == was.quantity
+    and now.tax_category == was.tax_category
+    and now.max_places == was.max_places
+    and now.is_locked == was.is_locked
+    and (not was.is_locked or now.price == was.price)
+    and (was.quantity != 0 or now.price == was.price)
+    and (now.price > 0) == (was.price > 0)
+    and (now.price < 0) == (was.price < 0)
+    and last_place_value(now.price.units) >= place_value(was.max_places)
 }
 
 // Returns how much money the draft moves before tax, in millionths of a millionth. A rise on one
@@ -196,8 +220,10 @@ pub fn adjustment(original: [LineItem], draft: [LineItem]) -> i128 {
   for i, line in original {
     // No line adds more than the largest change of price times the largest quantity.
     invariant 0 <= sum <= i * 2 * max_price * 1_000_000_000_000_000
+    invariant sum == range_list(0, i).sum(done => moved_on_line(original[done], draft[done]))
 
     change = draft[i].price.units - line.price.units
+    prove change.abs() * line.quantity.units.abs() == moved_on_line(line, draft[i])
     sum += i128(change.abs()) * line.quantity.units.abs()
   }
 
@@ -207,8 +233,10 @@ pub fn adjustment(original: [LineItem], draft: [LineItem]) -> i128 {
 // The same measure in the words of NOTES.md, for claims.
 pub spec fn money_moved(original: [LineItem], draft: [LineItem]) -> Int {
   opaque
-  range_list(0, min(original.size, draft.size)).sum(i => {
-    moved = (draft[i].price.units - original[i].price.units) * original[i].quantity.units
-    max(moved, -moved)
-  })
+  range_list(0, min(original.size, draft.size)).sum(i => moved_on_line(original[i], draft[i]))
+}
+
+spec fn moved_on_line(was: LineItem, now: LineItem) -> Int {
+  moved = (now.price.units - was.price.units) * was.quantity.units
+  max(moved, -moved)
 }

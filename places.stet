@@ -21,6 +21,8 @@ pub table step_size_of(places: Places) -> StepSize {
 
 // Trailing zeros aren't used places, but every price has two.
 pub fn places_used(price: Int) -> Places {
+  claim place_value(result) == last_place_value(price)
+
   if price % 10_000 == 0 { return 2 }
   if price % 1_000 == 0 { return 3 }
   if price % 100 == 0 { return 4 }
@@ -39,8 +41,19 @@ pub spec fn place_value(place: Int) -> Int {
 }
 
 pub spec fn last_place_value(price: Int) -> Int {
+  opaque
+
+  claim is_place_value(result)
+
   if price % 10 != 0 { return 1 }
   if price % 100 != 0 { return 10 }
   if price % 1_000 != 0 { return 100 }
   if price % 10_000 != 0 { 1_000 } else { 10_000 }
+}
+
+pub spec fn is_place_value(size: Int) -> Bool { size is 1 | 10 | 100 | 1_000 | 10_000 }
+
+pub proof fn steps_keep_places(steps: Int, size: Int) {
+  require is_place_value(size)
+  claim last_place_value(steps * size) >= size and last_place_value(-(steps * size)) >= size
 }

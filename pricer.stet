@@ -5,12 +5,12 @@ import ./backsolve { CallLimit, Context, Engine, Reply }
 import ./effort { found_crossing, tried_enough, was_declined, was_tried }
 import ./findings { Findings, Invoice }
 import ./invoice {
-  Steps, LineItem, Money, adjustable_steps, changeable, in_millionths, keeps_terms, max_lines,
+  LineItem, Money, Steps, adjustable_steps, changeable, in_millionths, keeps_terms, max_lines,
   max_price, reprice, step_sizes,
 }
 import ./places { Stage, first_stage }
 import ./proportions { Drift, in_proportion, keeps_proportions, lines_follow_prices }
-import ./stages { fits_stage, stage_of }
+import ./stages { earliest_stage, stage_of }
 import ./trial { Band, Miss, Trial, fits }
 
 // Why a search ends early, or with `stage_over`, just one stage of it.
@@ -71,6 +71,8 @@ pub type Pricer {
   claim @call_count == @history.size <= @request.max_calls
   claim @declined_count == @history.count(call => call.reply is :declined)
   claim if @stop == :out_of_calls { @call_count == @request.max_calls }
+  claim if @reserved_calls > 0 { @call_count > 0 }
+  claim if @stop == :stage_over { @reserved_calls > 0 or @findings.exact is not none }
   claim every call in @history { keeps_terms(@request.lines, call.draft) }
   claim every call in @history {
     keeps_proportions(@request.lines, call.draft, @request.drift)
@@ -95,6 +97,24 @@ pub type Pricer {
     if call.reply is :total(total) { @findings.covers(@request.lines, call.draft, total) }
   }
 
+  // An exact draft from an earlier stage than this one has stopped the search.
+  claim is_no_finer_after_exact(@request.lines, @findings.target, @history)
+  claim every call in @history {
+    if call.reply == :total(@findings.target) and @stop is none {
+      earliest_stage(@request.lines, call.draft) >= @request.stage
+    }
+  }
+
+pub spec fn is_no_finer_after_exact(original: [LineItem], target: Money, calls: [Call]) -> Bool {
+  every i, call in calls {
+    if call.reply == :total(target) {
+      every later in i..calls.size {
+        earliest_stage(original, calls[later].draft) <= earliest_stage(original, call.draft)
+      }
+    }
+  }
+}
+
 pub spec fn was_priced(invoice: Invoice, history: [Call]) -> Bool {
   any call in history {
     call.draft == invoice.lines and call.reply == :total(invoice.total)
@@ -105,13 +125,21 @@ pub fn Pricer.new(request: Request, target: Money) -> Pricer {
   Pricer { request, findings: Findings(target) }
 }
 
-// The pricer is `before` with the engine's calls since then added, and only it can stop a search.
-// Each part of the search claims this, which lets it be proved by itself.
-pub spec fn Pricer.follows(self, before: Pricer, has_stopped: Bool) -> Bool {
-  identical(@request, before.request)
+// The pricer is `before` with the engine's calls since then added, and maybe at another stage.
+pub spec fn Pricer.continues(self, before: Pricer) -> Bool {
+  identical(@request, Request { ..before.request, stage: @request.stage })
     and @findings.target == before.findings.target
     and identical(@history, before.history + calls_made())
     and (before.history.is_empty() or identical(@history.first(), before.history.first()))
+}
+
+// It's also at the same stage, and only it can stop a search. Each part of a stage claims this,
+// which lets it be proved by itself.
+pub spec fn Pricer.follows(self, before: Pricer, has_stopped: Bool) -> Bool {
+  @continues(before)
+    and identical(@request, before.request)
+    and @reserved_calls == before.reserved_calls
+    and (if before.findings.exact is not none { @findings.exact is not none })
     and (if has_stopped { @stop is not none })
     and every trial: Trial {
       if before.has_tried(trial) { @has_tried(trial) }
@@ -120,6 +148,17 @@ pub spec fn Pricer.follows(self, before: Pricer, has_stopped: Bool) -> Bool {
       if before.has_declined(prices) { @has_declined(prices) }
     }
 }
+
+// The first draft was the original lines, and their total was `miss` from the target.
+pub spec fn Pricer.began_with(self, miss: Miss) -> Bool {
+  @history.first() is some(call)
+    and call.draft == @request.lines
+    and call.reply is :total(total)
+    and total.units - @findings.target.units == miss
+}
+
+// The search has neither failed nor run out of calls.
+pub spec fn Pricer.is_unbroken(self) -> Bool { @stop is none or @stop == :stage_over }
 
 pub spec fn Pricer.has_tried(self, trial: Trial) -> Bool {
   was_tried(trial, @findings.target, @request.sizes(), @history)
@@ -147,6 +186,8 @@ pub fn Pricer.begin_stage(edit self, stage: Stage) {
 
 // Leaves this stage an equal share of the remaining calls, and keeps the rest for the later ones.
 pub fn Pricer.share_calls(edit self, later_stages: Size) {
+  proved require @reserved_calls == 0 and @call_count > 0
+
   left = @request.max_calls - @call_count
   @reserved_calls = left - left / (later_stages + 1)
 }
@@ -161,7 +202,10 @@ pub fn Pricer.miss_of(edit self, prices: [Steps]) -> Miss? fails Stop {
   claim if succeeds and result is none { @has_declined(prices) }
   claim if old @call_count == 0 {
     (if prices == @request.original() { @history.first()?.draft == @request.lines })
-      and (if succeeds and result is none { @stop is not none })
+      and (if succeeds and result is none { @stop == :original_declined })
+      and (if succeeds and result is some(miss) and prices == @request.original() {
+        @began_with(miss)
+      })
   }
 
   claim before Engine.total(_, draft) { keeps_terms(old @request.lines, draft) }

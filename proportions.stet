@@ -3,8 +3,8 @@
 part proofs/proportions
 
 import ./invoice {
-  Adjustable, LineItem, Steps, adjustable_prices, changeable, describes, in_millionths, keeps_terms,
-  adjustable_steps, step_sizes,
+  Adjustable, LineItem, Steps, adjustable_prices, adjustable_steps, changeable, describes,
+  in_millionths, keeps_terms, step_sizes,
 }
 import ./places { last_place_value }
 

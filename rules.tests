@@ -1,7 +1,7 @@
 // Holds each answer against the rules in NOTES.md, using the engine's own record of its calls.
 
 import random
-import ./backsolve { Answer, CallLimit, Context, Engine, Options, Reply, solve }
+import ./backsolve { CallLimit, Context, Engine, Options, Reply, solve }
 import ./engines { AnyLine, FakeEngine, Rules, cut_to, from_cents, in_cents, line, total_by }
 import ./findings { Invoice }
 import ./invoice { Decimal6, LineItem, Money, Price, Quantity }

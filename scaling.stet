@@ -24,7 +24,7 @@ type Path {
 } where 1 <= base.size <= max_lines and bands.size == base.size and lead <= highest
   claim @base.has(@lead)
   claim if is_unbounded(@bands) {
-    every steps in @base { steps <= @lead }
+    (every steps in @base { steps <= @lead }) and is_highest(@highest, @base, @bands)
   }
 
 type Millionths = Int where 1 <= it <= max_price
@@ -39,6 +39,15 @@ type Point { position: Position, trial: Trial }
 // Returns the path of the lines that can move, and its lead's band. Returns none if no line can.
 fn path_through(base: [Steps], bands: [Band]) -> (Path, Band)? {
   proved require base.size <= max_lines and fits(base, bands)
+  claim if result is none and is_unbounded(bands) { bands.is_empty() }
+  claim if result is some((path, band)) {
+    identical(path.base, base)
+      and identical(path.bands, bands)
+      and band.low <= path.lead <= band.high
+      and (if is_unbounded(bands) {
+        band.low == 1 and path.lead * max_price <= band.high * path.highest
+      })
+  }
 
   movable = List.filled_by(bands.size, i => i).filter(i => bands[i].low < bands[i].high)
   lead = try movable.max_by(i => base[i])
@@ -52,11 +61,18 @@ fn Path.origin(self) -> Position { @position_of(@lead) }
 
 // Returns how many steps the lead takes while the highest price rises by `rise`, rounded up.
 fn Path.steps_for(self, rise: Millionths) -> Steps {
+  claim never panics
+  claim (result - 1) * @highest < @lead * rise <= result * @highest
+
   Int((i128(@lead) * rise + @highest - 1) / @highest)
 }
 
 // The lead's price when the highest one reaches the limit.
-fn Path.most_steps(self) -> Steps { @steps_for(max_price) }
+fn Path.most_steps(self) -> Steps {
+  claim result >= @lead
+
+  @steps_for(max_price)
+}
 
 fn Path.prices_at(self, position: Position) -> List<Steps> {
   proved require @reaches(position)
@@ -173,7 +189,7 @@ pub fn scale(take start: Trial, bands: [Band], edit pricer: Pricer) -> Trial {
     is_scaling(start.prices, bands, result.prices) and pricer.has_tried(result)
   }
 
-  claim if succeeds and is_unbounded(bands) { pricer.has_tried_enough(start.prices) }
+  claim if succeeds and are_widest(bands, pricer) { pricer.has_tried_enough(start.prices) }
 
   proof originals_are_scaled(start.prices)
   if start.miss == 0 { return start }
@@ -190,7 +206,7 @@ pub fn scale(take start: Trial, bands: [Band], edit pricer: Pricer) -> Trial {
   proof origin_is_base(path)
   ends = if start.miss < 0 { [top, bottom] } else { [bottom, top] }
   for done, end in ends {
-    invariant if is_unbounded(bands) {
+    invariant if are_widest(bands, pricer) {
       pricer.has_found_crossing()
         or every i in 0..done { path.stayed_short(ends[i], start.miss.sign(), pricer) }
     }
@@ -220,13 +236,13 @@ pub fn outermost_crossings(
   bands: [Band],
   edit pricer: Pricer,
 ) -> List<Trial> {
-  proved require is_unbounded(bands) and original.prices.size == bands.size
+  proved require is_unbounded(bands) and fits(original.prices, bands)
   proved require allows_scaling(pricer.request, original.prices, bands)
     and pricer.has_tried(original)
   claim pricer.follows(old pricer, has_stopped: fails)
   claim if succeeds {
     every found in result {
-      is_scaled(original.prices, found.prices) and pricer.has_tried(found)
+      is_scaling(original.prices, bands, found.prices) and pricer.has_tried(found)
     }
   }
 
@@ -267,7 +283,7 @@ fn find_crossing(path: Path, start: Point, end: Position, edit pricer: Pricer) -
     path.may_give(found.prices) and pricer.has_tried(found)
   }
 
-  claim if succeeds and is_unbounded(path.bands) and start.position == path.origin() {
+  claim if succeeds and are_widest(path.bands, pricer) and start.position == path.origin() {
     if result is not :crossing(_) {
       path.stayed_short(end, start.trial.miss.sign(), pricer)
     } else {
@@ -296,7 +312,7 @@ fn find_crossing(path: Path, start: Point, end: Position, edit pricer: Pricer) -
     }
 
     if far.position == near.position and stride >= long_way {
-      proof if is_unbounded(path.bands) { limit_is_as_far(path, near, position, pricer) }
+      proof if are_widest(path.bands, pricer) { limit_is_as_far(path, near, position, pricer) }
       return :limit(near.trial)
     }
 
@@ -331,6 +347,7 @@ fn next_stride(stride: Stride, miss_before: Miss, miss_after: Miss) -> Stride {
   // This is the miss times the stride over twice the gain, in parts that fit in 128 bits.
   miss = miss_after.abs()
   if miss >= 8 * gain { return longest }
+  proof parts_of_stride_fit(miss, gain, stride)
   left = miss * (stride / gain) + miss * (stride % gain) / gain
   (left / 2).clamp(1, longest)
 }

@@ -2,54 +2,89 @@
 
 part proofs/search
 
-import ./invoice { Adjustable, LineItem, Steps, Weight, adjustable_lines, describes }
+import ./effort { tried_enough }
+import ./invoice {
+  Adjustable, LineItem, Steps, Weight, adjustable_lines, adjustable_steps, describes, max_price,
+  step_sizes,
+}
 import ./nudging { nudge }
 import ./places { first_stage, last_stage }
 import ./pricer { Pricer, Request, Stop }
 import ./proportions {
   Drift, is_scaled, is_small_change, originals_are_scaled, small_changes_keep_proportions,
 }
-import ./scaling { allows_scaling, is_scaling, is_unbounded, outermost_crossings, scale }
-import ./stages { stages_for }
+import ./scaling { allows_scaling, is_scaling, is_unbounded, outermost_crossings, scale, sizes_of }
+import ./stages { have_same_steps, stages_for }
 import ./trial { Band, Miss, Trial, fits, widest_band }
 
 // Searches in ever finer steps, until an invoice is exact.
 pub fn search(lines: [LineItem], edit pricer: Pricer) {
   proved require lines == pricer.request.lines
   proved require pricer.call_count == 0 and pricer.request.stage == first_stage
-  claim pricer.follows(old pricer, has_stopped: fails) and pricer.call_count > 0
-  claim pricer.history.first()?.draft == lines
-  claim if succeeds { pricer.has_tried_enough(pricer.request.original()) }
+  proved require pricer.stop is none
+  claim pricer.continues(old pricer) and pricer.history.first()?.draft == lines
+  claim if pricer.is_unbroken() { tried_enough_at(last_stage, pricer) }
 
-  prices = adjustable_lines(lines, first_stage).map(line => line.steps)
+  adjustable = adjustable_lines(lines, first_stage)
+  prices = adjustable.map(line => line.steps)
+  proof original_is_allowed(pricer.request, adjustable, prices)
   miss = pricer.miss_of(prices) else fail Stop.original_declined
   stages = stages_for(lines)
   for done, stage in stages {
-    if pricer.findings.exact is not none { return }
+    invariant pricer.continues(old pricer) and pricer.began_with(miss)
+    invariant if done == stages.size and pricer.is_unbroken() {
+      tried_enough_at(stages[done - 1], pricer)
+    }
 
+    if pricer.findings.exact is not none { return }
     pricer.begin_stage(stage)
-    search_stage(
-      adjustable_lines(lines, stage),
-      miss,
-      stages.size - done - 1,
-      edit pricer,
-    ) catch :stage_over {}
+    if pricer.stop is some(stop) { fail stop }
+    search_stage(adjustable_lines(lines, stage), miss, stages.size - done - 1, edit pricer)
   }
+
+  proof same_steps_need_same_effort(stages[stages.size - 1], last_stage, pricer)
 }
 
 // Each stage starts again from the original prices, whose total was `miss` from the target.
 fn search_stage(lines: [Adjustable], miss: Miss, later_stages: Size, edit pricer: Pricer) {
   proved require describes(lines, pricer.request.lines, pricer.request.stage)
-  claim pricer.follows(old pricer, has_stopped: fails)
-  claim if succeeds { pricer.has_tried_enough(pricer.request.original()) }
+  proved require pricer.began_with(miss) and pricer.reserved_calls == 0
+  claim pricer.continues(old pricer) and pricer.request.stage == old pricer.request.stage
+  claim if later_stages == 0 and pricer.is_unbroken() {
+    tried_enough_at(pricer.request.stage, pricer)
+  }
 
   original = Trial { prices: lines.map(line => line.steps), miss }
   unbounded = lines.map(line => widest_band(line.step_size))
+  proof original_was_tried(pricer, lines, original)
   proof scaling_is_allowed(pricer.request, lines, original.prices, unbounded)
   scaled = scale(original, unbounded, edit pricer)
 
   // Scaling isn't held to a share, or a low limit would let no stage get near the target.
   pricer.share_calls(later_stages)
+  spec scaled_pricer = pricer
+
+  // If this stops for more than the end of its share, `pricer.stop` still says so.
+  refine_crossings(lines, original, scaled, unbounded, edit pricer) catch _ {}
+  proof effort_is_kept(scaled_pricer, pricer, original.prices)
+}
+
+// Refines the crossing that scaling came to, and then the outermost ones if none is exact.
+fn refine_crossings(
+  lines: [Adjustable],
+  original: Trial,
+  scaled: Trial,
+  unbounded: [Band],
+  edit pricer: Pricer,
+) {
+  proved require describes(lines, pricer.request.lines, pricer.request.stage)
+  proved require original.prices == pricer.request.original() and pricer.has_tried(original)
+  proved require is_unbounded(unbounded)
+    and allows_scaling(pricer.request, original.prices, unbounded)
+  proved require fits(original.prices, unbounded) and sizes_of(unbounded) == pricer.request.sizes()
+  proved require is_scaling(original.prices, unbounded, scaled.prices) and pricer.has_tried(scaled)
+  claim pricer.follows(old pricer, has_stopped: fails)
+
   refine(lines, scaled, edit pricer)
   if pricer.findings.exact is not none { return }
 
@@ -77,6 +112,7 @@ fn is_same_crossing(a: [Steps], b: [Steps]) -> Bool {
 fn refine(lines: [Adjustable], scaled: Trial, edit pricer: Pricer) {
   proved require describes(lines, pricer.request.lines, pricer.request.stage)
   proved require is_scaled(pricer.request.original(), scaled.prices) and pricer.has_tried(scaled)
+  proved require are_in_range(scaled.prices, lines)
   claim pricer.follows(old pricer, has_stopped: fails)
 
   bands =
@@ -88,7 +124,7 @@ fn refine(lines: [Adjustable], scaled: Trial, edit pricer: Pricer) {
 
 // A scaled price may be a step above its exact share, so the drift is taken on one step less.
 fn band_around(steps: Steps, line: Adjustable, drift: Drift) -> Band {
-  proved require steps * line.step_size <= invoice.max_price
+  proved require steps * line.step_size <= max_price
   claim result.low <= steps <= result.high and is_narrow(result, steps, line, drift)
 
   width = 2 * line.fineness - 1 + Int(i128(steps - 1) * drift / 10_000)

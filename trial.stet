@@ -10,7 +10,8 @@ pub type Miss = i128 where -0xffff_ffff_ffff_ffff <= it <= 0xffff_ffff_ffff_ffff
 pub data Trial { prices: List<Steps>, miss: Miss }
 
 // The prices that one line may be given.
-pub data Band { low: Steps, high: Steps, step_size: StepSize } where low <= high
+pub data Band { low: Steps, high: Steps, step_size: StepSize }
+  where low <= high and i128(high) * step_size <= max_price
 
 // Every price that has steps of this size.
 pub fn widest_band(step_size: StepSize) -> Band {

@@ -72,6 +72,36 @@ proof fn small_change_is_near(
   require is_within_a_step(line.steps, scaled, factor)
   require is_small_change(scaled, steps, line.fineness, drift)
   claim is_near_share(was, steps * line.step_size, factor, drift)
+
+  // It holds in steps, and so it does when both sides are multiplied by a step's size.
+  spec size = line.step_size
+  spec share = line.steps * factor.numerator
+  spec gap = (steps * factor.denominator - share).abs()
+  spec excess = gap - 2 * line.fineness * factor.denominator
+  small_change_in_steps(share, factor.denominator, scaled, steps, line.fineness, drift)
+  prove excess * size * 10_000 <= share * size * drift
+  prove share * size == was.price.units.abs() * factor.numerator
+  prove gap * size == (steps * size * factor.denominator - share * size).abs()
+  prove excess * size == gap * size - leeway(was) * factor.denominator
+}
+
+proof fn small_change_in_steps(
+  share: Int,
+  d: Int,
+  scaled: Int,
+  steps: Int,
+  fineness: Int,
+  drift: Drift,
+) {
+  require d >= 1
+    and (scaled * d - share).abs() <= d
+    and is_small_change(scaled, steps, fineness, drift)
+  claim ((steps * d - share).abs() - 2 * fineness * d) * 10_000 <= share * drift
+
+  spec change = (steps - scaled).abs()
+  prove (steps * d - share).abs() <= (change + 1) * d
+  prove (change + 1 - 2 * fineness) * d * 10_000 <= (scaled - 1) * d * drift
+  prove (scaled - 1) * d * drift <= share * drift
 }
 
 pub proof fn lines_follow_prices(original: [LineItem], draft: [LineItem], drift: Drift) {

@@ -8,6 +8,17 @@ pub spec fn is_unbounded(bands: [Band]) -> Bool {
   every band in bands { band.low == 1 and band.high * band.step_size == max_price }
 }
 
+spec fn are_widest(bands: [Band], pricer: Pricer) -> Bool {
+  is_unbounded(bands) and sizes_of(bands) == pricer.request.sizes()
+}
+
+spec fn is_highest(price: Int, base: [Steps], bands: [Band]) -> Bool {
+  opaque
+  base.size == bands.size
+    and (every i, steps in base { steps * bands[i].step_size <= price })
+    and any i, steps in base { steps * bands[i].step_size == price }
+}
+
 // What's known of each set of prices that scaling tries.
 pub spec fn is_scaling(base: [Steps], bands: [Band], prices: [Steps]) -> Bool {
   fits(prices, bands) and (if is_unbounded(bands) { is_scaled(base, prices) })
@@ -28,7 +39,7 @@ spec fn Path.reaches(self, position: Int) -> Bool {
 // The lines are at one of two factors, so each is near its share by the factor halfway between.
 proof fn path_is_scaled(path: Path, step: Steps, moved_on: Int, prices: [Steps]) {
   require is_unbounded(path.bands) and prices.size == path.base.size
-  require step < path.most_steps() or moved_on == 0
+  require step < path.most_steps() or (step == path.most_steps() and moved_on == 0)
   require every i, steps in path.base {
     prices[i]
       == scale_price(steps, if i < moved_on { step + 1 } else { step }, path.lead, path.bands[i])
@@ -36,16 +47,39 @@ proof fn path_is_scaled(path: Path, step: Steps, moved_on: Int, prices: [Steps])
 
   claim is_scaled(path.base, prices)
 
-  spec halfway = Factor { numerator: 2 * step + 1, denominator: 2 * path.lead }
+  // Past the end of the path, a share could be out of range.
+  spec lower = if moved_on == 0 { step - 1 } else { Int(step) }
+  spec halfway = Factor { numerator: 2 * lower + 1, denominator: 2 * path.lead }
   prove every i, steps in path.base { is_within_a_step(steps, prices[i], halfway) } by {
-    near_halfway(steps, if i < moved_on { step + 1 } else { step }, step, path.lead, path.bands[i])
+    share_is_in_range(path, lower, steps, path.bands[i])
+    near_halfway(steps, if i < moved_on { step + 1 } else { step }, lower, path.lead, path.bands[i])
   }
 
   prove is_scaled_by(path.base, prices, halfway)
 }
 
-proof fn near_halfway(steps: Steps, to: Steps, step: Steps, from: Steps, band: Band) {
-  require steps <= from and step <= to <= step + 1 and band.low == 1
+proof fn share_is_in_range(path: Path, to: Int, steps: Steps, band: Band) {
+  require 0 <= to < path.most_steps()
+  require steps * band.step_size <= path.highest and band.high * band.step_size == max_price
+  claim steps * to < band.high * path.lead
+
+  prove to * path.highest < path.lead * max_price
+  prove to * (steps * band.step_size) <= to * path.highest
+  prove steps * to * band.step_size < band.high * path.lead * band.step_size
+}
+
+proof fn highest_ends_at_limit(path: Path, steps: Steps, band: Band) {
+  require steps * band.step_size == path.highest and band.high * band.step_size == max_price
+  claim scale_price(steps, path.most_steps(), path.lead, band) == band.high
+
+  prove path.lead * max_price <= path.most_steps() * path.highest
+  prove band.high * path.lead * band.step_size <= steps * path.most_steps() * band.step_size
+  prove band.high * path.lead <= steps * path.most_steps()
+}
+
+proof fn near_halfway(steps: Steps, to: Steps, step: Int, from: Steps, band: Band) {
+  require steps <= from and 0 <= step <= to <= step + 1
+  require band.low == 1 and steps * step < band.high * from
   claim is_within_a_step(steps, scale_price(steps, to, from, band), Factor {
     numerator: 2 * step + 1,
     denominator: 2 * from,
@@ -156,7 +190,7 @@ proof fn blocked_borders_decline(path: Path, point: Point, goal: Position, price
 
 // A far end that was declined counts as tried, once the search has closed in on the way to it.
 proof fn limit_is_as_far(path: Path, point: Point, declined: Position, pricer: Pricer) {
-  require is_unbounded(path.bands) and point.is_known(path, pricer)
+  require are_widest(path.bands, pricer) and point.is_known(path, pricer)
   require point.is_blocked(declined, path, pricer) and path.is_declined_at(declined, pricer)
 
   spec side = point.trial.miss.sign()
@@ -174,7 +208,7 @@ proof fn limit_is_as_far(path: Path, point: Point, declined: Position, pricer: P
 }
 
 proof fn declined_ends_are_far(path: Path, position: Position, pricer: Pricer) {
-  require is_unbounded(path.bands) and path.is_declined_at(position, pricer)
+  require are_widest(path.bands, pricer) and path.is_declined_at(position, pricer)
 
   spec is_high = position == path.most_steps() * path.base.size or position >= 2 * path.origin()
   spec ends_count = (if position == path.base.size {
@@ -204,7 +238,7 @@ proof fn steps_are_small(path: Path, position: Position, here: [Steps], next: [S
 }
 
 proof fn turn_is_a_step(steps: Steps, to: Steps, from: Steps, band: Band) {
-  require steps <= from
+  require steps <= from and to < max_price
   claim 0 <= scale_price(steps, to + 1, from, band) - scale_price(steps, to, from, band) <= 1
 }
 
@@ -216,4 +250,25 @@ proof fn ends_are_far(path: Path, position: Position, prices: [Steps]) {
   }
 
   claim if position >= 2 * path.origin() { are_high(path.base, prices, sizes_of(path.bands)) }
+
+  if position == path.most_steps() * path.base.size {
+    prove every i, steps in path.base {
+      if steps * path.bands[i].step_size == path.highest { prices[i] == path.bands[i].high }
+    } by {
+      highest_ends_at_limit(path, steps, path.bands[i])
+    }
+  }
+}
+
+// The miss and the gain add up to a 64-bit number, so their product is at most 2^126.
+proof fn parts_of_stride_fit(miss: Int, gain: Int, stride: Int) {
+  require 0 <= miss < 8 * gain and miss + gain < 1 << 64 and stride >= 0
+  claim 0 <= miss * (stride % gain) <= 1 << 126
+  claim 0 <= miss * (stride % gain) / gain <= miss
+  claim 0 <= miss * (stride / gain) <= 8 * stride
+
+  prove (miss - gain) * (miss - gain) >= 0
+  prove (miss + gain) * (miss + gain) <= 1 << 128
+  prove miss * gain <= 1 << 126
+  prove miss * (stride % gain) <= miss * gain
 }

@@ -2,6 +2,41 @@
 
 part of search
 
+spec fn are_in_range(prices: [Steps], lines: [Adjustable]) -> Bool {
+  prices.size == lines.size and every i, line in lines { prices[i] * line.step_size <= max_price }
+}
+
+proof fn bands_are_in_range(prices: [Steps], bands: [Band], lines: [Adjustable]) {
+  require fits(prices, bands) and bands.size == lines.size
+  require every i, line in lines { bands[i].step_size == line.step_size }
+  claim are_in_range(prices, lines)
+}
+
+proof fn small_changes_are_allowed(
+  request: Request,
+  lines: [Adjustable],
+  scaled: [Steps],
+  prices: [Steps],
+) {
+  require describes(lines, request.lines, request.stage) and are_in_range(prices, lines)
+  require is_scaled(request.original(), scaled) and scaled.size == lines.size
+  require every i, line in lines {
+    is_small_change(scaled[i], prices[i], line.fineness, request.drift)
+  }
+
+  claim request.allows(prices)
+
+  small_changes_keep_proportions(request.lines, request.stage, lines, scaled, prices, request.drift)
+}
+
+proof fn original_is_allowed(request: Request, lines: [Adjustable], original: [Steps]) {
+  require describes(lines, request.lines, request.stage) and original == request.original()
+  claim request.allows(original)
+
+  originals_are_scaled(original)
+  small_changes_are_allowed(request, lines, original, original)
+}
+
 proof fn scaling_is_allowed(
   request: Request,
   lines: [Adjustable],
@@ -10,20 +45,20 @@ proof fn scaling_is_allowed(
 ) {
   require describes(lines, request.lines, request.stage) and original == request.original()
   require bands.size == original.size and is_unbounded(bands)
-  claim request.allows(original) and allows_scaling(request, original, bands)
+  require sizes_of(bands) == request.sizes()
+  claim allows_scaling(request, original, bands)
 
-  originals_are_scaled(original)
   prove every prices: List<Steps> {
     if is_scaling(original, bands, prices) { request.allows(prices) }
   } by {
-    small_changes_keep_proportions(
-      request.lines, request.stage, lines, prices, prices, request.drift,
-    )
+    bands_are_in_range(prices, bands, lines)
+    small_changes_are_allowed(request, lines, prices, prices)
   }
 }
 
 spec fn is_narrow(band: Band, scaled: Steps, line: Adjustable, drift: Drift) -> Bool {
-  is_small_change(scaled, band.low, line.fineness, drift)
+  band.step_size == line.step_size
+    and is_small_change(scaled, band.low, line.fineness, drift)
     and is_small_change(scaled, band.high, line.fineness, drift)
 }
 
@@ -36,8 +71,51 @@ proof fn bands_are_allowed(request: Request, lines: [Adjustable], scaled: [Steps
   prove every prices: List<Steps> {
     if fits(prices, bands) { request.allows(prices) }
   } by {
-    small_changes_keep_proportions(
-      request.lines, request.stage, lines, scaled, prices, request.drift,
-    )
+    bands_are_in_range(prices, bands, lines)
+    small_changes_are_allowed(request, lines, scaled, prices)
   }
+}
+
+// The first call stands for the original prices, in any stage's steps.
+proof fn original_was_tried(pricer: Pricer, lines: [Adjustable], original: Trial) {
+  require describes(lines, pricer.request.lines, pricer.request.stage)
+  require original.prices == pricer.request.original() and pricer.began_with(original.miss)
+  claim pricer.has_tried(original)
+}
+
+spec fn tried_enough_at(stage: Int, pricer: Pricer) -> Bool {
+  lines = pricer.request.lines
+  tried_enough(
+    adjustable_steps(lines, stage),
+    pricer.findings.target,
+    step_sizes(lines, stage),
+    pricer.history,
+  )
+}
+
+proof fn same_steps_need_same_effort(a: Int, b: Int, pricer: Pricer) {
+  spec lines = pricer.request.lines
+
+  require have_same_steps(lines, a, b)
+
+  claim tried_enough_at(a, pricer) == tried_enough_at(b, pricer)
+
+  prove step_sizes(lines, a) == step_sizes(lines, b)
+  prove adjustable_steps(lines, a) == adjustable_steps(lines, b)
+}
+
+proof fn effort_is_kept(before: Pricer, after: Pricer, original: [Int]) {
+  require before.has_tried_enough(original)
+  require if before.findings.exact is not none { after.findings.exact is not none }
+  require identical(after.request, before.request)
+    and after.findings.target == before.findings.target
+  require every trial: Trial {
+    if before.has_tried(trial) { after.has_tried(trial) }
+  }
+
+  require every prices: List<Steps> {
+    if before.has_declined(prices) { after.has_declined(prices) }
+  }
+
+  claim after.has_tried_enough(original)
 }
