@@ -4,6 +4,8 @@ A library for C programs that works backward from an agreed, tax-inclusive total
 
 It scales the unlocked prices together until the total crosses the target. If rounding or a large quantity makes the total jump past it, it rescales the lines with fewer units, and then tries small combinations of cent changes. If none is exact, it does the same from the lowest prices and from high ones, since a total can be met on both sides of a withholding's threshold.
 
+It does all that in whole cents first. If no invoice is exact, and your lines allow it, it does it again with three decimal places, and so on to six.
+
 ## Build it, and run the demo
 
 ```sh
@@ -11,6 +13,7 @@ stet release backsolve.stet --lib c -o out
 cc -O2 -iquote out hosts/c/demo.c hosts/c/adapter.c hosts/c/mexico.c \
   out/backsolve_rt.c out/libbacksolve.a -pthread -o out/demo
 out/demo 1250000
+out/demo fuel 2300000
 ```
 ```text
 Exact: 12500.00
@@ -18,6 +21,8 @@ Exact: 12500.00
   Consulting  7.5 x  776.24  (was 800.00)
   Manuals       3 x  193.95  (was 199.90)
   Shipping      1 x  250.00  (was 250.00)
+Exact: 23000.00
+  Diesel     850.5 x 23.31286  (was 24.37)
 ```
 
 In hosts/c/, mexico.c stands in for your engine, adapter.c connects it, and demo.c is a caller that handles every outcome.
@@ -47,7 +52,7 @@ backsolve_Reply backsolve_Engine_total(void *context, backsolve_LineItemSlice li
 int main(void) {
   int iva_percent = 16;
   backsolve_LineItem lines[] = {
-      {.price = 100000000, .quantity = 2000000},
+      {.price = 100000000, .quantity = 2000000, .max_places = 6},
       {.price = 50000000, .quantity = 1000000, .is_locked = true},
   };
   backsolve_LineItemSlice invoice = {lines, 2};
@@ -83,17 +88,27 @@ int main(void) {
 
 | Option | Default | What it limits |
 |-|-|-|
-| `max_engine_calls` | 2,000 | Calls of your engine, including those that it declines. An exact invoice usually takes 20 to 150, and a total that can't be reached often takes them all. The answer's `is_cut_short` says that the search ran out. |
-| `max_drift` | 200 (2%) | How far a price may stray from its proportional share, beyond two cents. It's from 0 to 10,000. |
+| `max_engine_calls` | 2,000 | Calls of your engine, in all stages together, including those that it declines. An exact invoice usually takes 20 to 150, and about 100 more for each extra place. A total that can't be reached may take them all. The answer's `is_cut_short` says that the search ran out. |
+| `max_drift` | 200 (2%) | How far a price may stray from its proportional share, beyond two steps in the last place that its line starts with. That's 0.02 for 24.37, and 0.0002 for 0.0035. It's from 0 to 10,000. |
 
 - An invoice may have a million lines, with unit prices within ±10 billion and quantities within ±1 billion.
-- Your engine is called on the caller's thread, and may use a draft only until it returns. It sees drafts far from the answer too, from a cent a unit to tens of thousands or several times the answer's prices, so it shouldn't save or stamp them. It may see a draft twice, and should reply the same way. If it both prices and declines the same lines, the total stands. Threads can solve at the same time if your engine allows that.
-- **"Nearest" doesn't mean that no exact invoice exists.** The last stage changes at most 16 lines, and considers at most 200,000 combinations, the smallest first. Misses are likeliest when several lines have thousands of units, when prices are under 1.00, or when charges and discounts cancel. Cents are tried around at most three of the places where the total crosses the target, and the first can use up the calls.
-- Your engine can decline the totals below a lowest or above a highest. A target within those limits, or on one, is still reached or narrowed to a cent on one line. For a target beyond a limit, you get the nearest total that was found at that limit. A withholding can split the priced drafts into two ranges, and the second may be missed if it's narrower than the gap.
+- Your engine is called on the caller's thread, and may use a draft only until it returns. It sees drafts far from the answer too, from one step above zero to tens of thousands or several times the answer's prices, so it shouldn't save or stamp them. It may see a draft twice, and should reply the same way. If it both prices and declines the same lines, the total stands. Threads can solve at the same time if your engine allows that.
+- **"Nearest" doesn't mean that no exact invoice exists.** Combinations change at most 16 lines, and at most 200,000 are considered at a time, the smallest first. Misses are likeliest when several lines have thousands of units, when prices are under 1.00, or when charges and discounts cancel. Each stage tries them around at most three of the points where the total crosses the target, and the first can use up its calls.
+- Your engine can decline the totals below a lowest or above a highest. A target within those limits, or on one, is still reached or narrowed to one step on one line. For a target beyond a limit, you get the nearest total that was found at that limit. A withholding can split the priced drafts into two ranges, and the second may be missed if it's narrower than the gap.
 - **If your engine declines drafts here and there, with no pattern, the search needn't find an exact invoice,** even one that the engine would price. All that's proved still holds.
 - **The common factor has no limit.** To add 0.99 to a charge of 100.00 and a discount of 99.99, both go to about 9,850.00.
 - **A total that stands still ends the search.** It turns back once the highest price has both doubled and risen by 10,000.00. So if your engine gives zero for a negative total, 10,000.00 against a locked credit of 30,000.00 is never brought to 1,000.00.
 - **Prices may cross a withholding's threshold to be exact.** With 4.65% withheld above 5,000.00, three units come to 4,900.01 by being 4.9% dearer and withheld from, although a total a cent away needs no withholding.
+
+## Prices finer than a cent
+
+A line's `max_places` says how many decimal places its price may have, from 2 to 6. Left unset, as 0, it allows 2. Any other number is out of range, and so is an original price that uses more places than its line allows, even a locked one. Trailing zeros don't count.
+
+- **Plain prices come first.** A line starts with the places that its price uses, and at least 2. The search works in stages, at 2 places, then 3, and so on to 6, and goes on only while no invoice is exact. A line never has fewer places than it starts with, or more than it allows. A stage that gives no adjustable line another place is skipped.
+- **Some totals stay out of reach at any number of places.** If your engine rounds a line's amount to the cent and then adds 16% tax, 86.21 comes to 100.00 and 86.22 to 100.02, so no price comes to 100.01. For one such line, that's about one total in seven.
+- The nearest totals are the nearest from all stages. Of two drafts with the same one, you get that from the earlier stage, so above it's 86.21 and not 86.214999. A draft counts as from the first stage that could have made it.
+- **The stages share your limit on calls.** Once a stage has scaled the prices, it has an equal share of what's left with those still to come. So a low limit can give a finer price where more calls would have found a plain one, and a stage can end early without the answer being `is_cut_short`. Allow about 500 calls to reach six places.
+- Code from when prices were in cents no longer compiles. `backsolve_Line` is now `backsolve_LineItem`, and its `unit_price` is now `price`, which is 10,000 times as large.
 
 ## What's proved
 
@@ -101,16 +116,18 @@ These hold for any engine whose calls return. They rest on Stet's own library wo
 
 - An invoice is called exact only if the engine returned the target for those very lines. A nearest invoice's total is also the engine's for its lines, and is on the side that it says. An answer has at least one invoice.
 - Lines that the engine declined are never in the answer, unless it also gave a total for those very lines.
-- In the answer and in every draft, the lines keep their order, quantities, tax categories and locked prices. A line of no units keeps its price too, and each price keeps its sign.
-- In the answer and in every draft, there's one factor that puts each of the other prices within two cents plus `max_drift` of its original times that factor. Nothing limits the factor itself, and at a drift of 10,000 (100%) any prices meet this.
+- In the answer and in every draft, the lines keep their order, quantities, tax categories, allowed places and locked prices. A line of no units keeps its price too, and each price keeps its sign.
+- In the answer and in every draft, there's one factor that puts each of the other prices within `max_drift` of its original times that factor, plus two steps in the last place that the line starts with. Nothing limits the factor itself, and at a drift of 10,000 (100%) any prices meet this.
+- No price, in the answer or in a draft, has more places than its line allows.
+- Once a draft has hit the target, the engine sees none from a later stage.
 - If any draft hit the target, the answer is exact, and no draft that hit it had less adjustment. That's each price's change times its quantity, without signs, added up.
-- Otherwise, no priced draft came nearer on either side than the answer does.
+- Otherwise, no priced draft came nearer on either side than the answer does. Of the drafts with the same nearest total, none was from an earlier stage, and none from the same stage had less adjustment.
 - The engine is called no more than `max_engine_calls` times, even in a call that fails. An answer's `engine_calls` and `declined_drafts` are the true counts, and it's only `is_cut_short` if it used them all.
 - The call fails with `engine_failed` if the engine fails, and only then. An engine that has failed isn't called again.
 - The first draft is the original lines. The call fails with `original_declined` if the engine declines that draft, and only then, and makes no second call. No other decline fails the call.
-- The search doesn't give up early. Unless it's cut short, it hit the target, or it priced two drafts on opposite sides of the target that differ by one cent on one line. Or else the total was on the same side with every adjustable price at one cent as with them all at least doubled, or one at the limit. Scaling alone does that much, so it says nothing of the later stages. Declines excuse it in just two ways:
-  - If the lowest or the high prices were declined, a draft on that same side of the target stands in for them, if the engine declined it with one price a cent further that way.
-  - The two drafts on opposite sides may be further apart, if the engine declined one of them with a price a cent higher, and the other with a price a cent lower.
+- The search doesn't give up early. Unless it's cut short, it hit the target, or it priced two drafts on opposite sides of the target that differ by one step on one line. A step here is in the last place that the line allows. Or else the total was on the same side with every adjustable price at one step as with them all at least doubled, or one at the limit. Scaling alone does that much, so it says nothing of rescaling or combinations. Declines excuse it in just two ways:
+  - If the lowest or the high prices were declined, a draft on that same side of the target stands in for them, if the engine declined it with one price a step further that way.
+  - The two drafts on opposite sides may be further apart, if the engine declined one of them with a price a step higher, and the other with a price a step lower.
 - The call ends, and no index, sum or conversion in it can fail. The proof doesn't say how long it takes.
 
 ## What's checked at run time
@@ -125,5 +142,8 @@ The arguments' ranges are checked on every call. Outside `backsolve_TRY`, one th
   - On invoices of up to six lines of 10.00 or more, with discounts and returns, the search misses 1 of 1,200 totals that are known to be reachable when quantities go up to 144, and 33 of 1,200 when they go up to 100,000.
 - That a target within the engine's limits is reached or narrowed, and that the decline which the search closes in on is at the limit in the target's way.
 - That an engine that never declines sees the same drafts as it did before declining was possible.
-- How ties are settled.
+- That lines which all allow 2 places get the same drafts and answers as when prices were in cents, and that code from then doesn't compile.
+- That plain prices are tried first, that each stage gets its turn, and that a skipped stage costs no calls.
+- That finer prices reach a total. For one taxed line, the answer is exact if any price is, and has the fewest places that will do. On up to six lines that allow 2 to 6 places, the search finds all of 1,200 totals that are known to be reachable.
+- That of two equally good drafts, the first is kept.
 - The C code, and calls from several threads.

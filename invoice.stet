@@ -4,7 +4,7 @@ part proofs/invoice
 
 import ./places {
   Stage, StepSize, first_stage, is_place_value, last_place_value, place_value, places_used,
-  step_size_of, steps_keep_places,
+  step_size_of,
 }
 
 // This limit, and those on a price and a quantity, keep the library's own arithmetic exact.
@@ -163,7 +163,6 @@ pub fn reprice(lines: [LineItem], stage: Stage, prices: [Steps]) -> List<LineIte
       proof changeable_at(lines, at)
       prove wanted[used] == prices[used] * line.step_in(stage)
       repriced = line.with_price(prices[used], stage)
-      prove if prices == adjustable_steps(lines, stage) { repriced == line }
       proof prices_with_one_more(draft, repriced)
       draft.push(repriced)
       used += 1
@@ -181,7 +180,6 @@ fn LineItem.with_price(self, steps: Steps, stage: Stage) -> LineItem {
   claim result.may_change() and keeps_line_terms(self, result) and fits_stage(self, result, stage)
   claim if steps == @price.units.abs() / @step_in(stage) { result == self }
 
-  proof steps_keep_places(steps, @step_in(stage))
   size = steps * @step_size(stage)
   LineItem { ..self, price: Decimal6.units(if @price < 0 { -size } else { size }) }
 }
@@ -223,7 +221,6 @@ pub fn adjustment(original: [LineItem], draft: [LineItem]) -> i128 {
     invariant sum == range_list(0, i).sum(done => moved_on_line(original[done], draft[done]))
 
     change = draft[i].price.units - line.price.units
-    prove change.abs() * line.quantity.units.abs() == moved_on_line(line, draft[i])
     sum += i128(change.abs()) * line.quantity.units.abs()
   }
 

@@ -52,8 +52,3 @@ pub spec fn last_place_value(price: Int) -> Int {
 }
 
 pub spec fn is_place_value(size: Int) -> Bool { size is 1 | 10 | 100 | 1_000 | 10_000 }
-
-pub proof fn steps_keep_places(steps: Int, size: Int) {
-  require is_place_value(size)
-  claim last_place_value(steps * size) >= size and last_place_value(-(steps * size)) >= size
-}

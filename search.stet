@@ -36,7 +36,9 @@ pub fn search(lines: [LineItem], edit pricer: Pricer) {
       tried_enough_at(stages[done - 1], pricer)
     }
 
+    proof exact_is_enough(pricer)
     if pricer.findings.exact is not none { return }
+
     pricer.begin_stage(stage)
     if pricer.stop is some(stop) { fail stop }
     search_stage(adjustable_lines(lines, stage), miss, stages.size - done - 1, edit pricer)
@@ -52,6 +54,11 @@ fn search_stage(lines: [Adjustable], miss: Miss, later_stages: Size, edit pricer
   claim pricer.continues(old pricer) and pricer.request.stage == old pricer.request.stage
   claim if later_stages == 0 and pricer.is_unbroken() {
     tried_enough_at(pricer.request.stage, pricer)
+  }
+
+  // Only an exact invoice ends a stage during its scaling.
+  claim if fails and pricer.is_unbroken() { tried_enough_at(last_stage, pricer) } by {
+    exact_is_enough(pricer)
   }
 
   original = Trial { prices: lines.map(line => line.steps), miss }

@@ -15,9 +15,6 @@ proof fn changeable_at(lines: [LineItem], at: Size) {
 
   spec earlier = changeable(lines[..at]).size
   claim earlier < changeable(lines).size and changeable(lines)[earlier] == lines[at]
-
-  prove lines == lines[..at] + [lines[at]] + lines[at + 1..]
-  prove changeable(lines) == changeable(lines[..at]) + [lines[at]] + changeable(lines[at + 1..])
 }
 
 proof fn prices_with_one_more(lines: [LineItem], last: LineItem) {

@@ -80,9 +80,6 @@ proof fn small_change_is_near(
   spec excess = gap - 2 * line.fineness * factor.denominator
   small_change_in_steps(share, factor.denominator, scaled, steps, line.fineness, drift)
   prove excess * size * 10_000 <= share * size * drift
-  prove share * size == was.price.units.abs() * factor.numerator
-  prove gap * size == (steps * size * factor.denominator - share * size).abs()
-  prove excess * size == gap * size - leeway(was) * factor.denominator
 }
 
 proof fn small_change_in_steps(
@@ -99,9 +96,7 @@ proof fn small_change_in_steps(
   claim ((steps * d - share).abs() - 2 * fineness * d) * 10_000 <= share * drift
 
   spec change = (steps - scaled).abs()
-  prove (steps * d - share).abs() <= (change + 1) * d
   prove (change + 1 - 2 * fineness) * d * 10_000 <= (scaled - 1) * d * drift
-  prove (scaled - 1) * d * drift <= share * drift
 }
 
 pub proof fn lines_follow_prices(original: [LineItem], draft: [LineItem], drift: Drift) {
@@ -153,6 +148,4 @@ proof fn shares_keep_order(
   spec share = dear.price.units * factor.numerator
   prove (cheap_now - leeway(cheap)) * d * 10_000 <= share * (10_000 + drift)
   prove share * (10_000 - drift) <= (dear_now + leeway(dear)) * d * 10_000
-  prove (cheap_now - leeway(cheap)) * d * 10_000 * (10_000 - drift)
-    <= share * (10_000 + drift) * (10_000 - drift)
 }

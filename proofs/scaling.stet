@@ -52,10 +52,7 @@ proof fn path_is_scaled(path: Path, step: Steps, moved_on: Int, prices: [Steps])
   spec halfway = Factor { numerator: 2 * lower + 1, denominator: 2 * path.lead }
   prove every i, steps in path.base { is_within_a_step(steps, prices[i], halfway) } by {
     share_is_in_range(path, lower, steps, path.bands[i])
-    near_halfway(steps, if i < moved_on { step + 1 } else { step }, lower, path.lead, path.bands[i])
   }
-
-  prove is_scaled_by(path.base, prices, halfway)
 }
 
 proof fn share_is_in_range(path: Path, to: Int, steps: Steps, band: Band) {
@@ -65,25 +62,13 @@ proof fn share_is_in_range(path: Path, to: Int, steps: Steps, band: Band) {
 
   prove to * path.highest < path.lead * max_price
   prove to * (steps * band.step_size) <= to * path.highest
-  prove steps * to * band.step_size < band.high * path.lead * band.step_size
 }
 
 proof fn highest_ends_at_limit(path: Path, steps: Steps, band: Band) {
   require steps * band.step_size == path.highest and band.high * band.step_size == max_price
   claim scale_price(steps, path.most_steps(), path.lead, band) == band.high
 
-  prove path.lead * max_price <= path.most_steps() * path.highest
-  prove band.high * path.lead * band.step_size <= steps * path.most_steps() * band.step_size
   prove band.high * path.lead <= steps * path.most_steps()
-}
-
-proof fn near_halfway(steps: Steps, to: Steps, step: Int, from: Steps, band: Band) {
-  require steps <= from and 0 <= step <= to <= step + 1
-  require band.low == 1 and steps * step < band.high * from
-  claim is_within_a_step(steps, scale_price(steps, to, from, band), Factor {
-    numerator: 2 * step + 1,
-    denominator: 2 * from,
-  })
 }
 
 spec fn Path.is_at(self, position: Position, prices: [Steps]) -> Bool {
@@ -268,7 +253,4 @@ proof fn parts_of_stride_fit(miss: Int, gain: Int, stride: Int) {
   claim 0 <= miss * (stride / gain) <= 8 * stride
 
   prove (miss - gain) * (miss - gain) >= 0
-  prove (miss + gain) * (miss + gain) <= 1 << 128
-  prove miss * gain <= 1 << 126
-  prove miss * (stride % gain) <= miss * gain
 }

@@ -6,12 +6,6 @@ spec fn are_in_range(prices: [Steps], lines: [Adjustable]) -> Bool {
   prices.size == lines.size and every i, line in lines { prices[i] * line.step_size <= max_price }
 }
 
-proof fn bands_are_in_range(prices: [Steps], bands: [Band], lines: [Adjustable]) {
-  require fits(prices, bands) and bands.size == lines.size
-  require every i, line in lines { bands[i].step_size == line.step_size }
-  claim are_in_range(prices, lines)
-}
-
 proof fn small_changes_are_allowed(
   request: Request,
   lines: [Adjustable],
@@ -51,7 +45,6 @@ proof fn scaling_is_allowed(
   prove every prices: List<Steps> {
     if is_scaling(original, bands, prices) { request.allows(prices) }
   } by {
-    bands_are_in_range(prices, bands, lines)
     small_changes_are_allowed(request, lines, prices, prices)
   }
 }
@@ -71,7 +64,6 @@ proof fn bands_are_allowed(request: Request, lines: [Adjustable], scaled: [Steps
   prove every prices: List<Steps> {
     if fits(prices, bands) { request.allows(prices) }
   } by {
-    bands_are_in_range(prices, bands, lines)
     small_changes_are_allowed(request, lines, scaled, prices)
   }
 }
@@ -93,15 +85,13 @@ spec fn tried_enough_at(stage: Int, pricer: Pricer) -> Bool {
   )
 }
 
-proof fn same_steps_need_same_effort(a: Int, b: Int, pricer: Pricer) {
-  spec lines = pricer.request.lines
+proof fn exact_is_enough(pricer: Pricer) {
+  claim if pricer.findings.exact is not none { tried_enough_at(last_stage, pricer) }
+}
 
-  require have_same_steps(lines, a, b)
-
-  claim tried_enough_at(a, pricer) == tried_enough_at(b, pricer)
-
-  prove step_sizes(lines, a) == step_sizes(lines, b)
-  prove adjustable_steps(lines, a) == adjustable_steps(lines, b)
+proof fn same_steps_need_same_effort(stage: Int, other: Int, pricer: Pricer) {
+  require have_same_steps(pricer.request.lines, stage, other)
+  claim tried_enough_at(stage, pricer) == tried_enough_at(other, pricer)
 }
 
 proof fn effort_is_kept(before: Pricer, after: Pricer, original: [Int]) {
