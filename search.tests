@@ -4,6 +4,7 @@
 import random
 import ./backsolve { Context, Engine, Options, solve }
 import ./engines { FakeEngine, Rules, exempt, fees, from_cents, in_cents, line, total_by }
+import ./findings { Invoice, Outcome }
 import ./invoice { Decimal6, LineItem, Money, Quantity }
 import ./places { places_used }
 
@@ -433,12 +434,8 @@ test "lines that allow two places get the same drafts and answers as they always
     limit = target + Money.units(rng.below(2_001) - 1_000)
     options = Options { max_engine_calls: 600, max_drift: [0, 200, 10_000][round % 3] }
     with Engine = limited_to(limit, total_of(rules, lines), rules) {
-      invoices = match solve(Context(0), lines, target, options).outcome {
-        :exact(found) => [some(found), none]
-        :nearest(sides) => [sides.below, sides.above]
-      }
-
-      answered += invoices.filter_map(found => found).sum(found => sum_of_cents(found.lines))
+      outcome = solve(Context(0), lines, target, options).outcome
+      answered += invoices_in(outcome).sum(found => sum_of_cents(found.lines))
     }
   }
 
@@ -447,3 +444,38 @@ test "lines that allow two places get the same drafts and answers as they always
 }
 
 fn sum_of_cents(lines: [LineItem]) -> Int { lines.sum(each => in_cents(each.price)) }
+
+// These sums were taken before a line could have a floor.
+test "lines with no floor get the same drafts and answers as they always have" {
+  set_time_limit(120s)
+  (rules, calls, drafted_units, answered_units) = each(
+    (Rules.by_line, 28748, 32219375945643, 88464470743),
+    (Rules.by_invoice, 28929, 32242693596512, 89183964643),
+    (Rules.cash, 45749, 53913846856023, 128940299720),
+    (Rules.threshold, 29008, 32551283975829, 89649963133),
+  )
+
+  var rng = random.new(3), answered = 0
+  for round in 0..100 {
+    (lines, planted) = fine_invoice_and_target(edit rng, rules, [few_units, many_units][round % 2])
+    target = planted + Money.units(rng.below(3) - 1)
+    limit = target + Money.units(rng.below(2_001) - 1_000)
+    options = Options { max_engine_calls: 600, max_drift: [0, 200, 10_000][round % 3] }
+    with Engine = limited_to(limit, total_of(rules, lines), rules) {
+      outcome = solve(Context(0), lines, target, options).outcome
+      answered += invoices_in(outcome).sum(found => sum_of_units(found.lines))
+    }
+  }
+
+  drafts = Engine.total.calls.map(call => sum_of_units(call.args.lines))
+  expect (drafts.size, drafts.sum(), answered) == (calls, drafted_units, answered_units)
+}
+
+fn invoices_in(outcome: Outcome) -> List<Invoice> {
+  match outcome {
+    :exact(found) => [found]
+    :nearest(sides) => [sides.below, sides.above].filter_map(found => found)
+  }
+}
+
+fn sum_of_units(lines: [LineItem]) -> Int { lines.sum(each => each.price.units) }
