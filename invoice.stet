@@ -22,7 +22,7 @@ pub type Price = Decimal6 where -10_000_000_000 <= it <= 10_000_000_000
 // From C, this is in millionths. It's negative for a return.
 pub type Quantity = Decimal6 where -1_000_000_000 <= it <= 1_000_000_000
 
-// Zero is what C leaves in a field that isn't set. An Int would make each draft a quarter larger.
+// Zero is what C leaves in a field that isn't set. An Int would make each draft a fifth larger.
 pub type PlacesOrZero = i32 where it == 0 or 2 <= it <= 6
 
 pub data LineItem {
@@ -39,10 +39,16 @@ pub data LineItem {
   // How many decimal places the price may have, from 2 to 6. If it's left unset, that's 2.
   // The original price can't use more than that either, even if it's locked.
   max_places: PlacesOrZero = 0,
-} where places_used(price.units) <= max(max_places, 2)
+  // The lowest that the price may go, in millionths. If it's left unset, as 0, there's no floor.
+  // It can't be negative or above the price, or use more places than the line allows.
+  floor: Price = 0,
+}
+  where places_used(price.units) <= max(max_places, 2)
+    and (floor == 0 or (0 < floor <= price and places_used(floor.units) <= max(max_places, 2)))
 
 // A price without its sign, as a number of steps in its last place. The search only deals in these,
-// so it can't make a line free, or turn a charge into a discount.
+// so it can't make a line free, or turn a charge into a discount. If it proposes a price that's
+// under a line's floor, the draft has the floor.
 pub type Steps = Int where 1 <= it <= max_price
 
 pub type Weight = u64 where it >= 1
@@ -81,6 +87,11 @@ pub spec fn LineItem.step_in(self, stage: Int) -> Int {
   claim @price.units.abs() / result * result == @price.units.abs()
 
   min(last_place_value(@price.units), max(place_value(stage), place_value(@max_places)))
+}
+
+// The lowest price that the line may have, in steps of this size.
+fn LineItem.floor_in(self, step_size: StepSize) -> Steps {
+  if @floor == 0 { 1 } else { @floor.units.ceil_div(step_size) }
 }
 
 pub fn LineItem.gains_a_place(self, stage: Stage) -> Bool {
@@ -180,7 +191,8 @@ fn LineItem.with_price(self, steps: Steps, stage: Stage) -> LineItem {
   claim result.may_change() and keeps_line_terms(self, result) and fits_stage(self, result, stage)
   claim if steps == @price.units.abs() / @step_in(stage) { result == self }
 
-  size = steps * @step_size(stage)
+  step_size = @step_size(stage)
+  size = max(steps, @floor_in(step_size)) * step_size
   LineItem { ..self, price: Decimal6.units(if @price < 0 { -size } else { size }) }
 }
 

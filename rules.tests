@@ -2,7 +2,10 @@
 
 import random
 import ./backsolve { CallLimit, Context, Engine, Options, Reply, solve }
-import ./engines { AnyLine, FakeEngine, Rules, cut_to, from_cents, in_cents, line, total_by }
+import ./engines {
+  AnyLine, FakeEngine, Rules, cut_to, from_cents, in_cents, line, total_by, with_floor,
+  with_usual_floors,
+}
 import ./findings { Invoice }
 import ./invoice { Decimal6, LineItem, Money, Price, Quantity }
 import ./proportions { Drift }
@@ -35,6 +38,7 @@ fn stage_of(original: [LineItem], draft: [LineItem]) -> Int {
 }
 
 // Whether one factor puts each unlocked price within two steps and the drift of its share.
+// A price that's on its floor may be any amount above its share.
 fn is_in_proportion(original: [LineItem], draft: [LineItem], drift: Drift) -> Bool {
   slack = F64(drift) / 10_000.0
   var least = 0.0, most = F64.infinity()
@@ -43,11 +47,27 @@ fn is_in_proportion(original: [LineItem], draft: [LineItem], drift: Drift) -> Bo
     step = F64(10).powi(6 - places_of(was.price))
     before = F64(was.price.units.abs()) / step
     after = F64(draft[i].price.units.abs()) / step
-    least = max(least, (after - 2.0) / (before * (1.0 + slack)))
+    if not is_on_floor(was, draft[i].price) {
+      least = max(least, (after - 2.0) / (before * (1.0 + slack)))
+    }
+
     if slack < 1.0 { most = min(most, (after + 2.0) / (before * (1.0 - slack))) }
   }
 
   least <= most * (1.0 + 4.0 * F64.epsilon())
+}
+
+// Whether one step less would take the price under its floor.
+fn is_on_floor(was: LineItem, price: Price) -> Bool {
+  step = Int(10).pow(6 - max(places_of(was.price), places_of(price)))
+  was.floor > 0 and price.units - step < was.floor.units
+}
+
+test "the check of proportions excuses a price only for being held up by its floor" {
+  original = [LineItem { ..line(1, 100.00), floor: 90.00 }, line(1, 100.00)]
+  expect is_in_proportion(original, [line(1, 90.00), line(1, 50.00)], 200)
+  expect not is_in_proportion(original, [line(1, 90.01), line(1, 50.00)], 200)
+  expect not is_in_proportion(original, [line(1, 90.00), line(1, 100.00)], 200)
 }
 
 test "the check of proportions allows two steps and the drift on each line, and no more" {
@@ -69,6 +89,7 @@ fn expect_terms_kept(original: [LineItem], draft: [LineItem]) {
     expect draft[i] == if is_fixed { was } else { LineItem { ..was, price: draft[i].price } }
     expect draft[i].price.units.sign() == was.price.units.sign()
     expect places_of(draft[i].price) <= max(was.max_places, 2)
+    expect was.floor == 0 or draft[i].price >= was.floor
   }
 }
 
@@ -256,6 +277,41 @@ test "the rules hold for finer prices, with engines that decline or answer at ra
   } else {
     target = Money.units(rng.below(1_000_000) - 100_000)
     with Engine = ChoosyEngine { declined_percent } { expect_rules_kept(lines, target, Options {}) }
+  }
+}
+
+test "the rules hold for any lines with floors" (
+  rules: Rules,
+  drawn: List<(AnyLine, Price)>,
+  target: Money,
+  max_engine_calls: ModestLimit,
+  max_drift: Drift,
+) {
+  set_time_limit(120s)
+  lines = drawn.map(((each, floor)) => with_floor(each.item(), floor.abs()))
+  options = Options { max_engine_calls, max_drift }
+  with Engine = FakeEngine { rules } { expect_rules_kept(lines, target, options) }
+}
+
+test "the rules hold for usual invoices with floors" (rules: Rules, seed: u64) {
+  set_time_limit(120s)
+  var rng = random.new(seed)
+  plain = fine_invoice(edit rng)
+  lines = with_usual_floors(edit rng, plain)
+  total = total_by(rules, lines) else panic("it's small")
+  target = Money.units(total.units * (50 + rng.below(60)) / 100 + rng.below(100))
+  options = Options { max_drift: [0, 200][rng.below(2)] }
+  with Engine = FakeEngine { rules } { expect_rules_kept(lines, target, options) }
+}
+
+test "the rules hold for floors, with an engine that declines here and there" (seed: u64) {
+  set_time_limit(120s)
+  var rng = random.new(seed)
+  plain = fine_invoice(edit rng)
+  lines = with_usual_floors(edit rng, plain)
+  target = Money.units(rng.below(300_000) - 100_000)
+  with Engine = ChoosyEngine { declined_percent: [0, 5, 50][rng.below(3)] } {
+    expect_rules_kept(lines, target, Options {})
   }
 }
 

@@ -32,6 +32,7 @@ static void check_invoice(MxRegime *regime, backsolve_LineItemSlice original,
     EXPECT(now->quantity == was->quantity && now->tax_category == was->tax_category);
     EXPECT(now->is_locked == was->is_locked && now->max_places == was->max_places);
     EXPECT(!was->is_locked || now->price == was->price);
+    EXPECT(now->floor == was->floor && (was->floor == 0 || now->price >= was->floor));
     EXPECT(mx_add_line(regime, now->tax_category, now->price, now->quantity, &total));
   }
   EXPECT(total == invoice->total);
@@ -152,6 +153,31 @@ static void test_places_out_of_range(void) {
   expect_refusal(invoice, usual, "max_places");
 }
 
+static void test_floor(void) {
+  const backsolve_LineItem lines[] = {
+      {.quantity = UNIT, .price = 10000 * CENT, .tax_category = MX_EXEMPT, .floor = 9550 * CENT},
+      {.quantity = UNIT, .price = 20000 * CENT, .tax_category = MX_EXEMPT},
+  };
+  expect_exact(&inland, (backsolve_LineItemSlice){lines, 2}, 28500);
+}
+
+static void test_floors_out_of_range(void) {
+  backsolve_Options usual = backsolve_default_options();
+  const struct { int64_t price, floor; const char *why; } refused[] = {
+      {10000 * CENT, 10001 * CENT, "floor"}, {10000 * CENT, -100 * CENT, "floor"},
+      {10000 * CENT, 90005000, "floor"},     {0, CENT, "floor"},
+      {-1000 * CENT, 500 * CENT, "floor"},   {-1000 * CENT, -2000 * CENT, "floor"},
+      {10000 * CENT, INT64_MIN, "Price"},    {10000 * CENT, INT64_MAX, "Price"},
+  };
+  for (size_t i = 0; i < sizeof refused / sizeof *refused; i++) {
+    backsolve_LineItem line = {
+        .quantity = UNIT, .price = refused[i].price, .floor = refused[i].floor};
+    expect_refusal((backsolve_LineItemSlice){&line, 1}, usual, refused[i].why);
+    line.is_locked = true;
+    expect_refusal((backsolve_LineItemSlice){&line, 1}, usual, refused[i].why);
+  }
+}
+
 static void *solve_many(void *regime) {
   const backsolve_LineItem lines[] = {
       {.quantity = UNIT, .price = 120000 * CENT, .tax_category = MX_EXEMPT},
@@ -210,6 +236,8 @@ int main(void) {
   test_negative_totals_are_declined();
   test_arguments_out_of_range();
   test_places_out_of_range();
+  test_floor();
+  test_floors_out_of_range();
   test_threads_keep_their_own_contexts();
   test_largest_invoice();
   test_furthest_scaling(CENT, 2);

@@ -1,0 +1,110 @@
+// Tests the search with lines that have a floor under their price.
+
+import ./backsolve { Context, Engine, Options, solve }
+import ./engines { FakeEngine, exempt, line, locked }
+import ./findings { Invoice, Nearest, Outcome }
+import ./invoice { LineItem, Money, PlacesOrZero, Price, Quantity }
+
+with Engine = FakeEngine { rules: :by_line }
+
+fn taxed(quantity: Quantity, price: Price, floor: Price, max_places: PlacesOrZero = 0) -> LineItem {
+  LineItem { ..line(quantity, price, max_places: max_places), floor }
+}
+
+fn untaxed(
+  quantity: Quantity,
+  price: Price,
+  floor: Price = 0,
+  max_places: PlacesOrZero = 0,
+) -> LineItem {
+  LineItem { ..line(quantity, price, exempt, max_places), floor }
+}
+
+fn fixed(amount: Price) -> LineItem { LineItem { ..untaxed(1, amount), is_locked: true } }
+
+fn outcome(lines: [LineItem], target: Money) -> Outcome {
+  solve(Context(0), lines, target, Options {}).outcome
+}
+
+// The lines keep everything but their prices, so comparing with this checks their floors too.
+fn at_prices(lines: [LineItem], prices: [Price], total: Money) -> Invoice {
+  Invoice {
+    lines: List.filled_by(lines.size, i => LineItem { ..lines[i], price: prices[i] }),
+    total,
+  }
+}
+
+fn expect_exact(lines: [LineItem], target: Money, prices: [Price]) {
+  expect outcome(lines, target) == :exact(at_prices(lines, prices, target))
+}
+
+fn only_above(lines: [LineItem], prices: [Price], total: Money) -> Outcome {
+  :nearest(Nearest { below: none, above: at_prices(lines, prices, total) })
+}
+
+fn only_below(lines: [LineItem], prices: [Price], total: Money) -> Outcome {
+  :nearest(Nearest { below: at_prices(lines, prices, total), above: none })
+}
+
+fn drafted_prices(at: Size) -> List<Price> {
+  Engine.total.calls.map(call => call.args.lines[at].price)
+}
+
+fn is_in_cents(price: Price) -> Bool { price.units % 10_000 == 0 }
+
+test "a price may be right on its floor, and no lower" {
+  lines = [untaxed(4, 25.00, floor: 22.50)]
+  expect_exact(lines, 90.00, [22.50])
+  expect outcome(lines, 89.96) == only_above(lines, [22.50], 90.00)
+}
+
+test "a line stays on its floor, and the others make up the rest of the cut" {
+  lines = [untaxed(1, 100.00, floor: 95.50), untaxed(1, 200.00)]
+  expect_exact(lines, 285.00, [95.50, 189.50])
+  expect_exact(lines, 95.51, [95.50, 0.01])
+  expect_exact([untaxed(1, 100.00), untaxed(1, 200.00)], 285.00, [95.00, 190.00])
+}
+
+test "the others go on when the dearest line is on its floor" {
+  expect_exact([untaxed(1, 200.00, floor: 199.00), untaxed(1, 100.00)], 209.00, [199.00, 10.00])
+}
+
+test "a target that's under all the floors gets their total" {
+  lines = [taxed(10, 50.00, floor: 45.00), taxed(5, 20.00, floor: 18.00), locked(1, 30.00)]
+  expect outcome(lines, 600.00) == only_above(lines, [45.00, 18.00, 30.00], 661.20)
+}
+
+test "a floor may be finer than a cent" {
+  expect_exact([taxed(850.5, 24.37, floor: 23.3125, max_places: 6)], 23_000.00, [23.31286])
+
+  fuel = [taxed(850.5, 24.37, floor: 23.3129, max_places: 6)]
+  expect outcome(fuel, 23_000.00) == only_above(fuel, [23.3129], 23_000.04)
+}
+
+test "a line with fewer places than its floor stops at the next price above it" {
+  expect_exact([untaxed(1, 100.00, floor: 90.004, max_places: 6)], 90.00, [90.004])
+  expect drafted_prices(0).filter(is_in_cents).min() == 90.01
+}
+
+test "a floor doesn't change the places that its line starts with" {
+  expect_exact([untaxed(1, 100.00, floor: 90.004, max_places: 6)], 95.00, [95.00])
+  expect drafted_prices(0).all(is_in_cents)
+}
+
+test "a line that starts on its floor can only rise" {
+  lines = [untaxed(2, 100.00, floor: 100.00)]
+  expect_exact(lines, 220.00, [110.00])
+  expect outcome(lines, 190.00) == only_above(lines, [100.00], 200.00)
+}
+
+test "a return's floor limits how high the total goes" {
+  lines = [fixed(500.00), untaxed(-2, 100.00, floor: 90.00)]
+  expect outcome(lines, 330.00) == only_below(lines, [500.00, 90.00], 320.00)
+}
+
+test "a floor that's at the limit on prices lets the others fall, but not rise out of proportion" {
+  lines = [untaxed(1, 10_000_000_000, floor: 10_000_000_000), untaxed(1, 100.00)]
+  expect_exact(lines, 10_000_000_050, [10_000_000_000, 50.00])
+  expect outcome(lines, 10_000_000_200)
+    == only_below(lines, [10_000_000_000, 102.00], 10_000_000_102)
+}
