@@ -108,3 +108,33 @@ test "a floor that's at the limit on prices lets the others fall, but not rise o
   expect outcome(lines, 10_000_000_200)
     == only_below(lines, [10_000_000_000, 102.00], 10_000_000_102)
 }
+
+test "a line that's held on its floor doesn't leave it to make an invoice exact" {
+  lines = [untaxed(1, 100.00, floor: 95.50), untaxed(3, 200.00)]
+  expect outcome(lines, 395.51) == :nearest(Nearest {
+    below: at_prices(lines, [95.50, 100.00], 395.50),
+    above: at_prices(lines, [95.50, 100.01], 395.53),
+  })
+}
+
+test "a floor doesn't rule out a price above it that's in proportion" {
+  // The first line's share is 95.00, and the drift lets it be 96.50.
+  floor: Price = each(0, 95.50)
+  expect_exact([untaxed(1, 100.00, floor), untaxed(1_000, 2.00)], 1_996.50, [96.50, 1.90])
+}
+
+test "cents are combined without going under a floor" {
+  // With no floor, it's 9.99 and 10.01.
+  expect_exact([untaxed(3, 10.00, floor: 10.00), untaxed(4, 10.00)], 70.01, [10.03, 9.98])
+}
+
+test "cents are counted from a floor that's a little above its line's share" {
+  lines = [untaxed(13, 1_000.00, floor: 915.00), untaxed(15, 1_000.00)]
+  expect_exact(lines, 25_395.01, [915.07, 899.94])
+}
+
+test "lines that are held on their floors don't crowd the others out of combinations" {
+  lines = List.filled_by(20, i => untaxed(Quantity.units((i + 1) * 100_000), 10.00, floor: 10.00))
+    + [untaxed(13, 200.00), untaxed(15, 200.00)]
+  expect outcome(lines, 3_010.01) is :exact(_)
+}

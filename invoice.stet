@@ -57,6 +57,8 @@ pub type Fineness = Int where 1 <= it <= 10_000
 // What one stage of the search is told about a line whose price it may change.
 pub data Adjustable {
   steps: Steps,
+  // The lowest price that it may have, which is one step if it has no floor.
+  floor: Steps = 1,
   step_size: StepSize,
   // How many steps make one in the last place that the line starts with.
   fineness: Fineness,
@@ -131,6 +133,7 @@ pub fn adjustable_lines(lines: [LineItem], stage: Stage) -> List<Adjustable> {
     step_size = line.step_size(stage)
     Adjustable {
       steps: line.price.units.abs() / step_size,
+      floor: line.floor_in(step_size),
       step_size,
       fineness: line.step_size(first_stage) / step_size,
       weight: u64(line.quantity.units.abs()) * u64(step_size),

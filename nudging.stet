@@ -74,7 +74,7 @@ pub fn nudge(lines: [Adjustable], start: Trial, bands: [Band], edit pricer: Pric
   if start.miss == 0 { return }
 
   var levers = List<Lever>()
-  for line in choose_lines(lines) {
+  for line in choose_lines(lines, bands) {
     invariant every lever in levers { lever.keeps_to(start.prices, bands) }
 
     if measure(line, notch_of(lines[line]), start, bands, edit pricer) is some(lever) {
@@ -114,11 +114,13 @@ pub fn nudge(lines: [Adjustable], start: Trial, bands: [Band], edit pricer: Pric
 
 // Returns the positions of the lines to nudge. Lines that differ in weight or tax reach more
 // totals together than alike ones do, so it takes one of each kind before a second of any. Beyond
-// that, lighter lines move the total less, and higher prices have more room.
-fn choose_lines(lines: [Adjustable]) -> List<Size> {
+// that, lighter lines move the total less, and higher prices have more room. A line that's held on
+// its floor has none, and is left out.
+fn choose_lines(lines: [Adjustable], bands: [Band]) -> List<Size> {
+  proved require lines.size == bands.size
   claim every line in result { line < lines.size }
 
-  var positions = List.filled_by(lines.size, i => i)
+  var positions = List.filled_by(lines.size, i => i).filter(i => bands[i].low < bands[i].high)
   positions.sort_by(i => (lines[i].weight, -lines[i].steps))
 
   var seen = Map<(Weight, Int), Int>(), ranked = List<(Int, Size)>()

@@ -62,7 +62,7 @@ fn search_stage(lines: [Adjustable], miss: Miss, later_stages: Size, edit pricer
   }
 
   original = Trial { prices: lines.map(line => line.steps), miss }
-  unbounded = lines.map(line => widest_band(line.step_size))
+  unbounded = lines.map(line => widest_band(line))
   proof original_was_tried(pricer, lines, original)
   proof scaling_is_allowed(pricer.request, lines, original.prices, unbounded)
   scaled = scale(original, unbounded, edit pricer)
@@ -126,7 +126,11 @@ fn refine(lines: [Adjustable], scaled: Trial, edit pricer: Pricer) {
     List.filled_by(lines.size, i => band_around(scaled.prices[i], lines[i], pricer.request.drift))
   proof bands_are_allowed(pricer.request, lines, scaled.prices, bands)
   refined = scale_lighter_lines(lines, scaled, bands, edit pricer)
-  nudge(lines, refined, bands, edit pricer)
+
+  // A nudge under a floor would change nothing, so nudges start from the prices that were drafted.
+  rooms = bands.map(band => band.from_floor())
+  prices: List<Steps> = List.filled_by(lines.size, i => max(refined.prices[i], rooms[i].low))
+  nudge(lines, Trial { prices, miss: refined.miss }, rooms, edit pricer)
 }
 
 // A scaled price may be a step above its exact share, so the drift is taken on one step less.
@@ -135,7 +139,7 @@ fn band_around(steps: Steps, line: Adjustable, drift: Drift) -> Band {
   claim result.low <= steps <= result.high and is_narrow(result, steps, line, drift)
 
   width = 2 * line.fineness - 1 + Int(i128(steps - 1) * drift / 10_000)
-  widest = widest_band(line.step_size)
+  widest = widest_band(line)
   Band { ..widest, low: max(steps - width, 1), high: min(steps + width, widest.high) }
 }
 
