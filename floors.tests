@@ -138,3 +138,10 @@ test "lines that are held on their floors don't crowd the others out of combinat
     + [untaxed(13, 200.00), untaxed(15, 200.00)]
   expect outcome(lines, 3_010.01) is :exact(_)
 }
+
+test "scaling doesn't keep asking about a draft that the floors hold still" {
+  _ = outcome([untaxed(2, 100.00, floor: 100.00)], 190.00)
+
+  // It's the original lines, and then the lowest prices on the way up and on the way down.
+  expect drafted_prices(0).count(price => price == 100.00) == 3
+}

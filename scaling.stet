@@ -88,7 +88,17 @@ fn Path.prices_at(self, position: Position) -> List<Steps> {
   prices
 }
 
-// Has the engine price the path at `position`, unless the prices there are those of `a` or `b`.
+fn Path.is_same_draft(self, a: [Steps], b: [Steps]) -> Bool {
+  proved require a.size == b.size == @bands.size
+
+  for i, steps in a {
+    if steps != b[i] and max(steps, b[i]) > @bands[i].floor { return false }
+  }
+
+  true
+}
+
+// Has the engine price the path at `position`, unless the draft there is that of `a` or `b`.
 // Returns none if it declines.
 fn Path.visit(self, position: Position, a: Point, b: Point, edit pricer: Pricer) -> Point? {
   proved require allows_scaling(pricer.request, @base, @bands) and @reaches(position)
@@ -101,9 +111,9 @@ fn Path.visit(self, position: Position, a: Point, b: Point, edit pricer: Pricer)
   claim if succeeds and result is none { @is_declined_at(position, pricer) }
 
   prices = @prices_at(position)
-  miss = if prices == a.trial.prices {
+  miss = if @is_same_draft(prices, a.trial.prices) {
     a.trial.miss
-  } else if prices == b.trial.prices {
+  } else if @is_same_draft(prices, b.trial.prices) {
     b.trial.miss
   } else {
     try pricer.miss_of(prices)
