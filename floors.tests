@@ -1,7 +1,7 @@
 // Tests the search with lines that have a floor under their price.
 
 import ./backsolve { Context, Engine, Options, solve }
-import ./engines { FakeEngine, exempt, line, locked }
+import ./engines { FakeEngine, exempt, from_cents, line, locked }
 import ./findings { Invoice, Nearest, Outcome }
 import ./invoice { LineItem, Money, PlacesOrZero, Price, Quantity }
 
@@ -144,4 +144,27 @@ test "scaling doesn't keep asking about a draft that the floors hold still" {
 
   // It's the original lines, and then the lowest prices on the way up and on the way down.
   expect drafted_prices(0).count(price => price == 100.00) == 3
+}
+
+test "the lowest total is where a charge meets its floor, if a discount shrinks on from there" {
+  lines = [untaxed(1, 100.00, floor: 90.00), untaxed(1, -10.00)]
+  expect_exact(lines, 81.00, [90.00, -9.00])
+  expect outcome(lines, each(80.00, 20.00)) == only_above(lines, [90.00, -9.00], 81.00)
+}
+
+test "many different floors don't each cost calls" {
+  lines = List.filled_by(1_000, i => untaxed(1, 100.00, floor: from_cents(8_000 + i)))
+  expect outcome(lines, 85_000.00) is :exact(_) and Engine.total.calls.size < 150
+}
+
+test "a target is reached although the total passes a limit and turns back on the way"
+    with Engine = FakeEngine { rules: :by_line, highest: 1_010.00 } {
+  // As prices fall, the total goes from 1,000.00 up to 1,100.00, down to 900.00 and up to 1,250.00.
+  lines = [
+    untaxed(1, 2_000.00, floor: 2_000.00),
+    untaxed(-1, 2_000.00, floor: 1_800.00),
+    untaxed(1, 1_500.00, floor: 1_050.00),
+    untaxed(1, -500.00),
+  ]
+  expect_exact(lines, 900.00, [2_000.00, 1_800.00, 1_050.00, -350.00])
 }

@@ -88,6 +88,33 @@ fn Path.prices_at(self, position: Position) -> List<Steps> {
   prices
 }
 
+// This bounds the calls that many different floors can cost.
+const max_bends = 16
+
+// Where a line meets its floor, the total changes pace. It may even turn back, as when a discount
+// goes on shrinking. Returns those positions, or an even sample of them with the first and last.
+fn Path.bends(self) -> List<i128> {
+  var bends = List<i128>()
+  for i, band in @bands {
+    if band.low < band.floor < band.high {
+      bends.push(i128(band.floor) * @lead / @base[i] * @base.size)
+    }
+  }
+
+  bends.sort()
+  bends.dedup()
+  if bends.size <= max_bends { return bends }
+  List.filled_by(max_bends, i => bends[i * (bends.size - 1) / (max_bends - 1)])
+}
+
+// Returns the first bend after `from`, on the way to `to`.
+fn next_bend(bends: [i128], from: Position, to: Position) -> Position? {
+  claim if result is some(bend) { bend != from and is_on_the_way(from, bend, to) }
+
+  ahead = bends.filter(bend => from < bend <= to or to <= bend < from)
+  try ahead.min_by(bend => (bend - from).abs())
+}
+
 fn Path.is_same_draft(self, a: [Steps], b: [Steps]) -> Bool {
   proved require a.size == b.size == @bands.size
 
@@ -304,15 +331,25 @@ fn find_crossing(path: Path, start: Point, end: Position, edit pricer: Pricer) -
   first_miss = start.trial.miss
   long_way: Stride = path.position_of(max(path.lead, path.steps_for(telling_change)))
   var near = copy start, stride: Stride = path.base.size
+  var bends = path.bends(), has_closed_in = false
   while near.position != end {
     invariant near.is_known(path, pricer) and near.trial.miss.sign() == first_miss.sign()
     invariant is_on_the_way(start.position, near.position, end)
+    invariant if has_closed_in { stride >= long_way }
     decreases 2 * max(end - near.position, near.position - end)
-      + if stride < long_way { 1 } else { 0 }
+      + bends.size
+      + if has_closed_in { 0 } else { 1 }
 
-    position: Position = end.clamp(near.position - stride, near.position + stride)
-    far = path.visit(position, start, near, edit pricer)
-      else close_in(path, near, position, edit pricer)
+    reach: Position = end.clamp(near.position - stride, near.position + stride)
+    bend = next_bend(bends, near.position, reach)
+    position = bend else reach
+    priced = path.visit(position, start, near, edit pricer)
+    if priced is none and has_closed_in and bend is not none {
+      bends.retain(other => other != position)
+      continue
+    }
+
+    far = priced else close_in(path, near, position, edit pricer)
     miss = far.trial.miss
     if miss.sign() != first_miss.sign() { return :crossing(bisect(path, near, far, edit pricer)) }
 
@@ -321,7 +358,7 @@ fn find_crossing(path: Path, start: Point, end: Position, edit pricer: Pricer) -
       return :crossing(bisect(path, near, reached, edit pricer))
     }
 
-    if far.position == near.position and stride >= long_way {
+    if far.position == near.position and stride >= long_way and bend is none {
       proof if are_widest(path.bands, pricer) { limit_is_as_far(path, near, position, pricer) }
       return :limit(near.trial)
     }
@@ -332,12 +369,15 @@ fn find_crossing(path: Path, start: Point, end: Position, edit pricer: Pricer) -
     has_gone_far = (far.position - start.position).abs() >= long_way
     if has_gone_far and miss.abs() >= first_miss.abs() { return :nothing }
 
-    // There may be priced drafts past declined ones, as when a withholding brings the total back
-    // within a limit. So after a decline, it looks from a long way off.
-    stride = if far.position == position {
-      next_stride(stride, near.trial.miss, miss)
+    has_closed_in = far.position != position
+    if has_closed_in {
+      // There may be priced drafts past declined ones, as when a withholding brings the total back
+      // within a limit. So after a decline, it looks from a long way off.
+      stride = max(stride, long_way)
+    } else if bend is none {
+      stride = next_stride(stride, near.trial.miss, miss)
     } else {
-      max(stride, long_way)
+      stride = path.base.size  // The pace so far says nothing of the pace past a bend.
     }
 
     near = far

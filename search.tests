@@ -3,7 +3,10 @@
 
 import random
 import ./backsolve { Context, Engine, Options, solve }
-import ./engines { FakeEngine, Rules, exempt, fees, from_cents, in_cents, line, total_by }
+import ./engines {
+  FakeEngine, Rules, exempt, fees, from_cents, in_cents, line, total_by, with_floor,
+  with_usual_floors,
+}
 import ./findings { Invoice, Outcome }
 import ./invoice { Decimal6, LineItem, Money, Quantity }
 import ./places { places_used }
@@ -229,6 +232,7 @@ fn neighboring_totals(rules: Rules) -> List<(Money, Money)> {
     for i in 0..call.args.lines.size {
       for change in [-1, 1] {
         var other = copy call.args.lines
+        other[i].floor = 0  // The change may go under it.
         other[i].price += Decimal6.units(change * finest_step(other[i]))
         if seen.has(other.map(each => each.price.units)) {
           pairs.push((total, total_of(rules, other)))
@@ -479,3 +483,81 @@ fn invoices_in(outcome: Outcome) -> List<Invoice> {
 }
 
 fn sum_of_units(lines: [LineItem]) -> Int { lines.sum(each => each.price.units) }
+
+// Multiplies the unlocked prices by so many hundredths, and stops each at its floor.
+fn scaled_to_floors(lines: [LineItem], percent: Int) -> List<LineItem> {
+  lines.map(each => {
+    share = from_cents(in_cents(each.price) * percent / 100)
+    price = if each.floor > 0 { max(share, each.floor) } else { share }
+    if each.is_locked { each } else { LineItem { ..each, price } }
+  })
+}
+
+// Its prices are whole, so that scaling them by hundredths needs no rounding.
+fn floored_invoice(edit rng: random.Rng) -> List<LineItem> {
+  size = 2 + rng.below(5)
+  mixed = mixed_invoice(edit rng, size, [1, 2, 3])
+  whole =
+    mixed.map(each => LineItem { ..each, price: from_cents(in_cents(each.price) / 100 * 100) })
+  with_usual_floors(edit rng, whole)
+}
+
+// Once a charge or a return is on its floor, the other lines can take the total the other way.
+test "a total that scaling to the floors reaches is reached, even near a threshold" {
+  set_time_limit(120s)
+  rules = each(Rules.by_line, Rules.threshold)
+  var rng = random.new(u64(each(1..=10)))
+  for _ in 0..200 {
+    var lines = floored_invoice(edit rng)
+    percent = 40 + rng.below(70)
+    gross = Money.units(470_000 + rng.below(60_000))
+    rest = gross - total_of(:by_line, scaled_to_floors(lines, percent))
+    lines.push(LineItem { ..line(1, from_cents(rest.units), exempt), is_locked: true })
+    target = total_of(rules, scaled_to_floors(lines, percent))
+    options = Options { max_engine_calls: Int.max_value() }
+    with Engine = FakeEngine { rules } {
+      expect solve(Context(0), lines, target, options).outcome is :exact(_)
+    }
+  }
+}
+
+test "a target that's under the floors gets a total as low as scaling to them gives" (seed: u64) {
+  set_time_limit(120s)
+  var rng = random.new(seed)
+  lines = floored_invoice(edit rng)
+  totals = List.filled_by(100, i => total_of(:by_line, scaled_to_floors(lines, i + 1)))
+  lowest = totals.min() else panic("there are 100")
+
+  // A cent on each of 18 taxed units is allowed for rounding.
+  expect totals_found(:by_line, lines, lowest - 100.00).1 is some(above) and above <= lowest + 0.21
+}
+
+// With two limits, the total can leave by one and come back through a window that's too narrow to
+// find. So there's one here, which is either past the target or behind the original total.
+test "with floors, a target that's within a limit is reached or narrowed to a cent" (seed: u64) {
+  set_time_limit(120s)
+  var rng = random.new(seed)
+  lines = floored_invoice(edit rng)
+  original = total_of(:by_line, lines)
+  target = total_of(:by_line, scaled_to_floors(lines, 5 + rng.below(105)))
+  margin = Money.units([0, 1, 100, 30_000][rng.below(4)])
+  engine = if rng.below(2) == 0 {
+    FakeEngine { rules: :by_line, lowest: min(original, target) - margin }
+  } else {
+    FakeEngine { rules: :by_line, highest: max(original, target) + margin }
+  }
+
+  with Engine = engine {
+    outcome = solve(Context(0), lines, target, Options {}).outcome
+    expect outcome is :exact(_)
+      or neighboring_totals(:by_line).any(((a, b)) => min(a, b) < target < max(a, b))
+  }
+}
+
+test "with floors, the search closes in on a limit that the target is beyond" (seed: u64) {
+  set_time_limit(120s)
+  var rng = random.new(seed)
+  lines = floored_invoice(edit rng)
+  target = total_of(:by_line, scaled_to_floors(lines, 5 + rng.below(105)))
+  expect_closing_in(edit rng, :by_line, lines, target)
+}
