@@ -7,7 +7,7 @@ must not panic
 import ./effort { tried_enough }
 import ./findings { Invoice, Outcome, wins_tie }
 import ./invoice {
-  LineItem, Money, adjustable_steps, keeps_terms, max_lines, money_moved, step_sizes,
+  LineItem, Money, adjustable_steps, keeps_terms, max_lines, money_moved, grids_in,
 }
 import ./places { last_stage }
 import ./proportions { Drift, keeps_proportions }
@@ -35,7 +35,8 @@ pub data Options {
   // The most times that the engine may be called.
   max_engine_calls: CallLimit = 2_000,
   // How far a price may stray from its proportional share, in hundredths of a percent of that
-  // share. That's on top of two steps in the last place that its line starts with.
+  // share. That's on top of two steps in the last place that its line starts with. A floor
+  // may hold a price further above its share.
   max_drift: Drift = 200,
 }
 
@@ -59,8 +60,8 @@ export fn solve(context: Context, lines: [LineItem], target: Money, options: Opt
   claim terminates
 
   // Every invoice in the answer has the total that the engine returned for those very lines, and
-  // keeps the locked prices, quantities and tax categories, and the other prices' proportions. No
-  // price has more places than its line allows.
+  // keeps the locked prices, quantities, tax categories and floors, and the other prices'
+  // proportions. No price has more places than its line allows, or is under its line's floor.
   claim if succeeds {
     drift = options.max_drift
     match result.outcome {
@@ -126,7 +127,7 @@ export fn solve(context: Context, lines: [LineItem], target: Money, options: Opt
     tried_enough(
       adjustable_steps(lines, last_stage),
       target,
-      step_sizes(lines, last_stage),
+      grids_in(lines, last_stage),
       calls_made(),
     )
   }

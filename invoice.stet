@@ -91,9 +91,22 @@ pub spec fn LineItem.step_in(self, stage: Int) -> Int {
   min(last_place_value(@price.units), max(place_value(stage), place_value(@max_places)))
 }
 
-// The lowest price that the line may have, in steps of this size.
-fn LineItem.floor_in(self, step_size: StepSize) -> Steps {
-  if @floor == 0 { 1 } else { @floor.units.ceil_div(step_size) }
+// The lowest price that the line may have, in a stage's steps.
+fn LineItem.floor_steps(self, stage: Stage) -> Steps {
+  claim result == @lowest_in(stage)
+
+  if @floor == 0 { 1 } else { @floor.units.ceil_div(@step_size(stage)) }
+}
+
+// The same, for claims.
+pub spec fn LineItem.lowest_in(self, stage: Int) -> Int {
+  opaque
+
+  claim (result - 1) * @step_in(stage) < max(@floor.units, 1) <= result * @step_in(stage)
+  claim result >= 1 and (@floor > 0 or result == 1)
+  claim if @price != 0 { result <= @price.units.abs() / @step_in(stage) }
+
+  (max(@floor.units, 1) - 1) / @step_in(stage) + 1
 }
 
 pub fn LineItem.gains_a_place(self, stage: Stage) -> Bool {
@@ -118,12 +131,18 @@ pub spec fn adjustable_steps(lines: [LineItem], stage: Int) -> [Int] {
   changeable(lines).map(line => line.price.units.abs() / line.step_in(stage))
 }
 
-pub spec fn step_sizes(lines: [LineItem], stage: Int) -> [Int] {
-  changeable(lines).map(line => line.step_in(stage))
+// The prices that a line can have in a stage, which are whole steps from `floor` steps up.
+pub spec data Grid { step_size: Int, floor: Int }
+
+pub spec fn grids_in(lines: [LineItem], stage: Int) -> [Grid] {
+  changeable(lines)
+    .map(line => Grid { step_size: line.step_in(stage), floor: line.lowest_in(stage) })
 }
 
-pub spec fn in_millionths(prices: [Int], sizes: [Int]) -> [Int] {
-  range_list(0, min(prices.size, sizes.size)).map(i => prices[i] * sizes[i])
+// The prices that a draft has, when the search proposes these steps.
+pub spec fn in_millionths(prices: [Int], grids: [Grid]) -> [Int] {
+  range_list(0, min(prices.size, grids.size))
+    .map(i => max(prices[i], grids[i].floor) * grids[i].step_size)
 }
 
 pub fn adjustable_lines(lines: [LineItem], stage: Stage) -> List<Adjustable> {
@@ -133,7 +152,7 @@ pub fn adjustable_lines(lines: [LineItem], stage: Stage) -> List<Adjustable> {
     step_size = line.step_size(stage)
     Adjustable {
       steps: line.price.units.abs() / step_size,
-      floor: line.floor_in(step_size),
+      floor: line.floor_steps(stage),
       step_size,
       fineness: line.step_size(first_stage) / step_size,
       weight: u64(line.quantity.units.abs()) * u64(step_size),
@@ -147,6 +166,7 @@ pub spec fn describes(adjustable: [Adjustable], lines: [LineItem], stage: Int) -
     adjustable[i].step_size == line.step_in(stage)
       and adjustable[i].steps == line.price.units.abs() / line.step_in(stage)
       and adjustable[i].steps * adjustable[i].step_size == line.price.units.abs()
+      and adjustable[i].floor == line.lowest_in(stage) <= adjustable[i].steps
       and is_place_value(adjustable[i].step_size)
       and adjustable[i].fineness * line.step_in(stage) == last_place_value(line.price.units)
   }
@@ -154,7 +174,7 @@ pub spec fn describes(adjustable: [Adjustable], lines: [LineItem], stage: Int) -
 
 // Returns the lines with new prices. `prices` has one for each of `adjustable_lines(lines, stage)`.
 pub fn reprice(lines: [LineItem], stage: Stage, prices: [Steps]) -> List<LineItem> {
-  spec wanted = in_millionths(prices, step_sizes(lines, stage))
+  spec wanted = in_millionths(prices, grids_in(lines, stage))
   proved require prices.size == changeable(lines).size
   proved require every price in wanted { price <= max_price }
   claim result.size == lines.size and keeps_terms(lines, result)
@@ -175,7 +195,7 @@ pub fn reprice(lines: [LineItem], stage: Stage, prices: [Steps]) -> List<LineIte
 
     if line.is_adjustable() {
       proof changeable_at(lines, at)
-      prove wanted[used] == prices[used] * line.step_in(stage)
+      prove wanted[used] == max(prices[used], line.lowest_in(stage)) * line.step_in(stage)
       repriced = line.with_price(prices[used], stage)
       proof prices_with_one_more(draft, repriced)
       draft.push(repriced)
@@ -189,13 +209,13 @@ pub fn reprice(lines: [LineItem], stage: Stage, prices: [Steps]) -> List<LineIte
 }
 
 fn LineItem.with_price(self, steps: Steps, stage: Stage) -> LineItem {
-  proved require @may_change() and steps * @step_in(stage) <= max_price
-  claim result.price.units.abs() == steps * @step_in(stage)
+  spec wanted = max(steps, @lowest_in(stage)) * @step_in(stage)
+  proved require @may_change() and wanted <= max_price
+  claim result.price.units.abs() == wanted
   claim result.may_change() and keeps_line_terms(self, result) and fits_stage(self, result, stage)
   claim if steps == @price.units.abs() / @step_in(stage) { result == self }
 
-  step_size = @step_size(stage)
-  size = max(steps, @floor_in(step_size)) * step_size
+  size = max(steps, @floor_steps(stage)) * @step_size(stage)
   LineItem { ..self, price: Decimal6.units(if @price < 0 { -size } else { size }) }
 }
 
@@ -205,7 +225,8 @@ pub spec fn fits_stage(was: LineItem, now: LineItem, stage: Int) -> Bool {
 }
 
 // The draft has the same lines in the same order. Only the prices of unlocked lines that have some
-// units differ, and not in sign. No price has more places than its line allows.
+// units differ, and not in sign. No price has more places than its line allows, or is under its
+// floor.
 pub spec fn keeps_terms(original: [LineItem], draft: [LineItem]) -> Bool {
   opaque
   draft.size == original.size and every i, was in original { keeps_line_terms(was, draft[i]) }
@@ -215,12 +236,14 @@ spec fn keeps_line_terms(was: LineItem, now: LineItem) -> Bool {
   now.quantity == was.quantity
     and now.tax_category == was.tax_category
     and now.max_places == was.max_places
+    and now.floor == was.floor
     and now.is_locked == was.is_locked
     and (not was.is_locked or now.price == was.price)
     and (was.quantity != 0 or now.price == was.price)
     and (now.price > 0) == (was.price > 0)
     and (now.price < 0) == (was.price < 0)
     and last_place_value(now.price.units) >= place_value(was.max_places)
+    and (was.floor == 0 or now.price >= was.floor)
 }
 
 // Returns how much money the draft moves before tax, in millionths of a millionth. A rise on one

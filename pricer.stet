@@ -5,8 +5,8 @@ import ./backsolve { CallLimit, Context, Engine, Reply }
 import ./effort { found_crossing, tried_enough, was_declined, was_tried }
 import ./findings { Findings, Invoice }
 import ./invoice {
-  LineItem, Money, Steps, adjustable_steps, changeable, in_millionths, keeps_terms, max_lines,
-  max_price, reprice, step_sizes,
+  Grid, LineItem, Money, Steps, adjustable_steps, changeable, in_millionths, keeps_terms, max_lines,
+  max_price, reprice, grids_in,
 }
 import ./places { Stage, first_stage }
 import ./proportions { Drift, in_proportion, keeps_proportions, lines_follow_prices }
@@ -30,11 +30,11 @@ pub spec fn Request.size(self) -> Int { changeable(@lines).size }
 
 pub spec fn Request.original(self) -> [Int] { adjustable_steps(@lines, @stage) }
 
-pub spec fn Request.sizes(self) -> [Int] { step_sizes(@lines, @stage) }
+pub spec fn Request.grids(self) -> [Grid] { grids_in(@lines, @stage) }
 
 // The search may propose only these prices.
 pub spec fn Request.allows(self, prices: [Steps]) -> Bool {
-  proposed = in_millionths(prices, @sizes())
+  proposed = in_millionths(prices, @grids())
   prices.size == @size()
     and in_proportion(changeable(@lines), proposed, @drift)
     and every price in proposed { price <= max_price }
@@ -161,19 +161,19 @@ pub spec fn Pricer.began_with(self, miss: Miss) -> Bool {
 pub spec fn Pricer.is_unbroken(self) -> Bool { @stop is none or @stop == :stage_over }
 
 pub spec fn Pricer.has_tried(self, trial: Trial) -> Bool {
-  was_tried(trial, @findings.target, @request.sizes(), @history)
+  was_tried(trial, @findings.target, @request.grids(), @history)
 }
 
 pub spec fn Pricer.has_declined(self, prices: [Steps]) -> Bool {
-  was_declined(prices, @request.sizes(), @history)
+  was_declined(prices, @request.grids(), @history)
 }
 
 pub spec fn Pricer.has_found_crossing(self) -> Bool {
-  found_crossing(@findings.target, @request.sizes(), @history)
+  found_crossing(@findings.target, @request.grids(), @history)
 }
 
 pub spec fn Pricer.has_tried_enough(self, original: [Int]) -> Bool {
-  tried_enough(original, @findings.target, @request.sizes(), @history)
+  tried_enough(original, @findings.target, @request.grids(), @history)
 }
 
 pub fn Pricer.begin_stage(edit self, stage: Stage) {

@@ -6,7 +6,7 @@ import ./effort {
   are_high, are_lowest, are_neighbors, are_no_higher, borders_decline, declined_high,
   declined_lowest, tried_high, tried_lowest,
 }
-import ./invoice { Steps, max_lines, max_price }
+import ./invoice { Grid, Steps, in_millionths, max_lines, max_price }
 import ./pricer { Pricer, Request }
 import ./proportions { Factor, is_scaled, is_scaled_by, is_within_a_step, originals_are_scaled }
 import ./trial { Band, Miss, Trial, fits }
@@ -117,6 +117,9 @@ fn next_bend(bends: [i128], from: Position, to: Position) -> Position? {
 
 fn Path.is_same_draft(self, a: [Steps], b: [Steps]) -> Bool {
   proved require a.size == b.size == @bands.size
+  claim if result {
+    in_millionths(a, grids_of(@bands)) == in_millionths(b, grids_of(@bands))
+  }
 
   for i, steps in a {
     if steps != b[i] and max(steps, b[i]) > @bands[i].floor { return false }

@@ -5,7 +5,7 @@ part proofs/search
 import ./effort { tried_enough }
 import ./invoice {
   Adjustable, LineItem, Steps, Weight, adjustable_lines, adjustable_steps, describes, max_price,
-  step_sizes,
+  grids_in,
 }
 import ./nudging { nudge }
 import ./places { first_stage, last_stage }
@@ -13,7 +13,7 @@ import ./pricer { Pricer, Request, Stop }
 import ./proportions {
   Drift, is_scaled, is_small_change, originals_are_scaled, small_changes_keep_proportions,
 }
-import ./scaling { allows_scaling, is_scaling, is_unbounded, outermost_crossings, scale, sizes_of }
+import ./scaling { allows_scaling, is_scaling, is_unbounded, outermost_crossings, scale, grids_of }
 import ./stages { have_same_steps, stages_for }
 import ./trial { Band, Miss, Trial, fits, widest_band }
 
@@ -88,7 +88,7 @@ fn refine_crossings(
   proved require original.prices == pricer.request.original() and pricer.has_tried(original)
   proved require is_unbounded(unbounded)
     and allows_scaling(pricer.request, original.prices, unbounded)
-  proved require fits(original.prices, unbounded) and sizes_of(unbounded) == pricer.request.sizes()
+  proved require fits(original.prices, unbounded) and grids_of(unbounded) == pricer.request.grids()
   proved require is_scaling(original.prices, unbounded, scaled.prices) and pricer.has_tried(scaled)
   claim pricer.follows(old pricer, has_stopped: fails)
 
@@ -129,6 +129,7 @@ fn refine(lines: [Adjustable], scaled: Trial, edit pricer: Pricer) {
 
   // A nudge under a floor would change nothing, so nudges start from the prices that were drafted.
   rooms = bands.map(band => band.from_floor())
+  proof bands_are_allowed(pricer.request, lines, scaled.prices, rooms)
   prices: List<Steps> = List.filled_by(lines.size, i => max(refined.prices[i], rooms[i].low))
   nudge(lines, Trial { prices, miss: refined.miss }, rooms, edit pricer)
 }
@@ -154,6 +155,7 @@ fn scale_lighter_lines(
 ) -> Trial {
   proved require lines.size == bands.size and fits(start.prices, bands)
   proved require pricer.request.allows_all_in(bands) and pricer.has_tried(start)
+  proved require grids_of(bands) == pricer.request.grids()
   claim pricer.follows(old pricer, has_stopped: fails)
   claim if succeeds { fits(result.prices, bands) }
 

@@ -39,7 +39,7 @@ proof fn scaling_is_allowed(
 ) {
   require describes(lines, request.lines, request.stage) and original == request.original()
   require bands.size == original.size and is_unbounded(bands)
-  require sizes_of(bands) == request.sizes()
+  require grids_of(bands) == request.grids()
   claim allows_scaling(request, original, bands)
 
   prove every prices: List<Steps> {
@@ -51,6 +51,7 @@ proof fn scaling_is_allowed(
 
 spec fn is_narrow(band: Band, scaled: Steps, line: Adjustable, drift: Drift) -> Bool {
   band.step_size == line.step_size
+    and band.floor == line.floor
     and is_small_change(scaled, band.low, line.fineness, drift)
     and is_small_change(scaled, band.high, line.fineness, drift)
 }
@@ -80,7 +81,7 @@ spec fn tried_enough_at(stage: Int, pricer: Pricer) -> Bool {
   tried_enough(
     adjustable_steps(lines, stage),
     pricer.findings.target,
-    step_sizes(lines, stage),
+    grids_in(lines, stage),
     pricer.history,
   )
 }
