@@ -2,7 +2,7 @@
 
 A library for C programs that works backward from an agreed, tax-inclusive total to an invoice's line prices. It knows no tax rules. Your engine prices every draft, and you get either an invoice that it brought to the target exactly, or the nearest totals that were found on either side.
 
-It scales the unlocked prices together until the total crosses the target. If rounding or a large quantity makes the total jump past it, it rescales the lines with fewer units, and then tries small combinations of cent changes. If none is exact, it does the same from the lowest prices and from high ones, since a total can be met on both sides of a withholding's threshold.
+It scales the unlocked prices together until the total crosses the target, and stops each at its floor, if it has one. If rounding or a large quantity makes the total jump past it, it rescales the lines with fewer units, and then tries small combinations of cent changes. If none is exact, it does the same from the lowest prices and from high ones, since a total can be met on both sides of a withholding's threshold.
 
 It does all that in whole cents first. If no invoice is exact, and your lines allow it, it does it again with three decimal places, and so on to six.
 
@@ -88,11 +88,11 @@ int main(void) {
 
 | Option | Default | What it limits |
 |-|-|-|
-| `max_engine_calls` | 2,000 | Calls of your engine, in all stages together, including those that it declines. An exact invoice usually takes 20 to 150, and about 100 more for each extra place. A total that can't be reached may take them all. The answer's `is_cut_short` says that the search ran out. |
-| `max_drift` | 200 (2%) | How far a price may stray from its proportional share, beyond two steps in the last place that its line starts with. That's 0.02 for 24.37, and 0.0002 for 0.0035. It's from 0 to 10,000. |
+| `max_engine_calls` | 2,000 | Calls of your engine, in all stages together, including those that it declines. An exact invoice usually takes 20 to 150, and about 100 more for each extra place. Each different floor that it passes adds several, for up to 16 floors. A total that can't be reached may take them all. The answer's `is_cut_short` says that the search ran out. |
+| `max_drift` | 200 (2%) | How far a price may stray from its proportional share, beyond two steps in the last place that its line starts with. That's 0.02 for 24.37, and 0.0002 for 0.0035. It's from 0 to 10,000. A floor may hold a price further above its share. |
 
 - An invoice may have a million lines, with unit prices within ±10 billion and quantities within ±1 billion.
-- Your engine is called on the caller's thread, and may use a draft only until it returns. It sees drafts far from the answer too, from one step above zero to tens of thousands or several times the answer's prices, so it shouldn't save or stamp them. It may see a draft twice, and should reply the same way. If it both prices and declines the same lines, the total stands. Threads can solve at the same time if your engine allows that.
+- Your engine is called on the caller's thread, and may use a draft only until it returns. It sees drafts far from the answer too, from one step above zero, or your floors, to tens of thousands or several times the answer's prices, so it shouldn't save or stamp them. It may see a draft twice, and should reply the same way. If it both prices and declines the same lines, the total stands. Threads can solve at the same time if your engine allows that.
 - **"Nearest" doesn't mean that no exact invoice exists.** Combinations change at most 16 lines, and at most 200,000 are considered at a time, the smallest first. Misses are likeliest when several lines have thousands of units, when prices are under 1.00, or when charges and discounts cancel. Each stage tries them around at most three of the points where the total crosses the target, and the first can use up its calls.
 - Your engine can decline the totals below a lowest or above a highest. A target within those limits, or on one, is still reached or narrowed to one step on one line. For a target beyond a limit, you get the nearest total that was found at that limit. A withholding can split the priced drafts into two ranges, and the second may be missed if it's narrower than the gap.
 - **If your engine declines drafts here and there, with no pattern, the search needn't find an exact invoice,** even one that the engine would price. All that's proved still holds.
@@ -110,22 +110,38 @@ A line's `max_places` says how many decimal places its price may have, from 2 to
 - **The stages share your limit on calls.** Once a stage has scaled the prices, it has an equal share of what's left with those still to come. So a low limit can give a finer price where more calls would have found a plain one, and a stage can end early without the answer being `is_cut_short`. Allow about 500 calls to reach six places.
 - Code from when prices were in cents no longer compiles. `backsolve_Line` is now `backsolve_LineItem`, and its `unit_price` is now `price`, which is 10,000 times as large.
 
+## Floors
+
+A line's `floor` is the lowest unit price that you'll take, in millionths like its price. Left unset, as 0, there's no floor. These lines come to 285.00, without tax, at 95.50 and 189.50:
+
+```text
+{.price = 100000000, .quantity = 1000000, .floor = 95500000},
+{.price = 200000000, .quantity = 1000000},
+```
+
+- A line that comes down to its floor stays there, and the other lines make up the rest of the cut. They may fall a long way, so give a floor to every line that needs one. A price is only above its floor if it's in proportion.
+- A floor is out of range if it's negative, is above the line's price, or uses more places than the line allows, even on a locked line. So a discount can't have one, though a return can.
+- A floor doesn't change the places that its line starts with. In whole cents, a line with a floor of 90.004 stops at 90.01.
+- If the floors put the target out of reach, you get the nearest totals.
+- **Discounts and returns shrink with the other prices, and don't grow to make up a cut.** So 100.00 with a floor of 90.00, less a discount of 10.00, comes no lower than 81.00, and lower prices would raise the total again. The search stops at each place where a line meets its floor, or at an even sample of 16 if there are more, so with more it can miss the lowest total. If your engine has both a lowest and a highest total, it can also miss a target that's only met after the total has passed one of them and turned back.
+- `floor` is the last field, so code that doesn't set it only has to be compiled again. If yours fills in a line a field at a time, start from zeros.
+
 ## What's proved
 
 These hold for any engine whose calls return. They rest on Stet's own library working as it says. The claims are at the top of `solve`, in backsolve.stet.
 
 - An invoice is called exact only if the engine returned the target for those very lines. A nearest invoice's total is also the engine's for its lines, and is on the side that it says. An answer has at least one invoice.
 - Lines that the engine declined are never in the answer, unless it also gave a total for those very lines.
-- In the answer and in every draft, the lines keep their order, quantities, tax categories, allowed places and locked prices. A line of no units keeps its price too, and each price keeps its sign.
-- In the answer and in every draft, there's one factor that puts each of the other prices within `max_drift` of its original times that factor, plus two steps in the last place that the line starts with. Nothing limits the factor itself, and at a drift of 10,000 (100%) any prices meet this.
-- No price, in the answer or in a draft, has more places than its line allows.
+- In the answer and in every draft, the lines keep their order, quantities, tax categories, allowed places, floors and locked prices. A line of no units keeps its price too, and each price keeps its sign.
+- In the answer and in every draft, there's one factor that puts each of the other prices within `max_drift` of its original times that factor, plus two steps in the last place that the line starts with. Or else the price is on its floor, and its original times that factor is no higher. A floor that's rounded up to some stage's places counts as the floor. Nothing limits the factor itself, and at a drift of 10,000 (100%) any prices meet this.
+- No price, in the answer or in a draft, has more places than its line allows, or is under its line's floor.
 - Once a draft has hit the target, the engine sees none from a later stage.
 - If any draft hit the target, the answer is exact, and no draft that hit it had less adjustment. That's each price's change times its quantity, without signs, added up.
 - Otherwise, no priced draft came nearer on either side than the answer does. Of the drafts with the same nearest total, none was from an earlier stage, and none from the same stage had less adjustment.
 - The engine is called no more than `max_engine_calls` times, even in a call that fails. An answer's `engine_calls` and `declined_drafts` are the true counts, and it's only `is_cut_short` if it used them all.
 - The call fails with `engine_failed` if the engine fails, and only then. An engine that has failed isn't called again.
 - The first draft is the original lines. The call fails with `original_declined` if the engine declines that draft, and only then, and makes no second call. No other decline fails the call.
-- The search doesn't give up early. Unless it's cut short, it hit the target, or it priced two drafts on opposite sides of the target that differ by one step on one line. A step here is in the last place that the line allows. Or else the total was on the same side with every adjustable price at one step as with them all at least doubled, or one at the limit. Scaling alone does that much, so it says nothing of rescaling or combinations. Declines excuse it in just two ways:
+- The search doesn't give up early. Unless it's cut short, it hit the target, or it priced two drafts on opposite sides of the target that differ by one step on one line. A step here is in the last place that the line allows. Or else the total was on the same side with every adjustable price on its floor, or at one step if it has none, as with them all at least doubled, or one at the limit. Scaling alone does that much, so it says nothing of rescaling or combinations. Declines excuse it in just two ways:
   - If the lowest or the high prices were declined, a draft on that same side of the target stands in for them, if the engine declined it with one price a step further that way.
   - The two drafts on opposite sides may be further apart, if the engine declined one of them with a price a step higher, and the other with a price a step lower.
 - The call ends, and no index, sum or conversion in it can fail. The proof doesn't say how long it takes.
@@ -143,6 +159,8 @@ The arguments' ranges are checked on every call. Outside `backsolve_TRY`, one th
 - That a target within the engine's limits is reached or narrowed, and that the decline which the search closes in on is at the limit in the target's way.
 - That an engine that never declines sees the same drafts as it did before declining was possible.
 - That lines which all allow 2 places get the same drafts and answers as when prices were in cents, and that code from then doesn't compile.
+- That lines with no floor get the same drafts and answers as before there were floors.
+- That the other lines make up the cut. On up to six lines with floors, discounts and returns, totals that scaling reaches are found, even near a threshold, given enough calls. A target under the floors gets the lowest total that scaling gives, to within rounding.
 - That plain prices are tried first, that each stage gets its turn, and that a skipped stage costs no calls.
 - That finer prices reach a total. For one taxed line, the answer is exact if any price is, and has the fewest places that will do. On up to six lines that allow 2 to 6 places, the search finds all of 1,200 totals that are known to be reachable.
 - That of two equally good drafts, the first is kept.

@@ -58,11 +58,12 @@ fn search_stage(lines: [Adjustable], miss: Miss, later_stages: Size, edit pricer
 
   // Only an exact invoice ends a stage during its scaling.
   claim if fails and pricer.is_unbroken() { tried_enough_at(last_stage, pricer) } by {
+    // An exact invoice is enough in any stage's steps.
     exact_is_enough(pricer)
   }
 
   original = Trial { prices: lines.map(line => line.steps), miss }
-  unbounded = lines.map(line => widest_band(line))
+  unbounded = lines.map(widest_band)
   proof original_was_tried(pricer, lines, original)
   proof scaling_is_allowed(pricer.request, lines, original.prices, unbounded)
   scaled = scale(original, unbounded, edit pricer)
@@ -129,7 +130,6 @@ fn refine(lines: [Adjustable], scaled: Trial, edit pricer: Pricer) {
 
   // A nudge under a floor would change nothing, so nudges start from the prices that were drafted.
   rooms = bands.map(band => band.from_floor())
-  proof bands_are_allowed(pricer.request, lines, scaled.prices, rooms)
   prices: List<Steps> = List.filled_by(lines.size, i => max(refined.prices[i], rooms[i].low))
   nudge(lines, Trial { prices, miss: refined.miss }, rooms, edit pricer)
 }

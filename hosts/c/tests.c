@@ -197,7 +197,7 @@ static void test_threads_keep_their_own_contexts(void) {
   for (int i = 0; i < 4; i++) EXPECT(pthread_join(threads[i], NULL) == 0);
 }
 
-static void test_largest_invoice(void) {
+static void test_largest_invoice(bool has_floors, int64_t target) {
   backsolve_LineItem *many = calloc(backsolve_max_lines, sizeof *many);
   EXPECT(many);
   for (int64_t i = 0; i < backsolve_max_lines; i++) {
@@ -205,8 +205,9 @@ static void test_largest_invoice(void) {
                                    .price = (100 + i * 7919 % 90000) * CENT,
                                    .tax_category = i % MX_CATEGORY_COUNT,
                                    .is_locked = i % 10 == 0};
+    if (has_floors) many[i].floor = many[i].price / CENT * (700 + i % 300) / 1000 * CENT;
   }
-  expect_exact(&inland, (backsolve_LineItemSlice){many, backsolve_max_lines}, 1000000000001);
+  expect_exact(&inland, (backsolve_LineItemSlice){many, backsolve_max_lines}, target);
   free(many);
 }
 
@@ -239,7 +240,8 @@ int main(void) {
   test_floor();
   test_floors_out_of_range();
   test_threads_keep_their_own_contexts();
-  test_largest_invoice();
+  test_largest_invoice(false, 1000000000001);
+  test_largest_invoice(true, 800000000001);
   test_furthest_scaling(CENT, 2);
   test_furthest_scaling(1, 6);
   return 0;
