@@ -149,7 +149,35 @@ test "the rules hold for any input in cents" (
   options: Options,
 ) {
   lines = drawn.map(each => AnyLine { ..each, max_places: 2 }.item())
-  with Engine = FakeEngine { rules } { expect_rules_kept(lines, target, options) }
+
+  // A test can record 256 MiB of calls, and a line takes 40 bytes.
+  max_engine_calls = min(options.max_engine_calls, 6_000_000 / (lines.size + 4))
+  with Engine = FakeEngine { rules } {
+    expect_rules_kept(lines, target, Options { ..options, max_engine_calls })
+  }
+}
+
+// It checks each draft as it comes, so that a test needn't record them.
+type CheckingEngine { original: List<LineItem>, drift: Drift, call_count: Int = 0 }
+
+CheckingEngine is Engine {
+  fn total(edit self, _context: Context, lines: [LineItem]) -> Reply {
+    @call_count += 1
+    expect_terms_kept(@original, lines)
+    expect is_in_proportion(@original, lines, @drift)
+    :total(total_by(:cash, lines) else return :failed)
+  }
+}
+
+test "the drafts keep the rules in a search that's too long to record" {
+  set_time_limit(120s)
+  lines = List.filled(151, line(411_554_740.152125, 429_496.72, tax_category: 10))
+  options = Options { max_engine_calls: Int.max_value(), max_drift: 9_001 }
+  with Engine = CheckingEngine { original: lines, drift: options.max_drift } {
+    // In the end, the high prices overflow the engine's total.
+    expect solve(Context(0), lines, 64_255_333_601_702_365.88, options) fails :engine_failed
+    expect Engine.call_count == 44_660
+  }
 }
 
 // With no limit, each stage can ask about 200,000 combinations, more than a test can record.

@@ -4,8 +4,8 @@ part proofs/search
 
 import ./effort { tried_enough }
 import ./invoice {
-  Adjustable, LineItem, Steps, Weight, adjustable_lines, adjustable_steps, describes, max_price,
-  grids_in,
+  Adjustable, LineItem, Steps, Weight, adjustable_lines, adjustable_steps, describes, grids_in,
+  max_price,
 }
 import ./nudging { nudge }
 import ./places { first_stage, last_stage }
@@ -13,7 +13,7 @@ import ./pricer { Pricer, Request, Stop }
 import ./proportions {
   Drift, is_scaled, is_small_change, originals_are_scaled, small_changes_keep_proportions,
 }
-import ./scaling { allows_scaling, is_scaling, is_unbounded, outermost_crossings, scale, grids_of }
+import ./scaling { allows_scaling, grids_of, is_scaling, is_unbounded, outermost_crossings, scale }
 import ./stages { have_same_steps, stages_for }
 import ./trial { Band, Miss, Trial, fits, widest_band }
 
