@@ -128,23 +128,38 @@ A line's `floor` is the lowest unit price that you'll take, in millionths like i
 
 ## What's proved
 
-These hold for any engine whose calls return. They rest on Stet's own library working as it says. The claims are at the top of `solve`, in backsolve.stet.
+These hold for any engine whose calls return, as long as nothing changes your original lines or a draft during the call. They rest on Stet's own library working as it says. The claims are at the top of `solve`, in backsolve.stet.
+
+**The answer is only proved to be the best of the drafts that were tried.** Other prices may be exact, come nearer or need less adjustment. So even an answer with an empty side, which isn't `is_cut_short`, doesn't show that the target is out of reach.
+
+The answer:
 
 - An invoice is called exact only if the engine returned the target for those very lines. A nearest invoice's total is also the engine's for its lines, and is on the side that it says. An answer has at least one invoice.
 - Lines that the engine declined are never in the answer, unless it also gave a total for those very lines.
-- In the answer and in every draft, the lines keep their order, quantities, tax categories, allowed places, floors and locked prices. A line of no units keeps its price too, and each price keeps its sign.
-- In the answer and in every draft, there's one factor that puts each of the other prices within `max_drift` of its original times that factor, plus two steps in the last place that the line starts with. Or else the price is on its floor, and its original times that factor is no higher. A floor that's rounded up to some stage's places counts as the floor. Nothing limits the factor itself, and at a drift of 10,000 (100%) any prices meet this.
-- No price, in the answer or in a draft, has more places than its line allows, or is under its line's floor.
+- If any draft hit the target, the answer is exact, and no draft that hit it had less adjustment. Adjustment is each price's change times its quantity, without signs, added up.
+- Otherwise, no priced draft came nearer on either side than the answer does. Of drafts with the same nearest total, the earliest stage wins, and then the least adjustment.
+
+The prices, in the answer and in every draft:
+
+- The lines keep their order, quantities, tax categories, allowed places and floors, and each price keeps its sign. Only adjustable prices change. A price is adjustable unless it's locked, it's zero or its quantity is zero.
+- No price is under its line's floor, or has more places than its line allows.
+- Adjustable prices stay in proportion. Each has a share, which is its original times one factor for the whole invoice. It's within `max_drift` of that share, plus two steps in the last place that its line starts with. Nothing limits the factor, and at a drift of 10,000 (100%) any prices meet this.
+- The one exception is that a price on its floor may be any distance above its share. That includes a floor rounded up to a stage's places, such as 90.01 for 90.004.
+
+The engine's calls:
+
+- The engine is called no more than `max_engine_calls` times, even in a call that fails. An answer's `engine_calls` and `declined_drafts` are the true counts, and it's only `is_cut_short` if it used all its calls.
 - Once a draft has hit the target, the engine sees none from a later stage.
-- If any draft hit the target, the answer is exact, and no draft that hit it had less adjustment. That's each price's change times its quantity, without signs, added up.
-- Otherwise, no priced draft came nearer on either side than the answer does. Of the drafts with the same nearest total, none was from an earlier stage, and none from the same stage had less adjustment.
-- The engine is called no more than `max_engine_calls` times, even in a call that fails. An answer's `engine_calls` and `declined_drafts` are the true counts, and it's only `is_cut_short` if it used them all.
-- The call fails with `engine_failed` if the engine fails, and only then. An engine that has failed isn't called again.
+- The call fails with `engine_failed` if the engine fails, and only then. There's then no answer, even if a draft was exact, and the engine isn't called again.
 - The first draft is the original lines. The call fails with `original_declined` if the engine declines that draft, and only then, and makes no second call. No other decline fails the call.
-- The search doesn't give up early. Unless it's cut short, it hit the target, or it priced two drafts on opposite sides of the target that differ by one step on one line. A step here is in the last place that the line allows. Or else the total was on the same side with every adjustable price on its floor, or at one step if it has none, as with them all at least doubled, or one at the limit. Scaling alone does that much, so it says nothing of rescaling or combinations. Declines excuse it in just two ways:
-  - If the lowest or the high prices were declined, a draft on that same side of the target stands in for them, if the engine declined it with one price a step further that way.
-  - The two drafts on opposite sides may be further apart, if the engine declined one of them with a price a step higher, and the other with a price a step lower.
 - The call ends, and no index, sum or conversion in it can fail. The proof doesn't say how long it takes.
+
+If an answer is neither exact nor `is_cut_short`, the search has done at least one of these two things. A step here is in the last place that a line allows.
+
+- It found a jump over the target: two drafts on opposite sides of it that differ by one step on one line. They may be further apart if the engine declined one of them with a price a step higher, and the other with a price a step lower.
+- It tried both the lowest prices and high ones, and their totals were on the same side of the target. The lowest have each adjustable price on its floor, or at one step if it has none. The high ones have them all at least doubled, or one at the limit of 10 billion. If the engine declined either, a priced draft that's one step short of a declined one, in that direction, counts instead.
+
+Between the lowest prices and the high ones, the total may reach the target and turn back, as with floors and a discount. Finding it there is only tested, and so is what rescaling and combinations find.
 
 ## What's checked at run time
 
@@ -160,7 +175,7 @@ The arguments' ranges are checked on every call. Outside `backsolve_TRY`, one th
 - That an engine that never declines sees the same drafts as it did before declining was possible.
 - That lines which all allow 2 places get the same drafts and answers as when prices were in cents, and that code from then doesn't compile.
 - That lines with no floor get the same drafts and answers as before there were floors.
-- That the other lines make up the cut. On up to six lines with floors, discounts and returns, totals that scaling reaches are found, even near a threshold, given enough calls. A target under the floors gets the lowest total that scaling gives, to within rounding.
+- That the other lines make up the cut. On up to six lines with floors, discounts and returns, totals that scaling reaches are found, even near a threshold, given enough calls. A target under the floors gets the lowest total that scaling gives, to within rounding. But with a discount, targets very near that lowest total can be missed, as REVIEWS.md shows.
 - That plain prices are tried first, that each stage gets its turn, and that a skipped stage costs no calls.
 - That finer prices reach a total. For one taxed line, the answer is exact if any price is, and has the fewest places that will do. On up to six lines that allow 2 to 6 places, the search finds all of 1,200 totals that are known to be reachable.
 - That of two equally good drafts, the first is kept.
