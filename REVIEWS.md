@@ -34,3 +34,50 @@ These look deliberate or are documented, but could hurt a user. I saw each one.
 7. **Other declines hide exact invoices too.** With 4.65% withheld above 5,000.00, 3 × 1,000.00 is exact for 4,799.00 at 1,677.68, but that's missed if totals over 4,800.00 are declined. An engine that declined a fifth of all totals, with no pattern, got an exact invoice for 1,582 of 2,000, which is about as many as it would price.
 8. **A total that stands still ends the search.** If the engine gives zero for a negative total, 10,000.00 against a locked −30,000.00 gets only 0.00 for a target of 1,000.00.
 9. **An engine mustn't write a draft's prices into the array that was passed to `solve`,** as an adapter for code that prices an invoice in place might. The header forbids it, but nothing notices. With 16% tax and 6 places, 1 × 100.00 then gets 86.21174 and 86.21826 for a target of 100.01, in place of 86.21 and 86.22.
+
+## 2027-01-08, at 3c3ebc5 (a second look, away from floors)
+
+The code is the same as above, so that review's bug stands. I called the released library from C, with the same defaults for a case. "With 16% tax" is the engine of hosts/c/mexico.c, on goods.
+
+I tried about 160,000 invoices of 2 to 200 lines, most of them built from a known answer. They had original prices of 2 to 6 places, very small quantities, or many equal lines. There were twelve engines, including ones with cash rounding, truncation, a tax on a tax, and several withholdings with thresholds. I compared answers after changing just the lines' order, the drift, the calls or the allowed places. Nothing went wrong with an empty invoice, totals at the ends of 64 bits, or an engine that itself calls `solve`. A reply of no known kind, or a limit on memory, stops the call in a way that `backsolve_TRY` catches.
+
+### Bug 1: if the original prices use 4 to 6 places, easy exact invoices are missed
+
+Take 1 × 86.206897 and 1 × 215.517241, allowing 6 places, with 16% tax. Those are shelf prices of 100.00 and 250.00 with the tax taken out, so they come to 350.00. The target is 315.00, which is 10% off.
+
+- **The right answer** is exact, as at 77.58 and 193.97. Each is under a cent from 90% of its original, so they're well within the drift. The library finds those very prices in 40 calls if the originals are written as 86.21 and 215.52. SPEC.md has it search small combinations of cent changes where rounding makes the total jump, and this one only rounds a share the other way.
+- **The library** gives 314.99 and 315.01, and is cut short after all 2,000 calls. With ten million allowed, it makes 200,161 and gives the same totals, and isn't `is_cut_short`.
+
+Those lines miss 7 of the 50 whole targets from 300.00 to 349.00, at either limit, and in cents they miss none. Written as 86.2069 and 215.5172, they miss 5 by default. One is 349.00, which is exact at 85.95 and 214.91, and takes 10,263 calls.
+
+These are the misses among totals that are known to be reachable, on lines of about 17.00 to 1,700.00 that allow 6 places, with 16% tax:
+
+| Places in the original prices | 2 | 3 | 4 | 5 | 6 |
+|-|-|-|-|-|-|
+| Of 1,000 invoices, with two lines of one unit | 0 | 0 | 90 | 104 | 129 |
+| Of 5,000, with two to six lines of 1 to 10 units | 0 | 0 | 37 | 90 | 170 |
+
+None of them is among the cases where README.md says that misses are likeliest, and it reports no miss at all for finer prices.
+
+Prices in cents are missed in the same way if the quantities are very small. With 16% tax, 0.002 × 12,000.00 and 0.001 × 39,000.00 are exact for 65.77 at 10,790.00 and 35,120.00. The library gives 65.76 and 65.78, even with ten million calls allowed.
+
+### Bug 2: the engine loses the caller's rounding mode, so an "exact" invoice can be a cent out
+
+This only affects an engine that uses floating point, in a program that sets the rounding mode. The sample engine is in integers, and is safe.
+
+The program calls `fesetround(FE_TOWARDZERO)` once, at its start, and is compiled with `-frounding-math`. Its engine adds `llrint(cents * 16 / 100.0)` to each line's amount, so the tax is truncated. The invoice is 1 × 100.00, and the target is 100.02.
+
+- **The right answer** is exact at 86.23, with a tax of 13.79. SPEC.md makes the caller's tax and rounding code the only authority.
+- **The library** calls 86.22 exact. When the program then prices that invoice with the same engine, it comes to 100.01. During `solve`, the engine runs with rounding to the nearest, and so gives a total that it gives nowhere else.
+
+Of the 1,000 targets from 100.00 to 109.99, 862 were called exact, and 414 of those weren't. With `FE_UPWARD`, 413 weren't. If the adapter sets the mode again for each draft, all are right. Neither README.md nor backsolve.h warns of this. A comment in backsolve_rt.h says that a call sets the mode, but not that the engine runs in it.
+
+### For the owner to decide
+
+README.md allows for misses and for using all the calls, but these could surprise a user. I saw each one.
+
+1. **Allowing finer prices can lose an exact invoice altogether.** NOTES.md says that it "gets a finer price", but there may be none. Let the engine add 16% to the unit price, and round that to the cent before it multiplies. 137 × 120.00 and 92 × 290.00 are exact for 45,000.00 at 108.62 and 259.91, in 513 calls. If they allow 6 places, the search is cut short a cent either side. With such an engine, letting one line have 6 places lost 255 of 1,256 exact invoices. With the other eleven engines it lost none.
+2. **A wider drift can lose one,** with no warning. 2,124 × 25.97 and 127 × 1,577.28 are exact for 206,398.00 at 2%, at 20.57 and 1,281.16. At 10% they get 206,397.97 and 206,398.01. That change lost about 1 exact invoice in 120, on lines of up to 5,000 units.
+3. **So can the order of the lines.** 1,585 × 114.37, 1,605 × 992.32 and 57 × 301.08 are exact for 1,567,759.00, but in reverse they miss by a cent. That's about 1 in 400.
+4. **An invoice three cents from the original can be missed,** with no warning. Take 6 × 303.26, 346 × 66.37, 185 × 14.61, 6 × 1,873.60 and 12 × 1,585.89. They're exact for 57,760.50 with the last three at 14.62, 1,873.61 and 1,585.88, but get 57,760.45 and 57,760.51.
+5. **The largest invoice takes minutes if it can't be exact.** A million lines of 2 × 100.00, with a target of 180,000,000.01, took 139 s for their 2,000 calls, of which about 17 s was the engine's. An exact invoice of that size took 2 to 5 s.
