@@ -4,6 +4,7 @@ import ./backsolve { Context, Engine, Options, solve }
 import ./engines { FakeEngine, exempt, from_cents, line, locked }
 import ./findings { Invoice, Nearest, Outcome }
 import ./invoice { LineItem, Money, PlacesOrZero, Price, Quantity }
+import ./proportions { Drift }
 
 with Engine = FakeEngine { rules: :by_line }
 
@@ -22,8 +23,8 @@ fn untaxed(
 
 fn fixed(amount: Price) -> LineItem { LineItem { ..untaxed(1, amount), is_locked: true } }
 
-fn outcome(lines: [LineItem], target: Money) -> Outcome {
-  solve(Context(0), lines, target, Options {}).outcome
+fn outcome(lines: [LineItem], target: Money, drift: Drift = 200) -> Outcome {
+  solve(Context(0), lines, target, Options { max_drift: drift }).outcome
 }
 
 // The lines keep everything but their prices, so comparing with this checks their floors too.
@@ -34,8 +35,8 @@ fn at_prices(lines: [LineItem], prices: [Price], total: Money) -> Invoice {
   }
 }
 
-fn expect_exact(lines: [LineItem], target: Money, prices: [Price]) {
-  expect outcome(lines, target) == :exact(at_prices(lines, prices, target))
+fn expect_exact(lines: [LineItem], target: Money, prices: [Price], drift: Drift = 200) {
+  expect outcome(lines, target, drift) == :exact(at_prices(lines, prices, target))
 }
 
 fn only_above(lines: [LineItem], prices: [Price], total: Money) -> Outcome {
@@ -63,6 +64,18 @@ test "a line stays on its floor, and the others make up the rest of the cut" {
   expect_exact(lines, 285.00, [95.50, 189.50])
   expect_exact(lines, 95.51, [95.50, 0.01])
   expect_exact([untaxed(1, 100.00), untaxed(1, 200.00)], 285.00, [95.00, 190.00])
+}
+
+test "the others make up a cut only as far as the drift lets them" {
+  lines = [untaxed(1, 100.00, floor: 95.00), untaxed(1, 200.00)]
+  expect_exact(lines, 278.00, [95.00, 183.00])
+  expect outcome(lines, each(277.00, 200.00, 95.01)) == only_above(lines, [95.00, 182.50], 277.50)
+}
+
+test "the caller's drift says how far that is" {
+  lines = [untaxed(1, 100.00, floor: 95.00), untaxed(1, 200.00)]
+  expect outcome(lines, 200.00, drift: 0) == only_above(lines, [95.00, 189.94], 284.94)
+  expect_exact(lines, 200.00, [95.00, 105.00], drift: 3_000)
 }
 
 test "the others go on when the dearest line is on its floor" {
