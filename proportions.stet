@@ -25,20 +25,7 @@ pub spec fn is_near_share(was: LineItem, price: Int, factor: Factor, drift: Drif
 
 spec fn leeway(was: LineItem) -> Int { 2 * last_place_value(was.price.units) }
 
-// The price is the line's floor, or the next above that in some stage's steps.
-spec fn is_on_floor(was: LineItem, price: Int) -> Bool {
-  was.floor > 0 and any stage: Int { price == was.lowest_in(stage) * was.step_in(stage) }
-}
-
-// The price is near its share, or else it's on its floor and its share is no higher.
-pub spec fn follows_share(was: LineItem, price: Int, factor: Factor, drift: Drift) -> Bool {
-  opaque
-  is_near_share(was, price, factor, drift)
-    or (is_on_floor(was, price)
-      and was.price.units * factor.numerator <= price * factor.denominator)
-}
-
-// There's one factor for the whole invoice, and each price that may change follows its share.
+// There's one factor for the whole invoice, and each price that may change is near its share.
 pub spec fn keeps_proportions(original: [LineItem], draft: [LineItem], drift: Drift) -> Bool {
   opaque
   draft.size == original.size
@@ -55,7 +42,7 @@ spec fn lines_are_near(
     was.is_locked
       or was.quantity == 0
       or was.price == 0
-      or follows_share(was, draft[i].price.units.abs(), factor, drift)
+      or is_near_share(was, draft[i].price.units.abs(), factor, drift)
   }
 }
 
@@ -72,11 +59,11 @@ pub spec fn prices_are_near(
   drift: Drift,
 ) -> Bool {
   prices.size == original.size
-    and every i in 0..original.size { follows_share(original[i], prices[i], factor, drift) }
+    and every i in 0..original.size { is_near_share(original[i], prices[i], factor, drift) }
 }
 
 // What the rule means for two lines: one can't overtake one that cost as much or more,
-// by more than both are allowed to stray, unless it's on its floor.
+// by more than both are allowed to stray.
 pub proof fn cheaper_lines_stay_cheaper(
   original: [LineItem],
   draft: [LineItem],
@@ -91,9 +78,8 @@ pub proof fn cheaper_lines_stay_cheaper(
 
   spec cheap_now = draft[cheap].price.units.abs()
   spec dear_now = draft[dear].price.units.abs()
-  spec is_in_order = is_on_floor(original[cheap], cheap_now)
-    or (cheap_now - leeway(original[cheap])) * (10_000 - drift)
-      <= (dear_now + leeway(original[dear])) * (10_000 + drift)
+  spec is_in_order = (cheap_now - leeway(original[cheap])) * (10_000 - drift)
+    <= (dear_now + leeway(original[dear])) * (10_000 + drift)
   claim is_in_order
 
   prove every factor: Factor {

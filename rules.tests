@@ -38,7 +38,6 @@ fn stage_of(original: [LineItem], draft: [LineItem]) -> Int {
 }
 
 // Whether one factor puts each unlocked price within two steps and the drift of its share.
-// A price that's on its floor may be any amount above its share.
 fn is_in_proportion(original: [LineItem], draft: [LineItem], drift: Drift) -> Bool {
   slack = F64(drift) / 10_000.0
   var least = 0.0, most = F64.infinity()
@@ -47,25 +46,17 @@ fn is_in_proportion(original: [LineItem], draft: [LineItem], drift: Drift) -> Bo
     step = F64(10).powi(6 - places_of(was.price))
     before = F64(was.price.units.abs()) / step
     after = F64(draft[i].price.units.abs()) / step
-    if not is_on_floor(was, draft[i].price) {
-      least = max(least, (after - 2.0) / (before * (1.0 + slack)))
-    }
-
+    least = max(least, (after - 2.0) / (before * (1.0 + slack)))
     if slack < 1.0 { most = min(most, (after + 2.0) / (before * (1.0 - slack))) }
   }
 
   least <= most * (1.0 + 4.0 * F64.epsilon())
 }
 
-// Whether one step less would take the price under its floor.
-fn is_on_floor(was: LineItem, price: Price) -> Bool {
-  step = Int(10).pow(6 - max(places_of(was.price), places_of(price)))
-  was.floor > 0 and price.units - step < was.floor.units
-}
-
-test "the check of proportions excuses a price only for being held up by its floor" {
+test "the check of proportions makes no exception for a price on its floor" {
   original = [LineItem { ..line(1, 100.00), floor: 90.00 }, line(1, 100.00)]
-  expect is_in_proportion(original, [line(1, 90.00), line(1, 50.00)], 200)
+  expect is_in_proportion(original, [line(1, 90.00), line(1, 87.00)], 200)
+  expect not is_in_proportion(original, [line(1, 90.00), line(1, 50.00)], 200)
   expect not is_in_proportion(original, [line(1, 90.01), line(1, 50.00)], 200)
   expect not is_in_proportion(original, [line(1, 90.00), line(1, 100.00)], 200)
 }

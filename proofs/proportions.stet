@@ -53,34 +53,9 @@ pub proof fn small_changes_keep_proportions(
       prices_are_near(changeable(lines), proposed, factor, drift)
     }
   } by {
-    prove every i, was in changeable(lines) { follows_share(was, proposed[i], factor, drift) } by {
-      lifted_price_follows(was, stage, adjustable[i], scaled[i], prices[i], factor, drift)
+    prove every i, was in changeable(lines) { is_near_share(was, proposed[i], factor, drift) } by {
+      small_change_is_near(was, adjustable[i], scaled[i], prices[i], factor, drift)
     }
-  }
-}
-
-// A floor either lifts a price part of the way back to the scaled one, or is above its share.
-proof fn lifted_price_follows(
-  was: LineItem,
-  stage: Int,
-  line: Adjustable,
-  scaled: Steps,
-  steps: Steps,
-  factor: Factor,
-  drift: Drift,
-) {
-  require line.step_size == was.step_in(stage) and line.floor == was.lowest_in(stage)
-  require line.steps * line.step_size == was.price.units.abs()
-  require line.fineness * line.step_size == last_place_value(was.price.units)
-  require is_within_a_step(line.steps, scaled, factor)
-  require is_small_change(scaled, steps, line.fineness, drift)
-  claim follows_share(was, max(steps, line.floor) * line.step_size, factor, drift)
-
-  if line.floor <= max(steps, scaled) {
-    small_change_is_near(was, line, scaled, max(steps, line.floor), factor, drift)
-  } else {
-    prove line.steps * factor.numerator <= line.floor * factor.denominator
-    prove is_on_floor(was, line.floor * line.step_size)
   }
 }
 
@@ -164,15 +139,13 @@ proof fn shares_keep_order(
   drift: Drift,
 ) {
   require 0 < cheap.price <= dear.price
-  require follows_share(cheap, cheap_now, factor, drift)
-    and follows_share(dear, dear_now, factor, drift)
-  claim is_on_floor(cheap, cheap_now)
-    or (cheap_now - leeway(cheap)) * (10_000 - drift)
-      <= (dear_now + leeway(dear)) * (10_000 + drift)
+  require is_near_share(cheap, cheap_now, factor, drift)
+    and is_near_share(dear, dear_now, factor, drift)
+  claim (cheap_now - leeway(cheap)) * (10_000 - drift)
+    <= (dear_now + leeway(dear)) * (10_000 + drift)
 
   spec d = factor.denominator
   spec share = dear.price.units * factor.numerator
-  prove is_on_floor(cheap, cheap_now)
-    or (cheap_now - leeway(cheap)) * d * 10_000 <= share * (10_000 + drift)
+  prove (cheap_now - leeway(cheap)) * d * 10_000 <= share * (10_000 + drift)
   prove share * (10_000 - drift) <= (dear_now + leeway(dear)) * d * 10_000
 }
