@@ -1,17 +1,16 @@
 # Notes
 
 ## Open questions
-- **May a line leave its floor to make an invoice exact?** Here it may, but only for a price that's close to its proportions, which it could have had with no floor. If its share is further under its floor than that, it stays there, even if a cent more would be exact.
-- **Should a discount or a return grow to make up a cut, once the charges are on their floors?** Here it doesn't, since rule 5 has it follow the same factor as the other lines. So 100.00 with a floor of 90.00, less a discount of 10.00, comes no lower than 81.00.
+None.
 
 ## Rules that must always hold
 1. An invoice is called exact only if my engine returned the target, to the cent, for those very lines.
 2. My locked prices, quantities, tax categories, allowed places and floors never change, and no line is added, dropped or moved.
 3. If any draft hit the target, and my engine didn't fail, I get an exact invoice, and none that hit it needed less adjustment.
 4. Otherwise I get the nearest totals that my engine returned below and above the target, each with the lines that gave it.
-5. My prices stay close to their original proportions, except that a line that comes down to its floor stays there while the others go on. A charge never becomes free or a discount, and a discount never becomes free or a charge.
+5. My prices stay close to their original proportions, in every draft and answer, with floors or without. A price on its floor is no exception. A charge never becomes free or a discount, and a discount never becomes free or a charge.
 6. My engine is called no more often than I allowed, and never again after it fails. If it fails, I'm told.
-7. Unless it runs out of calls, the search doesn't give up until it has narrowed a jump over my target to one step on one line, or has tried both the lowest prices and much higher ones. If my engine declines one of those two, the search also closes in on that side, until a priced draft and a declined one differ by a step on one line. If it declines drafts inside the jump, the search closes in on them from both sides instead. A step here is one in the last place that the line allows, and its lowest price is its floor, or one such step if it has none.
+7. Unless it runs out of calls, the search doesn't give up until it has narrowed a jump over my target to one step on one line, or has tried both the lowest prices and much higher ones. If my engine declines one of those two, the search also closes in on that side, until a priced draft and a declined one differ by a step on one line. If it declines drafts inside the jump, the search closes in on them from both sides instead. A step here is one in the last place that the line allows. The lowest prices are the lowest that both my floors and my drift allow, or one step each if there are no floors.
 8. If my arguments are in range, there's enough memory and my engine returns, the call returns too, and doesn't abort my program.
 9. I never get an invoice that my engine declined, unless it also gave a total for those very lines. Declined drafts count toward my limit on calls, and the answer says how many there were.
 10. If my engine declines my original lines, the call fails after that one call, with a problem of its own. No other decline fails the call.
@@ -25,13 +24,16 @@
 
 ## Other rules
 - Adjustment is the money moved before tax: each line's change of unit price times its quantity, without signs, added up. A tie goes to the invoice that was found first.
-- Prices are close to their proportions if there's one factor for the whole invoice, and each adjustable price is within two steps plus a drift of its original times that factor. These steps are in the last place that the line starts with. The caller chooses the drift. A price may instead be on its floor, if its original times that factor is no higher. An exact invoice that would stray further isn't returned.
+- Prices are close to their proportions if there's one factor for the whole invoice, and each adjustable price is within two steps plus a drift of its original times that factor. These steps are in the last place that the line starts with. The caller chooses the drift. An exact invoice that would stray further isn't returned.
 - In each stage, combinations of small changes are tried once around each crossing, so some totals that could be reached are missed.
 - Unit prices and quantities have six places. Totals and the target are in cents.
 - A line allows its price 2 to 6 places, and 2 if it leaves that unset, which from C is 0. Any other number is out of range. So is an original price that uses more places than its line allows, even a locked one. Trailing zeros aren't used places.
 - A line starts with the places that its original price uses, and at least 2. The search works in stages, at 2 places, then 3, and so on to 6. At each a line has that many, but never fewer than it starts with, or more than it allows.
 - A floor is a unit price, and one that's unset or zero is no floor. It's out of range if it's negative, is above its line's original price, or uses more places than the line allows, even on a locked line. So a discount can't have one.
 - A floor doesn't change the places that its line starts with. While the line has fewer places than its floor uses, it stops at the next price above the floor.
+- Once a line is on its floor, the others make up a cut only as far as they stay in proportion. Beyond that, the answer is the nearest totals.
+- A line may sit above its floor to be exact, if it's in proportion.
+- A discount or a return follows the common factor, and may use the drift to make up a cut, like any other line.
 - A draft is from the first stage that could have made it, even if a finer stage happened on it. So it wins a tie against finer prices, and if it's exact, the search ends there.
 - The search goes on to the next stage only if it has no exact invoice. A stage that gives no adjustable line another place costs no calls.
 - The limit on calls covers all stages together. A stage's first scaling may use any that are left. After that it has an equal share with the stages still to come, unless it has found an exact invoice. What it doesn't use goes to those, and the search never returns to it. So a stage may end with more to try, although the answer isn't `is_cut_short`, and an invoice that whole cents would reach only after their share gets a finer price.

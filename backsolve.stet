@@ -6,11 +6,9 @@ must not panic
 
 import ./effort { tried_enough }
 import ./findings { Invoice, Outcome, wins_tie }
-import ./invoice {
-  LineItem, Money, adjustable_steps, keeps_terms, max_lines, money_moved, grids_in,
-}
+import ./invoice { LineItem, Money, adjustable_steps, keeps_terms, max_lines, money_moved }
 import ./places { last_stage }
-import ./proportions { Drift, keeps_proportions }
+import ./proportions { Drift, grid_in, keeps_proportions }
 import ./search { search }
 import ./pricer { Call, Pricer, Request, calls_made, is_no_finer_after_exact, was_priced }
 
@@ -35,8 +33,7 @@ pub data Options {
   // The most times that the engine may be called.
   max_engine_calls: CallLimit = 2_000,
   // How far a price may stray from its proportional share, in hundredths of a percent of that
-  // share. That's on top of two steps in the last place that its line starts with. A floor
-  // may hold a price further above its share.
+  // share. That's on top of two steps in the last place that its line starts with.
   max_drift: Drift = 200,
 }
 
@@ -127,7 +124,7 @@ export fn solve(context: Context, lines: [LineItem], target: Money, options: Opt
     tried_enough(
       adjustable_steps(lines, last_stage),
       target,
-      grids_in(lines, last_stage),
+      grid_in(lines, last_stage, options.max_drift),
       calls_made(),
     )
   }

@@ -62,7 +62,7 @@ test "a price may be right on its floor, and no lower" {
 test "a line stays on its floor, and the others make up the rest of the cut" {
   lines = [untaxed(1, 100.00, floor: 95.50), untaxed(1, 200.00)]
   expect_exact(lines, 285.00, [95.50, 189.50])
-  expect_exact(lines, 95.51, [95.50, 0.01])
+  expect_exact(lines, 95.51, [95.50, 0.01], drift: 10_000)
   expect_exact([untaxed(1, 100.00), untaxed(1, 200.00)], 285.00, [95.00, 190.00])
 }
 
@@ -79,7 +79,9 @@ test "the caller's drift says how far that is" {
 }
 
 test "the others go on when the dearest line is on its floor" {
-  expect_exact([untaxed(1, 200.00, floor: 199.00), untaxed(1, 100.00)], 209.00, [199.00, 10.00])
+  lines = [untaxed(1, 200.00, floor: 199.00), untaxed(1, 100.00)]
+  expect_exact(lines, 295.00, [199.00, 96.00])
+  expect_exact(lines, 209.00, [199.00, 10.00], drift: 10_000)
 }
 
 test "a target that's under all the floors gets their total" {
@@ -117,16 +119,18 @@ test "a return's floor limits how high the total goes" {
 
 test "a floor that's at the limit on prices lets the others fall, but not rise out of proportion" {
   lines = [untaxed(1, 10_000_000_000, floor: 10_000_000_000), untaxed(1, 100.00)]
-  expect_exact(lines, 10_000_000_050, [10_000_000_000, 50.00])
+  expect_exact(lines, 10_000_000_097, [10_000_000_000, 97.00])
+  expect_exact(lines, 10_000_000_050, [10_000_000_000, 50.00], drift: 10_000)
   expect outcome(lines, 10_000_000_200)
-    == only_below(lines, [10_000_000_000, 102.00], 10_000_000_102)
+    == only_below(lines, [10_000_000_000, 102.05], 10_000_000_102.05)
 }
 
-test "a line that's held on its floor doesn't leave it to make an invoice exact" {
+test "a line leaves its floor to make an invoice exact, but only if that's in proportion" {
   lines = [untaxed(1, 100.00, floor: 95.50), untaxed(3, 200.00)]
-  expect outcome(lines, 395.51) == :nearest(Nearest {
-    below: at_prices(lines, [95.50, 100.00], 395.50),
-    above: at_prices(lines, [95.50, 100.01], 395.53),
+  expect_exact(lines, 647.51, [95.51, 184.00])
+  expect outcome(lines, 645.89) == :nearest(Nearest {
+    below: at_prices(lines, [95.50, 183.46], 645.88),
+    above: at_prices(lines, [95.50, 183.47], 645.91),
   })
 }
 
@@ -149,7 +153,8 @@ test "cents are counted from a floor that's a little above its line's share" {
 test "lines that are held on their floors don't crowd the others out of combinations" {
   lines = List.filled_by(20, i => untaxed(Quantity.units((i + 1) * 100_000), 10.00, floor: 10.00))
     + [untaxed(13, 200.00), untaxed(15, 200.00)]
-  expect outcome(lines, 3_010.01) is :exact(_)
+  expect outcome(lines, 5_581.81) is :exact(_)
+  expect outcome(lines, 3_010.01, drift: 3_330) is :exact(_)
 }
 
 test "scaling doesn't keep asking about a draft that the floors hold still" {
@@ -167,7 +172,7 @@ test "the lowest total is where a charge meets its floor, if a discount shrinks 
 
 test "many different floors don't each cost calls" {
   lines = List.filled_by(1_000, i => untaxed(1, 100.00, floor: from_cents(8_000 + i)))
-  expect outcome(lines, 85_000.00) is :exact(_) and Engine.total.calls.size < 150
+  expect outcome(lines, 85_000.00, drift: 1_000) is :exact(_) and Engine.total.calls.size < 150
 }
 
 test "a target is reached although the total passes a limit and turns back on the way"
@@ -179,5 +184,5 @@ test "a target is reached although the total passes a limit and turns back on th
     untaxed(1, 1_500.00, floor: 1_050.00),
     untaxed(1, -500.00),
   ]
-  expect_exact(lines, 900.00, [2_000.00, 1_800.00, 1_050.00, -350.00])
+  expect_exact(lines, 900.00, [2_000.00, 1_800.00, 1_050.00, -350.00], drift: 10_000)
 }

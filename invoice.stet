@@ -47,8 +47,7 @@ pub data LineItem {
     and (floor == 0 or (0 < floor <= price and places_used(floor.units) <= max(max_places, 2)))
 
 // A price without its sign, as a number of steps in its last place. The search only deals in these,
-// so it can't make a line free, or turn a charge into a discount. If it proposes a price that's
-// under a line's floor, the draft has the floor.
+// so it can't make a line free, or turn a charge into a discount.
 pub type Steps = Int where 1 <= it <= max_price
 
 pub type Weight = u64 where it >= 1
@@ -57,7 +56,7 @@ pub type Fineness = Int where 1 <= it <= 10_000
 // What one stage of the search is told about a line whose price it may change.
 pub data Adjustable {
   steps: Steps,
-  // The lowest price that it may have, which is one step if it has no floor.
+  // Its floor, rounded up to a step. That's one step if it has none.
   floor: Steps = 1,
   step_size: StepSize,
   // How many steps make one in the last place that the line starts with.
@@ -66,6 +65,8 @@ pub data Adjustable {
   weight: Weight,
   tax_category: Int,
 }
+
+pub fn Adjustable.most_steps(self) -> Steps { max_price / @step_size }
 
 // A free line has no proportion to keep, and a line of no units has no amount to change.
 fn LineItem.is_adjustable(self) -> Bool { not @is_locked and @price != 0 and @quantity != 0 }
@@ -91,7 +92,7 @@ pub spec fn LineItem.step_in(self, stage: Int) -> Int {
   min(last_place_value(@price.units), max(place_value(stage), place_value(@max_places)))
 }
 
-// The lowest price that the line may have, in a stage's steps.
+// The lowest price that the line's own floor allows, in a stage's steps.
 fn LineItem.floor_steps(self, stage: Stage) -> Steps {
   claim result == @lowest_in(stage)
 
@@ -131,18 +132,12 @@ pub spec fn adjustable_steps(lines: [LineItem], stage: Int) -> [Int] {
   changeable(lines).map(line => line.price.units.abs() / line.step_in(stage))
 }
 
-// The prices that a line can have in a stage, which are whole steps from `floor` steps up.
-pub spec data Grid { step_size: Int, floor: Int }
-
-pub spec fn grids_in(lines: [LineItem], stage: Int) -> [Grid] {
-  changeable(lines)
-    .map(line => Grid { step_size: line.step_in(stage), floor: line.lowest_in(stage) })
+pub spec fn step_sizes(lines: [LineItem], stage: Int) -> [Int] {
+  changeable(lines).map(line => line.step_in(stage))
 }
 
-// The prices that a draft has, when the search proposes these steps.
-pub spec fn in_millionths(prices: [Int], grids: [Grid]) -> [Int] {
-  range_list(0, min(prices.size, grids.size))
-    .map(i => max(prices[i], grids[i].floor) * grids[i].step_size)
+pub spec fn in_millionths(prices: [Int], sizes: [Int]) -> [Int] {
+  range_list(0, min(prices.size, sizes.size)).map(i => prices[i] * sizes[i])
 }
 
 pub fn adjustable_lines(lines: [LineItem], stage: Stage) -> List<Adjustable> {
@@ -174,9 +169,9 @@ pub spec fn describes(adjustable: [Adjustable], lines: [LineItem], stage: Int) -
 
 // Returns the lines with new prices. `prices` has one for each of `adjustable_lines(lines, stage)`.
 pub fn reprice(lines: [LineItem], stage: Stage, prices: [Steps]) -> List<LineItem> {
-  spec wanted = in_millionths(prices, grids_in(lines, stage))
+  spec wanted = in_millionths(prices, step_sizes(lines, stage))
   proved require prices.size == changeable(lines).size
-  proved require every price in wanted { price <= max_price }
+  proved require every i, line in changeable(lines) { line.floor.units <= wanted[i] <= max_price }
   claim result.size == lines.size and keeps_terms(lines, result)
   claim every i, line in result { fits_stage(lines[i], line, stage) }
   claim adjustable_prices(result) == wanted
@@ -195,7 +190,7 @@ pub fn reprice(lines: [LineItem], stage: Stage, prices: [Steps]) -> List<LineIte
 
     if line.is_adjustable() {
       proof changeable_at(lines, at)
-      prove wanted[used] == max(prices[used], line.lowest_in(stage)) * line.step_in(stage)
+      prove wanted[used] == prices[used] * line.step_in(stage)
       repriced = line.with_price(prices[used], stage)
       proof prices_with_one_more(draft, repriced)
       draft.push(repriced)
@@ -209,13 +204,13 @@ pub fn reprice(lines: [LineItem], stage: Stage, prices: [Steps]) -> List<LineIte
 }
 
 fn LineItem.with_price(self, steps: Steps, stage: Stage) -> LineItem {
-  spec wanted = max(steps, @lowest_in(stage)) * @step_in(stage)
-  proved require @may_change() and wanted <= max_price
+  spec wanted = steps * @step_in(stage)
+  proved require @may_change() and @floor.units <= wanted <= max_price
   claim result.price.units.abs() == wanted
   claim result.may_change() and keeps_line_terms(self, result) and fits_stage(self, result, stage)
   claim if steps == @price.units.abs() / @step_in(stage) { result == self }
 
-  size = max(steps, @floor_steps(stage)) * @step_size(stage)
+  size = steps * @step_size(stage)
   LineItem { ..self, price: Decimal6.units(if @price < 0 { -size } else { size }) }
 }
 

@@ -1,4 +1,4 @@
-import ./trial { widest_band }
+import ./shares { widest_bands }
 
 fn lever(room_down: Int, room_up: Int, effect: F64) -> Lever {
   Lever { line: 0, notch: 1, room_down, room_up, effect }
@@ -35,7 +35,7 @@ test "a line of another kind isn't crowded out by many alike ones" {
   var lines = List.filled(100, adjustable(2, tax_category: 0))
   lines.push(adjustable(3, tax_category: 0))
   lines.push(adjustable(2, tax_category: 1))
-  expect choose_lines(lines, lines.map(widest_band)).first_items(4) == [0, 101, 100, 1]
+  expect choose_lines(lines, widest_bands(lines, 200)).first_items(4) == [0, 101, 100, 1]
 }
 
 test "a notch moves an amount by up to a cent, and is no more than the line's first step" {

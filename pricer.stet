@@ -5,11 +5,10 @@ import ./backsolve { CallLimit, Context, Engine, Reply }
 import ./effort { found_crossing, tried_enough, was_declined, was_tried }
 import ./findings { Findings, Invoice }
 import ./invoice {
-  Grid, LineItem, Money, Steps, adjustable_steps, changeable, in_millionths, keeps_terms, max_lines,
-  max_price, reprice, grids_in,
+  LineItem, Money, Steps, adjustable_steps, changeable, keeps_terms, max_lines, reprice,
 }
 import ./places { Stage, first_stage }
-import ./proportions { Drift, in_proportion, keeps_proportions, lines_follow_prices }
+import ./proportions { Drift, Grid, grid_in, keeps_proportions, lines_follow_prices }
 import ./stages { earliest_stage, stage_of }
 import ./trial { Band, Miss, Trial, fits }
 
@@ -30,15 +29,10 @@ pub spec fn Request.size(self) -> Int { changeable(@lines).size }
 
 pub spec fn Request.original(self) -> [Int] { adjustable_steps(@lines, @stage) }
 
-pub spec fn Request.grids(self) -> [Grid] { grids_in(@lines, @stage) }
+pub spec fn Request.grid(self) -> Grid { grid_in(@lines, @stage, @drift) }
 
 // The search may propose only these prices.
-pub spec fn Request.allows(self, prices: [Steps]) -> Bool {
-  proposed = in_millionths(prices, @grids())
-  prices.size == @size()
-    and in_proportion(changeable(@lines), proposed, @drift)
-    and every price in proposed { price <= max_price }
-}
+pub spec fn Request.allows(self, prices: [Steps]) -> Bool { @grid().allows(prices) }
 
 pub spec fn Request.allows_all_in(self, bands: [Band]) -> Bool {
   bands.size == @size() and every prices: List<Steps> {
@@ -161,19 +155,19 @@ pub spec fn Pricer.began_with(self, miss: Miss) -> Bool {
 pub spec fn Pricer.is_unbroken(self) -> Bool { @stop is none or @stop == :stage_over }
 
 pub spec fn Pricer.has_tried(self, trial: Trial) -> Bool {
-  was_tried(trial, @findings.target, @request.grids(), @history)
+  was_tried(trial, @findings.target, @request.grid(), @history)
 }
 
 pub spec fn Pricer.has_declined(self, prices: [Steps]) -> Bool {
-  was_declined(prices, @request.grids(), @history)
+  was_declined(prices, @request.grid(), @history)
 }
 
 pub spec fn Pricer.has_found_crossing(self) -> Bool {
-  found_crossing(@findings.target, @request.grids(), @history)
+  found_crossing(@findings.target, @request.grid(), @history)
 }
 
 pub spec fn Pricer.has_tried_enough(self, original: [Int]) -> Bool {
-  tried_enough(original, @findings.target, @request.grids(), @history)
+  tried_enough(original, @findings.target, @request.grid(), @history)
 }
 
 pub fn Pricer.begin_stage(edit self, stage: Stage) {

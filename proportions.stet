@@ -4,7 +4,7 @@ part proofs/proportions
 
 import ./invoice {
   Adjustable, LineItem, Steps, adjustable_prices, adjustable_steps, changeable, describes,
-  in_millionths, keeps_terms, grids_in,
+  in_millionths, keeps_terms, max_price, step_sizes,
 }
 import ./places { last_place_value }
 
@@ -60,6 +60,21 @@ pub spec fn prices_are_near(
 ) -> Bool {
   prices.size == original.size
     and every i in 0..original.size { is_near_share(original[i], prices[i], factor, drift) }
+}
+
+// The lines that may change, what a step is worth on each in some stage, and the drift.
+pub spec data Grid { lines: List<LineItem>, sizes: List<Int>, drift: Drift }
+
+pub spec fn grid_in(lines: [LineItem], stage: Int, drift: Drift) -> Grid {
+  Grid { lines: changeable(lines), sizes: step_sizes(lines, stage), drift }
+}
+
+// These prices, in steps, keep the proportions, the floors and the limit on prices.
+pub spec fn Grid.allows(self, prices: [Steps]) -> Bool {
+  proposed = in_millionths(prices, @sizes)
+  prices.size == @lines.size == @sizes.size
+    and in_proportion(@lines, proposed, @drift)
+    and every i, line in @lines { line.floor.units <= proposed[i] <= max_price }
 }
 
 // What the rule means for two lines: one can't overtake one that cost as much or more,

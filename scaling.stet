@@ -6,9 +6,11 @@ import ./effort {
   are_high, are_lowest, are_neighbors, are_no_higher, borders_decline, declined_high,
   declined_lowest, tried_high, tried_lowest,
 }
-import ./invoice { Grid, Steps, in_millionths, max_lines, max_price }
+import ./invoice { Steps, max_lines, max_price }
 import ./pricer { Pricer, Request }
-import ./proportions { Factor, is_scaled, is_scaled_by, is_within_a_step, originals_are_scaled }
+import ./proportions {
+  Factor, Grid, is_scaled, is_scaled_by, is_within_a_step, originals_are_scaled,
+}
 import ./trial { Band, Miss, Trial, fits }
 
 // The scaled prices, laid out so that each position differs from the next by at most one step on
@@ -44,12 +46,13 @@ fn path_through(base: [Steps], bands: [Band]) -> (Path, Band)? {
     identical(path.base, base)
       and identical(path.bands, bands)
       and band.low <= path.lead <= band.high
-      and (if is_unbounded(bands) {
-        band.low == 1 and path.lead * max_price <= band.high * path.highest
-      })
+      and (if is_unbounded(bands) { path.lead * max_price <= band.high * path.highest })
   }
 
-  movable = List.filled_by(bands.size, i => i).filter(i => bands[i].low < bands[i].high)
+  // A line whose floor is the limit on prices counts too, since it ends the others' rise.
+  movable = List
+    .filled_by(bands.size, i => i)
+    .filter(i => bands[i].low < bands[i].high or bands[i].floor == max_price / bands[i].step_size)
   lead = try movable.max_by(i => base[i])
   highest = try movable.map(i => base[i] * bands[i].step_size).max()
   (Path { base, bands, lead: base[lead], highest }, bands[lead])
@@ -96,7 +99,7 @@ const max_bends = 16
 fn Path.bends(self) -> List<i128> {
   var bends = List<i128>()
   for i, band in @bands {
-    if band.low < band.floor < band.high {
+    if band.starts_at_floor() and band.low < band.high {
       bends.push(i128(band.floor) * @lead / @base[i] * @base.size)
     }
   }
@@ -115,20 +118,7 @@ fn next_bend(bends: [i128], from: Position, to: Position) -> Position? {
   try ahead.min_by(bend => (bend - from).abs())
 }
 
-fn Path.is_same_draft(self, a: [Steps], b: [Steps]) -> Bool {
-  proved require a.size == b.size == @bands.size
-  claim if result {
-    in_millionths(a, grids_of(@bands)) == in_millionths(b, grids_of(@bands))
-  }
-
-  for i, steps in a {
-    if steps != b[i] and max(steps, b[i]) > @bands[i].floor { return false }
-  }
-
-  true
-}
-
-// Has the engine price the path at `position`, unless the draft there is that of `a` or `b`.
+// Has the engine price the path at `position`, unless the prices there are those of `a` or `b`.
 // Returns none if it declines.
 fn Path.visit(self, position: Position, a: Point, b: Point, edit pricer: Pricer) -> Point? {
   proved require allows_scaling(pricer.request, @base, @bands) and @reaches(position)
@@ -141,9 +131,9 @@ fn Path.visit(self, position: Position, a: Point, b: Point, edit pricer: Pricer)
   claim if succeeds and result is none { @is_declined_at(position, pricer) }
 
   prices = @prices_at(position)
-  miss = if @is_same_draft(prices, a.trial.prices) {
+  miss = if prices == a.trial.prices {
     a.trial.miss
-  } else if @is_same_draft(prices, b.trial.prices) {
+  } else if prices == b.trial.prices {
     b.trial.miss
   } else {
     try pricer.miss_of(prices)
@@ -236,7 +226,10 @@ pub fn scale(take start: Trial, bands: [Band], edit pricer: Pricer) -> Trial {
 
   proof if bands.is_empty() { nothing_to_scale(start, pricer) }
   (path, lead_band) = path_through(start.prices, bands) else return start
-  bottom = path.position_of(lead_band.low)
+
+  // The lead may stop at its floor, or because of another's, before the other lines do.
+  bottom =
+    path.position_of(if bands.any(band => band.starts_at_floor()) { 1 } else { lead_band.low })
   top = path.position_of(min(lead_band.high, path.most_steps()))
 
   // Higher prices usually mean a higher total, but not if they're discounts or if they set off a
@@ -366,7 +359,9 @@ fn find_crossing(path: Path, start: Point, end: Position, edit pricer: Pricer) -
       return :limit(near.trial)
     }
 
-    proof if is_unbounded(path.bands) { ends_are_far(path, far.position, far.trial.prices) }
+    proof if is_unbounded(path.bands) {
+      ends_are_far(path, far.position, far.trial.prices, pricer.request.grid())
+    }
 
     // Going on the wrong way would only hand the engine prices large enough to overflow it.
     has_gone_far = (far.position - start.position).abs() >= long_way
@@ -386,7 +381,10 @@ fn find_crossing(path: Path, start: Point, end: Position, edit pricer: Pricer) -
     near = far
   }
 
-  proof if is_unbounded(path.bands) { ends_are_far(path, end, near.trial.prices) }
+  proof if is_unbounded(path.bands) {
+    ends_are_far(path, end, near.trial.prices, pricer.request.grid())
+  }
+
   :nothing
 }
 

@@ -4,18 +4,18 @@ part proofs/search
 
 import ./effort { tried_enough }
 import ./invoice {
-  Adjustable, LineItem, Steps, Weight, adjustable_lines, adjustable_steps, describes, grids_in,
-  max_price,
+  Adjustable, LineItem, Steps, Weight, adjustable_lines, adjustable_steps, describes, max_price,
 }
 import ./nudging { nudge }
 import ./places { first_stage, last_stage }
 import ./pricer { Pricer, Request, Stop }
 import ./proportions {
-  Drift, is_scaled, is_small_change, originals_are_scaled, small_changes_keep_proportions,
+  Drift, grid_in, is_scaled, is_small_change, originals_are_scaled, small_changes_keep_proportions,
 }
-import ./scaling { allows_scaling, grids_of, is_scaling, is_unbounded, outermost_crossings, scale }
+import ./scaling { allows_scaling, is_scaling, is_unbounded, outermost_crossings, scale }
+import ./shares { bands_holding, widest_bands }
 import ./stages { have_same_steps, stages_for }
-import ./trial { Band, Miss, Trial, fits, widest_band }
+import ./trial { Band, Miss, Trial, fits }
 
 // Searches in ever finer steps, until an invoice is exact.
 pub fn search(lines: [LineItem], edit pricer: Pricer) {
@@ -63,17 +63,17 @@ fn search_stage(lines: [Adjustable], miss: Miss, later_stages: Size, edit pricer
   }
 
   original = Trial { prices: lines.map(line => line.steps), miss }
-  unbounded = lines.map(widest_band)
+  widest = widest_bands(lines, pricer.request.drift)
   proof original_was_tried(pricer, lines, original)
-  proof scaling_is_allowed(pricer.request, lines, original.prices, unbounded)
-  scaled = scale(original, unbounded, edit pricer)
+  proof scaling_is_allowed(pricer.request, lines, original.prices, widest)
+  scaled = scale(original, widest, edit pricer)
 
   // Scaling isn't held to a share, or a low limit would let no stage get near the target.
   pricer.share_calls(later_stages)
   spec scaled_pricer = pricer
 
   // If this stops for more than the end of its share, `pricer.stop` still says so.
-  refine_crossings(lines, original, scaled, unbounded, edit pricer) catch _ {}
+  refine_crossings(lines, original, scaled, widest, edit pricer) catch _ {}
   proof effort_is_kept(scaled_pricer, pricer, original.prices)
 }
 
@@ -82,26 +82,25 @@ fn refine_crossings(
   lines: [Adjustable],
   original: Trial,
   scaled: Trial,
-  unbounded: [Band],
+  widest: [Band],
   edit pricer: Pricer,
 ) {
   proved require describes(lines, pricer.request.lines, pricer.request.stage)
   proved require original.prices == pricer.request.original() and pricer.has_tried(original)
-  proved require is_unbounded(unbounded)
-    and allows_scaling(pricer.request, original.prices, unbounded)
-  proved require fits(original.prices, unbounded) and grids_of(unbounded) == pricer.request.grids()
-  proved require is_scaling(original.prices, unbounded, scaled.prices) and pricer.has_tried(scaled)
+  proved require is_unbounded(widest) and allows_scaling(pricer.request, original.prices, widest)
+  proved require fits(original.prices, widest)
+  proved require is_scaling(original.prices, widest, scaled.prices) and pricer.has_tried(scaled)
   claim pricer.follows(old pricer, has_stopped: fails)
 
-  refine(lines, scaled, edit pricer)
+  refine(lines, scaled, widest, edit pricer)
   if pricer.findings.exact is not none { return }
 
   var refined: List<Trial> = [scaled]
-  for other in outermost_crossings(original, scaled.prices, unbounded, edit pricer) {
+  for other in outermost_crossings(original, scaled.prices, widest, edit pricer) {
     invariant every earlier in refined { earlier.prices.size == lines.size }
 
     if refined.any(earlier => is_same_crossing(earlier.prices, other.prices)) { continue }
-    refine(lines, other, edit pricer)
+    refine(lines, other, widest, edit pricer)
     refined.push(other)
   }
 }
@@ -117,21 +116,33 @@ fn is_same_crossing(a: [Steps], b: [Steps]) -> Bool {
 }
 
 // Looks for an exact invoice near scaled prices. They keep the proportions, so it stays near them.
-fn refine(lines: [Adjustable], scaled: Trial, edit pricer: Pricer) {
+fn refine(lines: [Adjustable], scaled: Trial, widest: [Band], edit pricer: Pricer) {
   proved require describes(lines, pricer.request.lines, pricer.request.stage)
   proved require is_scaled(pricer.request.original(), scaled.prices) and pricer.has_tried(scaled)
   proved require are_in_range(scaled.prices, lines)
   claim pricer.follows(old pricer, has_stopped: fails)
 
-  bands =
-    List.filled_by(lines.size, i => band_around(scaled.prices[i], lines[i], pricer.request.drift))
+  // A price that a floor holds up has already used some of its drift.
+  drift = pricer.request.drift
+  bands = if is_held_up(scaled.prices, widest) {
+    bands_holding(lines, scaled.prices, drift)
+  } else {
+    List.filled_by(lines.size, i => band_around(scaled.prices[i], lines[i], drift))
+  }
+
   proof bands_are_allowed(pricer.request, lines, scaled.prices, bands)
   refined = scale_lighter_lines(lines, scaled, bands, edit pricer)
+  nudge(lines, refined, bands, edit pricer)
+}
 
-  // A nudge under a floor would change nothing, so nudges start from the prices that were drafted.
-  rooms = bands.map(band => band.from_floor())
-  prices: List<Steps> = List.filled_by(lines.size, i => max(refined.prices[i], rooms[i].low))
-  nudge(lines, Trial { prices, miss: refined.miss }, rooms, edit pricer)
+fn is_held_up(prices: [Steps], widest: [Band]) -> Bool {
+  proved require prices.size == widest.size
+
+  for i, steps in prices {
+    if 1 < steps == widest[i].low { return true }
+  }
+
+  false
 }
 
 // A scaled price may be a step above its exact share, so the drift is taken on one step less.
@@ -140,8 +151,7 @@ fn band_around(steps: Steps, line: Adjustable, drift: Drift) -> Band {
   claim result.low <= steps <= result.high and is_narrow(result, steps, line, drift)
 
   width = 2 * line.fineness - 1 + Int(i128(steps - 1) * drift / 10_000)
-  widest = widest_band(line)
-  Band { ..widest, low: max(steps - width, 1), high: min(steps + width, widest.high) }
+  Band(line, max(steps - width, line.floor), min(steps + width, line.most_steps()))
 }
 
 // A cent on a line of 1,000 units moves the total by 10.00 or so, which may be far past the target.
@@ -155,7 +165,6 @@ fn scale_lighter_lines(
 ) -> Trial {
   proved require lines.size == bands.size and fits(start.prices, bands)
   proved require pricer.request.allows_all_in(bands) and pricer.has_tried(start)
-  proved require grids_of(bands) == pricer.request.grids()
   claim pricer.follows(old pricer, has_stopped: fails)
   claim if succeeds { fits(result.prices, bands) }
 

@@ -10,6 +10,7 @@ import ./engines {
 import ./findings { Invoice, Outcome }
 import ./invoice { Decimal6, LineItem, Money, Quantity }
 import ./places { places_used }
+import ./proportions { Drift }
 
 with Engine = FakeEngine { rules: :by_line }
 
@@ -21,9 +22,14 @@ fn total_of(rules: Rules, lines: [LineItem]) -> Money {
 }
 
 // Returns the answer's totals below and above the target. If it's exact, both are the target.
-fn totals_found(rules: Rules, lines: [LineItem], target: Money) -> (Money?, Money?) {
+fn totals_found(
+  rules: Rules,
+  lines: [LineItem],
+  target: Money,
+  max_drift: Drift = 200,
+) -> (Money?, Money?) {
   with Engine = FakeEngine { rules } {
-    match solve(Context(0), lines, target, Options {}).outcome {
+    match solve(Context(0), lines, target, Options { max_drift }).outcome {
       :exact(found) => (found.total, found.total)
       :nearest(sides) => (sides.below?.total, sides.above?.total)
     }
@@ -290,13 +296,19 @@ test "the search closes in on a limit that the target is beyond" (rules: Rules, 
 }
 
 // Puts a limit somewhere between the original total and the target.
-fn expect_closing_in(edit rng: random.Rng, rules: Rules, lines: [LineItem], target: Money) {
+fn expect_closing_in(
+  edit rng: random.Rng,
+  rules: Rules,
+  lines: [LineItem],
+  target: Money,
+  max_drift: Drift = 200,
+) {
   original = total_of(rules, lines)
   limit = original + Money.units((target - original).units * (1 + rng.below(99)) / 100)
   if limit == original { return }  // No price moves the total.
 
   with Engine = limited_to(limit, original, rules) {
-    expect solve(Context(0), lines, target, Options {}).outcome is :nearest(_)
+    expect solve(Context(0), lines, target, Options { max_drift }).outcome is :nearest(_)
     expect neighboring_totals(rules).any(((_, other)) => {
       if target < limit { other < limit } else { other > limit }
     })
@@ -484,14 +496,25 @@ fn invoices_in(outcome: Outcome) -> List<Invoice> {
 
 fn sum_of_units(lines: [LineItem]) -> Int { lines.sum(each => each.price.units) }
 
-// Multiplies the unlocked prices by so many hundredths, and stops each at its floor.
-fn scaled_to_floors(lines: [LineItem], percent: Int) -> List<LineItem> {
+// Multiplies the unlocked prices by so many hundredths, and stops each at its floor. If that's out
+// of proportion, it takes the fewest hundredths that the drift allows.
+fn scaled_to_floors(lines: [LineItem], wanted: Int, drift: Drift) -> List<LineItem> {
+  var percent = wanted
+  for item in lines.filter(item => item.floor > 0 and not item.is_locked) {
+    least =
+      (item.floor.units * 100 * (10_000 - drift)).ceil_div(item.price.units * (10_000 + drift))
+    percent = max(percent, least)
+  }
+
   lines.map(each => {
     share = from_cents(in_cents(each.price) * percent / 100)
     price = if each.floor > 0 { max(share, each.floor) } else { share }
     if each.is_locked { each } else { LineItem { ..each, price } }
   })
 }
+
+// At the last of these, the lines can fall any distance from one another.
+const drifts: [Drift; 3] = [200, 2_000, 10_000]
 
 // Its prices are whole, so that scaling them by hundredths needs no rounding.
 fn floored_invoice(edit rng: random.Rng) -> List<LineItem> {
@@ -506,15 +529,16 @@ fn floored_invoice(edit rng: random.Rng) -> List<LineItem> {
 test "a total that scaling to the floors reaches is reached, even near a threshold" {
   set_time_limit(120s)
   rules = each(Rules.by_line, Rules.threshold)
+  max_drift = each(drifts)
   var rng = random.new(u64(each(1..=10)))
   for _ in 0..200 {
     var lines = floored_invoice(edit rng)
     percent = 40 + rng.below(70)
     gross = Money.units(470_000 + rng.below(60_000))
-    rest = gross - total_of(:by_line, scaled_to_floors(lines, percent))
+    rest = gross - total_of(:by_line, scaled_to_floors(lines, percent, max_drift))
     lines.push(LineItem { ..line(1, from_cents(rest.units), exempt), is_locked: true })
-    target = total_of(rules, scaled_to_floors(lines, percent))
-    options = Options { max_engine_calls: Int.max_value() }
+    target = total_of(rules, scaled_to_floors(lines, percent, max_drift))
+    options = Options { max_engine_calls: Int.max_value(), max_drift }
     with Engine = FakeEngine { rules } {
       expect solve(Context(0), lines, target, options).outcome is :exact(_)
     }
@@ -523,23 +547,26 @@ test "a total that scaling to the floors reaches is reached, even near a thresho
 
 test "a target that's under the floors gets a total as low as scaling to them gives" (seed: u64) {
   set_time_limit(120s)
+  max_drift = each(drifts)
   var rng = random.new(seed)
   lines = floored_invoice(edit rng)
-  totals = List.filled_by(100, i => total_of(:by_line, scaled_to_floors(lines, i + 1)))
+  totals = List.filled_by(100, i => total_of(:by_line, scaled_to_floors(lines, i + 1, max_drift)))
   lowest = totals.min() else panic("there are 100")
 
   // A cent on each of 18 taxed units is allowed for rounding.
-  expect totals_found(:by_line, lines, lowest - 100.00).1 is some(above) and above <= lowest + 0.21
+  expect totals_found(:by_line, lines, lowest - 100.00, max_drift).1 is some(above)
+    and above <= lowest + 0.21
 }
 
 // With two limits, the total can leave by one and come back through a window that's too narrow to
 // find. So there's one here, which is either past the target or behind the original total.
 test "with floors, a target that's within a limit is reached or narrowed to a cent" (seed: u64) {
   set_time_limit(120s)
+  max_drift = each(drifts)
   var rng = random.new(seed)
   lines = floored_invoice(edit rng)
   original = total_of(:by_line, lines)
-  target = total_of(:by_line, scaled_to_floors(lines, 5 + rng.below(105)))
+  target = total_of(:by_line, scaled_to_floors(lines, 5 + rng.below(105), max_drift))
   margin = Money.units([0, 1, 100, 30_000][rng.below(4)])
   engine = if rng.below(2) == 0 {
     FakeEngine { rules: :by_line, lowest: min(original, target) - margin }
@@ -548,7 +575,7 @@ test "with floors, a target that's within a limit is reached or narrowed to a ce
   }
 
   with Engine = engine {
-    outcome = solve(Context(0), lines, target, Options {}).outcome
+    outcome = solve(Context(0), lines, target, Options { max_drift }).outcome
     expect outcome is :exact(_)
       or neighboring_totals(:by_line).any(((a, b)) => min(a, b) < target < max(a, b))
   }
@@ -556,8 +583,9 @@ test "with floors, a target that's within a limit is reached or narrowed to a ce
 
 test "with floors, the search closes in on a limit that the target is beyond" (seed: u64) {
   set_time_limit(120s)
+  max_drift = each(drifts)
   var rng = random.new(seed)
   lines = floored_invoice(edit rng)
-  target = total_of(:by_line, scaled_to_floors(lines, 5 + rng.below(105)))
-  expect_closing_in(edit rng, :by_line, lines, target)
+  target = total_of(:by_line, scaled_to_floors(lines, 5 + rng.below(105), max_drift))
+  expect_closing_in(edit rng, :by_line, lines, target, max_drift)
 }

@@ -38,7 +38,7 @@ pub proof fn small_changes_keep_proportions(
   drift: Drift,
 ) {
   spec original = adjustable_steps(lines, stage)
-  spec proposed = in_millionths(prices, grids_in(lines, stage))
+  spec proposed = in_millionths(prices, step_sizes(lines, stage))
 
   require describes(adjustable, lines, stage)
   require is_scaled(original, scaled) and prices.size == scaled.size == adjustable.size

@@ -2,16 +2,14 @@
 
 part of scaling
 
-pub spec fn grids_of(bands: [Band]) -> [Grid] {
-  bands.map(band => Grid { step_size: band.step_size, floor: band.floor })
-}
+pub spec fn sizes_of(bands: [Band]) -> [Int] { bands.map(band => band.step_size) }
 
 pub spec fn is_unbounded(bands: [Band]) -> Bool {
   every band in bands { band.low == 1 and band.high * band.step_size == max_price }
 }
 
 spec fn are_widest(bands: [Band], pricer: Pricer) -> Bool {
-  is_unbounded(bands) and grids_of(bands) == pricer.request.grids()
+  is_unbounded(bands) and sizes_of(bands) == pricer.request.grid().sizes
 }
 
 spec fn is_highest(price: Int, base: [Steps], bands: [Band]) -> Bool {
@@ -27,11 +25,9 @@ pub spec fn is_scaling(base: [Steps], bands: [Band], prices: [Steps]) -> Bool {
 }
 
 pub spec fn allows_scaling(request: Request, base: [Steps], bands: [Band]) -> Bool {
-  bands.size == request.size()
-    and grids_of(bands) == request.grids()
-    and every prices: List<Steps> {
-      if is_scaling(base, bands, prices) { request.allows(prices) }
-    }
+  bands.size == request.size() and every prices: List<Steps> {
+    if is_scaling(base, bands, prices) { request.allows(prices) }
+  }
 }
 
 spec fn Path.may_give(self, prices: [Steps]) -> Bool { is_scaling(@base, @bands, prices) }
@@ -113,10 +109,10 @@ spec fn is_on_the_way(from: Int, position: Int, to: Int) -> Bool {
 // Toward `end`, the total stayed on this side of the target as far as it's worth going.
 spec fn Path.stayed_short(self, end: Position, side: Int, pricer: Pricer) -> Bool {
   (if end == @base.size {
-    tried_lowest(side, pricer.findings.target, pricer.request.grids(), pricer.history)
+    tried_lowest(side, pricer.findings.target, pricer.request.grid(), pricer.history)
   })
     and (if end == @most_steps() * @base.size {
-      tried_high(@base, side, pricer.findings.target, pricer.request.grids(), pricer.history)
+      tried_high(@base, side, pricer.findings.target, pricer.request.grid(), pricer.history)
     })
 }
 
@@ -132,7 +128,7 @@ proof fn nothing_to_scale(start: Trial, pricer: Pricer) {
   prove tried_lowest(
     start.miss.sign(),
     pricer.findings.target,
-    pricer.request.grids(),
+    pricer.request.grid(),
     pricer.history,
   )
 }
@@ -160,12 +156,12 @@ proof fn blocked_borders_decline(path: Path, point: Point, goal: Position, price
   require point.is_blocked(goal, path, pricer)
 
   spec is_above = goal > point.position
-  claim borders_decline(point.trial.prices, pricer.request.grids(), pricer.history, is_above)
+  claim borders_decline(point.trial.prices, pricer.request.grid(), pricer.history, is_above)
 
   spec next = if is_above { point.position + 1 } else { point.position - 1 }
   prove every declined: List<Steps> {
     if path.is_at(next, declined) and pricer.has_declined(declined) {
-      borders_decline(point.trial.prices, pricer.request.grids(), pricer.history, is_above)
+      borders_decline(point.trial.prices, pricer.request.grid(), pricer.history, is_above)
     }
   } by {
     // Either draft may come first on the path.
@@ -185,11 +181,11 @@ proof fn limit_is_as_far(path: Path, point: Point, declined: Position, pricer: P
   spec side = point.trial.miss.sign()
   spec is_high = declined == path.most_steps() * path.base.size or declined >= 2 * path.origin()
   claim if declined == path.base.size {
-    tried_lowest(side, pricer.findings.target, pricer.request.grids(), pricer.history)
+    tried_lowest(side, pricer.findings.target, pricer.request.grid(), pricer.history)
   }
 
   claim if is_high and declined > point.position {
-    tried_high(path.base, side, pricer.findings.target, pricer.request.grids(), pricer.history)
+    tried_high(path.base, side, pricer.findings.target, pricer.request.grid(), pricer.history)
   }
 
   blocked_borders_decline(path, point, declined, pricer)
@@ -201,10 +197,10 @@ proof fn declined_ends_are_far(path: Path, position: Position, pricer: Pricer) {
 
   spec is_high = position == path.most_steps() * path.base.size or position >= 2 * path.origin()
   spec ends_count = (if position == path.base.size {
-    declined_lowest(pricer.request.grids(), pricer.history)
+    declined_lowest(pricer.request.grid(), pricer.history)
   })
     and (if is_high {
-      declined_high(path.base, pricer.request.grids(), pricer.history)
+      declined_high(path.base, pricer.request.grid(), pricer.history)
     })
 
   claim ends_count
@@ -212,7 +208,7 @@ proof fn declined_ends_are_far(path: Path, position: Position, pricer: Pricer) {
   prove every prices: List<Steps> {
     if path.is_at(position, prices) and pricer.has_declined(prices) { ends_count }
   } by {
-    ends_are_far(path, position, prices)
+    ends_are_far(path, position, prices, pricer.request.grid())
   }
 }
 
@@ -231,14 +227,12 @@ proof fn turn_is_a_step(steps: Steps, to: Steps, from: Steps, band: Band) {
   claim 0 <= scale_price(steps, to + 1, from, band) - scale_price(steps, to, from, band) <= 1
 }
 
-proof fn ends_are_far(path: Path, position: Position, prices: [Steps]) {
+proof fn ends_are_far(path: Path, position: Position, prices: [Steps], grid: Grid) {
   require is_unbounded(path.bands) and path.reaches(position) and path.is_at(position, prices)
-  claim if position == path.base.size { are_lowest(prices) }
-  claim if position == path.most_steps() * path.base.size {
-    are_high(path.base, prices, grids_of(path.bands))
-  }
+  claim if position == path.base.size { are_lowest(prices, grid) }
+  claim if position == path.most_steps() * path.base.size { are_high(path.base, prices, grid) }
 
-  claim if position >= 2 * path.origin() { are_high(path.base, prices, grids_of(path.bands)) }
+  claim if position >= 2 * path.origin() { are_high(path.base, prices, grid) }
 
   if position == path.most_steps() * path.base.size {
     prove every i, steps in path.base {

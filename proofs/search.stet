@@ -39,7 +39,6 @@ proof fn scaling_is_allowed(
 ) {
   require describes(lines, request.lines, request.stage) and original == request.original()
   require bands.size == original.size and is_unbounded(bands)
-  require grids_of(bands) == request.grids()
   claim allows_scaling(request, original, bands)
 
   prove every prices: List<Steps> {
@@ -81,7 +80,7 @@ spec fn tried_enough_at(stage: Int, pricer: Pricer) -> Bool {
   tried_enough(
     adjustable_steps(lines, stage),
     pricer.findings.target,
-    grids_in(lines, stage),
+    grid_in(lines, stage, pricer.request.drift),
     pricer.history,
   )
 }

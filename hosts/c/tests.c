@@ -205,7 +205,7 @@ static void test_largest_invoice(bool has_floors, int64_t target) {
                                    .price = (100 + i * 7919 % 90000) * CENT,
                                    .tax_category = i % MX_CATEGORY_COUNT,
                                    .is_locked = i % 10 == 0};
-    if (has_floors) many[i].floor = many[i].price / CENT * (700 + i % 300) / 1000 * CENT;
+    if (has_floors) many[i].floor = many[i].price / CENT * (600 + i % 300) / 1000 * CENT;
   }
   expect_exact(&inland, (backsolve_LineItemSlice){many, backsolve_max_lines}, target);
   free(many);
@@ -241,7 +241,7 @@ int main(void) {
   test_floors_out_of_range();
   test_threads_keep_their_own_contexts();
   test_largest_invoice(false, 1000000000001);
-  test_largest_invoice(true, 800000000001);
+  test_largest_invoice(true, 790000000001);
   test_furthest_scaling(CENT, 2);
   test_furthest_scaling(1, 6);
   return 0;
