@@ -4,7 +4,7 @@ set -e
 
 compile() {
   cc -O2 -Wall -Wextra -iquote dist/c -iquote hosts/c "$@" \
-    dist/c/backsolve_rt.c dist/c/libbacksolve.a -pthread
+    dist/c/backsolve_rt.c dist/c/libbacksolve.a -pthread -lm
 }
 
 stet build --lib c backsolve.stet -o dist/c
@@ -13,6 +13,9 @@ for program in tests demo; do
 done
 
 dist/tests
+
+compile -frounding-math test/rounding.c -o dist/rounding
+dist/rounding
 
 # Runs $demo on a target, and checks its exit code and its first line.
 expect_demo() {
