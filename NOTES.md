@@ -17,10 +17,12 @@ None.
 11. The handling of declines changes nothing for an engine that never declines.
 12. No price, in a draft or an answer, has more places than its line allows.
 13. Once an invoice is exact, my engine sees no draft from a later stage.
-14. If every line allows 2 places and has no floor, I get the same drafts and the same answer as when prices were in cents.
+14. If every line allows 2 places and has no floor, I get the same drafts and the same answer as when prices were in cents, except as rule 19 says.
 15. A caller or an engine that was written for prices in cents never silently reads the wrong amount. It fails to compile.
 16. No price, in a draft or an answer, is below its line's floor. It may be right on it.
-17. If no line has a floor, I get the same drafts and the same answer as before there were floors.
+17. If no line has a floor, I get the same drafts and the same answer as before there were floors, except as rule 19 says.
+18. An invoice that's called exact comes to the target when my program prices it again with the same engine. So my engine runs in the floating-point rounding mode that my program has set, and the library never changes that mode.
+19. Rules 14 and 17 give way to rule 18. A combination whose estimate is right on the edge of being worth a call may be tried or skipped differently.
 
 ## Other rules
 - Adjustment is the money moved before tax: each line's change of unit price times its quantity, without signs, added up. A tie goes to the invoice that was found first.

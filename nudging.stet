@@ -5,7 +5,7 @@
 
 import ./invoice { Adjustable, Fineness, Steps, Weight, max_price }
 import ./pricer { Pricer }
-import ./trial { Band, Trial, fits }
+import ./trial { Band, Miss, Trial, fits }
 
 // These bound the work that's done between engine calls.
 const max_levers = 16
@@ -20,13 +20,23 @@ type Notch = Fineness
 type Room = Int where 0 <= it <= max_price
 type Change = Int where -max_price <= it <= max_price
 
+// Estimates are whole numbers, of which this many make a cent. They can't be floats, because a
+// library that has any sets its own rounding mode during a call, and the engine would run in that.
+const parts_of_cent: i128 = 1 << 40
+
+const max_effect: i128 = (1 << 65) * parts_of_cent
+const max_estimate: i128 = (max_combinations + 2) * max_effect
+
+type Effect = i128 where -max_effect <= it <= max_effect
+type Estimate = i128 where -max_estimate <= it <= max_estimate
+
 // A line that's nudged, how many notches it may go each way, and how far one moves the total.
-type Lever { line: Size, notch: Notch, room_down: Room, room_up: Room, effect: F64 }
+type Lever { line: Size, notch: Notch, room_down: Room, room_up: Room, effect: Effect }
 
 type Nudge { lever: Size, notches: Change }
 
 // The nudges are in the levers' order, and none is zero. `estimate` is the miss that's expected.
-type Combination { nudges: List<Nudge>, estimate: F64 }
+type Combination { nudges: List<Nudge>, estimate: Estimate }
 
 // However the lever is moved from `start`, its line stays in its band.
 spec fn Lever.keeps_to(self, start: [Steps], bands: [Band]) -> Bool {
@@ -44,24 +54,26 @@ spec fn Combination.has_room(self, levers: [Lever]) -> Bool {
 
 // What the engine's answers have shown so far: the nearest miss or decline on each side, and the
 // largest error in an estimate.
-type Experience { below: F64 = -F64.infinity(), above: F64 = F64.infinity(), doubt: F64 = 0.0 }
+type Experience { below: Estimate = -max_estimate, above: Estimate = max_estimate, doubt: i128 = 0 }
 
-fn Experience.note(edit self, estimate: F64, miss: F64) {
-  if miss < 0.0 { @below = max(@below, miss) }
-  if miss > 0.0 { @above = min(@above, miss) }
-  @doubt = max(@doubt, (miss - estimate).abs())
+fn Experience.note(edit self, estimate: Estimate, miss: Miss) {
+  actual = miss * parts_of_cent
+  if miss < 0 { @below = max(@below, actual) }
+  if miss > 0 { @above = min(@above, actual) }
+  @doubt = max(@doubt, (actual - estimate).abs())
 }
 
 // A decline is taken for the engine's limit, so no nearer total is expected past it, as seen from
 // the start. Otherwise every combination past a limit would look promising, and use up the calls.
-fn Experience.note_decline(edit self, estimate: F64, start_miss: F64) {
+fn Experience.note_decline(edit self, estimate: Estimate, start_miss: Miss) {
   if not @below < estimate < @above { return }
-  if start_miss > 0.0 { @below = estimate } else { @above = estimate }
+  if start_miss > 0 { @below = estimate } else { @above = estimate }
 }
 
 // Whether a combination could hit the target, or should come a whole cent nearer than any so far.
-fn Experience.is_promising(self, estimate: F64) -> Bool {
-  estimate.abs() <= @doubt + 1.0 or @below + 0.5 < estimate < @above - 0.5
+fn Experience.is_promising(self, estimate: Estimate) -> Bool {
+  estimate.abs() - parts_of_cent <= @doubt
+    or @below + parts_of_cent / 2 < estimate < @above - parts_of_cent / 2
 }
 
 // Works outward from `start`, by the number of notches changed. Once a combination is exact, it
@@ -83,8 +95,8 @@ pub fn nudge(lines: [Adjustable], start: Trial, bands: [Band], edit pricer: Pric
   }
 
   var experience = Experience {}, is_exact = false, allowance = max_combinations, size = 0
-  var ring: List<Combination> = [Combination { nudges: [], estimate: F64(start.miss) }]
-  experience.note(F64(start.miss), F64(start.miss))
+  var ring: List<Combination> = [Combination { nudges: [], estimate: start.miss * parts_of_cent }]
+  experience.note(start.miss * parts_of_cent, start.miss)
   while not is_exact and not ring.is_empty() {
     invariant pricer.follows(old pricer, has_stopped: false)
     invariant every combination in ring { combination.has_room(levers) }
@@ -102,11 +114,11 @@ pub fn nudge(lines: [Adjustable], start: Trial, bands: [Band], edit pricer: Pric
       // Every single notch is tried, which shows how far the estimates can be trusted.
       if size > 1 and not experience.is_promising(combination.estimate) { continue }
       miss = pricer.miss_of(nudged(start.prices, proof_only(bands), levers, combination)) else {
-        experience.note_decline(combination.estimate, F64(start.miss))
+        experience.note_decline(combination.estimate, start.miss)
         continue
       }
 
-      experience.note(combination.estimate, F64(miss))
+      experience.note(combination.estimate, miss)
       if miss == 0 { is_exact = true }
     }
   }
@@ -153,35 +165,36 @@ fn measure(line: Size, notch: Notch, start: Trial, bands: [Band], edit pricer: P
   band = bands[line]
   room_down = (start.prices[line] - band.low) / notch
   room_up = (band.high - start.prices[line]) / notch
-  up = effect_over(min(room_up, probe_notches) * notch, line, start, bands, edit pricer)
-  down = effect_over(-min(room_down, probe_notches) * notch, line, start, bands, edit pricer)
+  up = effect_over(min(room_up, probe_notches), notch, line, start, bands, edit pricer)
+  down = effect_over(-min(room_down, probe_notches), notch, line, start, bands, edit pricer)
 
   // One of those may have crossed a withholding's threshold. A single notch shows which to believe.
-  single = effect_over(min(room_up, 1) * notch, line, start, bands, edit pricer)
-    else try effect_over(-min(room_down, 1) * notch, line, start, bands, edit pricer)
+  single = effect_over(min(room_up, 1), notch, line, start, bands, edit pricer)
+    else try effect_over(-min(room_down, 1), notch, line, start, bands, edit pricer)
   effect = [up, down].filter_map(each => each).min_by(each => (each - single).abs()) else single
-  Lever { line, notch, room_down, room_up, effect: effect * F64(notch) }
+  Lever { line, notch, room_down, room_up, effect }
 }
 
-// Returns how far each step moves the total, on average, when one line's price moves by `change`.
+// Returns how far each notch moves the total, on average, when one line's price moves by so many.
 // Returns none if that's no change, or the engine declines it.
 fn effect_over(
-  change: Change,
+  notches: Change,
+  notch: Notch,
   line: Size,
   start: Trial,
   bands: [Band],
   edit pricer: Pricer,
-) -> F64? {
+) -> Effect? {
   proved require line < bands.size and fits(start.prices, bands)
-  proved require bands[line].low <= start.prices[line] + change <= bands[line].high
+  proved require bands[line].low <= start.prices[line] + notches * notch <= bands[line].high
   proved require pricer.request.allows_all_in(bands)
   claim pricer.follows(old pricer, has_stopped: fails)
 
-  if change == 0 { return none }
+  if notches == 0 { return none }
   var prices = copy start.prices
-  prices[line] += change
+  prices[line] += notches * notch
   miss = try pricer.miss_of(prices)
-  F64(miss - start.miss) / F64(change)
+  (miss - start.miss) * parts_of_cent / notches
 }
 
 // Returns the combinations that change one notch more than those in `ring`, up to `limit` of them.
@@ -207,7 +220,7 @@ fn one_notch_larger(ring: [Combination], levers: [Lever], limit: Size) -> List<C
 
         var nudges = smaller.nudges.filter(each => each.lever != at)
         nudges.push(Nudge { lever: at, notches })
-        larger.push(Combination { nudges, estimate: smaller.estimate + F64(way) * lever.effect })
+        larger.push(Combination { nudges, estimate: smaller.estimate + way * lever.effect })
       }
     }
   }

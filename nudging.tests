@@ -1,6 +1,6 @@
 import ./shares { widest_bands }
 
-fn lever(room_down: Int, room_up: Int, effect: F64) -> Lever {
+fn lever(room_down: Int, room_up: Int, effect: Effect) -> Lever {
   Lever { line: 0, notch: 1, room_down, room_up, effect }
 }
 
@@ -9,8 +9,8 @@ fn adjustable(weight: u64, tax_category: Int) -> Adjustable {
 }
 
 test "the rings hold every combination in the bands once, by size" {
-  levers = [lever(2, 3, 1.0), lever(0, 1, 10.0), lever(4, 4, 100.0)]
-  var ring: List<Combination> = [Combination { nudges: [], estimate: 0.0 }], seen = Set<List<Int>>()
+  levers = [lever(2, 3, 1), lever(0, 1, 10), lever(4, 4, 100)]
+  var ring: List<Combination> = [Combination { nudges: [], estimate: 0 }], seen = Set<List<Int>>()
   for size in 1..=9 {
     ring = one_notch_larger(ring, levers, 1_000)
     for combination in ring {
@@ -18,7 +18,7 @@ test "the rings hold every combination in the bands once, by size" {
       for each in combination.nudges { notches[each.lever] += each.notches }
       expect -2 <= notches[0] <= 3 and 0 <= notches[1] <= 1 and -4 <= notches[2] <= 4
       expect notches.sum(each => each.abs()) == size and not seen.has(notches)
-      expect combination.estimate == F64(notches[0] + 10 * notches[1] + 100 * notches[2])
+      expect combination.estimate == notches[0] + 10 * notches[1] + 100 * notches[2]
       seen.add(notches)
     }
   }
@@ -27,8 +27,8 @@ test "the rings hold every combination in the bands once, by size" {
 }
 
 test "a ring stops at its limit" {
-  ring = [Combination { nudges: [], estimate: 0.0 }]
-  expect one_notch_larger(ring, List.filled(3, lever(5, 5, 1.0)), 4).size == 4
+  ring = [Combination { nudges: [], estimate: 0 }]
+  expect one_notch_larger(ring, List.filled(3, lever(5, 5, 1)), 4).size == 4
 }
 
 test "a line of another kind isn't crowded out by many alike ones" {
