@@ -170,6 +170,23 @@ test "the lowest total is where a charge meets its floor, if a discount shrinks 
   expect outcome(lines, each(80.00, 20.00)) == only_above(lines, [90.00, -9.00], 81.00)
 }
 
+test "with a discount, a floor doesn't lose an exact invoice that keeps to it" {
+  expect_exact([untaxed(3, 35.00, floor: 28.00), untaxed(1, -26.78)], 62.57, [28.00, -21.43])
+
+  fuel = [untaxed(10_000, 24.37, floor: 23.00), untaxed(1, -5_000.00)]
+  expect_exact(fuel, 225_270.00, [23.00, -4_730.00])
+}
+
+test "nor do two floors that are met at different factors" {
+  lines = [untaxed(1_000, 18.79, floor: 17.49), taxed(250, 27.02, floor: 25.54), line(1, -6_532.97)]
+  expect_exact(lines, 17_734.23, [17.49, 25.54, -6_174.46])
+}
+
+test "a discount or a return uses the drift to make up a cut" {
+  expect_exact([untaxed(1, 100.00, floor: 90.00), untaxed(1, -10.00)], 80.90, [90.00, -9.10])
+  expect_exact([untaxed(1, 100.00, floor: 90.00), untaxed(-1, 10.00)], 80.90, [90.00, 9.10])
+}
+
 test "many different floors don't each cost calls" {
   lines = List.filled_by(1_000, i => untaxed(1, 100.00, floor: from_cents(8_000 + i)))
   expect outcome(lines, 85_000.00, drift: 1_000) is :exact(_) and Engine.total.calls.size < 150
