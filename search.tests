@@ -589,3 +589,57 @@ test "with floors, the search closes in on a limit that the target is beyond" (s
   target = total_of(:by_line, scaled_to_floors(lines, 5 + rng.below(105), max_drift))
   expect_closing_in(edit rng, :by_line, lines, target, max_drift)
 }
+
+// Its first line has the signs that are given, and the other one to four are charges.
+fn invoice_led_by(edit rng: random.Rng, price_sign: Int, quantity_sign: Int) -> List<LineItem> {
+  size = 2 + rng.below(4)
+  var lines = List.filled_by(size, _ => {
+    cents = 500 + rng.below(if rng.below(2) == 0 { 5_000 } else { 200_000 })
+    line(few_units[rng.below(few_units.size)], from_cents(cents), rng.below(2))
+  })
+
+  lines[0].price *= price_sign
+  lines[0].quantity *= quantity_sign
+  lines
+}
+
+// In these two, the seed is fixed, since the search is bounded and does miss a few.
+test "floors don't lose an exact invoice that keeps to them, whatever the lines' signs" {
+  set_time_limit(120s)
+  (price_sign, quantity_sign) = each((1, 1), (-1, 1), (1, -1))
+  var rng = random.new(1)
+  for _ in 0..1_000 {
+    lines = invoice_led_by(edit rng, price_sign, quantity_sign)
+    target = Money.units(total_of(:by_line, lines).units * (700 + rng.below(270)) / 1_000)
+    :exact(found) =
+      solve(Context(0), lines, target, Options { max_engine_calls: 200 }).outcome else continue
+    floored = List.filled_by(lines.size, i => {
+      with_floor(lines[i], found.lines[i].price - from_cents(max(rng.below(20) - 9, 0)))
+    })
+
+    expect totals_found(:by_line, floored, target) == (some(target), some(target))
+  }
+}
+
+test "a total that's reachable anywhere in the drift, right on the floors, is seldom missed" {
+  set_time_limit(120s)
+  (price_sign, quantity_sign) = each((1, 1), (-1, 1), (1, -1))
+  var rng = random.new(1), misses = 0
+  for _ in 0..1_000 {
+    lines = invoice_led_by(edit rng, price_sign, quantity_sign)
+    percent = 70 + rng.below(28)
+    planted = lines.map(each => {
+      cents = in_cents(each.price) * percent * (9_800 + rng.below(401)) / 1_000_000
+      LineItem { ..each, price: from_cents(cents) }
+    })
+
+    floored = List.filled_by(lines.size, i => {
+      if i == 1 or rng.below(3) > 0 { with_floor(lines[i], planted[i].price) } else { lines[i] }
+    })
+
+    target = total_of(:by_line, planted)
+    if totals_found(:by_line, floored, target) != (some(target), some(target)) { misses += 1 }
+  }
+
+  expect misses <= 2  // That's how many it misses with charges alone.
+}
