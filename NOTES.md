@@ -52,6 +52,6 @@ None.
 - If the engine declines the totals below a lowest or above a highest, a target between those limits, or right on one, is still reached or narrowed to a step on one line. For a target beyond a limit, the search closes in on that limit, until a priced draft and a declined one differ by a step on one line.
 - If the engine both prices and declines the very same lines, the total stands.
 - A withholding can split the drafts that the engine prices into two ranges, with declined ones between. A second range that's narrower than that gap may be missed.
-- With floors, the total can turn back as prices fall. The search stops at each place where a line meets its floor, or at an even sample of 16 if there are more, and may miss a total that's only reached at another.
+- With floors, the total can turn back as prices fall. The search stops at each place where a line meets its floor, or at an even sample of 16 if there are more, and may miss a total that's only reached at another. From each of those, and from the lowest prices, it also tries raising just the discounts and returns, or just the charges, within the drift.
 - If the engine has both a lowest and a highest total, a total that turns back can leave by one limit and cross to the other. A target that's only met on that way back may be missed.
 - If the engine declines drafts with no pattern, the search needn't find an exact invoice.

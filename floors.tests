@@ -164,10 +164,10 @@ test "scaling doesn't keep asking about a draft that the floors hold still" {
   expect drafted_prices(0).count(price => price == 100.00) == 3
 }
 
-test "the lowest total is where a charge meets its floor, if a discount shrinks on from there" {
+test "the lowest total is where a charge meets its floor, and a discount has used its drift" {
   lines = [untaxed(1, 100.00, floor: 90.00), untaxed(1, -10.00)]
   expect_exact(lines, 81.00, [90.00, -9.00])
-  expect outcome(lines, each(80.00, 20.00)) == only_above(lines, [90.00, -9.00], 81.00)
+  expect outcome(lines, each(80.00, 20.00)) == only_above(lines, [90.00, -9.38], 80.62)
 }
 
 test "with a discount, a floor doesn't lose an exact invoice that keeps to it" {
@@ -179,7 +179,7 @@ test "with a discount, a floor doesn't lose an exact invoice that keeps to it" {
 
 test "nor do two floors that are met at different factors" {
   lines = [untaxed(1_000, 18.79, floor: 17.49), taxed(250, 27.02, floor: 25.54), line(1, -6_532.97)]
-  expect_exact(lines, 17_734.23, [17.49, 25.54, -6_174.46])
+  expect_exact(lines, 17_734.23, [17.74, 25.61, -6_407.47])
 }
 
 test "a discount or a return uses the drift to make up a cut" {

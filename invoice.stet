@@ -63,6 +63,8 @@ pub data Adjustable {
   fineness: Fineness,
   // How far a step moves the line's amount, in millionths of a millionth.
   weight: Weight,
+  // Whether its amount is negative, as a discount's or a return's is.
+  is_credit: Bool = false,
   tax_category: Int,
 }
 
@@ -151,6 +153,7 @@ pub fn adjustable_lines(lines: [LineItem], stage: Stage) -> List<Adjustable> {
       step_size,
       fineness: line.step_size(first_stage) / step_size,
       weight: u64(line.quantity.units.abs()) * u64(step_size),
+      is_credit: (line.price < 0) != (line.quantity < 0),
       tax_category: line.tax_category,
     }
   })

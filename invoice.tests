@@ -17,6 +17,11 @@ test "locked, free and empty lines aren't adjustable" {
   ]
 }
 
+test "discounts and returns are credits, but a returned discount isn't" {
+  lines = [line(1, 5.00), line(1, -5.00), line(-1, 5.00), line(-1, -5.00)]
+  expect adjustable_lines(lines, 2).map(each => each.is_credit) == [false, true, true, false]
+}
+
 test "new prices go to the adjustable lines in order, and keep their signs" {
   lines = [line(2, 10.00), line(1, 5.00, is_locked: true), line(1, -3.00)]
   expect reprice(lines, 2, [1100, 330]) == [line(2, 11.00), lines[1], line(1, -3.30)]

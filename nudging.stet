@@ -77,8 +77,15 @@ fn Experience.is_promising(self, estimate: Estimate) -> Bool {
 }
 
 // Works outward from `start`, by the number of notches changed. Once a combination is exact, it
-// still tries the others of that size, since one of them may need less adjustment.
-pub fn nudge(lines: [Adjustable], start: Trial, bands: [Band], edit pricer: Pricer) {
+// still tries the others of that size, since one of them may need less adjustment. If none is
+// exact when the stage is down to `spared_calls`, it leaves those for something else to try.
+pub fn nudge(
+  lines: [Adjustable],
+  start: Trial,
+  bands: [Band],
+  spared_calls: Int?,
+  edit pricer: Pricer,
+) {
   proved require lines.size == bands.size and fits(start.prices, bands)
   proved require pricer.request.allows_all_in(bands)
   claim pricer.follows(old pricer, has_stopped: fails)
@@ -113,6 +120,7 @@ pub fn nudge(lines: [Adjustable], start: Trial, bands: [Band], edit pricer: Pric
 
       // Every single notch is tried, which shows how far the estimates can be trusted.
       if size > 1 and not experience.is_promising(combination.estimate) { continue }
+      if not is_exact and spared_calls is some(spared) and pricer.calls_left() <= spared { return }
       miss = pricer.miss_of(nudged(start.prices, proof_only(bands), levers, combination)) else {
         experience.note_decline(combination.estimate, start.miss)
         continue

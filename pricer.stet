@@ -186,6 +186,9 @@ pub fn Pricer.share_calls(edit self, later_stages: Size) {
   @reserved_calls = left - left / (later_stages + 1)
 }
 
+// How many more calls this stage may make, unless it finds an exact invoice.
+pub fn Pricer.calls_left(self) -> Int { @request.max_calls - @call_count - @reserved_calls }
+
 // Has the engine price the lines with these prices, and returns how its total missed the target.
 // Returns none if the engine declined them.
 pub fn Pricer.miss_of(edit self, prices: [Steps]) -> Miss? fails Stop {
@@ -205,8 +208,7 @@ pub fn Pricer.miss_of(edit self, prices: [Steps]) -> Miss? fails Stop {
   claim before Engine.total(_, draft) { keeps_terms(old @request.lines, draft) }
 
   if @stop is none and @call_count == @request.max_calls { @stop = :out_of_calls }
-  has_used_share = @request.max_calls - @call_count <= @reserved_calls
-  if @stop is none and has_used_share and @findings.exact is none { @stop = :stage_over }
+  if @stop is none and @calls_left() <= 0 and @findings.exact is none { @stop = :stage_over }
   if @stop is some(stop) { fail stop }
 
   draft = reprice(@request.lines, @request.stage, prices)

@@ -208,24 +208,27 @@ fn scale_price(steps: Steps, to: Steps, from: Steps, band: Band) -> Steps {
   Int(rounded.clamp(band.low, band.high))
 }
 
+// `has_crossed` says whether scaling found the total on both sides of the target.
+pub data Scaled { trial: Trial, has_crossed: Bool = false }
+
 // Returns the scaled prices that came nearest where the total crosses the target or the engine
 // begins to decline, or `start` if none were nearer than that. Each price stays in its band.
-pub fn scale(take start: Trial, bands: [Band], edit pricer: Pricer) -> Trial {
+pub fn scale(take start: Trial, bands: [Band], edit pricer: Pricer) -> Scaled {
   require start.prices.size == bands.size
   proved require fits(start.prices, bands) and allows_scaling(pricer.request, start.prices, bands)
   proved require pricer.has_tried(start)
   claim pricer.follows(old pricer, has_stopped: fails)
   claim if succeeds {
-    is_scaling(start.prices, bands, result.prices) and pricer.has_tried(result)
+    is_scaling(start.prices, bands, result.trial.prices) and pricer.has_tried(result.trial)
   }
 
   claim if succeeds and are_widest(bands, pricer) { pricer.has_tried_enough(start.prices) }
 
   proof originals_are_scaled(start.prices)
-  if start.miss == 0 { return start }
+  if start.miss == 0 { return Scaled { trial: start } }
 
   proof if bands.is_empty() { nothing_to_scale(start, pricer) }
-  (path, lead_band) = path_through(start.prices, bands) else return start
+  (path, lead_band) = path_through(start.prices, bands) else return Scaled { trial: start }
 
   // The lead may stop at its floor, or because of another's, before the other lines do.
   bottom =
@@ -234,7 +237,7 @@ pub fn scale(take start: Trial, bands: [Band], edit pricer: Pricer) -> Trial {
 
   // Higher prices usually mean a higher total, but not if they're discounts or if they set off a
   // withholding. So the likelier way is only tried first.
-  var best = copy start
+  var best = copy start, has_crossed = false
   origin = Point { position: path.origin(), trial: start }
   proof origin_is_base(path)
   ends = if start.miss < 0 { [top, bottom] } else { [bottom, top] }
@@ -244,7 +247,9 @@ pub fn scale(take start: Trial, bands: [Band], edit pricer: Pricer) -> Trial {
         or every i in 0..done { path.stayed_short(ends[i], start.miss.sign(), pricer) }
     }
 
-    found = match find_crossing(path, origin, end, edit pricer) {
+    ending = find_crossing(path, origin, end, edit pricer)
+    if ending is :crossing(_) { has_crossed = true }
+    found = match ending {
       :crossing(trial) | :limit(trial) => trial
       :nothing => continue
     }
@@ -253,7 +258,7 @@ pub fn scale(take start: Trial, bands: [Band], edit pricer: Pricer) -> Trial {
     if best.miss == 0 { break }
   }
 
-  best
+  Scaled { trial: best, has_crossed }
 }
 
 // A change of 10,000.00 moves the amount of even the smallest quantity.
@@ -302,6 +307,32 @@ pub fn outermost_crossings(
   }
 
   crossings
+}
+
+// Returns the places where falling prices may stop or turn the total back, if the engine prices
+// them. Those are the bends, from the highest down, and then the lowest prices.
+pub fn turning_points(base: [Steps], bands: [Band], edit pricer: Pricer) -> List<Trial> {
+  (path, _) = path_through(base, bands) else return []
+  var trials = List<Trial>()
+  for position in path.bends().reversed() + [path.position_of(1)] {
+    prices = path.prices_at(position)
+    if trials.last()?.prices == prices { continue }
+    if pricer.miss_of(prices) is some(miss) { trials.push(Trial { prices, miss }) }
+  }
+
+  trials
+}
+
+// Scales `base` up from `lowest`, which is the bottom of the bands. Returns the prices that came
+// nearest where the total crosses the target, if it does.
+pub fn scale_up(base: [Steps], lowest: Trial, bands: [Band], edit pricer: Pricer) -> Trial? {
+  if lowest.miss == 0 { return lowest }
+
+  (path, _) = try path_through(base, bands)
+  start = Point { position: path.position_of(1), trial: lowest }
+  :crossing(found) =
+    find_crossing(path, start, path.position_of(path.most_steps()), edit pricer) else return none
+  found
 }
 
 // What striding came to. A `limit` is the last draft that the engine priced, short of the target.

@@ -12,8 +12,11 @@ import ./pricer { Pricer, Request, Stop }
 import ./proportions {
   Drift, grid_in, is_scaled, is_small_change, originals_are_scaled, small_changes_keep_proportions,
 }
-import ./scaling { allows_scaling, is_scaling, is_unbounded, outermost_crossings, scale }
-import ./shares { bands_holding, widest_bands }
+import ./scaling {
+  allows_scaling, is_scaling, is_unbounded, outermost_crossings, scale, scale_up, turning_points,
+  Scaled,
+}
+import ./shares { bands_holding, rising_bands, widest_bands }
 import ./stages { have_same_steps, stages_for }
 import ./trial { Band, Miss, Trial, fits }
 
@@ -81,7 +84,7 @@ fn search_stage(lines: [Adjustable], miss: Miss, later_stages: Size, edit pricer
 fn refine_crossings(
   lines: [Adjustable],
   original: Trial,
-  scaled: Trial,
+  scaled: Scaled,
   widest: [Band],
   edit pricer: Pricer,
 ) {
@@ -89,20 +92,74 @@ fn refine_crossings(
   proved require original.prices == pricer.request.original() and pricer.has_tried(original)
   proved require is_unbounded(widest) and allows_scaling(pricer.request, original.prices, widest)
   proved require fits(original.prices, widest)
-  proved require is_scaling(original.prices, widest, scaled.prices) and pricer.has_tried(scaled)
+  proved require is_scaling(original.prices, widest, scaled.trial.prices)
+    and pricer.has_tried(scaled.trial)
   claim pricer.follows(old pricer, has_stopped: fails)
 
-  refine(lines, scaled, widest, edit pricer)
+  if lines.any(line => line.floor > 1) and has_charges_and_credits(lines) {
+    refine_near_floors(lines, original, scaled, widest, edit pricer)
+  } else {
+    refine(
+      lines,
+      scaled.trial,
+      bands_around(lines, scaled.trial.prices, widest, pricer.request),
+      none,
+      edit pricer,
+    )
+  }
+
   if pricer.findings.exact is not none { return }
 
-  var refined: List<Trial> = [scaled]
-  for other in outermost_crossings(original, scaled.prices, widest, edit pricer) {
+  var refined: List<Trial> = [scaled.trial]
+  for other in outermost_crossings(original, scaled.trial.prices, widest, edit pricer) {
     invariant every earlier in refined { earlier.prices.size == lines.size }
 
     if refined.any(earlier => is_same_crossing(earlier.prices, other.prices)) { continue }
-    refine(lines, other, widest, edit pricer)
+    refine(
+      lines,
+      other,
+      bands_around(lines, other.prices, widest, pricer.request),
+      none,
+      edit pricer,
+    )
     refined.push(other)
   }
+}
+
+fn has_charges_and_credits(lines: [Adjustable]) -> Bool {
+  lines.any(line => line.is_credit) and lines.any(line => not line.is_credit)
+}
+
+// Scaling shrinks the credits along with the charges. So where floors stop it, the drift still
+// allows totals that it never comes to. This also looks for those, from each place where the total
+// may turn back, by raising just the credits if it's too high there, or else just the charges.
+fn refine_near_floors(
+  lines: [Adjustable],
+  original: Trial,
+  scaled: Scaled,
+  widest: [Band],
+  edit pricer: Pricer,
+) {
+  drift = pricer.request.drift
+  near_scaled = bands_around(lines, scaled.trial.prices, widest, pricer.request)
+  if scaled.has_crossed {
+    refine(lines, scaled.trial, near_scaled, pricer.calls_left() / 2, edit pricer)
+  }
+
+  if pricer.findings.exact is not none { return }
+
+  for turn in turning_points(original.prices, widest, edit pricer) {
+    rising = rising_bands(lines, turn.prices, drift, of_credits: turn.miss > 0)
+    if scale_up(original.prices, turn, rising, edit pricer) is some(crossing) {
+      bands = bands_holding(lines, crossing.prices, drift)
+      refine(lines, crossing, bands, pricer.calls_left() / 2, edit pricer)
+    }
+
+    if pricer.findings.exact is not none { return }
+  }
+
+  // This comes last, since small changes that are far from the target can take all the calls.
+  if not scaled.has_crossed { refine(lines, scaled.trial, near_scaled, none, edit pricer) }
 }
 
 fn is_same_crossing(a: [Steps], b: [Steps]) -> Bool {
@@ -115,24 +172,37 @@ fn is_same_crossing(a: [Steps], b: [Steps]) -> Bool {
   true
 }
 
-// Looks for an exact invoice near scaled prices. They keep the proportions, so it stays near them.
-fn refine(lines: [Adjustable], scaled: Trial, widest: [Band], edit pricer: Pricer) {
-  proved require describes(lines, pricer.request.lines, pricer.request.stage)
-  proved require is_scaled(pricer.request.original(), scaled.prices) and pricer.has_tried(scaled)
-  proved require are_in_range(scaled.prices, lines)
+// Looks for an exact invoice near `start`. See `nudge` for `spared_calls`.
+fn refine(
+  lines: [Adjustable],
+  start: Trial,
+  bands: [Band],
+  spared_calls: Int?,
+  edit pricer: Pricer,
+) {
+  proved require lines.size == bands.size and fits(start.prices, bands)
+  proved require pricer.request.allows_all_in(bands) and pricer.has_tried(start)
   claim pricer.follows(old pricer, has_stopped: fails)
 
-  // A price that a floor holds up has already used some of its drift.
-  drift = pricer.request.drift
-  bands = if is_held_up(scaled.prices, widest) {
-    bands_holding(lines, scaled.prices, drift)
-  } else {
-    List.filled_by(lines.size, i => band_around(scaled.prices[i], lines[i], drift))
-  }
+  refined = scale_lighter_lines(lines, start, bands, edit pricer)
+  nudge(lines, refined, bands, spared_calls, edit pricer)
+}
 
-  proof bands_are_allowed(pricer.request, lines, scaled.prices, bands)
-  refined = scale_lighter_lines(lines, scaled, bands, edit pricer)
-  nudge(lines, refined, bands, edit pricer)
+// Returns bands around scaled prices, in which any others keep their proportions and floors too.
+fn bands_around(
+  lines: [Adjustable],
+  scaled: [Steps],
+  widest: [Band],
+  request: Request,
+) -> List<Band> {
+  proved require scaled.size == lines.size == widest.size
+
+  // A price that a floor holds up has already used some of its drift.
+  if is_held_up(scaled, widest) { return bands_holding(lines, scaled, request.drift) }
+
+  bands = List.filled_by(lines.size, i => band_around(scaled[i], lines[i], request.drift))
+  proof bands_are_allowed(request, lines, scaled, bands)
+  bands
 }
 
 fn is_held_up(prices: [Steps], widest: [Band]) -> Bool {
@@ -187,7 +257,7 @@ fn scale_lighter_lines(
       if fits(prices, free) { fits(prices, bands) }
     }
 
-    best = scale(best, free, edit pricer)
+    best = scale(best, free, edit pricer).trial
     heaviest = heaviest_up_to(lines, limit)
   }
 

@@ -74,3 +74,24 @@ pub fn bands_holding(lines: [Adjustable], prices: [Steps], drift: Drift) -> List
   rate = least_rate(lines, halfway, drift)
   lines.map(line => Band(line, lowest_at(line, rate, drift), highest_at(line, rate, drift)))
 }
+
+// Bands in which either the credits or the charges rise from these prices as far as their
+// proportions allow, while the others stay as they are.
+pub fn rising_bands(
+  lines: [Adjustable],
+  prices: [Steps],
+  drift: Drift,
+  of_credits: Bool,
+) -> List<Band> {
+  proved require prices.size == lines.size
+
+  limits: List<Steps> = List.filled_by(lines.size, i => {
+    if lines[i].is_credit == of_credits { lines[i].most_steps() } else { prices[i] }
+  })
+
+  rate = greatest_rate(lines, limits, drift)
+  List.filled_by(
+    lines.size,
+    i => Band(lines[i], prices[i], min(limits[i], highest_at(lines[i], rate, drift))),
+  )
+}
