@@ -181,3 +181,14 @@ test "a failure in a later stage fails the call" {
   expect answer(lines, 220.01) fails :engine_failed
   expect Engine.total.calls.size == 2 * calls_needed
 }
+
+test "original prices that are finer than a cent don't miss easy exact invoices" {
+  set_time_limit(120s)
+  prices: List<Price> = each([86.206897, 215.517241], [86.2069, 215.5172])
+  lines = prices.map(price => line(1, price, max_places: 6))
+  expect answer(lines, Money.units(100 * each(300..=349))).outcome is :exact(_)
+}
+
+test "very small quantities don't miss them either" {
+  expect answer([line(0.002, 12_000.00), line(0.001, 39_000.00)], 65.77).outcome is :exact(_)
+}
