@@ -2,9 +2,9 @@
 // what can be reached, on invoices that have discounts, returns and large quantities.
 
 import random
-import ./backsolve { Context, Engine, Options, solve }
+import ./backsolve { Context, Engine, Options, Reply, solve }
 import ./engines {
-  FakeEngine, Rules, exempt, fees, from_cents, in_cents, line, total_by, with_floor,
+  FakeEngine, Rules, cut_to, exempt, fees, from_cents, in_cents, line, total_by, with_floor,
   with_usual_floors,
 }
 import ./findings { Invoice, Outcome }
@@ -642,4 +642,72 @@ test "a total that's reachable anywhere in the drift, right on the floors, is se
   }
 
   expect misses <= 2  // That's how many it misses with charges alone.
+}
+
+// Returns two to four taxed lines whose prices use so many places, and the same lines at prices in
+// cents that are near one factor. Each price and each amount is 17.00 or more.
+fn fine_invoice_and_planted(
+  edit rng: random.Rng,
+  places: Int,
+  quantities: [Quantity],
+) -> (List<LineItem>, List<LineItem>) {
+  size = 2 + rng.below(3)
+  lines = List.filled_by(size, _ => {
+    quantity = quantities[rng.below(quantities.size)]
+    least = 17_000_000 * Int(1_000_000).ceil_div(quantity.units)
+    line(quantity, cut_to(Decimal6.units(least + rng.below(100 * least)), places), max_places: 6)
+  })
+
+  percent = 70 + rng.below(60)
+  planted = lines.map(each => {
+    share = each.price.units / 100 * percent / 10_000 * (9_990 + rng.below(21))
+    LineItem { ..each, price: cut_to(Decimal6.units(share), 2) }
+  })
+
+  (lines, planted)
+}
+
+test "reachable totals are reached, however fine the original prices or small the quantities" {
+  set_time_limit(120s)
+  places = each(2..=6)
+  quantities: List<Quantity> = each([1], [1, 2, 3, 7, 10], [0.0001, 0.001, 0.002, 0.03, 1])
+  var rng = random.new(1)
+  for _ in 0..200 {
+    (lines, planted) = fine_invoice_and_planted(edit rng, places, quantities)
+    expect solve(Context(0), lines, total_of(:by_line, planted), Options {}).outcome is :exact(_)
+  }
+}
+
+// It adds 16% to each unit price, and rounds that to the cent before it multiplies.
+type ShelfPriceEngine {}
+
+ShelfPriceEngine is Engine {
+  fn total(self, _context: Context, lines: [LineItem]) -> Reply { :total(shelf_total(lines)) }
+}
+
+fn shelf_total(lines: [LineItem]) -> Money {
+  Money.units(
+    lines.sum(
+      each => (each.price.units * 116 + 500_000) / 1_000_000 * each.quantity.units / 1_000_000
+    )
+  )
+}
+
+test "they're reached with an engine that rounds unit prices too"
+    with Engine = ShelfPriceEngine {} {
+  set_time_limit(120s)
+  places = each(3..=6)
+  var rng = random.new(1), misses = 0
+  for _ in 0..200 {
+    (lines, planted) = fine_invoice_and_planted(edit rng, places, [1, 2, 3, 7, 10])
+    target = shelf_total(planted)
+    if solve(Context(0), lines, target, Options {}).outcome is :exact(_) { continue }
+
+    // Cents of a price have only a share of each stage's calls, which is now and then too few.
+    misses += 1
+    options = Options { max_engine_calls: 20_000 }
+    expect solve(Context(0), lines, target, options).outcome is :exact(_)
+  }
+
+  expect misses <= 1
 }
