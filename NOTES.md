@@ -22,12 +22,15 @@ None.
 16. No price, in a draft or an answer, is below its line's floor. It may be right on it.
 17. If no line has a floor, I get the same drafts and the same answer as before there were floors, except as rule 19 says.
 18. An invoice that's called exact comes to the target when my program prices it again with the same engine. So my engine runs in the floating-point rounding mode that my program has set, and the library never changes that mode.
-19. Rules 14 and 17 give way to rule 18. A combination whose estimate is right on the edge of being worth a call may be tried or skipped differently.
+19. Rules 14 and 17 give way only as far as rules 18 and 20 need. For 18, a combination whose estimate is right on the edge of being worth a call may be tried or skipped differently. For 20, the drafts stay the same until combinations of steps have had their share of the calls, and none was exact.
+20. Finer original prices and very small quantities come out exact as reliably as whole units in whole cents do, within the limits that README.md gives.
+21. Near the floors, a total that's reachable in proportion is found as reliably with a discount or a return as without, within the limits that README.md gives.
 
 ## Other rules
 - Adjustment is the money moved before tax: each line's change of unit price times its quantity, without signs, added up. A tie goes to the invoice that was found first.
 - Prices are close to their proportions if there's one factor for the whole invoice, and each adjustable price is within two steps plus a drift of its original times that factor. These steps are in the last place that the line starts with. The caller chooses the drift. An exact invoice that would stray further isn't returned.
-- In each stage, combinations of small changes are tried once around each crossing, so some totals that could be reached are missed.
+- In each stage, combinations of small changes are tried once around each crossing, so some totals that could be reached are missed. Allowing finer places, widening the drift or putting the lines in another order can each lose an exact invoice.
+- If an original price is finer than a cent, or a quantity is 0.2 or less, combinations of steps are followed by combinations of cents, first of each amount and then of each price. Each kind that's needed has an equal share of the stage's calls, and at least 100 if there are that many.
 - Unit prices and quantities have six places. Totals and the target are in cents.
 - A line allows its price 2 to 6 places, and 2 if it leaves that unset, which from C is 0. Any other number is out of range. So is an original price that uses more places than its line allows, even a locked one. Trailing zeros aren't used places.
 - A line starts with the places that its original price uses, and at least 2. The search works in stages, at 2 places, then 3, and so on to 6. At each a line has that many, but never fewer than it starts with, or more than it allows.
@@ -38,7 +41,7 @@ None.
 - A discount or a return follows the common factor, and may use the drift to make up a cut, like any other line.
 - A draft is from the first stage that could have made it, even if a finer stage happened on it. So it wins a tie against finer prices, and if it's exact, the search ends there.
 - The search goes on to the next stage only if it has no exact invoice. A stage that gives no adjustable line another place costs no calls.
-- The limit on calls covers all stages together. A stage's first scaling may use any that are left. After that it has an equal share with the stages still to come, unless it has found an exact invoice. What it doesn't use goes to those, and the search never returns to it. So a stage may end with more to try, although the answer isn't `is_cut_short`, and an invoice that whole cents would reach only after their share gets a finer price.
+- The limit on calls covers all stages together. A stage's first scaling may use any that are left. After that it has an equal share with the stages still to come, unless it has found an exact invoice. What it doesn't use goes to those, and the search never returns to it. So a stage may end with more to try, although the answer isn't `is_cut_short`, and an invoice that whole cents would reach only after their share gets a finer price, or may not be exact at all.
 - The common factor has no limit.
 - While the total stands still, the search turns back once the highest price has both doubled and risen by 10,000.00.
 - Prices may cross a withholding's threshold to be exact, since the engine is the only authority.

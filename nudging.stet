@@ -3,7 +3,8 @@
 // There are far too many to put to the engine, so this measures what a step does on each line, and
 // asks only about combinations that look promising. An estimate never stands in for a total.
 
-import ./invoice { Adjustable, Fineness, Steps, Weight, max_price }
+import ./invoice { Adjustable, Steps, Weight, max_price }
+import ./places { first_stage, step_size_of }
 import ./pricer { Pricer }
 import ./trial { Band, Miss, Trial, fits }
 
@@ -15,7 +16,14 @@ const max_combinations = 200_000
 const probe_notches = 256
 
 // How many of its steps a line is nudged by at a time.
-type Notch = Fineness
+type Notch = Steps
+
+// What a notch is sized by. A fine price or a small quantity can take thousands of steps to move a
+// total that's rounded to cents, and an engine may round either amounts or unit prices.
+type Grain = steps | cents_of_amount | cents_of_price
+
+// With fewer calls than this, a grain would do little more than measure its lines.
+const least_share = 100
 
 type Room = Int where 0 <= it <= max_price
 type Change = Int where -max_price <= it <= max_price
@@ -76,9 +84,8 @@ fn Experience.is_promising(self, estimate: Estimate) -> Bool {
     or @below + parts_of_cent / 2 < estimate < @above - parts_of_cent / 2
 }
 
-// Works outward from `start`, by the number of notches changed. Once a combination is exact, it
-// still tries the others of that size, since one of them may need less adjustment. If none is
-// exact when the stage is down to `spared_calls`, it leaves those for something else to try.
+// Tries combinations in each grain, until one is exact. The grains share the stage's calls,
+// apart from any `spared_calls`, which are left for something else to try.
 pub fn nudge(
   lines: [Adjustable],
   start: Trial,
@@ -92,14 +99,38 @@ pub fn nudge(
 
   if start.miss == 0 { return }
 
-  var levers = List<Lever>()
-  for line in choose_lines(lines, bands) {
-    invariant every lever in levers { lever.keeps_to(start.prices, bands) }
+  chosen = choose_lines(lines, bands)
+  grains = grains_for(chosen, lines, bands)
+  for done, grain in grains {
+    usable = pricer.calls_left() - (spared_calls else 0)
+    share = min(max(usable / (grains.size - done), least_share), usable)
+    spared = if done == grains.size - 1 { spared_calls } else { pricer.calls_left() - share }
 
-    if measure(line, notch_of(lines[line]), start, bands, edit pricer) is some(lever) {
-      levers.push(lever)
+    var levers = List<Lever>()
+    for line in chosen {
+      invariant every lever in levers { lever.keeps_to(start.prices, bands) }
+
+      notch = notch_in(grain, lines[line], bands[line])
+      if measure(line, notch, start, bands, edit pricer) is some(lever) { levers.push(lever) }
     }
+
+    combine(levers, start, proof_only(bands), spared, edit pricer)
+    if pricer.findings.exact is not none { return }
   }
+}
+
+// Works outward from `start`, by the number of notches changed. Once a combination is exact, it
+// still tries the others of that size, since one of them may need less adjustment.
+fn combine(
+  levers: [Lever],
+  start: Trial,
+  bands: ProofOnly<List<Band>>,
+  spared_calls: Int?,
+  edit pricer: Pricer,
+) {
+  proved require fits(start.prices, bands) and pricer.request.allows_all_in(bands)
+  proved require every lever in levers { lever.keeps_to(start.prices, bands) }
+  claim pricer.follows(old pricer, has_stopped: fails)
 
   var experience = Experience {}, is_exact = false, allowance = max_combinations, size = 0
   var ring: List<Combination> = [Combination { nudges: [], estimate: start.miss * parts_of_cent }]
@@ -121,7 +152,7 @@ pub fn nudge(
       // Every single notch is tried, which shows how far the estimates can be trusted.
       if size > 1 and not experience.is_promising(combination.estimate) { continue }
       if not is_exact and spared_calls is some(spared) and pricer.calls_left() <= spared { return }
-      miss = pricer.miss_of(nudged(start.prices, proof_only(bands), levers, combination)) else {
+      miss = pricer.miss_of(nudged(start.prices, bands, levers, combination)) else {
         experience.note_decline(combination.estimate, start.miss)
         continue
       }
@@ -162,6 +193,36 @@ const cent: Weight = 10_000_000_000
 // Steps that move an amount by a fraction of a cent mostly round to the same total, and would use
 // up the calls on it. So they're taken together, up to one of the steps that the line starts with.
 fn notch_of(line: Adjustable) -> Notch { Int(cent / line.weight).clamp(1, line.fineness) }
+
+// A cent, or as much of one as leaves the band room for a few notches each way.
+fn notch_in(grain: Grain, line: Adjustable, band: Band) -> Notch {
+  for_amount = Int(cent / line.weight)
+  wanted = match grain {
+    :steps => return notch_of(line)
+    :cents_of_amount => for_amount
+    :cents_of_price => max(for_amount, step_size_of(first_stage) / line.step_size)
+  }
+
+  max(min(wanted, (band.high - band.low) / 8), notch_of(line))
+}
+
+// A coarser grain takes calls from the others, so it's only tried where a chosen line needs it.
+fn grains_for(chosen: [Size], lines: [Adjustable], bands: [Band]) -> List<Grain> {
+  proved require lines.size == bands.size and every line in chosen { line < lines.size }
+
+  var has_fine_amount = false, has_fine_price = false
+  for i in chosen {
+    for_amount = notch_in(:cents_of_amount, lines[i], bands[i])
+    for_price = notch_in(:cents_of_price, lines[i], bands[i])
+    if for_amount >= 5 * notch_of(lines[i]) { has_fine_amount = true }
+    if for_price >= 5 * lines[i].fineness and for_price > for_amount { has_fine_price = true }
+  }
+
+  var grains: List<Grain> = [:steps]
+  if has_fine_amount { grains.push(:cents_of_amount) }
+  if has_fine_price { grains.push(:cents_of_price) }
+  grains
+}
 
 // Returns none if the engine declines a notch's change to the line, both up and down.
 fn measure(line: Size, notch: Notch, start: Trial, bands: [Band], edit pricer: Pricer) -> Lever? {

@@ -1,3 +1,5 @@
+import ./engines { line }
+import ./invoice { LineItem, adjustable_lines }
 import ./shares { widest_bands }
 
 fn lever(room_down: Int, room_up: Int, effect: Effect) -> Lever {
@@ -43,4 +45,19 @@ test "a notch moves an amount by up to a cent, and is no more than the line's fi
   weights: List<Weight> = [1, 1_000_000, 3_000_000, 850_500_000, 1_000_000_000_000]
   expect weights.map(weight => Int(notch_of(Adjustable { ..fine, weight })))
     == [10_000, 10_000, 3_333, 11, 1]
+}
+
+test "coarser grains are only tried for a fine original price or a small quantity" {
+  (item, grains): (LineItem, List<Grain>) = each(
+    (line(1, 100.00, max_places: 6), [:steps]),
+    (line(0.25, 100.00, max_places: 6), [:steps]),
+    (line(144, 100.00, max_places: 6), [:steps]),
+    (line(0.2, 100.00), [:steps, :cents_of_amount]),
+    (line(1, 86.2069, max_places: 6), [:steps, :cents_of_amount]),
+    (line(3, 86.2069, max_places: 6), [:steps, :cents_of_amount, :cents_of_price]),
+    (line(144, 86.2069, max_places: 6), [:steps, :cents_of_price]),
+  )
+
+  lines = adjustable_lines([item], each(2, 6))
+  expect grains_for([0], lines, widest_bands(lines, 200)) == grains
 }
