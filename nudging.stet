@@ -5,7 +5,7 @@
 
 import ./invoice { Adjustable, Steps, Weight, max_price }
 import ./places { first_stage, step_size_of }
-import ./pricer { Pricer }
+import ./pricer { CallCount, Pricer }
 import ./trial { Band, Miss, Trial, fits }
 
 // These bound the work that's done between engine calls.
@@ -37,6 +37,7 @@ const max_estimate: i128 = (max_combinations + 2) * max_effect
 
 type Effect = i128 where -max_effect <= it <= max_effect
 type Estimate = i128 where -max_estimate <= it <= max_estimate
+type Doubt = i128 where 0 <= it <= 2 * max_estimate
 
 // A line that's nudged, how many notches it may go each way, and how far one moves the total.
 type Lever { line: Size, notch: Notch, room_down: Room, room_up: Room, effect: Effect }
@@ -62,7 +63,11 @@ spec fn Combination.has_room(self, levers: [Lever]) -> Bool {
 
 // What the engine's answers have shown so far: the nearest miss or decline on each side, and the
 // largest error in an estimate.
-type Experience { below: Estimate = -max_estimate, above: Estimate = max_estimate, doubt: i128 = 0 }
+type Experience {
+  below: Estimate = -max_estimate,
+  above: Estimate = max_estimate,
+  doubt: Doubt = 0,
+}
 
 fn Experience.note(edit self, estimate: Estimate, miss: Miss) {
   actual = miss * parts_of_cent
@@ -90,7 +95,7 @@ pub fn nudge(
   lines: [Adjustable],
   start: Trial,
   bands: [Band],
-  spared_calls: Int?,
+  spared_calls: CallCount?,
   edit pricer: Pricer,
 ) {
   proved require lines.size == bands.size and fits(start.prices, bands)
@@ -104,7 +109,11 @@ pub fn nudge(
   for done, grain in grains {
     usable = pricer.calls_left() - (spared_calls else 0)
     share = min(max(usable / (grains.size - done), least_share), usable)
-    spared = if done == grains.size - 1 { spared_calls } else { pricer.calls_left() - share }
+    spared: CallCount? = if done == grains.size - 1 {
+      spared_calls
+    } else {
+      pricer.calls_left() - share
+    }
 
     var levers = List<Lever>()
     for line in chosen {
@@ -125,7 +134,7 @@ fn combine(
   levers: [Lever],
   start: Trial,
   bands: ProofOnly<List<Band>>,
-  spared_calls: Int?,
+  spared_calls: CallCount?,
   edit pricer: Pricer,
 ) {
   proved require fits(start.prices, bands) and pricer.request.allows_all_in(bands)
@@ -138,6 +147,7 @@ fn combine(
   while not is_exact and not ring.is_empty() {
     invariant pricer.follows(old pricer, has_stopped: false)
     invariant every combination in ring { combination.has_room(levers) }
+    invariant every combination in ring { combination.estimate.abs() <= (size + 1) * max_effect }
     invariant allowance >= 0
       and size + allowance <= max_combinations + if ring.is_empty() { 1 } else { 0 }
     decreases max_combinations - size
@@ -270,7 +280,14 @@ fn effect_over(
 // Only the last nudge grows, or a later lever joins, so no combination is made twice.
 fn one_notch_larger(ring: [Combination], levers: [Lever], limit: Size) -> List<Combination> {
   proved require every smaller in ring { smaller.has_room(levers) }
+  proved require every smaller in ring { smaller.estimate.abs() <= max_estimate - max_effect }
   claim result.size <= limit
+  claim every combination in result {
+    any smaller in ring {
+      combination.estimate.abs() <= smaller.estimate.abs() + max_effect
+    }
+  }
+
   claim every combination in result { combination.has_room(levers) }
 
   var larger = List<Combination>()

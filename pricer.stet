@@ -47,7 +47,7 @@ pub spec fn calls_made() -> [Call] {
   Engine.total.calls.map(call => Call { draft: call.args.lines, reply: call.result else :failed })
 }
 
-type Reserve = Int where it >= 0
+pub type CallCount = Int where it >= 0
 
 pub type Pricer {
   pub readonly request: Request,
@@ -55,7 +55,7 @@ pub type Pricer {
   pub readonly call_count: Int = 0,
   pub readonly declined_count: Int = 0,
   // How many of the calls are kept for later stages, unless an invoice is exact.
-  pub readonly reserved_calls: Reserve = 0,
+  pub readonly reserved_calls: CallCount = 0,
   // While this is set, the engine isn't called, even if the search carries on. Only `stage_over` is
   // ever cleared.
   pub readonly stop: Stop? = none,
@@ -187,7 +187,9 @@ pub fn Pricer.share_calls(edit self, later_stages: Size) {
 }
 
 // How many more calls this stage may make, unless it finds an exact invoice.
-pub fn Pricer.calls_left(self) -> Int { @request.max_calls - @call_count - @reserved_calls }
+pub fn Pricer.calls_left(self) -> CallCount {
+  max(@request.max_calls - @call_count - @reserved_calls, 0)
+}
 
 // Has the engine price the lines with these prices, and returns how its total missed the target.
 // Returns none if the engine declined them.
@@ -208,7 +210,7 @@ pub fn Pricer.miss_of(edit self, prices: [Steps]) -> Miss? fails Stop {
   claim before Engine.total(_, draft) { keeps_terms(old @request.lines, draft) }
 
   if @stop is none and @call_count == @request.max_calls { @stop = :out_of_calls }
-  if @stop is none and @calls_left() <= 0 and @findings.exact is none { @stop = :stage_over }
+  if @stop is none and @calls_left() == 0 and @findings.exact is none { @stop = :stage_over }
   if @stop is some(stop) { fail stop }
 
   draft = reprice(@request.lines, @request.stage, prices)

@@ -8,10 +8,8 @@ import ./effort {
 }
 import ./invoice { Steps, max_lines, max_price }
 import ./pricer { Pricer, Request }
-import ./proportions {
-  Factor, Grid, is_scaled, is_scaled_by, is_within_a_step, originals_are_scaled,
-}
-import ./trial { Band, Miss, Trial, fits }
+import ./proportions { Factor, Grid }
+import ./trial { Band, Miss, Trial, fits, lows_of }
 
 // The scaled prices, laid out so that each position differs from the next by at most one step on
 // one line. Of the prices that can move, the one with the most steps is the `lead`, and sets the
@@ -25,6 +23,7 @@ type Path {
   highest: Millionths,
 } where 1 <= base.size <= max_lines and bands.size == base.size and lead <= highest
   claim @base.has(@lead)
+  claim every i, band in @bands { band.low == band.high or @base[i] <= @lead }
   claim if is_unbounded(@bands) {
     (every steps in @base { steps <= @lead }) and is_highest(@highest, @base, @bands)
   }
@@ -40,12 +39,14 @@ type Point { position: Position, trial: Trial }
 
 // Returns the path of the lines that can move, and its lead's band. Returns none if no line can.
 fn path_through(base: [Steps], bands: [Band]) -> (Path, Band)? {
-  proved require base.size <= max_lines and fits(base, bands)
+  proved require base.size == bands.size <= max_lines
+  proved require every i, band in bands { base[i] * band.step_size <= max_price }
   claim if result is none and is_unbounded(bands) { bands.is_empty() }
   claim if result is some((path, band)) {
     identical(path.base, base)
       and identical(path.bands, bands)
-      and band.low <= path.lead <= band.high
+      and bands.has(band)
+      and (if fits(base, bands) { band.low <= path.lead <= band.high })
       and (if is_unbounded(bands) { path.lead * max_price <= band.high * path.highest })
   }
 
@@ -87,7 +88,7 @@ fn Path.prices_at(self, position: Position) -> List<Steps> {
     scale_price(@base[i], if i < moved_on { lead_steps + 1 } else { lead_steps }, @lead, @bands[i])
   })
 
-  proof if is_unbounded(@bands) { path_is_scaled(self, lead_steps, moved_on, prices) }
+  proof path_is_scaled(self, lead_steps, moved_on, prices)
   prices
 }
 
@@ -97,15 +98,28 @@ const max_bends = 16
 // Where a line meets its floor, the total changes pace. It may even turn back, as when a discount
 // goes on shrinking. Returns those positions, or an even sample of them with the first and last.
 fn Path.bends(self) -> List<i128> {
+  claim if fits(@base, @bands) {
+    every bend in result { @reaches(bend) }
+  }
+
   var bends = List<i128>()
   for i, band in @bands {
-    if band.starts_at_floor() and band.low < band.high {
+    invariant if fits(@base, @bands) {
+      every bend in bends { @reaches(bend) }
+    }
+
+    if band.low == band.floor and 1 < band.floor < band.high {
+      prove if fits(@base, @bands) { 1 <= band.floor * @lead / @base[i] <= @lead }
       bends.push(i128(band.floor) * @lead / @base[i] * @base.size)
     }
   }
 
   bends.sort()
   bends.dedup()
+  prove if fits(@base, @bands) {
+    every i in 0..bends.size { @reaches(bends[i]) }
+  }
+
   if bends.size <= max_bends { return bends }
   List.filled_by(max_bends, i => bends[i * (bends.size - 1) / (max_bends - 1)])
 }
@@ -224,15 +238,14 @@ pub fn scale(take start: Trial, bands: [Band], edit pricer: Pricer) -> Scaled {
 
   claim if succeeds and are_widest(bands, pricer) { pricer.has_tried_enough(start.prices) }
 
-  proof originals_are_scaled(start.prices)
+  proof base_is_scaling(start.prices, bands)
   if start.miss == 0 { return Scaled { trial: start } }
 
   proof if bands.is_empty() { nothing_to_scale(start, pricer) }
   (path, lead_band) = path_through(start.prices, bands) else return Scaled { trial: start }
 
   // The lead may stop at its floor, or because of another's, before the other lines do.
-  bottom =
-    path.position_of(if bands.any(band => band.starts_at_floor()) { 1 } else { lead_band.low })
+  bottom = path.position_of(if bands.any(band => band.floor > 1) { 1 } else { lead_band.low })
   top = path.position_of(min(lead_band.high, path.most_steps()))
 
   // Higher prices usually mean a higher total, but not if they're discounts or if they set off a
@@ -291,7 +304,7 @@ pub fn outermost_crossings(
   bottom = path.position_of(1)
   top = path.position_of(min(far_above, path.most_steps()))
   origin = Point { position: path.origin(), trial: original }
-  proof originals_are_scaled(base)
+  proof base_is_scaling(base, bands)
   proof origin_is_base(path)
 
   var crossings = List<Trial>()
@@ -312,6 +325,14 @@ pub fn outermost_crossings(
 // Returns the places where falling prices may stop or turn the total back, if the engine prices
 // them. Those are the bends, from the highest down, and then the lowest prices.
 pub fn turning_points(base: [Steps], bands: [Band], edit pricer: Pricer) -> List<Trial> {
+  proved require fits(base, bands) and allows_scaling(pricer.request, base, bands)
+  claim pricer.follows(old pricer, has_stopped: fails)
+  claim if succeeds {
+    every found in result {
+      pricer.request.allows(found.prices) and pricer.has_tried(found)
+    }
+  }
+
   (path, _) = path_through(base, bands) else return []
   var trials = List<Trial>()
   for position in path.bends().reversed() + [path.position_of(1)] {
@@ -326,10 +347,21 @@ pub fn turning_points(base: [Steps], bands: [Band], edit pricer: Pricer) -> List
 // Scales `base` up from `lowest`, which is the bottom of the bands. Returns the prices that came
 // nearest where the total crosses the target, if it does.
 pub fn scale_up(base: [Steps], lowest: Trial, bands: [Band], edit pricer: Pricer) -> Trial? {
+  proved require lowest.prices == lows_of(bands) and pricer.has_tried(lowest)
+  proved require base.size == bands.size
+    and every i, band in bands { base[i] * band.step_size <= max_price }
+  proved require allows_scaling(pricer.request, base, bands)
+    and pricer.request.allows(lowest.prices)
+  claim pricer.follows(old pricer, has_stopped: fails)
+  claim if succeeds and result is some(found) {
+    pricer.request.allows(found.prices) and pricer.has_tried(found)
+  }
+
   if lowest.miss == 0 { return lowest }
 
   (path, _) = try path_through(base, bands)
   start = Point { position: path.position_of(1), trial: lowest }
+  proof bottom_is_lowest(path, lowest.prices)
   :crossing(found) =
     find_crossing(path, start, path.position_of(path.most_steps()), edit pricer) else return none
   found
@@ -390,7 +422,7 @@ fn find_crossing(path: Path, start: Point, end: Position, edit pricer: Pricer) -
       return :limit(near.trial)
     }
 
-    proof if is_unbounded(path.bands) {
+    proof if are_widest(path.bands, pricer) {
       ends_are_far(path, far.position, far.trial.prices, pricer.request.grid())
     }
 
@@ -412,7 +444,7 @@ fn find_crossing(path: Path, start: Point, end: Position, edit pricer: Pricer) -
     near = far
   }
 
-  proof if is_unbounded(path.bands) {
+  proof if are_widest(path.bands, pricer) {
     ends_are_far(path, end, near.trial.prices, pricer.request.grid())
   }
 

@@ -8,17 +8,21 @@ import ./invoice {
 }
 import ./nudging { nudge }
 import ./places { first_stage, last_stage }
-import ./pricer { Pricer, Request, Stop }
+import ./pricer { CallCount, Pricer, Request, Stop }
 import ./proportions {
-  Drift, grid_in, is_scaled, is_small_change, originals_are_scaled, small_changes_keep_proportions,
+  Drift, Factor, grid_in, is_scaled, is_scaled_by, is_small_change, originals_are_scaled,
+  small_changes_keep_proportions,
 }
 import ./scaling {
-  allows_scaling, is_scaling, is_unbounded, outermost_crossings, scale, scale_up, turning_points,
-  Scaled,
+  Scaled, allows_scaling, are_widest, is_scaling, is_scaling_by, is_unbounded, outermost_crossings,
+  scale, scale_up, tracks_share, turning_points,
 }
-import ./shares { bands_holding, rising_bands, widest_bands }
+import ./shares {
+  are_allowed, are_allowed_at, bands_holding, is_allowed_at, is_at_most, is_high_enough,
+  is_low_enough, rising_bands, same_rule_in_steps, shares_grow, widest_bands,
+}
 import ./stages { have_same_steps, stages_for }
-import ./trial { Band, Miss, Trial, fits }
+import ./trial { Band, Miss, Trial, fits, highs_of, lows_of }
 
 // Searches in ever finer steps, until an invoice is exact.
 pub fn search(lines: [LineItem], edit pricer: Pricer) {
@@ -69,6 +73,7 @@ fn search_stage(lines: [Adjustable], miss: Miss, later_stages: Size, edit pricer
   widest = widest_bands(lines, pricer.request.drift)
   proof original_was_tried(pricer, lines, original)
   proof scaling_is_allowed(pricer.request, lines, original.prices, widest)
+  prove are_widest(widest, pricer) by { rule_in_steps(pricer.request, lines) }
   scaled = scale(original, widest, edit pricer)
 
   // Scaling isn't held to a share, or a low limit would let no stage get near the target.
@@ -132,7 +137,7 @@ fn has_charges_and_credits(lines: [Adjustable]) -> Bool {
 
 // Scaling shrinks the credits along with the charges. So where floors stop it, the drift still
 // allows totals that it never comes to. This also looks for those, from each place where the total
-// may turn back, by raising just the credits if it's too high there, or else just the charges.
+// may turn back. Each try leaves half of the calls for those after it.
 fn refine_near_floors(
   lines: [Adjustable],
   original: Trial,
@@ -140,7 +145,13 @@ fn refine_near_floors(
   widest: [Band],
   edit pricer: Pricer,
 ) {
-  drift = pricer.request.drift
+  proved require describes(lines, pricer.request.lines, pricer.request.stage)
+  proved require original.prices == pricer.request.original() and fits(original.prices, widest)
+  proved require is_unbounded(widest) and allows_scaling(pricer.request, original.prices, widest)
+  proved require is_scaling(original.prices, widest, scaled.trial.prices)
+    and pricer.has_tried(scaled.trial)
+  claim pricer.follows(old pricer, has_stopped: fails)
+
   near_scaled = bands_around(lines, scaled.trial.prices, widest, pricer.request)
   if scaled.has_crossed {
     refine(lines, scaled.trial, near_scaled, pricer.calls_left() / 2, edit pricer)
@@ -149,17 +160,28 @@ fn refine_near_floors(
   if pricer.findings.exact is not none { return }
 
   for turn in turning_points(original.prices, widest, edit pricer) {
-    rising = rising_bands(lines, turn.prices, drift, of_credits: turn.miss > 0)
-    if scale_up(original.prices, turn, rising, edit pricer) is some(crossing) {
-      bands = bands_holding(lines, crossing.prices, drift)
-      refine(lines, crossing, bands, pricer.calls_left() / 2, edit pricer)
-    }
-
+    raise_one_side(lines, original.prices, turn, edit pricer)
     if pricer.findings.exact is not none { return }
   }
 
   // This comes last, since small changes that are far from the target can take all the calls.
   if not scaled.has_crossed { refine(lines, scaled.trial, near_scaled, none, edit pricer) }
+}
+
+// Raises just the credits if the total is too high at `start`, and otherwise just the charges.
+fn raise_one_side(lines: [Adjustable], original: [Steps], start: Trial, edit pricer: Pricer) {
+  proved require describes(lines, pricer.request.lines, pricer.request.stage)
+  proved require original == pricer.request.original()
+  proved require pricer.request.allows(start.prices) and pricer.has_tried(start)
+  claim pricer.follows(old pricer, has_stopped: fails)
+
+  drift = pricer.request.drift
+  proof rule_in_steps(pricer.request, lines)
+  rising = rising_bands(lines, start.prices, drift, of_credits: start.miss > 0)
+  proof scaling_is_allowed(pricer.request, lines, original, rising)
+  crossing = scale_up(original, start, rising, edit pricer) else return
+  bands = bands_holding(lines, crossing.prices, drift)
+  refine(lines, crossing, bands, pricer.calls_left() / 2, edit pricer)
 }
 
 fn is_same_crossing(a: [Steps], b: [Steps]) -> Bool {
@@ -177,7 +199,7 @@ fn refine(
   lines: [Adjustable],
   start: Trial,
   bands: [Band],
-  spared_calls: Int?,
+  spared_calls: CallCount?,
   edit pricer: Pricer,
 ) {
   proved require lines.size == bands.size and fits(start.prices, bands)
@@ -195,18 +217,25 @@ fn bands_around(
   widest: [Band],
   request: Request,
 ) -> List<Band> {
-  proved require scaled.size == lines.size == widest.size
+  proved require describes(lines, request.lines, request.stage)
+  proved require scaled.size == lines.size and request.allows(scaled)
+  proved require is_unbounded(widest) and is_scaling(request.original(), widest, scaled)
+  claim result.size == lines.size and fits(scaled, result) and request.allows_all_in(result)
+
+  proof rule_in_steps(request, lines)
 
   // A price that a floor holds up has already used some of its drift.
   if is_held_up(scaled, widest) { return bands_holding(lines, scaled, request.drift) }
 
   bands = List.filled_by(lines.size, i => band_around(scaled[i], lines[i], request.drift))
+  proof free_prices_are_scaled(request.original(), widest, scaled)
   proof bands_are_allowed(request, lines, scaled, bands)
   bands
 }
 
 fn is_held_up(prices: [Steps], widest: [Band]) -> Bool {
   proved require prices.size == widest.size
+  claim result or every i, steps in prices { not (1 < steps == widest[i].low) }
 
   for i, steps in prices {
     if 1 < steps == widest[i].low { return true }
@@ -217,7 +246,7 @@ fn is_held_up(prices: [Steps], widest: [Band]) -> Bool {
 
 // A scaled price may be a step above its exact share, so the drift is taken on one step less.
 fn band_around(steps: Steps, line: Adjustable, drift: Drift) -> Band {
-  proved require steps * line.step_size <= max_price
+  proved require line.floor <= steps <= line.most_steps()
   claim result.low <= steps <= result.high and is_narrow(result, steps, line, drift)
 
   width = 2 * line.fineness - 1 + Int(i128(steps - 1) * drift / 10_000)

@@ -1,8 +1,14 @@
 // Works out how far prices may go, while they keep both their floors and their proportions.
 
-import ./invoice { Adjustable, Steps, max_price }
-import ./proportions { Drift }
-import ./trial { Band }
+part proofs/shares
+
+import ./effort { are_no_higher }
+import ./invoice {
+  Adjustable, LineItem, Steps, changeable, describes, in_millionths, max_price, step_sizes,
+}
+import ./places { last_place_value }
+import ./proportions { Drift, Factor, grid_in, is_near_share, prices_are_near }
+import ./trial { Band, fits, highs_of, lows_of }
 
 // A common factor, divided by 10,000. So a price times this, times 10,000 plus or minus the drift,
 // is as far as the drift takes that price's share.
@@ -14,16 +20,35 @@ const max_denominator = i128(max_price) * 20_000
 type Numerator = i128 where 1 <= it <= max_numerator
 type Denominator = i128 where 1 <= it <= max_denominator
 
+const tiny_rate = Rate { numerator: 1, denominator: max_denominator }
+const huge_rate = Rate { numerator: max_numerator, denominator: 1 }
+
 // The lowest rate at which none of these prices is too far above its share.
 fn least_rate(lines: [Adjustable], prices: [Steps], drift: Drift) -> Rate {
   proved require prices.size == lines.size
+  claim every i, line in lines { is_low_enough(line, prices[i], result.factor(), drift) }
+  claim result == tiny_rate or any i, line in lines { result.is_least_for(line, prices[i], drift) }
 
-  var rate = Rate { numerator: 1, denominator: max_denominator }
+  var rate = tiny_rate
   for i, line in lines {
+    invariant every done in 0..i {
+      is_low_enough(lines[done], prices[done], rate.factor(), drift)
+    }
+
+    invariant rate == tiny_rate
+      or any done in 0..i { rate.is_least_for(lines[done], prices[done], drift) }
+
     numerator: i128 = prices[i] - 2 * line.fineness
     denominator = i128(line.steps) * (10_000 + drift)
     if numerator * rate.denominator > rate.numerator * denominator {
-      rate = Rate { numerator, denominator }
+      next = Rate { numerator, denominator }
+      prove every done in 0..i {
+        is_low_enough(lines[done], prices[done], next.factor(), drift)
+      } by {
+        shares_grow(lines[done], prices[done], rate.factor(), next.factor(), drift)
+      }
+
+      rate = next
     }
   }
 
@@ -33,46 +58,129 @@ fn least_rate(lines: [Adjustable], prices: [Steps], drift: Drift) -> Rate {
 // The highest rate at which none of these prices is too far below its share.
 fn greatest_rate(lines: [Adjustable], prices: [Steps], drift: Drift) -> Rate {
   proved require prices.size == lines.size
+  claim every i, line in lines { is_high_enough(line, prices[i], result.factor(), drift) }
+  claim result == huge_rate
+    or any i, line in lines { result.is_greatest_for(line, prices[i], drift) }
 
-  var rate = Rate { numerator: max_numerator, denominator: 1 }
+  var rate = huge_rate
   for i, line in lines {
+    invariant every done in 0..i {
+      is_high_enough(lines[done], prices[done], rate.factor(), drift)
+    }
+
+    invariant rate == huge_rate
+      or any done in 0..i { rate.is_greatest_for(lines[done], prices[done], drift) }
+
     numerator: i128 = prices[i] + 2 * line.fineness
     denominator = i128(line.steps) * (10_000 - drift)
     if numerator * rate.denominator < rate.numerator * denominator {
-      rate = Rate { numerator, denominator }
+      next = Rate { numerator, denominator }
+      prove every done in 0..i {
+        is_high_enough(lines[done], prices[done], next.factor(), drift)
+      } by {
+        shares_grow(lines[done], prices[done], next.factor(), rate.factor(), drift)
+      }
+
+      rate = next
     }
   }
 
   rate
 }
 
-fn lowest_at(line: Adjustable, rate: Rate, drift: Drift) -> Steps {
-  share = rate.numerator * line.steps * (10_000 - drift)
-  lowest = (share + rate.denominator - 1) / rate.denominator - 2 * line.fineness
-  Int(min(max(lowest, line.floor), line.most_steps()))
-}
-
 fn highest_at(line: Adjustable, rate: Rate, drift: Drift) -> Steps {
+  claim every steps: Int {
+    (steps <= result)
+      == (steps <= line.most_steps() and is_low_enough(line, steps, rate.factor(), drift))
+  }
+
+  claim result == line.most_steps() or is_high_enough(line, result, rate.factor(), drift)
+
   share = rate.numerator * line.steps * (10_000 + drift)
   Int(min(share / rate.denominator + 2 * line.fineness, line.most_steps()))
 }
 
+// Every price that the line may have at this rate. There has to be one.
+fn band_at(line: Adjustable, rate: Rate, drift: Drift) -> Band {
+  proved require any steps: Int { is_allowed_at(line, steps, rate.factor(), drift) }
+  claim is_band_at(result, line, rate, drift)
+
+  share = rate.numerator * line.steps * (10_000 - drift)
+  lowest = (share + rate.denominator - 1) / rate.denominator - 2 * line.fineness
+  prove every steps: Int {
+    (steps >= lowest) == is_high_enough(line, steps, rate.factor(), drift)
+  }
+
+  Band(line, Int(max(lowest, line.floor)), highest_at(line, rate, drift))
+}
+
+fn bands_at(lines: [Adjustable], rate: Rate, drift: Drift) -> List<Band> {
+  proved require any prices: List<Int> { are_allowed_at(lines, prices, rate.factor(), drift) }
+  claim result.size == lines.size
+    and every i, line in lines { is_band_at(result[i], line, rate, drift) }
+
+  lines.map(line => band_at(line, rate, drift))
+}
+
 // Every price that each line can have. One line's floor holds up the others too.
 pub fn widest_bands(lines: [Adjustable], drift: Drift) -> List<Band> {
-  rate = least_rate(lines, lines.map(line => line.floor), drift)
-  lines.map(line => Band(line, lowest_at(line, rate, drift), line.most_steps()))
+  proved require every line in lines { line.floor <= line.steps <= line.most_steps() }
+  claim result.size == lines.size and every i, line in lines {
+    result[i].high == line.most_steps()
+      and result[i].floor == line.floor
+      and result[i].step_size == line.step_size
+      and result[i].low <= max(line.steps - 1, line.floor)
+  }
+
+  claim if lines.all(line => line.floor == 1) {
+    every band in result { band.low == 1 }
+  }
+
+  // The lowest prices are allowed, and no allowed price is lower.
+  claim are_allowed(lines, lows_of(result), drift)
+  claim every other: List<Steps> {
+    if are_allowed(lines, other, drift) { are_no_higher(lows_of(result), other) }
+  }
+
+  floors = lines.map(line => line.floor)
+  rate = least_rate(lines, floors, drift)
+  proof floors_leave_room(lines, floors, rate, drift)
+  bands =
+    bands_at(lines, rate, drift).map(band => Band { ..band, high: max_price / band.step_size })
+  prove are_allowed_at(lines, lows_of(bands), rate.factor(), drift)
+  prove every other: List<Steps>, factor: Factor {
+    if are_allowed_at(lines, other, factor, drift) { are_no_higher(lows_of(bands), other) }
+  } by {
+    least_rate_suits(lines, floors, rate, other, factor, drift)
+  }
+
+  bands
 }
 
 // Bands that hold these prices, and in which any others are in proportion too. Their factor is
 // halfway between the lowest and the highest that the prices allow, to leave room both ways.
 pub fn bands_holding(lines: [Adjustable], prices: [Steps], drift: Drift) -> List<Band> {
-  proved require prices.size == lines.size
+  proved require prices.size == lines.size and are_allowed(lines, prices, drift)
+  claim fits(prices, result)
+  claim every other: List<Steps> {
+    if fits(other, result) { are_allowed(lines, other, drift) }
+  }
 
   greatest = greatest_rate(lines, prices, drift)
+  proof greatest_rate_suits(lines, prices, greatest, prices, drift)
+  prove are_allowed_at(lines, prices, greatest.factor(), drift)
   halfway: List<Steps> =
     List.filled_by(lines.size, i => (prices[i] + highest_at(lines[i], greatest, drift)) / 2)
+  prove are_no_higher(prices, halfway) and are_allowed_at(lines, halfway, greatest.factor(), drift)
   rate = least_rate(lines, halfway, drift)
-  lines.map(line => Band(line, lowest_at(line, rate, drift), highest_at(line, rate, drift)))
+  proof least_rate_suits(lines, halfway, rate, prices, greatest.factor(), drift)
+  prove are_allowed_at(lines, prices, rate.factor(), drift)
+  bands = bands_at(lines, rate, drift)
+  prove every other: List<Steps> {
+    if fits(other, bands) { are_allowed_at(lines, other, rate.factor(), drift) }
+  }
+
+  bands
 }
 
 // Bands in which either the credits or the charges rise from these prices as far as their
@@ -83,15 +191,21 @@ pub fn rising_bands(
   drift: Drift,
   of_credits: Bool,
 ) -> List<Band> {
-  proved require prices.size == lines.size
+  proved require prices.size == lines.size and are_allowed(lines, prices, drift)
+  claim lows_of(result) == prices and are_allowed(lines, highs_of(result), drift)
+  claim result.size == lines.size
+    and every i, line in lines { result[i].step_size == line.step_size }
 
   limits: List<Steps> = List.filled_by(lines.size, i => {
     if lines[i].is_credit == of_credits { lines[i].most_steps() } else { prices[i] }
   })
 
   rate = greatest_rate(lines, limits, drift)
-  List.filled_by(
+  proof greatest_rate_suits(lines, limits, rate, prices, drift)
+  bands = List.filled_by(
     lines.size,
     i => Band(lines[i], prices[i], min(limits[i], highest_at(lines[i], rate, drift))),
   )
+  prove are_allowed_at(lines, highs_of(bands), rate.factor(), drift)
+  bands
 }

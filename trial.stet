@@ -19,10 +19,12 @@ pub fn Band.new(line: Adjustable, low: Steps, high: Steps) -> Band {
   Band { low, high, floor: line.floor, step_size: line.step_size }
 }
 
-pub fn Band.starts_at_floor(self) -> Bool { 1 < @floor == @low }
-
 // There's a price for each band, and it's in that band.
 pub spec fn fits(prices: [Steps], bands: [Band]) -> Bool {
   prices.size == bands.size
     and every i in 0..bands.size { bands[i].low <= prices[i] <= bands[i].high }
 }
+
+pub spec fn lows_of(bands: [Band]) -> [Steps] { bands.map(band => band.low) }
+
+pub spec fn highs_of(bands: [Band]) -> [Steps] { bands.map(band => band.high) }

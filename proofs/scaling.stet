@@ -5,11 +5,16 @@ part of scaling
 pub spec fn sizes_of(bands: [Band]) -> [Int] { bands.map(band => band.step_size) }
 
 pub spec fn is_unbounded(bands: [Band]) -> Bool {
-  every band in bands { band.low == 1 and band.high * band.step_size == max_price }
+  every band in bands {
+    band.high * band.step_size == max_price and (band.low < band.high or band.floor == band.high)
+  }
 }
 
-spec fn are_widest(bands: [Band], pricer: Pricer) -> Bool {
-  is_unbounded(bands) and sizes_of(bands) == pricer.request.grid().sizes
+pub spec fn are_widest(bands: [Band], pricer: Pricer) -> Bool {
+  is_unbounded(bands)
+    and sizes_of(bands) == pricer.request.grid().sizes
+    and are_lowest(lows_of(bands), pricer.request.grid())
+    and (bands.any(band => band.floor > 1) or every band in bands { band.low == 1 })
 }
 
 spec fn is_highest(price: Int, base: [Steps], bands: [Band]) -> Bool {
@@ -19,9 +24,42 @@ spec fn is_highest(price: Int, base: [Steps], bands: [Band]) -> Bool {
     and any i, steps in base { steps * bands[i].step_size == price }
 }
 
+// The price is within a step of its share, unless an end of its band has stopped it. Only the
+// lower end can do that if `is_open`.
+pub spec fn tracks_share(
+  original: Int,
+  steps: Int,
+  band: Band,
+  factor: Factor,
+  is_open: Bool,
+) -> Bool {
+  opaque
+  excess = steps * factor.denominator - original * factor.numerator
+  (steps == band.low or excess <= factor.denominator)
+    and ((steps == band.high and not is_open) or excess >= -factor.denominator)
+}
+
+pub spec fn is_scaling_by(base: [Steps], bands: [Band], prices: [Steps], factor: Factor) -> Bool {
+  base.size == bands.size == prices.size and every i, steps in base {
+    tracks_share(steps, prices[i], bands[i], factor, is_unbounded(bands))
+  }
+}
+
+pub spec fn has_one_factor(base: [Steps], bands: [Band], prices: [Steps]) -> Bool {
+  opaque
+  any factor: Factor { is_scaling_by(base, bands, prices, factor) }
+}
+
 // What's known of each set of prices that scaling tries.
 pub spec fn is_scaling(base: [Steps], bands: [Band], prices: [Steps]) -> Bool {
-  fits(prices, bands) and (if is_unbounded(bands) { is_scaled(base, prices) })
+  fits(prices, bands) and has_one_factor(base, bands, prices)
+}
+
+proof fn base_is_scaling(base: [Steps], bands: [Band]) {
+  require fits(base, bands)
+  claim is_scaling(base, bands, base)
+
+  prove is_scaling_by(base, bands, base, Factor { numerator: 1, denominator: 1 })
 }
 
 pub spec fn allows_scaling(request: Request, base: [Steps], bands: [Band]) -> Bool {
@@ -38,21 +76,43 @@ spec fn Path.reaches(self, position: Int) -> Bool {
 
 // The lines are at one of two factors, so each is near its share by the factor halfway between.
 proof fn path_is_scaled(path: Path, step: Steps, moved_on: Int, prices: [Steps]) {
-  require is_unbounded(path.bands) and prices.size == path.base.size
+  require prices.size == path.base.size
   require step < path.most_steps() or (step == path.most_steps() and moved_on == 0)
   require every i, steps in path.base {
     prices[i]
       == scale_price(steps, if i < moved_on { step + 1 } else { step }, path.lead, path.bands[i])
   }
 
-  claim is_scaled(path.base, prices)
+  claim has_one_factor(path.base, path.bands, prices)
 
   // Past the end of the path, a share could be out of range.
   spec lower = if moved_on == 0 { step - 1 } else { Int(step) }
   spec halfway = Factor { numerator: 2 * lower + 1, denominator: 2 * path.lead }
-  prove every i, steps in path.base { is_within_a_step(steps, prices[i], halfway) } by {
-    share_is_in_range(path, lower, steps, path.bands[i])
+  spec is_open = is_unbounded(path.bands)
+  prove every i, steps in path.base {
+    tracks_share(steps, prices[i], path.bands[i], halfway, is_open)
+  } by {
+    price_tracks_share(path, i, lower, if i < moved_on { step + 1 } else { step })
   }
+
+  prove is_scaling_by(path.base, path.bands, prices, halfway)
+}
+
+proof fn price_tracks_share(path: Path, line: Size, lower: Int, to: Steps) {
+  require line < path.base.size and 0 <= lower < path.most_steps() and lower <= to <= lower + 1
+
+  spec steps = path.base[line]
+  spec band = path.bands[line]
+  spec halfway = Factor { numerator: 2 * lower + 1, denominator: 2 * path.lead }
+  claim tracks_share(
+    steps,
+    scale_price(steps, to, path.lead, band),
+    band,
+    halfway,
+    is_unbounded(path.bands),
+  )
+
+  if is_unbounded(path.bands) { share_is_in_range(path, lower, steps, band) }
 }
 
 proof fn share_is_in_range(path: Path, to: Int, steps: Steps, band: Band) {
@@ -119,6 +179,15 @@ spec fn Path.stayed_short(self, end: Position, side: Int, pricer: Pricer) -> Boo
 proof fn origin_is_base(path: Path) {
   require fits(path.base, path.bands)
   claim path.is_at(path.origin(), path.base)
+}
+
+proof fn bottom_is_lowest(path: Path, prices: [Steps]) {
+  require prices == lows_of(path.bands)
+  claim path.is_at(path.base.size, prices) and path.may_give(prices)
+
+  prove every i, steps in path.base { prices[i] == scale_price(steps, 1, path.lead, path.bands[i]) }
+
+  path_is_scaled(path, 1, 0, prices)
 }
 
 proof fn nothing_to_scale(start: Trial, pricer: Pricer) {
@@ -227,12 +296,29 @@ proof fn turn_is_a_step(steps: Steps, to: Steps, from: Steps, band: Band) {
   claim 0 <= scale_price(steps, to + 1, from, band) - scale_price(steps, to, from, band) <= 1
 }
 
+proof fn doubling_doubles(steps: Steps, to: Steps, from: Steps, band: Band) {
+  require to >= 2 * from
+  claim scale_price(steps, to, from, band) >= min(2 * steps, band.high)
+}
+
 proof fn ends_are_far(path: Path, position: Position, prices: [Steps], grid: Grid) {
   require is_unbounded(path.bands) and path.reaches(position) and path.is_at(position, prices)
+  require sizes_of(path.bands) == grid.sizes and are_lowest(lows_of(path.bands), grid)
   claim if position == path.base.size { are_lowest(prices, grid) }
   claim if position == path.most_steps() * path.base.size { are_high(path.base, prices, grid) }
 
   claim if position >= 2 * path.origin() { are_high(path.base, prices, grid) }
+
+  prove if position == path.base.size { prices == lows_of(path.bands) }
+
+  if position >= 2 * path.origin() {
+    prove every i, steps in path.base {
+      prices[i] == path.bands[i].high or prices[i] >= 2 * steps
+    } by {
+      prove path.turn(position, i) >= 2 * path.lead
+      doubling_doubles(steps, path.turn(position, i), path.lead, path.bands[i])
+    }
+  }
 
   if position == path.most_steps() * path.base.size {
     prove every i, steps in path.base {

@@ -18,6 +18,7 @@ proof fn small_changes_are_allowed(
     is_small_change(scaled[i], prices[i], line.fineness, request.drift)
   }
 
+  require every i, line in lines { prices[i] >= line.floor }
   claim request.allows(prices)
 
   small_changes_keep_proportions(request.lines, request.stage, lines, scaled, prices, request.drift)
@@ -31,26 +32,119 @@ proof fn original_is_allowed(request: Request, lines: [Adjustable], original: [S
   small_changes_are_allowed(request, lines, original, original)
 }
 
+proof fn rule_in_steps(request: Request, lines: [Adjustable]) {
+  require describes(lines, request.lines, request.stage)
+  claim every prices: List<Steps> {
+    if prices.size == lines.size {
+      request.allows(prices) == are_allowed(lines, prices, request.drift)
+    }
+  } by {
+    same_rule_in_steps(request.lines, request.stage, lines, prices, request.drift)
+  }
+}
+
+// Prices that are scaled between two allowed invoices are allowed too, by the middle one of the
+// three factors.
 proof fn scaling_is_allowed(
   request: Request,
   lines: [Adjustable],
   original: [Steps],
   bands: [Band],
 ) {
+  spec drift = request.drift
+
   require describes(lines, request.lines, request.stage) and original == request.original()
-  require bands.size == original.size and is_unbounded(bands)
+  require bands.size == lines.size
+    and every i, line in lines { bands[i].step_size == line.step_size }
+  require are_allowed(lines, lows_of(bands), drift)
+  require is_unbounded(bands) or are_allowed(lines, highs_of(bands), drift)
+
   claim allows_scaling(request, original, bands)
 
   prove every prices: List<Steps> {
     if is_scaling(original, bands, prices) { request.allows(prices) }
   } by {
-    small_changes_are_allowed(request, lines, prices, prices)
+    same_rule_in_steps(request.lines, request.stage, lines, prices, drift)
+    scaled_prices_are_allowed(lines, original, bands, prices, drift)
+  }
+}
+
+proof fn scaled_prices_are_allowed(
+  lines: [Adjustable],
+  original: [Steps],
+  bands: [Band],
+  prices: [Steps],
+  drift: Drift,
+) {
+  require bands.size == original.size == lines.size and is_scaling(original, bands, prices)
+  require every i, line in lines {
+    bands[i].step_size == line.step_size and original[i] == line.steps
+  }
+
+  require are_allowed(lines, lows_of(bands), drift)
+  require is_unbounded(bands) or are_allowed(lines, highs_of(bands), drift)
+  claim are_allowed(lines, prices, drift)
+
+  spec is_open = is_unbounded(bands)
+  prove every low: Factor, scaled: Factor, high: Factor {
+    if are_allowed_at(lines, lows_of(bands), low, drift)
+        and is_scaling_by(original, bands, prices, scaled)
+        and (is_open or are_allowed_at(lines, highs_of(bands), high, drift)) {
+      are_allowed(lines, prices, drift)
+    }
+  } by {
+    prove every i, line in lines {
+      is_allowed_at(line, prices[i], clamped(scaled, low, high, is_open), drift)
+    } by {
+      scaled_price_is_allowed(line, bands[i], prices[i], scaled, low, high, is_open, drift)
+    }
+
+    prove are_allowed_at(lines, prices, clamped(scaled, low, high, is_open), drift)
+  }
+}
+
+spec fn clamped(factor: Factor, low: Factor, high: Factor, is_open: Bool) -> Factor {
+  lifted = if is_at_most(factor, low) { low } else { factor }
+  if is_open or is_at_most(lifted, high) { lifted } else { high }
+}
+
+proof fn scaled_price_is_allowed(
+  line: Adjustable,
+  band: Band,
+  steps: Steps,
+  scaled: Factor,
+  low: Factor,
+  high: Factor,
+  is_open: Bool,
+  drift: Drift,
+) {
+  require band.low <= steps <= band.high and band.step_size == line.step_size
+  require tracks_share(line.steps, steps, band, scaled, is_open)
+  require is_allowed_at(line, band.low, low, drift)
+  require is_open or is_allowed_at(line, band.high, high, drift)
+  claim is_allowed_at(line, steps, clamped(scaled, low, high, is_open), drift)
+
+  spec lifted = clamped(scaled, low, high, true)
+  prove steps == band.low or is_low_enough(line, steps, scaled, drift)
+  prove (steps == band.high and not is_open) or is_high_enough(line, steps, scaled, drift)
+  prove is_high_enough(line, steps, low, drift)
+    and (is_open or is_low_enough(line, steps, high, drift))
+  if is_at_most(scaled, low) {
+    shares_grow(line, steps, scaled, low, drift)
+  } else {
+    shares_grow(line, steps, low, scaled, drift)
+  }
+
+  if is_at_most(lifted, high) {
+    shares_grow(line, steps, lifted, high, drift)
+  } else {
+    shares_grow(line, steps, high, lifted, drift)
   }
 }
 
 spec fn is_narrow(band: Band, scaled: Steps, line: Adjustable, drift: Drift) -> Bool {
   band.step_size == line.step_size
-    and band.floor == line.floor
+    and band.low >= line.floor
     and is_small_change(scaled, band.low, line.fineness, drift)
     and is_small_change(scaled, band.high, line.fineness, drift)
 }
@@ -65,6 +159,16 @@ proof fn bands_are_allowed(request: Request, lines: [Adjustable], scaled: [Steps
     if fits(prices, bands) { request.allows(prices) }
   } by {
     small_changes_are_allowed(request, lines, scaled, prices)
+  }
+}
+
+proof fn free_prices_are_scaled(original: [Steps], widest: [Band], prices: [Steps]) {
+  require is_unbounded(widest) and is_scaling(original, widest, prices)
+  require every i, steps in prices { not (1 < steps == widest[i].low) }
+  claim is_scaled(original, prices)
+
+  prove every factor: Factor {
+    if is_scaling_by(original, widest, prices, factor) { is_scaled_by(original, prices, factor) }
   }
 }
 
