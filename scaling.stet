@@ -109,7 +109,6 @@ fn Path.bends(self) -> List<i128> {
     }
 
     if band.low == band.floor and 1 < band.floor < band.high {
-      prove if fits(@base, @bands) { 1 <= band.floor * @lead / @base[i] <= @lead }
       bends.push(i128(band.floor) * @lead / @base[i] * @base.size)
     }
   }

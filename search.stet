@@ -176,7 +176,6 @@ fn raise_one_side(lines: [Adjustable], original: [Steps], start: Trial, edit pri
   claim pricer.follows(old pricer, has_stopped: fails)
 
   drift = pricer.request.drift
-  proof rule_in_steps(pricer.request, lines)
   rising = rising_bands(lines, start.prices, drift, of_credits: start.miss > 0)
   proof scaling_is_allowed(pricer.request, lines, original, rising)
   crossing = scale_up(original, start, rising, edit pricer) else return

@@ -35,9 +35,6 @@ fn least_rate(lines: [Adjustable], prices: [Steps], drift: Drift) -> Rate {
       is_low_enough(lines[done], prices[done], rate.factor(), drift)
     }
 
-    invariant rate == tiny_rate
-      or any done in 0..i { rate.is_least_for(lines[done], prices[done], drift) }
-
     numerator: i128 = prices[i] - 2 * line.fineness
     denominator = i128(line.steps) * (10_000 + drift)
     if numerator * rate.denominator > rate.numerator * denominator {
@@ -67,9 +64,6 @@ fn greatest_rate(lines: [Adjustable], prices: [Steps], drift: Drift) -> Rate {
     invariant every done in 0..i {
       is_high_enough(lines[done], prices[done], rate.factor(), drift)
     }
-
-    invariant rate == huge_rate
-      or any done in 0..i { rate.is_greatest_for(lines[done], prices[done], drift) }
 
     numerator: i128 = prices[i] + 2 * line.fineness
     denominator = i128(line.steps) * (10_000 - drift)

@@ -94,8 +94,6 @@ proof fn path_is_scaled(path: Path, step: Steps, moved_on: Int, prices: [Steps])
   } by {
     price_tracks_share(path, i, lower, if i < moved_on { step + 1 } else { step })
   }
-
-  prove is_scaling_by(path.base, path.bands, prices, halfway)
 }
 
 proof fn price_tracks_share(path: Path, line: Size, lower: Int, to: Steps) {
@@ -184,8 +182,6 @@ proof fn origin_is_base(path: Path) {
 proof fn bottom_is_lowest(path: Path, prices: [Steps]) {
   require prices == lows_of(path.bands)
   claim path.is_at(path.base.size, prices) and path.may_give(prices)
-
-  prove every i, steps in path.base { prices[i] == scale_price(steps, 1, path.lead, path.bands[i]) }
 
   path_is_scaled(path, 1, 0, prices)
 }
@@ -315,7 +311,6 @@ proof fn ends_are_far(path: Path, position: Position, prices: [Steps], grid: Gri
     prove every i, steps in path.base {
       prices[i] == path.bands[i].high or prices[i] >= 2 * steps
     } by {
-      prove path.turn(position, i) >= 2 * path.lead
       doubling_doubles(steps, path.turn(position, i), path.lead, path.bands[i])
     }
   }

@@ -98,8 +98,6 @@ proof fn scaled_prices_are_allowed(
     } by {
       scaled_price_is_allowed(line, bands[i], prices[i], scaled, low, high, is_open, drift)
     }
-
-    prove are_allowed_at(lines, prices, clamped(scaled, low, high, is_open), drift)
   }
 }
 
@@ -135,11 +133,7 @@ proof fn scaled_price_is_allowed(
     shares_grow(line, steps, low, scaled, drift)
   }
 
-  if is_at_most(lifted, high) {
-    shares_grow(line, steps, lifted, high, drift)
-  } else {
-    shares_grow(line, steps, high, lifted, drift)
-  }
+  if not is_at_most(lifted, high) { shares_grow(line, steps, high, lifted, drift) }
 }
 
 spec fn is_narrow(band: Band, scaled: Steps, line: Adjustable, drift: Drift) -> Bool {
@@ -166,10 +160,6 @@ proof fn free_prices_are_scaled(original: [Steps], widest: [Band], prices: [Step
   require is_unbounded(widest) and is_scaling(original, widest, prices)
   require every i, steps in prices { not (1 < steps == widest[i].low) }
   claim is_scaled(original, prices)
-
-  prove every factor: Factor {
-    if is_scaling_by(original, widest, prices, factor) { is_scaled_by(original, prices, factor) }
-  }
 }
 
 // The first call stands for the original prices, in any stage's steps.

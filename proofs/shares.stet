@@ -89,22 +89,6 @@ pub proof fn shares_grow(line: Adjustable, steps: Int, less: Factor, more: Facto
   require is_at_most(less, more)
   claim if is_low_enough(line, steps, less, drift) { is_low_enough(line, steps, more, drift) }
   claim if is_high_enough(line, steps, more, drift) { is_high_enough(line, steps, less, drift) }
-
-  product_grows((steps - 2 * line.fineness) * 10_000, line.steps * (10_000 + drift), less, more)
-  product_grows((steps + 2 * line.fineness) * 10_000, line.steps * (10_000 - drift), less, more)
-}
-
-proof fn product_grows(bound: Int, amount: Int, less: Factor, more: Factor) {
-  require amount >= 0 and is_at_most(less, more)
-  claim if bound * less.denominator <= amount * less.numerator {
-    bound * more.denominator <= amount * more.numerator
-  }
-
-  claim if bound * more.denominator >= amount * more.numerator {
-    bound * less.denominator >= amount * less.numerator
-  }
-
-  prove amount * less.numerator * more.denominator <= amount * more.numerator * less.denominator
 }
 
 spec fn Rate.factor(self) -> Factor {
@@ -140,12 +124,7 @@ proof fn least_rate_suits(
   require rate == tiny_rate or any i, line in lines { rate.is_least_for(line, prices[i], drift) }
   claim every i, line in lines { is_high_enough(line, other[i], rate.factor(), drift) }
 
-  if rate != tiny_rate {
-    prove is_at_most(rate.factor(), factor)
-    prove every i, line in lines { is_high_enough(line, other[i], rate.factor(), drift) } by {
-      shares_grow(line, other[i], rate.factor(), factor, drift)
-    }
-  }
+  if rate != tiny_rate { prove is_at_most(rate.factor(), factor) }
 }
 
 proof fn greatest_rate_suits(
@@ -195,5 +174,4 @@ proof fn floors_leave_room(lines: [Adjustable], floors: [Steps], rate: Rate, dri
 
   spec one = Factor { numerator: 1, denominator: 1 }
   least_rate_suits(lines, floors, rate, step_less, one, drift)
-  prove if lines.all(line => line.floor == 1) { rate == tiny_rate }
 }
