@@ -22,7 +22,7 @@ None.
 16. No price, in a draft or an answer, is below its line's floor. It may be right on it.
 17. If no line has a floor, I get the same drafts and the same answer as before there were floors, except as rule 19 says.
 18. An invoice that's called exact comes to the target when my program prices it again with the same engine. So my engine runs in the floating-point rounding mode that my program has set, and the library never changes that mode.
-19. Rules 14 and 17 give way only as far as rules 18 and 20 need. For 18, a combination whose estimate is right on the edge of being worth a call may be tried or skipped differently. For 20, the drafts stay the same until combinations of steps have had their share of the calls, and none was exact.
+19. Rules 14 and 17 give way only as far as rules 18 and 20 need. For 18, a combination whose estimate is right on the edge of being worth a call may be tried or skipped differently. For 20, the drafts only change if an original price is finer than a cent or a quantity is 0.2 or less, and then not until combinations of steps have had their share of the calls, and none was exact.
 20. Finer original prices and very small quantities come out exact as reliably as whole units in whole cents do, within the limits that README.md gives.
 21. Near the floors, a total that's reachable in proportion is found as reliably with a discount or a return as without, within the limits that README.md gives.
 

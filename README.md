@@ -2,7 +2,7 @@
 
 A library for C programs that works backward from an agreed, tax-inclusive total to an invoice's line prices. It knows no tax rules. Your engine prices every draft, and you get either an invoice that it brought to the target exactly, or the nearest totals that were found on either side.
 
-It scales the unlocked prices together until the total crosses the target, and stops each at its floor, if it has one. If rounding or a large quantity makes the total jump past it, it rescales the lines with fewer units, and then tries small combinations of cent changes. If none is exact, it does the same from the lowest prices and from high ones, since a total can be met on both sides of a withholding's threshold.
+It scales the unlocked prices together until the total crosses the target, going no lower than your floors and your drift allow. If rounding or a large quantity makes the total jump past it, it rescales the lines with fewer units, and then tries small combinations of cent changes. If none is exact, it does the same from the lowest prices and from high ones, since a total can be met on both sides of a withholding's threshold.
 
 It does all that in whole cents first. If no invoice is exact, and your lines allow it, it does it again with three decimal places, and so on to six.
 
@@ -88,12 +88,14 @@ int main(void) {
 
 | Option | Default | What it limits |
 |-|-|-|
-| `max_engine_calls` | 2,000 | Calls of your engine, in all stages together, including those that it declines. An exact invoice usually takes 20 to 150, and about 100 more for each extra place. Each different floor that it passes adds several, for up to 16 floors. A total that can't be reached may take them all. The answer's `is_cut_short` says that the search ran out. |
-| `max_drift` | 200 (2%) | How far a price may stray from its proportional share, beyond two steps in the last place that its line starts with. That's 0.02 for 24.37, and 0.0002 for 0.0035. It's from 0 to 10,000. A floor may hold a price further above its share. |
+| `max_engine_calls` | 2,000 | Calls of your engine, in all stages together, including those that it declines. An exact invoice usually takes 20 to 150, and about 100 more for each extra place. Each different floor that it passes adds several, for up to 16 floors. With fine original prices or very small quantities, up to one exact invoice in ten takes several hundred, or over 1,000. A total that can't be reached may take them all. The answer's `is_cut_short` says that the search ran out. |
+| `max_drift` | 200 (2%) | How far a price may stray from its proportional share, beyond two steps in the last place that its line starts with. That's 0.02 for 24.37, and 0.0002 for 0.0035. It's from 0 to 10,000. A price on its floor is no exception. |
 
 - An invoice may have a million lines, with unit prices within ±10 billion and quantities within ±1 billion.
-- Your engine is called on the caller's thread, and may use a draft only until it returns. It sees drafts far from the answer too, from one step above zero, or your floors, to tens of thousands or several times the answer's prices, so it shouldn't save or stamp them. It may see a draft twice, and should reply the same way. If it both prices and declines the same lines, the total stands. Threads can solve at the same time if your engine allows that.
+- Your engine is called on the caller's thread, and may use a draft only until it returns. It sees drafts far from the answer too, from one step above zero, or the lowest that your floors allow, to tens of thousands or several times the answer's prices, so it shouldn't save or stamp them. It may see a draft twice, and should reply the same way. If it both prices and declines the same lines, the total stands. Threads can solve at the same time if your engine allows that.
+- Your engine runs in the floating-point rounding mode that your program has set. The library uses no floating point, and never changes the mode.
 - **"Nearest" doesn't mean that no exact invoice exists.** Combinations change at most 16 lines, and at most 200,000 are considered at a time, the smallest first. Misses are likeliest when several lines have thousands of units, when prices are under 1.00, or when charges and discounts cancel. Each stage tries them around at most three of the points where the total crosses the target, and the first can use up its calls.
+- **Allowing finer places, widening the drift or putting the lines in another order can each lose an exact invoice,** since each changes which drafts are tried. The answer needn't be `is_cut_short`.
 - Your engine can decline the totals below a lowest or above a highest. A target within those limits, or on one, is still reached or narrowed to one step on one line. For a target beyond a limit, you get the nearest total that was found at that limit. A withholding can split the priced drafts into two ranges, and the second may be missed if it's narrower than the gap.
 - **If your engine declines drafts here and there, with no pattern, the search needn't find an exact invoice,** even one that the engine would price. All that's proved still holds.
 - **The common factor has no limit.** To add 0.99 to a charge of 100.00 and a discount of 99.99, both go to about 9,850.00.
@@ -107,7 +109,12 @@ A line's `max_places` says how many decimal places its price may have, from 2 to
 - **Plain prices come first.** A line starts with the places that its price uses, and at least 2. The search works in stages, at 2 places, then 3, and so on to 6, and goes on only while no invoice is exact. A line never has fewer places than it starts with, or more than it allows. A stage that gives no adjustable line another place is skipped.
 - **Some totals stay out of reach at any number of places.** If your engine rounds a line's amount to the cent and then adds 16% tax, 86.21 comes to 100.00 and 86.22 to 100.02, so no price comes to 100.01. For one such line, that's about one total in seven.
 - The nearest totals are the nearest from all stages. Of two drafts with the same one, you get that from the earlier stage, so above it's 86.21 and not 86.214999. A draft counts as from the first stage that could have made it.
-- **The stages share your limit on calls.** Once a stage has scaled the prices, it has an equal share of what's left with those still to come. So a low limit can give a finer price where more calls would have found a plain one, and a stage can end early without the answer being `is_cut_short`. Allow about 500 calls to reach six places.
+- **The stages share your limit on calls.** Once a stage has scaled the prices, it has an equal share of what's left with those still to come. So you can get a finer price, or no exact invoice at all, where whole cents alone would have found one. A stage can end early without the answer being `is_cut_short`. Allow about 500 calls to reach six places.
+- **Fine original prices and small quantities are also changed by cents.** If an original price is finer than a cent, or a quantity is 0.2 or less, a step barely moves the total. Combinations of steps go first. If none is exact in its share of the calls, the search combines cents of each line's amount, and then cents of each price. These limits are left:
+  - The drift has to leave an amount room to move by a few cents. With no drift, or with an amount under about 1.00, it may not.
+  - Steps always get 100 calls, so a stage needs about 200 for cents to get their turn.
+  - If your engine rounds unit prices, about 1 reachable total in 1,000 needs more than the default calls.
+  - Lines that all have thousands of units can still miss, as they can in cents.
 - Code from when prices were in cents no longer compiles. `backsolve_Line` is now `backsolve_LineItem`, and its `unit_price` is now `price`, which is 10,000 times as large.
 
 ## Floors
@@ -119,11 +126,17 @@ A line's `floor` is the lowest unit price that you'll take, in millionths like i
 {.price = 200000000, .quantity = 1000000},
 ```
 
-- A line that comes down to its floor stays there, and the other lines make up the rest of the cut. They may fall a long way, so give a floor to every line that needs one. A price is only above its floor if it's in proportion.
+- A line that comes down to its floor stops there, and the other lines make up the rest of the cut as far as the drift lets them. With a floor of 95.00 on the first of those lines, they come no lower than 277.50, or 284.94 with no drift. So one line's floor limits the whole invoice.
+- A line may sit above its floor to be exact, if it's in proportion.
 - A floor is out of range if it's negative, is above the line's price, or uses more places than the line allows, even on a locked line. So a discount can't have one, though a return can.
 - A floor doesn't change the places that its line starts with. In whole cents, a line with a floor of 90.004 stops at 90.01.
-- If the floors put the target out of reach, you get the nearest totals.
-- **Discounts and returns shrink with the other prices, and don't grow to make up a cut.** So 100.00 with a floor of 90.00, less a discount of 10.00, comes no lower than 81.00, and lower prices would raise the total again. The search stops at each place where a line meets its floor, or at an even sample of 16 if there are more, so with more it can miss the lowest total. If your engine has both a lowest and a highest total, it can also miss a target that's only met after the total has passed one of them and turned back.
+- If the floors and the drift put the target out of reach, you get the nearest totals.
+- A discount or a return follows the common factor, and may use the drift to make up a cut, like any other line. So 100.00 with a floor of 90.00, less 10.00, is exact for 80.90 at 90.00 and -9.10, and comes no lower than 80.62. From each place where a line meets its floor, and from the lowest prices, the search raises just the discounts and returns if the total is too high, or else just the charges.
+- **Some totals near the floors can still be missed.**
+  - Misses are likeliest, with a discount or without, when several lines have thousands of units, when there's no drift, or when a total needs nearly all of the drift on several lines. Such an answer may have nothing below.
+  - If lines meet their floors at more than 16 places, the search uses an even sample of 16.
+  - It expects a larger discount or return to lower your engine's total, and a larger charge to raise it.
+  - It can't start from a place that your engine declines. If your engine has both a lowest and a highest total, it can also miss a target that's only met after the total has passed one of them and turned back.
 - `floor` is the last field, so code that doesn't set it only has to be compiled again. If yours fills in a line a field at a time, start from zeros.
 
 ## What's proved
@@ -143,8 +156,7 @@ The prices, in the answer and in every draft:
 
 - The lines keep their order, quantities, tax categories, allowed places and floors, and each price keeps its sign. Only adjustable prices change. A price is adjustable unless it's locked, it's zero or its quantity is zero.
 - No price is under its line's floor, or has more places than its line allows.
-- Adjustable prices stay in proportion. Each has a share, which is its original times one factor for the whole invoice. It's within `max_drift` of that share, plus two steps in the last place that its line starts with. Nothing limits the factor, and at a drift of 10,000 (100%) any prices meet this.
-- The one exception is that a price on its floor may be any distance above its share. That includes a floor rounded up to a stage's places, such as 90.01 for 90.004.
+- Adjustable prices stay in proportion, even on a floor. Each has a share, which is its original times one factor for the whole invoice. It's within `max_drift` of that share, plus two steps in the last place that its line starts with. Nothing limits the factor, and at a drift of 10,000 (100%) any prices meet this.
 
 The engine's calls:
 
@@ -157,9 +169,9 @@ The engine's calls:
 If an answer is neither exact nor `is_cut_short`, the search has done at least one of these two things. A step here is in the last place that a line allows.
 
 - It found a jump over the target: two drafts on opposite sides of it that differ by one step on one line. They may be further apart if the engine declined one of them with a price a step higher, and the other with a price a step lower.
-- It tried both the lowest prices and high ones, and their totals were on the same side of the target. The lowest have each adjustable price on its floor, or at one step if it has none. The high ones have them all at least doubled, or one at the limit of 10 billion. If the engine declined either, a priced draft that's one step short of a declined one, in that direction, counts instead.
+- It tried both the lowest prices and high ones, and their totals were on the same side of the target. No invoice that keeps the floors, the places and the proportions has any price under the lowest ones. The high ones have them all at least doubled, or one at the limit of 10 billion. If the engine declined either, a priced draft that's one step short of a declined one, in that direction, counts instead.
 
-Between the lowest prices and the high ones, the total may reach the target and turn back, as with floors and a discount. Finding it there is only tested, and so is what rescaling and combinations find.
+Between the lowest prices and the high ones, the total may reach the target and turn back, as with floors and a discount. The drift also allows totals that scaling doesn't come to. Finding either is only tested, and so is what rescaling and combinations find.
 
 ## What's checked at run time
 
@@ -174,9 +186,12 @@ The arguments' ranges are checked on every call. Outside `backsolve_TRY`, one th
 - That a target within the engine's limits is reached or narrowed, and that the decline which the search closes in on is at the limit in the target's way.
 - That an engine that never declines sees the same drafts as it did before declining was possible.
 - That lines which all allow 2 places get the same drafts and answers as when prices were in cents, and that code from then doesn't compile.
-- That lines with no floor get the same drafts and answers as before there were floors.
-- That the other lines make up the cut. On up to six lines with floors, discounts and returns, totals that scaling reaches are found, even near a threshold, given enough calls. A target under the floors gets the lowest total that scaling gives, to within rounding. But with a discount, targets very near that lowest total can be missed, as REVIEWS.md shows.
+- That lines with no floor get the same drafts and answers as before there were floors. This and the last two are tested on fixed samples, and NOTES.md's rule 19 gives two exceptions.
+- That the other lines make up the cut. On up to six lines with floors, discounts and returns, totals that scaling reaches in proportion are found, even near a threshold, given enough calls. A target under the floors gets a total as low as scaling gives, to within rounding.
+- That a discount or a return doesn't make floors lose exact invoices. On two to five lines of up to 144 units, floors at or just under an exact answer's prices lose none of about 3,000. With prices anywhere in the drift and floors right on them, it misses at most 2 totals in 1,000, with a discount, a return or neither.
+- That original prices of 2 to 6 places, and quantities down to 0.0001, come out exact. It finds all of 3,000 totals that are known to be reachable.
 - That plain prices are tried first, that each stage gets its turn, and that a skipped stage costs no calls.
 - That finer prices reach a total. For one taxed line, the answer is exact if any price is, and has the fewest places that will do. On up to six lines that allow 2 to 6 places, the search finds all of 1,200 totals that are known to be reachable.
 - That of two equally good drafts, the first is kept.
+- That your engine runs in your rounding mode, so that an exact invoice comes to the target when you price it again. That's tested from C, in all four modes.
 - The C code, and calls from several threads.
