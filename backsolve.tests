@@ -1,4 +1,4 @@
-import ./engines { FakeEngine, exempt, fees, line, locked, sample }
+import ./engines { FakeEngine, exempt, fees, line, locked, sample, total_by }
 import ./invoice { Price }
 
 with Engine = FakeEngine { rules: :by_line }
@@ -115,6 +115,33 @@ test "an invoice with nothing to adjust is priced as it is" {
 test "prices that don't move the total aren't raised without end" {
   expect nearest_totals([line(1, 50.00, sample)], 10.00) == (some(0), none)
   expect Engine.total.calls.all(call => call.args.lines[0].price < 50_000)
+}
+
+test "a charge and a discount that nearly cancel are scaled as far as it takes" {
+  lines = [line(1, 100.00, exempt), line(1, -99.99, exempt)]
+  expect exact_prices(lines, 1.00) == some([9_850.04, -9_849.04])
+}
+
+// It gives zero for a negative total.
+type NoRefundEngine {}
+
+NoRefundEngine is Engine {
+  fn total(self, _context: Context, lines: [LineItem]) -> Reply {
+    :total(max(total_by(:by_line, lines) else return :failed, 0))
+  }
+}
+
+test "a charge outgrows a large credit, unless the total stands still on the way" {
+  lines = [line(1, 10_000.00, exempt), LineItem { ..line(1, -30_000.00, exempt), is_locked: true }]
+  expect exact_prices(lines, 1_000.00) == some([31_000.00, -30_000.00])
+
+  with Engine = NoRefundEngine {} {
+    found = answer(lines, 1_000.00)
+    expect found.outcome is :nearest(sides)
+      and sides.below == Invoice { lines, total: 0 }
+      and sides.above is none
+    expect not found.is_cut_short
+  }
 }
 
 test "a withholding's threshold doesn't hide the target"

@@ -1,7 +1,7 @@
 // Tests the search with engines that decline some drafts.
 
-import ./backsolve { Answer, Context, Engine, Options, solve }
-import ./engines { FakeEngine, exempt, line }
+import ./backsolve { Answer, Context, Engine, Options, Reply, solve }
+import ./engines { FakeEngine, exempt, line, total_by }
 import ./findings { Invoice, Nearest }
 import ./invoice { LineItem, Money, Price, Quantity }
 
@@ -98,4 +98,23 @@ test "declined drafts count toward the limit on calls" {
   }
 
   expect Engine.total.calls.size == 5
+}
+
+// It prices any lines the first time that it sees them, and declines them after that.
+type OnceOnlyEngine { seen: List<List<LineItem>> = [] }
+
+OnceOnlyEngine is Engine {
+  fn total(edit self, _context: Context, lines: [LineItem]) -> Reply {
+    if @seen.any(draft => draft == lines) { return :declined }
+    @seen.push(lines)
+    :total(total_by(:by_line, lines) else return :failed)
+  }
+}
+
+test "a total stands although the engine later declines the same lines"
+    with Engine = OnceOnlyEngine {} {
+  lines = [LineItem { ..untaxed(2, 100.00), floor: 100.00 }]
+  found = answer(lines, 190.00)
+  expect found.outcome == :nearest(Nearest { below: none, above: Invoice { lines, total: 200.00 } })
+  expect found.declined_drafts >= 1
 }

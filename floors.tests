@@ -117,6 +117,25 @@ test "a return's floor limits how high the total goes" {
   expect outcome(lines, 330.00) == only_below(lines, [500.00, 90.00], 320.00)
 }
 
+test "a floor on a line that can't change doesn't hold up the others" {
+  rest = untaxed(1, 200.00)
+  locked_line = LineItem { ..untaxed(1, 100.00, floor: 95.00), is_locked: true }
+  expect_exact([locked_line, rest], 150.00, [100.00, 50.00])
+  expect_exact([untaxed(0, 100.00, floor: 95.00), rest], 50.00, [100.00, 50.00])
+}
+
+test "a floor on a credit note holds up its other returns" {
+  lines = [untaxed(-1, 100.00, floor: 95.00), untaxed(-1, 200.00)]
+  expect_exact(lines, -278.00, [95.00, 183.00])
+  expect outcome(lines, -200.00) == only_below(lines, [95.00, 182.50], -277.50)
+}
+
+test "a floor under a cent holds up the others, with two of its own steps to spare" {
+  lines = [untaxed(1_000_000, 0.0035, floor: 0.0033, max_places: 4), untaxed(1, 500.00)]
+  expect outcome(lines, 3_000.00) == only_above(lines, [0.0033, 425.48], 3_725.48)
+  expect outcome(lines, 3_000.00, drift: 0) == only_above(lines, [0.0033, 442.84], 3_742.84)
+}
+
 test "a floor that's at the limit on prices lets the others fall, but not rise out of proportion" {
   lines = [untaxed(1, 10_000_000_000, floor: 10_000_000_000), untaxed(1, 100.00)]
   expect_exact(lines, 10_000_000_097, [10_000_000_000, 97.00])

@@ -17,6 +17,9 @@ dist/tests
 compile -frounding-math test/rounding.c -o dist/rounding
 dist/rounding
 
+compile test/zeros.c -o dist/zeros
+dist/zeros
+
 # Runs $demo on a target, and checks its exit code and its first line.
 expect_demo() {
   code=0

@@ -124,6 +124,24 @@ static void test_arguments_out_of_range(void) {
   free(many);
 }
 
+static void test_range_of_drift(void) {
+  backsolve_LineItem line = {.quantity = UNIT, .price = 10000 * CENT, .tax_category = MX_EXEMPT};
+  backsolve_LineItemSlice lines = {&line, 1};
+  backsolve_Options options = backsolve_default_options();
+  const int64_t refused[] = {-1, 10001}, allowed[] = {0, 10000};
+  for (size_t i = 0; i < 2; i++) {
+    options.max_drift = refused[i];
+    expect_refusal(lines, options, "Drift");
+
+    options.max_drift = allowed[i];
+    backsolve_AnswerOrProblem result = backsolve_solve(&inland, lines, 9000, &options);
+    EXPECT(result.kind == backsolve_AnswerOrProblem_ok);
+    EXPECT(result.ok.outcome.kind == backsolve_Outcome_exact);
+    EXPECT(result.ok.outcome.exact.lines.data[0].price == 9000 * CENT);
+    backsolve_drop_Answer(&result.ok);
+  }
+}
+
 static void test_places_out_of_range(void) {
   backsolve_Options usual = backsolve_default_options();
   backsolve_LineItem lines[] = {
@@ -236,6 +254,7 @@ int main(void) {
   test_engine_failure();
   test_negative_totals_are_declined();
   test_arguments_out_of_range();
+  test_range_of_drift();
   test_places_out_of_range();
   test_floor();
   test_floors_out_of_range();
