@@ -1,99 +1,82 @@
-import ./engines { FakeEngine, exempt, fees, line, locked, sample, total_by }
-import ./invoice { Price }
+import ./engines { FakeEngine, fees, sample, total_by }
+import ./helpers {
+  answer, exact_prices, fixed, line, locked, nearest_totals, only_below, outcome, prices_of,
+  untaxed,
+}
 
 with Engine = FakeEngine { rules: :by_line }
 
-fn answer(lines: [LineItem], target: Money, options: Options = Options {}) -> Answer {
-  solve(Context(0), lines, target, options)
-}
-
-// Returns the exact invoice's prices, or none if there wasn't one.
-fn exact_prices(lines: [LineItem], target: Money, options: Options = Options {}) -> List<Price>? {
-  :exact(found) = answer(lines, target, options).outcome else return none
-  found.lines.map(each => each.price)
-}
-
-// Returns the nearest totals below and above a target that wasn't reached.
-fn nearest_totals(
-  lines: [LineItem],
-  target: Money,
-  options: Options = Options {},
-) -> (Money?, Money?) {
-  :nearest(sides) = answer(lines, target, options).outcome else panic("it was exact")
-  (sides.below?.total, sides.above?.total)
-}
-
 test "an invoice that's already right is left alone, after one call" {
-  expect exact_prices([line(2, 50.00), line(1, 10.00, exempt)], 126.00) == some([50.00, 10.00])
+  expect exact_prices([line(2, 50.00), untaxed(1, 10.00)], 126.00) == [50.00, 10.00]
   expect Engine.total.calls.size == 1
 }
 
 test "prices are scaled up or down in proportion" {
   lines = [line(1, 100.00), line(1, 300.00)]
-  expect exact_prices(lines, 580.00) == some([125.00, 375.00])
-  expect exact_prices(lines, 116.00) == some([25.00, 75.00])
+  expect exact_prices(lines, 580.00) == [125.00, 375.00]
+  expect exact_prices(lines, 116.00) == [25.00, 75.00]
 }
 
 test "a locked line keeps its price, and the others make up for it" {
-  expect exact_prices([locked(1, 100.00), line(1, 100.00)], 290.00) == some([100.00, 150.00])
+  expect exact_prices([locked(line(1, 100.00)), line(1, 100.00)], 290.00) == [100.00, 150.00]
 }
 
 test "a line of no units, or a free one, is left as it is while the others are scaled" {
   lines = [line(0, 70.00), line(1, 100.00), line(3, 0)]
-  expect exact_prices(lines, 232.00) == some([70.00, 200.00, 0])
+  expect exact_prices(lines, 232.00) == [70.00, 200.00, 0]
 }
 
 test "withholdings are the engine's business" {
-  expect exact_prices([line(1, 9_000.00, fees)], 9_533.33) == some([10_000.00])
+  expect exact_prices([line(1, 9_000.00, fees)], 9_533.33) == [10_000.00]
 }
 
 test "equal lines share out the last few cents" {
-  lines = List.filled(4, line(1, 10.00, exempt))
-  expect exact_prices(lines, 44.02) == some([11.01, 11.01, 11.00, 11.00])
+  lines = List.filled(4, untaxed(1, 10.00))
+  expect exact_prices(lines, 44.02) == [11.01, 11.01, 11.00, 11.00]
 }
 
 test "a discount that's the only adjustable line grows to lower the total" {
-  expect exact_prices([locked(1, 100.00), line(1, -10.00)], 92.80) == some([100.00, -20.00])
+  expect exact_prices([locked(line(1, 100.00)), line(1, -10.00)], 92.80) == [100.00, -20.00]
 }
 
 test "of a run of exact prices, the one nearest the original wins" {
-  lines = [line(0.1, 100.00, exempt)]
-  expect exact_prices(lines, 11.00) == some([109.95])
-  expect exact_prices(lines, 9.00) == some([90.04])
+  lines = [untaxed(0.1, 100.00)]
+  expect exact_prices(lines, 11.00) == [109.95]
+  expect exact_prices(lines, 9.00) == [90.04]
 }
 
 test "a price of one cent can stand in for one that isn't known" {
-  expect exact_prices([line(0.001, 0.01, exempt)], 5.00) == some([4_995.00])
+  expect exact_prices([untaxed(0.001, 0.01)], 5.00) == [4_995.00]
 }
 
 test "a line of few units makes up what a line of many jumps over" {
   // A cent on the first line is 10.00, and the target is partway up that step.
-  lines = [line(1_000, 0.50, exempt), line(1, 500.00, exempt)]
-  expect exact_prices(lines, 1_008.00) == some([0.50, 508.00])
+  lines = [untaxed(1_000, 0.50), untaxed(1, 500.00)]
+  expect exact_prices(lines, 1_008.00) == [0.50, 508.00]
 }
 
 test "it only does so within the drift" {
-  lines = [line(1_000, 500.00, exempt), line(1, 100.00, exempt)]
+  lines = [untaxed(1_000, 500.00), untaxed(1, 100.00)]
   expect nearest_totals(lines, 500_104.00) == (some(500_102.00), some(500_108.00))
-  expect exact_prices(lines, 500_104.00, Options { max_drift: 400 }) == some([500.00, 104.00])
+  expect exact_prices(lines, 500_104.00, Options { max_drift: 400 }) == [500.00, 104.00]
 }
 
 test "a cent up on one line and down on another reaches what scaling can't" {
-  lines = [line(3, 10.00, exempt), line(4, 10.00, exempt)]
-  expect exact_prices(lines, 70.01) == some([9.99, 10.01])
+  lines = [untaxed(3, 10.00), untaxed(4, 10.00)]
+  expect exact_prices(lines, 70.01) == [9.99, 10.01]
 }
 
 test "large quantities can take a combination of many cents" {
   // 7 × 13 - 15 × 6 is 1, and no smaller changes come to that.
-  lines = [line(13, 100.00, exempt), line(15, 100.00, exempt)]
-  expect exact_prices(lines, 2_800.01) == some([100.07, 99.94])
+  lines = [untaxed(13, 100.00), untaxed(15, 100.00)]
+  expect exact_prices(lines, 2_800.01) == [100.07, 99.94]
   expect Engine.total.calls.size < 50
 }
 
 test "of two exact combinations of one size, the one that moves less money wins" {
   // A cent more on the last line and less on the third is exact too.
-  lines = [5, 6, 8, 9].map(units => line(invoice.Quantity.units(units * 1_000_000), 10.00, exempt))
-  expect exact_prices(lines, 280.01) == some([9.99, 10.01, 10.00, 10.00])
+  lines = [5, 6, 8, 9].map(units => untaxed(invoice.Quantity.units(units * 1_000_000), 10.00))
+  expect exact_prices(lines, 280.01) == [9.99, 10.01, 10.00, 10.00]
   expect Engine.total.calls.count(call => call.result == some(:total(280.01))) == 2
 }
 
@@ -103,13 +86,13 @@ test "a total that rounding jumps over gets the nearest on either side" {
 }
 
 test "a target below the locked lines has only a total above it" {
-  expect nearest_totals([locked(1, 100.00), line(1, 50.00)], 80.00) == (none, some(116.01))
+  expect nearest_totals([locked(line(1, 100.00)), line(1, 50.00)], 80.00) == (none, some(116.01))
 }
 
 test "an invoice with nothing to adjust is priced as it is" {
-  expect nearest_totals([locked(1, 100.00), line(1, 0)], 200.00) == (some(116.00), none)
+  expect nearest_totals([locked(line(1, 100.00)), line(1, 0)], 200.00) == (some(116.00), none)
   expect nearest_totals([], -1.00) == (none, some(0))
-  expect exact_prices([], 0) == some([])
+  expect exact_prices([], 0) == []
 }
 
 test "prices that don't move the total aren't raised without end" {
@@ -118,8 +101,8 @@ test "prices that don't move the total aren't raised without end" {
 }
 
 test "a charge and a discount that nearly cancel are scaled as far as it takes" {
-  lines = [line(1, 100.00, exempt), line(1, -99.99, exempt)]
-  expect exact_prices(lines, 1.00) == some([9_850.04, -9_849.04])
+  lines = [untaxed(1, 100.00), untaxed(1, -99.99)]
+  expect exact_prices(lines, 1.00) == [9_850.04, -9_849.04]
 }
 
 // It gives zero for a negative total.
@@ -132,51 +115,48 @@ NoRefundEngine is Engine {
 }
 
 test "a charge outgrows a large credit, unless the total stands still on the way" {
-  lines = [line(1, 10_000.00, exempt), LineItem { ..line(1, -30_000.00, exempt), is_locked: true }]
-  expect exact_prices(lines, 1_000.00) == some([31_000.00, -30_000.00])
+  lines = [untaxed(1, 10_000.00), fixed(-30_000.00)]
+  expect exact_prices(lines, 1_000.00) == [31_000.00, -30_000.00]
 
   with Engine = NoRefundEngine {} {
     found = answer(lines, 1_000.00)
-    expect found.outcome is :nearest(sides)
-      and sides.below == Invoice { lines, total: 0 }
-      and sides.above is none
-    expect not found.is_cut_short
+    expect found.outcome == only_below(lines, prices_of(lines), 0) and not found.is_cut_short
   }
 }
 
 test "a withholding's threshold doesn't hide the target"
     with Engine = FakeEngine { rules: :threshold } {
   // Raising this price also takes the total past the target, but by a jump.
-  expect exact_prices([line(1, 4_990.00, exempt)], 4_900.00) == some([4_900.00])
-  expect exact_prices([line(1, 4_990.00, exempt)], 5_721.00) == some([6_000.00])
+  expect exact_prices([untaxed(1, 4_990.00)], 4_900.00) == [4_900.00]
+  expect exact_prices([untaxed(1, 4_990.00)], 5_721.00) == [6_000.00]
 }
 
 test "scaling doesn't pass an exact price on its way to a threshold"
     with Engine = FakeEngine { rules: :threshold } {
-  rent = LineItem { ..line(1, 5_100.00, exempt), is_locked: true }
-  expect exact_prices([rent, line(1, -400.00, exempt)], 4_950.00) == some([5_100.00, -150.00])
-  expect exact_prices([line(1, 4_200.00, exempt)], 4_950.00) == some([4_950.00])
+  rent = fixed(5_100.00)
+  expect exact_prices([rent, untaxed(1, -400.00)], 4_950.00) == [5_100.00, -150.00]
+  expect exact_prices([untaxed(1, 4_200.00)], 4_950.00) == [4_950.00]
 }
 
 test "a total that's jumped over on one side of a threshold is reached on the other"
     with Engine = FakeEngine { rules: :threshold } {
   // Without the withholding, three units can't come to this.
-  expect exact_prices([line(3, 1_630.00, exempt)], 4_900.01) == some([1_712.99])
+  expect exact_prices([untaxed(3, 1_630.00)], 4_900.01) == [1_712.99]
 }
 
 test "cents are still combined when a threshold is close by"
     with Engine = FakeEngine { rules: :threshold } {
-  expect exact_prices([line(7, 52.51), line(24, 161.81)], 4_930.78) == some([52.12, 161.91])
+  expect exact_prices([line(7, 52.51), line(24, 161.81)], 4_930.78) == [52.12, 161.91]
 
   // Rounding takes this one to 5,000.00 first, and then back a cent.
-  rent = LineItem { ..line(1, 4_337.86, exempt), is_locked: true }
-  expect exact_prices([line(0.25, 833.46, fees), rent], 4_999.99) == some([2_778.18, 4_337.86])
+  rent = fixed(4_337.86)
+  expect exact_prices([line(0.25, 833.46, fees), rent], 4_999.99) == [2_778.18, 4_337.86]
 }
 
 test "an exact invoice is found when rounding takes the total to and fro over a threshold"
     with Engine = FakeEngine { rules: :threshold } {
-  rent = LineItem { ..line(1, 4_129.10, exempt), is_locked: true }
-  expect exact_prices([line(0.25, 4_750.46, fees), rent], 4_767.51) is not none
+  rent = fixed(4_129.10)
+  expect outcome([line(0.25, 4_750.46, fees), rent], 4_767.51) is :exact(_)
 }
 
 test "a search that runs out of calls says so, and gives what it has" {
@@ -195,7 +175,7 @@ test "an engine that fails isn't called again" {
 }
 
 // This takes every part of the search, and isn't exact until the last.
-const three_parts = [line(13, 100.00, exempt), line(15, 100.00, exempt), line(40, 100.00, exempt)]
+const three_parts = [untaxed(13, 100.00), untaxed(15, 100.00), untaxed(40, 100.00)]
 
 test "the engine's failure is reported at once, on whichever call it comes" {
   calls_needed = answer(three_parts, 7_000.01).engine_calls

@@ -1,19 +1,12 @@
 // Tests the search with engines that decline some drafts.
 
-import ./backsolve { Answer, Context, Engine, Options, Reply, solve }
-import ./engines { FakeEngine, exempt, line, total_by }
+import ./backsolve { Answer, Context, Engine, Options, Reply }
+import ./engines { FakeEngine, total_by }
 import ./findings { Invoice, Nearest }
-import ./invoice { LineItem, Money, Price, Quantity }
+import ./helpers { answer, fixed, untaxed }
+import ./invoice { LineItem }
 
 with Engine = FakeEngine { rules: :by_line, lowest: 0 }
-
-fn untaxed(quantity: Quantity, price: Price) -> LineItem { line(quantity, price, exempt) }
-
-fn fixed(amount: Price) -> LineItem { LineItem { ..untaxed(1, amount), is_locked: true } }
-
-fn answer(lines: [LineItem], target: Money, options: Options = Options {}) -> Answer {
-  solve(Context(0), lines, target, options)
-}
 
 test "declining a negative total doesn't lose the nearest totals" {
   expect answer([untaxed(3, 100.00), fixed(-50.00)], 220.01).outcome == :nearest(Nearest {
@@ -113,7 +106,7 @@ OnceOnlyEngine is Engine {
 
 test "a total stands although the engine later declines the same lines"
     with Engine = OnceOnlyEngine {} {
-  lines = [LineItem { ..untaxed(2, 100.00), floor: 100.00 }]
+  lines = [untaxed(2, 100.00, floor: 100.00)]
   found = answer(lines, 190.00)
   expect found.outcome == :nearest(Nearest { below: none, above: Invoice { lines, total: 200.00 } })
   expect found.declined_drafts >= 1

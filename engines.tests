@@ -1,9 +1,7 @@
 // Tax engines for the tests. They share no arithmetic with the library.
 
-import random
 import ./backsolve { Context, Engine, Reply }
-import ./invoice { Decimal6, LineItem, Money, PlacesOrZero, Price, Quantity }
-import ./places { Places }
+import ./invoice { LineItem, Money }
 
 // Tax categories.
 pub const vat = 0  // IVA of 16%.
@@ -25,60 +23,6 @@ pub FakeEngine is Engine {
     total = total_by(@rules, lines) else return :failed
     if (@lowest else total) <= total <= (@highest else total) { :total(total) } else { :declined }
   }
-}
-
-pub fn line(
-  quantity: Quantity,
-  price: Price,
-  tax_category: Int = vat,
-  max_places: PlacesOrZero = 0,
-) -> LineItem {
-  LineItem { price: price, quantity, tax_category, is_locked: false, max_places }
-}
-
-pub fn locked(quantity: Quantity, price: Price) -> LineItem {
-  LineItem { ..line(quantity, price), is_locked: true }
-}
-
-// Few generated prices have just the places that their line allows, so tests draw one of these.
-pub data AnyLine {
-  price: Price,
-  places: Places,
-  quantity: Quantity,
-  tax_category: Int,
-  is_locked: Bool,
-  max_places: PlacesOrZero,
-}
-
-pub fn AnyLine.item(self) -> LineItem {
-  price = cut_to(@price, min(@places, max(@max_places, 2)))
-  LineItem { ..line(@quantity, price, @tax_category, @max_places), is_locked: @is_locked }
-}
-
-// Gives the line the highest floor that it can have, up to `wanted`. For a discount that's none.
-pub fn with_floor(item: LineItem, wanted: Price) -> LineItem {
-  LineItem { ..item, floor: cut_to(max(min(wanted, item.price), 0), max(item.max_places, 2)) }
-}
-
-// A fifth of the lines get no floor, a fifth start on theirs, and the rest may fall by up to half.
-pub fn with_usual_floors(edit rng: random.Rng, lines: [LineItem]) -> List<LineItem> {
-  lines.map(item => {
-    kind = rng.below(5)
-    per_mille = if kind < 2 { 1_000 * kind } else { 500 + rng.below(500) }
-    with_floor(item, Decimal6.units(item.price.units * per_mille / 1_000))
-  })
-}
-
-pub fn cut_to(price: Price, places: Int) -> Price {
-  Decimal6.units(price.units - price.units % Int(10).pow(6 - places))
-}
-
-pub fn from_cents(cents: Int) -> Price { Decimal6.units(cents * 10_000) }
-
-pub fn in_cents(price: Price) -> Int {
-  require price.units % 10_000 == 0
-
-  price.units / 10_000
 }
 
 // Returns none if the total doesn't fit in 64 bits.

@@ -1,50 +1,18 @@
 // Tests the search with lines that have a floor under their price.
 
-import ./backsolve { Context, Engine, Options, solve }
-import ./engines { FakeEngine, exempt, from_cents, line, locked }
-import ./findings { Invoice, Nearest, Outcome }
-import ./invoice { LineItem, Money, PlacesOrZero, Price, Quantity }
+import ./backsolve { Engine }
+import ./engines { FakeEngine }
+import ./findings { Nearest }
+import ./helpers {
+  at_prices, fixed, from_cents, line, locked, only_above, only_below, outcome, untaxed,
+}
+import ./invoice { LineItem, Money, Price, Quantity }
 import ./proportions { Drift }
 
 with Engine = FakeEngine { rules: :by_line }
 
-fn taxed(quantity: Quantity, price: Price, floor: Price, max_places: PlacesOrZero = 0) -> LineItem {
-  LineItem { ..line(quantity, price, max_places: max_places), floor }
-}
-
-fn untaxed(
-  quantity: Quantity,
-  price: Price,
-  floor: Price = 0,
-  max_places: PlacesOrZero = 0,
-) -> LineItem {
-  LineItem { ..line(quantity, price, exempt, max_places), floor }
-}
-
-fn fixed(amount: Price) -> LineItem { LineItem { ..untaxed(1, amount), is_locked: true } }
-
-fn outcome(lines: [LineItem], target: Money, drift: Drift = 200) -> Outcome {
-  solve(Context(0), lines, target, Options { max_drift: drift }).outcome
-}
-
-// The lines keep everything but their prices, so comparing with this checks their floors too.
-fn at_prices(lines: [LineItem], prices: [Price], total: Money) -> Invoice {
-  Invoice {
-    lines: List.filled_by(lines.size, i => LineItem { ..lines[i], price: prices[i] }),
-    total,
-  }
-}
-
 fn expect_exact(lines: [LineItem], target: Money, prices: [Price], drift: Drift = 200) {
   expect outcome(lines, target, drift) == :exact(at_prices(lines, prices, target))
-}
-
-fn only_above(lines: [LineItem], prices: [Price], total: Money) -> Outcome {
-  :nearest(Nearest { below: none, above: at_prices(lines, prices, total) })
-}
-
-fn only_below(lines: [LineItem], prices: [Price], total: Money) -> Outcome {
-  :nearest(Nearest { below: at_prices(lines, prices, total), above: none })
 }
 
 fn drafted_prices(at: Size) -> List<Price> {
@@ -85,24 +53,24 @@ test "the others go on when the dearest line is on its floor" {
 }
 
 test "a target that's under all the floors gets their total" {
-  lines = [taxed(10, 50.00, floor: 45.00), taxed(5, 20.00, floor: 18.00), locked(1, 30.00)]
+  lines = [line(10, 50.00, floor: 45.00), line(5, 20.00, floor: 18.00), locked(line(1, 30.00))]
   expect outcome(lines, 600.00) == only_above(lines, [45.00, 18.00, 30.00], 661.20)
 }
 
 test "a floor may be finer than a cent" {
-  expect_exact([taxed(850.5, 24.37, floor: 23.3125, max_places: 6)], 23_000.00, [23.31286])
+  expect_exact([line(850.5, 24.37, max_places: 6, floor: 23.3125)], 23_000.00, [23.31286])
 
-  fuel = [taxed(850.5, 24.37, floor: 23.3129, max_places: 6)]
+  fuel = [line(850.5, 24.37, max_places: 6, floor: 23.3129)]
   expect outcome(fuel, 23_000.00) == only_above(fuel, [23.3129], 23_000.04)
 }
 
 test "a line with fewer places than its floor stops at the next price above it" {
-  expect_exact([untaxed(1, 100.00, floor: 90.004, max_places: 6)], 90.00, [90.004])
+  expect_exact([untaxed(1, 100.00, max_places: 6, floor: 90.004)], 90.00, [90.004])
   expect drafted_prices(0).filter(is_in_cents).min() == 90.01
 }
 
 test "a floor doesn't change the places that its line starts with" {
-  expect_exact([untaxed(1, 100.00, floor: 90.004, max_places: 6)], 95.00, [95.00])
+  expect_exact([untaxed(1, 100.00, max_places: 6, floor: 90.004)], 95.00, [95.00])
   expect drafted_prices(0).all(is_in_cents)
 }
 
@@ -119,8 +87,7 @@ test "a return's floor limits how high the total goes" {
 
 test "a floor on a line that can't change doesn't hold up the others" {
   rest = untaxed(1, 200.00)
-  locked_line = LineItem { ..untaxed(1, 100.00, floor: 95.00), is_locked: true }
-  expect_exact([locked_line, rest], 150.00, [100.00, 50.00])
+  expect_exact([locked(untaxed(1, 100.00, floor: 95.00)), rest], 150.00, [100.00, 50.00])
   expect_exact([untaxed(0, 100.00, floor: 95.00), rest], 50.00, [100.00, 50.00])
 }
 
@@ -131,7 +98,7 @@ test "a floor on a credit note holds up its other returns" {
 }
 
 test "a floor under a cent holds up the others, with two of its own steps to spare" {
-  lines = [untaxed(1_000_000, 0.0035, floor: 0.0033, max_places: 4), untaxed(1, 500.00)]
+  lines = [untaxed(1_000_000, 0.0035, max_places: 4, floor: 0.0033), untaxed(1, 500.00)]
   expect outcome(lines, 3_000.00) == only_above(lines, [0.0033, 425.48], 3_725.48)
   expect outcome(lines, 3_000.00, drift: 0) == only_above(lines, [0.0033, 442.84], 3_742.84)
 }
@@ -156,7 +123,7 @@ test "a line leaves its floor to make an invoice exact, but only if that's in pr
 test "a floor doesn't rule out a price above it that's in proportion" {
   // The first line's share is 95.00, and the drift lets it be 96.50.
   floor: Price = each(0, 95.50)
-  expect_exact([untaxed(1, 100.00, floor), untaxed(1_000, 2.00)], 1_996.50, [96.50, 1.90])
+  expect_exact([untaxed(1, 100.00, floor: floor), untaxed(1_000, 2.00)], 1_996.50, [96.50, 1.90])
 }
 
 test "cents are combined without going under a floor" {
@@ -197,7 +164,7 @@ test "with a discount, a floor doesn't lose an exact invoice that keeps to it" {
 }
 
 test "nor do two floors that are met at different factors" {
-  lines = [untaxed(1_000, 18.79, floor: 17.49), taxed(250, 27.02, floor: 25.54), line(1, -6_532.97)]
+  lines = [untaxed(1_000, 18.79, floor: 17.49), line(250, 27.02, floor: 25.54), line(1, -6_532.97)]
   expect_exact(lines, 17_734.23, [17.74, 25.61, -6_407.47])
 }
 

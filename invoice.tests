@@ -1,4 +1,4 @@
-import ./engines { AnyLine }
+import ./samples { AnyLine }
 
 fn line(quantity: Quantity, price: Price, is_locked: Bool = false) -> LineItem {
   LineItem { price: price, quantity, tax_category: 7, is_locked }

@@ -1,4 +1,4 @@
-import ./engines { line }
+import ./helpers { line }
 import ./invoice { LineItem, adjustable_lines }
 import ./shares { widest_bands }
 

@@ -1,27 +1,13 @@
 // Tests the search with prices that are finer than a cent.
 
-import ./backsolve { Answer, Context, Engine, Options, solve }
-import ./engines { FakeEngine, exempt, line, sample }
+import ./backsolve { Engine, Options }
+import ./engines { FakeEngine, exempt, sample }
 import ./findings { Invoice, Nearest }
-import ./invoice { LineItem, Money, Price, Quantity }
+import ./helpers { answer, at_prices, exact_prices, line, locked, prices_of, untaxed }
+import ./invoice { LineItem, Money, Price }
 import ./stages { stages_for }
 
 with Engine = FakeEngine { rules: :by_line }
-
-fn untaxed(quantity: Quantity, price: Price, max_places: Places = 6) -> LineItem {
-  line(quantity, price, exempt, i32(max_places))
-}
-
-fn answer(lines: [LineItem], target: Money, options: Options = Options {}) -> Answer {
-  solve(Context(0), lines, target, options)
-}
-
-fn prices_of(lines: [LineItem]) -> List<Price> { lines.map(each => each.price) }
-
-fn exact_prices(lines: [LineItem], target: Money, options: Options = Options {}) -> List<Price> {
-  :exact(found) = answer(lines, target, options).outcome else panic("it wasn't exact")
-  prices_of(found.lines)
-}
 
 fn drafts() -> List<List<Price>> { Engine.total.calls.map(call => prices_of(call.args.lines)) }
 
@@ -31,20 +17,23 @@ test "trailing zeros aren't used places" {
 }
 
 test "a line is scaled in the places that it starts with" {
-  lines = [untaxed(1_000_000, 0.0035), untaxed(1, 500.00)]
+  lines = [untaxed(1_000_000, 0.0035, max_places: 6), untaxed(1, 500.00, max_places: 6)]
   expect exact_prices(lines, 4_800.00) == [0.0042, 600.00]
 }
 
 test "a line's lowest price is one step in its last place" {
-  lines = [untaxed(1_000_000, 0.0035, 4), untaxed(-1, -500.00, 2)]
+  lines = [untaxed(1_000_000, 0.0035, max_places: 4), untaxed(-1, -500.00, max_places: 2)]
   expect answer(lines, 0).outcome == :nearest(Nearest {
     below: none,
-    above: Invoice { lines: [untaxed(1_000_000, 0.0001, 4), untaxed(-1, -0.01, 2)], total: 100.01 },
+    above: Invoice {
+      lines: [untaxed(1_000_000, 0.0001, max_places: 4), untaxed(-1, -0.01, max_places: 2)],
+      total: 100.01,
+    },
   })
 }
 
 test "scaling ends when the highest price is at the limit, though another has more steps" {
-  lines = [untaxed(1, 1_000.00, 2), untaxed(1, 1.000001)]
+  lines = [untaxed(1, 1_000.00, max_places: 2), untaxed(1, 1.000001, max_places: 6)]
   expect answer(lines, 99_000_000_000).outcome is :nearest(sides)
     and sides.below is some(below)
     and prices_of(below.lines) == [10_000_000_000, 10_000_010]
@@ -56,7 +45,7 @@ test "a fine price rises by 10,000.00 before a total that stands still ends the 
 }
 
 test "a fine price can stand in for one that isn't known" {
-  expect exact_prices([untaxed(0.000001, 0.000001)], 0.01) == [5_000.00]
+  expect exact_prices([untaxed(0.000001, 0.000001, max_places: 6)], 0.01) == [5_000.00]
 }
 
 // The most places that any draft gave this line.
@@ -64,20 +53,16 @@ fn most_places(at: Size) -> Int? {
   drafts().map(draft => Int(places_used(draft[at].units))).max()
 }
 
-fn at_price(item: LineItem, price: Price, total: Money) -> Invoice {
-  Invoice { lines: [LineItem { ..item, price }], total }
-}
-
 test "a third place is used when cents aren't enough, and a fourth isn't tried" {
-  expect exact_prices([untaxed(3, 100.00)], 220.01) == [73.338]
+  expect exact_prices([untaxed(3, 100.00, max_places: 6)], 220.01) == [73.338]
   expect most_places(0) == 3
 }
 
 test "a line that leaves its places unset stays in cents" {
   item = LineItem { price: 100.00, quantity: 3, tax_category: exempt, is_locked: false }
   expect answer([item], 220.01).outcome == :nearest(Nearest {
-    below: at_price(item, 73.33, 219.99),
-    above: at_price(item, 73.34, 220.02),
+    below: at_prices([item], [73.33], 219.99),
+    above: at_prices([item], [73.34], 220.02),
   })
 }
 
@@ -86,25 +71,28 @@ test "fuel is exact at five places, and not at four" {
 
   fuel = line(850.5, 24.37, max_places: 4)
   expect answer([fuel], 23_000.00).outcome == :nearest(Nearest {
-    below: at_price(fuel, 23.3128, 22_999.95),
-    above: at_price(fuel, 23.3129, 23_000.04),
+    below: at_prices([fuel], [23.3128], 22_999.95),
+    above: at_prices([fuel], [23.3129], 23_000.04),
   })
 }
 
 test "a plain price wins, although a finer one would need less adjustment" {
-  expect exact_prices([untaxed(4, 25.00)], 90.00) == [22.50]
+  expect exact_prices([untaxed(4, 25.00, max_places: 6)], 90.00) == [22.50]
   expect most_places(0) == 2
 }
 
 test "each line keeps to its own places" {
-  fixed = LineItem { ..untaxed(10, 1.2345), is_locked: true }
-  prices = exact_prices([untaxed(1_000, 5.00, 2), untaxed(1_000, 2.00), fixed], 6_500.00)
+  held = locked(untaxed(10, 1.2345, max_places: 6))
+  prices = exact_prices(
+    [untaxed(1_000, 5.00, max_places: 2), untaxed(1_000, 2.00, max_places: 6), held],
+    6_500.00,
+  )
   expect prices == [4.63, 1.85765, 1.2345]
   expect most_places(0) == 2 and most_places(1) == 5
 }
 
 test "prices under a cent keep their proportions" {
-  lines = [untaxed(1_000_000, 0.0035), untaxed(1_000_000, 0.0105)]
+  lines = [untaxed(1_000_000, 0.0035, max_places: 6), untaxed(1_000_000, 0.0105, max_places: 6)]
   expect exact_prices(lines, 12_610.00) == [0.00315, 0.00946]
 
   // The second price's share is three times the first's.
@@ -118,8 +106,8 @@ test "prices under a cent keep their proportions" {
 test "a total that no price reaches gets the nearest ones at plain prices" {
   item = line(1, 100.00, max_places: 6)
   expect answer([item], 100.01).outcome == :nearest(Nearest {
-    below: at_price(item, 86.21, 100.00),
-    above: at_price(item, 86.22, 100.02),
+    below: at_prices([item], [86.21], 100.00),
+    above: at_prices([item], [86.22], 100.02),
   })
 
   expect most_places(0) == 6 and Engine.total.calls.size < 1_000
@@ -127,25 +115,30 @@ test "a total that no price reaches gets the nearest ones at plain prices" {
 
 test "a limit is closed in on in the finest steps"
     with Engine = FakeEngine { rules: :by_line, highest: 1_999.99 } {
-  item = untaxed(1_000, 1.50)
+  item = untaxed(1_000, 1.50, max_places: 6)
   expect answer([item], 2_500.00).outcome
-    == :nearest(Nearest { below: at_price(item, 1.99999, 1_999.99), above: none })
+    == :nearest(Nearest { below: at_prices([item], [1.99999], 1_999.99), above: none })
   expect drafts().has([1.999994]) and drafts().has([1.999995])
 }
 
 test "a stage that gives no adjustable line another place costs no calls" {
-  fixed = LineItem { ..untaxed(1, 5.00), is_locked: true }
-  lines = [untaxed(3, 100.00, 2), fixed, untaxed(0, 5.00), untaxed(1, 0)]
+  held = locked(untaxed(1, 5.00, max_places: 6))
+  lines = [
+    untaxed(3, 100.00, max_places: 2),
+    held,
+    untaxed(0, 5.00, max_places: 6),
+    untaxed(1, 0, max_places: 6),
+  ]
   plain = lines.map(each => LineItem { ..each, max_places: 2 })
   expect answer(lines, 225.01).engine_calls == answer(plain, 225.01).engine_calls
 
-  expect stages_for(lines + [untaxed(1, 0.0035, 5)]) == [2, 5]
+  expect stages_for(lines + [untaxed(1, 0.0035, max_places: 5)]) == [2, 5]
 }
 
 // In whole cents, these only come to even totals.
 fn pairs(max_places: Places) -> List<LineItem> {
   prices: List<Price> = [100.00, 200.00, 300.00, 400.00, 500.00, 600.00]
-  prices.map(price => untaxed(2, price, max_places))
+  prices.map(price => untaxed(2, price, i32(max_places)))
 }
 
 test "a total that takes all the calls in cents leaves the finer stages their turn" {
@@ -164,16 +157,20 @@ test "the last stage has its turn when every earlier one would take all the call
 }
 
 test "a limit that's just enough for scaling in cents still gives the plain price" {
-  max_engine_calls = answer([untaxed(4, 25.00, 2)], 90.00).engine_calls
-  expect exact_prices([untaxed(4, 25.00)], 90.00, Options { max_engine_calls }) == [22.50]
+  max_engine_calls = answer([untaxed(4, 25.00, max_places: 2)], 90.00).engine_calls
+  expect exact_prices([untaxed(4, 25.00, max_places: 6)], 90.00, Options { max_engine_calls })
+    == [22.50]
 }
 
 test "a combination of cents is preferred to finer prices" {
-  expect exact_prices([untaxed(13, 100.00), untaxed(15, 100.00)], 2_800.01) == [100.07, 99.94]
+  expect exact_prices(
+    [untaxed(13, 100.00, max_places: 6), untaxed(15, 100.00, max_places: 6)],
+    2_800.01,
+  ) == [100.07, 99.94]
 }
 
 test "a failure in a later stage fails the call" {
-  lines = [untaxed(3, 100.00)]
+  lines = [untaxed(3, 100.00, max_places: 6)]
   calls_needed = answer(lines, 220.01).engine_calls
   replies = Engine.total.calls.map(call => call.result else :failed)
   for reply in replies[..calls_needed - 1] { Engine.total.answer_next(reply) }

@@ -1,14 +1,13 @@
 // Holds each answer against the rules in NOTES.md, using the engine's own record of its calls.
 
 import random
-import ./backsolve { CallLimit, Context, Engine, Options, Reply, solve }
-import ./engines {
-  AnyLine, FakeEngine, Rules, cut_to, from_cents, in_cents, line, total_by, with_floor,
-  with_usual_floors,
-}
+import ./backsolve { CallLimit, Context, Engine, Options, Reply }
+import ./engines { FakeEngine, Rules, total_by }
 import ./findings { Invoice }
+import ./helpers { answer, cut_to, from_cents, in_cents, line }
 import ./invoice { Decimal6, LineItem, Money, Price, Quantity }
 import ./proportions { Drift }
+import ./samples { AnyLine, with_floor, with_usual_floors }
 
 with Engine = FakeEngine { rules: :by_line }
 
@@ -85,7 +84,7 @@ fn expect_terms_kept(original: [LineItem], draft: [LineItem]) {
 }
 
 fn expect_rules_kept(lines: [LineItem], target: Money, options: Options) {
-  answer = solve(Context(0), lines, target, options) catch problem {
+  given = answer(lines, target, options) catch problem {
     replies = Engine.total.calls.filter_map(call => call.result)
     match problem {
       :engine_failed => expect replies.find(:failed) == replies.size - 1
@@ -105,9 +104,9 @@ fn expect_rules_kept(lines: [LineItem], target: Money, options: Options) {
   }
 
   expect priced[0].lines == lines and (priced[0].total != target or calls.size == 1)
-  expect answer.engine_calls == calls.size and calls.size <= options.max_engine_calls
-  expect answer.declined_drafts == calls.size - priced.size
-  expect not answer.is_cut_short or calls.size == options.max_engine_calls
+  expect given.engine_calls == calls.size and calls.size <= options.max_engine_calls
+  expect given.declined_drafts == calls.size - priced.size
+  expect not given.is_cut_short or calls.size == options.max_engine_calls
 
   if calls.find_where(call => call.result == some(:total(target))) is some(first_hit) {
     var plainest_hit = 6
@@ -120,7 +119,7 @@ fn expect_rules_kept(lines: [LineItem], target: Money, options: Options) {
 
   ranked = priced.sorted_by(each => money_moved(lines, each.lines))
   hits = ranked.filter(each => each.total == target)
-  match answer.outcome {
+  match given.outcome {
     :exact(found) => expect hits.first() == found
     :nearest(sides) => {
       expect hits.is_empty()
@@ -166,7 +165,7 @@ test "the drafts keep the rules in a search that's too long to record" {
   options = Options { max_engine_calls: Int.max_value(), max_drift: 9_001 }
   with Engine = CheckingEngine { original: lines, drift: options.max_drift } {
     // In the end, the high prices overflow the engine's total.
-    expect solve(Context(0), lines, 64_255_333_601_702_365.88, options) fails :engine_failed
+    expect answer(lines, 64_255_333_601_702_365.88, options) fails :engine_failed
     expect Engine.call_count == 44_660
   }
 }
@@ -372,9 +371,7 @@ test "a total that's a few cents from the proportions is reached" {
     })
 
     target = total_by(rules, planted) else panic("it's small")
-    with Engine = FakeEngine { rules } {
-      expect solve(Context(0), lines, target, Options {}).outcome is :exact(_)
-    }
+    with Engine = FakeEngine { rules } { expect answer(lines, target).outcome is :exact(_) }
   }
 }
 
@@ -389,7 +386,7 @@ test "a single line's answer is the one that trying every price gives" {
   for cents in 300..340 {
     target = Money.units(cents)
     with Engine = FakeEngine { rules } {
-      match solve(Context(0), [line(quantity, 2.00, category)], target, Options {}).outcome {
+      match answer([line(quantity, 2.00, category)], target).outcome {
         :exact(_) => expect totals.has(target)
         :nearest(sides) => {
           expect not totals.has(target)

@@ -2,11 +2,10 @@
 // what can be reached, on invoices that have discounts, returns and large quantities.
 
 import random
-import ./backsolve { Context, Engine, Options, Reply, solve }
-import ./engines {
-  FakeEngine, Rules, cut_to, exempt, fees, from_cents, in_cents, line, total_by, with_floor,
-  with_usual_floors,
-}
+import ./backsolve { Context, Engine, Options, Reply }
+import ./engines { FakeEngine, Rules, exempt, fees, total_by }
+import ./helpers { answer, cut_to, fixed, from_cents, in_cents, line }
+import ./samples { with_floor, with_usual_floors }
 import ./findings { Invoice, Outcome }
 import ./invoice { Decimal6, LineItem, Money, Quantity }
 import ./places { places_used }
@@ -29,7 +28,7 @@ fn totals_found(
   max_drift: Drift = 200,
 ) -> (Money?, Money?) {
   with Engine = FakeEngine { rules } {
-    match solve(Context(0), lines, target, Options { max_drift }).outcome {
+    match answer(lines, target, Options { max_drift }).outcome {
       :exact(found) => (found.total, found.total)
       :nearest(sides) => (sides.below?.total, sides.above?.total)
     }
@@ -160,10 +159,7 @@ fn invoice_and_scaled(edit rng: random.Rng, gross: Money) -> (List<LineItem>, Li
     line(quantity, from_cents(sign * dimes * 10), rng.below(3))
   })
 
-  lines.push(LineItem {
-    ..line(1, from_cents((gross - total_of(:by_line, lines)).units), exempt),
-    is_locked: true,
-  })
+  lines.push(fixed(from_cents((gross - total_of(:by_line, lines)).units)))
 
   tenths = 1 + rng.below(20)
   scaled = lines.map(each => {
@@ -191,7 +187,7 @@ test "a total that scaling alone reaches is reached, however near a threshold it
     }
 
     options = Options { max_engine_calls: Int.max_value() }
-    outcome = solve(Context(0), lines, total_of(:threshold, planted), options).outcome
+    outcome = answer(lines, total_of(:threshold, planted), options).outcome
     expect outcome is :exact(_)
 
     // And prices aren't taken across the threshold for nothing.
@@ -212,17 +208,14 @@ test "a threshold that's near the total doesn't hide a combination of cents" (se
 
   // The total is 20.00 to 60.00 under the threshold, and the planted one is within 15.00 of that.
   gross = Money.units(498_000 - rng.below(4_000))
-  lines.push(LineItem {
-    ..line(1, from_cents((gross - total_of(:by_line, lines)).units), exempt),
-    is_locked: true,
-  })
+  lines.push(fixed(from_cents((gross - total_of(:by_line, lines)).units)))
 
   planted = lines.map(each => {
     change = from_cents(rng.below(7) - 3)
     if each.is_locked { each } else { LineItem { ..each, price: each.price + change } }
   })
 
-  outcome = solve(Context(0), lines, total_of(:threshold, planted), Options {}).outcome
+  outcome = answer(lines, total_of(:threshold, planted)).outcome
   expect outcome is :exact(found) and not is_withheld_from(found.lines)
 }
 
@@ -282,7 +275,7 @@ test "a target that's within a limit, or on it, is reached or narrowed to a cent
   margin = [0, 1, 100, 30_000][rng.below(4)]
   limit = target + Money.units((target - original).units.sign() * margin)
   with Engine = limited_to(limit, original, rules) {
-    outcome = solve(Context(0), lines, target, Options {}).outcome
+    outcome = answer(lines, target).outcome
     expect outcome is :exact(_)
       or neighboring_totals(rules).any(((a, b)) => min(a, b) < target < max(a, b))
   }
@@ -308,7 +301,7 @@ fn expect_closing_in(
   if limit == original { return }  // No price moves the total.
 
   with Engine = limited_to(limit, original, rules) {
-    expect solve(Context(0), lines, target, Options { max_drift }).outcome is :nearest(_)
+    expect answer(lines, target, Options { max_drift }).outcome is :nearest(_)
     expect neighboring_totals(rules).any(((_, other)) => {
       if target < limit { other < limit } else { other > limit }
     })
@@ -357,7 +350,7 @@ test "a target that's within a limit, or on it, is reached or narrowed to the fi
   target = planted - Money.units(way * rng.below(2))
   limit = planted + Money.units(way * [0, 1, 100, 30_000][rng.below(4)])
   with Engine = limited_to(limit, original, rules) {
-    outcome = solve(Context(0), lines, target, Options {}).outcome
+    outcome = answer(lines, target).outcome
     expect outcome is :exact(_)
       or neighboring_totals(rules).any(((a, b)) => min(a, b) < target < max(a, b))
   }
@@ -389,7 +382,7 @@ test "a single line is exact if any price is, and has the fewest places that wil
   item = line(Quantity.units(tenths * 100_000), from_cents(1_000 + rng.below(9_000)), max_places: 6)
   target = Money.units(total_of(:by_line, [item]).units * (50 + rng.below(100)) / 100)
   fewest = [2, 3, 4, 5, 6].filter(places => can_reach(item, places, target)).min()
-  match solve(Context(0), [item], target, Options {}).outcome {
+  match answer([item], target).outcome {
     :exact(found) => expect fewest == Int(places_used(found.lines[0].price.units))
     :nearest(_) => expect fewest is none
   }
@@ -405,7 +398,7 @@ test "a limit that's right on the target seldom hides an exact invoice" {
     (lines, target) = invoice_and_target(edit rng, rules)
     if totals_found(rules, lines, target) != (some(target), some(target)) { continue }
     with Engine = limited_to(target, total_of(rules, lines), rules) {
-      expect solve(Context(0), lines, target, Options {}).outcome is :exact(_)
+      expect answer(lines, target).outcome is :exact(_)
     }
   }
 }
@@ -425,7 +418,7 @@ test "an engine that never declines sees the same drafts as it always has" {
     for round in 0..100 {
       lines = mixed_invoice(edit rng, 1 + round % 4, few_units)
       target = Money.units(total_of(rules, lines).units * (5 + rng.below(296)) / 100)
-      _ = solve(Context(0), lines, target, Options { max_engine_calls: 300 })
+      _ = answer(lines, target, Options { max_engine_calls: 300 })
     }
 
     drafts = Engine.total.calls.map(call => sum_of_cents(call.args.lines))
@@ -450,7 +443,7 @@ test "lines that allow two places get the same drafts and answers as they always
     limit = target + Money.units(rng.below(2_001) - 1_000)
     options = Options { max_engine_calls: 600, max_drift: [0, 200, 10_000][round % 3] }
     with Engine = limited_to(limit, total_of(rules, lines), rules) {
-      outcome = solve(Context(0), lines, target, options).outcome
+      outcome = answer(lines, target, options).outcome
       answered += invoices_in(outcome).sum(found => sum_of_cents(found.lines))
     }
   }
@@ -478,7 +471,7 @@ test "lines with no floor get the same drafts and answers as they always have" {
     limit = target + Money.units(rng.below(2_001) - 1_000)
     options = Options { max_engine_calls: 600, max_drift: [0, 200, 10_000][round % 3] }
     with Engine = limited_to(limit, total_of(rules, lines), rules) {
-      outcome = solve(Context(0), lines, target, options).outcome
+      outcome = answer(lines, target, options).outcome
       answered += invoices_in(outcome).sum(found => sum_of_units(found.lines))
     }
   }
@@ -536,11 +529,11 @@ test "a total that scaling to the floors reaches is reached, even near a thresho
     percent = 40 + rng.below(70)
     gross = Money.units(470_000 + rng.below(60_000))
     rest = gross - total_of(:by_line, scaled_to_floors(lines, percent, max_drift))
-    lines.push(LineItem { ..line(1, from_cents(rest.units), exempt), is_locked: true })
+    lines.push(fixed(from_cents(rest.units)))
     target = total_of(rules, scaled_to_floors(lines, percent, max_drift))
     options = Options { max_engine_calls: Int.max_value(), max_drift }
     with Engine = FakeEngine { rules } {
-      expect solve(Context(0), lines, target, options).outcome is :exact(_)
+      expect answer(lines, target, options).outcome is :exact(_)
     }
   }
 }
@@ -575,7 +568,7 @@ test "with floors, a target that's within a limit is reached or narrowed to a ce
   }
 
   with Engine = engine {
-    outcome = solve(Context(0), lines, target, Options { max_drift }).outcome
+    outcome = answer(lines, target, Options { max_drift }).outcome
     expect outcome is :exact(_)
       or neighboring_totals(:by_line).any(((a, b)) => min(a, b) < target < max(a, b))
   }
@@ -611,8 +604,7 @@ test "floors don't lose an exact invoice that keeps to them, whatever the lines'
   for _ in 0..1_000 {
     lines = invoice_led_by(edit rng, price_sign, quantity_sign)
     target = Money.units(total_of(:by_line, lines).units * (700 + rng.below(270)) / 1_000)
-    :exact(found) =
-      solve(Context(0), lines, target, Options { max_engine_calls: 200 }).outcome else continue
+    :exact(found) = answer(lines, target, Options { max_engine_calls: 200 }).outcome else continue
     floored = List.filled_by(lines.size, i => {
       with_floor(lines[i], found.lines[i].price - from_cents(max(rng.below(20) - 9, 0)))
     })
@@ -674,7 +666,7 @@ test "reachable totals are reached, however fine the original prices or small th
   var rng = random.new(1)
   for _ in 0..200 {
     (lines, planted) = fine_invoice_and_planted(edit rng, places, quantities)
-    expect solve(Context(0), lines, total_of(:by_line, planted), Options {}).outcome is :exact(_)
+    expect answer(lines, total_of(:by_line, planted)).outcome is :exact(_)
   }
 }
 
@@ -701,12 +693,12 @@ test "they're reached with an engine that rounds unit prices too"
   for _ in 0..200 {
     (lines, planted) = fine_invoice_and_planted(edit rng, places, [1, 2, 3, 7, 10])
     target = shelf_total(planted)
-    if solve(Context(0), lines, target, Options {}).outcome is :exact(_) { continue }
+    if answer(lines, target).outcome is :exact(_) { continue }
 
     // Cents of a price have only a share of each stage's calls, which is now and then too few.
     misses += 1
     options = Options { max_engine_calls: 20_000 }
-    expect solve(Context(0), lines, target, options).outcome is :exact(_)
+    expect answer(lines, target, options).outcome is :exact(_)
   }
 
   expect misses <= 1
