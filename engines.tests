@@ -40,6 +40,11 @@ pub fn total_by(rules: Rules, lines: [LineItem]) -> Money? {
   Money.units(try Int.of(cents))
 }
 
+// The same, of lines that are known to be small enough.
+pub fn total_of(rules: Rules, lines: [LineItem]) -> Money {
+  total_by(rules, lines) else panic("it's small")
+}
+
 fn unrounded_amount(line: LineItem) -> i128 { i128(line.price.units) * line.quantity.units }
 
 fn taxed(unrounded: i128, category: Int) -> i128 {

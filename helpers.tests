@@ -82,3 +82,5 @@ pub fn only_above(lines: [LineItem], prices: [Price], total: Money) -> Outcome {
 pub fn only_below(lines: [LineItem], prices: [Price], total: Money) -> Outcome {
   :nearest(Nearest { below: at_prices(lines, prices, total), above: none })
 }
+
+pub fn finest_step(item: LineItem) -> Int { Int(10).pow(6 - max(item.max_places, 2)) }

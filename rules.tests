@@ -2,12 +2,12 @@
 
 import random
 import ./backsolve { CallLimit, Context, Engine, Options, Reply }
-import ./engines { FakeEngine, Rules, total_by }
+import ./engines { FakeEngine, Rules, total_by, total_of }
 import ./findings { Invoice }
-import ./helpers { answer, cut_to, from_cents, in_cents, line }
+import ./helpers { answer, cut_to, from_cents, line }
 import ./invoice { Decimal6, LineItem, Money, Price, Quantity }
 import ./proportions { Drift }
-import ./samples { AnyLine, with_floor, with_usual_floors }
+import ./samples { AnyLine, plant_near, with_floor, with_usual_floors }
 
 with Engine = FakeEngine { rules: :by_line }
 
@@ -204,7 +204,7 @@ test "the rules hold for usual invoices" (rules: Rules, seed: u64, is_rushed: Bo
   var rng = random.new(seed)
   size = 1 + rng.below(8)
   lines = usual_invoice(edit rng, size)
-  total = total_by(rules, lines) else panic("it's small")
+  total = total_of(rules, lines)
   target = Money.units(total.units * (50 + rng.below(100)) / 100 + rng.below(100))
   options = Options { max_engine_calls: if is_rushed { 1 + rng.below(60) } else { 2_000 } }
   with Engine = FakeEngine { rules } { expect_rules_kept(lines, target, options) }
@@ -253,7 +253,7 @@ test "the rules hold for an engine that answers at random" (seed: u64) {
 }
 
 // Each line allows 2 to 6 places, and a quarter of them start with more than cents if they can.
-fn fine_invoice(edit rng: random.Rng) -> List<LineItem> {
+fn usual_invoice_with_places(edit rng: random.Rng) -> List<LineItem> {
   size = 1 + rng.below(5)
   usual_invoice(edit rng, size).map(each => {
     max_places = i32(2 + rng.below(5))
@@ -269,8 +269,8 @@ test "the rules hold for usual invoices with finer prices" (
 ) {
   set_time_limit(120s)
   var rng = random.new(seed)
-  lines = fine_invoice(edit rng)
-  total = total_by(rules, lines) else panic("it's small")
+  lines = usual_invoice_with_places(edit rng)
+  total = total_of(rules, lines)
   target = Money.units(total.units * (50 + rng.below(100)) / 100 + rng.below(100))
   options = Options {
     max_engine_calls: if is_rushed { 1 + rng.below(200) } else { 2_000 },
@@ -286,7 +286,7 @@ test "the rules hold for finer prices, with engines that decline or answer at ra
 ) {
   set_time_limit(120s)
   var rng = random.new(seed)
-  lines = fine_invoice(edit rng)
+  lines = usual_invoice_with_places(edit rng)
   declined_percent = [0, 5, 50][rng.below(3)]
   if is_erratic {
     with Engine = ErraticEngine { rng, declined_percent } {
@@ -314,9 +314,9 @@ test "the rules hold for any lines with floors" (
 test "the rules hold for usual invoices with floors" (rules: Rules, seed: u64) {
   set_time_limit(120s)
   var rng = random.new(seed)
-  plain = fine_invoice(edit rng)
+  plain = usual_invoice_with_places(edit rng)
   lines = with_usual_floors(edit rng, plain)
-  total = total_by(rules, lines) else panic("it's small")
+  total = total_of(rules, lines)
   target = Money.units(total.units * (50 + rng.below(60)) / 100 + rng.below(100))
   options = Options { max_drift: [0, 200][rng.below(2)] }
   with Engine = FakeEngine { rules } { expect_rules_kept(lines, target, options) }
@@ -325,7 +325,7 @@ test "the rules hold for usual invoices with floors" (rules: Rules, seed: u64) {
 test "the rules hold for floors, with an engine that declines here and there" (seed: u64) {
   set_time_limit(120s)
   var rng = random.new(seed)
-  plain = fine_invoice(edit rng)
+  plain = usual_invoice_with_places(edit rng)
   lines = with_usual_floors(edit rng, plain)
   target = Money.units(rng.below(300_000) - 100_000)
   with Engine = ChoosyEngine { declined_percent: [0, 5, 50][rng.below(3)] } {
@@ -365,12 +365,8 @@ test "a total that's a few cents from the proportions is reached" {
     }
 
     percent = 70 + rng.below(60)
-    planted = lines.map(each => {
-      cents = in_cents(each.price) * percent / 100 + rng.below(5) - 2
-      if each.is_locked { each } else { LineItem { ..each, price: from_cents(cents) } }
-    })
-
-    target = total_by(rules, planted) else panic("it's small")
+    planted = plant_near(edit rng, lines, percent, 100)
+    target = total_of(rules, planted)
     with Engine = FakeEngine { rules } { expect answer(lines, target).outcome is :exact(_) }
   }
 }
@@ -380,7 +376,7 @@ test "a single line's answer is the one that trying every price gives" {
   quantity = each(usual_quantities[..8])
   category = each(0..3)
   totals = List.filled_by(2_000, i => {
-    total_by(rules, [line(quantity, from_cents(i + 1), category)]) else panic("it's small")
+    total_of(rules, [line(quantity, from_cents(i + 1), category)])
   })
 
   for cents in 300..340 {

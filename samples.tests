@@ -1,7 +1,7 @@
 // Draws invoices for the tests.
 
 import random
-import ./helpers { cut_to, line }
+import ./helpers { cut_to, finest_step, line }
 import ./invoice { Decimal6, LineItem, PlacesOrZero, Price, Quantity }
 import ./places { Places }
 
@@ -31,5 +31,37 @@ pub fn with_usual_floors(edit rng: random.Rng, lines: [LineItem]) -> List<LineIt
     kind = rng.below(5)
     per_mille = if kind < 2 { 1_000 * kind } else { 500 + rng.below(500) }
     with_floor(item, Decimal6.units(item.price.units * per_mille / 1_000))
+  })
+}
+
+// Gives each line the price that's worked out for it, unless it's locked.
+pub fn repriced(lines: [LineItem], price_for: fn(LineItem) -> Price) -> List<LineItem> {
+  lines.map(each => {
+    price = price_for(each)
+    if each.is_locked { each } else { LineItem { ..each, price } }
+  })
+}
+
+// Plants prices for the search to find, so that their total is known to be reachable. Each is
+// worked out from its line and an offset, which is drawn from within `spread` of zero.
+pub fn plant(
+  edit rng: random.Rng,
+  lines: [LineItem],
+  spread: Int,
+  price_for: fn(LineItem, Int) -> Price,
+) -> List<LineItem> {
+  repriced(lines, each => price_for(each, rng.below(2 * spread + 1) - spread))
+}
+
+// Plants prices at `parts` in `whole` of the originals, give or take two of their finest steps.
+pub fn plant_near(
+  edit rng: random.Rng,
+  lines: [LineItem],
+  parts: Int,
+  whole: Int,
+) -> List<LineItem> {
+  plant(edit rng, lines, 2, (each, offset) => {
+    step = finest_step(each)
+    Decimal6.units((each.price.units / step * parts / whole + offset) * step)
   })
 }

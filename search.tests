@@ -3,9 +3,9 @@
 
 import random
 import ./backsolve { Context, Engine, Options, Reply }
-import ./engines { FakeEngine, Rules, exempt, fees, total_by }
-import ./helpers { answer, cut_to, fixed, from_cents, in_cents, line }
-import ./samples { with_floor, with_usual_floors }
+import ./engines { FakeEngine, Rules, exempt, fees, total_of }
+import ./helpers { answer, cut_to, finest_step, fixed, from_cents, in_cents, line }
+import ./samples { plant, plant_near, repriced, with_floor, with_usual_floors }
 import ./findings { Invoice, Outcome }
 import ./invoice { Decimal6, LineItem, Money, Quantity }
 import ./places { places_used }
@@ -15,10 +15,6 @@ with Engine = FakeEngine { rules: :by_line }
 
 const few_units: [Quantity; 9] = [1, 1, 2, 3, 7, 12, 0.25, 2.375, 144]
 const many_units: [Quantity; 9] = [1, 3, 0.25, 250, 365, 1_000, 1_728, 12_500.5, 100_000]
-
-fn total_of(rules: Rules, lines: [LineItem]) -> Money {
-  total_by(rules, lines) else panic("it's small")
-}
 
 // Returns the answer's totals below and above the target. If it's exact, both are the target.
 fn totals_found(
@@ -118,11 +114,7 @@ fn count_misses(rules: Rules, quantities: [Quantity]) -> Int {
   for round in 0..300 {
     lines = mixed_invoice(edit rng, 1 + round % 6, quantities)
     percent = 70 + rng.below(60)
-    planted = lines.map(each => {
-      cents = in_cents(each.price) * percent / 100 + rng.below(5) - 2
-      if each.is_locked { each } else { LineItem { ..each, price: from_cents(cents) } }
-    })
-
+    planted = plant_near(edit rng, lines, percent, 100)
     target = total_of(rules, planted)
     if totals_found(rules, lines, target) != (some(target), some(target)) { misses += 1 }
   }
@@ -162,11 +154,7 @@ fn invoice_and_scaled(edit rng: random.Rng, gross: Money) -> (List<LineItem>, Li
   lines.push(fixed(from_cents((gross - total_of(:by_line, lines)).units)))
 
   tenths = 1 + rng.below(20)
-  scaled = lines.map(each => {
-    cents = in_cents(each.price) * tenths / 10
-    if each.is_locked { each } else { LineItem { ..each, price: from_cents(cents) } }
-  })
-
+  scaled = repriced(lines, each => from_cents(in_cents(each.price) * tenths / 10))
   (lines, scaled)
 }
 
@@ -210,16 +198,10 @@ test "a threshold that's near the total doesn't hide a combination of cents" (se
   gross = Money.units(498_000 - rng.below(4_000))
   lines.push(fixed(from_cents((gross - total_of(:by_line, lines)).units)))
 
-  planted = lines.map(each => {
-    change = from_cents(rng.below(7) - 3)
-    if each.is_locked { each } else { LineItem { ..each, price: each.price + change } }
-  })
-
+  planted = plant(edit rng, lines, 3, (each, cents) => each.price + from_cents(cents))
   outcome = answer(lines, total_of(:threshold, planted)).outcome
   expect outcome is :exact(found) and not is_withheld_from(found.lines)
 }
-
-fn finest_step(item: LineItem) -> Int { Int(10).pow(6 - max(item.max_places, 2)) }
 
 // Returns the totals of each two drafts that the engine saw, if they differ by one line's finest
 // step and it priced the first.
@@ -248,11 +230,7 @@ fn invoice_and_target(edit rng: random.Rng, rules: Rules) -> (List<LineItem>, Mo
   size = 1 + rng.below(6)
   lines = mixed_invoice(edit rng, size, few_units)
   percent = 5 + rng.below(296)
-  planted = lines.map(each => {
-    cents = in_cents(each.price) * percent / 100 + rng.below(5) - 2
-    if each.is_locked { each } else { LineItem { ..each, price: from_cents(cents) } }
-  })
-
+  planted = plant_near(edit rng, lines, percent, 100)
   (lines, total_of(rules, planted))
 }
 
@@ -308,8 +286,9 @@ fn expect_closing_in(
   }
 }
 
-// As `invoice_and_target`, but each line allows 2 to 6 places, and the target's prices use them.
-fn fine_invoice_and_target(
+// Returns an invoice in whole cents whose lines allow 2 to 6 places, and what it comes to at 70% to
+// 130% of its prices, in all the places that they allow.
+fn invoice_allowing_places(
   edit rng: random.Rng,
   rules: Rules,
   quantities: [Quantity],
@@ -318,12 +297,7 @@ fn fine_invoice_and_target(
   plain = mixed_invoice(edit rng, size, quantities)
   lines = plain.map(each => LineItem { ..each, max_places: i32(2 + rng.below(5)) })
   factor = 700_000 + rng.below(600_000)
-  planted = lines.map(each => {
-    steps = each.price.units / finest_step(each) * factor / 1_000_000 + rng.below(5) - 2
-    price = Decimal6.units(steps * finest_step(each))
-    if each.is_locked { each } else { LineItem { ..each, price } }
-  })
-
+  planted = plant_near(edit rng, lines, factor, 1_000_000)
   (lines, total_of(rules, planted))
 }
 
@@ -333,7 +307,7 @@ test "totals that finer prices reach are seldom missed" {
   rules = each(Rules.all)
   var rng = random.new(1)
   for round in 0..300 {
-    (lines, target) = fine_invoice_and_target(edit rng, rules, [few_units, many_units][round % 2])
+    (lines, target) = invoice_allowing_places(edit rng, rules, [few_units, many_units][round % 2])
     expect totals_found(rules, lines, target) == (some(target), some(target))
   }
 }
@@ -344,7 +318,7 @@ test "a target that's within a limit, or on it, is reached or narrowed to the fi
 ) {
   set_time_limit(120s)
   var rng = random.new(seed)
-  (lines, planted) = fine_invoice_and_target(edit rng, rules, many_units)
+  (lines, planted) = invoice_allowing_places(edit rng, rules, many_units)
   original = total_of(rules, lines)
   way = (planted - original).units.sign()
   target = planted - Money.units(way * rng.below(2))
@@ -359,7 +333,7 @@ test "a target that's within a limit, or on it, is reached or narrowed to the fi
 test "the search closes in on a limit in the finest steps" (rules: Rules, seed: u64) {
   set_time_limit(120s)
   var rng = random.new(seed)
-  (lines, target) = fine_invoice_and_target(edit rng, rules, many_units)
+  (lines, target) = invoice_allowing_places(edit rng, rules, many_units)
   expect_closing_in(edit rng, rules, lines, target)
 }
 
@@ -466,7 +440,7 @@ test "lines with no floor get the same drafts and answers as they always have" {
 
   var rng = random.new(3), answered = 0
   for round in 0..100 {
-    (lines, planted) = fine_invoice_and_target(edit rng, rules, [few_units, many_units][round % 2])
+    (lines, planted) = invoice_allowing_places(edit rng, rules, [few_units, many_units][round % 2])
     target = planted + Money.units(rng.below(3) - 1)
     limit = target + Money.units(rng.below(2_001) - 1_000)
     options = Options { max_engine_calls: 600, max_drift: [0, 200, 10_000][round % 3] }
@@ -499,10 +473,9 @@ fn scaled_to_floors(lines: [LineItem], wanted: Int, drift: Drift) -> List<LineIt
     percent = max(percent, least)
   }
 
-  lines.map(each => {
+  repriced(lines, each => {
     share = from_cents(in_cents(each.price) * percent / 100)
-    price = if each.floor > 0 { max(share, each.floor) } else { share }
-    if each.is_locked { each } else { LineItem { ..each, price } }
+    if each.floor > 0 { max(share, each.floor) } else { share }
   })
 }
 
@@ -620,9 +593,8 @@ test "a total that's reachable anywhere in the drift, right on the floors, is se
   for _ in 0..1_000 {
     lines = invoice_led_by(edit rng, price_sign, quantity_sign)
     percent = 70 + rng.below(28)
-    planted = lines.map(each => {
-      cents = in_cents(each.price) * percent * (9_800 + rng.below(401)) / 1_000_000
-      LineItem { ..each, price: from_cents(cents) }
+    planted = plant(edit rng, lines, 200, (each, drift) => {
+      from_cents(in_cents(each.price) * percent * (10_000 + drift) / 1_000_000)
     })
 
     floored = List.filled_by(lines.size, i => {
@@ -638,7 +610,7 @@ test "a total that's reachable anywhere in the drift, right on the floors, is se
 
 // Returns two to four taxed lines whose prices use so many places, and the same lines at prices in
 // cents that are near one factor. Each price and each amount is 17.00 or more.
-fn fine_invoice_and_planted(
+fn invoice_using_places(
   edit rng: random.Rng,
   places: Int,
   quantities: [Quantity],
@@ -651,9 +623,8 @@ fn fine_invoice_and_planted(
   })
 
   percent = 70 + rng.below(60)
-  planted = lines.map(each => {
-    share = each.price.units / 100 * percent / 10_000 * (9_990 + rng.below(21))
-    LineItem { ..each, price: cut_to(Decimal6.units(share), 2) }
+  planted = plant(edit rng, lines, 10, (each, drift) => {
+    cut_to(Decimal6.units(each.price.units / 100 * percent / 10_000 * (10_000 + drift)), 2)
   })
 
   (lines, planted)
@@ -665,7 +636,7 @@ test "reachable totals are reached, however fine the original prices or small th
   quantities: List<Quantity> = each([1], [1, 2, 3, 7, 10], [0.0001, 0.001, 0.002, 0.03, 1])
   var rng = random.new(1)
   for _ in 0..200 {
-    (lines, planted) = fine_invoice_and_planted(edit rng, places, quantities)
+    (lines, planted) = invoice_using_places(edit rng, places, quantities)
     expect answer(lines, total_of(:by_line, planted)).outcome is :exact(_)
   }
 }
@@ -691,7 +662,7 @@ test "they're reached with an engine that rounds unit prices too"
   places = each(3..=6)
   var rng = random.new(1), misses = 0
   for _ in 0..200 {
-    (lines, planted) = fine_invoice_and_planted(edit rng, places, [1, 2, 3, 7, 10])
+    (lines, planted) = invoice_using_places(edit rng, places, [1, 2, 3, 7, 10])
     target = shelf_total(planted)
     if answer(lines, target).outcome is :exact(_) { continue }
 
