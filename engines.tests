@@ -25,6 +25,15 @@ pub FakeEngine is Engine {
   }
 }
 
+// An engine that prices the totals on the same side of `limit` as `priced`.
+pub fn limited_to(limit: Money, priced: Money, rules: Rules) -> FakeEngine {
+  if limit < priced {
+    FakeEngine { rules, lowest: limit }
+  } else {
+    FakeEngine { rules, highest: limit }
+  }
+}
+
 // Returns none if the total doesn't fit in 64 bits.
 pub fn total_by(rules: Rules, lines: [LineItem]) -> Money? {
   plain = lines.sum(line => taxed(unrounded_amount(line), line.tax_category))

@@ -1,8 +1,9 @@
 // Draws invoices for the tests.
 
 import random
-import ./helpers { cut_to, finest_step, line }
-import ./invoice { Decimal6, LineItem, PlacesOrZero, Price, Quantity }
+import ./engines { Rules, total_of }
+import ./helpers { cut_to, finest_step, from_cents, line }
+import ./invoice { Decimal6, LineItem, Money, PlacesOrZero, Price, Quantity }
 import ./places { Places }
 
 // Few generated prices have just the places that their line allows, so tests draw one of these.
@@ -64,4 +65,45 @@ pub fn plant_near(
     step = finest_step(each)
     Decimal6.units((each.price.units / step * parts / whole + offset) * step)
   })
+}
+
+pub const few_units: [Quantity; 9] = [1, 1, 2, 3, 7, 12, 0.25, 2.375, 144]
+pub const many_units: [Quantity; 9] = [1, 3, 0.25, 250, 365, 1_000, 1_728, 12_500.5, 100_000]
+
+// A quarter of the lines are discounts, a quarter are returns, and a quarter are locked.
+pub fn mixed_invoice(edit rng: random.Rng, size: Size, quantities: [Quantity]) -> List<LineItem> {
+  List.filled_by(size, _ => {
+    cents = 1_000 + rng.below(if rng.below(2) == 0 { 2_000 } else { 200_000 })
+    quantity = quantities[rng.below(quantities.size)]
+    LineItem {
+      price: from_cents(if rng.below(4) == 0 { -cents } else { cents }),
+      quantity: if rng.below(4) == 0 { -quantity } else { quantity },
+      tax_category: rng.below(3),
+      is_locked: rng.below(4) == 0,
+    }
+  })
+}
+
+// Returns an invoice, and what it comes to at 5% to 300% of its prices.
+pub fn invoice_and_target(edit rng: random.Rng, rules: Rules) -> (List<LineItem>, Money) {
+  size = 1 + rng.below(6)
+  lines = mixed_invoice(edit rng, size, few_units)
+  percent = 5 + rng.below(296)
+  planted = plant_near(edit rng, lines, percent, 100)
+  (lines, total_of(rules, planted))
+}
+
+// Returns an invoice in whole cents whose lines allow 2 to 6 places, and what it comes to at 70% to
+// 130% of its prices, in all the places that they allow.
+pub fn invoice_allowing_places(
+  edit rng: random.Rng,
+  rules: Rules,
+  quantities: [Quantity],
+) -> (List<LineItem>, Money) {
+  size = 1 + rng.below(6)
+  plain = mixed_invoice(edit rng, size, quantities)
+  lines = plain.map(each => LineItem { ..each, max_places: i32(2 + rng.below(5)) })
+  factor = 700_000 + rng.below(600_000)
+  planted = plant_near(edit rng, lines, factor, 1_000_000)
+  (lines, total_of(rules, planted))
 }

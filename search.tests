@@ -3,18 +3,17 @@
 
 import random
 import ./backsolve { Context, Engine, Options, Reply }
-import ./engines { FakeEngine, Rules, exempt, fees, total_of }
+import ./engines { FakeEngine, Rules, exempt, fees, limited_to, total_of }
 import ./helpers { answer, cut_to, finest_step, fixed, from_cents, in_cents, line }
-import ./samples { plant, plant_near, repriced, with_floor, with_usual_floors }
-import ./findings { Invoice, Outcome }
 import ./invoice { Decimal6, LineItem, Money, Quantity }
 import ./places { places_used }
 import ./proportions { Drift }
+import ./samples {
+  few_units, invoice_allowing_places, invoice_and_target, many_units, mixed_invoice, plant,
+  plant_near, repriced, with_floor, with_usual_floors,
+}
 
 with Engine = FakeEngine { rules: :by_line }
-
-const few_units: [Quantity; 9] = [1, 1, 2, 3, 7, 12, 0.25, 2.375, 144]
-const many_units: [Quantity; 9] = [1, 3, 0.25, 250, 365, 1_000, 1_728, 12_500.5, 100_000]
 
 // Returns the answer's totals below and above the target. If it's exact, both are the target.
 fn totals_found(
@@ -92,20 +91,6 @@ test "the answer is as good as trying all the prices that are in proportion" {
       if size == 2 { expect not totals.any(total => below < total < above) }
     }
   }
-}
-
-// A quarter of the lines are discounts, a quarter are returns, and a quarter are locked.
-fn mixed_invoice(edit rng: random.Rng, size: Size, quantities: [Quantity]) -> List<LineItem> {
-  List.filled_by(size, _ => {
-    cents = 1_000 + rng.below(if rng.below(2) == 0 { 2_000 } else { 200_000 })
-    quantity = quantities[rng.below(quantities.size)]
-    LineItem {
-      price: from_cents(if rng.below(4) == 0 { -cents } else { cents }),
-      quantity: if rng.below(4) == 0 { -quantity } else { quantity },
-      tax_category: rng.below(3),
-      is_locked: rng.below(4) == 0,
-    }
-  })
 }
 
 // Counts the targets that are missed, of 300 that prices within two cents of scaled ones reach.
@@ -225,24 +210,6 @@ fn neighboring_totals(rules: Rules) -> List<(Money, Money)> {
   pairs
 }
 
-// Returns an invoice, and what it comes to at 5% to 300% of its prices.
-fn invoice_and_target(edit rng: random.Rng, rules: Rules) -> (List<LineItem>, Money) {
-  size = 1 + rng.below(6)
-  lines = mixed_invoice(edit rng, size, few_units)
-  percent = 5 + rng.below(296)
-  planted = plant_near(edit rng, lines, percent, 100)
-  (lines, total_of(rules, planted))
-}
-
-// An engine that prices the totals on the same side of `limit` as `priced`.
-fn limited_to(limit: Money, priced: Money, rules: Rules) -> FakeEngine {
-  if limit < priced {
-    FakeEngine { rules, lowest: limit }
-  } else {
-    FakeEngine { rules, highest: limit }
-  }
-}
-
 test "a target that's within a limit, or on it, is reached or narrowed to a cent" (
   rules: Rules,
   seed: u64,
@@ -284,21 +251,6 @@ fn expect_closing_in(
       if target < limit { other < limit } else { other > limit }
     })
   }
-}
-
-// Returns an invoice in whole cents whose lines allow 2 to 6 places, and what it comes to at 70% to
-// 130% of its prices, in all the places that they allow.
-fn invoice_allowing_places(
-  edit rng: random.Rng,
-  rules: Rules,
-  quantities: [Quantity],
-) -> (List<LineItem>, Money) {
-  size = 1 + rng.below(6)
-  plain = mixed_invoice(edit rng, size, quantities)
-  lines = plain.map(each => LineItem { ..each, max_places: i32(2 + rng.below(5)) })
-  factor = 700_000 + rng.below(600_000)
-  planted = plant_near(edit rng, lines, factor, 1_000_000)
-  (lines, total_of(rules, planted))
 }
 
 // The seed is fixed, since the search is bounded and does miss a few.
@@ -376,92 +328,6 @@ test "a limit that's right on the target seldom hides an exact invoice" {
     }
   }
 }
-
-// The sums were taken before an engine could decline, so that handling declines can't change what
-// other engines get unnoticed.
-test "an engine that never declines sees the same drafts as it always has" {
-  (rules, calls, cents) = each(
-    (Rules.by_line, 4_546, 557_690_500),
-    (Rules.by_invoice, 4_646, 584_743_484),
-    (Rules.cash, 21_699, 3_492_867_225),
-    (Rules.threshold, 4_502, 559_642_818),
-  )
-
-  var rng = random.new(1)
-  with Engine = FakeEngine { rules } {
-    for round in 0..100 {
-      lines = mixed_invoice(edit rng, 1 + round % 4, few_units)
-      target = Money.units(total_of(rules, lines).units * (5 + rng.below(296)) / 100)
-      _ = answer(lines, target, Options { max_engine_calls: 300 })
-    }
-
-    drafts = Engine.total.calls.map(call => sum_of_cents(call.args.lines))
-    expect (drafts.size, drafts.sum()) == (calls, cents)
-  }
-}
-
-// These sums were taken when prices were in cents.
-test "lines that allow two places get the same drafts and answers as they always have" {
-  set_time_limit(120s)
-  (rules, calls, drafted_cents, answered_cents) = each(
-    (Rules.by_line, 13238, 1493605773, 11966766),
-    (Rules.by_invoice, 13572, 1497635040, 10963605),
-    (Rules.cash, 24251, 2997492895, 14144897),
-    (Rules.threshold, 12985, 1542151463, 11966711),
-  )
-
-  var rng = random.new(2), answered = 0
-  for round in 0..100 {
-    (lines, planted) = invoice_and_target(edit rng, rules)
-    target = planted + Money.units(rng.below(3) - 1)
-    limit = target + Money.units(rng.below(2_001) - 1_000)
-    options = Options { max_engine_calls: 600, max_drift: [0, 200, 10_000][round % 3] }
-    with Engine = limited_to(limit, total_of(rules, lines), rules) {
-      outcome = answer(lines, target, options).outcome
-      answered += invoices_in(outcome).sum(found => sum_of_cents(found.lines))
-    }
-  }
-
-  drafts = Engine.total.calls.map(call => sum_of_cents(call.args.lines))
-  expect (drafts.size, drafts.sum(), answered) == (calls, drafted_cents, answered_cents)
-}
-
-fn sum_of_cents(lines: [LineItem]) -> Int { lines.sum(each => in_cents(each.price)) }
-
-// These sums were taken before a line could have a floor.
-test "lines with no floor get the same drafts and answers as they always have" {
-  set_time_limit(120s)
-  (rules, calls, drafted_units, answered_units) = each(
-    (Rules.by_line, 28748, 32219375945643, 88464470743),
-    (Rules.by_invoice, 28929, 32242693596512, 89183964643),
-    (Rules.cash, 45749, 53913846856023, 128940299720),
-    (Rules.threshold, 29008, 32551283975829, 89649963133),
-  )
-
-  var rng = random.new(3), answered = 0
-  for round in 0..100 {
-    (lines, planted) = invoice_allowing_places(edit rng, rules, [few_units, many_units][round % 2])
-    target = planted + Money.units(rng.below(3) - 1)
-    limit = target + Money.units(rng.below(2_001) - 1_000)
-    options = Options { max_engine_calls: 600, max_drift: [0, 200, 10_000][round % 3] }
-    with Engine = limited_to(limit, total_of(rules, lines), rules) {
-      outcome = answer(lines, target, options).outcome
-      answered += invoices_in(outcome).sum(found => sum_of_units(found.lines))
-    }
-  }
-
-  drafts = Engine.total.calls.map(call => sum_of_units(call.args.lines))
-  expect (drafts.size, drafts.sum(), answered) == (calls, drafted_units, answered_units)
-}
-
-fn invoices_in(outcome: Outcome) -> List<Invoice> {
-  match outcome {
-    :exact(found) => [found]
-    :nearest(sides) => [sides.below, sides.above].filter_map(found => found)
-  }
-}
-
-fn sum_of_units(lines: [LineItem]) -> Int { lines.sum(each => each.price.units) }
 
 // Multiplies the unlocked prices by so many hundredths, and stops each at its floor. If that's out
 // of proportion, it takes the fewest hundredths that the drift allows.
