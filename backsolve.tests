@@ -1,7 +1,6 @@
 import ./engines { FakeEngine, fees, sample, total_by }
 import ./helpers {
-  answer, exact_prices, fixed, line, locked, nearest_totals, only_below, outcome, prices_of,
-  untaxed,
+  answer, exact_prices, fixed, line, locked, nearest_totals, only_below, prices_of, untaxed,
 }
 
 with Engine = FakeEngine { rules: :by_line }
@@ -122,41 +121,6 @@ test "a charge outgrows a large credit, unless the total stands still on the way
     found = answer(lines, 1_000.00)
     expect found.outcome == only_below(lines, prices_of(lines), 0) and not found.is_cut_short
   }
-}
-
-test "a withholding's threshold doesn't hide the target"
-    with Engine = FakeEngine { rules: :threshold } {
-  // Raising this price also takes the total past the target, but by a jump.
-  expect exact_prices([untaxed(1, 4_990.00)], 4_900.00) == [4_900.00]
-  expect exact_prices([untaxed(1, 4_990.00)], 5_721.00) == [6_000.00]
-}
-
-test "scaling doesn't pass an exact price on its way to a threshold"
-    with Engine = FakeEngine { rules: :threshold } {
-  rent = fixed(5_100.00)
-  expect exact_prices([rent, untaxed(1, -400.00)], 4_950.00) == [5_100.00, -150.00]
-  expect exact_prices([untaxed(1, 4_200.00)], 4_950.00) == [4_950.00]
-}
-
-test "a total that's jumped over on one side of a threshold is reached on the other"
-    with Engine = FakeEngine { rules: :threshold } {
-  // Without the withholding, three units can't come to this.
-  expect exact_prices([untaxed(3, 1_630.00)], 4_900.01) == [1_712.99]
-}
-
-test "cents are still combined when a threshold is close by"
-    with Engine = FakeEngine { rules: :threshold } {
-  expect exact_prices([line(7, 52.51), line(24, 161.81)], 4_930.78) == [52.12, 161.91]
-
-  // Rounding takes this one to 5,000.00 first, and then back a cent.
-  rent = fixed(4_337.86)
-  expect exact_prices([line(0.25, 833.46, fees), rent], 4_999.99) == [2_778.18, 4_337.86]
-}
-
-test "an exact invoice is found when rounding takes the total to and fro over a threshold"
-    with Engine = FakeEngine { rules: :threshold } {
-  rent = fixed(4_129.10)
-  expect outcome([line(0.25, 4_750.46, fees), rent], 4_767.51) is :exact(_)
 }
 
 test "a search that runs out of calls says so, and gives what it has" {

@@ -1,7 +1,7 @@
 // Short ways for the tests to write a line, call the library and read its answer.
 
-import ./backsolve { Answer, Context, Options, solve }
-import ./engines { exempt, vat }
+import ./backsolve { Answer, Context, Engine, Options, solve }
+import ./engines { FakeEngine, Rules, exempt, vat }
 import ./findings { Invoice, Nearest, Outcome }
 import ./invoice { Decimal6, LineItem, Money, PlacesOrZero, Price, Quantity }
 import ./proportions { Drift }
@@ -84,3 +84,18 @@ pub fn only_below(lines: [LineItem], prices: [Price], total: Money) -> Outcome {
 }
 
 pub fn finest_step(item: LineItem) -> Int { Int(10).pow(6 - max(item.max_places, 2)) }
+
+// Returns the answer's totals below and above the target. If it's exact, both are the target.
+pub fn totals_found(
+  rules: Rules,
+  lines: [LineItem],
+  target: Money,
+  max_drift: Drift = 200,
+) -> (Money?, Money?) {
+  with Engine = FakeEngine { rules } {
+    match answer(lines, target, Options { max_drift }).outcome {
+      :exact(found) => (found.total, found.total)
+      :nearest(sides) => (sides.below?.total, sides.above?.total)
+    }
+  }
+}

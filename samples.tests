@@ -2,9 +2,10 @@
 
 import random
 import ./engines { Rules, total_of }
-import ./helpers { cut_to, finest_step, from_cents, line }
+import ./helpers { cut_to, finest_step, from_cents, in_cents, line }
 import ./invoice { Decimal6, LineItem, Money, PlacesOrZero, Price, Quantity }
 import ./places { Places }
+import ./proportions { Drift }
 
 // Few generated prices have just the places that their line allows, so tests draw one of these.
 pub data AnyLine {
@@ -107,3 +108,31 @@ pub fn invoice_allowing_places(
   planted = plant_near(edit rng, lines, factor, 1_000_000)
   (lines, total_of(rules, planted))
 }
+
+// Its prices are whole, so that scaling them by hundredths needs no rounding.
+pub fn floored_invoice(edit rng: random.Rng) -> List<LineItem> {
+  size = 2 + rng.below(5)
+  mixed = mixed_invoice(edit rng, size, [1, 2, 3])
+  whole =
+    mixed.map(each => LineItem { ..each, price: from_cents(in_cents(each.price) / 100 * 100) })
+  with_usual_floors(edit rng, whole)
+}
+
+// Multiplies the unlocked prices by so many hundredths, and stops each at its floor. If that's out
+// of proportion, it takes the fewest hundredths that the drift allows.
+pub fn scaled_to_floors(lines: [LineItem], wanted: Int, drift: Drift) -> List<LineItem> {
+  var percent = wanted
+  for item in lines.filter(item => item.floor > 0 and not item.is_locked) {
+    least =
+      (item.floor.units * 100 * (10_000 - drift)).ceil_div(item.price.units * (10_000 + drift))
+    percent = max(percent, least)
+  }
+
+  repriced(lines, each => {
+    share = from_cents(in_cents(each.price) * percent / 100)
+    if each.floor > 0 { max(share, each.floor) } else { share }
+  })
+}
+
+// At the last of these, the lines can fall any distance from one another.
+pub const drifts: [Drift; 3] = [200, 2_000, 10_000]

@@ -3,32 +3,16 @@
 
 import random
 import ./backsolve { Context, Engine, Options, Reply }
-import ./engines { FakeEngine, Rules, exempt, fees, limited_to, total_of }
-import ./helpers { answer, cut_to, finest_step, fixed, from_cents, in_cents, line }
+import ./engines { FakeEngine, Rules, exempt, total_of }
+import ./helpers { answer, cut_to, fixed, from_cents, in_cents, line, totals_found }
 import ./invoice { Decimal6, LineItem, Money, Quantity }
 import ./places { places_used }
-import ./proportions { Drift }
 import ./samples {
-  few_units, invoice_allowing_places, invoice_and_target, many_units, mixed_invoice, plant,
-  plant_near, repriced, with_floor, with_usual_floors,
+  drifts, few_units, floored_invoice, invoice_allowing_places, many_units, mixed_invoice, plant,
+  plant_near, scaled_to_floors, with_floor,
 }
 
 with Engine = FakeEngine { rules: :by_line }
-
-// Returns the answer's totals below and above the target. If it's exact, both are the target.
-fn totals_found(
-  rules: Rules,
-  lines: [LineItem],
-  target: Money,
-  max_drift: Drift = 200,
-) -> (Money?, Money?) {
-  with Engine = FakeEngine { rules } {
-    match answer(lines, target, Options { max_drift }).outcome {
-      :exact(found) => (found.total, found.total)
-      :nearest(sides) => (sides.below?.total, sides.above?.total)
-    }
-  }
-}
 
 // Without tax, changes of whole cents move the total by just the multiples of the quantities'
 // greatest common divisor. These prices are high enough that the drift doesn't get in the way.
@@ -124,135 +108,6 @@ test "reachable totals are seldom missed, with discounts, returns and large quan
   expect count_misses(rules, many_units) <= with_many
 }
 
-// Returns an invoice that comes to `gross` before any threshold, and the same one with its unlocked
-// prices all multiplied by one factor, with no rounding.
-fn invoice_and_scaled(edit rng: random.Rng, gross: Money) -> (List<LineItem>, List<LineItem>) {
-  size = 1 + rng.below(3)
-  most_per_line = if rng.below(2) == 0 { 20_000 } else { 400_000 / size }
-  sign = if rng.below(4) == 0 { -1 } else { 1 }
-  var lines = List.filled_by(size, _ => {
-    quantity = few_units[rng.below(few_units.size)]
-    dimes = 1 + rng.below(most_per_line * 100_000 / quantity.units)
-    line(quantity, from_cents(sign * dimes * 10), rng.below(3))
-  })
-
-  lines.push(fixed(from_cents((gross - total_of(:by_line, lines)).units)))
-
-  tenths = 1 + rng.below(20)
-  scaled = repriced(lines, each => from_cents(in_cents(each.price) * tenths / 10))
-  (lines, scaled)
-}
-
-fn is_withheld_from(lines: [LineItem]) -> Bool {
-  total_of(:threshold, lines) != total_of(:by_line, lines)
-}
-
-test "a total that scaling alone reaches is reached, however near a threshold it is" (seed: u64)
-    with Engine = FakeEngine { rules: :threshold } {
-  var rng = random.new(seed)
-  for reach in [1, 100, 30_000] {
-    gross = Money.units(500_000 - reach + rng.below(2 * reach + 1))
-    (planted, lines) = invoice_and_scaled(edit rng, gross)
-
-    // With fees, rounding can take the total a cent backward, and so to and fro over the threshold.
-    if (gross - 5_000.00).abs() <= 0.01 and lines.any(each => each.tax_category == fees) {
-      continue
-    }
-
-    options = Options { max_engine_calls: Int.max_value() }
-    outcome = answer(lines, total_of(:threshold, planted), options).outcome
-    expect outcome is :exact(_)
-
-    // And prices aren't taken across the threshold for nothing.
-    if is_withheld_from(planted) == is_withheld_from(lines) {
-      expect outcome is :exact(found) and is_withheld_from(found.lines) == is_withheld_from(lines)
-    }
-  }
-}
-
-test "a threshold that's near the total doesn't hide a combination of cents" (seed: u64)
-    with Engine = FakeEngine { rules: :threshold } {
-  var rng = random.new(seed)
-  quantities: [Quantity; 7] = [3, 7, 12, 13, 24, 50, 144]
-  size = 2 + rng.below(2)
-  var lines = List.filled_by(size, _ => {
-    line(quantities[rng.below(quantities.size)], from_cents(20_000 + rng.below(20_000)), exempt)
-  })
-
-  // The total is 20.00 to 60.00 under the threshold, and the planted one is within 15.00 of that.
-  gross = Money.units(498_000 - rng.below(4_000))
-  lines.push(fixed(from_cents((gross - total_of(:by_line, lines)).units)))
-
-  planted = plant(edit rng, lines, 3, (each, cents) => each.price + from_cents(cents))
-  outcome = answer(lines, total_of(:threshold, planted)).outcome
-  expect outcome is :exact(found) and not is_withheld_from(found.lines)
-}
-
-// Returns the totals of each two drafts that the engine saw, if they differ by one line's finest
-// step and it priced the first.
-fn neighboring_totals(rules: Rules) -> List<(Money, Money)> {
-  seen = Set.of(Engine.total.calls.map(call => call.args.lines.map(each => each.price.units)))
-  var pairs = List<(Money, Money)>()
-  for call in Engine.total.calls {
-    some(:total(total)) = call.result else continue
-    for i in 0..call.args.lines.size {
-      for change in [-1, 1] {
-        var other = copy call.args.lines
-        other[i].floor = 0  // The change may go under it.
-        other[i].price += Decimal6.units(change * finest_step(other[i]))
-        if seen.has(other.map(each => each.price.units)) {
-          pairs.push((total, total_of(rules, other)))
-        }
-      }
-    }
-  }
-
-  pairs
-}
-
-test "a target that's within a limit, or on it, is reached or narrowed to a cent" (
-  rules: Rules,
-  seed: u64,
-) {
-  var rng = random.new(seed)
-  (lines, target) = invoice_and_target(edit rng, rules)
-  original = total_of(rules, lines)
-  margin = [0, 1, 100, 30_000][rng.below(4)]
-  limit = target + Money.units((target - original).units.sign() * margin)
-  with Engine = limited_to(limit, original, rules) {
-    outcome = answer(lines, target).outcome
-    expect outcome is :exact(_)
-      or neighboring_totals(rules).any(((a, b)) => min(a, b) < target < max(a, b))
-  }
-}
-
-test "the search closes in on a limit that the target is beyond" (rules: Rules, seed: u64) {
-  set_time_limit(120s)
-  var rng = random.new(seed)
-  (lines, target) = invoice_and_target(edit rng, rules)
-  expect_closing_in(edit rng, rules, lines, target)
-}
-
-// Puts a limit somewhere between the original total and the target.
-fn expect_closing_in(
-  edit rng: random.Rng,
-  rules: Rules,
-  lines: [LineItem],
-  target: Money,
-  max_drift: Drift = 200,
-) {
-  original = total_of(rules, lines)
-  limit = original + Money.units((target - original).units * (1 + rng.below(99)) / 100)
-  if limit == original { return }  // No price moves the total.
-
-  with Engine = limited_to(limit, original, rules) {
-    expect answer(lines, target, Options { max_drift }).outcome is :nearest(_)
-    expect neighboring_totals(rules).any(((_, other)) => {
-      if target < limit { other < limit } else { other > limit }
-    })
-  }
-}
-
 // The seed is fixed, since the search is bounded and does miss a few.
 test "totals that finer prices reach are seldom missed" {
   set_time_limit(120s)
@@ -262,31 +117,6 @@ test "totals that finer prices reach are seldom missed" {
     (lines, target) = invoice_allowing_places(edit rng, rules, [few_units, many_units][round % 2])
     expect totals_found(rules, lines, target) == (some(target), some(target))
   }
-}
-
-test "a target that's within a limit, or on it, is reached or narrowed to the finest step" (
-  rules: Rules,
-  seed: u64,
-) {
-  set_time_limit(120s)
-  var rng = random.new(seed)
-  (lines, planted) = invoice_allowing_places(edit rng, rules, many_units)
-  original = total_of(rules, lines)
-  way = (planted - original).units.sign()
-  target = planted - Money.units(way * rng.below(2))
-  limit = planted + Money.units(way * [0, 1, 100, 30_000][rng.below(4)])
-  with Engine = limited_to(limit, original, rules) {
-    outcome = answer(lines, target).outcome
-    expect outcome is :exact(_)
-      or neighboring_totals(rules).any(((a, b)) => min(a, b) < target < max(a, b))
-  }
-}
-
-test "the search closes in on a limit in the finest steps" (rules: Rules, seed: u64) {
-  set_time_limit(120s)
-  var rng = random.new(seed)
-  (lines, target) = invoice_allowing_places(edit rng, rules, many_units)
-  expect_closing_in(edit rng, rules, lines, target)
 }
 
 // Halves its way to the lowest price of so many places whose total is at least the target.
@@ -312,49 +142,6 @@ test "a single line is exact if any price is, and has the fewest places that wil
     :exact(found) => expect fewest == Int(places_used(found.lines[0].price.units))
     :nearest(_) => expect fewest is none
   }
-}
-
-// Half of the drafts around such a target are declined. The seed is fixed, since the search is
-// bounded and does miss a few.
-test "a limit that's right on the target seldom hides an exact invoice" {
-  set_time_limit(120s)
-  rules = each(Rules.all)
-  var rng = random.new(1)
-  for _ in 0..300 {
-    (lines, target) = invoice_and_target(edit rng, rules)
-    if totals_found(rules, lines, target) != (some(target), some(target)) { continue }
-    with Engine = limited_to(target, total_of(rules, lines), rules) {
-      expect answer(lines, target).outcome is :exact(_)
-    }
-  }
-}
-
-// Multiplies the unlocked prices by so many hundredths, and stops each at its floor. If that's out
-// of proportion, it takes the fewest hundredths that the drift allows.
-fn scaled_to_floors(lines: [LineItem], wanted: Int, drift: Drift) -> List<LineItem> {
-  var percent = wanted
-  for item in lines.filter(item => item.floor > 0 and not item.is_locked) {
-    least =
-      (item.floor.units * 100 * (10_000 - drift)).ceil_div(item.price.units * (10_000 + drift))
-    percent = max(percent, least)
-  }
-
-  repriced(lines, each => {
-    share = from_cents(in_cents(each.price) * percent / 100)
-    if each.floor > 0 { max(share, each.floor) } else { share }
-  })
-}
-
-// At the last of these, the lines can fall any distance from one another.
-const drifts: [Drift; 3] = [200, 2_000, 10_000]
-
-// Its prices are whole, so that scaling them by hundredths needs no rounding.
-fn floored_invoice(edit rng: random.Rng) -> List<LineItem> {
-  size = 2 + rng.below(5)
-  mixed = mixed_invoice(edit rng, size, [1, 2, 3])
-  whole =
-    mixed.map(each => LineItem { ..each, price: from_cents(in_cents(each.price) / 100 * 100) })
-  with_usual_floors(edit rng, whole)
 }
 
 // Once a charge or a return is on its floor, the other lines can take the total the other way.
@@ -388,38 +175,6 @@ test "a target that's under the floors gets a total as low as scaling to them gi
   // A cent on each of 18 taxed units is allowed for rounding.
   expect totals_found(:by_line, lines, lowest - 100.00, max_drift).1 is some(above)
     and above <= lowest + 0.21
-}
-
-// With two limits, the total can leave by one and come back through a window that's too narrow to
-// find. So there's one here, which is either past the target or behind the original total.
-test "with floors, a target that's within a limit is reached or narrowed to a cent" (seed: u64) {
-  set_time_limit(120s)
-  max_drift = each(drifts)
-  var rng = random.new(seed)
-  lines = floored_invoice(edit rng)
-  original = total_of(:by_line, lines)
-  target = total_of(:by_line, scaled_to_floors(lines, 5 + rng.below(105), max_drift))
-  margin = Money.units([0, 1, 100, 30_000][rng.below(4)])
-  engine = if rng.below(2) == 0 {
-    FakeEngine { rules: :by_line, lowest: min(original, target) - margin }
-  } else {
-    FakeEngine { rules: :by_line, highest: max(original, target) + margin }
-  }
-
-  with Engine = engine {
-    outcome = answer(lines, target, Options { max_drift }).outcome
-    expect outcome is :exact(_)
-      or neighboring_totals(:by_line).any(((a, b)) => min(a, b) < target < max(a, b))
-  }
-}
-
-test "with floors, the search closes in on a limit that the target is beyond" (seed: u64) {
-  set_time_limit(120s)
-  max_drift = each(drifts)
-  var rng = random.new(seed)
-  lines = floored_invoice(edit rng)
-  target = total_of(:by_line, scaled_to_floors(lines, 5 + rng.below(105), max_drift))
-  expect_closing_in(edit rng, :by_line, lines, target, max_drift)
 }
 
 // Its first line has the signs that are given, and the other one to four are charges.
