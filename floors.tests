@@ -1,13 +1,16 @@
 // Tests the search with lines that have a floor under their price.
 
-import ./backsolve { Engine }
-import ./engines { FakeEngine }
+import random
+import ./backsolve { Engine, Options }
+import ./engines { FakeEngine, Rules, total_of }
 import ./findings { Nearest }
 import ./helpers {
-  at_prices, fixed, from_cents, line, locked, only_above, only_below, outcome, untaxed,
+  answer, at_prices, fixed, from_cents, in_cents, line, locked, only_above, only_below, outcome,
+  totals_found, untaxed,
 }
 import ./invoice { LineItem, Money, Price, Quantity }
 import ./proportions { Drift }
+import ./samples { drifts, few_units, floored_invoice, plant, scaled_to_floors, with_floor }
 
 with Engine = FakeEngine { rules: :by_line }
 
@@ -188,4 +191,89 @@ test "a target is reached although the total passes a limit and turns back on th
     untaxed(1, -500.00),
   ]
   expect_exact(lines, 900.00, [2_000.00, 1_800.00, 1_050.00, -350.00], drift: 10_000)
+}
+
+// Once a charge or a return is on its floor, the other lines can take the total the other way.
+test "a total that scaling to the floors reaches is reached, even near a threshold" {
+  set_time_limit(120s)
+  rules = each(Rules.by_line, Rules.threshold)
+  max_drift = each(drifts)
+  var rng = random.new(u64(each(1..=10)))
+  for _ in 0..200 {
+    var lines = floored_invoice(edit rng)
+    percent = 40 + rng.below(70)
+    gross = Money.units(470_000 + rng.below(60_000))
+    rest = gross - total_of(:by_line, scaled_to_floors(lines, percent, max_drift))
+    lines.push(fixed(from_cents(rest.units)))
+    target = total_of(rules, scaled_to_floors(lines, percent, max_drift))
+    options = Options { max_engine_calls: Int.max_value(), max_drift }
+    with Engine = FakeEngine { rules } {
+      expect answer(lines, target, options).outcome is :exact(_)
+    }
+  }
+}
+
+test "a target that's under the floors gets a total as low as scaling to them gives" (seed: u64) {
+  set_time_limit(120s)
+  max_drift = each(drifts)
+  var rng = random.new(seed)
+  lines = floored_invoice(edit rng)
+  totals = List.filled_by(100, i => total_of(:by_line, scaled_to_floors(lines, i + 1, max_drift)))
+  lowest = totals.min() else panic("there are 100")
+
+  // A cent on each of 18 taxed units is allowed for rounding.
+  expect totals_found(:by_line, lines, lowest - 100.00, max_drift).1 is some(above)
+    and above <= lowest + 0.21
+}
+
+// Its first line has the signs that are given, and the other one to four are charges.
+fn invoice_led_by(edit rng: random.Rng, price_sign: Int, quantity_sign: Int) -> List<LineItem> {
+  size = 2 + rng.below(4)
+  var lines = List.filled_by(size, _ => {
+    cents = 500 + rng.below(if rng.below(2) == 0 { 5_000 } else { 200_000 })
+    line(few_units[rng.below(few_units.size)], from_cents(cents), rng.below(2))
+  })
+
+  lines[0].price *= price_sign
+  lines[0].quantity *= quantity_sign
+  lines
+}
+
+// In these two, the seed is fixed, since the search is bounded and does miss a few.
+test "floors don't lose an exact invoice that keeps to them, whatever the lines' signs" {
+  set_time_limit(120s)
+  (price_sign, quantity_sign) = each((1, 1), (-1, 1), (1, -1))
+  var rng = random.new(1)
+  for _ in 0..1_000 {
+    lines = invoice_led_by(edit rng, price_sign, quantity_sign)
+    target = Money.units(total_of(:by_line, lines).units * (700 + rng.below(270)) / 1_000)
+    :exact(found) = answer(lines, target, Options { max_engine_calls: 200 }).outcome else continue
+    floored = List.filled_by(lines.size, i => {
+      with_floor(lines[i], found.lines[i].price - from_cents(max(rng.below(20) - 9, 0)))
+    })
+
+    expect totals_found(:by_line, floored, target) == (some(target), some(target))
+  }
+}
+
+test "a total that's reachable anywhere in the drift, right on the floors, is seldom missed" {
+  set_time_limit(120s)
+  (price_sign, quantity_sign) = each((1, 1), (-1, 1), (1, -1))
+  var rng = random.new(1), misses = 0
+  for _ in 0..1_000 {
+    lines = invoice_led_by(edit rng, price_sign, quantity_sign)
+    percent = 70 + rng.below(28)
+    planted = plant(edit rng, lines, 200, (each, drift) => {
+      from_cents(in_cents(each.price) * percent * (10_000 + drift) / 1_000_000)
+    })
+
+    floored = List.filled_by(lines.size, i => {
+      if i == 1 or rng.below(3) > 0 { with_floor(lines[i], planted[i].price) } else { lines[i] }
+    })
+
+    target = total_of(:by_line, planted)
+    if totals_found(:by_line, floored, target) != (some(target), some(target)) { misses += 1 }
+  }
+
+  expect misses <= 2  // That's how many it misses with charges alone.
 }

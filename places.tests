@@ -1,10 +1,14 @@
 // Tests the search with prices that are finer than a cent.
 
+import random
 import ./backsolve { Engine, Options }
-import ./engines { FakeEngine, exempt, sample }
+import ./engines { FakeEngine, Rules, exempt, sample, total_of }
 import ./findings { Invoice, Nearest }
-import ./helpers { answer, at_prices, exact_prices, line, locked, prices_of, untaxed }
-import ./invoice { LineItem, Money, Price }
+import ./helpers {
+  answer, at_prices, exact_prices, from_cents, line, locked, prices_of, totals_found, untaxed,
+}
+import ./invoice { Decimal6, LineItem, Money, Price, Quantity }
+import ./samples { few_units, invoice_allowing_places, many_units }
 import ./stages { stages_for }
 
 with Engine = FakeEngine { rules: :by_line }
@@ -179,13 +183,38 @@ test "a failure in a later stage fails the call" {
   expect Engine.total.calls.size == 2 * calls_needed
 }
 
-test "original prices that are finer than a cent don't miss easy exact invoices" {
+// The seed is fixed, since the search is bounded and does miss a few.
+test "totals that finer prices reach are seldom missed" {
   set_time_limit(120s)
-  prices: List<Price> = each([86.206897, 215.517241], [86.2069, 215.5172])
-  lines = prices.map(price => line(1, price, max_places: 6))
-  expect answer(lines, Money.units(100 * each(300..=349))).outcome is :exact(_)
+  rules = each(Rules.all)
+  var rng = random.new(1)
+  for round in 0..300 {
+    (lines, target) = invoice_allowing_places(edit rng, rules, [few_units, many_units][round % 2])
+    expect totals_found(rules, lines, target) == (some(target), some(target))
+  }
 }
 
-test "very small quantities don't miss them either" {
-  expect answer([line(0.002, 12_000.00), line(0.001, 39_000.00)], 65.77).outcome is :exact(_)
+// Halves its way to the lowest price of so many places whose total is at least the target.
+fn can_reach(item: LineItem, places: Int, target: Money) -> Bool {
+  step = Int(10).pow(6 - places)
+  var low = 0, high = 10 * item.price.units / step
+  while high - low > 1 {
+    middle = (low + high) / 2
+    total = total_of(:by_line, [LineItem { ..item, price: Decimal6.units(middle * step) }])
+    if total < target { low = middle } else { high = middle }
+  }
+
+  total_of(:by_line, [LineItem { ..item, price: Decimal6.units(high * step) }]) == target
+}
+
+test "a single line is exact if any price is, and has the fewest places that will do" (seed: u64) {
+  var rng = random.new(seed)
+  tenths = if rng.below(2) == 0 { 20 + 10 * rng.below(49) } else { 1 + rng.below(200_000) }
+  item = line(Quantity.units(tenths * 100_000), from_cents(1_000 + rng.below(9_000)), max_places: 6)
+  target = Money.units(total_of(:by_line, [item]).units * (50 + rng.below(100)) / 100)
+  fewest = [2, 3, 4, 5, 6].filter(places => can_reach(item, places, target)).min()
+  match answer([item], target).outcome {
+    :exact(found) => expect fewest == Int(places_used(found.lines[0].price.units))
+    :nearest(_) => expect fewest is none
+  }
 }

@@ -4,10 +4,10 @@ import random
 import ./backsolve { CallLimit, Context, Engine, Options, Reply }
 import ./engines { FakeEngine, Rules, total_by, total_of }
 import ./findings { Invoice }
-import ./helpers { answer, cut_to, from_cents, line }
-import ./invoice { Decimal6, LineItem, Money, Price, Quantity }
+import ./helpers { answer, cut_to, line }
+import ./invoice { Decimal6, LineItem, Money, Price }
 import ./proportions { Drift }
-import ./samples { AnyLine, plant_near, with_floor, with_usual_floors }
+import ./samples { AnyLine, usual_invoice, with_floor, with_usual_floors }
 
 with Engine = FakeEngine { rules: :by_line }
 
@@ -186,20 +186,6 @@ test "the rules hold for any lines with finer prices" (
   with Engine = FakeEngine { rules } { expect_rules_kept(lines, target, options) }
 }
 
-const usual_quantities: [Quantity; 10] = [1, 1, 2, 3, 7, 12, 0.25, 2.375, 144, -1]
-
-fn usual_invoice(edit rng: random.Rng, size: Size) -> List<LineItem> {
-  List.filled_by(size, _ => {
-    cents = 1 + rng.below(if rng.below(2) == 0 { 2_000 } else { 200_000 })
-    LineItem {
-      price: from_cents(if rng.below(10) == 0 { -cents } else { cents }),
-      quantity: usual_quantities[rng.below(usual_quantities.size)],
-      tax_category: rng.below(3),
-      is_locked: rng.below(4) == 0,
-    }
-  })
-}
-
 test "the rules hold for usual invoices" (rules: Rules, seed: u64, is_rushed: Bool) {
   var rng = random.new(seed)
   size = 1 + rng.below(8)
@@ -348,48 +334,5 @@ WhimsicalEngine is Engine {
 test "no finer draft follows an exact one, on whichever call that comes" {
   with Engine = WhimsicalEngine { target: 100.01, calls_until_hit: each(1..=400) } {
     expect_rules_kept([line(1, 100.00, max_places: 6)], 100.01, Options {})
-  }
-}
-
-// The rules above would let a search find nothing. These targets are the totals of invoices a few
-// cents from a scaled one, so each can be reached.
-test "a total that's a few cents from the proportions is reached" {
-  set_time_limit(120s)
-  rules = each(Rules.all)
-  var rng = random.new(1)
-  for round in 0..200 {
-    var lines = usual_invoice(edit rng, 1 + round % 6)
-    for edit each in lines {
-      each.quantity = each.quantity.abs()
-      each.price = each.price.abs() + 10.00
-    }
-
-    percent = 70 + rng.below(60)
-    planted = plant_near(edit rng, lines, percent, 100)
-    target = total_of(rules, planted)
-    with Engine = FakeEngine { rules } { expect answer(lines, target).outcome is :exact(_) }
-  }
-}
-
-test "a single line's answer is the one that trying every price gives" {
-  rules = each(Rules.by_line, Rules.cash)
-  quantity = each(usual_quantities[..8])
-  category = each(0..3)
-  totals = List.filled_by(2_000, i => {
-    total_of(rules, [line(quantity, from_cents(i + 1), category)])
-  })
-
-  for cents in 300..340 {
-    target = Money.units(cents)
-    with Engine = FakeEngine { rules } {
-      match answer([line(quantity, 2.00, category)], target).outcome {
-        :exact(_) => expect totals.has(target)
-        :nearest(sides) => {
-          expect not totals.has(target)
-          expect sides.below?.total == totals.filter(total => total < target).max()
-          expect sides.above?.total == totals.filter(total => total > target).min()
-        }
-      }
-    }
   }
 }

@@ -68,6 +68,20 @@ pub fn plant_near(
   })
 }
 
+pub const usual_quantities: [Quantity; 10] = [1, 1, 2, 3, 7, 12, 0.25, 2.375, 144, -1]
+
+pub fn usual_invoice(edit rng: random.Rng, size: Size) -> List<LineItem> {
+  List.filled_by(size, _ => {
+    cents = 1 + rng.below(if rng.below(2) == 0 { 2_000 } else { 200_000 })
+    LineItem {
+      price: from_cents(if rng.below(10) == 0 { -cents } else { cents }),
+      quantity: usual_quantities[rng.below(usual_quantities.size)],
+      tax_category: rng.below(3),
+      is_locked: rng.below(4) == 0,
+    }
+  })
+}
+
 pub const few_units: [Quantity; 9] = [1, 1, 2, 3, 7, 12, 0.25, 2.375, 144]
 pub const many_units: [Quantity; 9] = [1, 3, 0.25, 250, 365, 1_000, 1_728, 12_500.5, 100_000]
 
