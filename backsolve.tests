@@ -54,7 +54,7 @@ test "a line of few units makes up what a line of many jumps over" {
   expect exact_prices(lines, 1_008.00) == [0.50, 508.00]
 }
 
-test "it only does so within the drift" {
+test "a line of few units makes up a jump only within the drift" {
   lines = [untaxed(1_000, 500.00), untaxed(1, 100.00)]
   expect nearest_totals(lines, 500_104.00) == (some(500_102.00), some(500_108.00))
   expect exact_prices(lines, 500_104.00, Options { max_drift: 400 }) == [500.00, 104.00]
@@ -151,7 +151,7 @@ test "the engine's failure is reported at once, on whichever call it comes" {
   expect Engine.total.calls.size - calls_needed == good_calls + 1
 }
 
-test "the limit holds on whichever call it's reached" {
+test "the limit on calls holds on whichever call it's reached" {
   calls_needed = answer(three_parts, 7_000.01).engine_calls
   limit = each(1..=calls_needed)
   cut = answer(three_parts, 7_000.01, Options { max_engine_calls: limit })

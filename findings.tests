@@ -23,7 +23,7 @@ test "the exact invoice with the least adjustment wins, wherever it comes" {
   expect outcome_of(invoices) == :exact(priced(10.05, 20.00))
 }
 
-test "of two equal adjustments, the first stays" {
+test "of two exact invoices with equal adjustments, the first stays" {
   expect outcome_of([priced(10.05, 20.00), priced(9.95, 20.00)]) == :exact(priced(10.05, 20.00))
 }
 

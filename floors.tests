@@ -37,19 +37,19 @@ test "a line stays on its floor, and the others make up the rest of the cut" {
   expect_exact([untaxed(1, 100.00), untaxed(1, 200.00)], 285.00, [95.00, 190.00])
 }
 
-test "the others make up a cut only as far as the drift lets them" {
+test "with a line on its floor, the others make up a cut only as far as the drift lets them" {
   lines = [untaxed(1, 100.00, floor: 95.00), untaxed(1, 200.00)]
   expect_exact(lines, 278.00, [95.00, 183.00])
   expect outcome(lines, each(277.00, 200.00, 95.01)) == only_above(lines, [95.00, 182.50], 277.50)
 }
 
-test "the caller's drift says how far that is" {
+test "the caller's drift says how far the other lines fall once one is on its floor" {
   lines = [untaxed(1, 100.00, floor: 95.00), untaxed(1, 200.00)]
   expect outcome(lines, 200.00, drift: 0) == only_above(lines, [95.00, 189.94], 284.94)
   expect_exact(lines, 200.00, [95.00, 105.00], drift: 3_000)
 }
 
-test "the others go on when the dearest line is on its floor" {
+test "the other lines go on falling when the dearest is on its floor" {
   lines = [untaxed(1, 200.00, floor: 199.00), untaxed(1, 100.00)]
   expect_exact(lines, 295.00, [199.00, 96.00])
   expect_exact(lines, 209.00, [199.00, 10.00], drift: 10_000)
@@ -166,12 +166,12 @@ test "with a discount, a floor doesn't lose an exact invoice that keeps to it" {
   expect_exact(fuel, 225_270.00, [23.00, -4_730.00])
 }
 
-test "nor do two floors that are met at different factors" {
+test "with a discount, two floors that are met at different factors don't lose an exact invoice" {
   lines = [untaxed(1_000, 18.79, floor: 17.49), line(250, 27.02, floor: 25.54), line(1, -6_532.97)]
   expect_exact(lines, 17_734.23, [17.74, 25.61, -6_407.47])
 }
 
-test "a discount or a return uses the drift to make up a cut" {
+test "a discount or a return uses the drift to make up a cut that a floor stops" {
   expect_exact([untaxed(1, 100.00, floor: 90.00), untaxed(1, -10.00)], 80.90, [90.00, -9.10])
   expect_exact([untaxed(1, 100.00, floor: 90.00), untaxed(-1, 10.00)], 80.90, [90.00, 9.10])
 }
@@ -239,7 +239,7 @@ fn invoice_led_by(edit rng: random.Rng, price_sign: Int, quantity_sign: Int) -> 
   lines
 }
 
-// In these two, the seed is fixed, since the search is bounded and does miss a few.
+// In the next two tests, the seed is fixed, since the search is bounded and does miss a few.
 test "floors don't lose an exact invoice that keeps to them, whatever the lines' signs" {
   set_time_limit(120s)
   (price_sign, quantity_sign) = each((1, 1), (-1, 1), (1, -1))

@@ -17,7 +17,7 @@ test "original prices that are finer than a cent don't miss easy exact invoices"
   expect answer(lines, Money.units(100 * each(300..=349))).outcome is :exact(_)
 }
 
-test "very small quantities don't miss them either" {
+test "very small quantities don't miss easy exact invoices" {
   expect answer([line(0.002, 12_000.00), line(0.001, 39_000.00)], 65.77).outcome is :exact(_)
 }
 
@@ -69,7 +69,7 @@ fn shelf_total(lines: [LineItem]) -> Money {
   )
 }
 
-test "they're reached with an engine that rounds unit prices too"
+test "fine original prices reach their totals with an engine that rounds unit prices"
     with Engine = ShelfPriceEngine {} {
   set_time_limit(120s)
   places = each(3..=6)

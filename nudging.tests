@@ -28,7 +28,7 @@ test "the rings hold every combination in the bands once, by size" {
   expect seen.size == 6 * 2 * 9 - 1
 }
 
-test "a ring stops at its limit" {
+test "a ring of combinations stops at its limit" {
   ring = [Combination { nudges: [], estimate: 0 }]
   expect one_notch_larger(ring, List.filled(3, lever(5, 5, 1)), 4).size == 4
 }
