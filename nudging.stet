@@ -1,7 +1,11 @@
-// Tries small combinations of steps up and down, the smallest first.
+// Tries small combinations of changes up and down, the smallest first.
 //
-// There are far too many to put to the engine, so this measures what a step does on each line, and
-// asks only about combinations that look promising. An estimate never stands in for a total.
+// Each line moves by whole notches, and the grain says how large those are. The finest grain goes
+// first. Where its notches barely move the total, grains of about a cent follow.
+//
+// There are far too many combinations to put to the engine, so this measures what a notch does on
+// each line, and asks only about those that look promising. An estimate never stands in for a
+// total.
 
 import ./invoice { Adjustable, Steps, Weight, max_price }
 import ./places { first_stage, step_size_of }
@@ -119,7 +123,7 @@ pub fn nudge(
     for line in chosen {
       invariant every lever in levers { lever.keeps_to(start.prices, bands) }
 
-      notch = notch_in(grain, lines[line], bands[line])
+      notch = notch_for_grain(grain, lines[line], bands[line])
       if measure(line, notch, start, bands, edit pricer) is some(lever) { levers.push(lever) }
     }
 
@@ -175,8 +179,8 @@ fn combine(
 
 // Returns the positions of the lines to nudge. Lines that differ in weight or tax reach more
 // totals together than alike ones do, so it takes one of each kind before a second of any. Beyond
-// that, lighter lines move the total less, and higher prices have more room. A line that's held on
-// its floor has none, and is left out.
+// that, lighter lines move the total less, and higher prices have more room. A line is only left
+// out if its band is a single price. One that's on its floor can still be nudged up.
 fn choose_lines(lines: [Adjustable], bands: [Band]) -> List<Size> {
   proved require lines.size == bands.size
   claim every line in result { line < lines.size }
@@ -200,21 +204,29 @@ fn choose_lines(lines: [Adjustable], bands: [Band]) -> List<Size> {
 // A weight of this much moves a line's amount by a cent.
 const cent: Weight = 10_000_000_000
 
-// Steps that move an amount by a fraction of a cent mostly round to the same total, and would use
-// up the calls on it. So they're taken together, up to one of the steps that the line starts with.
-fn notch_of(line: Adjustable) -> Notch { Int(cent / line.weight).clamp(1, line.fineness) }
+// The notch of the `steps` grain, and the least that any other has. Steps that move an amount by a
+// fraction of a cent mostly round to the same total, and would use up the calls on it. So they're
+// taken together, up to one of the steps that the line starts with.
+fn finest_notch(line: Adjustable) -> Notch { Int(cent / line.weight).clamp(1, line.fineness) }
 
-// A cent, or as much of one as leaves the band room for a few notches each way.
-fn notch_in(grain: Grain, line: Adjustable, band: Band) -> Notch {
+// A coarse notch is cut down until its band holds this many, which is about four each way.
+const notches_per_band = 8
+
+// In a coarse grain, that's a cent, or as much of one as the band has room for.
+fn notch_for_grain(grain: Grain, line: Adjustable, band: Band) -> Notch {
   for_amount = Int(cent / line.weight)
   wanted = match grain {
-    :steps => return notch_of(line)
+    :steps => return finest_notch(line)
     :cents_of_amount => for_amount
     :cents_of_price => max(for_amount, step_size_of(first_stage) / line.step_size)
   }
 
-  max(min(wanted, (band.high - band.low) / 8), notch_of(line))
+  max(min(wanted, (band.high - band.low) / notches_per_band), finest_notch(line))
 }
+
+// A grain has to be this many times coarser than steps to be worth its calls. With up to four to a
+// cent, as for a quarter of a unit, combinations of steps get far enough by themselves.
+const least_coarsening = 5
 
 // A coarser grain takes calls from the others, so it's only tried where a chosen line needs it.
 fn grains_for(chosen: [Size], lines: [Adjustable], bands: [Band]) -> List<Grain> {
@@ -222,10 +234,12 @@ fn grains_for(chosen: [Size], lines: [Adjustable], bands: [Band]) -> List<Grain>
 
   var has_fine_amount = false, has_fine_price = false
   for i in chosen {
-    for_amount = notch_in(:cents_of_amount, lines[i], bands[i])
-    for_price = notch_in(:cents_of_price, lines[i], bands[i])
-    if for_amount >= 5 * notch_of(lines[i]) { has_fine_amount = true }
-    if for_price >= 5 * lines[i].fineness and for_price > for_amount { has_fine_price = true }
+    for_amount = notch_for_grain(:cents_of_amount, lines[i], bands[i])
+    for_price = notch_for_grain(:cents_of_price, lines[i], bands[i])
+    if for_amount >= least_coarsening * finest_notch(lines[i]) { has_fine_amount = true }
+    if for_price >= least_coarsening * lines[i].fineness and for_price > for_amount {
+      has_fine_price = true
+    }
   }
 
   var grains: List<Grain> = [:steps]

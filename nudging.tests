@@ -40,10 +40,10 @@ test "a line of another kind isn't crowded out by many alike ones" {
   expect choose_lines(lines, widest_bands(lines, 200)).first_items(4) == [0, 101, 100, 1]
 }
 
-test "a notch moves an amount by up to a cent, and is no more than the line's first step" {
+test "the finest notch moves an amount by up to a cent, and is no more than the line's first step" {
   fine = Adjustable { ..adjustable(1, tax_category: 0), fineness: 10_000 }
   weights: List<Weight> = [1, 1_000_000, 3_000_000, 850_500_000, 1_000_000_000_000]
-  expect weights.map(weight => Int(notch_of(Adjustable { ..fine, weight })))
+  expect weights.map(weight => Int(finest_notch(Adjustable { ..fine, weight })))
     == [10_000, 10_000, 3_333, 11, 1]
 }
 
