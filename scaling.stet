@@ -9,7 +9,7 @@ import ./effort {
 import ./invoice { Steps, max_lines, max_price }
 import ./pricer { Pricer, Request }
 import ./proportions { Factor, Grid }
-import ./trial { Band, Miss, Trial, fits, lows_of }
+import ./trial { Band, Miss, Trial, fits, have_a_floor, lows_of }
 
 // The scaled prices, laid out so that each position differs from the next by at most one step on
 // one line. Of the prices that can move, the one with the most steps is the `lead`, and sets the
@@ -24,7 +24,7 @@ type Path {
 } where 1 <= base.size <= max_lines and bands.size == base.size and lead <= highest
   claim @base.has(@lead)
   claim every i, band in @bands { band.low == band.high or @base[i] <= @lead }
-  claim if is_unbounded(@bands) {
+  claim if are_open_above(@bands) {
     (every steps in @base { steps <= @lead }) and is_highest(@highest, @base, @bands)
   }
 
@@ -41,19 +41,19 @@ type Point { position: Position, trial: Trial }
 fn path_through(base: [Steps], bands: [Band]) -> (Path, Band)? {
   proved require base.size == bands.size <= max_lines
   proved require every i, band in bands { base[i] * band.step_size <= max_price }
-  claim if result is none and is_unbounded(bands) { bands.is_empty() }
+  claim if result is none and are_open_above(bands) { bands.is_empty() }
   claim if result is some((path, band)) {
     identical(path.base, base)
       and identical(path.bands, bands)
       and bands.has(band)
       and (if fits(base, bands) { band.low <= path.lead <= band.high })
-      and (if is_unbounded(bands) { path.lead * max_price <= band.high * path.highest })
+      and (if are_open_above(bands) { path.lead * max_price <= band.high * path.highest })
   }
 
   // A line whose floor is the limit on prices counts too, since it ends the others' rise.
   movable = List
     .filled_by(bands.size, i => i)
-    .filter(i => bands[i].low < bands[i].high or bands[i].floor == max_price / bands[i].step_size)
+    .filter(i => bands[i].low < bands[i].high or bands[i].has_floor_at_price_limit())
   lead = try movable.max_by(i => base[i])
   highest = try movable.map(i => base[i] * bands[i].step_size).max()
   (Path { base, bands, lead: base[lead], highest }, bands[lead])
@@ -108,9 +108,7 @@ fn Path.bends(self) -> List<i128> {
       every bend in bends { @reaches(bend) }
     }
 
-    if band.low == band.floor and 1 < band.floor < band.high {
-      bends.push(i128(band.floor) * @lead / @base[i] * @base.size)
-    }
+    if band.falls_to_floor() { bends.push(i128(band.floor) * @lead / @base[i] * @base.size) }
   }
 
   bends.sort()
@@ -244,7 +242,7 @@ pub fn scale(take start: Trial, bands: [Band], edit pricer: Pricer) -> Scaled {
   (path, lead_band) = path_through(start.prices, bands) else return Scaled { trial: start }
 
   // The lead may stop at its floor, or because of another's, before the other lines do.
-  bottom = path.position_of(if bands.any(band => band.floor > 1) { 1 } else { lead_band.low })
+  bottom = path.position_of(if have_a_floor(bands) { 1 } else { lead_band.low })
   top = path.position_of(min(lead_band.high, path.most_steps()))
 
   // Higher prices usually mean a higher total, but not if they're discounts or if they set off a
@@ -286,7 +284,7 @@ pub fn outermost_crossings(
   bands: [Band],
   edit pricer: Pricer,
 ) -> List<Trial> {
-  proved require is_unbounded(bands) and fits(original.prices, bands)
+  proved require are_open_above(bands) and fits(original.prices, bands)
   proved require allows_scaling(pricer.request, original.prices, bands)
     and pricer.has_tried(original)
   claim pricer.follows(old pricer, has_stopped: fails)
@@ -501,7 +499,7 @@ fn bisect(path: Path, take short: Point, take reached: Point, edit pricer: Price
     and short.position != reached.position
   claim pricer.follows(old pricer, has_stopped: fails)
   claim if succeeds { path.may_give(result.prices) and pricer.has_tried(result) }
-  claim if succeeds and is_unbounded(path.bands) { pricer.has_found_crossing() }
+  claim if succeeds and are_open_above(path.bands) { pricer.has_found_crossing() }
 
   var near = short, far = reached
   while (far.position - near.position).abs() > 1 {
@@ -512,6 +510,6 @@ fn bisect(path: Path, take short: Point, take reached: Point, edit pricer: Price
     if middle.trial.miss.sign() == near.trial.miss.sign() { near = middle } else { far = middle }
   }
 
-  proof if is_unbounded(path.bands) { neighbors_cross(path, near, far, pricer) }
+  proof if are_open_above(path.bands) { neighbors_cross(path, near, far, pricer) }
   if far.trial.miss.abs() < near.trial.miss.abs() { far.trial } else { near.trial }
 }

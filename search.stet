@@ -14,15 +14,15 @@ import ./proportions {
   small_changes_keep_proportions,
 }
 import ./scaling {
-  Scaled, allows_scaling, are_widest, is_scaling, is_scaling_by, is_unbounded, outermost_crossings,
-  scale, scale_up, tracks_share, turning_points,
+  Scaled, allows_scaling, are_widest, is_scaling, is_scaling_by, are_open_above,
+  outermost_crossings, scale, scale_up, tracks_share, turning_points,
 }
-import ./shares {
+import ./bands as shares {
   are_allowed, are_allowed_at, bands_holding, is_allowed_at, is_at_most, is_high_enough,
   is_low_enough, rising_bands, same_rule_in_steps, shares_grow, widest_bands,
 }
 import ./stages { have_same_steps, stages_for }
-import ./trial { Band, Miss, Trial, fits, highs_of, lows_of }
+import ./trial { Band, Miss, Trial, fits, have_a_floor, highs_of, lows_of }
 
 // Searches in ever finer steps, until an invoice is exact.
 pub fn search(lines: [LineItem], edit pricer: Pricer) {
@@ -95,13 +95,13 @@ fn refine_crossings(
 ) {
   proved require describes(lines, pricer.request.lines, pricer.request.stage)
   proved require original.prices == pricer.request.original() and pricer.has_tried(original)
-  proved require is_unbounded(widest) and allows_scaling(pricer.request, original.prices, widest)
+  proved require are_open_above(widest) and allows_scaling(pricer.request, original.prices, widest)
   proved require fits(original.prices, widest)
   proved require is_scaling(original.prices, widest, scaled.trial.prices)
     and pricer.has_tried(scaled.trial)
   claim pricer.follows(old pricer, has_stopped: fails)
 
-  if lines.any(line => line.floor > 1) and has_charges_and_credits(lines) {
+  if have_a_floor(widest) and has_charges_and_credits(lines) {
     refine_near_floors(lines, original, scaled, widest, edit pricer)
   } else {
     refine(
@@ -147,7 +147,7 @@ fn refine_near_floors(
 ) {
   proved require describes(lines, pricer.request.lines, pricer.request.stage)
   proved require original.prices == pricer.request.original() and fits(original.prices, widest)
-  proved require is_unbounded(widest) and allows_scaling(pricer.request, original.prices, widest)
+  proved require are_open_above(widest) and allows_scaling(pricer.request, original.prices, widest)
   proved require is_scaling(original.prices, widest, scaled.trial.prices)
     and pricer.has_tried(scaled.trial)
   claim pricer.follows(old pricer, has_stopped: fails)
@@ -218,7 +218,7 @@ fn bands_around(
 ) -> List<Band> {
   proved require describes(lines, request.lines, request.stage)
   proved require scaled.size == lines.size and request.allows(scaled)
-  proved require is_unbounded(widest) and is_scaling(request.original(), widest, scaled)
+  proved require are_open_above(widest) and is_scaling(request.original(), widest, scaled)
   claim result.size == lines.size and fits(scaled, result) and request.allows_all_in(result)
 
   proof rule_in_steps(request, lines)

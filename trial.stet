@@ -9,15 +9,31 @@ pub type Miss = i128 where -0xffff_ffff_ffff_ffff <= it <= 0xffff_ffff_ffff_ffff
 // A price for each adjustable line, and how the engine's total for them missed the target.
 pub data Trial { prices: List<Steps>, miss: Miss }
 
-// The prices that one line may be given, and that line's floor and step.
-pub data Band { low: Steps, high: Steps, floor: Steps, step_size: StepSize }
-  where low <= high and i128(high) * step_size <= max_price
+// The prices that one line may be given. Bands are built in bands.stet.
+pub data Band {
+  low: Steps,
+  high: Steps,
+  // The line's own floor. `low` can be above it, as when another line's floor holds this one up,
+  // so `low` doesn't show whether there's a floor, or where the line meets it.
+  floor: Steps,
+  step_size: StepSize,
+} where low <= high and i128(high) * step_size <= max_price
 
 pub fn Band.new(line: Adjustable, low: Steps, high: Steps) -> Band {
   require low <= high <= line.most_steps()
 
   Band { low, high, floor: line.floor, step_size: line.step_size }
 }
+
+// No price is under one step, so a floor of one step is the same as none.
+pub fn Band.has_floor(self) -> Bool { @floor > 1 }
+
+// Whether a falling price meets its line's own floor, after it has had some room to fall.
+pub fn Band.falls_to_floor(self) -> Bool { @has_floor() and @low == @floor < @high }
+
+pub fn Band.has_floor_at_price_limit(self) -> Bool { @floor == max_price / @step_size }
+
+pub fn have_a_floor(bands: [Band]) -> Bool { bands.any(band => band.has_floor()) }
 
 // There's a price for each band, and it's in that band.
 pub spec fn fits(prices: [Steps], bands: [Band]) -> Bool {

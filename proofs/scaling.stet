@@ -4,17 +4,19 @@ part of scaling
 
 pub spec fn sizes_of(bands: [Band]) -> [Int] { bands.map(band => band.step_size) }
 
-pub spec fn is_unbounded(bands: [Band]) -> Bool {
+// Only the limit on prices stops a line from rising, though floors may stop it from falling.
+pub spec fn are_open_above(bands: [Band]) -> Bool {
   every band in bands {
     band.high * band.step_size == max_price and (band.low < band.high or band.floor == band.high)
   }
 }
 
+// They hold every price that the request allows.
 pub spec fn are_widest(bands: [Band], pricer: Pricer) -> Bool {
-  is_unbounded(bands)
+  are_open_above(bands)
     and sizes_of(bands) == pricer.request.grid().sizes
     and are_lowest(lows_of(bands), pricer.request.grid())
-    and (bands.any(band => band.floor > 1) or every band in bands { band.low == 1 })
+    and (have_a_floor(bands) or every band in bands { band.low == 1 })
 }
 
 spec fn is_highest(price: Int, base: [Steps], bands: [Band]) -> Bool {
@@ -41,7 +43,7 @@ pub spec fn tracks_share(
 
 pub spec fn is_scaling_by(base: [Steps], bands: [Band], prices: [Steps], factor: Factor) -> Bool {
   base.size == bands.size == prices.size and every i, steps in base {
-    tracks_share(steps, prices[i], bands[i], factor, is_unbounded(bands))
+    tracks_share(steps, prices[i], bands[i], factor, are_open_above(bands))
   }
 }
 
@@ -88,7 +90,7 @@ proof fn path_is_scaled(path: Path, step: Steps, moved_on: Int, prices: [Steps])
   // Past the end of the path, a share could be out of range.
   spec lower = if moved_on == 0 { step - 1 } else { Int(step) }
   spec halfway = Factor { numerator: 2 * lower + 1, denominator: 2 * path.lead }
-  spec is_open = is_unbounded(path.bands)
+  spec is_open = are_open_above(path.bands)
   prove every i, steps in path.base {
     tracks_share(steps, prices[i], path.bands[i], halfway, is_open)
   } by {
@@ -107,10 +109,10 @@ proof fn price_tracks_share(path: Path, line: Size, lower: Int, to: Steps) {
     scale_price(steps, to, path.lead, band),
     band,
     halfway,
-    is_unbounded(path.bands),
+    are_open_above(path.bands),
   )
 
-  if is_unbounded(path.bands) { share_is_in_range(path, lower, steps, band) }
+  if are_open_above(path.bands) { share_is_in_range(path, lower, steps, band) }
 }
 
 proof fn share_is_in_range(path: Path, to: Int, steps: Steps, band: Band) {
@@ -199,7 +201,7 @@ proof fn nothing_to_scale(start: Trial, pricer: Pricer) {
 }
 
 proof fn neighbors_cross(path: Path, a: Point, b: Point, pricer: Pricer) {
-  require is_unbounded(path.bands) and a.is_known(path, pricer) and b.is_known(path, pricer)
+  require are_open_above(path.bands) and a.is_known(path, pricer) and b.is_known(path, pricer)
   require a.trial.miss.sign() != b.trial.miss.sign()
   require (a.position - b.position).abs() == 1
     or (a.is_blocked(b.position, path, pricer) and b.is_blocked(a.position, path, pricer))
@@ -217,7 +219,7 @@ proof fn neighbors_cross(path: Path, a: Point, b: Point, pricer: Pricer) {
 }
 
 proof fn blocked_borders_decline(path: Path, point: Point, goal: Position, pricer: Pricer) {
-  require is_unbounded(path.bands) and point.is_known(path, pricer)
+  require are_open_above(path.bands) and point.is_known(path, pricer)
   require point.is_blocked(goal, path, pricer)
 
   spec is_above = goal > point.position
@@ -278,7 +280,7 @@ proof fn declined_ends_are_far(path: Path, position: Position, pricer: Pricer) {
 }
 
 proof fn steps_are_small(path: Path, position: Position, here: [Steps], next: [Steps]) {
-  require is_unbounded(path.bands) and path.reaches(position) and path.reaches(position + 1)
+  require are_open_above(path.bands) and path.reaches(position) and path.reaches(position + 1)
   require path.is_at(position, here) and path.is_at(position + 1, next)
   claim are_neighbors(here, next) and are_neighbors(next, here) and are_no_higher(here, next)
 
@@ -298,7 +300,7 @@ proof fn doubling_doubles(steps: Steps, to: Steps, from: Steps, band: Band) {
 }
 
 proof fn ends_are_far(path: Path, position: Position, prices: [Steps], grid: Grid) {
-  require is_unbounded(path.bands) and path.reaches(position) and path.is_at(position, prices)
+  require are_open_above(path.bands) and path.reaches(position) and path.is_at(position, prices)
   require sizes_of(path.bands) == grid.sizes and are_lowest(lows_of(path.bands), grid)
   claim if position == path.base.size { are_lowest(prices, grid) }
   claim if position == path.most_steps() * path.base.size { are_high(path.base, prices, grid) }

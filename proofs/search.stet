@@ -57,7 +57,7 @@ proof fn scaling_is_allowed(
   require bands.size == lines.size
     and every i, line in lines { bands[i].step_size == line.step_size }
   require are_allowed(lines, lows_of(bands), drift)
-  require is_unbounded(bands) or are_allowed(lines, highs_of(bands), drift)
+  require are_open_above(bands) or are_allowed(lines, highs_of(bands), drift)
 
   claim allows_scaling(request, original, bands)
 
@@ -82,10 +82,10 @@ proof fn scaled_prices_are_allowed(
   }
 
   require are_allowed(lines, lows_of(bands), drift)
-  require is_unbounded(bands) or are_allowed(lines, highs_of(bands), drift)
+  require are_open_above(bands) or are_allowed(lines, highs_of(bands), drift)
   claim are_allowed(lines, prices, drift)
 
-  spec is_open = is_unbounded(bands)
+  spec is_open = are_open_above(bands)
   prove every low: Factor, scaled: Factor, high: Factor {
     if are_allowed_at(lines, lows_of(bands), low, drift)
         and is_scaling_by(original, bands, prices, scaled)
@@ -157,7 +157,7 @@ proof fn bands_are_allowed(request: Request, lines: [Adjustable], scaled: [Steps
 }
 
 proof fn free_prices_are_scaled(original: [Steps], widest: [Band], prices: [Steps]) {
-  require is_unbounded(widest) and is_scaling(original, widest, prices)
+  require are_open_above(widest) and is_scaling(original, widest, prices)
   require every i, steps in prices { not (1 < steps == widest[i].low) }
   claim is_scaled(original, prices)
 }

@@ -1,6 +1,6 @@
 // Works out how far prices may go, while they keep both their floors and their proportions.
 
-part proofs/shares
+part proofs/bands
 
 import ./effort { are_no_higher }
 import ./invoice {
@@ -8,7 +8,7 @@ import ./invoice {
 }
 import ./places { last_place_value }
 import ./proportions { Drift, Factor, grid_in, is_near_share, prices_are_near }
-import ./trial { Band, fits, highs_of, lows_of }
+import ./trial { Band, fits, have_a_floor, highs_of, lows_of }
 
 // A common factor, divided by 10,000. So a price times this, times 10,000 plus or minus the drift,
 // is as far as the drift takes that price's share.
@@ -126,9 +126,7 @@ pub fn widest_bands(lines: [Adjustable], drift: Drift) -> List<Band> {
       and result[i].low <= max(line.steps - 1, line.floor)
   }
 
-  claim if lines.all(line => line.floor == 1) {
-    every band in result { band.low == 1 }
-  }
+  claim have_a_floor(result) or every band in result { band.low == 1 }
 
   // The lowest prices are allowed, and no allowed price is lower.
   claim are_allowed(lines, lows_of(result), drift)

@@ -1,6 +1,6 @@
 // The rule on proportions and floors, in a stage's steps and one side at a time.
 
-part of shares
+part of bands
 
 pub spec fn is_low_enough(line: Adjustable, steps: Int, factor: Factor, drift: Drift) -> Bool {
   (steps - 2 * line.fineness) * factor.denominator * 10_000
