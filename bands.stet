@@ -2,12 +2,13 @@
 
 part proofs/bands
 
-import ./effort { are_no_higher }
-import ./invoice {
-  Adjustable, LineItem, Steps, changeable, describes, in_millionths, max_price, step_sizes,
+import ./allowed {
+  are_allowed, are_allowed_at, is_allowed_at, is_at_most, is_high_enough, is_low_enough,
+  shares_grow,
 }
-import ./places { last_place_value }
-import ./proportions { Drift, Factor, grid_in, is_near_share, prices_are_near }
+import ./effort { are_no_higher }
+import ./invoice { Adjustable, Steps, max_price }
+import ./proportions { Drift, Factor }
 import ./trial { Band, fits, have_a_floor, highs_of, lows_of }
 
 // A common factor, divided by 10,000. So a price times this, times 10,000 plus or minus the drift,

@@ -3,8 +3,7 @@
 part proofs/proportions
 
 import ./invoice {
-  Adjustable, LineItem, Steps, adjustable_prices, adjustable_steps, changeable, describes,
-  in_millionths, keeps_terms, max_price, step_sizes,
+  LineItem, Steps, adjustable_prices, changeable, in_millionths, keeps_terms, max_price, step_sizes,
 }
 import ./places { last_place_value }
 

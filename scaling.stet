@@ -2,14 +2,15 @@
 
 part proofs/scaling
 
+import ./allowed { allows_scaling, base_is_scaling, has_one_factor, is_scaling, tracks_share }
 import ./effort {
   are_high, are_lowest, are_neighbors, are_no_higher, borders_decline, declined_high,
   declined_lowest, tried_high, tried_lowest,
 }
 import ./invoice { Steps, max_lines, max_price }
-import ./pricer { Pricer, Request }
+import ./pricer { Pricer }
 import ./proportions { Factor, Grid }
-import ./trial { Band, Miss, Trial, fits, have_a_floor, lows_of }
+import ./trial { Band, Miss, Trial, are_open_above, fits, have_a_floor, lows_of }
 
 // The scaled prices, laid out so that each position differs from the next by at most one step on
 // one line. Of the prices that can move, the one with the most steps is the `lead`, and sets the

@@ -2,27 +2,22 @@
 
 part proofs/search
 
+import ./allowed {
+  allows_scaling, are_allowed, are_allowed_at, is_allowed_at, is_scaling, is_scaling_at,
+  original_is_allowed, same_rule_in_steps, scaling_is_allowed, tracks_share,
+}
+import ./bands { bands_holding, rising_bands, widest_bands }
 import ./effort { tried_enough }
 import ./invoice {
-  Adjustable, LineItem, Steps, Weight, adjustable_lines, adjustable_steps, describes, max_price,
+  Adjustable, LineItem, Steps, Weight, adjustable_lines, adjustable_steps, describes,
 }
 import ./nudging { nudge }
 import ./places { first_stage, last_stage }
 import ./pricer { CallCount, Pricer, Request, Stop }
-import ./proportions {
-  Drift, Factor, grid_in, is_scaled, is_scaled_by, is_small_change, originals_are_scaled,
-  small_changes_keep_proportions,
-}
-import ./scaling {
-  Scaled, allows_scaling, are_widest, is_scaling, is_scaling_by, are_open_above,
-  outermost_crossings, scale, scale_up, tracks_share, turning_points,
-}
-import ./bands as shares {
-  are_allowed, are_allowed_at, bands_holding, is_allowed_at, is_at_most, is_high_enough,
-  is_low_enough, rising_bands, same_rule_in_steps, shares_grow, widest_bands,
-}
+import ./proportions { Drift, Factor, grid_in }
+import ./scaling { Scaled, are_widest, outermost_crossings, scale, scale_up, turning_points }
 import ./stages { have_same_steps, stages_for }
-import ./trial { Band, Miss, Trial, fits, have_a_floor, highs_of, lows_of }
+import ./trial { Band, Miss, Trial, are_open_above, fits, have_a_floor }
 
 // Searches in ever finer steps, until an invoice is exact.
 pub fn search(lines: [LineItem], edit pricer: Pricer) {
@@ -73,7 +68,7 @@ fn search_stage(lines: [Adjustable], miss: Miss, later_stages: Size, edit pricer
   widest = widest_bands(lines, pricer.request.drift)
   proof original_was_tried(pricer, lines, original)
   proof scaling_is_allowed(pricer.request, lines, original.prices, widest)
-  prove are_widest(widest, pricer) by { rule_in_steps(pricer.request, lines) }
+  prove are_widest(widest, pricer) by { same_rule_in_steps(pricer.request, lines) }
   scaled = scale(original, widest, edit pricer)
 
   // Scaling isn't held to a share, or a low limit would let no stage get near the target.
@@ -221,14 +216,13 @@ fn bands_around(
   proved require are_open_above(widest) and is_scaling(request.original(), widest, scaled)
   claim result.size == lines.size and fits(scaled, result) and request.allows_all_in(result)
 
-  proof rule_in_steps(request, lines)
+  proof same_rule_in_steps(request, lines)
 
   // A price that a floor holds up has already used some of its drift.
   if is_held_up(scaled, widest) { return bands_holding(lines, scaled, request.drift) }
 
   bands = List.filled_by(lines.size, i => band_around(scaled[i], lines[i], request.drift))
-  proof free_prices_are_scaled(request.original(), widest, scaled)
-  proof bands_are_allowed(request, lines, scaled, bands)
+  proof narrow_bands_are_allowed(lines, request.original(), scaled, widest, bands, request.drift)
   bands
 }
 
@@ -246,7 +240,7 @@ fn is_held_up(prices: [Steps], widest: [Band]) -> Bool {
 // A scaled price may be a step above its exact share, so the drift is taken on one step less.
 fn band_around(steps: Steps, line: Adjustable, drift: Drift) -> Band {
   proved require line.floor <= steps <= line.most_steps()
-  claim result.low <= steps <= result.high and is_narrow(result, steps, line, drift)
+  claim result.low <= steps <= result.high
 
   width = 2 * line.fineness - 1 + Int(i128(steps - 1) * drift / 10_000)
   Band(line, max(steps - width, line.floor), min(steps + width, line.most_steps()))

@@ -44,3 +44,10 @@ pub spec fn fits(prices: [Steps], bands: [Band]) -> Bool {
 pub spec fn lows_of(bands: [Band]) -> [Steps] { bands.map(band => band.low) }
 
 pub spec fn highs_of(bands: [Band]) -> [Steps] { bands.map(band => band.high) }
+
+// Only the limit on prices stops a line from rising, though floors may stop it from falling.
+pub spec fn are_open_above(bands: [Band]) -> Bool {
+  every band in bands {
+    band.high * band.step_size == max_price and (band.low < band.high or band.floor == band.high)
+  }
+}

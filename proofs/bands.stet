@@ -1,95 +1,6 @@
-// The rule on proportions and floors, in a stage's steps and one side at a time.
+// Why the prices in each kind of band are allowed.
 
 part of bands
-
-pub spec fn is_low_enough(line: Adjustable, steps: Int, factor: Factor, drift: Drift) -> Bool {
-  (steps - 2 * line.fineness) * factor.denominator * 10_000
-    <= line.steps * factor.numerator * (10_000 + drift)
-}
-
-pub spec fn is_high_enough(line: Adjustable, steps: Int, factor: Factor, drift: Drift) -> Bool {
-  (steps + 2 * line.fineness) * factor.denominator * 10_000
-    >= line.steps * factor.numerator * (10_000 - drift)
-}
-
-pub spec fn is_allowed_at(line: Adjustable, steps: Int, factor: Factor, drift: Drift) -> Bool {
-  opaque
-  line.floor <= steps <= line.most_steps()
-    and is_low_enough(line, steps, factor, drift)
-    and is_high_enough(line, steps, factor, drift)
-}
-
-pub spec fn are_allowed_at(
-  lines: [Adjustable],
-  prices: [Int],
-  factor: Factor,
-  drift: Drift,
-) -> Bool {
-  prices.size == lines.size
-    and every i, line in lines { is_allowed_at(line, prices[i], factor, drift) }
-}
-
-pub spec fn are_allowed(lines: [Adjustable], prices: [Int], drift: Drift) -> Bool {
-  opaque
-  any factor: Factor { are_allowed_at(lines, prices, factor, drift) }
-}
-
-pub proof fn same_rule_in_steps(
-  items: [LineItem],
-  stage: Int,
-  lines: [Adjustable],
-  prices: [Steps],
-  drift: Drift,
-) {
-  require describes(lines, items, stage) and prices.size == lines.size
-  claim grid_in(items, stage, drift).allows(prices) == are_allowed(lines, prices, drift)
-
-  spec proposed = in_millionths(prices, step_sizes(items, stage))
-  spec are_in_range = every i, was in changeable(items) {
-    was.floor.units <= proposed[i] <= max_price
-  }
-
-  prove every factor: Factor {
-    (are_in_range and prices_are_near(changeable(items), proposed, factor, drift))
-      == are_allowed_at(lines, prices, factor, drift)
-  } by {
-    prove every i, was in changeable(items) {
-      is_allowed_at(lines[i], prices[i], factor, drift)
-        == (was.floor.units <= proposed[i] <= max_price
-          and is_near_share(was, proposed[i], factor, drift))
-    } by {
-      same_rule_on_a_line(was, stage, lines[i], prices[i], factor, drift)
-    }
-  }
-}
-
-proof fn same_rule_on_a_line(
-  was: LineItem,
-  stage: Int,
-  line: Adjustable,
-  steps: Steps,
-  factor: Factor,
-  drift: Drift,
-) {
-  require line.step_size == was.step_in(stage) and line.floor == was.lowest_in(stage)
-  require line.steps * line.step_size == was.price.units.abs()
-  require line.fineness * line.step_size == last_place_value(was.price.units)
-
-  spec price = steps * line.step_size
-  claim (line.floor <= steps <= line.most_steps()) == (was.floor.units <= price <= max_price)
-  claim (is_low_enough(line, steps, factor, drift) and is_high_enough(line, steps, factor, drift))
-    == is_near_share(was, price, factor, drift)
-}
-
-pub spec fn is_at_most(factor: Factor, other: Factor) -> Bool {
-  factor.numerator * other.denominator <= other.numerator * factor.denominator
-}
-
-pub proof fn shares_grow(line: Adjustable, steps: Int, less: Factor, more: Factor, drift: Drift) {
-  require is_at_most(less, more)
-  claim if is_low_enough(line, steps, less, drift) { is_low_enough(line, steps, more, drift) }
-  claim if is_high_enough(line, steps, more, drift) { is_high_enough(line, steps, less, drift) }
-}
 
 spec fn Rate.factor(self) -> Factor {
   Factor { numerator: 10_000 * @numerator, denominator: @denominator }

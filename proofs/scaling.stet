@@ -4,13 +4,6 @@ part of scaling
 
 pub spec fn sizes_of(bands: [Band]) -> [Int] { bands.map(band => band.step_size) }
 
-// Only the limit on prices stops a line from rising, though floors may stop it from falling.
-pub spec fn are_open_above(bands: [Band]) -> Bool {
-  every band in bands {
-    band.high * band.step_size == max_price and (band.low < band.high or band.floor == band.high)
-  }
-}
-
 // They hold every price that the request allows.
 pub spec fn are_widest(bands: [Band], pricer: Pricer) -> Bool {
   are_open_above(bands)
@@ -24,50 +17,6 @@ spec fn is_highest(price: Int, base: [Steps], bands: [Band]) -> Bool {
   base.size == bands.size
     and (every i, steps in base { steps * bands[i].step_size <= price })
     and any i, steps in base { steps * bands[i].step_size == price }
-}
-
-// The price is within a step of its share, unless an end of its band has stopped it. Only the
-// lower end can do that if `is_open`.
-pub spec fn tracks_share(
-  original: Int,
-  steps: Int,
-  band: Band,
-  factor: Factor,
-  is_open: Bool,
-) -> Bool {
-  opaque
-  excess = steps * factor.denominator - original * factor.numerator
-  (steps == band.low or excess <= factor.denominator)
-    and ((steps == band.high and not is_open) or excess >= -factor.denominator)
-}
-
-pub spec fn is_scaling_by(base: [Steps], bands: [Band], prices: [Steps], factor: Factor) -> Bool {
-  base.size == bands.size == prices.size and every i, steps in base {
-    tracks_share(steps, prices[i], bands[i], factor, are_open_above(bands))
-  }
-}
-
-pub spec fn has_one_factor(base: [Steps], bands: [Band], prices: [Steps]) -> Bool {
-  opaque
-  any factor: Factor { is_scaling_by(base, bands, prices, factor) }
-}
-
-// What's known of each set of prices that scaling tries.
-pub spec fn is_scaling(base: [Steps], bands: [Band], prices: [Steps]) -> Bool {
-  fits(prices, bands) and has_one_factor(base, bands, prices)
-}
-
-proof fn base_is_scaling(base: [Steps], bands: [Band]) {
-  require fits(base, bands)
-  claim is_scaling(base, bands, base)
-
-  prove is_scaling_by(base, bands, base, Factor { numerator: 1, denominator: 1 })
-}
-
-pub spec fn allows_scaling(request: Request, base: [Steps], bands: [Band]) -> Bool {
-  bands.size == request.size() and every prices: List<Steps> {
-    if is_scaling(base, bands, prices) { request.allows(prices) }
-  }
 }
 
 spec fn Path.may_give(self, prices: [Steps]) -> Bool { is_scaling(@base, @bands, prices) }
