@@ -92,3 +92,5 @@ pub spec fn allows_scaling(request: Request, base: [Steps], bands: [Band]) -> Bo
     if is_scaling(base, bands, prices) { request.allows(prices) }
   }
 }
+
+pub spec fn steps_of(lines: [Adjustable]) -> [Steps] { lines.map(line => line.steps) }

@@ -1,15 +1,15 @@
-// Works out how far prices may go, while they keep both their floors and their proportions.
+// Builds the bands that say how far prices may go, while they keep their floors and proportions.
 
 part proofs/bands
 
 import ./allowed {
-  are_allowed, are_allowed_at, is_allowed_at, is_at_most, is_high_enough, is_low_enough,
-  shares_grow,
+  are_allowed, are_allowed_at, is_allowed_at, is_at_most, is_high_enough, is_low_enough, is_scaling,
+  is_scaling_at, steps_of, tracks_share, shares_grow,
 }
 import ./effort { are_no_higher }
 import ./invoice { Adjustable, Steps, max_price }
 import ./proportions { Drift, Factor }
-import ./trial { Band, fits, have_a_floor, highs_of, lows_of }
+import ./trial { Band, are_open_above, fits, have_a_floor, highs_of, lows_of }
 
 // A common factor, divided by 10,000. So a price times this, times 10,000 plus or minus the drift,
 // is as far as the drift takes that price's share.
@@ -150,6 +150,42 @@ pub fn widest_bands(lines: [Adjustable], drift: Drift) -> List<Band> {
   bands
 }
 
+// Bands around scaled prices, in which any others keep their proportions and floors too.
+pub fn bands_around(
+  lines: [Adjustable],
+  scaled: [Steps],
+  widest: [Band],
+  drift: Drift,
+) -> List<Band> {
+  proved require scaled.size == lines.size and are_allowed(lines, scaled, drift)
+  proved require are_open_above(widest) and is_scaling(steps_of(lines), widest, scaled)
+  claim fits(scaled, result)
+  claim every other: List<Steps> {
+    if fits(other, result) { are_allowed(lines, other, drift) }
+  }
+
+  for i, steps in scaled {
+    if is_held_up(steps, widest[i]) { return bands_holding(lines, scaled, drift) }
+  }
+
+  bands = List.filled_by(lines.size, i => narrow_band(scaled[i], lines[i], drift))
+  proof narrow_bands_are_allowed(lines, scaled, widest, bands, drift)
+  bands
+}
+
+// Whether floors have stopped a scaled price, which may then have used some of its drift already.
+// A price that's stopped at one step hasn't, since it's still within a step of its share.
+fn is_held_up(steps: Steps, widest: Band) -> Bool { steps == widest.low and steps > 1 }
+
+// A scaled price may be a step above its exact share, so the drift is taken on one step less.
+fn narrow_band(steps: Steps, line: Adjustable, drift: Drift) -> Band {
+  proved require line.floor <= steps <= line.most_steps()
+  claim result.low <= steps <= result.high
+
+  width = 2 * line.fineness - 1 + Int(i128(steps - 1) * drift / 10_000)
+  Band(line, max(steps - width, line.floor), min(steps + width, line.most_steps()))
+}
+
 // Bands that hold these prices, and in which any others are in proportion too. Their factor is
 // halfway between the lowest and the highest that the prices allow, to leave room both ways.
 pub fn bands_holding(lines: [Adjustable], prices: [Steps], drift: Drift) -> List<Band> {
@@ -201,4 +237,26 @@ pub fn rising_bands(
   )
   prove are_allowed_at(lines, highs_of(bands), rate.factor(), drift)
   bands
+}
+
+// The same bands, but with each line that's heavier than `limit` held still at its price.
+pub fn lighter_bands(
+  lines: [Adjustable],
+  prices: [Steps],
+  bands: [Band],
+  limit: u64,
+) -> List<Band> {
+  proved require lines.size == bands.size and fits(prices, bands)
+  claim fits(prices, result)
+  claim every other: List<Steps> {
+    if fits(other, result) { fits(other, bands) }
+  }
+
+  List.filled_by(lines.size, i => {
+    if lines[i].weight <= limit {
+      bands[i]
+    } else {
+      Band { ..bands[i], low: prices[i], high: prices[i] }
+    }
+  })
 }

@@ -3,18 +3,17 @@
 part proofs/search
 
 import ./allowed {
-  allows_scaling, are_allowed, are_allowed_at, is_allowed_at, is_scaling, is_scaling_at,
-  original_is_allowed, same_rule_in_steps, scaling_is_allowed, tracks_share,
+  allows_scaling, is_scaling, original_is_allowed, same_rule_in_steps, scaling_is_allowed,
 }
-import ./bands { bands_holding, rising_bands, widest_bands }
+import ./bands { bands_around, bands_holding, lighter_bands, rising_bands, widest_bands }
 import ./effort { tried_enough }
 import ./invoice {
   Adjustable, LineItem, Steps, Weight, adjustable_lines, adjustable_steps, describes,
 }
 import ./nudging { nudge }
 import ./places { first_stage, last_stage }
-import ./pricer { CallCount, Pricer, Request, Stop }
-import ./proportions { Drift, Factor, grid_in }
+import ./pricer { CallCount, Pricer, Stop }
+import ./proportions { grid_in }
 import ./scaling { Scaled, are_widest, outermost_crossings, scale, scale_up, turning_points }
 import ./stages { have_same_steps, stages_for }
 import ./trial { Band, Miss, Trial, are_open_above, fits, have_a_floor }
@@ -96,13 +95,14 @@ fn refine_crossings(
     and pricer.has_tried(scaled.trial)
   claim pricer.follows(old pricer, has_stopped: fails)
 
+  proof same_rule_in_steps(pricer.request, lines)
   if have_a_floor(widest) and has_charges_and_credits(lines) {
     refine_near_floors(lines, original, scaled, widest, edit pricer)
   } else {
     refine(
       lines,
       scaled.trial,
-      bands_around(lines, scaled.trial.prices, widest, pricer.request),
+      bands_around(lines, scaled.trial.prices, widest, pricer.request.drift),
       none,
       edit pricer,
     )
@@ -118,7 +118,7 @@ fn refine_crossings(
     refine(
       lines,
       other,
-      bands_around(lines, other.prices, widest, pricer.request),
+      bands_around(lines, other.prices, widest, pricer.request.drift),
       none,
       edit pricer,
     )
@@ -147,7 +147,8 @@ fn refine_near_floors(
     and pricer.has_tried(scaled.trial)
   claim pricer.follows(old pricer, has_stopped: fails)
 
-  near_scaled = bands_around(lines, scaled.trial.prices, widest, pricer.request)
+  proof same_rule_in_steps(pricer.request, lines)
+  near_scaled = bands_around(lines, scaled.trial.prices, widest, pricer.request.drift)
   if scaled.has_crossed {
     refine(lines, scaled.trial, near_scaled, pricer.calls_left() / 2, edit pricer)
   }
@@ -204,48 +205,6 @@ fn refine(
   nudge(lines, refined, bands, spared_calls, edit pricer)
 }
 
-// Returns bands around scaled prices, in which any others keep their proportions and floors too.
-fn bands_around(
-  lines: [Adjustable],
-  scaled: [Steps],
-  widest: [Band],
-  request: Request,
-) -> List<Band> {
-  proved require describes(lines, request.lines, request.stage)
-  proved require scaled.size == lines.size and request.allows(scaled)
-  proved require are_open_above(widest) and is_scaling(request.original(), widest, scaled)
-  claim result.size == lines.size and fits(scaled, result) and request.allows_all_in(result)
-
-  proof same_rule_in_steps(request, lines)
-
-  // A price that a floor holds up has already used some of its drift.
-  if is_held_up(scaled, widest) { return bands_holding(lines, scaled, request.drift) }
-
-  bands = List.filled_by(lines.size, i => band_around(scaled[i], lines[i], request.drift))
-  proof narrow_bands_are_allowed(lines, request.original(), scaled, widest, bands, request.drift)
-  bands
-}
-
-fn is_held_up(prices: [Steps], widest: [Band]) -> Bool {
-  proved require prices.size == widest.size
-  claim result or every i, steps in prices { not (1 < steps == widest[i].low) }
-
-  for i, steps in prices {
-    if 1 < steps == widest[i].low { return true }
-  }
-
-  false
-}
-
-// A scaled price may be a step above its exact share, so the drift is taken on one step less.
-fn band_around(steps: Steps, line: Adjustable, drift: Drift) -> Band {
-  proved require line.floor <= steps <= line.most_steps()
-  claim result.low <= steps <= result.high
-
-  width = 2 * line.fineness - 1 + Int(i128(steps - 1) * drift / 10_000)
-  Band(line, max(steps - width, line.floor), min(steps + width, line.most_steps()))
-}
-
 // A cent on a line of 1,000 units moves the total by 10.00 or so, which may be far past the target.
 // So this holds still the lines whose steps move it most, scales the others to make up the rest,
 // and repeats that with ever lighter lines.
@@ -266,20 +225,8 @@ fn scale_lighter_lines(
     decreases heaviest else 0
 
     limit = held / 2
-    free = List.filled_by(lines.size, i => {
-      if lines[i].weight <= limit {
-        bands[i]
-      } else {
-        Band { ..bands[i], low: best.prices[i], high: best.prices[i] }
-      }
-    })
-
-    // These bands are within the wider ones, so whatever scaling tries in them is allowed.
-    prove every prices: List<Steps> {
-      if fits(prices, free) { fits(prices, bands) }
-    }
-
-    best = scale(best, free, edit pricer).trial
+    lighter = lighter_bands(lines, best.prices, bands, limit)
+    best = scale(best, lighter, edit pricer).trial
     heaviest = heaviest_up_to(lines, limit)
   }
 

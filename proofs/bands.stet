@@ -86,3 +86,62 @@ proof fn floors_leave_room(lines: [Adjustable], floors: [Steps], rate: Rate, dri
   spec one = Factor { numerator: 1, denominator: 1 }
   least_rate_suits(lines, floors, rate, step_less, one, drift)
 }
+
+// A scaled price that no floor holds up is within a step of its share. So the prices in a narrow
+// band around it are allowed at the factor that it was scaled by.
+proof fn narrow_bands_are_allowed(
+  lines: [Adjustable],
+  scaled: [Steps],
+  widest: [Band],
+  bands: [Band],
+  drift: Drift,
+) {
+  require lines.size == bands.size
+  require are_open_above(widest) and is_scaling(steps_of(lines), widest, scaled)
+  require every i, line in lines {
+    line.floor <= scaled[i] <= line.most_steps()
+      and not is_held_up(scaled[i], widest[i])
+      and bands[i] == narrow_band(scaled[i], line, drift)
+  }
+
+  claim every other: List<Steps> {
+    if fits(other, bands) { are_allowed(lines, other, drift) }
+  }
+
+  prove every other: List<Steps>, factor: Factor {
+    if fits(other, bands) and is_scaling_at(steps_of(lines), widest, scaled, factor) {
+      are_allowed_at(lines, other, factor, drift)
+    }
+  } by {
+    prove every i, line in lines { is_allowed_at(line, other[i], factor, drift) } by {
+      narrow_band_is_allowed(line, scaled[i], widest[i], other[i], factor, drift)
+    }
+  }
+}
+
+proof fn narrow_band_is_allowed(
+  line: Adjustable,
+  scaled: Steps,
+  widest: Band,
+  steps: Steps,
+  factor: Factor,
+  drift: Drift,
+) {
+  require line.floor <= scaled <= line.most_steps()
+  require tracks_share(line.steps, scaled, widest, factor, is_open: true)
+  require not is_held_up(scaled, widest)
+
+  spec band = narrow_band(scaled, line, drift)
+
+  require band.low <= steps <= band.high
+
+  claim is_allowed_at(line, steps, factor, drift)
+
+  spec d = factor.denominator
+  spec share = line.steps * factor.numerator
+  spec change = (steps - scaled).abs()
+  prove (scaled * d - share).abs() <= d
+  prove (change + 1 - 2 * line.fineness) * 10_000 <= (scaled - 1) * drift
+  prove (change + 1 - 2 * line.fineness) * d * 10_000 <= (scaled - 1) * d * drift
+  prove ((steps * d - share).abs() - 2 * line.fineness * d) * 10_000 <= share * drift
+}
