@@ -79,7 +79,7 @@ test "fine original prices reach their totals with an engine that rounds unit pr
     target = shelf_total(planted)
     if answer(lines, target).outcome is :exact(_) { continue }
 
-    // Cents of a price have only a share of each stage's calls, which is now and then too few.
+    // Cents of a price have only a part of each stage's calls, which is now and then too few.
     misses += 1
     options = Options { max_engine_calls: 20_000 }
     expect answer(lines, target, options).outcome is :exact(_)

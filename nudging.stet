@@ -7,9 +7,10 @@
 // each line, and asks only about those that look promising. An estimate never stands in for a
 // total.
 
+import ./budget { Budget }
 import ./invoice { Adjustable, Steps, Weight, max_price }
 import ./places { first_stage, step_size_of }
-import ./pricer { CallCount, Pricer }
+import ./pricer { Pricer }
 import ./trial { Band, Miss, Trial, fits }
 
 // These bound the work that's done between engine calls.
@@ -27,7 +28,7 @@ type Notch = Steps
 type Grain = steps | cents_of_amount | cents_of_price
 
 // With fewer calls than this, a grain would do little more than measure its lines.
-const least_share = 100
+const least_grain_calls = 100
 
 type Room = Int where 0 <= it <= max_price
 type Change = Int where -max_price <= it <= max_price
@@ -93,13 +94,13 @@ fn Experience.is_promising(self, estimate: Estimate) -> Bool {
     or @below + parts_of_cent / 2 < estimate < @above - parts_of_cent / 2
 }
 
-// Tries combinations in each grain, until one is exact. The grains share the stage's calls,
-// apart from any `spared_calls`, which are left for something else to try.
+// Tries combinations in each grain, until one is exact. Each grain gets an equal part of what's
+// left of the budget.
 pub fn nudge(
   lines: [Adjustable],
   start: Trial,
   bands: [Band],
-  spared_calls: CallCount?,
+  budget: Budget,
   edit pricer: Pricer,
 ) {
   proved require lines.size == bands.size and fits(start.prices, bands)
@@ -111,13 +112,9 @@ pub fn nudge(
   chosen = choose_lines(lines, bands)
   grains = grains_for(chosen, lines, bands)
   for done, grain in grains {
-    usable = pricer.calls_left() - (spared_calls else 0)
-    share = min(max(usable / (grains.size - done), least_share), usable)
-    spared: CallCount? = if done == grains.size - 1 {
-      spared_calls
-    } else {
-      pricer.calls_left() - share
-    }
+    left = pricer.calls_left(budget)
+    calls = min(max(left / (grains.size - done), least_grain_calls), left)
+    grain_budget = if done == grains.size - 1 { budget } else { pricer.budget_of(calls) }
 
     var levers = List<Lever>()
     for line in chosen {
@@ -127,7 +124,7 @@ pub fn nudge(
       if measure(line, notch, start, bands, edit pricer) is some(lever) { levers.push(lever) }
     }
 
-    combine(levers, start, proof_only(bands), spared, edit pricer)
+    combine(levers, start, proof_only(bands), grain_budget, edit pricer)
     if pricer.findings.exact is not none { return }
   }
 }
@@ -138,7 +135,7 @@ fn combine(
   levers: [Lever],
   start: Trial,
   bands: ProofOnly<List<Band>>,
-  spared_calls: CallCount?,
+  budget: Budget,
   edit pricer: Pricer,
 ) {
   proved require fits(start.prices, bands) and pricer.request.allows_all_in(bands)
@@ -165,7 +162,7 @@ fn combine(
 
       // Every single notch is tried, which shows how far the estimates can be trusted.
       if size > 1 and not experience.is_promising(combination.estimate) { continue }
-      if not is_exact and spared_calls is some(spared) and pricer.calls_left() <= spared { return }
+      if not is_exact and pricer.has_spent(budget) { return }
       miss = pricer.miss_of(nudged(start.prices, bands, levers, combination)) else {
         experience.note_decline(combination.estimate, start.miss)
         continue

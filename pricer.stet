@@ -2,6 +2,7 @@
 // told how far off the total was, so the rules that are claimed here hold whatever it proposes.
 
 import ./backsolve { CallLimit, Context, Engine, Reply }
+import ./budget { Budget, CallCount }
 import ./effort { found_crossing, tried_enough, was_declined, was_tried }
 import ./findings { Findings, Invoice }
 import ./invoice {
@@ -47,15 +48,13 @@ pub spec fn calls_made() -> [Call] {
   Engine.total.calls.map(call => Call { draft: call.args.lines, reply: call.result else :failed })
 }
 
-pub type CallCount = Int where it >= 0
-
 pub type Pricer {
   pub readonly request: Request,
   pub readonly findings: Findings,
   pub readonly call_count: Int = 0,
   pub readonly declined_count: Int = 0,
-  // How many of the calls are kept for later stages, unless an invoice is exact.
-  pub readonly reserved_calls: CallCount = 0,
+  // The calls past this are kept for later stages, unless an invoice is exact.
+  pub readonly stage_budget: Budget = :the_rest,
   // While this is set, the engine isn't called, even if the search carries on. Only `stage_over` is
   // ever cleared.
   pub readonly stop: Stop? = none,
@@ -65,8 +64,10 @@ pub type Pricer {
   claim @call_count == @history.size <= @request.max_calls
   claim @declined_count == @history.count(call => call.reply is :declined)
   claim if @stop == :out_of_calls { @call_count == @request.max_calls }
-  claim if @reserved_calls > 0 { @call_count > 0 }
-  claim if @stop == :stage_over { @reserved_calls > 0 or @findings.exact is not none }
+  claim if @stage_budget is :until(_) { @call_count > 0 }
+  claim if @stop == :stage_over {
+    (@stage_budget is :until(end) and end < @request.max_calls) or @findings.exact is not none
+  }
   claim every call in @history { keeps_terms(@request.lines, call.draft) }
   claim every call in @history {
     keeps_proportions(@request.lines, call.draft, @request.drift)
@@ -132,7 +133,7 @@ pub spec fn Pricer.continues(self, before: Pricer) -> Bool {
 pub spec fn Pricer.follows(self, before: Pricer, has_stopped: Bool) -> Bool {
   @continues(before)
     and identical(@request, before.request)
-    and @reserved_calls == before.reserved_calls
+    and @stage_budget == before.stage_budget
     and (if before.findings.exact is not none { @findings.exact is not none })
     and (if has_stopped { @stop is not none })
     and every trial: Trial {
@@ -174,21 +175,33 @@ pub fn Pricer.begin_stage(edit self, stage: Stage) {
   proved require @findings.exact is none
 
   @request.stage = stage
-  @reserved_calls = 0
+  @stage_budget = :the_rest
   if @stop == :stage_over { @stop = none }
 }
 
-// Leaves this stage an equal share of the remaining calls, and keeps the rest for the later ones.
-pub fn Pricer.share_calls(edit self, later_stages: Size) {
-  proved require @reserved_calls == 0 and @call_count > 0
+pub fn Pricer.limit_stage(edit self, budget: Budget) {
+  proved require @stage_budget is :the_rest and @call_count > 0
 
-  left = @request.max_calls - @call_count
-  @reserved_calls = left - left / (later_stages + 1)
+  @stage_budget = budget
 }
 
-// How many more calls this stage may make, unless it finds an exact invoice.
-pub fn Pricer.calls_left(self) -> CallCount {
-  max(@request.max_calls - @call_count - @reserved_calls, 0)
+// How many more calls fit in both this budget and the stage's.
+pub fn Pricer.calls_left(self, budget: Budget = :the_rest) -> CallCount {
+  claim @call_count + result <= @request.max_calls
+
+  max(budget.end_within(@stage_budget.end_within(@request.max_calls)) - @call_count, 0)
+}
+
+// A budget of the next `count` calls.
+pub fn Pricer.budget_of(self, count: CallCount) -> Budget {
+  proved require @call_count + count <= @request.max_calls
+
+  :until(@call_count + count)
+}
+
+// Whether it's time to make way for what's next.
+pub fn Pricer.has_spent(self, budget: Budget) -> Bool {
+  budget is :until(end) and @call_count >= end
 }
 
 // Has the engine price the lines with these prices, and returns how its total missed the target.

@@ -6,13 +6,14 @@ import ./allowed {
   allows_scaling, is_scaling, original_is_allowed, same_rule_in_steps, scaling_is_allowed,
 }
 import ./bands { bands_around, bands_holding, lighter_bands, rising_bands, widest_bands }
+import ./budget { Budget }
 import ./effort { tried_enough }
 import ./invoice {
   Adjustable, LineItem, Steps, Weight, adjustable_lines, adjustable_steps, describes,
 }
 import ./nudging { nudge }
 import ./places { first_stage, last_stage }
-import ./pricer { CallCount, Pricer, Stop }
+import ./pricer { Pricer, Stop }
 import ./proportions { grid_in }
 import ./scaling { Scaled, are_widest, outermost_crossings, scale, scale_up, turning_points }
 import ./stages { have_same_steps, stages_for }
@@ -51,7 +52,7 @@ pub fn search(lines: [LineItem], edit pricer: Pricer) {
 // Each stage starts again from the original prices, whose total was `miss` from the target.
 fn search_stage(lines: [Adjustable], miss: Miss, later_stages: Size, edit pricer: Pricer) {
   proved require describes(lines, pricer.request.lines, pricer.request.stage)
-  proved require pricer.began_with(miss) and pricer.reserved_calls == 0
+  proved require pricer.began_with(miss) and pricer.stage_budget is :the_rest
   claim pricer.continues(old pricer) and pricer.request.stage == old pricer.request.stage
   claim if later_stages == 0 and pricer.is_unbroken() {
     tried_enough_at(pricer.request.stage, pricer)
@@ -70,11 +71,11 @@ fn search_stage(lines: [Adjustable], miss: Miss, later_stages: Size, edit pricer
   prove are_widest(widest, pricer) by { same_rule_in_steps(pricer.request, lines) }
   scaled = scale(original, widest, edit pricer)
 
-  // Scaling isn't held to a share, or a low limit would let no stage get near the target.
-  pricer.share_calls(later_stages)
+  // Scaling has no budget, or a low limit would let no stage get near the target.
+  pricer.limit_stage(pricer.budget_of(pricer.calls_left() / (later_stages + 1)))
   spec scaled_pricer = pricer
 
-  // If this stops for more than the end of its share, `pricer.stop` still says so.
+  // If this stops for more than the end of its budget, `pricer.stop` still says so.
   refine_crossings(lines, original, scaled, widest, edit pricer) catch _ {}
   proof effort_is_kept(scaled_pricer, pricer, original.prices)
 }
@@ -103,7 +104,7 @@ fn refine_crossings(
       lines,
       scaled.trial,
       bands_around(lines, scaled.trial.prices, widest, pricer.request.drift),
-      none,
+      :the_rest,
       edit pricer,
     )
   }
@@ -119,7 +120,7 @@ fn refine_crossings(
       lines,
       other,
       bands_around(lines, other.prices, widest, pricer.request.drift),
-      none,
+      :the_rest,
       edit pricer,
     )
     refined.push(other)
@@ -150,7 +151,7 @@ fn refine_near_floors(
   proof same_rule_in_steps(pricer.request, lines)
   near_scaled = bands_around(lines, scaled.trial.prices, widest, pricer.request.drift)
   if scaled.has_crossed {
-    refine(lines, scaled.trial, near_scaled, pricer.calls_left() / 2, edit pricer)
+    refine(lines, scaled.trial, near_scaled, half_of_calls(pricer), edit pricer)
   }
 
   if pricer.findings.exact is not none { return }
@@ -161,7 +162,9 @@ fn refine_near_floors(
   }
 
   // This comes last, since small changes that are far from the target can take all the calls.
-  if not scaled.has_crossed { refine(lines, scaled.trial, near_scaled, none, edit pricer) }
+  if not scaled.has_crossed {
+    refine(lines, scaled.trial, near_scaled, :the_rest, edit pricer)
+  }
 }
 
 // Raises just the credits if the total is too high at `start`, and otherwise just the charges.
@@ -176,7 +179,11 @@ fn raise_one_side(lines: [Adjustable], original: [Steps], start: Trial, edit pri
   proof scaling_is_allowed(pricer.request, lines, original, rising)
   crossing = scale_up(original, start, rising, edit pricer) else return
   bands = bands_holding(lines, crossing.prices, drift)
-  refine(lines, crossing, bands, pricer.calls_left() / 2, edit pricer)
+  refine(lines, crossing, bands, half_of_calls(pricer), edit pricer)
+}
+
+fn half_of_calls(pricer: Pricer) -> Budget {
+  pricer.budget_of(pricer.calls_left() - pricer.calls_left() / 2)
 }
 
 fn is_same_crossing(a: [Steps], b: [Steps]) -> Bool {
@@ -189,20 +196,14 @@ fn is_same_crossing(a: [Steps], b: [Steps]) -> Bool {
   true
 }
 
-// Looks for an exact invoice near `start`. See `nudge` for `spared_calls`.
-fn refine(
-  lines: [Adjustable],
-  start: Trial,
-  bands: [Band],
-  spared_calls: CallCount?,
-  edit pricer: Pricer,
-) {
+// Looks for an exact invoice near `start`.
+fn refine(lines: [Adjustable], start: Trial, bands: [Band], budget: Budget, edit pricer: Pricer) {
   proved require lines.size == bands.size and fits(start.prices, bands)
   proved require pricer.request.allows_all_in(bands) and pricer.has_tried(start)
   claim pricer.follows(old pricer, has_stopped: fails)
 
   refined = scale_lighter_lines(lines, start, bands, edit pricer)
-  nudge(lines, refined, bands, spared_calls, edit pricer)
+  nudge(lines, refined, bands, budget, edit pricer)
 }
 
 // A cent on a line of 1,000 units moves the total by 10.00 or so, which may be far past the target.
