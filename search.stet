@@ -1,9 +1,13 @@
-// Decides which prices the engine is asked about, and in what order.
+// Decides which prices the engine is asked about, in what order, and with how many calls.
+//
+// The original lines go first, and then each stage in turn, until an invoice is exact. A stage
+// scales the prices, with any calls that are left. Then it has an equal part of those that remain,
+// as each later stage will, for the attempts that `attempts_for` lists.
 
 part proofs/search
 
 import ./allowed {
-  allows_scaling, is_scaling, original_is_allowed, same_rule_in_steps, scaling_is_allowed,
+  allows_scaling, is_scaling, original_is_allowed, same_rule_in_steps, scaling_is_allowed, steps_of,
 }
 import ./bands { bands_around, bands_holding, lighter_bands, rising_bands, widest_bands }
 import ./budget { Budget }
@@ -74,116 +78,106 @@ fn search_stage(lines: [Adjustable], miss: Miss, later_stages: Size, edit pricer
   // Scaling has no budget, or a low limit would let no stage get near the target.
   pricer.limit_stage(pricer.budget_of(pricer.calls_left() / (later_stages + 1)))
   spec scaled_pricer = pricer
+  spec original_prices = original.prices
 
   // If this stops for more than the end of its budget, `pricer.stop` still says so.
-  refine_crossings(lines, original, scaled, widest, edit pricer) catch _ {}
-  proof effort_is_kept(scaled_pricer, pricer, original.prices)
+  make_attempts(Space { lines, original, widest }, scaled, edit pricer) catch _ {}
+  proof effort_is_kept(scaled_pricer, pricer, original_prices)
 }
 
-// Refines the crossing that scaling came to, and then the outermost ones if none is exact.
-fn refine_crossings(
-  lines: [Adjustable],
-  original: Trial,
-  scaled: Scaled,
-  widest: [Band],
-  edit pricer: Pricer,
-) {
-  proved require describes(lines, pricer.request.lines, pricer.request.stage)
-  proved require original.prices == pricer.request.original() and pricer.has_tried(original)
-  proved require are_open_above(widest) and allows_scaling(pricer.request, original.prices, widest)
-  proved require fits(original.prices, widest)
-  proved require is_scaling(original.prices, widest, scaled.trial.prices)
-    and pricer.has_tried(scaled.trial)
+// Each attempt comes to some prices near the target, and refines them.
+type Attempt =
+  // The prices that scaling came to.
+  | scaled
+  // Where the total crosses the target, as just the credits or just the charges rise from the
+  // floors.
+  | one_side_raised
+  // Where it first crosses, as prices rise from the lowest and as they fall from far above.
+  | outermost
+
+// How much of the stage's remaining calls each of an attempt's refinings may use.
+type Portion = half | all
+
+// Scaling shrinks the credits along with the charges. So on an invoice that has both, and a floor
+// to stop it, the drift still allows totals that scaling never comes to. Scaled prices that didn't
+// cross the target wait for those, since small changes that are far from it can take all the calls.
+table attempts_for(is_mixed_with_floor: Bool, has_crossed: Bool) -> List<(Attempt, Portion)> {
+  false | _     => [(:scaled, :all), (:outermost, :all)]
+  true  | true  => [(:scaled, :half), (:one_side_raised, :half), (:outermost, :all)]
+  true  | false => [(:one_side_raised, :half), (:scaled, :all), (:outermost, :all)]
+}
+
+// What a stage searches: its lines, their original prices, and every price that each may have.
+type Space { lines: [Adjustable], original: Trial, widest: [Band] }
+
+// Makes a stage's attempts in order, until one finds an exact invoice.
+fn make_attempts(space: Space, scaled: Scaled, edit pricer: Pricer) {
+  proved require space.suits(pricer) and space.has_scaled(scaled.trial, pricer)
   claim pricer.follows(old pricer, has_stopped: fails)
 
-  proof same_rule_in_steps(pricer.request, lines)
-  if have_a_floor(widest) and has_charges_and_credits(lines) {
-    refine_near_floors(lines, original, scaled, widest, edit pricer)
-  } else {
-    refine(
-      lines,
-      scaled.trial,
-      bands_around(lines, scaled.trial.prices, widest, pricer.request.drift),
-      :the_rest,
-      edit pricer,
-    )
-  }
+  is_mixed_with_floor = have_a_floor(space.widest)
+    and space.lines.any(line => line.is_credit)
+    and space.lines.any(line => not line.is_credit)
+  for (attempt, portion) in attempts_for(is_mixed_with_floor, scaled.has_crossed) {
+    invariant pricer.follows(old pricer, has_stopped: false)
 
-  if pricer.findings.exact is not none { return }
+    match attempt {
+      :scaled => refine_scaled(space, scaled.trial, portion, edit pricer)
+      :one_side_raised => refine_one_side_raised(space, portion, edit pricer)
+      :outermost => refine_outermost(space, scaled.trial, portion, edit pricer)
+    }
 
-  var refined: List<Trial> = [scaled.trial]
-  for other in outermost_crossings(original, scaled.trial.prices, widest, edit pricer) {
-    invariant every earlier in refined { earlier.prices.size == lines.size }
-
-    if refined.any(earlier => is_same_crossing(earlier.prices, other.prices)) { continue }
-    refine(
-      lines,
-      other,
-      bands_around(lines, other.prices, widest, pricer.request.drift),
-      :the_rest,
-      edit pricer,
-    )
-    refined.push(other)
-  }
-}
-
-fn has_charges_and_credits(lines: [Adjustable]) -> Bool {
-  lines.any(line => line.is_credit) and lines.any(line => not line.is_credit)
-}
-
-// Scaling shrinks the credits along with the charges. So where floors stop it, the drift still
-// allows totals that it never comes to. This also looks for those, from each place where the total
-// may turn back. Each try leaves half of the calls for those after it.
-fn refine_near_floors(
-  lines: [Adjustable],
-  original: Trial,
-  scaled: Scaled,
-  widest: [Band],
-  edit pricer: Pricer,
-) {
-  proved require describes(lines, pricer.request.lines, pricer.request.stage)
-  proved require original.prices == pricer.request.original() and fits(original.prices, widest)
-  proved require are_open_above(widest) and allows_scaling(pricer.request, original.prices, widest)
-  proved require is_scaling(original.prices, widest, scaled.trial.prices)
-    and pricer.has_tried(scaled.trial)
-  claim pricer.follows(old pricer, has_stopped: fails)
-
-  proof same_rule_in_steps(pricer.request, lines)
-  near_scaled = bands_around(lines, scaled.trial.prices, widest, pricer.request.drift)
-  if scaled.has_crossed {
-    refine(lines, scaled.trial, near_scaled, half_of_calls(pricer), edit pricer)
-  }
-
-  if pricer.findings.exact is not none { return }
-
-  for turn in turning_points(original.prices, widest, edit pricer) {
-    raise_one_side(lines, original.prices, turn, edit pricer)
     if pricer.findings.exact is not none { return }
   }
+}
 
-  // This comes last, since small changes that are far from the target can take all the calls.
-  if not scaled.has_crossed {
-    refine(lines, scaled.trial, near_scaled, :the_rest, edit pricer)
+fn refine_scaled(space: Space, scaled: Trial, portion: Portion, edit pricer: Pricer) {
+  proved require space.suits(pricer) and space.has_scaled(scaled, pricer)
+  claim pricer.follows(old pricer, has_stopped: fails)
+
+  proof same_rule_in_steps(pricer.request, space.lines)
+  bands = bands_around(space.lines, scaled.prices, space.widest, pricer.request.drift)
+  refine(space.lines, scaled, bands, portion, edit pricer)
+}
+
+// From each place where the total may turn back, this raises just the credits if the total is too
+// high, and otherwise just the charges.
+fn refine_one_side_raised(space: Space, portion: Portion, edit pricer: Pricer) {
+  proved require space.suits(pricer)
+  claim pricer.follows(old pricer, has_stopped: fails)
+
+  // Scaling can happen on an exact invoice, even if it ends without a crossing.
+  if pricer.findings.exact is not none { return }
+
+  original = space.original.prices
+  drift = pricer.request.drift
+  proof same_rule_in_steps(pricer.request, space.lines)
+  for turn in turning_points(original, space.widest, edit pricer) {
+    rising = rising_bands(space.lines, turn.prices, drift, of_credits: turn.miss > 0)
+    proof scaling_is_allowed(pricer.request, space.lines, original, rising)
+    if scale_up(original, turn, rising, edit pricer) is some(crossing) {
+      bands = bands_holding(space.lines, crossing.prices, drift)
+      refine(space.lines, crossing, bands, portion, edit pricer)
+    }
+
+    if pricer.findings.exact is not none { return }
   }
 }
 
-// Raises just the credits if the total is too high at `start`, and otherwise just the charges.
-fn raise_one_side(lines: [Adjustable], original: [Steps], start: Trial, edit pricer: Pricer) {
-  proved require describes(lines, pricer.request.lines, pricer.request.stage)
-  proved require original == pricer.request.original()
-  proved require pricer.request.allows(start.prices) and pricer.has_tried(start)
+// This refines both crossings even if the first is exact, since the second may need less
+// adjustment.
+fn refine_outermost(space: Space, scaled: Trial, portion: Portion, edit pricer: Pricer) {
+  proved require space.suits(pricer) and space.has_scaled(scaled, pricer)
   claim pricer.follows(old pricer, has_stopped: fails)
 
-  drift = pricer.request.drift
-  rising = rising_bands(lines, start.prices, drift, of_credits: start.miss > 0)
-  proof scaling_is_allowed(pricer.request, lines, original, rising)
-  crossing = scale_up(original, start, rising, edit pricer) else return
-  bands = bands_holding(lines, crossing.prices, drift)
-  refine(lines, crossing, bands, half_of_calls(pricer), edit pricer)
-}
+  var refined: List<Trial> = [scaled]
+  for other in outermost_crossings(space.original, scaled.prices, space.widest, edit pricer) {
+    invariant every earlier in refined { earlier.prices.size == space.lines.size }
 
-fn half_of_calls(pricer: Pricer) -> Budget {
-  pricer.budget_of(pricer.calls_left() - pricer.calls_left() / 2)
+    if refined.any(earlier => is_same_crossing(earlier.prices, other.prices)) { continue }
+    refine_scaled(space, other, portion, edit pricer)
+    refined.push(other)
+  }
 }
 
 fn is_same_crossing(a: [Steps], b: [Steps]) -> Bool {
@@ -196,14 +190,20 @@ fn is_same_crossing(a: [Steps], b: [Steps]) -> Bool {
   true
 }
 
-// Looks for an exact invoice near `start`.
-fn refine(lines: [Adjustable], start: Trial, bands: [Band], budget: Budget, edit pricer: Pricer) {
+// Looks for an exact invoice near `start`, by rescaling the lighter lines and then by combinations.
+fn refine(lines: [Adjustable], start: Trial, bands: [Band], portion: Portion, edit pricer: Pricer) {
   proved require lines.size == bands.size and fits(start.prices, bands)
   proved require pricer.request.allows_all_in(bands) and pricer.has_tried(start)
   claim pricer.follows(old pricer, has_stopped: fails)
 
-  refined = scale_lighter_lines(lines, start, bands, edit pricer)
-  nudge(lines, refined, bands, budget, edit pricer)
+  budget: Budget = match portion {
+    :half => pricer.budget_of(pricer.calls_left() - pricer.calls_left() / 2)
+    :all => :the_rest
+  }
+
+  // Rescaling uses up the budget too, but only combinations stop for it.
+  rescaled = scale_lighter_lines(lines, start, bands, edit pricer)
+  nudge(lines, rescaled, bands, budget, edit pricer)
 }
 
 // A cent on a line of 1,000 units moves the total by 10.00 or so, which may be far past the target.

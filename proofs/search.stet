@@ -1,6 +1,22 @@
-// Once the search has tried enough, it stays so, through later calls and later stages.
+// What a stage's attempts rely on, and why a search that has tried enough stays so.
 
 part of search
+
+// It's the space of the pricer's stage, and scaling in it only gives prices that are allowed.
+spec fn Space.suits(self, pricer: Pricer) -> Bool {
+  describes(@lines, pricer.request.lines, pricer.request.stage)
+    and @original.prices == pricer.request.original()
+    and @original.prices == steps_of(@lines)
+    and fits(@original.prices, @widest)
+    and are_open_above(@widest)
+    and allows_scaling(pricer.request, @original.prices, @widest)
+    and pricer.has_tried(@original)
+}
+
+// The engine has priced this trial, whose prices are the original ones, scaled.
+spec fn Space.has_scaled(self, trial: Trial, pricer: Pricer) -> Bool {
+  is_scaling(@original.prices, @widest, trial.prices) and pricer.has_tried(trial)
+}
 
 // The first call stands for the original prices, in any stage's steps.
 proof fn original_was_tried(pricer: Pricer, lines: [Adjustable], original: Trial) {
