@@ -19,8 +19,9 @@ import ./nudging { nudge }
 import ./places { first_stage, last_stage }
 import ./pricer { Pricer, Stop }
 import ./proportions { grid_in }
-import ./scaling { Scaled, are_widest, outermost_crossings, scale, scale_up, turning_points }
+import ./scaling { Scaled, outermost_crossings, scale, scale_up, turning_points }
 import ./stages { have_same_steps, stages_for }
+import ./striding { are_widest }
 import ./trial { Band, Miss, Trial, are_open_above, fits, have_a_floor }
 
 // Searches in ever finer steps, until an invoice is exact.

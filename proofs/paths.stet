@@ -1,16 +1,8 @@
 // What is known of the prices on a path.
 
-part of scaling
+part of paths
 
 pub spec fn sizes_of(bands: [Band]) -> [Int] { bands.map(band => band.step_size) }
-
-// They hold every price that the request allows.
-pub spec fn are_widest(bands: [Band], pricer: Pricer) -> Bool {
-  are_open_above(bands)
-    and sizes_of(bands) == pricer.request.grid().sizes
-    and are_lowest(lows_of(bands), pricer.request.grid())
-    and (have_a_floor(bands) or every band in bands { band.low == 1 })
-}
 
 spec fn is_highest(price: Int, base: [Steps], bands: [Band]) -> Bool {
   opaque
@@ -19,9 +11,9 @@ spec fn is_highest(price: Int, base: [Steps], bands: [Band]) -> Bool {
     and any i, steps in base { steps * bands[i].step_size == price }
 }
 
-spec fn Path.may_give(self, prices: [Steps]) -> Bool { is_scaling(@base, @bands, prices) }
+pub spec fn Path.may_give(self, prices: [Steps]) -> Bool { is_scaling(@base, @bands, prices) }
 
-spec fn Path.reaches(self, position: Int) -> Bool {
+pub spec fn Path.reaches(self, position: Int) -> Bool {
   @base.size <= position <= @most_steps() * @base.size
 }
 
@@ -80,7 +72,7 @@ proof fn highest_ends_at_limit(path: Path, steps: Steps, band: Band) {
   prove band.high * path.lead <= steps * path.most_steps()
 }
 
-spec fn Path.is_at(self, position: Position, prices: [Steps]) -> Bool {
+pub spec fn Path.is_at(self, position: Position, prices: [Steps]) -> Bool {
   opaque
   prices.size == @base.size and every i, steps in @base {
     prices[i] == scale_price(steps, @turn(position, i), @lead, @bands[i])
@@ -93,142 +85,41 @@ spec fn Path.turn(self, position: Position, line: Int) -> Int {
 }
 
 // The engine has priced the path at this point.
-spec fn Point.is_known(self, path: Path, pricer: Pricer) -> Bool {
+pub spec fn Point.is_known(self, path: Path, pricer: Pricer) -> Bool {
   path.reaches(@position)
     and path.may_give(@trial.prices)
     and path.is_at(@position, @trial.prices)
     and pricer.has_tried(@trial)
 }
 
-spec fn Path.is_declined_at(self, position: Int, pricer: Pricer) -> Bool {
+pub spec fn Path.is_declined_at(self, position: Int, pricer: Pricer) -> Bool {
   @reaches(position)
     and any prices: List<Steps> { @is_at(position, prices) and pricer.has_declined(prices) }
 }
 
 // The engine has declined the path one step from this point, on the way to `goal`.
-spec fn Point.is_blocked(self, goal: Position, path: Path, pricer: Pricer) -> Bool {
+pub spec fn Point.is_blocked(self, goal: Position, path: Path, pricer: Pricer) -> Bool {
   goal != @position
     and path.is_declined_at(if goal > @position { @position + 1 } else { @position - 1 }, pricer)
 }
 
-spec fn is_on_the_way(from: Int, position: Int, to: Int) -> Bool {
+pub spec fn is_on_the_way(from: Int, position: Int, to: Int) -> Bool {
   from <= position <= to or to <= position <= from
 }
 
-// Toward `end`, the total stayed on this side of the target as far as it's worth going.
-spec fn Path.stayed_short(self, end: Position, side: Int, pricer: Pricer) -> Bool {
-  (if end == @base.size {
-    tried_lowest(side, pricer.findings.target, pricer.request.grid(), pricer.history)
-  })
-    and (if end == @most_steps() * @base.size {
-      tried_high(@base, side, pricer.findings.target, pricer.request.grid(), pricer.history)
-    })
-}
-
-proof fn origin_is_base(path: Path) {
+pub proof fn origin_is_base(path: Path) {
   require fits(path.base, path.bands)
   claim path.is_at(path.origin(), path.base)
 }
 
-proof fn bottom_is_lowest(path: Path, prices: [Steps]) {
+pub proof fn bottom_is_lowest(path: Path, prices: [Steps]) {
   require prices == lows_of(path.bands)
   claim path.is_at(path.base.size, prices) and path.may_give(prices)
 
   path_is_scaled(path, 1, 0, prices)
 }
 
-proof fn nothing_to_scale(start: Trial, pricer: Pricer) {
-  require start.prices.is_empty() and pricer.has_tried(start)
-  claim pricer.has_tried_enough(start.prices)
-
-  prove tried_lowest(
-    start.miss.sign(),
-    pricer.findings.target,
-    pricer.request.grid(),
-    pricer.history,
-  )
-}
-
-proof fn neighbors_cross(path: Path, a: Point, b: Point, pricer: Pricer) {
-  require are_open_above(path.bands) and a.is_known(path, pricer) and b.is_known(path, pricer)
-  require a.trial.miss.sign() != b.trial.miss.sign()
-  require (a.position - b.position).abs() == 1
-    or (a.is_blocked(b.position, path, pricer) and b.is_blocked(a.position, path, pricer))
-  claim pricer.has_found_crossing()
-
-  // Either point may come first on the path.
-  if (a.position - b.position).abs() != 1 {
-    blocked_borders_decline(path, a, b.position, pricer)
-    blocked_borders_decline(path, b, a.position, pricer)
-  } else if a.position < b.position {
-    steps_are_small(path, a.position, a.trial.prices, b.trial.prices)
-  } else {
-    steps_are_small(path, b.position, b.trial.prices, a.trial.prices)
-  }
-}
-
-proof fn blocked_borders_decline(path: Path, point: Point, goal: Position, pricer: Pricer) {
-  require are_open_above(path.bands) and point.is_known(path, pricer)
-  require point.is_blocked(goal, path, pricer)
-
-  spec is_above = goal > point.position
-  claim borders_decline(point.trial.prices, pricer.request.grid(), pricer.history, is_above)
-
-  spec next = if is_above { point.position + 1 } else { point.position - 1 }
-  prove every declined: List<Steps> {
-    if path.is_at(next, declined) and pricer.has_declined(declined) {
-      borders_decline(point.trial.prices, pricer.request.grid(), pricer.history, is_above)
-    }
-  } by {
-    // Either draft may come first on the path.
-    if is_above {
-      steps_are_small(path, point.position, point.trial.prices, declined)
-    } else {
-      steps_are_small(path, next, declined, point.trial.prices)
-    }
-  }
-}
-
-// A far end that was declined counts as tried, once the search has closed in on the way to it.
-proof fn limit_is_as_far(path: Path, point: Point, declined: Position, pricer: Pricer) {
-  require are_widest(path.bands, pricer) and point.is_known(path, pricer)
-  require point.is_blocked(declined, path, pricer) and path.is_declined_at(declined, pricer)
-
-  spec side = point.trial.miss.sign()
-  spec is_high = declined == path.most_steps() * path.base.size or declined >= 2 * path.origin()
-  claim if declined == path.base.size {
-    tried_lowest(side, pricer.findings.target, pricer.request.grid(), pricer.history)
-  }
-
-  claim if is_high and declined > point.position {
-    tried_high(path.base, side, pricer.findings.target, pricer.request.grid(), pricer.history)
-  }
-
-  blocked_borders_decline(path, point, declined, pricer)
-  declined_ends_are_far(path, declined, pricer)
-}
-
-proof fn declined_ends_are_far(path: Path, position: Position, pricer: Pricer) {
-  require are_widest(path.bands, pricer) and path.is_declined_at(position, pricer)
-
-  spec is_high = position == path.most_steps() * path.base.size or position >= 2 * path.origin()
-  spec ends_count = (if position == path.base.size {
-    declined_lowest(pricer.request.grid(), pricer.history)
-  })
-    and (if is_high {
-      declined_high(path.base, pricer.request.grid(), pricer.history)
-    })
-
-  claim ends_count
-
-  prove every prices: List<Steps> {
-    if path.is_at(position, prices) and pricer.has_declined(prices) { ends_count }
-  } by {
-    ends_are_far(path, position, prices, pricer.request.grid())
-  }
-}
-
-proof fn steps_are_small(path: Path, position: Position, here: [Steps], next: [Steps]) {
+pub proof fn steps_are_small(path: Path, position: Position, here: [Steps], next: [Steps]) {
   require are_open_above(path.bands) and path.reaches(position) and path.reaches(position + 1)
   require path.is_at(position, here) and path.is_at(position + 1, next)
   claim are_neighbors(here, next) and are_neighbors(next, here) and are_no_higher(here, next)
@@ -248,7 +139,7 @@ proof fn doubling_doubles(steps: Steps, to: Steps, from: Steps, band: Band) {
   claim scale_price(steps, to, from, band) >= min(2 * steps, band.high)
 }
 
-proof fn ends_are_far(path: Path, position: Position, prices: [Steps], grid: Grid) {
+pub proof fn ends_are_far(path: Path, position: Position, prices: [Steps], grid: Grid) {
   require are_open_above(path.bands) and path.reaches(position) and path.is_at(position, prices)
   require sizes_of(path.bands) == grid.sizes and are_lowest(lows_of(path.bands), grid)
   claim if position == path.base.size { are_lowest(prices, grid) }
@@ -273,14 +164,4 @@ proof fn ends_are_far(path: Path, position: Position, prices: [Steps], grid: Gri
       highest_ends_at_limit(path, steps, path.bands[i])
     }
   }
-}
-
-// The miss and the gain add up to a 64-bit number, so their product is at most 2^126.
-proof fn parts_of_stride_fit(miss: Int, gain: Int, stride: Int) {
-  require 0 <= miss < 8 * gain and miss + gain < 1 << 64 and stride >= 0
-  claim 0 <= miss * (stride % gain) <= 1 << 126
-  claim 0 <= miss * (stride % gain) / gain <= miss
-  claim 0 <= miss * (stride / gain) <= 8 * stride
-
-  prove (miss - gain) * (miss - gain) >= 0
 }
