@@ -14,6 +14,19 @@ import ./trial { Band, Miss, Trial, are_open_above, have_a_floor, lows_of }
 
 type Stride = i128 where 1 <= it <= max_position
 
+// There may be priced drafts past declined ones, as when a withholding brings the total back within
+// a limit. So a decline is followed by a leap, which looks from a long way off.
+type Pace = walk(Stride) | leap(Stride)
+
+fn Pace.stride(self) -> Stride {
+  match self {
+    :walk(stride) | :leap(stride) => stride
+  }
+}
+
+// Where one stride was aimed, and how far it got. It only falls short if the engine declined there.
+type Leg { aim: Position, is_to_bend: Bool, far: Point }
+
 // What striding came to. A `limit` is the last draft that the engine priced, short of the target.
 pub type Ending = crossing(Trial) | limit(Trial) | nothing
 
@@ -36,59 +49,47 @@ pub fn find_crossing(path: Path, start: Point, end: Position, edit pricer: Price
 
   first_miss = start.trial.miss
   long_way: Stride = path.position_of(max(path.lead, path.steps_for(telling_change)))
-  var near = copy start, stride: Stride = path.base.size
-  var bends = path.bends(), has_closed_in = false
+  var near = copy start, pace = Pace.walk(path.base.size), bends = path.bends()
   while near.position != end {
     invariant near.is_known(path, pricer) and near.trial.miss.sign() == first_miss.sign()
     invariant is_on_the_way(start.position, near.position, end)
-    invariant if has_closed_in { stride >= long_way }
+    invariant if pace is :leap(length) { length >= long_way }
     decreases 2 * max(end - near.position, near.position - end)
-      + bends.size
-      + if has_closed_in { 0 } else { 1 }
+      + if pace is :walk(_) { 1 } else { 0 }
 
+    stride = pace.stride()
     reach: Position = end.clamp(near.position - stride, near.position + stride)
-    bend = next_bend(bends, near.position, reach)
-    position = bend else reach
-    priced = path.visit(position, start, near, edit pricer)
-    if priced is none and has_closed_in and bend is not none {
-      bends.retain(other => other != position)
-      continue
+    leg = match pace {
+      :walk(_) => walk(path, start, near, reach, bends, edit pricer)
+      :leap(_) => leap(path, start, near, reach, edit bends, edit pricer)
     }
 
-    far = priced else close_in(path, near, position, edit pricer)
-    miss = far.trial.miss
-    if miss.sign() != first_miss.sign() { return :crossing(bisect(path, near, far, edit pricer)) }
-
-    has_jumped_away = near.trial.miss.abs() <= min(first_miss.abs(), miss.abs() / 2)
-    if has_jumped_away and look_back(path, near, far, edit pricer) is some(reached) {
-      return :crossing(bisect(path, near, reached, edit pricer))
+    if crossing_between(path, near, leg.far, first_miss, edit pricer) is some(found) {
+      return :crossing(found)
     }
 
-    if far.position == near.position and stride >= long_way and bend is none {
-      proof if are_widest(path.bands, pricer) { limit_is_as_far(path, near, position, pricer) }
+    if leg.far.position == near.position and stride >= long_way and not leg.is_to_bend {
+      proof if are_widest(path.bands, pricer) { limit_is_as_far(path, near, leg.aim, pricer) }
       return :limit(near.trial)
     }
 
     proof if are_widest(path.bands, pricer) {
-      ends_are_far(path, far.position, far.trial.prices, pricer.request.grid())
+      ends_are_far(path, leg.far.position, leg.far.trial.prices, pricer.request.grid())
     }
 
     // Going on the wrong way would only hand the engine prices large enough to overflow it.
-    has_gone_far = (far.position - start.position).abs() >= long_way
-    if has_gone_far and miss.abs() >= first_miss.abs() { return :nothing }
+    has_gone_far = (leg.far.position - start.position).abs() >= long_way
+    if has_gone_far and leg.far.trial.miss.abs() >= first_miss.abs() { return :nothing }
 
-    has_closed_in = far.position != position
-    if has_closed_in {
-      // There may be priced drafts past declined ones, as when a withholding brings the total back
-      // within a limit. So after a decline, it looks from a long way off.
-      stride = max(stride, long_way)
-    } else if bend is none {
-      stride = next_stride(stride, near.trial.miss, miss)
+    pace = if leg.far.position != leg.aim {
+      :leap(max(stride, long_way))
+    } else if leg.is_to_bend {
+      :walk(path.base.size)  // The pace so far says nothing of the pace past a bend.
     } else {
-      stride = path.base.size  // The pace so far says nothing of the pace past a bend.
+      :walk(next_stride(stride, near.trial.miss, leg.far.trial.miss))
     }
 
-    near = far
+    near = take leg.far
   }
 
   proof if are_widest(path.bands, pricer) {
@@ -98,9 +99,93 @@ pub fn find_crossing(path: Path, start: Point, end: Position, edit pricer: Price
   :nothing
 }
 
+// Goes from `near` to `reach`, or to the first bend on the way. If the engine declines that, it
+// goes as far as the engine allows.
+fn walk(
+  path: Path,
+  start: Point,
+  near: Point,
+  reach: Position,
+  bends: [i128],
+  edit pricer: Pricer,
+) -> Leg {
+  proved require allows_scaling(pricer.request, path.base, path.bands)
+  proved require start.is_known(path, pricer) and near.is_known(path, pricer)
+  proved require path.reaches(reach) and reach != near.position
+  claim pricer.follows(old pricer, has_stopped: fails)
+  claim if succeeds { result.leads_from(near, reach, path, pricer) }
+
+  bend = next_bend(bends, near.position, reach)
+  aim = bend else reach
+  far = path.visit(aim, start, near, edit pricer) else close_in(path, near, aim, edit pricer)
+  Leg { aim, is_to_bend: bend is not none, far }
+}
+
+// The same, but it passes over the bends that the engine declines, and forgets them.
+fn leap(
+  path: Path,
+  start: Point,
+  near: Point,
+  reach: Position,
+  edit bends: List<i128>,
+  edit pricer: Pricer,
+) -> Leg {
+  proved require allows_scaling(pricer.request, path.base, path.bands)
+  proved require start.is_known(path, pricer) and near.is_known(path, pricer)
+  proved require path.reaches(reach) and reach != near.position
+  claim pricer.follows(old pricer, has_stopped: fails)
+  claim if succeeds { result.leads_from(near, reach, path, pricer) }
+  claim if succeeds and result.is_to_bend { result.far.position == result.aim }
+
+  while next_bend(bends, near.position, reach) is some(bend) {
+    decreases bends.size
+
+    if path.visit(bend, start, near, edit pricer) is some(far) {
+      return Leg { aim: bend, is_to_bend: true, far }
+    }
+
+    bends.retain(other => other != bend)
+  }
+
+  walk(path, start, near, reach, [], edit pricer)
+}
+
+// Returns where the total crosses the target, if it did on the way from `near` to `far`. It may
+// have done so and jumped away again, as at a withholding's threshold.
+fn crossing_between(
+  path: Path,
+  near: Point,
+  far: Point,
+  first_miss: Miss,
+  edit pricer: Pricer,
+) -> Trial? {
+  proved require allows_scaling(pricer.request, path.base, path.bands)
+  proved require near.is_known(path, pricer) and far.is_known(path, pricer)
+  proved require far.position != near.position or far.trial == near.trial
+  claim pricer.follows(old pricer, has_stopped: fails)
+  claim if succeeds {
+    match result {
+      some(found) => path.may_give(found.prices)
+        and pricer.has_tried(found)
+        and (if are_open_above(path.bands) { pricer.has_found_crossing() })
+      none => far.trial.miss.sign() == near.trial.miss.sign()
+    }
+  }
+
+  if far.trial.miss.sign() != near.trial.miss.sign() { return bisect(path, near, far, edit pricer) }
+
+  has_jumped_away = near.trial.miss.abs() <= min(first_miss.abs(), far.trial.miss.abs() / 2)
+  if not has_jumped_away { return none }
+
+  reached = try look_back(path, near, far, edit pricer)
+  bisect(path, near, reached, edit pricer)
+}
+
 // Returns the first bend after `from`, on the way to `to`.
 fn next_bend(bends: [i128], from: Position, to: Position) -> Position? {
-  claim if result is some(bend) { bend != from and is_on_the_way(from, bend, to) }
+  claim if result is some(bend) {
+    bends.has(bend) and bend != from and is_on_the_way(from, bend, to)
+  }
 
   ahead = bends.filter(bend => from < bend <= to or to <= bend < from)
   try ahead.min_by(bend => (bend - from).abs())

@@ -10,6 +10,19 @@ pub spec fn are_widest(bands: [Band], pricer: Pricer) -> Bool {
     and (have_a_floor(bands) or every band in bands { band.low == 1 })
 }
 
+// The leg set out from `near` toward `reach`, and ended where it was aimed or just before a
+// decline.
+spec fn Leg.leads_from(self, near: Point, reach: Position, path: Path, pricer: Pricer) -> Bool {
+  @aim != near.position
+    and is_on_the_way(near.position, @aim, reach)
+    and (@is_to_bend or @aim == reach)
+    and @far.is_known(path, pricer)
+    and is_on_the_way(near.position, @far.position, @aim)
+    and (@far.position != near.position or @far.trial == near.trial)
+    and (@far.position == @aim
+      or (path.is_declined_at(@aim, pricer) and @far.is_blocked(@aim, path, pricer)))
+}
+
 // Toward `end`, the total stayed on this side of the target as far as it's worth going.
 pub spec fn stayed_short(path: Path, end: Position, side: Int, pricer: Pricer) -> Bool {
   (if end == path.base.size {
