@@ -164,9 +164,7 @@ pub fn bands_around(
     if fits(other, result) { are_allowed(lines, other, drift) }
   }
 
-  for i, steps in scaled {
-    if is_held_up(steps, widest[i]) { return bands_holding(lines, scaled, drift) }
-  }
+  if is_any_held_up(scaled, widest) { return bands_holding(lines, scaled, drift) }
 
   bands = List.filled_by(lines.size, i => narrow_band(scaled[i], lines[i], drift))
   proof narrow_bands_are_allowed(lines, scaled, widest, bands, drift)
@@ -177,9 +175,20 @@ pub fn bands_around(
 // A price that's stopped at one step hasn't, since it's still within a step of its share.
 fn is_held_up(steps: Steps, widest: Band) -> Bool { steps == widest.low and steps > 1 }
 
+fn is_any_held_up(scaled: [Steps], widest: [Band]) -> Bool {
+  proved require scaled.size == widest.size
+  claim result or every i, steps in scaled { not is_held_up(steps, widest[i]) }
+
+  for i, steps in scaled {
+    if is_held_up(steps, widest[i]) { return true }
+  }
+
+  false
+}
+
 // A scaled price may be a step above its exact share, so the drift is taken on one step less.
 fn narrow_band(steps: Steps, line: Adjustable, drift: Drift) -> Band {
-  proved require line.floor <= steps <= line.most_steps()
+  require line.floor <= steps <= line.most_steps()
   claim result.low <= steps <= result.high
 
   width = 2 * line.fineness - 1 + Int(i128(steps - 1) * drift / 10_000)

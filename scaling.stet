@@ -59,6 +59,12 @@ pub fn scale(take start: Trial, bands: [Band], edit pricer: Pricer) -> Scaled {
     if best.miss == 0 { break }
   }
 
+  // The total stayed on one side of the target at both ends, unless it crossed.
+  prove if are_widest(bands, pricer) and not pricer.has_found_crossing() and best.miss != 0 {
+    stayed_short(path, path.base.size, start.miss.sign(), pricer)
+      and stayed_short(path, path.position_of(path.most_steps()), start.miss.sign(), pricer)
+  }
+
   Scaled { trial: best, has_crossed }
 }
 
