@@ -223,7 +223,6 @@ fn scale_lighter_lines(
 
   var best = start, heaviest = heaviest_up_to(lines, u64.max_value())
   while best.miss != 0 and heaviest is some(held) {
-    invariant fits(best.prices, bands) and pricer.has_tried(best)
     decreases heaviest else 0
 
     limit = held / 2

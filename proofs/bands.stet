@@ -34,8 +34,6 @@ proof fn least_rate_suits(
   require every i, line in lines { is_low_enough(line, prices[i], factor, drift) }
   require rate == tiny_rate or any i, line in lines { rate.is_least_for(line, prices[i], drift) }
   claim every i, line in lines { is_high_enough(line, other[i], rate.factor(), drift) }
-
-  if rate != tiny_rate { prove is_at_most(rate.factor(), factor) }
 }
 
 proof fn greatest_rate_suits(
@@ -138,10 +136,6 @@ proof fn narrow_band_is_allowed(
   claim is_allowed_at(line, steps, factor, drift)
 
   spec d = factor.denominator
-  spec share = line.steps * factor.numerator
   spec change = (steps - scaled).abs()
-  prove (scaled * d - share).abs() <= d
-  prove (change + 1 - 2 * line.fineness) * 10_000 <= (scaled - 1) * drift
   prove (change + 1 - 2 * line.fineness) * d * 10_000 <= (scaled - 1) * d * drift
-  prove ((steps * d - share).abs() - 2 * line.fineness * d) * 10_000 <= share * drift
 }
