@@ -22,4 +22,5 @@ None.
 - Once scaling finds an exact invoice, no combinations are tried, even if a less proportional invoice would need less adjustment.
 - If a finer stage happens on an exact draft that an earlier stage could have made, the search ends there.
 - A stage's first scaling may use any calls that are left, and so may a stage that has found an exact invoice. Calls that a stage doesn't use go to the later ones, and the search never returns to it.
-- Where combinations of steps are followed by combinations of cents, each kind gets an equal part of the calls, and at least 100 if there are that many.
+- If an original price is finer than a cent, or a quantity is 0.2 or less, combinations of steps are followed by combinations of cents, first of each amount and then of each price. Each kind that's needed gets an equal part of the calls, and at least 100 if there are that many.
+- From each place where a line meets its floor, and from the lowest prices, the search raises just the discounts and returns if the total is too high, or else just the charges.

@@ -1,35 +1,12 @@
 # backsolve
 
-A library for C programs that works backward from an agreed, tax-inclusive total to an invoice's line prices. It knows no tax rules. Your engine prices every draft, and you get either an invoice that it brought to the target exactly, or the nearest totals that were found on either side.
+backsolve is a library for C programs that have agreed on an invoice's total, with tax, and need line prices that come to it. You give it the original lines and the total. It knows no tax rules, so it asks your own tax engine to price each draft that it tries.
 
-It scales the unlocked prices together until the total crosses the target, going no lower than your floors and your drift allow. If rounding or a large quantity makes the total jump past it, it rescales the lines with fewer units, and then tries small combinations of cent changes. If none is exact, it does the same from the lowest prices and from high ones, since a total can be met on both sides of a withholding's threshold.
+You get back an invoice that your engine brought to the total exactly, with its prices close to their original proportions. If none is found, you get the nearest invoices that were found below and above the total. One of those may be missing, as when the locked lines alone come to more.
 
-It does all that in whole cents first. If no invoice is exact, and your lines allow it, it does it again with three decimal places, and so on to six.
+## Run an example
 
-## Build it, and run the demo
-
-```sh
-stet release backsolve.stet --lib c -o out
-cc -O2 -iquote out hosts/c/demo.c hosts/c/adapter.c hosts/c/mexico.c \
-  out/backsolve_rt.c out/libbacksolve.a -pthread -o out/demo
-out/demo 1250000
-out/demo fuel 2300000
-```
-```text
-Exact: 12500.00
-  Licenses     12 x  436.64  (was 450.00)
-  Consulting  7.5 x  776.24  (was 800.00)
-  Manuals       3 x  193.95  (was 199.90)
-  Shipping      1 x  250.00  (was 250.00)
-Exact: 23000.00
-  Diesel     850.5 x 23.31286  (was 24.37)
-```
-
-In hosts/c/, mexico.c stands in for your engine, adapter.c connects it, and demo.c is a caller that handles every outcome.
-
-## Call it
-
-Define `backsolve_Engine_total`, and call `backsolve_solve`. Totals are in cents, and unit prices and quantities are in millionths.
+Your program defines `backsolve_Engine_total` and calls `backsolve_solve`. Totals are in cents, and unit prices and quantities are in millionths. This program brings 2 × 100.00 and a locked 1 × 50.00, with 16% tax, to 348.00.
 
 ```c
 #include <inttypes.h>
@@ -80,118 +57,126 @@ int main(void) {
 }
 ```
 
-| Your engine's reply | What follows |
-|-|-|
-| `backsolve_Reply_total` | The draft has that total. |
-| `backsolve_Reply_declined` | The search goes on without this draft, and counts it in the answer's `declined_drafts`. If it's the first, which is your original lines, the call fails with `backsolve_Problem_original_declined`. |
-| `backsolve_Reply_failed` | The call fails with `backsolve_Problem_engine_failed`. |
+Save it in this folder as example.c, and run these commands. It prints `125000000`, so the first line's new price is 125.00.
 
-| Option | Default | What it limits |
-|-|-|-|
-| `max_engine_calls` | 2,000 | Calls of your engine, in all stages together, including those that it declines. An exact invoice usually takes 20 to 150, and about 100 more for each extra place. Each different floor that it passes adds several, for up to 16 floors. With fine original prices or very small quantities, up to one exact invoice in ten takes several hundred, or over 1,000. A total that can't be reached may take them all. The answer's `is_cut_short` says that the search ran out. |
-| `max_drift` | 200 (2%) | How far a price may stray from its proportional share, beyond two steps in the last place that its line starts with. That's 0.02 for 24.37, and 0.0002 for 0.0035. It's from 0 to 10,000. A price on its floor is no exception. |
-
-- An invoice may have a million lines, with unit prices within ±10 billion and quantities within ±1 billion.
-- Your engine is called on the caller's thread, and may use a draft only until it returns. It sees drafts far from the answer too, from one step above zero, or the lowest that your floors allow, to tens of thousands or several times the answer's prices, so it shouldn't save or stamp them. It may see a draft twice, and should reply the same way. If it both prices and declines the same lines, the total stands. Threads can solve at the same time if your engine allows that.
-- Your engine runs in the floating-point rounding mode that your program has set. The library uses no floating point, and never changes the mode.
-- **"Nearest" doesn't mean that no exact invoice exists.** Combinations change at most 16 lines, and at most 200,000 are considered at a time, the smallest first. Misses are likeliest when several lines have thousands of units, when prices are under 1.00, or when charges and discounts cancel. Each stage tries them around at most three of the points where the total crosses the target, and the first can use up its calls.
-- **Allowing finer places, widening the drift or putting the lines in another order can each lose an exact invoice,** since each changes which drafts are tried. The answer needn't be `is_cut_short`.
-- Your engine can decline the totals below a lowest or above a highest. A target within those limits, or on one, is still reached or narrowed to one step on one line. For a target beyond a limit, you get the nearest total that was found at that limit. A withholding can split the priced drafts into two ranges, and the second may be missed if it's narrower than the gap.
-- **If your engine declines drafts here and there, with no pattern, the search needn't find an exact invoice,** even one that the engine would price. All that's proved still holds.
-- **The common factor has no limit.** To add 0.99 to a charge of 100.00 and a discount of 99.99, both go to about 9,850.00.
-- **A total that stands still ends the search.** It turns back once the highest price has both doubled and risen by 10,000.00. So if your engine gives zero for a negative total, 10,000.00 against a locked credit of 30,000.00 is never brought to 1,000.00.
-- **Prices may cross a withholding's threshold to be exact.** With 4.65% withheld above 5,000.00, three units come to 4,900.01 by being 4.9% dearer and withheld from, although a total a cent away needs no withholding.
-
-## Prices finer than a cent
-
-A line's `max_places` says how many decimal places its price may have, from 2 to 6. Left unset, as 0, it allows 2. Any other number is out of range, and so is an original price that uses more places than its line allows, even a locked one. Trailing zeros don't count.
-
-- **Plain prices come first.** A line starts with the places that its price uses, and at least 2. The search works in stages, at 2 places, then 3, and so on to 6, and goes on only while no invoice is exact. A line never has fewer places than it starts with, or more than it allows. A stage that gives no adjustable line another place is skipped.
-- **Some totals stay out of reach at any number of places.** If your engine rounds a line's amount to the cent and then adds 16% tax, 86.21 comes to 100.00 and 86.22 to 100.02, so no price comes to 100.01. For one such line, that's about one total in seven.
-- The nearest totals are the nearest from all stages. Of two drafts with the same one, you get that from the earlier stage, so above it's 86.21 and not 86.214999. A draft counts as from the first stage that could have made it.
-- **The stages share your limit on calls.** Once a stage has scaled the prices, it has an equal share of what's left with those still to come. So you can get a finer price, or no exact invoice at all, where whole cents alone would have found one. A stage can end early without the answer being `is_cut_short`. Allow about 500 calls to reach six places.
-- **Fine original prices and small quantities are also changed by cents.** If an original price is finer than a cent, or a quantity is 0.2 or less, a step barely moves the total. Combinations of steps go first. If none is exact in its share of the calls, the search combines cents of each line's amount, and then cents of each price. These limits are left:
-  - The drift has to leave an amount room to move by a few cents. With no drift, or with an amount under about 1.00, it may not.
-  - Steps always get 100 calls, so a stage needs about 200 for cents to get their turn.
-  - If your engine rounds unit prices, about 1 reachable total in 1,000 needs more than the default calls.
-  - Lines that all have thousands of units can still miss, as they can in cents.
-- Code from when prices were in cents no longer compiles. `backsolve_Line` is now `backsolve_LineItem`, and its `unit_price` is now `price`, which is 10,000 times as large.
-
-## Floors
-
-A line's `floor` is the lowest unit price that you'll take, in millionths like its price. Left unset, as 0, there's no floor. These lines come to 285.00, without tax, at 95.50 and 189.50:
-
-```text
-{.price = 100000000, .quantity = 1000000, .floor = 95500000},
-{.price = 200000000, .quantity = 1000000},
+```sh
+stet release backsolve.stet --lib c -o out
+cc -O2 -iquote out example.c out/backsolve_rt.c out/libbacksolve.a -pthread -o out/example
+out/example
 ```
 
-- A line that comes down to its floor stops there, and the other lines make up the rest of the cut as far as the drift lets them. With a floor of 95.00 on the first of those lines, they come no lower than 277.50, or 284.94 with no drift. So one line's floor limits the whole invoice.
-- A line may sit above its floor to be exact, if it's in proportion.
-- A floor is out of range if it's negative, is above the line's price, or uses more places than the line allows, even on a locked line. So a discount can't have one, though a return can.
-- A floor doesn't change the places that its line starts with. In whole cents, a line with a floor of 90.004 stops at 90.01.
-- If the floors and the drift put the target out of reach, you get the nearest totals.
-- A discount or a return follows the common factor, and may use the drift to make up a cut, like any other line. So 100.00 with a floor of 90.00, less 10.00, is exact for 80.90 at 90.00 and -9.10, and comes no lower than 80.62. From each place where a line meets its floor, and from the lowest prices, the search raises just the discounts and returns if the total is too high, or else just the charges.
-- **Some totals near the floors can still be missed.**
-  - Misses are likeliest, with a discount or without, when several lines have thousands of units, when there's no drift, or when a total needs nearly all of the drift on several lines. Such an answer may have nothing below.
-  - If lines meet their floors at more than 16 places, the search uses an even sample of 16.
-  - It expects a larger discount or return to lower your engine's total, and a larger charge to raise it.
-  - It can't start from a place that your engine declines. If your engine has both a lowest and a highest total, it can also miss a target that's only met after the total has passed one of them and turned back.
-- `floor` is the last field, so code that doesn't set it only has to be compiled again. If yours fills in a line a field at a time, start from zeros.
+There's a fuller caller in hosts/c/, where demo.c handles every outcome, mexico.c stands in for a real engine, and adapter.c connects them. Its second sample, `out/demo fuel 2300000`, needs a price of five places.
+
+```sh
+cc -O2 -iquote out hosts/c/demo.c hosts/c/adapter.c hosts/c/mexico.c \
+  out/backsolve_rt.c out/libbacksolve.a -pthread -o out/demo
+out/demo 1250000
+```
+```text
+Exact: 12500.00
+  Licenses     12 x  436.64  (was 450.00)
+  Consulting  7.5 x  776.24  (was 800.00)
+  Manuals       3 x  193.95  (was 199.90)
+  Shipping      1 x  250.00  (was 250.00)
+```
+
+## Lines and options
+
+An invoice may have up to a million lines. Start each from zeros, and set the fields that you need.
+
+| Field | What it means |
+|-|-|
+| `price` | The unit price is within ±10 billion, and is negative for a discount. It can't use more places than its line allows, apart from trailing zeros. |
+| `quantity` | The number of units is within ±1 billion, and is negative for a return. |
+| `tax_category` | This is whatever number your engine knows the line's taxes by. |
+| `is_locked` | A locked price stays as it is. So does a price of zero, or one whose quantity is zero. All other prices are *adjustable*. |
+| `max_places` | The price may have this many decimal places, from 2 to 6. Zero means 2. |
+| `floor` | The price goes no lower than this, and zero means that there's no floor. It can't be negative, be above the price or use more places than the line allows. So a discount can't have one, though a return can. |
+
+| Option | Default | What it means |
+|-|-|-|
+| `max_engine_calls` | 2,000 | Your engine is called at most this often, which is at least once. If the search had more to try, the answer's `is_cut_short` is set. |
+| `max_drift` | 200 (2%) | A price may stray this far from its proportional share. It's from 0 to 10,000 (100%). |
+
+These ranges are checked on every call, even for a locked line, and the example shows how to catch a refusal.
+
+**Proportions.** A price's *share* is its original times one factor for the whole invoice. A *step* is one unit in a price's last place. Each adjustable price stays within the drift of its share, plus two steps in the places that it started with, which is 0.02 for 24.37 and 0.0002 for 0.0035. The factor itself has no limit, so to bring a charge of 100.00 and a discount of 99.99 to 1.00, both go to about 9,850.00.
+
+**Places.** The search works in *stages*, at 2 places, then 3, and so on to 6, and stops once an invoice is exact. A line starts with the places that its price uses, and at least 2. It's never worked in fewer than that, or in more than it allows. A stage that gives no adjustable line another place is skipped. Each stage scales the prices toward the total, and then tries small combinations of changes.
+
+**Floors.** A line that comes down to its floor stops there, and the others make up the rest of the cut only as far as the drift lets them. So one floor limits the whole invoice. Without tax, 100.00 with a floor of 95.00, and 200.00 with none, come no lower than 277.50. Discounts and returns are scaled with the other lines, and may use the drift too. A line may end above its floor to be exact. A floor doesn't change its line's places, so in whole cents a floor of 90.004 stops a price at 90.01.
+
+## Your engine
+
+| Its reply | What follows |
+|-|-|
+| `backsolve_Reply_total` | The draft has that total. |
+| `backsolve_Reply_declined` | The search goes on without this draft, and counts it in the answer's `declined_drafts`. If it's the first draft, which is your original lines, the call fails with `backsolve_Problem_original_declined`. |
+| `backsolve_Reply_failed` | The call fails with `backsolve_Problem_engine_failed`, even if an earlier draft was exact. A reply that's left as zeros means this. |
+
+- It's called on your thread, in the floating-point rounding mode that your program has set. Threads can solve at the same time if your engine allows that.
+- It may use a draft only until it returns. Nothing may change the draft or your original lines during the call.
+- It sees drafts far from the answer, from the lowest prices that are allowed up to tens of thousands, or several times the answer's prices. So it shouldn't save or stamp them.
+- It may see a draft twice, and should reply the same way. If it both prices and declines the same lines, the total stands.
+- It may decline the totals below a lowest or above a highest. For a target beyond such a limit, you get the nearest total that was found at the limit.
+- It's the only authority, so prices may cross a withholding's threshold to be exact. With 4.65% withheld above 5,000.00, three units come to 4,900.01 by being 4.9% dearer, although a total a cent away needs no withholding.
+
+## Calls and time
+
+An exact invoice usually takes 20 to 150 calls, and about 100 more for each extra place, so allow about 500 to reach six places. Each different floor that it passes adds several. If an original price is finer than a cent, or a quantity is 0.2 or less, a stage needs about 200 calls, and up to one exact invoice in ten takes several hundred or over 1,000.
+
+A total that can't be reached may take all the calls. With a million lines, an exact invoice takes from seconds to about a minute, and **one that can't be exact can take minutes.**
+
+## What can be missed
+
+**A "nearest" answer doesn't mean that no exact invoice exists,** even if one side is empty and it isn't `is_cut_short`. Other prices may also come nearer, or need less adjustment.
+
+- **Some totals can't be reached at any number of places.** If your engine rounds a line's amount and then adds 16%, 86.21 comes to 100.00 and 86.22 to 100.02. For one such line, about one total in seven is skipped.
+- **Combinations are limited.** They change at most 16 lines, and at most 200,000 are considered at a time, the smallest first. They're tried around only a few of the places where the total crosses the target, and the first can use up the calls. Misses are likeliest when several lines have thousands of units, when prices or amounts are under 1.00, when there's no drift, or when charges and discounts cancel.
+- **The stages divide the calls.** Once a stage has scaled the prices, it gets an equal part of what's left with those still to come. So you can get a finer price, or no exact invoice, where whole cents alone would have found one. If your engine rounds unit prices, about 1 in 1,000 reachable totals for fine original prices needs more than the default calls.
+- **Allowing finer places, widening the drift or reordering the lines can lose an exact invoice,** since each changes which drafts are tried.
+- **A total that stands still ends the search,** once the highest price has both doubled and risen by 10,000.00. If your engine gives zero for a negative total, 10,000.00 against a locked credit of 30,000.00 is never brought to 1,000.00.
+- **Totals near the floors can be missed,** above all if they need nearly the whole drift on several lines. The search starts from the places where lines meet their floors, but only from an even sample of 16 if there are more, and not from one that your engine declines. There it expects a larger charge to raise the total, and a larger discount or return to lower it.
+- **Declined drafts can hide an exact invoice.** That can happen if your engine declines drafts with no pattern, or if a withholding splits the priced drafts into two ranges and the second is narrower than the gap. With floors, and both a lowest and a highest total, the search can miss a target that's only met after the total has passed one limit and turned back.
 
 ## What's proved
 
-These hold for any engine whose calls return, as long as nothing changes your original lines or a draft during the call. They rest on Stet's own library working as it says. The claims are at the top of `solve`, in backsolve.stet.
+These hold for any engine whose calls return, and rest on Stet's own library working as it says. The claims are at the top of `solve`, in backsolve.stet.
 
-**The answer is only proved to be the best of the drafts that were tried.** Other prices may be exact, come nearer or need less adjustment. So even an answer with an empty side, which isn't `is_cut_short`, doesn't show that the target is out of reach.
-
-The answer:
-
-- An invoice is called exact only if the engine returned the target for those very lines. A nearest invoice's total is also the engine's for its lines, and is on the side that it says. An answer has at least one invoice.
-- Lines that the engine declined are never in the answer, unless it also gave a total for those very lines.
-- If any draft hit the target, the answer is exact, and no draft that hit it had less adjustment. Adjustment is each price's change times its quantity, without signs, added up.
-- Otherwise, no priced draft came nearer on either side than the answer does. Of drafts with the same nearest total, the earliest stage wins, and then the least adjustment.
-
-The prices, in the answer and in every draft:
-
-- The lines keep their order, quantities, tax categories, allowed places and floors, and each price keeps its sign. Only adjustable prices change. A price is adjustable unless it's locked, it's zero or its quantity is zero.
-- No price is under its line's floor, or has more places than its line allows.
-- Adjustable prices stay in proportion, even on a floor. Each has a share, which is its original times one factor for the whole invoice. It's within `max_drift` of that share, plus two steps in the last place that its line starts with. Nothing limits the factor, and at a drift of 10,000 (100%) any prices meet this.
-
-The engine's calls:
-
-- The engine is called no more than `max_engine_calls` times, even in a call that fails. An answer's `engine_calls` and `declined_drafts` are the true counts, and it's only `is_cut_short` if it used all its calls.
+- An invoice is called exact only if the engine returned the target for those very lines. Otherwise the answer has at least one nearest invoice, with the engine's total for its lines, on the side that it says. Lines that the engine only ever declined are never in the answer.
+- If the call succeeds and any draft hit the target, the answer is exact, and no draft that hit it had less adjustment. *Adjustment* is each price's change times its quantity, without signs, added up.
+- If no draft hit it, none came nearer on either side than the answer does. Of drafts with the same nearest total, the one that the earliest stage could have made wins, and then the one with the least adjustment.
+- In every draft and answer, only adjustable prices change, and each keeps its sign. No price is under its floor or has more places than its line allows. The prices keep their proportions as described above, even on a floor, though at a drift of 100% any prices do.
+- The engine is called no more than `max_engine_calls` times. An answer's `engine_calls` and `declined_drafts` are the true counts, and it's only `is_cut_short` if it used all its calls.
 - Once a draft has hit the target, the engine sees none from a later stage.
-- The call fails with `engine_failed` if the engine fails, and only then. There's then no answer, even if a draft was exact, and the engine isn't called again.
-- The first draft is the original lines. The call fails with `original_declined` if the engine declines that draft, and only then, and makes no second call. No other decline fails the call.
-- The call ends, and no index, sum or conversion in it can fail. The proof doesn't say how long it takes.
-
-If an answer is neither exact nor `is_cut_short`, the search has done at least one of these two things. A step here is in the last place that a line allows.
-
-- It found a jump over the target: two drafts on opposite sides of it that differ by one step on one line. They may be further apart if the engine declined one of them with a price a step higher, and the other with a price a step lower.
-- It tried both the lowest prices and high ones, and their totals were on the same side of the target. No invoice that keeps the floors, the places and the proportions has any price under the lowest ones. The high ones have them all at least doubled, or one at the limit of 10 billion. If the engine declined either, a priced draft that's one step short of a declined one, in that direction, counts instead.
-
-Between the lowest prices and the high ones, the total may reach the target and turn back, as with floors and a discount. The drift also allows totals that scaling doesn't come to. Finding either is only tested, and so is what rescaling and combinations find.
-
-## What's checked at run time
-
-The arguments' ranges are checked on every call. Outside `backsolve_TRY`, one that's out of range aborts the process, and so does running out of memory.
+- The first draft is the original lines. The call fails if the engine declines that draft or fails on any, and only then. The problem says which, and the engine isn't called again.
+- The call ends, and no index, sum or conversion in it can fail.
+- An answer that's neither exact nor `is_cut_short` comes after at least one of these two things, in the finest steps that the lines allow:
+  - The search found two drafts on opposite sides of the target that differ by one step on one line. They may be further apart if the engine declined the draft a step above one, and the draft a step below the other.
+  - It found the total on the same side of the target with both the lowest prices that the floors and the drift allow, and high ones. The high ones are all at least doubled, or one is at the limit of 10 billion. If the engine declined either, a priced draft that's one step short of a declined one, in that direction, counts instead.
 
 ## What's only tested
 
-- That rescaling and combinations of cents find an exact invoice when one is near. The tests use engines that round by line, by invoice and to 50 cents, and one with a withholding threshold.
-  - For one line, and for two or three with whole quantities and no tax, the answers are compared with the best that any prices could do. For two or three taxed lines, they're compared with trying all the prices that are in proportion.
-  - Near a threshold, totals that scaling or a few cents reach are found, given enough calls. That leaves out a total within a cent of it whose rounding can go backward.
-  - On invoices of up to six lines of 10.00 or more, with discounts and returns, the search misses 1 of 1,200 totals that are known to be reachable when quantities go up to 144, and 33 of 1,200 when they go up to 100,000.
-- That a target within the engine's limits is reached or narrowed, and that the decline which the search closes in on is at the limit in the target's way.
-- That an engine that never declines sees the same drafts as it did before declining was possible.
-- That lines which all allow 2 places get the same drafts and answers as when prices were in cents, and that code from then doesn't compile.
-- That lines with no floor get the same drafts and answers as before there were floors. This and the last two are tested on fixed samples, and NOTES.md's rule 19 gives two exceptions.
-- That the other lines make up the cut. On up to six lines with floors, discounts and returns, totals that scaling reaches in proportion are found, even near a threshold, given enough calls. A target under the floors gets a total as low as scaling gives, to within rounding.
-- That a discount or a return doesn't make floors lose exact invoices. On two to five lines of up to 144 units, floors at or just under an exact answer's prices lose none of about 3,000. With prices anywhere in the drift and floors right on them, it misses at most 2 totals in 1,000, with a discount, a return or neither.
-- That original prices of 2 to 6 places, and quantities down to 0.0001, come out exact. It finds all of 3,000 totals that are known to be reachable.
-- That plain prices are tried first, that each stage gets its turn, and that a skipped stage costs no calls.
-- That finer prices reach a total. For one taxed line, the answer is exact if any price is, and has the fewest places that will do. On up to six lines that allow 2 to 6 places, the search finds all of 1,200 totals that are known to be reachable.
-- That of two equally good drafts, the first is kept.
-- That your engine runs in your rounding mode, so that an exact invoice comes to the target when you price it again. That's tested from C, in all four modes.
-- The C code, and calls from several threads.
+That the search finds an exact invoice at all is only tested. The tests use engines that round by line, by invoice, by unit price and to 50 cents, and one with a withholding threshold.
+
+| Invoices with a total that's known to be reachable | Misses |
+|-|-|
+| Up to six lines of 10.00 or more, with discounts and returns, and up to 144 units | 1 of 1,200 |
+| The same, with up to 100,000 units | 33 of 1,200 |
+| The same, where lines allow 2 to 6 places | 0 of 1,200 |
+| Original prices of 2 to 6 places, and quantities down to 0.0001 | 0 of 3,000 |
+| Floors at or just under an exact answer's prices, and up to 144 units | 0 of about 3,000 |
+| Floors right on prices that are anywhere in the drift | At most 2 of 1,000 |
+
+The tests also check these things:
+
+- For up to three lines, the answers are compared with the best that any prices, or any that are in proportion, could do.
+- Totals that scaling reaches are found near a threshold and near the floors, given enough calls. That leaves out a total within a cent of a threshold whose rounding can go backward. A target under the floors gets a total as low as scaling gives, to within rounding.
+- A target within your engine's limits, or on one, is reached or narrowed to one step on one line. For a target beyond a limit, the search closes in on that limit.
+- Plain prices are tried first, each stage gets its turn, and a skipped stage costs no calls. Of two equally good drafts, the first is kept.
+- The drafts and answers for some fixed samples never change.
+- Your engine runs in your rounding mode, whichever of the four that is. The C code, a reply that's left as zeros, this page's example and calls from several threads are tested from C.
+
+## Working on it
+
+Start with search.stet, which says what's tried, in which order and with how many calls. allowed.stet explains how the proofs show that every draft is in proportion, and NOTES.md has the rules that must always hold. `stet prove` checks the claims, and `stet test --scripts` runs the tests, including those in C.

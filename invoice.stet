@@ -263,7 +263,7 @@ pub fn adjustment(original: [LineItem], draft: [LineItem]) -> i128 {
   sum
 }
 
-// The same measure in the words of NOTES.md, for claims.
+// The same measure in the words of README.md, for claims.
 pub spec fn money_moved(original: [LineItem], draft: [LineItem]) -> Int {
   opaque
   range_list(0, min(original.size, draft.size)).sum(i => moved_on_line(original[i], draft[i]))
