@@ -2,13 +2,14 @@
 //
 // `Pricer.miss_of` requires `Request.allows`, which is the rule on proportions and floors in the
 // caller's terms. The proofs only reach that through `are_allowed`, which is the same rule in a
-// stage's steps, by `same_rule_in_steps`. Prices are shown to be allowed by where they came from:
+// stage's steps, by `same_rule_in_steps`. That has an upper and a lower bound on each price, which
+// bands are worked out from. Prices are shown to be allowed by where they came from:
 //
 // - The original prices are, by `original_is_allowed`.
 // - Scaled prices meet `is_scaling`, and are allowed by `scaling_is_allowed`.
 // - Refined prices fit bands in which all prices are allowed, as the builders in bands.stet claim.
 //
-// A name that ends in `_at` is about one given factor, where the name without that is about any.
+// A name that ends in `_at` is about a given factor, where the name without that is about any one.
 
 part proofs/allowed
 
@@ -20,6 +21,7 @@ import ./pricer { Request }
 import ./proportions { Drift, Factor, grid_in, is_near_share, prices_are_near }
 import ./trial { Band, are_open_above, fits, highs_of, lows_of }
 
+// These are the two sides of `is_near_share`, in steps.
 pub spec fn is_low_enough(line: Adjustable, steps: Int, factor: Factor, drift: Drift) -> Bool {
   (steps - 2 * line.fineness) * factor.denominator * 10_000
     <= line.steps * factor.numerator * (10_000 + drift)
@@ -82,11 +84,12 @@ pub spec fn has_one_factor(base: [Steps], bands: [Band], prices: [Steps]) -> Boo
   any factor: Factor { is_scaling_at(base, bands, prices, factor) }
 }
 
-// What's known of each set of prices that scaling tries.
+// What's known of each set of prices that scaling tries. By itself, it doesn't make them allowed.
 pub spec fn is_scaling(base: [Steps], bands: [Band], prices: [Steps]) -> Bool {
   fits(prices, bands) and has_one_factor(base, bands, prices)
 }
 
+// Scaling knows nothing of the drift, so it requires this of its bands.
 pub spec fn allows_scaling(request: Request, base: [Steps], bands: [Band]) -> Bool {
   bands.size == request.size() and every prices: List<Steps> {
     if is_scaling(base, bands, prices) { request.allows(prices) }

@@ -6,9 +6,9 @@ pub type CallCount = Int where it >= 0
 pub type Budget =
   // It ends when the engine has been called this many times in all, to make way for what's next.
   | until(CallCount)
-  // It keeps nothing back. Even an `until` that ends on the last call differs from this, since it
-  // makes way quietly. This asks for one call more, and the pricer's refusal is what ends the stage
-  // or marks the answer as cut short.
+  // The work goes on until the pricer refuses a call, which ends the stage or marks the answer as
+  // cut short. That's how this differs from an `until` that ends on the very last call, where the
+  // work stops before it's refused.
   | the_rest
 
 // The count of calls at which it ends, within a larger budget that ends at `outer_end`.

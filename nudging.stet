@@ -209,7 +209,7 @@ fn finest_notch(line: Adjustable) -> Notch { Int(cent / line.weight).clamp(1, li
 // A coarse notch is cut down until its band holds this many, which is about four each way.
 const notches_per_band = 8
 
-// In a coarse grain, that's a cent, or as much of one as the band has room for.
+// A coarse grain's notch is a cent, or as much of one as the band has room for.
 fn notch_for_grain(grain: Grain, line: Adjustable, band: Band) -> Notch {
   for_amount = Int(cent / line.weight)
   wanted = match grain {

@@ -1,6 +1,6 @@
 import ./helpers { line }
 import ./invoice { LineItem, adjustable_lines }
-import ./bands as shares { widest_bands }
+import ./bands { widest_bands }
 
 fn lever(room_down: Int, room_up: Int, effect: Effect) -> Lever {
   Lever { line: 0, notch: 1, room_down, room_up, effect }

@@ -97,15 +97,15 @@ type Attempt =
   | outermost
 
 // How much of the stage's remaining calls each of an attempt's refinings may use.
-type Portion = half | all
+type Portion = half | rest
 
 // Scaling shrinks the credits along with the charges. So on an invoice that has both, and a floor
 // to stop it, the drift still allows totals that scaling never comes to. Scaled prices that didn't
 // cross the target wait for those, since small changes that are far from it can take all the calls.
 table attempts_for(is_mixed_with_floor: Bool, has_crossed: Bool) -> List<(Attempt, Portion)> {
-  false | _     => [(:scaled, :all), (:outermost, :all)]
-  true  | true  => [(:scaled, :half), (:one_side_raised, :half), (:outermost, :all)]
-  true  | false => [(:one_side_raised, :half), (:scaled, :all), (:outermost, :all)]
+  false | _     => [(:scaled, :rest), (:outermost, :rest)]
+  true  | true  => [(:scaled, :half), (:one_side_raised, :half), (:outermost, :rest)]
+  true  | false => [(:one_side_raised, :half), (:scaled, :rest), (:outermost, :rest)]
 }
 
 // What a stage searches: its lines, their original prices, and every price that each may have.
@@ -199,7 +199,7 @@ fn refine(lines: [Adjustable], start: Trial, bands: [Band], portion: Portion, ed
 
   budget: Budget = match portion {
     :half => pricer.budget_of(pricer.calls_left() - pricer.calls_left() / 2)
-    :all => :the_rest
+    :rest => :the_rest
   }
 
   // Rescaling uses up the budget too, but only combinations stop for it.
